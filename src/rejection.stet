@@ -1,0 +1,6 @@
+// Why a request was rejected. The client gets "ERR" and the case's name.
+pub type Rejection =
+  | unknown  // It isn't a command that this caller has, or has the wrong number of arguments.
+  | denied   // The token is wrong, or has been replaced.
+  | bad      // An argument is malformed or out of range.
+  | full     // The school has as many pupils, towns or lessons as it may.
