@@ -1,0 +1,119 @@
+import graph
+import random
+import ./allocation { check_valid, Need }
+
+// Each need is (pieces, due).
+fn demand(limits: [Size], needs: [(Size, Size)]) -> Demand {
+  Demand { limits: copy limits, needs: needs.map(((pieces, due)) => Need { pieces, due }) }
+}
+
+// Returns the plan as each pupil's pieces in each hour.
+fn timetable(problem: Problem) -> Grid {
+  plan = solve(problem)
+  expect check_valid(problem, plan)
+  plan.map(bookings => {
+    List.filled_by(problem.room.size, hour => {
+      Size(bookings.filter(booking => booking.hour == hour).sum(booking => booking.pieces))
+    })
+  })
+}
+
+test "a flexible pupil makes way for one with only one chance" {
+  demands = [demand([5, 5], [(5, 2)]), demand([5, 0], [(5, 2)])]
+  expect timetable(Problem { room: [5, 5], demands: copy demands }) == [[0, 5], [5, 0]]
+}
+
+test "several pupils move in a chain" {
+  demands = [
+    demand([0, 1, 1, 0], [(1, 3)]),
+    demand([0, 0, 1, 1], [(1, 4)]),
+    demand([1, 1, 0, 0], [(1, 4)]),
+    demand([1, 1, 0, 0], [(1, 4)]),
+  ]
+  expect timetable(Problem { room: [1, 1, 1, 1], demands: copy demands })
+    == [[0, 0, 1, 0], [0, 0, 0, 1], [1, 0, 0, 0], [0, 1, 0, 0]]
+}
+
+test "in a shortage, the pupil with one chance is served first" {
+  demands = [demand([5, 5], [(10, 2)]), demand([5, 0], [(5, 2)])]
+  expect timetable(Problem { room: [5, 5], demands: copy demands }) == [[0, 5], [5, 0]]
+}
+
+test "an empty problem has an empty plan" {
+  expect timetable(Problem { room: [], demands: [] }) == []
+  expect timetable(Problem { room: [], demands: [demand([], [(3, 0)])] }) == [[]]
+}
+
+// ## Against the library's maximum flow
+
+// The amounts are close enough for pupils to compete, and for about half of the needs to be met.
+fn random_problem(edit rng: random.Rng) -> Problem {
+  hours = Size(1 + rng.below(8))
+  var demands = List<Demand>()
+  for _ in 0..1 + rng.below(6) {
+    limits = List.filled_by(hours, _ => Size(rng.below(2) * rng.below(7)))
+    needs = List.filled_by(rng.below(5), _ => (Size(rng.below(6)), Size(rng.below(hours + 1))))
+    demands.push(demand(limits, needs.sorted_by(need => need.1)))
+  }
+
+  Problem { room: List.filled_by(hours, _ => Size(rng.below(8))), demands }
+}
+
+// The most that any plan can deliver of the chosen needs, from the whole network written out.
+fn most_deliverable(problem: Problem, chosen: [(Size, Size)]) -> Int {
+  hours = problem.room.size
+  (source, sink, first_hour, first_line) = (0, 1, 2, 2 + hours)
+  first_need = first_line + problem.demands.size * hours
+  var edges = List<(Int, Int, Int)>()
+  for hour, room in problem.room {
+    edges.push((first_hour + hour, sink, room))
+    for pupil, each in problem.demands {
+      edges.push((first_line + pupil * hours + hour, first_hour + hour, each.limits[hour]))
+    }
+  }
+
+  for at, (pupil, index) in chosen {
+    need = problem.demands[pupil].needs[index]
+    edges.push((source, first_need + at, need.pieces))
+    for hour in 0..need.due {
+      edges.push((first_need + at, first_line + pupil * hours + hour, need.pieces))
+    }
+  }
+
+  network = graph.Network.from_edges(first_need + chosen.size, edges.map(edge => (edge.0, edge.1)))
+    else panic("every edge joins two nodes")
+  network.max_flow(source, sink, edges.map(edge => u32(edge.2))).total
+}
+
+// The order of NOTES.md: fewest online hours, then earliest deadline, then position.
+fn needs_in_order(problem: Problem) -> List<(Size, Size)> {
+  var all = List<(Size, Size)>()
+  for pupil, each in problem.demands {
+    for index in 0..each.needs.size { all.push((pupil, index)) }
+  }
+
+  all.sorted_by(((pupil, index)) => {
+    due = problem.demands[pupil].needs[index].due
+    (problem.demands[pupil].limits[..due].count(limit => limit > 0), due)
+  })
+}
+
+test "each need gets all that those ahead of it leave, so the total is the most possible" (
+  seed: u64,
+) {
+  var rng = random.new(seed)
+  for _ in 0..20 {
+    problem = random_problem(edit rng)
+    plan = solve(problem)
+    expect check_valid(problem, plan)
+
+    order = needs_in_order(problem)
+    var delivered = 0
+    for at, (pupil, need) in order {
+      delivered += plan[pupil]
+        .filter(booking => booking.need == need)
+        .sum(booking => booking.pieces)
+      expect delivered == most_deliverable(problem, order[..at + 1])
+    }
+  }
+}
