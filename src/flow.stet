@@ -5,7 +5,8 @@
 // full hour, someone who was there moves to another, and so on until an hour has room. A pupil's
 // pieces aren't tied to lessons until the end, since it's enough that each deadline has as many
 // pieces booked before it as are due by then.
-import ./allocation { Booking, Demand, Problem }
+import ./allocation { Booking, check_valid, Demand, is_valid, Problem }
+import ./bottleneck { Bottleneck, check_best, delivered, is_complete }
 
 // A number of pieces for each pupil and hour, or for each pupil and need.
 pub type Grid = List<List<Size>>
@@ -19,7 +20,7 @@ type Flow {
   shares: Grid,
   slack: Grid,
   // What failed searches have reached: full hours, and each pupil's hours up to a cutoff. No later
-  // path can lead out of those, so they're never searched again.
+  // path can lead out of those, so they're never searched again, and they end as a minimum cut.
   jammed: List<Bool>,
   cutoffs: List<Size>,
 }
@@ -34,12 +35,34 @@ type Search { reached_by: List<Move?>, scanned: List<Size>, full_hours: List<Siz
 // Returns a plan that delivers as much as any can. Each pupil's needs have to be in order of their
 // deadlines, none of which is past the problem's last hour.
 pub fn solve(problem: Problem) -> List<List<Booking>> {
+  claim is_valid(problem, result)
+  claim every rival: List<List<Booking>> {
+    if is_valid(problem, rival) { delivered(rival) <= delivered(result) }
+  }
+
+  // If any plan finishes every download on time, this one does.
+  claim every rival: List<List<Booking>> {
+    if is_valid(problem, rival) and is_complete(problem, rival) { is_complete(problem, result) }
+  } by {
+    if is_valid(problem, rival) and is_complete(problem, rival) {
+      bottleneck.the_most_is_complete(problem, result, rival)
+    }
+  }
+
+  (plan, cut) = propose(problem)
+  if not check_valid(problem, plan) { panic("the search made a plan that isn't valid") }
+  if not check_best(problem, plan, cut) { panic("the search missed a better plan") }
+  plan
+}
+
+fn propose(problem: Problem) -> (List<List<Booking>>, Bottleneck) {
   var flow = Flow(problem)
   for (pupil, need) in by_priority(problem) {
     flow.fill(pupil, need, problem.demands[pupil].needs[need].pieces)
   }
 
-  List.filled_by(problem.demands.size, pupil => flow.bookings_of(pupil))
+  plan = List.filled_by(problem.demands.size, pupil => flow.bookings_of(pupil))
+  (plan, Bottleneck { jammed: flow.jammed, cutoffs: flow.cutoffs })
 }
 
 // Lists each (pupil, need), from the fewest chances to the most, and then by deadline. Filling a
