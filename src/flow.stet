@@ -19,22 +19,22 @@ type Flow {
   booked: Grid,
   shares: Grid,
   slack: Grid,
-  // What failed searches have reached: full hours, and each pupil's hours up to a cutoff. No later
-  // path can lead out of those, so they're never searched again, and they end as a minimum cut.
-  jammed: List<Bool>,
-  cutoffs: List<Size>,
+  // For each hour, a lower bound on the moves that it takes to free a place there, or `jammed` if
+  // no chain can. A move never lowers the distance by more than 1. Distances only grow, so each
+  // search builds on the last: `next_mover` is the first pupil who may still have a way down.
+  distances: List<Size>,
+  next_mover: List<Size>,
 }
 
 // A pupil puts pieces of `need` in the hour `to`. They come out of the hour `from`, or are new.
 data Move { pupil: Size, need: Size, from: Size?, to: Size }
 
-// `reached_by` has the move that led to each hour, and `scanned` how far each pupil's hours have
-// been tried. `full_hours` is the queue of a breadth-first search.
-type Search { reached_by: List<Move?>, scanned: List<Size>, full_hours: List<Size> = [] }
+const jammed: Size = 1 << 40
 
 // Returns a plan that delivers as much as any can. Each pupil's needs have to be in order of their
-// deadlines, none of which is past the problem's last hour.
-pub fn solve(problem: Problem) -> List<List<Booking>> {
+// deadlines, none of which is past the problem's last hour. `promised` is what the last plan gave
+// each pupil in each hour. It only affects when pieces are booked, and never how many.
+pub fn solve(problem: Problem, promised: Grid) -> List<List<Booking>> {
   claim is_valid(problem, result)
   claim every rival: List<List<Booking>> {
     if is_valid(problem, rival) { delivered(rival) <= delivered(result) }
@@ -49,20 +49,30 @@ pub fn solve(problem: Problem) -> List<List<Booking>> {
     }
   }
 
-  (plan, cut) = propose(problem)
+  (plan, cut) = propose(problem, promised)
   if not check_valid(problem, plan) { panic("the search made a plan that isn't valid") }
   if not check_best(problem, plan, cut) { panic("the search missed a better plan") }
   plan
 }
 
-fn propose(problem: Problem) -> (List<List<Booking>>, Bottleneck) {
-  var flow = Flow(problem)
-  for (pupil, need) in by_priority(problem) {
-    flow.fill(pupil, need, problem.demands[pupil].needs[need].pieces)
+// A first flow, from nothing, decides each need's share. A second starts from the promises and
+// books those shares, so that a pupil is moved only to make way for another.
+fn propose(problem: Problem, promised: Grid) -> (List<List<Booking>>, Bottleneck) {
+  order = by_priority(problem)
+  var fresh = Flow(problem)
+  for (pupil, need) in order {
+    fresh.fill(pupil, need, problem.demands[pupil].needs[need].pieces)
   }
 
-  plan = List.filled_by(problem.demands.size, pupil => flow.bookings_of(pupil))
-  (plan, Bottleneck { jammed: flow.jammed, cutoffs: flow.cutoffs })
+  var kept = Flow(problem)
+  for (pupil, need) in order {
+    kept.keep(pupil, need, fresh.shares[pupil][need], promised[pupil])
+  }
+
+  for (pupil, need) in order { kept.fill(pupil, need, fresh.shares[pupil][need]) }
+
+  plan = List.filled_by(problem.demands.size, pupil => kept.bookings_of(pupil))
+  (plan, fresh.bottleneck())
 }
 
 // Lists each (pupil, need), from the fewest chances to the most, and then by deadline. Filling a
@@ -90,8 +100,17 @@ fn Flow.new(problem: read Problem) -> Flow {
     booked: problem.demands.map(_ => List.filled(problem.room.size, Size(0))),
     shares: for_each_need,
     slack: for_each_need,
-    jammed: List.filled(problem.room.size, false),
-    cutoffs: List.filled(problem.demands.size, Size(0)),
+    distances: List.filled(problem.room.size, Size(0)),
+    next_mover: List.filled(problem.room.size, Size(0)),
+  }
+}
+
+// Books up to `goal` pieces of a need in the hours that were promised, as far as they still fit.
+fn Flow.keep(edit self, pupil: Size, need: Size, goal: Size, promised: [Size]) {
+  for hour in 0..@problem.demands[pupil].needs[need].due {
+    if @shares[pupil][need] == goal { return }
+    unused = promised[hour] - @booked[pupil][hour]
+    @book(pupil, need, hour, min(unused, goal - @shares[pupil][need]))
   }
 }
 
@@ -158,48 +177,64 @@ fn next_due(demand: Demand, hour: Size) -> Size {
 // Finds a shortest chain of moves that makes room for more of a need. It begins with the move into
 // the hour that has room, so that each move makes way for the next.
 fn Flow.find_path(edit self, pupil: Size, need: Size) -> List<Move>? {
-  if @reach(pupil, need) <= @cutoffs[pupil] { return none }
-  var search = Search { reached_by: List.filled(@free.size, none), scanned: copy @cutoffs }
-  if @find_room(edit search, pupil, need) is some(hour) { return search.path_to(hour) }
+  var path = List<Move>()
+  loop {
+    last = path.last() else {
+      path.push(try @first_move(pupil, need))
+      continue
+    }
 
-  for hour in search.full_hours { @jammed[hour] = true }
-  @cutoffs = search.scanned
-  none
+    if @free[last.to] > 0 { return path.reversed() }
+    if @move_out_of(last.to) is some(move) {
+      path.push(move)
+    } else {
+      @raise_distance(last.to)
+      path.truncate(if @distances[last.to] == jammed { 0 } else { path.size - 1 })
+    }
+  }
 }
 
-fn Flow.find_room(self, edit search: Search, pupil: Size, need: Size) -> Size? {
-  if @try_moves(edit search, pupil, need, none) is some(hour) { return hour }
-  var next = 0
-  while search.full_hours.get(next) is some(full) {
-    next += 1
-    for other, demand in @problem.demands {
-      if @booked[other][full] == 0 { continue }
-      if @try_moves(edit search, other, next_due(demand, full), full) is some(hour) { return hour }
+// Puts new pieces in the pupil's hour that's closest to having room.
+fn Flow.first_move(self, pupil: Size, need: Size) -> Move? {
+  var best: Size? = none, least = jammed
+  for hour in 0..@reach(pupil, need) {
+    if @distances[hour] < least and @headroom(pupil, hour) > 0 {
+      best = hour
+      least = @distances[hour]
+    }
+  }
+
+  Move { pupil, need, from: none, to: try best }
+}
+
+// Finds someone who can leave a full hour for one that's closer to having room. Later hours come
+// first, as a device that's offline only hears of a move when it next calls.
+fn Flow.move_out_of(edit self, from: Size) -> Move? {
+  closer = try Size.of(@distances[from] - 1)
+  for pupil in @next_mover[from]..@booked.size {
+    if @booked[pupil][from] == 0 { continue }
+    need = next_due(@problem.demands[pupil], from)
+    for (start, end) in [(from, @reach(pupil, need)), (Size(0), from)] {
+      for to in start..end {
+        if @distances[to] != closer or @headroom(pupil, to) == 0 { continue }
+        @next_mover[from] = pupil
+        return Move { pupil, need, from, to }
+      }
     }
   }
 
   none
 }
 
-// Tries the hours that a pupil could move a piece to. Returns one that has room, or else queues
-// them. Later hours come first, as a device that's offline only hears of a move when it next calls.
-fn Flow.try_moves(self, edit search: Search, pupil: Size, need: Size, from: Size?) -> Size? {
-  start = search.scanned[pupil]
-  end = @reach(pupil, need)
-  if end <= start { return none }
-  search.scanned[pupil] = end
-
-  middle = max(start, from else 0)
-  for (first, stop) in [(middle, end), (start, middle)] {
-    for to in first..stop {
-      if search.reached_by[to] is not none or @jammed[to] or @headroom(pupil, to) == 0 { continue }
-      search.reached_by[to] = Move { pupil, need, from, to }
-      if @free[to] > 0 { return to }
-      search.full_hours.push(to)
-    }
+// If that leaves no hour at its old distance, then no chain leads down from any hour above it.
+fn Flow.raise_distance(edit self, hour: Size) {
+  was = @distances[hour]
+  @distances[hour] += 1
+  @next_mover[hour] = 0
+  if @distances.has(was) { return }
+  for edit distance in @distances {
+    if distance > was { distance = jammed }
   }
-
-  none
 }
 
 // A piece of this need can go in any hour before the result. That may be past its own deadline, if
@@ -208,17 +243,6 @@ fn Flow.reach(self, pupil: Size, need: Size) -> Size {
   var last = need
   while @slack[pupil][last] > 0 { last += 1 }  // The pupil's last need never has slack.
   @problem.demands[pupil].needs[last].due
-}
-
-fn Search.path_to(self, end: Size) -> List<Move> {
-  var path = List<Move>(), next: Size? = end
-  while next is some(hour) {
-    move = @reached_by[hour] else panic("a move starts from an hour that was reached")
-    path.push(move)
-    next = move.from
-  }
-
-  path
 }
 
 // ## The result
@@ -238,4 +262,30 @@ fn Flow.bookings_of(self, pupil: Size) -> List<Booking> {
   }
 
   bookings
+}
+
+// A minimum cut, once every need has been filled as far as it can be.
+fn Flow.bottleneck(self) -> Bottleneck {
+  Bottleneck {
+    jammed: @distances.map(distance => distance == jammed),
+    cutoffs: List.filled_by(@booked.size, pupil => @cutoff(pupil)),
+  }
+}
+
+// The furthest that any of a pupil's missing or jammed pieces could go. Before that, every hour is
+// either jammed or has all that the pupil can take.
+fn Flow.cutoff(self, pupil: Size) -> Size {
+  demand = @problem.demands[pupil]
+  var cutoff: Size = 0
+  for index, need in demand.needs {
+    if @shares[pupil][index] < need.pieces and need.due > cutoff { cutoff = @reach(pupil, index) }
+  }
+
+  for hour, pieces in @booked[pupil] {
+    if pieces > 0 and @distances[hour] == jammed and hour >= cutoff {
+      cutoff = @reach(pupil, next_due(demand, hour))
+    }
+  }
+
+  cutoff
 }

@@ -9,7 +9,11 @@ fn demand(limits: [Size], needs: [(Size, Size)]) -> Demand {
 
 // Returns the plan as each pupil's pieces in each hour.
 fn timetable(problem: Problem) -> Grid {
-  plan = solve(problem)
+  revised(problem, problem.demands.map(_ => List.filled(problem.room.size, Size(0))))
+}
+
+fn revised(problem: Problem, promised: Grid) -> Grid {
+  plan = solve(problem, promised)
   expect check_valid(problem, plan)
   plan.map(bookings => {
     List.filled_by(problem.room.size, hour => {
@@ -39,6 +43,19 @@ test "in a shortage, the pupil with one chance is served first" {
   expect timetable(Problem { room: [5, 5], demands: copy demands }) == [[0, 5], [5, 0]]
 }
 
+test "a newcomer moves only the pupil who is in the way, and to a later hour" {
+  flexible = demand([5, 5, 5, 5], [(5, 4)])
+  demands = [copy flexible, flexible, demand([0, 5, 0, 0], [(3, 4)])]
+  promised: Grid = [[0, 5, 0, 0], [0, 0, 0, 5], [0, 0, 0, 0]]
+  expect revised(Problem { room: [5, 5, 5, 5], demands: copy demands }, promised)
+    == [[0, 2, 3, 0], [0, 0, 0, 5], [0, 3, 0, 0]]
+}
+
+test "an urgent lesson pushes its own pupil's later one back" {
+  demands = [demand([2, 2], [(2, 1), (2, 2)])]
+  expect revised(Problem { room: [9, 9], demands: copy demands }, [[2, 0]]) == [[2, 2]]
+}
+
 test "an empty problem has an empty plan" {
   expect timetable(Problem { room: [], demands: [] }) == []
   expect timetable(Problem { room: [], demands: [demand([], [(3, 0)])] }) == [[]]
@@ -57,6 +74,13 @@ fn random_problem(edit rng: random.Rng) -> Problem {
   }
 
   Problem { room: List.filled_by(hours, _ => Size(rng.below(8))), demands }
+}
+
+// These needn't fit the problem, which may have changed since they were made.
+fn random_promises(edit rng: random.Rng, problem: Problem) -> Grid {
+  problem.demands.map(
+    _ => List.filled_by(problem.room.size, _ => Size(rng.below(2) * rng.below(7)))
+  )
 }
 
 // The most that any plan can deliver of the chosen needs, from the whole network written out.
@@ -104,7 +128,7 @@ test "each need gets all that those ahead of it leave, so the total is the most 
   var rng = random.new(seed)
   for _ in 0..20 {
     problem = random_problem(edit rng)
-    plan = solve(problem)
+    plan = solve(problem, random_promises(edit rng, problem))
     expect check_valid(problem, plan)
 
     order = needs_in_order(problem)
@@ -116,4 +140,25 @@ test "each need gets all that those ahead of it leave, so the total is the most 
       expect delivered == most_deliverable(problem, order[..at + 1])
     }
   }
+}
+
+test "when nothing has changed, nobody is moved" (seed: u64) {
+  var rng = random.new(seed)
+  problem = random_problem(edit rng)
+  first = revised(problem, random_promises(edit rng, problem))
+  expect revised(problem, first) == first
+}
+
+// `solve` checks its own answer. Here the room is close to the demand, where paths are longest.
+test "a crowded week is solved" (seed: u64) {
+  var rng = random.new(seed), demands = List<Demand>()
+  for _ in 0..40 {
+    speed = 1 + rng.below(30)
+    limits = List.filled_by(48, _ => if rng.below(4) == 0 { Size(speed) } else { Size(0) })
+    needs = List.filled_by(6, _ => (Size(rng.below(20)), Size(1 + rng.below(48))))
+    demands.push(demand(limits, needs.sorted_by(need => need.1)))
+  }
+
+  problem = Problem { room: List.filled(48, Size(30 + rng.below(30))), demands }
+  expect check_valid(problem, solve(problem, random_promises(edit rng, problem)))
 }
