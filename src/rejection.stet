@@ -3,4 +3,8 @@ pub type Rejection =
   | unknown  // It isn't a command that this caller has, or has the wrong number of arguments.
   | denied   // The token is wrong, or has been replaced.
   | bad      // An argument is malformed or out of range.
+  | missing  // There's no such lesson.
+  | exists   // A different lesson already has that name.
+  | order    // An earlier piece has to come first.
+  | damaged  // The bytes don't match their hash.
   | full     // The school has as many pupils, towns or lessons as it may.

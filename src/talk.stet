@@ -6,10 +6,13 @@ import server/auth_throttle
 import server/config
 import server/listener { Connection }
 import server/rules
+import ./lessons
 import ./protocol
+import ./reports
 import ./pupils
 import ./rejection { Rejection }
 import ./state { database }
+import ./values { piece_size }
 
 const max_greeting_size = 1_024
 const max_line_size = 32_768
@@ -18,6 +21,7 @@ pub const options: listener.Options = listener.Options {
   idle_timeout: 10m,
   request_read_timeout: 5m,
   shutdown_timeout: 4s,
+  memory_per_connection: 4 * piece_size,
 }
 
 pub fn handle_connection(edit connection: Connection, teachers: config.Tokens) {
@@ -48,7 +52,7 @@ fn converse(edit connection: Connection, teachers: config.Tokens) {
   loop {
     connection.mark_idle()  // A shutdown doesn't wait for a connection that is between requests.
     line = connection.read_line(max_line_size)
-    reply = answer_teacher(line) catch Rejection(reason) {
+    reply = answer_teacher(edit connection, line) catch Rejection(reason) {
       // The client may be speaking another protocol, so its later lines mustn't run as commands.
       if reason is :unknown { fail reason }
       "ERR {reason.name}\n"
@@ -58,12 +62,28 @@ fn converse(edit connection: Connection, teachers: config.Tokens) {
   }
 }
 
-fn answer_teacher(line: [u8]) -> Text {
+fn answer_teacher(edit connection: Connection, line: [u8]) -> Text {
   match protocol.parse_teacher_request(line) {
     :enroll(name, town) => {
       token = codec.hex(Random.bytes(16))
       database.change(rules.no_caller(), (state, _) => pupils.enroll(edit state, name, town, token))
       "OK {token}\n"
     }
+    :announce(name, size, digest, due) => {
+      stored = database.change(
+        rules.no_caller(),
+        (state, _) => lessons.announce(edit state, name, size, digest, due),
+      )
+      "OK {stored}\n"
+    }
+    :put(name, index, size) => {
+      bytes = connection.read_exact(size)
+      stored = database.change(
+        rules.no_caller(),
+        (state, _) => lessons.put(edit state, name, index, bytes),
+      )
+      "OK {stored else fail Rejection.damaged}\n"
+    }
+    :list_lessons => reports.all_lessons(database.state())
   }
 }

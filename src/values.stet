@@ -11,6 +11,12 @@ fn is_name(text: Str) -> Bool {
     and text.chars.all(c => c != ',' and not c.is_space() and not c.is_unsafe_to_print())
 }
 
+// Lessons are sent in pieces of this many bytes, though a lesson's last piece may be shorter.
+pub const piece_size = 65_536
+
+pub type LessonSize = Int where 1 <= it <= 1 << 30  // In bytes.
+pub type PieceSize = Int where 1 <= it <= piece_size
+
 // A SHA-256 hash.
 pub type Digest = [u8; 32]
 

@@ -1,0 +1,67 @@
+// Uploading lessons. A teacher announces a lesson's size and hash, and then sends its pieces in
+// order. It's ready for pupils once the whole matches that hash.
+import sha256 { Sha256 }
+import ./hours { Hour }
+import ./rejection { Rejection }
+import ./state { Lesson, LessonStatus, max_lessons, Piece, State }
+import ./values { Digest, LessonSize, Name, piece_size }
+
+// Returns how many pieces are stored. Announcing a lesson again changes only when it's due.
+pub fn announce(
+  edit state: State,
+  name: Name,
+  size: LessonSize,
+  digest: Digest,
+  due: Hour,
+) -> Size {
+  if state.lessons.get(name) is some(lesson) {
+    if lesson.size != size or lesson.digest != digest { fail Rejection.exists }
+    state.lessons.put(name, Lesson { ..lesson, due })
+    return stored_count(lesson)
+  }
+
+  if state.lessons.size() >= max_lessons { fail Rejection.full }
+  state.lessons.insert(name, Lesson { size, digest, due, status: nothing_uploaded() })
+  0
+}
+
+// Returns how many pieces are now stored, or none if this was the last and the lesson doesn't match
+// its hash. The upload then starts again. A piece that's sent twice is only compared.
+pub fn put(edit state: State, name: Name, index: Size, bytes: [u8]) -> Size? {
+  var lesson = state.lessons.get(name) else fail Rejection.missing
+  digest = sha256.sha256(bytes)
+  if index < stored_count(lesson) {
+    if state.piece_digests.get((name, index)) != digest { fail Rejection.exists }
+    return stored_count(lesson)
+  }
+
+  :uploading(stored, hash_state) = lesson.status else fail Rejection.bad
+  if index > stored { fail Rejection.order }
+  if bytes.size != min(piece_size, lesson.size - index * piece_size) { fail Rejection.bad }
+  state.pieces.put((name, index), Piece { bytes: copy bytes })
+  state.piece_digests.put((name, index), digest)
+
+  var hash = Sha256.restore_state(hash_state) else panic("it came from save_state")
+  hash.add(bytes)
+  is_last = index + 1 == lesson.piece_count()
+  is_damaged = is_last and hash.digest() != lesson.digest
+  lesson.status = if is_damaged {
+    nothing_uploaded()
+  } else if is_last {
+    :ready
+  } else {
+    :uploading(index + 1, copy hash.save_state()[..])
+  }
+
+  state.lessons.put(name, lesson)
+  if is_damaged { none } else { index + 1 }
+}
+
+pub fn stored_count(lesson: Lesson) -> Size {
+  match lesson.status {
+    :uploading(stored, _) => stored
+    :ready => lesson.piece_count()
+  }
+}
+
+fn nothing_uploaded() -> LessonStatus { :uploading(0, copy Sha256().save_state()[..]) }
