@@ -5,6 +5,48 @@ import time
 // Hours since the start of 1970, up to the end of the year 9999.
 pub type Hour = Int where 0 <= it < 70_389_528
 
+// How many hours a plan covers, starting with the current one.
+pub const horizon = 14 * 24
+
+// The hours from `from` up to, but not including, `until`.
+pub data Span { from: Hour, until: Hour } where from < until
+
+// Five minutes of an hour. A plan holds for one slot, since what fits in an hour shrinks as it
+// goes.
+pub data Slot { hour: Hour, position: Int } where 0 <= position < slots_per_hour
+
+const slots_per_hour = 12
+
+pub fn Slot.at(moment: Moment) -> Slot {
+  slots = moment.seconds().floor_div(3_600 / slots_per_hour)
+  Slot {
+    hour: Hour.of(slots.floor_div(slots_per_hour)) else panic("the clock is before 1970"),
+    position: slots.floor_mod(slots_per_hour),
+  }
+}
+
+// The part of an hourly amount that fits in this slot and the rest of its hour.
+pub fn Slot.rest_of_hour(self, amount: Size) -> Size {
+  (amount * (slots_per_hour - @position)).ceil_div(slots_per_hour)
+}
+
+// Returns none if the hour is over, or is past the horizon.
+pub fn Slot.hours_until(self, hour: Hour) -> Size? {
+  if @hour <= hour < @hour + horizon { hour - @hour } else { none }
+}
+
+// The spans' hours that aren't over, in order and once each. Returns none if any is past the
+// horizon.
+pub fn Slot.hours_in(self, spans: [Span]) -> List<Hour>? {
+  if spans.any(span => span.until > @hour + horizon) { return none }
+  var hours = List<Hour>()
+  for hour in @hour..@hour + horizon {
+    if spans.any(span => span.from <= hour < span.until) { hours.push(hour) }
+  }
+
+  hours
+}
+
 // Reads an hour such as 2027-03-01T09Z or 2027-03-01T11+02.
 pub fn parse(word: Str) -> Hour? {
   zone = match try word.bytes.slice(13, word.size)?.utf8() {
@@ -28,3 +70,11 @@ expect [
 ].all(word => parse(word) is none)
 
 test "an hour reads back as it was written" (hour: Hour) { expect parse(format(hour)) == hour }
+
+test "spans may overlap, come in any order and begin in the past" {
+  now = Slot { hour: 10, position: 11 }
+  spans = [Span { from: 13, until: 15 }, Span { from: 0, until: 11 }, Span { from: 14, until: 16 }]
+  expect now.hours_in(spans) == [10, 13, 14, 15]
+  expect now.hours_in([Span { from: 345, until: 346 }]) == [345]
+  expect now.hours_in([Span { from: 345, until: 347 }]) is none
+}

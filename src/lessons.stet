@@ -17,6 +17,7 @@ pub fn announce(
   if state.lessons.get(name) is some(lesson) {
     if lesson.size != size or lesson.digest != digest { fail Rejection.exists }
     state.lessons.put(name, Lesson { ..lesson, due })
+    if lesson.due != due { state.ask_for_new_plan() }
     return stored_count(lesson)
   }
 
@@ -53,6 +54,7 @@ pub fn put(edit state: State, name: Name, index: Size, bytes: [u8]) -> Size? {
     :uploading(index + 1, copy hash.save_state()[..])
   }
 
+  if lesson.status is :ready { state.ask_for_new_plan() }
   state.lessons.put(name, lesson)
   if is_damaged { none } else { index + 1 }
 }

@@ -1,7 +1,10 @@
 // These tests run the real main on a simulated network, disk and clock.
 import codec
 import sha256
-import server/scenarios { checkpoint, close, power_loss, send_sigterm, start, write_bytes }
+import tasks
+import server/scenarios {
+  checkpoint, close, move_clock, power_loss, send_sigterm, start, write_bytes,
+}
 
 with scenarios
 
@@ -124,5 +127,127 @@ test "the bytes after a malformed PUT aren't run as commands" {
     reply = write_bytes("teacher", "PUT maths 0 65537\nLESSONS\n", 1s)
     expect reply.bytes() == "ERR unknown\n"
     expect reply.is_closed()
+  })
+}
+
+// ## Plans
+
+fn publish(lesson: Str, count: Int, due: Int) {
+  expect announce(lesson, count, due) == "OK 0"
+  for index in 0..count {
+    expect put(lesson, index, piece_of(lesson, index, count)) == "OK {index + 1}"
+  }
+}
+
+fn set_capacity(pieces: Int) { expect send("teacher", "CAPACITY {pieces}") == "OK" }
+
+// Enrolls a pupil, and signs in a connection of the same name. Returns the token.
+fn join(pupil: Str, town: Str = "sumy") -> Text {
+  token = enroll(pupil, town)
+  expect send(pupil, "PUPIL {pupil} {token}") == "OK"
+  token
+}
+
+fn span(from: Int, until: Int) -> Text { "{at(from)}/{at(until)}" }
+
+// Sends a request for a listing, and returns its lines with the date left out.
+fn listed(connection: Str, request: Str) -> List<Text> {
+  lines = send(connection, request).replace("2027-03-01T", "").lines().map(line => copy line)
+  expect lines[0] == "OK {lines.size - 1}"
+  copy lines[1..]
+}
+
+fn times(pupil: Str, request: Str = "PLAN") -> List<Text> {
+  listed(pupil, request).filter_map(line => line.strip_prefix("call ").map(rest => copy rest))
+}
+
+test "a flexible pupil is moved aside for one with only one chance" {
+  with_school(() => {
+    set_capacity(3)
+    publish("maths", 3, due: 14)
+    for pupil in ["flexible", "once"] { _ = join(pupil) }
+
+    expect times("flexible", "CALL 5 maths {span(10, 11)},{span(12, 13)}") == ["10Z maths 3"]
+    expect listed("once", "CALL 5 maths {span(10, 11)}")
+      == ["call 10Z maths 3", "lesson maths planned 3 short 0"]
+    expect times("flexible") == ["12Z maths 3"]
+  })
+}
+
+test "a plan follows the lessons as they're uploaded and put off" {
+  with_school(() => {
+    set_capacity(9)
+    _ = join("ann")
+    expect listed("ann", "CALL 1 art,art {span(10, 15)}") == ["lesson art unknown"]
+    expect announce("art", 2, due: 11) == "OK 0"
+    expect listed("ann", "PLAN") == ["lesson art planned 0 short 2"]
+
+    publish("art", 2, due: 11)
+    expect listed("ann", "PLAN") == ["call 10Z art 1", "lesson art planned 1 short 1"]
+    expect announce("art", 2, due: 12) == "OK 2"
+    expect times("ann") == ["10Z art 1", "11Z art 1"]
+  })
+}
+
+test "only what's left of the current hour is planned" {
+  with_school(() => {
+    set_capacity(9)
+    publish("maths", 4, due: 12)
+    _ = join("ann")
+    expect times("ann", "CALL 4 maths {span(9, 11)}") == ["09Z maths 4"]
+    move_clock(45m)
+    expect times("ann") == ["09Z maths 1", "10Z maths 3"]
+  })
+}
+
+test "pupils who call at once never share the last place" {
+  with_school(() => {
+    set_capacity(2)
+    publish("maths", 1, due: 12)
+    pupils = ["ann", "bo", "cy"]
+    for pupil in pupils { _ = join(pupil) }
+
+    simulate(only: [], () => {
+      _ = tasks.map(pupils, pupil => listed(pupil, "CALL 1 maths {span(10, 11)}"))
+    })
+
+    expect pupils.map(pupil => times(pupil).size) == [1, 1, 0]
+  })
+}
+
+test "a call that's rejected leaves the last one in force" {
+  with_school(() => {
+    set_capacity(9)
+    publish("maths", 1, due: 12)
+    _ = join("ann")
+    expect times("ann", "CALL 1 maths {span(10, 11)}") == ["10Z maths 1"]
+    too_many = List.filled_by(101, number => "lesson-{number}").join(",")
+    for call in ["-1 - -", "1000000001 - -", "1 a,,b -", "1 {too_many} -", "1 - {span(11, 11)}"] {
+      expect send("ann", "CALL {call}") == "ERR bad"
+    }
+
+    expect send("ann", "CALL 1 - {at(9)}/2027-03-15T10Z") == "ERR far"
+    expect times("ann") == ["10Z maths 1"]
+  })
+}
+
+test "a device that calls without end is slowed, and can still see its plan" {
+  with_school(() => {
+    _ = join("ann")
+    expect send("ann", "CALL 1 - -\n".repeat(120) + "CALL 1 - -").ends_with("OK 0\nERR busy")
+    expect send("ann", "PLAN") == "OK 0"
+  })
+}
+
+test "a token is good for one pupil, until it's replaced" {
+  with_school(() => {
+    token = join("ann")
+    _ = join("bo")
+    expect send("as bo", "PUPIL bo {token}") == "ERR denied"
+    expect send("as teacher", "TEACHER {token}") == "ERR denied"
+    expect send("bo", "CAPACITY 0") == "ERR unknown"
+
+    _ = enroll("ann", "sumy")
+    expect send("ann", each("PLAN", "LESSONS", "CALL 1 - -")) == "ERR denied"
   })
 }

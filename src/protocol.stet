@@ -1,22 +1,32 @@
 // Parses a line into a request. README.md lists the commands.
 import arrays
 import codec
-import ./hours { Hour }
+import ./hours { Hour, Span }
 import ./rejection { Rejection }
-import ./values { Digest, LessonSize, Name, PieceSize }
+import ./state { max_lessons_per_pupil }
+import ./values { Digest, LessonSize, Name, PieceSize, Rate }
 
 // The first line of a connection.
-pub type Greeting = teacher(token: Text)
+pub type Greeting = teacher(token: Text) | pupil(Credentials)
+
+pub data Credentials { pupil: Name, token: Text }
 
 pub type TeacherRequest =
   | enroll(pupil: Name, town: Name)
   | announce(lesson: Name, size: LessonSize, digest: Digest, due: Hour)
   | put(lesson: Name, index: Size, size: PieceSize)
   | list_lessons
+  | set_capacity(pieces: Rate)
+
+pub type PupilRequest =
+  | call(speed: Rate, lessons: List<Name>, online: List<Span>)
+  | show_plan
+  | list_lessons
 
 pub fn parse_greeting(line: [u8]) -> Greeting {
   match words_of(line)[..] {
     ["TEACHER", token] => :teacher(token)
+    ["PUPIL", pupil, token] => :pupil(Credentials { pupil: parse_name(pupil), token })
     else => fail Rejection.unknown
   }
 }
@@ -34,6 +44,17 @@ pub fn parse_teacher_request(line: [u8]) -> TeacherRequest {
     ["PUT", lesson, index, size] => parse_put(lesson, index, size) catch _ {
       fail Rejection.unknown
     }
+    ["LESSONS"] => :list_lessons
+    ["CAPACITY", pieces] => :set_capacity(parse_rate(pieces))
+    else => fail Rejection.unknown
+  }
+}
+
+pub fn parse_pupil_request(line: [u8]) -> PupilRequest {
+  match words_of(line)[..] {
+    ["CALL", speed, lessons, online] =>
+      :call(parse_rate(speed), parse_lessons(lessons), parse_spans(online))
+    ["PLAN"] => :show_plan
     ["LESSONS"] => :list_lessons
     else => fail Rejection.unknown
   }
@@ -53,6 +74,27 @@ fn parse_number(word: Str) -> Size {
 }
 
 fn parse_hour(word: Str) -> Hour { hours.parse(word) else fail Rejection.bad }
+
+fn parse_rate(word: Str) -> Rate { Rate.of(parse_number(word)) else fail Rejection.bad }
+
+fn items_of(list: Str) -> List<Str> {
+  if list == "-" { [] } else { list.split(',').list() }
+}
+
+fn parse_lessons(list: Str) -> List<Name> {
+  names = items_of(list)
+  if names.size > max_lessons_per_pupil { fail Rejection.bad }
+  names.map(name => parse_name(name))
+}
+
+fn parse_spans(list: Str) -> List<Span> {
+  items_of(list).map(item => {
+    (first, rest) = item.cut('/')
+    (from, until) = (parse_hour(first), parse_hour(rest else fail Rejection.bad))
+    if from >= until { fail Rejection.bad }
+    Span { from, until }
+  })
+}
 
 fn parse_digest(word: Str) -> Digest {
   bytes = codec.from_hex(word) else fail Rejection.bad

@@ -1,8 +1,10 @@
 // The school's pupils, and the tokens that their devices sign in with.
 import sha256
+import ./hours { Hour }
+import ./protocol { Credentials }
 import ./rejection { Rejection }
-import ./state { max_pupils, Pupil, State }
-import ./values { Name }
+import ./state { Call, max_pupils, Pupil, State }
+import ./values { Name, Rate }
 
 // Enrolling a pupil again replaces their town and their token, and keeps everything else.
 pub fn enroll(edit state: State, name: Name, town: Name, token: Str) {
@@ -14,4 +16,27 @@ pub fn enroll(edit state: State, name: Name, town: Name, token: Str) {
 
   if state.pupils.size() >= max_pupils { fail Rejection.full }
   state.pupils.insert(name, Pupil { town, token_digest })
+}
+
+// Shows that a request came with this pupil's current token.
+pub check Device { pub name: Name, pub pupil: Pupil }
+
+pub fn sign_in(state: State, credentials: Credentials) -> Device {
+  pupil = state.pupils.get(credentials.pupil) else fail Rejection.denied
+  if sha256.sha256(credentials.token) != pupil.token_digest { fail Rejection.denied }
+  Device { name: credentials.pupil, pupil }
+}
+
+// Replaces all that the device said before. A lesson needn't have been uploaded yet.
+pub fn record_call(
+  edit state: State,
+  device: Device,
+  speed: Rate,
+  lessons: [Name],
+  online: [Hour],
+) {
+  call = Call { speed, lessons: Set.of(lessons).keys().sorted(), online: copy online }
+  if device.pupil.call == call { return }
+  state.pupils.put(device.name, Pupil { ..device.pupil, call })
+  state.ask_for_new_plan()
 }

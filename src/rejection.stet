@@ -7,4 +7,6 @@ pub type Rejection =
   | exists   // A different lesson already has that name.
   | order    // An earlier piece has to come first.
   | damaged  // The bytes don't match their hash.
+  | far      // An hour is more than 14 days ahead.
+  | busy     // The device has called too often.
   | full     // The school has as many pupils, towns or lessons as it may.

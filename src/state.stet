@@ -1,13 +1,24 @@
 // The stored data, and the rules that every change to it has to follow.
 import server/saved_state
 import server/store
-import ./hours { Hour }
-import ./values { Digest, LessonSize, Name, piece_size }
+import ./hours { Hour, Slot }
+import ./values { Digest, LessonSize, Name, piece_size, Rate }
 
 pub const max_pupils = 2_000
 pub const max_lessons = 10_000
+pub const max_lessons_per_pupil = 100
 
-pub data Pupil { town: Name, token_digest: Digest }
+// `call` is none until the pupil's device first calls.
+pub data Pupil { town: Name, token_digest: Digest, call: Call? = none }
+
+// What a device last said. Any hour that it didn't list counts as an outage.
+pub data Call { speed: Rate, lessons: List<Name>, online: List<Hour> }
+
+// A calling time, and how many pieces of a lesson are left to fetch in it.
+pub data Appointment { hour: Hour, lesson: Name, pieces: Size }
+
+// A pupil's appointments, in order.
+pub data Schedule { appointments: List<Appointment> }
 
 // `due` is the hour by whose start the pupils have to have it.
 pub data Lesson { size: LessonSize, digest: Digest, due: Hour, status: LessonStatus }
@@ -28,6 +39,12 @@ pub type State {
   pub pieces: store.Table<PieceKey, Piece, store.OnDisk> = store.Table(),
   // These are apart from the pieces so that a confirmation doesn't have to read the disk.
   pub piece_digests: store.Table<PieceKey, Digest> = store.Table(),
+  pub schedules: store.Table<Name, Schedule> = store.Table(),
+  pub readonly usual_capacity: Rate = 0,
+  // This counts the changes that call for a new plan.
+  pub readonly revision: Int = 0,
+  pub planned_revision: Int = 0,
+  pub planned_slot: Slot? = none,
 }
 
 pub State is store.Tables
@@ -36,4 +53,15 @@ pub const database = saved_state.Database<State>.new()
 
 pub State is saved_state.Stored {
   fn rules(_before: State, _after: State, edit _tx: saved_state.Tx) {}
+}
+
+pub fn State.ask_for_new_plan(edit self) { @revision += 1 }
+
+pub fn State.appointments(self, pupil: Name) -> List<Appointment> {
+  @schedules.get(pupil)?.appointments else []
+}
+
+pub fn State.set_usual_capacity(edit self, pieces: Rate) {
+  @usual_capacity = pieces
+  @ask_for_new_plan()
 }

@@ -1,14 +1,12 @@
-// Handles one connection. A request gets its reply only once its changes are safely on disk.
-import codec
+// Handles one connection.
 import error
 import net
+import tasks
 import server/auth_throttle
 import server/config
 import server/listener { Connection }
-import server/rules
-import ./lessons
-import ./protocol
-import ./reports
+import ./commands
+import ./protocol { Greeting }
 import ./pupils
 import ./rejection { Rejection }
 import ./state { database }
@@ -18,6 +16,7 @@ const max_greeting_size = 1_024
 const max_line_size = 32_768
 
 pub const options: listener.Options = listener.Options {
+  limits: tasks.Limits { cpu: :per_slice(60s) },  // The largest plans take a few seconds.
   idle_timeout: 10m,
   request_read_timeout: 5m,
   shutdown_timeout: 4s,
@@ -43,47 +42,38 @@ pub fn send_goodbye(_socket: net.Conn, _reason: listener.EndReason) {}
 // Signs the caller in, and answers requests until a failure ends the connection.
 fn converse(edit connection: Connection, teachers: config.Tokens) {
   connection.mark_idle()
-  :teacher(token) = protocol.parse_greeting(connection.read_line(max_greeting_size))
-  if auth_throttle.verify_token_text(connection.socket, token, teachers) is not :valid(_) {
-    fail Rejection.denied
-  }
-
+  caller = protocol.parse_greeting(connection.read_line(max_greeting_size))
+  check_token(connection, caller, teachers)
   connection.send("OK\n")
   loop {
     connection.mark_idle()  // A shutdown doesn't wait for a connection that is between requests.
     line = connection.read_line(max_line_size)
-    reply = answer_teacher(edit connection, line) catch Rejection(reason) {
-      // The client may be speaking another protocol, so its later lines mustn't run as commands.
-      if reason is :unknown { fail reason }
-      "ERR {reason.name}\n"
+    reply = answer(edit connection, caller, line) catch Rejection(reason) {
+      // After :unknown, the client may be speaking another protocol, so its later lines mustn't
+      // run.
+      if reason is :unknown | :denied { fail reason }
+      "ERR {reason.name}\n".into_bytes()
     }
 
     connection.send(reply)
   }
 }
 
-fn answer_teacher(edit connection: Connection, line: [u8]) -> Text {
-  match protocol.parse_teacher_request(line) {
-    :enroll(name, town) => {
-      token = codec.hex(Random.bytes(16))
-      database.change(rules.no_caller(), (state, _) => pupils.enroll(edit state, name, town, token))
-      "OK {token}\n"
+fn check_token(connection: Connection, caller: Greeting, teachers: config.Tokens) {
+  match caller {
+    :teacher(token) => {
+      outcome = auth_throttle.verify_token_text(connection.socket, token, teachers)
+      if outcome is not :valid(_) { fail Rejection.denied }
     }
-    :announce(name, size, digest, due) => {
-      stored = database.change(
-        rules.no_caller(),
-        (state, _) => lessons.announce(edit state, name, size, digest, due),
-      )
-      "OK {stored}\n"
-    }
-    :put(name, index, size) => {
-      bytes = connection.read_exact(size)
-      stored = database.change(
-        rules.no_caller(),
-        (state, _) => lessons.put(edit state, name, index, bytes),
-      )
-      "OK {stored else fail Rejection.damaged}\n"
-    }
-    :list_lessons => reports.all_lessons(database.state())
+    // A pupil's token is 16 random bytes, so guesses needn't be slowed.
+    :pupil(credentials) => _ = pupils.sign_in(database.state(), credentials)
+  }
+}
+
+fn answer(edit connection: Connection, caller: Greeting, line: [u8]) -> List<u8> {
+  match caller {
+    :teacher(_) =>
+      commands.run_for_teacher(edit connection, protocol.parse_teacher_request(line)).into_bytes()
+    :pupil(credentials) => commands.run_for_pupil(credentials, protocol.parse_pupil_request(line))
   }
 }

@@ -17,6 +17,9 @@ pub const piece_size = 65_536
 pub type LessonSize = Int where 1 <= it <= 1 << 30  // In bytes.
 pub type PieceSize = Int where 1 <= it <= piece_size
 
+// A device's speed or the school's capacity, in pieces an hour. The most is over 100 Gbit/s.
+pub type Rate = Int where 0 <= it <= 1_000_000_000
+
 // A SHA-256 hash.
 pub type Digest = [u8; 32]
 

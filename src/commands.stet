@@ -1,0 +1,89 @@
+// Carries out each request, and returns its reply once its changes are safely on disk.
+import codec
+import server/listener { Connection }
+import server/marks
+import server/rate
+import server/rules
+import ./hours { Slot }
+import ./lessons
+import ./planning
+import ./protocol { Credentials, PupilRequest, TeacherRequest }
+import ./pupils
+import ./rejection { Rejection }
+import ./reports
+import ./state { database, State }
+
+// Each call can cost a new plan, so one faulty device mustn't make them without end.
+const call_rate = rate.Rate { name: "calls", n: 120, per: 1h }
+
+pub fn run_for_teacher(edit connection: Connection, request: TeacherRequest) -> Text {
+  match request {
+    :enroll(name, town) => {
+      token = codec.hex(Random.bytes(16))
+      change((state, _) => pupils.enroll(edit state, name, town, token))
+      "OK {token}\n"
+    }
+    :announce(name, size, digest, due) => {
+      "OK {change((state, _) => lessons.announce(edit state, name, size, digest, due))}\n"
+    }
+    :put(name, index, size) => {
+      bytes = connection.read_exact(size)
+      stored = change((state, _) => lessons.put(edit state, name, index, bytes))
+      "OK {stored else fail Rejection.damaged}\n"
+    }
+    :list_lessons => reports.all_lessons(database.state())
+    :set_capacity(pieces) => {
+      change((state, _) => state.set_usual_capacity(pieces))
+      "OK\n"
+    }
+  }
+}
+
+// The token is checked again for each request, since a connection can outlive it.
+pub fn run_for_pupil(credentials: Credentials, request: PupilRequest) -> List<u8> {
+  match request {
+    :call(speed, wanted, online) => {
+      if not rate.spend(call_rate, credentials.pupil, 1) { fail Rejection.busy }
+      change((state, now) => {
+        device = pupils.sign_in(state, credentials)
+        pupils.record_call(edit state, device, speed, wanted, hours_in(online, now))
+      })
+
+      plan_for(credentials)
+    }
+    :show_plan => plan_for(credentials)
+    :list_lessons => {
+      state = database.state()
+      _ = pupils.sign_in(state, credentials)
+      reports.all_lessons(state).into_bytes()
+    }
+  }
+}
+
+fn plan_for(credentials: Credentials) -> List<u8> {
+  with_fresh_plan((state, _) => reports.plan(state, pupils.sign_in(state, credentials)))
+    .into_bytes()
+}
+
+fn hours_in(spans: [hours.Span], now: Slot) -> List<hours.Hour> {
+  now.hours_in(spans) else fail Rejection.far
+}
+
+// Runs `apply` on a draft of the State. If it fails, its edits are discarded.
+fn change<T: Copy + Owned>(
+  apply: pure fn(edit State, Slot) -> T fails Rejection allowing marks.Rows,
+) -> T {
+  database.change(rules.no_caller(), (state, tx) => apply(edit state, Slot.at(tx.now)))
+}
+
+// Whatever shows or uses the plan goes through here. So the plan is brought up to date before
+// anyone can see that it isn't, and no timer has to notice a missed appointment.
+fn with_fresh_plan<T: Copy + Owned>(
+  apply: pure fn(edit State, Slot) -> T fails Rejection allowing marks.Rows,
+) -> T {
+  seen_revision = database.state().revision
+  change((state, now) => {
+    planning.catch_up(edit state, seen_revision, now)
+    apply(edit state, now)
+  })
+}

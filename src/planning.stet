@@ -1,0 +1,88 @@
+// Turns the school's state into an allocation problem, and its solution into appointments.
+import ./allocation { Demand, Need, Problem }
+import ./flow
+import ./hours { horizon, Hour, Slot }
+import ./state { Appointment, Call, Lesson, Schedule, State }
+import ./values { Name }
+
+// A pupil in the problem, and the lesson of each of their needs.
+data Row { pupil: Name, lessons: List<Name> }
+
+// Makes a new plan, unless the current one is from this slot and covers the revision that the
+// caller saw. When many devices call at once, one plan therefore serves all that were waiting.
+pub fn catch_up(edit state: State, seen_revision: Int, now: Slot) {
+  if state.planned_slot != now or state.planned_revision < seen_revision { replan(edit state, now) }
+}
+
+pub fn replan(edit state: State, now: Slot) {
+  open_lessons = lessons_to_plan(state, now)
+  var rows = List<Row>(), demands = List<Demand>(), promised = flow.Grid()
+  for (name, pupil) in state.pupils.all().to_list() {
+    call = pupil.call else continue
+    wanted = needs_of(call, open_lessons, now)
+    rows.push(Row { pupil: name, lessons: wanted.map(((lesson, _)) => lesson) })
+    demands.push(Demand { limits: limits_of(call, now), needs: wanted.map(((_, need)) => need) })
+    promised.push(by_hour(state.appointments(name), now))
+  }
+
+  plan = flow.solve(Problem { room: room_of(state, now), demands }, promised)
+  for at, row in rows {
+    appointments = plan[at].map(booking => Appointment {
+      hour: now.hour + booking.hour,
+      lesson: row.lessons[booking.need],
+      pieces: booking.pieces,
+    })
+
+    if appointments != state.appointments(row.pupil) {
+      state.schedules.put(row.pupil, Schedule { appointments })
+    }
+  }
+
+  state.planned_slot = now
+  state.planned_revision = state.revision
+}
+
+fn lessons_to_plan(state: State, now: Slot) -> Map<Name, Lesson> {
+  var lessons = state.lessons.all().to_map()
+  lessons.retain((_, lesson) => lesson.status is :ready and lesson.due > now.hour)
+  lessons
+}
+
+// In order of their deadlines, and then of their names.
+fn needs_of(call: Call, open_lessons: Map<Name, Lesson>, now: Slot) -> List<(Name, Need)> {
+  var wanted = List<(Hour, Name, Size)>()
+  for name in call.lessons {
+    lesson = open_lessons.get(name) else continue
+    wanted.push((lesson.due, name, lesson.piece_count()))
+  }
+
+  wanted.sort()
+
+  // Nobody has declared an hour past the horizon, so a later deadline is as good as that one.
+  wanted.map(((due, name, pieces)) => (name, Need { pieces, due: min(due - now.hour, horizon) }))
+}
+
+fn limits_of(call: Call, now: Slot) -> List<Size> {
+  var limits = List.filled(horizon, Size(0))
+  for hour in call.online {
+    if now.hours_until(hour) is some(at) { limits[at] = call.speed }
+  }
+
+  limits[0] = now.rest_of_hour(limits[0])
+  limits
+}
+
+fn room_of(state: State, now: Slot) -> List<Size> {
+  var room = List.filled(horizon, Size(state.usual_capacity))
+  room[0] = now.rest_of_hour(room[0])
+  room
+}
+
+fn by_hour(appointments: [Appointment], now: Slot) -> List<Size> {
+  var pieces = List.filled(horizon, Size(0))
+  for appointment in appointments {
+    if now.hours_until(appointment.hour) is some(at) { pieces[at] += appointment.pieces }
+  }
+
+  pieces
+}
