@@ -12,6 +12,7 @@ import ./pupils
 import ./rejection { Rejection }
 import ./reports
 import ./state { database, State }
+import ./supply
 
 // Each call can cost a new plan, so one faulty device mustn't make them without end.
 const call_rate = rate.Rate { name: "calls", n: 120, per: 1h }
@@ -32,10 +33,16 @@ pub fn run_for_teacher(edit connection: Connection, request: TeacherRequest) -> 
       "OK {stored else fail Rejection.damaged}\n"
     }
     :list_lessons => reports.all_lessons(database.state())
-    :set_capacity(pieces) => {
-      change((state, _) => state.set_usual_capacity(pieces))
+    :set_usual_capacity(pieces) => {
+      change((state, _) => supply.set_usual_capacity(edit state, pieces))
       "OK\n"
     }
+    :set_special_capacity(pieces, spans) => {
+      change((state, now) => supply.set_special_capacity(edit state, pieces, hours_in(spans, now)))
+      "OK\n"
+    }
+    :set_cuts(town, spans) =>
+      "OK {change((state, now) => supply.set_cuts(edit state, town, hours_in(spans, now)))}\n"
   }
 }
 

@@ -251,3 +251,50 @@ test "a token is good for one pupil, until it's replaced" {
     expect send("ann", each("PLAN", "LESSONS", "CALL 1 - -")) == "ERR denied"
   })
 }
+
+test "a town's power cut overrides what its devices expect, until it's lifted" {
+  with_school(() => {
+    set_capacity(9)
+    publish("maths", 1, due: 14)
+    call = "CALL 1 maths {span(10, 13)}"
+    for (pupil, town) in [("ann", "sumy"), ("bo", "lviv")] {
+      _ = join(pupil, town)
+      expect times(pupil, call) == ["10Z maths 1"]
+    }
+
+    expect send("teacher", "CUTS sumy {span(8, 12)}") == "OK 1"
+    expect times("ann", call) == ["12Z maths 1"]
+    expect times("bo") == ["10Z maths 1"]
+    expect send("teacher", "CUTS sumy {span(9, 14)}") == "OK 1"
+    expect listed("ann", "PLAN") == ["lesson maths planned 0 short 1"]
+    expect send("teacher", "CUTS sumy -") == "OK 1"
+    expect times("ann") == ["10Z maths 1"]
+  })
+}
+
+test "a pupil who moves is under the new town's cuts" {
+  with_school(() => {
+    set_capacity(9)
+    publish("maths", 1, due: 14)
+    expect send("teacher", "CUTS lviv {span(10, 11)}") == "OK 0"
+    _ = join("ann", "sumy")
+    expect times("ann", "CALL 1 maths {span(10, 13)}") == ["10Z maths 1"]
+    close("ann")
+    _ = join("ann", "lviv")
+    expect times("ann") == ["11Z maths 1"]
+  })
+}
+
+test "an hour can have its own capacity" {
+  with_school(() => {
+    set_capacity(2)
+    publish("maths", 4, due: 12)
+    _ = join("ann")
+    expect times("ann", "CALL 9 maths {span(10, 12)}") == ["10Z maths 2", "11Z maths 2"]
+    expect send("teacher", "CAPACITY 0 {span(10, 11)}") == "OK"
+    expect send("teacher", "CAPACITY 3 {span(11, 12)}") == "OK"
+    expect listed("ann", "PLAN") == ["call 11Z maths 3", "lesson maths planned 3 short 1"]
+    expect send("teacher", "CAPACITY usual {span(10, 12)}") == "OK"
+    expect times("ann") == ["10Z maths 2", "11Z maths 2"]
+  })
+}

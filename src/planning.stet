@@ -21,11 +21,13 @@ pub fn replan(edit state: State, now: Slot) {
     call = pupil.call else continue
     wanted = needs_of(call, open_lessons, now)
     rows.push(Row { pupil: name, lessons: wanted.map(((lesson, _)) => lesson) })
-    demands.push(Demand { limits: limits_of(call, now), needs: wanted.map(((_, need)) => need) })
+    limits = from_now(limits_of(call, state.cuts(pupil.town), now), now)
+    demands.push(Demand { limits, needs: wanted.map(((_, need)) => need) })
     promised.push(by_hour(state.appointments(name), now))
   }
 
-  plan = flow.solve(Problem { room: room_of(state, now), demands }, promised)
+  room = from_now(List.filled_by(horizon, at => Size(state.capacity(now.hour + at))), now)
+  plan = flow.solve(Problem { room, demands }, promised)
   for at, row in rows {
     appointments = plan[at].map(booking => Appointment {
       hour: now.hour + booking.hour,
@@ -62,20 +64,38 @@ fn needs_of(call: Call, open_lessons: Map<Name, Lesson>, now: Slot) -> List<(Nam
   wanted.map(((due, name, pieces)) => (name, Need { pieces, due: min(due - now.hour, horizon) }))
 }
 
-fn limits_of(call: Call, now: Slot) -> List<Size> {
+// What a pupil can take in each whole hour, from the current one on.
+fn limits_of(call: Call, cuts: [Hour], now: Slot) -> List<Size> {
+  claim result.size == horizon
+  claim every at in 0..horizon {
+    result[at]
+      == if lists(call.online, now.hour + at) and not lists(cuts, now.hour + at) {
+        call.speed
+      } else {
+        0
+      }
+  }
+
   var limits = List.filled(horizon, Size(0))
   for hour in call.online {
     if now.hours_until(hour) is some(at) { limits[at] = call.speed }
   }
 
-  limits[0] = now.rest_of_hour(limits[0])
+  for hour in cuts {
+    if now.hours_until(hour) is some(at) { limits[at] = 0 }
+  }
+
   limits
 }
 
-fn room_of(state: State, now: Slot) -> List<Size> {
-  var room = List.filled(horizon, Size(state.usual_capacity))
-  room[0] = now.rest_of_hour(room[0])
-  room
+spec fn lists(hours: [Hour], wanted: Int) -> Bool {
+  any hour in hours { hour == wanted }
+}
+
+// Cuts the first of these hourly amounts down to what's left of the current hour.
+fn from_now(take amounts: List<Size>, now: Slot) -> List<Size> {
+  amounts[0] = now.rest_of_hour(amounts[0])
+  amounts
 }
 
 fn by_hour(appointments: [Appointment], now: Slot) -> List<Size> {

@@ -16,7 +16,9 @@ pub type TeacherRequest =
   | announce(lesson: Name, size: LessonSize, digest: Digest, due: Hour)
   | put(lesson: Name, index: Size, size: PieceSize)
   | list_lessons
-  | set_capacity(pieces: Rate)
+  | set_usual_capacity(pieces: Rate)
+  | set_special_capacity(pieces: Rate?, spans: List<Span>)
+  | set_cuts(town: Name, spans: List<Span>)
 
 pub type PupilRequest =
   | call(speed: Rate, lessons: List<Name>, online: List<Span>)
@@ -45,7 +47,10 @@ pub fn parse_teacher_request(line: [u8]) -> TeacherRequest {
       fail Rejection.unknown
     }
     ["LESSONS"] => :list_lessons
-    ["CAPACITY", pieces] => :set_capacity(parse_rate(pieces))
+    ["CAPACITY", pieces] => :set_usual_capacity(parse_rate(pieces))
+    ["CAPACITY", "usual", spans] => :set_special_capacity(none, parse_spans(spans))
+    ["CAPACITY", pieces, spans] => :set_special_capacity(parse_rate(pieces), parse_spans(spans))
+    ["CUTS", town, spans] => :set_cuts(parse_name(town), parse_spans(spans))
     else => fail Rejection.unknown
   }
 }

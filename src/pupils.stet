@@ -11,6 +11,7 @@ pub fn enroll(edit state: State, name: Name, town: Name, token: Str) {
   token_digest = sha256.sha256(token)
   if state.pupils.get(name) is some(pupil) {
     state.pupils.put(name, Pupil { ..pupil, town, token_digest })
+    if town != pupil.town { state.ask_for_new_plan() }
     return
   }
 

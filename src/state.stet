@@ -5,6 +5,7 @@ import ./hours { Hour, Slot }
 import ./values { Digest, LessonSize, Name, piece_size, Rate }
 
 pub const max_pupils = 2_000
+pub const max_towns = 10_000
 pub const max_lessons = 10_000
 pub const max_lessons_per_pupil = 100
 
@@ -13,6 +14,9 @@ pub data Pupil { town: Name, token_digest: Digest, call: Call? = none }
 
 // What a device last said. Any hour that it didn't list counts as an outage.
 pub data Call { speed: Rate, lessons: List<Name>, online: List<Hour> }
+
+// The hours in which a teacher has said that a town has no power, whatever its devices expect.
+pub data Town { cuts: List<Hour> }
 
 // A calling time, and how many pieces of a lesson are left to fetch in it.
 pub data Appointment { hour: Hour, lesson: Name, pieces: Size }
@@ -40,7 +44,9 @@ pub type State {
   // These are apart from the pieces so that a confirmation doesn't have to read the disk.
   pub piece_digests: store.Table<PieceKey, Digest> = store.Table(),
   pub schedules: store.Table<Name, Schedule> = store.Table(),
-  pub readonly usual_capacity: Rate = 0,
+  pub towns: store.Table<Name, Town> = store.Table(max_rows: max_towns),
+  pub usual_capacity: Rate = 0,
+  pub special_capacities: store.Table<Hour, Rate> = store.Table(),
   // This counts the changes that call for a new plan.
   pub readonly revision: Int = 0,
   pub planned_revision: Int = 0,
@@ -61,7 +67,8 @@ pub fn State.appointments(self, pupil: Name) -> List<Appointment> {
   @schedules.get(pupil)?.appointments else []
 }
 
-pub fn State.set_usual_capacity(edit self, pieces: Rate) {
-  @usual_capacity = pieces
-  @ask_for_new_plan()
+pub fn State.cuts(self, town: Name) -> List<Hour> { @towns.get(town)?.cuts else [] }
+
+pub fn State.capacity(self, hour: Hour) -> Rate {
+  @special_capacities.get(hour) else @usual_capacity
 }

@@ -1,0 +1,35 @@
+// What teachers declare about the supply of power and bandwidth.
+import ./hours { Hour }
+import ./rejection { Rejection }
+import ./state { max_towns, State, Town }
+import ./values { Name, Rate }
+
+pub fn set_usual_capacity(edit state: State, pieces: Rate) {
+  state.usual_capacity = pieces
+  state.ask_for_new_plan()
+}
+
+// With none, the hours go back to the usual capacity.
+pub fn set_special_capacity(edit state: State, pieces: Rate?, hours: [Hour]) {
+  for hour in hours {
+    match pieces {
+      some(special) => state.special_capacities.put(hour, special)
+      none => state.special_capacities.remove(hour)
+    }
+  }
+
+  state.ask_for_new_plan()
+}
+
+// Replaces a town's timetable. Returns how many pupils live there, which shows up a misspelling.
+pub fn set_cuts(edit state: State, town: Name, cuts: [Hour]) -> Size {
+  if cuts.is_empty() {
+    state.towns.remove(town)
+  } else {
+    if state.towns.size() >= max_towns and not state.towns.has(town) { fail Rejection.full }
+    state.towns.put(town, Town { cuts: copy cuts })
+  }
+
+  state.ask_for_new_plan()
+  state.pupils.all().values().count(pupil => pupil.town == town)
+}
