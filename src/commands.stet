@@ -4,6 +4,7 @@ import server/listener { Connection }
 import server/marks
 import server/rate
 import server/rules
+import ./delivery { Delivery }
 import ./hours { Slot }
 import ./lessons
 import ./planning
@@ -59,6 +60,16 @@ pub fn run_for_pupil(credentials: Credentials, request: PupilRequest) -> List<u8
       plan_for(credentials)
     }
     :show_plan => plan_for(credentials)
+    :get => reply_with(with_fresh_plan((state, now) => {
+      delivery.next_piece(edit state, pupils.sign_in(state, credentials), now)
+    }))
+    :confirm(lesson, index, digest) => {
+      confirmed = change((state, _) => {
+        delivery.confirm(edit state, pupils.sign_in(state, credentials), lesson, index, digest)
+      })
+
+      "OK {confirmed}\n".into_bytes()
+    }
     :list_lessons => {
       state = database.state()
       _ = pupils.sign_in(state, credentials)
@@ -70,6 +81,15 @@ pub fn run_for_pupil(credentials: Credentials, request: PupilRequest) -> List<u8
 fn plan_for(credentials: Credentials) -> List<u8> {
   with_fresh_plan((state, _) => reports.plan(state, pupils.sign_in(state, credentials)))
     .into_bytes()
+}
+
+fn reply_with(next: Delivery) -> List<u8> {
+  match next {
+    :piece(lesson, index, digest, bytes) =>
+      concat(["PIECE {lesson} {index} {bytes.size} {codec.hex(digest)}\n", bytes])
+    :wait(some(hour)) => "WAIT {hours.format(hour)}\n".into_bytes()
+    :wait(none) => copy "WAIT -\n".bytes
+  }
 }
 
 fn hours_in(spans: [hours.Span], now: Slot) -> List<hours.Hour> {

@@ -25,6 +25,10 @@ pub fn Slot.at(moment: Moment) -> Slot {
   }
 }
 
+pub fn Slot.slots_since(self, earlier: Slot) -> Int {
+  (@hour - earlier.hour) * slots_per_hour + @position - earlier.position
+}
+
 // The part of an hourly amount that fits in this slot and the rest of its hour.
 pub fn Slot.rest_of_hour(self, amount: Size) -> Size {
   (amount * (slots_per_hour - @position)).ceil_div(slots_per_hour)

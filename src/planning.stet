@@ -2,7 +2,7 @@
 import ./allocation { Demand, Need, Problem }
 import ./flow
 import ./hours { horizon, Hour, Slot }
-import ./state { Appointment, Call, Lesson, Schedule, State }
+import ./state { Appointment, Call, Lesson, Line, Schedule, State }
 import ./values { Name }
 
 // A pupil in the problem, and the lesson of each of their needs.
@@ -19,14 +19,20 @@ pub fn replan(edit state: State, now: Slot) {
   var rows = List<Row>(), demands = List<Demand>(), promised = flow.Grid()
   for (name, pupil) in state.pupils.all().to_list() {
     call = pupil.call else continue
-    wanted = needs_of(call, open_lessons, now)
+    if is_overdue(state.line(name), now) { _ = state.forget_in_flight(name) }
+    wanted = needs_of(state, name, call, open_lessons, now)
     rows.push(Row { pupil: name, lessons: wanted.map(((lesson, _)) => lesson) })
-    limits = from_now(limits_of(call, state.cuts(pupil.town), now), now)
+    limits = from_now(
+      limits_of(call, state.cuts(pupil.town), now),
+      state.line(name).sent_in(now.hour),
+      now,
+    )
     demands.push(Demand { limits, needs: wanted.map(((_, need)) => need) })
     promised.push(by_hour(state.appointments(name), now))
   }
 
-  room = from_now(List.filled_by(horizon, at => Size(state.capacity(now.hour + at))), now)
+  capacities = List.filled_by(horizon, at => Size(state.capacity(now.hour + at)))
+  room = from_now(capacities, state.sent_in(now.hour), now)
   plan = flow.solve(Problem { room, demands }, promised)
   for at, row in rows {
     appointments = plan[at].map(booking => Appointment {
@@ -44,6 +50,11 @@ pub fn replan(edit state: State, now: Slot) {
   state.planned_revision = state.revision
 }
 
+// A piece has at least five minutes to be confirmed. After that, it's given another place.
+fn is_overdue(line: Line, now: Slot) -> Bool {
+  line.in_flight is some(piece) and now.slots_since(piece.since) >= 2
+}
+
 fn lessons_to_plan(state: State, now: Slot) -> Map<Name, Lesson> {
   var lessons = state.lessons.all().to_map()
   lessons.retain((_, lesson) => lesson.status is :ready and lesson.due > now.hour)
@@ -51,11 +62,21 @@ fn lessons_to_plan(state: State, now: Slot) -> Map<Name, Lesson> {
 }
 
 // In order of their deadlines, and then of their names.
-fn needs_of(call: Call, open_lessons: Map<Name, Lesson>, now: Slot) -> List<(Name, Need)> {
+fn needs_of(
+  state: State,
+  pupil: Name,
+  call: Call,
+  open_lessons: Map<Name, Lesson>,
+  now: Slot,
+) -> List<(Name, Need)> {
+  line = state.line(pupil)
   var wanted = List<(Hour, Name, Size)>()
   for name in call.lessons {
     lesson = open_lessons.get(name) else continue
-    wanted.push((lesson.due, name, lesson.piece_count()))
+    left = lesson.piece_count()
+      - state.confirmed(pupil, name)
+      - if line.is_carrying(name) { 1 } else { 0 }
+    if left > 0 { wanted.push((lesson.due, name, left)) }
   }
 
   wanted.sort()
@@ -92,9 +113,13 @@ spec fn lists(hours: [Hour], wanted: Int) -> Bool {
   any hour in hours { hour == wanted }
 }
 
-// Cuts the first of these hourly amounts down to what's left of the current hour.
-fn from_now(take amounts: List<Size>, now: Slot) -> List<Size> {
-  amounts[0] = now.rest_of_hour(amounts[0])
+// Cuts the first of these hourly amounts down to what's left of the current hour. More may have
+// been sent than the amount, if that has just been lowered.
+fn from_now(take amounts: List<Size>, sent: Size, now: Slot) -> List<Size> {
+  claim result.size == old amounts.size and result[1..] == (old amounts)[1..]
+  claim result[0] == 0 or sent + result[0] <= (old amounts)[0]
+
+  amounts[0] = min(now.rest_of_hour(amounts[0]), max(amounts[0] - sent, 0))
   amounts
 }
 

@@ -23,6 +23,8 @@ pub type TeacherRequest =
 pub type PupilRequest =
   | call(speed: Rate, lessons: List<Name>, online: List<Span>)
   | show_plan
+  | get
+  | confirm(lesson: Name, index: Size, digest: Digest)
   | list_lessons
 
 pub fn parse_greeting(line: [u8]) -> Greeting {
@@ -60,6 +62,9 @@ pub fn parse_pupil_request(line: [u8]) -> PupilRequest {
     ["CALL", speed, lessons, online] =>
       :call(parse_rate(speed), parse_lessons(lessons), parse_spans(online))
     ["PLAN"] => :show_plan
+    ["GET"] => :get
+    ["GOT", lesson, index, digest] =>
+      :confirm(parse_name(lesson), parse_number(index), parse_digest(digest))
     ["LESSONS"] => :list_lessons
     else => fail Rejection.unknown
   }

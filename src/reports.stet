@@ -19,7 +19,8 @@ pub fn plan(state: State, device: Device) -> Text {
   var lines = appointments.map(each => "call {hours.format(each.hour)} {each.lesson} {each.pieces}")
   for name in device.pupil.call?.lessons else [] {
     lines.push(match state.lessons.get(name) {
-      some(lesson) => "lesson {name} {outlook(name, lesson, appointments).text()}"
+      some(lesson) =>
+        "lesson {name} {outlook(state, device.name, name, lesson, appointments).text()}"
       none => "lesson {name} unknown"
     })
   }
@@ -28,14 +29,26 @@ pub fn plan(state: State, device: Device) -> Text {
 }
 
 // How a pupil stands with a lesson, in pieces.
-data Outlook { planned: Int, short: Int }
+data Outlook { confirmed: Size, planned: Size, short: Size }
 
-fn outlook(name: Name, lesson: Lesson, appointments: [Appointment]) -> Outlook {
-  planned = appointments.sum(each => if each.lesson == name { each.pieces } else { 0 })
-  Outlook { planned, short: lesson.piece_count() - planned }
+fn outlook(
+  state: State,
+  pupil: Name,
+  name: Name,
+  lesson: Lesson,
+  appointments: [Appointment],
+) -> Outlook {
+  confirmed = state.confirmed(pupil, name)
+  left = lesson.piece_count() - confirmed
+  booked = appointments.sum(each => if each.lesson == name { each.pieces } else { 0 })
+  in_flight = if state.line(pupil).is_carrying(name) { 1 } else { 0 }
+
+  // A late confirmation that raced with this request leaves a place that's no longer needed.
+  planned = min(booked + in_flight, left)
+  Outlook { confirmed, planned, short: left - planned }
 }
 
-fn Outlook.text(self) -> Text { "planned {@planned} short {@short}" }
+fn Outlook.text(self) -> Text { "confirmed {@confirmed} planned {@planned} short {@short}" }
 
 fn listing(lines: [Text]) -> Text {
   var reply = "OK {lines.size}\n"

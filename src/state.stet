@@ -24,6 +24,18 @@ pub data Appointment { hour: Hour, lesson: Name, pieces: Size }
 // A pupil's appointments, in order.
 pub data Schedule { appointments: List<Appointment> }
 
+// What a pupil was sent in the last hour in which they fetched anything.
+pub data Line { hour: Hour = 0, sent: Size = 0, in_flight: InFlight? = none }
+
+// A piece that has been sent but not yet confirmed. The plan expects it to arrive.
+pub data InFlight { lesson: Name, since: Slot }
+
+pub fn Line.sent_in(self, hour: Hour) -> Size {
+  if @hour == hour { @sent } else { 0 }
+}
+
+pub fn Line.is_carrying(self, lesson: Name) -> Bool { @in_flight?.lesson == lesson }
+
 // `due` is the hour by whose start the pupils have to have it.
 pub data Lesson { size: LessonSize, digest: Digest, due: Hour, status: LessonStatus }
 
@@ -44,6 +56,11 @@ pub type State {
   // These are apart from the pieces so that a confirmation doesn't have to read the disk.
   pub piece_digests: store.Table<PieceKey, Digest> = store.Table(),
   pub schedules: store.Table<Name, Schedule> = store.Table(),
+  // How many pieces each pupil has confirmed of each lesson.
+  pub progress: store.Table<(Name, Name), Size> = store.Table(),
+  pub lines: store.Table<Name, Line> = store.Table(),
+  // How many pieces the school has sent in each hour.
+  pub sent: store.Table<Hour, Size> = store.Table(),
   pub towns: store.Table<Name, Town> = store.Table(max_rows: max_towns),
   pub usual_capacity: Rate = 0,
   pub special_capacities: store.Table<Hour, Rate> = store.Table(),
@@ -58,7 +75,21 @@ pub State is store.Tables
 pub const database = saved_state.Database<State>.new()
 
 pub State is saved_state.Stored {
-  fn rules(_before: State, _after: State, edit _tx: saved_state.Tx) {}
+  // This runs after every change, and nothing is saved if a rule is broken.
+  fn rules(before: State, after: State, edit tx: saved_state.Tx) {
+    keeps_progress =
+      after.progress.all_changes(before.progress, (_, was, now) => { (now else 0) >= (was else 0) })
+    kept_keeps_progress = tx.keeps_rule("a confirmed piece stays confirmed", keeps_progress)
+    proved require kept_keeps_progress
+
+    within_capacity = after.sent.all_changes(before.sent, (hour, was, now) => {
+      (was else 0) <= (now else 0) <= after.capacity(hour)
+    })
+
+    kept_within_capacity =
+      tx.keeps_rule("no piece is sent beyond an hour's capacity", within_capacity)
+    proved require kept_within_capacity
+  }
 }
 
 pub fn State.ask_for_new_plan(edit self) { @revision += 1 }
@@ -71,4 +102,20 @@ pub fn State.cuts(self, town: Name) -> List<Hour> { @towns.get(town)?.cuts else 
 
 pub fn State.capacity(self, hour: Hour) -> Rate {
   @special_capacities.get(hour) else @usual_capacity
+}
+
+pub fn State.sent_in(self, hour: Hour) -> Size { @sent.get(hour) else 0 }
+
+pub fn State.confirmed(self, pupil: Name, lesson: Name) -> Size {
+  @progress.get((pupil, lesson)) else 0
+}
+
+pub fn State.line(self, pupil: Name) -> Line { @lines.get(pupil) else Line {} }
+
+// Returns whether a piece was in flight.
+pub fn State.forget_in_flight(edit self, pupil: Name) -> Bool {
+  line = @line(pupil)
+  if line.in_flight is none { return false }
+  @lines.put(pupil, Line { ..line, in_flight: none })
+  true
 }
