@@ -34,6 +34,9 @@ pub fn run_for_teacher(edit connection: Connection, request: TeacherRequest) -> 
       "OK {stored else fail Rejection.damaged}\n"
     }
     :list_lessons => reports.all_lessons(database.state())
+    :list_pupils => with_fresh_plan((state, _) => reports.all_pupils(state))
+    :list_shortages => with_fresh_plan((state, now) => reports.all_shortages(state, now))
+    :list_short_pupils(lesson) => with_fresh_plan((state, _) => reports.short_of(state, lesson))
     :set_usual_capacity(pieces) => {
       change((state, _) => supply.set_usual_capacity(edit state, pieces))
       "OK\n"
@@ -54,7 +57,7 @@ pub fn run_for_pupil(credentials: Credentials, request: PupilRequest) -> List<u8
       if not rate.spend(call_rate, credentials.pupil, 1) { fail Rejection.busy }
       change((state, now) => {
         device = pupils.sign_in(state, credentials)
-        pupils.record_call(edit state, device, speed, wanted, hours_in(online, now))
+        pupils.record_call(edit state, device, speed, wanted, hours_in(online, now), now)
       })
 
       plan_for(credentials)

@@ -440,3 +440,58 @@ test "whatever fails, a confirmation that was answered is kept" {
     expect was_kept or (was_dropped and reply != "OK 1")
   })
 }
+
+// ## What teachers see
+
+test "a teacher sees who will be short, before and after the lesson is due" {
+  with_school(() => {
+    set_capacity(9)
+    publish("maths", 3, due: 12)
+    publish("art", 1, due: 11)
+    for pupil in ["ann", "bo", "cy", "dee"] { _ = join(pupil) }
+    _ = times("ann", "CALL 3 maths {span(9, 10)}")
+    _ = times("bo", "CALL 1 maths,art {span(11, 14)}")
+    _ = times("cy", "CALL 1 art -")
+    for index in 0..3 { fetch("ann", "maths", index, 3) }
+
+    expect listed("teacher", "SHORT") == ["art due 11Z pupils 2", "maths due 12Z pupils 1"]
+    expect listed("teacher", "SHORT maths")
+      == ["bo confirmed 0 planned 1 short 2 missed 0", "dee silent"]
+    expect send("teacher", "SHORT music") == "ERR missing"
+
+    move_clock(3h)
+    expect listed("teacher", "SHORT") == []
+    expect listed("teacher", "SHORT maths")
+      == ["bo confirmed 0 planned 0 short 3 missed 1", "dee silent"]
+  })
+}
+
+test "a pupil who doesn't turn up for the last chance is shown as short while it runs out" {
+  with_school(() => {
+    set_capacity(9)
+    publish("maths", 4, due: 10)
+    _ = join("ann")
+    expect times("ann", "CALL 4 maths {span(9, 10)}") == ["09Z maths 4"]
+    expect listed("teacher", "SHORT maths") == []
+    move_clock(30m)
+    expect listed("teacher", "SHORT maths") == ["ann confirmed 0 planned 2 short 2 missed 0"]
+  })
+}
+
+test "missed calling times are counted until the pupil fetches again" {
+  with_school(() => {
+    set_capacity(9)
+    publish("maths", 2, due: 15)
+    _ = join("ann")
+    expect listed("teacher", "PUPILS") == ["ann sumy called never missed 0"]
+    _ = times("ann", "CALL 2 maths {span(9, 15)}")
+    for missed in 1..=2 {
+      move_clock(1h)
+      expect listed("teacher", "PUPILS") == ["ann sumy called 09Z missed {missed}"]
+    }
+
+    fetch("ann", "maths", 0, 2)
+    move_clock(1h)
+    expect listed("teacher", "PUPILS") == ["ann sumy called 09Z missed 0"]
+  })
+}

@@ -19,6 +19,8 @@ pub fn replan(edit state: State, now: Slot) {
   var rows = List<Row>(), demands = List<Demand>(), promised = flow.Grid()
   for (name, pupil) in state.pupils.all().to_list() {
     call = pupil.call else continue
+    appointments = state.appointments(name)
+    count_missed(edit state, name, appointments, now)
     if is_overdue(state.line(name), now) { _ = state.forget_in_flight(name) }
     wanted = needs_of(state, name, call, open_lessons, now)
     rows.push(Row { pupil: name, lessons: wanted.map(((lesson, _)) => lesson) })
@@ -28,7 +30,7 @@ pub fn replan(edit state: State, now: Slot) {
       now,
     )
     demands.push(Demand { limits, needs: wanted.map(((_, need)) => need) })
-    promised.push(by_hour(state.appointments(name), now))
+    promised.push(by_hour(appointments, now))
   }
 
   capacities = List.filled_by(horizon, at => Size(state.capacity(now.hour + at)))
@@ -48,6 +50,18 @@ pub fn replan(edit state: State, now: Slot) {
 
   state.planned_slot = now
   state.planned_revision = state.revision
+}
+
+// A calling time is missed if its hour ends with nothing fetched.
+fn count_missed(edit state: State, pupil: Name, appointments: [Appointment], now: Slot) {
+  var line = state.line(pupil), missed = Set<Hour>()
+  for each in appointments {
+    if each.hour < now.hour and line.sent_in(each.hour) == 0 { missed.add(each.hour) }
+  }
+
+  if missed.is_empty() { return }
+  line.missed += missed.size
+  state.lines.put(pupil, line)
 }
 
 // A piece has at least five minutes to be confirmed. After that, it's given another place.

@@ -16,6 +16,9 @@ pub type TeacherRequest =
   | announce(lesson: Name, size: LessonSize, digest: Digest, due: Hour)
   | put(lesson: Name, index: Size, size: PieceSize)
   | list_lessons
+  | list_pupils
+  | list_shortages
+  | list_short_pupils(lesson: Name)
   | set_usual_capacity(pieces: Rate)
   | set_special_capacity(pieces: Rate?, spans: List<Span>)
   | set_cuts(town: Name, spans: List<Span>)
@@ -49,6 +52,9 @@ pub fn parse_teacher_request(line: [u8]) -> TeacherRequest {
       fail Rejection.unknown
     }
     ["LESSONS"] => :list_lessons
+    ["PUPILS"] => :list_pupils
+    ["SHORT"] => :list_shortages
+    ["SHORT", lesson] => :list_short_pupils(parse_name(lesson))
     ["CAPACITY", pieces] => :set_usual_capacity(parse_rate(pieces))
     ["CAPACITY", "usual", spans] => :set_special_capacity(none, parse_spans(spans))
     ["CAPACITY", pieces, spans] => :set_special_capacity(parse_rate(pieces), parse_spans(spans))

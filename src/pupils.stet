@@ -1,6 +1,6 @@
 // The school's pupils, and the tokens that their devices sign in with.
 import sha256
-import ./hours { Hour }
+import ./hours { Hour, Slot }
 import ./protocol { Credentials }
 import ./rejection { Rejection }
 import ./state { Call, max_pupils, Pupil, State }
@@ -35,8 +35,15 @@ pub fn record_call(
   speed: Rate,
   lessons: [Name],
   online: [Hour],
+  now: Slot,
 ) {
-  call = Call { speed, lessons: Set.of(lessons).keys().sorted(), online: copy online }
+  call = Call {
+    speed,
+    lessons: Set.of(lessons).keys().sorted(),
+    online: copy online,
+    made_in: now.hour,
+  }
+
   if device.pupil.call == call { return }
   state.pupils.put(device.name, Pupil { ..device.pupil, call })
   state.ask_for_new_plan()

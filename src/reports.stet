@@ -1,9 +1,10 @@
 // The replies that list things. Each is "OK n" and then n lines.
 import codec
-import ./hours
+import ./hours { Hour, Slot }
 import ./lessons { stored_count }
 import ./pupils { Device }
-import ./state { Appointment, Lesson, State }
+import ./rejection { Rejection }
+import ./state { Lesson, State }
 import ./values { Name }
 
 pub fn all_lessons(state: State) -> Text {
@@ -13,14 +14,21 @@ pub fn all_lessons(state: State) -> Text {
   }))
 }
 
+pub fn all_pupils(state: State) -> Text {
+  listing(state.pupils.all().to_list().map(((name, pupil)) => {
+    called = pupil.call.map(call => hours.format(call.made_in)) else "never"
+    "{name} {pupil.town} called {called} missed {state.line(name).missed}"
+  }))
+}
+
 // A pupil's calling times, and then how each of their lessons stands.
 pub fn plan(state: State, device: Device) -> Text {
-  appointments = state.appointments(device.name)
-  var lines = appointments.map(each => "call {hours.format(each.hour)} {each.lesson} {each.pieces}")
+  var lines = state.appointments(device.name)
+    .map(each => "call {hours.format(each.hour)} {each.lesson} {each.pieces}")
+  planned = planned_pieces(state, device.name)
   for name in device.pupil.call?.lessons else [] {
     lines.push(match state.lessons.get(name) {
-      some(lesson) =>
-        "lesson {name} {outlook(state, device.name, name, lesson, appointments).text()}"
+      some(lesson) => "lesson {name} {outlook(state, device.name, name, lesson, planned).text()}"
       none => "lesson {name} unknown"
     })
   }
@@ -28,27 +36,73 @@ pub fn plan(state: State, device: Device) -> Text {
   listing(lines)
 }
 
+// The pupils who won't have a lesson in time. A pupil who has never called may need it too.
+pub fn short_of(state: State, name: Name) -> Text {
+  lesson = state.lessons.get(name) else fail Rejection.missing
+  var lines = List<Text>()
+  for (pupil, row) in state.pupils.all().to_list() {
+    call = row.call else {
+      lines.push("{pupil} silent")
+      continue
+    }
+
+    if not call.lessons.has(name) { continue }
+    found = outlook(state, pupil, name, lesson, planned_pieces(state, pupil))
+    if found.short > 0 {
+      lines.push("{pupil} {found.text()} missed {state.line(pupil).missed}")
+    }
+  }
+
+  listing(lines)
+}
+
+// The lessons that aren't due yet and that someone will be short of, the soonest first.
+pub fn all_shortages(state: State, now: Slot) -> Text {
+  var coming = state.lessons.all().to_map(), counts = Map<(Hour, Name), Int>()
+  coming.retain((_, lesson) => lesson.due > now.hour)
+  for (pupil, row) in state.pupils.all().to_list() {
+    planned = planned_pieces(state, pupil)
+    for name in row.call?.lessons else [] {
+      lesson = coming.get(name) else continue
+      if outlook(state, pupil, name, lesson, planned).short > 0 {
+        counts.increment((lesson.due, name))
+      }
+    }
+  }
+
+  listing(counts.entry_list().sorted_by(entry => entry.key).map(entry => {
+    (due, name) = entry.key
+    "{name} due {hours.format(due)} pupils {entry.value}"
+  }))
+}
+
 // How a pupil stands with a lesson, in pieces.
 data Outlook { confirmed: Size, planned: Size, short: Size }
+
+fn Outlook.text(self) -> Text { "confirmed {@confirmed} planned {@planned} short {@short}" }
 
 fn outlook(
   state: State,
   pupil: Name,
   name: Name,
   lesson: Lesson,
-  appointments: [Appointment],
+  on_plan: Map<Name, Int>,
 ) -> Outlook {
   confirmed = state.confirmed(pupil, name)
   left = lesson.piece_count() - confirmed
-  booked = appointments.sum(each => if each.lesson == name { each.pieces } else { 0 })
-  in_flight = if state.line(pupil).is_carrying(name) { 1 } else { 0 }
 
   // A late confirmation that raced with this request leaves a place that's no longer needed.
-  planned = min(booked + in_flight, left)
+  planned = min(on_plan.get(name) else 0, left)
   Outlook { confirmed, planned, short: left - planned }
 }
 
-fn Outlook.text(self) -> Text { "confirmed {@confirmed} planned {@planned} short {@short}" }
+// How many pieces of each lesson are booked for a pupil, or on their way.
+fn planned_pieces(state: State, pupil: Name) -> Map<Name, Int> {
+  var pieces = Map<Name, Int>()
+  for each in state.appointments(pupil) { pieces.get_or_insert(each.lesson, 0) += each.pieces }
+  if state.line(pupil).in_flight is some(piece) { pieces.increment(piece.lesson) }
+  pieces
+}
 
 fn listing(lines: [Text]) -> Text {
   var reply = "OK {lines.size}\n"

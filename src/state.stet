@@ -13,7 +13,7 @@ pub const max_lessons_per_pupil = 100
 pub data Pupil { town: Name, token_digest: Digest, call: Call? = none }
 
 // What a device last said. Any hour that it didn't list counts as an outage.
-pub data Call { speed: Rate, lessons: List<Name>, online: List<Hour> }
+pub data Call { speed: Rate, lessons: List<Name>, online: List<Hour>, made_in: Hour }
 
 // The hours in which a teacher has said that a town has no power, whatever its devices expect.
 pub data Town { cuts: List<Hour> }
@@ -24,8 +24,9 @@ pub data Appointment { hour: Hour, lesson: Name, pieces: Size }
 // A pupil's appointments, in order.
 pub data Schedule { appointments: List<Appointment> }
 
-// What a pupil was sent in the last hour in which they fetched anything.
-pub data Line { hour: Hour = 0, sent: Size = 0, in_flight: InFlight? = none }
+// What a pupil was sent in the last hour in which they fetched anything, and how many calling
+// times they've missed since.
+pub data Line { hour: Hour = 0, sent: Size = 0, in_flight: InFlight? = none, missed: Size = 0 }
 
 // A piece that has been sent but not yet confirmed. The plan expects it to arrive.
 pub data InFlight { lesson: Name, since: Slot }
