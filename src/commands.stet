@@ -25,6 +25,10 @@ pub fn run_for_teacher(edit connection: Connection, request: TeacherRequest) -> 
       change((state, _) => pupils.enroll(edit state, name, town, token))
       "OK {token}\n"
     }
+    :remove(name) => {
+      change((state, _) => pupils.remove(edit state, name))
+      "OK\n"
+    }
     :announce(name, size, digest, due) => {
       "OK {change((state, _) => lessons.announce(edit state, name, size, digest, due))}\n"
     }
@@ -32,6 +36,12 @@ pub fn run_for_teacher(edit connection: Connection, request: TeacherRequest) -> 
       bytes = connection.read_exact(size)
       stored = change((state, _) => lessons.put(edit state, name, index, bytes))
       "OK {stored else fail Rejection.damaged}\n"
+    }
+    :drop(name) => {
+      change((state, _) => lessons.begin_drop(edit state, name))
+      while change((state, _) => lessons.remove_some(edit state, name)) {}
+
+      "OK\n"
     }
     :list_lessons => reports.all_lessons(database.state())
     :list_pupils => with_fresh_plan((state, _) => reports.all_pupils(state))

@@ -1,10 +1,13 @@
-// Uploading lessons. A teacher announces a lesson's size and hash, and then sends its pieces in
-// order. It's ready for pupils once the whole matches that hash.
+// Uploading and dropping lessons. A teacher announces a lesson's size and hash, and then sends its
+// pieces in order. It's ready for pupils once the whole matches that hash.
 import sha256 { Sha256 }
 import ./hours { Hour }
 import ./rejection { Rejection }
 import ./state { Lesson, LessonStatus, max_lessons, Piece, State }
 import ./values { Digest, LessonSize, Name, piece_size }
+
+// Removed pieces are held in memory until their change is saved.
+const pieces_per_removal = 64
 
 // Returns how many pieces are stored. Announcing a lesson again changes only when it's due.
 pub fn announce(
@@ -15,6 +18,7 @@ pub fn announce(
   due: Hour,
 ) -> Size {
   if state.lessons.get(name) is some(lesson) {
+    if lesson.status is :dropping { fail Rejection.exists }
     if lesson.size != size or lesson.digest != digest { fail Rejection.exists }
     state.lessons.put(name, Lesson { ..lesson, due })
     if lesson.due != due { state.ask_for_new_plan() }
@@ -59,10 +63,42 @@ pub fn put(edit state: State, name: Name, index: Size, bytes: [u8]) -> Size? {
   if is_damaged { none } else { index + 1 }
 }
 
+// Takes a lesson out of the plan, and forgets who has it. `remove_some` does the rest.
+pub fn begin_drop(edit state: State, name: Name) {
+  lesson = state.lessons.get(name) else fail Rejection.missing
+  state.lessons.put(name, Lesson { ..lesson, status: :dropping })
+  for pupil in state.pupils.all().keys() {
+    invariant every key: (Name, Name) {
+      key.1 == name or state.progress.row(key) == (old state).progress.row(key)
+    }
+
+    state.progress.remove((pupil, name))
+    if state.line(pupil).is_carrying(name) { _ = state.forget_in_flight(pupil) }
+  }
+
+  state.ask_for_new_plan()
+}
+
+// Removes some of a dropped lesson's pieces, or else the lesson. Returns whether there's more to
+// do.
+pub fn remove_some(edit state: State, name: Name) -> Bool {
+  // Another teacher may have finished the job, and even used the name again.
+  if state.lessons.get(name)?.status is not some(:dropping) { return false }
+  keys = state.piece_digests.all().under(name).limit(pieces_per_removal).keys()
+  for key in keys {
+    state.pieces.remove(key)
+    state.piece_digests.remove(key)
+  }
+
+  if keys.is_empty() { state.lessons.remove(name) }
+  not keys.is_empty()
+}
+
 pub fn stored_count(lesson: Lesson) -> Size {
   match lesson.status {
     :uploading(stored, _) => stored
     :ready => lesson.piece_count()
+    :dropping => 0
   }
 }
 

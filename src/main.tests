@@ -495,3 +495,63 @@ test "missed calling times are counted until the pupil fetches again" {
     expect listed("teacher", "PUPILS") == ["ann sumy called 09Z missed 0"]
   })
 }
+
+// ## Removals
+
+test "a dropped lesson gives up its places, and a new one of that name starts afresh" {
+  with_school(() => {
+    set_capacity(3)
+    publish("art", 3, due: 10)
+    publish("maths", 1, due: 10)
+    _ = join("ann")
+    expect times("ann", "CALL 9 art,maths {span(9, 10)}") == ["09Z art 3"]
+    fetch("ann", "art", 0, 3)
+    get("ann", "art", 1, 3)
+
+    expect send("teacher", "DROP art") == "OK"
+    expect send("teacher", "DROP art") == "ERR missing"
+    expect times("ann") == ["09Z maths 1"]
+    publish("art", 1, due: 10)
+    fetch("ann", "art", 0, 1)
+  })
+}
+
+test "whatever fails, a half-dropped lesson is never served, and can be dropped again" {
+  with_school(() => {
+    set_capacity(3)
+    publish("art", 1, due: 12)
+    token = join("ann")
+    expect times("ann", "CALL 9 art {span(9, 12)}") == ["09Z art 1"]
+    reply = simulate(() => send("teacher", "DROP art"))
+
+    expect send("again", "TEACHER {teacher_token}") == "OK"
+    expect send("back", "PUPIL ann {token}") == "OK"
+    catalog = listed("again", "LESSONS")
+    if reply == "OK" { expect catalog.is_empty() }
+    is_whole = catalog.any(line => line.ends_with("stored 1/1"))
+    if is_whole { get("back", "art", 0, 1) } else { expect send("back", "GET") == "WAIT -" }
+    expect send("again", "DROP art") == if catalog.is_empty() { "ERR missing" } else { "OK" }
+    expect listed("again", "LESSONS") == []
+  })
+}
+
+test "a removed pupil is signed out, and leaves nothing behind" {
+  with_school(() => {
+    set_capacity(2)
+    publish("maths", 2, due: 10)
+    for pupil in ["ann", "bo"] {
+      _ = join(pupil)
+      _ = times(pupil, "CALL 9 maths {span(9, 10)}")
+    }
+
+    fetch("ann", "maths", 0, 2)
+    expect send("teacher", "REMOVE ann") == "OK"
+    expect send("teacher", "REMOVE ann") == "ERR missing"
+    expect send("ann", "GET") == "ERR denied"
+    expect times("bo") == ["09Z maths 1"]
+
+    close("ann")
+    _ = join("ann")
+    expect listed("ann", "CALL 9 maths -") == ["lesson maths confirmed 0 planned 0 short 2"]
+  })
+}

@@ -13,8 +13,10 @@ pub data Credentials { pupil: Name, token: Text }
 
 pub type TeacherRequest =
   | enroll(pupil: Name, town: Name)
+  | remove(pupil: Name)
   | announce(lesson: Name, size: LessonSize, digest: Digest, due: Hour)
   | put(lesson: Name, index: Size, size: PieceSize)
+  | drop(lesson: Name)
   | list_lessons
   | list_pupils
   | list_shortages
@@ -41,6 +43,7 @@ pub fn parse_greeting(line: [u8]) -> Greeting {
 pub fn parse_teacher_request(line: [u8]) -> TeacherRequest {
   match words_of(line)[..] {
     ["ENROLL", pupil, town] => :enroll(parse_name(pupil), parse_name(town))
+    ["REMOVE", pupil] => :remove(parse_name(pupil))
     ["LESSON", lesson, size, digest, due] => :announce(
       parse_name(lesson),
       LessonSize.of(parse_number(size)) else fail Rejection.bad,
@@ -51,6 +54,7 @@ pub fn parse_teacher_request(line: [u8]) -> TeacherRequest {
     ["PUT", lesson, index, size] => parse_put(lesson, index, size) catch _ {
       fail Rejection.unknown
     }
+    ["DROP", lesson] => :drop(parse_name(lesson))
     ["LESSONS"] => :list_lessons
     ["PUPILS"] => :list_pupils
     ["SHORT"] => :list_shortages

@@ -19,6 +19,23 @@ pub fn enroll(edit state: State, name: Name, town: Name, token: Str) {
   state.pupils.insert(name, Pupil { town, token_digest })
 }
 
+// Removes all that's stored about a pupil.
+pub fn remove(edit state: State, name: Name) {
+  if not state.pupils.has(name) { fail Rejection.missing }
+  state.pupils.remove(name)
+  state.schedules.remove(name)
+  state.lines.remove(name)
+  for (_, lesson) in state.progress.all().under(name).keys() {
+    invariant every key: (Name, Name) {
+      key.0 == name or state.progress.row(key) == (old state).progress.row(key)
+    }
+
+    state.progress.remove((name, lesson))
+  }
+
+  state.ask_for_new_plan()
+}
+
 // Shows that a request came with this pupil's current token.
 pub check Device { pub name: Name, pub pupil: Pupil }
 

@@ -3,7 +3,7 @@ pub type Rejection =
   | unknown  // It isn't a command that this caller has, or has the wrong number of arguments.
   | denied   // The token is wrong, or has been replaced.
   | bad      // An argument is malformed or out of range.
-  | missing  // There's no such lesson.
+  | missing  // There's no such lesson or pupil.
   | exists   // A different lesson already has that name.
   | order    // An earlier piece has to come first.
   | damaged  // The bytes don't match their hash.

@@ -41,7 +41,7 @@ pub fn Line.is_carrying(self, lesson: Name) -> Bool { @in_flight?.lesson == less
 pub data Lesson { size: LessonSize, digest: Digest, due: Hour, status: LessonStatus }
 
 // An upload keeps the state of the hash of its pieces so far, so that it can resume after a cut.
-pub type LessonStatus = uploading(stored: Size, hash_state: List<u8>) | ready
+pub type LessonStatus = uploading(stored: Size, hash_state: List<u8>) | ready | dropping
 
 pub fn Lesson.piece_count(self) -> Size { @size.ceil_div(piece_size) }
 
@@ -78,10 +78,14 @@ pub const database = saved_state.Database<State>.new()
 pub State is saved_state.Stored {
   // This runs after every change, and nothing is saved if a rule is broken.
   fn rules(before: State, after: State, edit tx: saved_state.Tx) {
-    keeps_progress =
-      after.progress.all_changes(before.progress, (_, was, now) => { (now else 0) >= (was else 0) })
-    kept_keeps_progress = tx.keeps_rule("a confirmed piece stays confirmed", keeps_progress)
-    proved require kept_keeps_progress
+    keeps_progress = after.progress.all_changes(before.progress, (key, was, now) => {
+      is_gone = not after.pupils.has(key.0) or after.lessons.get(key.1)?.status is some(:dropping)
+      is_gone or (now else 0) >= (was else 0)
+    })
+
+    kept_progress =
+      tx.keeps_rule("a confirmed piece is kept while its pupil and lesson are", keeps_progress)
+    proved require kept_progress
 
     within_capacity = after.sent.all_changes(before.sent, (hour, was, now) => {
       (was else 0) <= (now else 0) <= after.capacity(hour)
