@@ -1,33 +1,12 @@
 // These tests run the real main on a simulated network, disk and clock.
-import codec
-import sha256
 import tasks
-import server/scenarios {
-  checkpoint, close, move_clock, power_loss, send_sigterm, start, write_bytes,
+import server/scenarios { checkpoint, close, move_clock, send_sigterm, write_bytes }
+import ./scenes {
+  announce, at, enroll, fetch, get, got, hash_of, join, listed, piece_of, publish, put,
+  restart_after_power_loss, send, set_capacity, span, teacher_token, times, with_school,
 }
 
 with scenarios
-
-const teacher_token = "0123456789abcdef0123456789abcdef"
-
-// Starts the server at 09:00 UTC on 2027-03-01, and signs in a connection named "teacher".
-fn with_school(scene: fn()) {
-  settings: List<Text> = ["--listen", "127.0.0.1:8090", "TEACHER_TOKENS=iryna:{teacher_token}"]
-  scenarios.run(main, settings: settings, () => {
-    expect send("teacher", "TEACHER {teacher_token}") == "OK"
-    scene()
-  })
-}
-
-// Sends a request on the named connection, which stays open. The reply is empty if there was none.
-fn send(connection: Str, request: Str) -> Text {
-  write_bytes(connection, "{request}\n", 10s).bytes().utf8_lossy().trim_end()
-}
-
-// Returns the pupil's token.
-fn enroll(pupil: Str, town: Str) -> Text {
-  send("teacher", "ENROLL {pupil} {town}").strip_prefix("OK ") else panic("not enrolled")
-}
 
 test "each enrollment gets a new token" {
   with_school(() => {
@@ -61,33 +40,6 @@ test "a shutdown doesn't wait for an idle client" {
 }
 
 // ## Lessons
-
-// Names an hour of the day on which a scene starts.
-fn at(hour: Int) -> Text { "2027-03-01T{hour.zero_pad(2)}Z" }
-
-// Each piece of each lesson is different, and the last is short.
-fn piece_of(lesson: Str, index: Int, count: Int) -> Text {
-  "{lesson} {index} ".pad_end(if index == count - 1 { 100 } else { 65_536 }, '.')
-}
-
-fn hash_of(text: Str) -> Text { codec.hex(sha256.sha256(text)) }
-
-fn announce(lesson: Str, count: Int, due: Int) -> Text {
-  whole = List.filled_by(count, index => piece_of(lesson, index, count)).join("")
-  send("teacher", "LESSON {lesson} {whole.size} {hash_of(whole)} {at(due)}")
-}
-
-fn put(lesson: Str, index: Int, piece: Str) -> Text {
-  request = "PUT {lesson} {index} {piece.size}\n{piece}"
-  write_bytes("teacher", request, 10s).bytes().utf8_lossy().trim_end()
-}
-
-fn restart_after_power_loss() {
-  power_loss()
-  start([])
-  close("teacher")
-  expect send("teacher", "TEACHER {teacher_token}") == "OK"
-}
 
 test "an upload resumes after a power cut" {
   with_school(() => {
@@ -131,35 +83,6 @@ test "the bytes after a malformed PUT aren't run as commands" {
 }
 
 // ## Plans
-
-fn publish(lesson: Str, count: Int, due: Int) {
-  expect announce(lesson, count, due) == "OK 0"
-  for index in 0..count {
-    expect put(lesson, index, piece_of(lesson, index, count)) == "OK {index + 1}"
-  }
-}
-
-fn set_capacity(pieces: Int) { expect send("teacher", "CAPACITY {pieces}") == "OK" }
-
-// Enrolls a pupil, and signs in a connection of the same name. Returns the token.
-fn join(pupil: Str, town: Str = "sumy") -> Text {
-  token = enroll(pupil, town)
-  expect send(pupil, "PUPIL {pupil} {token}") == "OK"
-  token
-}
-
-fn span(from: Int, until: Int) -> Text { "{at(from)}/{at(until)}" }
-
-// Sends a request for a listing, and returns its lines with the date left out.
-fn listed(connection: Str, request: Str) -> List<Text> {
-  lines = send(connection, request).replace("2027-03-01T", "").lines().map(line => copy line)
-  expect lines[0] == "OK {lines.size - 1}"
-  copy lines[1..]
-}
-
-fn times(pupil: Str, request: Str = "PLAN") -> List<Text> {
-  listed(pupil, request).filter_map(line => line.strip_prefix("call ").map(rest => copy rest))
-}
 
 test "a flexible pupil is moved aside for one with only one chance" {
   with_school(() => {
@@ -302,21 +225,6 @@ test "an hour can have its own capacity" {
 }
 
 // ## Pieces
-
-// Expects GET to bring exactly this piece.
-fn get(pupil: Str, lesson: Str, index: Int, count: Int) {
-  piece = piece_of(lesson, index, count)
-  expect send(pupil, "GET") == "PIECE {lesson} {index} {piece.size} {hash_of(piece)}\n{piece}"
-}
-
-fn got(pupil: Str, lesson: Str, index: Int, count: Int) -> Text {
-  send(pupil, "GOT {lesson} {index} {hash_of(piece_of(lesson, index, count))}")
-}
-
-fn fetch(pupil: Str, lesson: Str, index: Int, count: Int) {
-  get(pupil, lesson, index, count)
-  expect got(pupil, lesson, index, count) == "OK {index + 1}"
-}
 
 test "pieces are served only during an appointment, and only as many as it has" {
   with_school(() => {

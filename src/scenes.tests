@@ -1,0 +1,97 @@
+// The steps that scenes are made of. They run the real main on a simulated network, disk and clock.
+import codec
+import sha256
+import server/scenarios { close, power_loss, start, write_bytes }
+import ./main
+
+pub const teacher_token = "0123456789abcdef0123456789abcdef"
+
+// Starts the server at 09:00 UTC on 2027-03-01, and signs in a connection named "teacher".
+pub fn with_school(scene: fn()) {
+  settings: List<Text> = ["--listen", "127.0.0.1:8090", "TEACHER_TOKENS=iryna:{teacher_token}"]
+  scenarios.run(main.main, settings: settings, () => {
+    expect send("teacher", "TEACHER {teacher_token}") == "OK"
+    scene()
+  })
+}
+
+// Sends a request on the named connection, which stays open. The reply is empty if there was none.
+pub fn send(connection: Str, request: Str) -> Text {
+  write_bytes(connection, "{request}\n", 10s).bytes().utf8_lossy().trim_end()
+}
+
+// Returns the pupil's token.
+pub fn enroll(pupil: Str, town: Str) -> Text {
+  send("teacher", "ENROLL {pupil} {town}").strip_prefix("OK ") else panic("not enrolled")
+}
+
+// Names an hour of the day on which a scene starts.
+pub fn at(hour: Int) -> Text { "2027-03-01T{hour.zero_pad(2)}Z" }
+
+// Each piece of each lesson is different, and the last is short.
+pub fn piece_of(lesson: Str, index: Int, count: Int) -> Text {
+  "{lesson} {index} ".pad_end(if index == count - 1 { 100 } else { 65_536 }, '.')
+}
+
+pub fn hash_of(text: Str) -> Text { codec.hex(sha256.sha256(text)) }
+
+pub fn announce(lesson: Str, count: Int, due: Int) -> Text {
+  whole = List.filled_by(count, index => piece_of(lesson, index, count)).join("")
+  send("teacher", "LESSON {lesson} {whole.size} {hash_of(whole)} {at(due)}")
+}
+
+pub fn put(lesson: Str, index: Int, piece: Str) -> Text {
+  request = "PUT {lesson} {index} {piece.size}\n{piece}"
+  write_bytes("teacher", request, 10s).bytes().utf8_lossy().trim_end()
+}
+
+pub fn restart_after_power_loss() {
+  power_loss()
+  start([])
+  close("teacher")
+  expect send("teacher", "TEACHER {teacher_token}") == "OK"
+}
+
+pub fn publish(lesson: Str, count: Int, due: Int) {
+  expect announce(lesson, count, due) == "OK 0"
+  for index in 0..count {
+    expect put(lesson, index, piece_of(lesson, index, count)) == "OK {index + 1}"
+  }
+}
+
+pub fn set_capacity(pieces: Int) { expect send("teacher", "CAPACITY {pieces}") == "OK" }
+
+// Enrolls a pupil, and signs in a connection of the same name. Returns the token.
+pub fn join(pupil: Str, town: Str = "sumy") -> Text {
+  token = enroll(pupil, town)
+  expect send(pupil, "PUPIL {pupil} {token}") == "OK"
+  token
+}
+
+pub fn span(from: Int, until: Int) -> Text { "{at(from)}/{at(until)}" }
+
+// Sends a request for a listing, and returns its lines with the date left out.
+pub fn listed(connection: Str, request: Str) -> List<Text> {
+  lines = send(connection, request).replace("2027-03-01T", "").lines().map(line => copy line)
+  expect lines[0] == "OK {lines.size - 1}"
+  copy lines[1..]
+}
+
+pub fn times(pupil: Str, request: Str = "PLAN") -> List<Text> {
+  listed(pupil, request).filter_map(line => line.strip_prefix("call ").map(rest => copy rest))
+}
+
+// Expects GET to bring exactly this piece.
+pub fn get(pupil: Str, lesson: Str, index: Int, count: Int) {
+  piece = piece_of(lesson, index, count)
+  expect send(pupil, "GET") == "PIECE {lesson} {index} {piece.size} {hash_of(piece)}\n{piece}"
+}
+
+pub fn got(pupil: Str, lesson: Str, index: Int, count: Int) -> Text {
+  send(pupil, "GOT {lesson} {index} {hash_of(piece_of(lesson, index, count))}")
+}
+
+pub fn fetch(pupil: Str, lesson: Str, index: Int, count: Int) {
+  get(pupil, lesson, index, count)
+  expect got(pupil, lesson, index, count) == "OK {index + 1}"
+}
