@@ -1,5 +1,6 @@
 // Carries out each request, and returns its reply once its changes are safely on disk.
 import codec
+import tasks
 import server/listener { Connection }
 import server/marks
 import server/rate
@@ -18,27 +19,32 @@ import ./supply
 // Each call can cost a new plan, so one faulty device mustn't make them without end.
 const call_rate = rate.Rate { name: "calls", n: 120, per: 1h }
 
+// When power returns to a town, its devices all call together. Waiting a moment before planning
+// lets them share one plan. A larger school's plans take longer, so it waits longer.
+const gathering_per_pupil = 250us
+
 pub fn run_for_teacher(edit connection: Connection, request: TeacherRequest) -> Text {
   match request {
     :enroll(name, town) => {
       token = codec.hex(Random.bytes(16))
-      change((state, _) => pupils.enroll(edit state, name, town, token))
+      change_and_plan((state, _) => pupils.enroll(edit state, name, town, token))
       "OK {token}\n"
     }
     :remove(name) => {
-      change((state, _) => pupils.remove(edit state, name))
+      change_and_plan((state, _) => pupils.remove(edit state, name))
       "OK\n"
     }
     :announce(name, size, digest, due) => {
-      "OK {change((state, _) => lessons.announce(edit state, name, size, digest, due))}\n"
+      stored = change_and_plan((state, _) => lessons.announce(edit state, name, size, digest, due))
+      "OK {stored}\n"
     }
     :put(name, index, size) => {
       bytes = connection.read_exact(size)
-      stored = change((state, _) => lessons.put(edit state, name, index, bytes))
+      stored = change_and_plan((state, _) => lessons.put(edit state, name, index, bytes))
       "OK {stored else fail Rejection.damaged}\n"
     }
     :drop(name) => {
-      change((state, _) => lessons.begin_drop(edit state, name))
+      change_and_plan((state, _) => lessons.begin_drop(edit state, name))
       while change((state, _) => lessons.remove_some(edit state, name)) {}
 
       "OK\n"
@@ -48,15 +54,20 @@ pub fn run_for_teacher(edit connection: Connection, request: TeacherRequest) -> 
     :list_shortages => with_fresh_plan((state, now) => reports.all_shortages(state, now))
     :list_short_pupils(lesson) => with_fresh_plan((state, _) => reports.short_of(state, lesson))
     :set_usual_capacity(pieces) => {
-      change((state, _) => supply.set_usual_capacity(edit state, pieces))
+      change_and_plan((state, _) => supply.set_usual_capacity(edit state, pieces))
       "OK\n"
     }
     :set_special_capacity(pieces, spans) => {
-      change((state, now) => supply.set_special_capacity(edit state, pieces, hours_in(spans, now)))
+      change_and_plan(
+        (state, now) => supply.set_special_capacity(edit state, pieces, hours_in(spans, now))
+      )
       "OK\n"
     }
-    :set_cuts(town, spans) =>
-      "OK {change((state, now) => supply.set_cuts(edit state, town, hours_in(spans, now)))}\n"
+    :set_cuts(town, spans) => {
+      residents =
+        change_and_plan((state, now) => supply.set_cuts(edit state, town, hours_in(spans, now)))
+      "OK {residents}\n"
+    }
   }
 }
 
@@ -73,9 +84,7 @@ pub fn run_for_pupil(credentials: Credentials, request: PupilRequest) -> List<u8
       plan_for(credentials)
     }
     :show_plan => plan_for(credentials)
-    :get => reply_with(with_fresh_plan((state, now) => {
-      delivery.next_piece(edit state, pupils.sign_in(state, credentials), now)
-    }))
+    :get => reply_with(next_piece_for(credentials))
     :confirm(lesson, index, digest) => {
       confirmed = change((state, _) => {
         delivery.confirm(edit state, pupils.sign_in(state, credentials), lesson, index, digest)
@@ -94,6 +103,16 @@ pub fn run_for_pupil(credentials: Credentials, request: PupilRequest) -> List<u8
 fn plan_for(credentials: Credentials) -> List<u8> {
   with_fresh_plan((state, _) => reports.plan(state, pupils.sign_in(state, credentials)))
     .into_bytes()
+}
+
+fn next_piece_for(credentials: Credentials) -> Delivery {
+  booked = change((state, now) => {
+    delivery.send_if_booked(edit state, pupils.sign_in(state, credentials), now)
+  })
+
+  booked else with_fresh_plan((state, now) => {
+    delivery.next_piece(edit state, pupils.sign_in(state, credentials), now)
+  })
 }
 
 fn reply_with(next: Delivery) -> List<u8> {
@@ -116,12 +135,34 @@ fn change<T: Copy + Owned>(
   database.change(rules.no_caller(), (state, tx) => apply(edit state, Slot.at(tx.now)))
 }
 
-// Whatever shows or uses the plan goes through here. So the plan is brought up to date before
+// If the change calls for a new plan, this makes it too, so that downloads follow it by the time
+// the teacher has a reply.
+fn change_and_plan<T: Copy + Owned>(
+  apply: pure fn(edit State, Slot) -> T fails Rejection allowing marks.Rows,
+) -> T {
+  (value, needs_plan) = change((state, now) => {
+    revision = state.revision
+    applied = apply(edit state, now)
+    (applied, state.revision != revision)
+  })
+
+  if needs_plan {
+    with_fresh_plan((_, _) => {})
+  }
+
+  value
+}
+
+// Whatever shows the plan goes through here. So the plan is brought up to date before
 // anyone can see that it isn't, and no timer has to notice a missed appointment.
 fn with_fresh_plan<T: Copy + Owned>(
   apply: pure fn(edit State, Slot) -> T fails Rejection allowing marks.Rows,
 ) -> T {
   seen_revision = database.state().revision
+  if database.state().planned_revision < seen_revision {
+    _ = tasks.sleep(gathering_per_pupil * database.state().pupils.size())
+  }
+
   change((state, now) => {
     planning.catch_up(edit state, seen_revision, now)
     apply(edit state, now)

@@ -12,30 +12,43 @@ pub type Delivery =
   | piece(lesson: Name, index: Size, digest: Digest, bytes: List<u8>)
   | wait(until: Hour?)
 
-// The plan has to be from this slot. A piece uses up its place in the hour when it's sent, whether
-// or not it arrives.
-pub fn next_piece(edit state: State, device: Device, now: Slot) -> Delivery {
+// Sends a piece if the plan as it stands has one for now, so that a download doesn't pause whenever
+// someone else calls. A piece uses up its place when it's sent, whether or not it arrives.
+pub fn send_if_booked(edit state: State, device: Device, now: Slot) -> Delivery? {
   // A device that asks without confirming has lost the last piece, which needs a new place.
   if state.forget_in_flight(device.name) {
     state.ask_for_new_plan()
-    planning.replan(edit state, now)
-  }
-
-  // Another request may have changed the facts since this one's plan was made.
-  if state.appointments(device.name).first() is some(first)
-      and first.hour == now.hour
-      and not may_send(state, device, first.lesson, now.hour) {
-    planning.replan(edit state, now)
+    return none
   }
 
   var appointments = state.appointments(device.name)
-  first = appointments.first() else return :wait(none)
-  if first.hour != now.hour { return :wait(first.hour) }
+  first = try appointments.first()
+  if state.planned_slot != now or first.hour != now.hour { return none }
+  if not may_send(state, device, first.lesson, now.hour) {
+    state.ask_for_new_plan()
+    return none
+  }
 
   delivery = send(edit state, device, first.lesson, now)
   if first.pieces == 1 { _ = appointments.remove(0) } else { appointments[0].pieces -= 1 }
   state.schedules.put(device.name, Schedule { appointments })
   delivery
+}
+
+// Sends a piece, or says when to call. The plan has to be from this slot.
+pub fn next_piece(edit state: State, device: Device, now: Slot) -> Delivery {
+  revision = state.revision
+  if send_if_booked(edit state, device, now) is some(piece) { return piece }
+
+  // Another request may have changed this pupil's facts since the plan was made.
+  if state.revision != revision {
+    planning.replan(edit state, now)
+    if send_if_booked(edit state, device, now) is some(piece) { return piece }
+  }
+
+  next = state.appointments(device.name).first()?.hour
+  if next == now.hour { panic("a new plan booked a piece that may not be sent") }
+  :wait(next)
 }
 
 fn may_send(state: State, device: Device, name: Name, hour: Hour) -> Bool {
@@ -52,10 +65,6 @@ fn may_send(state: State, device: Device, name: Name, hour: Hour) -> Bool {
 }
 
 fn send(edit state: State, device: Device, lesson: Name, now: Slot) -> Delivery {
-  if not may_send(state, device, lesson, now.hour) {
-    panic("a new plan books only what may be sent")
-  }
-
   index = state.confirmed(device.name, lesson)
   piece = state.pieces.get((lesson, index)) else panic("a ready lesson has every piece")
   digest = state.piece_digests.get((lesson, index)) else panic("every piece has a digest")

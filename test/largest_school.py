@@ -1,0 +1,67 @@
+#!/usr/bin/env python3
+"""The most pupils, each with the most lessons, the longest names and power in every other hour."""
+import asyncio
+import collections
+
+from school import PIECE_SIZE, Client, hour, running_server, span, timed
+
+PUPILS = [f"{number:064}" for number in range(2000)]
+LESSONS = [f"{number:064}" for number in range(100)]
+PIECES = 4
+CAPACITY = 2000  # This is a little less than they need, which is the hardest case.
+
+
+def online_hours(number):
+    return range(2 + number % 2, 336, 2)
+
+
+async def ask_as(number, token, request):
+    device = await Client.open(f"PUPIL {PUPILS[number]} {token}")
+    lines = await device.listing(request(number))
+    device.writer.close()
+    return lines
+
+
+async def ask_all(tokens, request):
+    replies = []
+    for first in range(0, len(tokens), 500):  # A process may be limited to 1,024 sockets.
+        batch = range(first, first + 500)
+        replies += await asyncio.gather(*(ask_as(n, tokens[n], request) for n in batch))
+    return replies
+
+
+def call(number):
+    spans = ",".join(span(each, each + 1) for each in online_hours(number))
+    return f"CALL {2 + number % 5} {','.join(LESSONS)} {spans}"
+
+
+async def main():
+    with running_server():
+        teacher = await Client.open()
+        await teacher.ok(f"CAPACITY {CAPACITY}")
+        for number, lesson in enumerate(LESSONS):
+            await teacher.publish(lesson, bytes(PIECES * PIECE_SIZE), hour(39 + 3 * number))
+
+        tokens = [(await teacher.ok(f"ENROLL {pupil} town"))[0] for pupil in PUPILS]
+        assert await teacher.ask("ENROLL one-too-many town") == ["ERR", "full"]
+        with timed("every device's call"):
+            await ask_all(tokens, call)
+
+        # Emptying the plan first makes the next one rewrite every appointment in one change.
+        await teacher.ok("CAPACITY 0")
+        assert len(await teacher.listing(f"SHORT {LESSONS[0]}")) == len(PUPILS)
+        with timed("a whole new plan, and its shortages"):
+            await teacher.ok(f"CAPACITY {CAPACITY}")
+            assert await teacher.listing("SHORT")
+
+        booked = collections.Counter()
+        for number, lines in enumerate(await ask_all(tokens, lambda _: "PLAN")):
+            online = {hour(each) for each in online_hours(number)}
+            for _, when, _, pieces in (line for line in lines if line[0] == "call"):
+                assert when in online
+                booked[when] += int(pieces)
+
+        assert booked == {hour(each): CAPACITY for each in range(2, 336)}
+
+
+asyncio.run(main())

@@ -1,0 +1,85 @@
+"""Runs the built server, and talks to it as teachers and devices do. The scripts share this."""
+import asyncio
+import contextlib
+import hashlib
+import os
+import subprocess
+import time
+
+PORT = int(os.environ["PORT"])
+TEACHER_TOKEN = "0123456789abcdef0123456789abcdef"
+PIECE_SIZE = 65536
+FIRST_HOUR = int(time.time()) // 3600
+
+
+def hour(ahead):
+    return time.strftime("%Y-%m-%dT%HZ", time.gmtime((FIRST_HOUR + ahead) * 3600))
+
+
+def span(start, end):
+    return f"{hour(start)}/{hour(end)}"
+
+
+@contextlib.contextmanager
+def running_server():
+    server = subprocess.Popen(
+        [os.environ["PROGRAM"], "--listen", f"127.0.0.1:{PORT}"],
+        env={**os.environ, "TEACHER_TOKENS": f"iryna:{TEACHER_TOKEN}"},
+        stdout=subprocess.PIPE,
+    )
+    try:
+        assert server.stdout.readline().startswith(b"listening"), "the server didn't start"
+        yield server
+    finally:
+        server.kill()
+        server.wait()
+
+
+@contextlib.contextmanager
+def timed(what):
+    start = time.monotonic()
+    yield
+    print(f"{what}: {time.monotonic() - start:.2f} s", flush=True)
+
+
+class Client:
+    @classmethod
+    async def open(cls, greeting=f"TEACHER {TEACHER_TOKEN}"):
+        client = cls()
+        client.reader, client.writer = await asyncio.open_connection("127.0.0.1", PORT)
+        await client.ok(greeting)
+        return client
+
+    async def line(self):
+        return (await asyncio.wait_for(self.reader.readline(), 120)).decode().split()
+
+    async def ask(self, request, body=b""):
+        self.writer.write(request.encode() + b"\n" + body)
+        return await self.line()
+
+    async def ok(self, request, body=b""):
+        reply = await self.ask(request, body)
+        assert reply[:1] == ["OK"], (request[:80], reply)
+        return reply[1:]
+
+    async def listing(self, request):
+        [count] = await self.ok(request)
+        return [(await self.reader.readline()).decode().split() for _ in range(int(count))]
+
+    async def publish(self, name, content, due):
+        await self.ok(f"LESSON {name} {len(content)} {hashlib.sha256(content).hexdigest()} {due}")
+        for index, start in enumerate(range(0, len(content), PIECE_SIZE)):
+            piece = content[start : start + PIECE_SIZE]
+            await self.ok(f"PUT {name} {index} {len(piece)}", piece)
+
+    async def fetch(self):
+        """Gets, checks and confirms a piece. Returns None if the device has to wait."""
+        reply = await self.ask("GET")
+        if reply[0] == "WAIT":
+            return None
+        _, lesson, index, size, expected = reply
+        piece = await self.reader.readexactly(int(size))
+        digest = hashlib.sha256(piece).hexdigest()
+        assert digest == expected
+        await self.ok(f"GOT {lesson} {index} {digest}")
+        return piece
