@@ -1,5 +1,5 @@
 #!/usr/bin/env python3
-"""A lesson of the largest size is uploaded, downloaded and dropped.
+"""The largest lesson is uploaded, downloaded and dropped, and then the catalog is filled.
 
 It takes over a minute. Run it in an empty folder, with the built server in PROGRAM and a free port
 in PORT.
@@ -34,6 +34,12 @@ async def main():
             await teacher.ok("DROP film")
 
         assert await teacher.listing("LESSONS") == []
+
+        for number in range(10_000):
+            await teacher.ok(f"LESSON {number:064} {SIZE} {'0' * 64} {hour(3)}")
+        assert await teacher.ask(f"LESSON extra 1 {'0' * 64} {hour(3)}") == ["ERR", "full"]
+        with timed("listing the most lessons"):
+            assert len(await device.listing("LESSONS")) == 10_000
 
 
 asyncio.run(main())
