@@ -1,5 +1,4 @@
 // Parses a line into a request. README.md lists the commands.
-import arrays
 import codec
 import ./hours { Hour, Span }
 import ./rejection { Rejection }
@@ -118,5 +117,9 @@ fn parse_spans(list: Str) -> List<Span> {
 
 fn parse_digest(word: Str) -> Digest {
   bytes = codec.from_hex(word) else fail Rejection.bad
-  arrays.from_list<32, u8>(bytes) else fail Rejection.bad
+  var digest: Digest = [0; 32]
+  if bytes.size != digest.size { fail Rejection.bad }
+  for at, byte in bytes { digest[at] = byte }
+
+  digest
 }
