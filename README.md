@@ -1,3 +1,92 @@
 # Lessons Between Power Cuts
 
-A TCP server that schedules pupils' lesson downloads around their hours of electricity.
+A TCP server that schedules pupils' lesson downloads around their hours of electricity. Each device
+says when it expects to be online, how fast it is and which lessons it needs. The server shares out
+the school's line as a maximum flow, moves flexible pupils aside for those with only one chance, and
+serves checked pieces at the times it handed out. It replans when anything changes or a time is
+missed, and teachers can see who will be short before class.
+
+## Running it
+
+    stet build
+    export TEACHER_TOKENS="iryna:$(od -An -N16 -tx1 /dev/urandom | tr -d ' ')"
+    tmp/main --listen 127.0.0.1:7000 --data data &
+
+Once it says that it's listening, this publishes a lesson and downloads it, in the same bash:
+
+    hour() { date -u -d "$1 hours" +%Y-%m-%dT%HZ; }
+    talk() { exec 3<>/dev/tcp/127.0.0.1/7000; printf '%s\n' "$@" >&3; timeout 1 cat <&3; exec 3>&-; }
+    hash=$(echo 2+2=4 | sha256sum | cut -c-64)
+
+    token=$(talk "TEACHER ${TEACHER_TOKENS#*:}" "CAPACITY 6800" "LESSON maths 6 $hash $(hour 24)" \
+      "PUT maths 0 6" "2+2=4" "ENROLL Оксана Суми" | tail -1 | cut -c4-)
+    talk "PUPIL Оксана $token" "CALL 500 maths $(hour 0)/$(hour 3)" GET "GOT maths 0 $hash" GET
+
+Nothing is encrypted, so across the internet, put it behind a TLS tunnel or a VPN.
+
+## The protocol
+A request is one line of UTF-8 words. The reply is `OK …` or `ERR word` (src/rejection.stet explains
+the words), and a listing is `OK n` and then n lines. The first line has to be `TEACHER token` or
+`PUPIL name token`.
+
+- A **piece** is 64 KiB. Speeds and capacities are in pieces an hour, and 1 Mbit/s is about 6,800.
+- An **hour** is `2027-03-01T09Z` or `2027-03-01T11+02`. Replies are in UTC.
+- A **span** is `hour/hour`, without the second hour. It may reach up to 14 days ahead.
+- A **list** has commas and no spaces, or is `-` if it's empty. A **hash** is SHA-256, in hex.
+
+| A device sends | The reply |
+|-|-|
+| `CALL speed lessons spans` | Its plan. This replaces its last call, and any hour that's left out is an outage |
+| `PLAN` | A listing of `call hour lesson pieces`, and then `lesson name confirmed n planned n short n` or `lesson name unknown` |
+| `GET` | `PIECE lesson index size hash` and the bytes, or `WAIT hour`, or `WAIT -` if nothing is booked |
+| `GOT lesson index hash` | `OK n`, the pieces now confirmed. Send the hash of what was saved, before the next `GET` |
+| `LESSONS` | A listing of `name size hash due hour stored n/n` |
+
+Whenever a device comes online, it should send `GOT` for any piece that it saved but didn't confirm,
+then `CALL`, and then `GET` and `GOT` until it's told to wait. It may be moved at any time, so it
+should also try `GET` every few minutes while it has power.
+
+| A teacher sends | The reply |
+|-|-|
+| `CAPACITY pieces` | `OK`. This is the school's usual capacity, which starts at 0 |
+| `CAPACITY pieces spans` | `OK`. It's for those hours only, and `CAPACITY usual spans` undoes it |
+| `ENROLL pupil town` | `OK token`. Doing it again replaces the town and the token |
+| `CUTS town spans` | `OK n`, the pupils who live there. This replaces the town's power cut timetable |
+| `LESSON name size hash hour` | `OK n`, the pieces stored. It's due by the start of that hour. Repeat it to resume an upload or to change the hour |
+| `PUT name index size`, and the bytes | `OK n`. Pieces count from 0. After `ERR damaged`, start again |
+| `SHORT` | A listing of `lesson due hour pupils n`, for each coming lesson that someone will be short of |
+| `SHORT lesson` | A listing of `pupil confirmed n planned n short n missed n`, or `pupil silent` for one who has never called |
+| `PUPILS` | A listing of `pupil town called hour missed n` |
+| `LESSONS`, `DROP lesson`, `REMOVE pupil` | The listing above, or `OK` |
+
+The server hangs up after a rejected first line, `ERR unknown`, `ERR denied` or `ERR down`. After
+`ERR down` or no reply, the request may or may not have been saved, and it's safe to send it again.
+
+A school may have 2,000 pupils with 100 lessons each, and 10,000 lessons of up to 1 GiB. A name may
+take 64 bytes. At the largest size, a new plan holds up other requests for a second or two.
+
+## How sure it is
+**Checked on every plan, by checks that are proved.** The search itself isn't proved. If it ever
+failed a check, the request would be dropped and that plan wouldn't be saved. For the limits and
+needs that the solver is given, a plan that passes:
+- finishes every download on time if any plan can, and otherwise delivers as many pieces as any can.
+- books nothing after its deadline, and nothing beyond a pupil's or the school's limit for an hour.
+
+**Proved.**
+- Given a device's call and a town's cuts, its limit is 0 in any hour that's unlisted or cut. Given
+  what's been sent this hour, only the rest is offered. Looking those up is only tested.
+- No request lowers a pupil's count of confirmed pieces, except by removing the pupil or the lesson.
+- No request raises an hour's count of sent pieces above its capacity, or lowers that count.
+
+The last two take the store's word for how its tables work.
+
+**Only tested.** The rest of the way from requests to the solver and back to calling times, and the
+teachers' reports, are compared with an independent model on random school days. Tests also cover
+who goes short, how little is moved, that each piece sent is counted, signing in, uploads, races,
+crashes, disk faults and the largest sizes. A piece's hash is checked each time it's sent.
+
+## The code
+- **allocation** says what a valid plan is, **flow** finds the best, and **bottleneck** shows that it is.
+- **planning** connects those to the stored **state**.
+- **delivery**, **lessons**, **pupils**, **supply** and **reports** do the requests' work on that state.
+- **talk** handles a connection, **protocol** parses its lines, and **commands** saves each change.
