@@ -56,12 +56,6 @@ pub fn check_valid(problem: Problem, plan: [List<Booking>]) -> Bool {
   if plan.size != problem.demands.size { return false }
   var room_left = copy problem.room
   for pupil, bookings in plan {
-    invariant room_left.size == problem.room.size
-    invariant every done in 0..pupil {
-      problem.demands[done].limits.size == problem.room.size
-        and suits(problem.demands[done], plan[done])
-    }
-
     invariant every hour in 0..room_left.size {
       room_left[hour] == problem.room[hour] - plan[..pupil].sum(each => in_hour(each, hour))
     }
@@ -92,12 +86,7 @@ fn take_from_hours(edit left: List<Size>, bookings: [Booking]) -> Bool {
       and (every hour in 0..left.size { left[hour] == (old left)[hour] - in_hour(bookings, hour) })
   }
 
-  for at, booking in bookings {
-    invariant left.size == old left.size
-    invariant every hour in 0..left.size {
-      left[hour] == (old left)[hour] - in_hour(bookings[..at], hour)
-    }
-
+  for booking in bookings {
     if booking.hour >= left.size or booking.pieces > left[booking.hour] { return false }
     left[booking.hour] -= booking.pieces
   }
@@ -113,12 +102,7 @@ fn take_from_needs(edit left: List<Size>, bookings: [Booking]) -> Bool {
       and (every need in 0..left.size { left[need] == (old left)[need] - for_need(bookings, need) })
   }
 
-  for at, booking in bookings {
-    invariant left.size == old left.size
-    invariant every need in 0..left.size {
-      left[need] == (old left)[need] - for_need(bookings[..at], need)
-    }
-
+  for booking in bookings {
     if booking.need >= left.size or booking.pieces > left[booking.need] { return false }
     left[booking.need] -= booking.pieces
   }

@@ -76,8 +76,6 @@ fn add_up_bound(problem: Problem, jammed: [Bool], cutoffs: [Size]) -> Int {
 
   var school = 0, pupils = 0
   for at in 0..jammed.size {
-    invariant school == range_list(0, at).sum(hour => jammed_room(problem, jammed, hour))
-
     if jammed[at] { school += problem.room[at] }
   }
 
@@ -97,14 +95,10 @@ fn add_up_own_bound(problem: Problem, jammed: [Bool], cutoffs: [Size], pupil: Si
   (demand, cutoff) = (problem.demands[pupil], cutoffs[pupil])
   var early = 0, late = 0
   for at, limit in demand.limits {
-    invariant early == range_list(0, at).sum(hour => early_limit(demand, jammed, cutoff, hour))
-
     if at < cutoff and not jammed[at] { early += limit }
   }
 
-  for at, each in demand.needs {
-    invariant late == range_list(0, at).sum(need => late_pieces(demand, cutoff, need))
-
+  for each in demand.needs {
     if each.due > cutoff { late += each.pieces }
   }
 
@@ -298,6 +292,8 @@ proof fn compare_needs(demand: Demand, bookings: [Booking], whole: [Booking], co
 
   if count == 0 { return }
   compare_needs(demand, bookings, whole, count - 1)
+
+  // Both sides grow by their pieces of the last need, and the whole plan has at least as many.
   add_need(bookings, count - 1)
   add_need(whole, count - 1)
 }
