@@ -74,7 +74,7 @@ needs that the solver is given, a plan that passes:
 
 **Proved.**
 - Given a device's call and a town's cuts, its limit is 0 in any hour that's unlisted or cut. Given
-  what's been sent this hour, only the rest is offered. Looking those up is only tested.
+  what's been sent this hour, no more than the rest is offered. Looking those up is only tested.
 - No request lowers a pupil's count of confirmed pieces, except by removing the pupil or the lesson.
 - No request raises an hour's count of sent pieces above its capacity, or lowers that count.
 
@@ -87,6 +87,6 @@ crashes, disk faults and the largest sizes. A piece's hash is checked each time 
 
 ## The code
 - **allocation** says what a valid plan is, **flow** finds the best, and **bottleneck** shows that it is.
-- **planning** connects those to the stored **state**.
+- **planning** connects those to the stored **state**, and **meter** says what's left of an hour.
 - **delivery**, **lessons**, **pupils**, **supply** and **reports** do the requests' work on that state.
 - **talk** handles a connection, **protocol** parses its lines, and **commands** saves each change.

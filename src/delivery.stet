@@ -60,8 +60,8 @@ fn may_send(state: State, device: Device, name: Name, hour: Hour) -> Bool {
     and state.confirmed(device.name, name) < lesson.piece_count()
     and call.online.has(hour)
     and not state.cuts(device.pupil.town).has(hour)
-    and state.line(device.name).sent_in(hour) < call.speed
-    and state.sent_in(hour) < state.capacity(hour)
+    and state.line(device.name).meter.sent_in(hour) < call.speed
+    and state.meter(hour).sent_in(hour) < state.capacity(hour)
 }
 
 fn send(edit state: State, device: Device, lesson: Name, now: Slot) -> Delivery {
@@ -70,10 +70,9 @@ fn send(edit state: State, device: Device, lesson: Name, now: Slot) -> Delivery 
   digest = state.piece_digests.get((lesson, index)) else panic("every piece has a digest")
   if sha256.sha256(piece.bytes) != digest { panic("a stored piece has changed since its upload") }
 
-  state.sent.put(now.hour, state.sent_in(now.hour) + 1)
+  state.sent.put(now.hour, state.meter(now.hour).plus_one(now))
   state.lines.put(device.name, Line {
-    hour: now.hour,
-    sent: state.line(device.name).sent_in(now.hour) + 1,
+    meter: state.line(device.name).meter.plus_one(now),
     in_flight: InFlight { lesson, since: now },
   })
 

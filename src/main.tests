@@ -280,6 +280,19 @@ test "a damaged piece is sent again, and both sends count against the hour" {
   })
 }
 
+test "replanning late in an hour doesn't offer its last places twice" {
+  with_school(() => {
+    (capacity, speed) = each((4, 99), (99, 4))
+    set_capacity(capacity)
+    publish("maths", 3, due: 11)
+    _ = join("ann")
+    move_clock(45m)
+    expect times("ann", "CALL {speed} maths {span(9, 10)}") == ["09Z maths 1"]
+    fetch("ann", "maths", 0, 3)
+    expect times("ann", "CALL {speed} maths {span(9, 11)}") == ["10Z maths 2"]
+  })
+}
+
 test "a confirmation can be repeated, but can't skip a piece" {
   with_school(() => {
     _ = join("ann")

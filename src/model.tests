@@ -17,7 +17,7 @@ data Device {
   wants: List<Int> = [],
   online: List<Int> = [],
   confirmed: [Int; 3] = [0; 3],
-  sent: [Int; last_hour] = [0; last_hour],
+  sent: List<Int> = [],             // The minute at which each piece was sent.
   unconfirmed: (Int, Int)? = none,  // A lesson, and the minute when its piece was sent.
 }
 
@@ -32,19 +32,21 @@ data Model {
 fn Model.hour(self) -> Int { @minute / 60 }
 
 // What an hourly rate still allows in an hour, of which some may have gone.
-fn Model.left(self, hour: Int, rate: Int, used: Int) -> Int {
+fn Model.left(self, hour: Int, rate: Int, sent: [Int]) -> Int {
   minutes = ((hour + 1) * 60 - @minute).clamp(0, 60)
-  max(min((rate * minutes).ceil_div(60), rate - used), 0)
+  in_hour = sent.filter(minute => minute / 60 == hour)
+  just_sent = in_hour.count(minute => minute == @minute)
+  max(min((rate * minutes).ceil_div(60) - just_sent, rate - in_hour.size), 0)
 }
 
 fn Model.room(self, hour: Int) -> Int {
-  @left(hour, @capacity[hour], @devices.sum(device => device.sent[hour]))
+  @left(hour, @capacity[hour], @devices.flat_map(device => copy device.sent))
 }
 
 fn Model.limit(self, pupil: Int, hour: Int) -> Int {
   device = @devices[pupil]
   has_power = device.online.has(hour) and not @cuts[pupil % 2].has(hour)
-  if has_power { @left(hour, device.speed, device.sent[hour]) } else { 0 }
+  if has_power { @left(hour, device.speed, device.sent) } else { 0 }
 }
 
 fn Model.on_its_way(self, pupil: Int, lesson: Int) -> Int {
@@ -150,7 +152,7 @@ fn Model.fetch(edit self, pupil: Int, first_call: Int?, confirms: Bool) {
   if was_planned { expect first_call == hour }
   expect @limit(pupil, hour) > 0 and @room(hour) > 0 and hour < @due[lesson]
   expect @need(pupil, lesson) > 0 and number(index) == @devices[pupil].confirmed[lesson]
-  @devices[pupil].sent[hour] += 1
+  @devices[pupil].sent.push(@minute)
   if confirms {
     expect got(pupil_names[pupil], name, number(index), lesson + 1) == "OK {number(index) + 1}"
     @devices[pupil].confirmed[lesson] += 1

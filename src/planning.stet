@@ -24,17 +24,14 @@ pub fn replan(edit state: State, now: Slot) {
     if is_overdue(state.line(name), now) { _ = state.forget_in_flight(name) }
     wanted = needs_of(state, name, call, open_lessons, now)
     rows.push(Row { pupil: name, lessons: wanted.map(((lesson, _)) => lesson) })
-    limits = from_now(
-      limits_of(call, state.cuts(pupil.town), now),
-      state.line(name).sent_in(now.hour),
-      now,
-    )
+    var limits = limits_of(call, state.cuts(pupil.town), now)
+    limits[0] = state.line(name).meter.left(limits[0], now)
     demands.push(Demand { limits, needs: wanted.map(((_, need)) => need) })
     promised.push(by_hour(appointments, now))
   }
 
-  capacities = List.filled_by(horizon, at => Size(state.capacity(now.hour + at)))
-  room = from_now(capacities, state.sent_in(now.hour), now)
+  var room = List.filled_by(horizon, at => Size(state.capacity(now.hour + at)))
+  room[0] = state.meter(now.hour).left(room[0], now)
   plan = flow.solve(Problem { room, demands }, promised)
   for at, row in rows {
     appointments = plan[at].map(booking => Appointment {
@@ -56,7 +53,7 @@ pub fn replan(edit state: State, now: Slot) {
 fn count_missed(edit state: State, pupil: Name, appointments: [Appointment], now: Slot) {
   var line = state.line(pupil), missed = Set<Hour>()
   for each in appointments {
-    if each.hour < now.hour and line.sent_in(each.hour) == 0 { missed.add(each.hour) }
+    if each.hour < now.hour and line.meter.sent_in(each.hour) == 0 { missed.add(each.hour) }
   }
 
   if missed.is_empty() { return }
@@ -125,16 +122,6 @@ fn limits_of(call: Call, cuts: [Hour], now: Slot) -> List<Size> {
 
 spec fn lists(hours: [Hour], wanted: Int) -> Bool {
   any hour in hours { hour == wanted }
-}
-
-// Cuts the first of these hourly amounts down to what's left of the current hour. More may have
-// been sent than the amount, if that has just been lowered.
-fn from_now(take amounts: List<Size>, sent: Size, now: Slot) -> List<Size> {
-  claim result.size == old amounts.size and result[1..] == (old amounts)[1..]
-  claim result[0] == 0 or sent + result[0] <= (old amounts)[0]
-
-  amounts[0] = min(now.rest_of_hour(amounts[0]), max(amounts[0] - sent, 0))
-  amounts
 }
 
 fn by_hour(appointments: [Appointment], now: Slot) -> List<Size> {

@@ -2,6 +2,7 @@
 import server/saved_state
 import server/store
 import ./hours { Hour, Slot }
+import ./meter { Meter }
 import ./values { Digest, LessonSize, Name, piece_size, Rate }
 
 pub const max_pupils = 2_000
@@ -24,16 +25,11 @@ pub data Appointment { hour: Hour, lesson: Name, pieces: Size }
 // A pupil's appointments, in order.
 pub data Schedule { appointments: List<Appointment> }
 
-// What a pupil was sent in the last hour in which they fetched anything, and how many calling
-// times they've missed since.
-pub data Line { hour: Hour = 0, sent: Size = 0, in_flight: InFlight? = none, missed: Size = 0 }
+// What a pupil was last sent, and how many calling times they've missed since.
+pub data Line { meter: Meter = Meter {}, in_flight: InFlight? = none, missed: Size = 0 }
 
 // A piece that has been sent but not yet confirmed. The plan expects it to arrive.
 pub data InFlight { lesson: Name, since: Slot }
-
-pub fn Line.sent_in(self, hour: Hour) -> Size {
-  if @hour == hour { @sent } else { 0 }
-}
 
 pub fn Line.is_carrying(self, lesson: Name) -> Bool { @in_flight?.lesson == lesson }
 
@@ -61,7 +57,7 @@ pub type State {
   pub progress: store.Table<(Name, Name), Size> = store.Table(),
   pub lines: store.Table<Name, Line> = store.Table(),
   // How many pieces the school has sent in each hour.
-  pub sent: store.Table<Hour, Size> = store.Table(),
+  pub sent: store.Table<Hour, Meter> = store.Table(),
   pub towns: store.Table<Name, Town> = store.Table(max_rows: max_towns),
   pub usual_capacity: Rate = 0,
   pub special_capacities: store.Table<Hour, Rate> = store.Table(),
@@ -88,7 +84,7 @@ pub State is saved_state.Stored {
     proved require kept_progress
 
     within_capacity = after.sent.all_changes(before.sent, (hour, was, now) => {
-      (was else 0) <= (now else 0) <= after.capacity(hour)
+      (was?.sent_in(hour) else 0) <= (now?.sent_in(hour) else 0) <= after.capacity(hour)
     })
 
     kept_within_capacity =
@@ -109,7 +105,7 @@ pub fn State.capacity(self, hour: Hour) -> Rate {
   @special_capacities.get(hour) else @usual_capacity
 }
 
-pub fn State.sent_in(self, hour: Hour) -> Size { @sent.get(hour) else 0 }
+pub fn State.meter(self, hour: Hour) -> Meter { @sent.get(hour) else Meter {} }
 
 pub fn State.confirmed(self, pupil: Name, lesson: Name) -> Size {
   @progress.get((pupil, lesson)) else 0
