@@ -6,6 +6,10 @@ import ./planning
 import ./pupils { Device }
 import ./rejection { Rejection }
 import ./state { InFlight, Line, Schedule, State }
+import ./terms {
+  capacity_in, confirmed_by, has_power, is_in_time, pupil_meter, school_meter, speed_of,
+  unconfirmed,
+}
 import ./values { Digest, Name }
 
 pub type Delivery =
@@ -15,6 +19,11 @@ pub type Delivery =
 // Sends a piece if the plan as it stands has one for now, so that a download doesn't pause whenever
 // someone else calls. A piece uses up its place when it's sent, whether or not it arrives.
 pub fn send_if_booked(edit state: State, device: Device, now: Slot) -> Delivery? {
+  claim result is not some(:wait(_))
+
+  // A booking is honored, unless a change since its plan has ruled it out.
+  claim (result is not none) == is_due_a_piece(old state, device, now)
+
   // A device that asks without confirming has lost the last piece, which needs a new place.
   if state.forget_in_flight(device.name) {
     state.ask_for_new_plan()
@@ -52,6 +61,8 @@ pub fn next_piece(edit state: State, device: Device, now: Slot) -> Delivery {
 }
 
 fn may_send(state: State, device: Device, name: Name, hour: Hour) -> Bool {
+  claim result == can_receive(state, device, name, hour)
+
   call = device.pupil.call else return false
   lesson = state.lessons.get(name) else return false
   call.lessons.has(name)
@@ -65,6 +76,17 @@ fn may_send(state: State, device: Device, name: Name, hour: Hour) -> Bool {
 }
 
 fn send(edit state: State, device: Device, lesson: Name, now: Slot) -> Delivery {
+  proved require can_receive(state, device, lesson, now.hour)
+
+  // It's the pupil's next piece, and it has the hash that was recorded when it was uploaded.
+  claim result is :piece(name, index, digest, bytes)
+    and name == lesson
+    and index == confirmed_by(old state, device.name, lesson)
+    and (old state).piece_digests.row((name, index)) == digest
+    and sha256.sha256(bytes) == digest
+  claim school_meter(state, now.hour) == school_meter(old state, now.hour).plus_one(now)
+  claim pupil_meter(state, device.name) == pupil_meter(old state, device.name).plus_one(now)
+
   index = state.confirmed(device.name, lesson)
   piece = state.pieces.get((lesson, index)) else panic("a ready lesson has every piece")
   digest = state.piece_digests.get((lesson, index)) else panic("every piece has a digest")
@@ -82,6 +104,15 @@ fn send(edit state: State, device: Device, lesson: Name, now: Slot) -> Delivery 
 // Returns how many of the lesson's pieces are now confirmed. This needs no appointment, and is safe
 // to repeat, so a device that lost power after saving a piece can confirm it when it's back.
 pub fn confirm(edit state: State, device: Device, name: Name, index: Size, digest: Digest) -> Size {
+  claim succeeds
+    == ((old state).lessons.row(name)?.status is some(:ready)
+      and (old state).piece_digests.row((name, index)) == digest
+      and index <= confirmed_by(old state, device.name, name))
+  claim if succeeds {
+    result == confirmed_by(state, device.name, name)
+      and result == max(confirmed_by(old state, device.name, name), index + 1)
+  }
+
   if state.lessons.get(name)?.status is not some(:ready) { fail Rejection.missing }
   expected = state.piece_digests.get((name, index)) else fail Rejection.bad
   if digest != expected { fail Rejection.damaged }
@@ -97,4 +128,22 @@ pub fn confirm(edit state: State, device: Device, name: Name, index: Size, diges
   }
 
   confirmed + 1
+}
+
+// ## When a piece may be sent
+
+spec fn can_receive(state: State, device: Device, lesson: Name, hour: Hour) -> Bool {
+  has_power(state, device.pupil, hour)
+    and is_in_time(state, device.pupil, lesson, hour)
+    and unconfirmed(state, device.name, lesson) > 0
+    and pupil_meter(state, device.name).count_for(hour) < speed_of(device.pupil)
+    and school_meter(state, hour).count_for(hour) < capacity_in(state, hour)
+}
+
+spec fn is_due_a_piece(state: State, device: Device, now: Slot) -> Bool {
+  state.planned_slot == now
+    and state.lines.row(device.name)?.in_flight is none
+    and state.schedules.row(device.name)?.appointments.first() is some(first)
+    and first.hour == now.hour
+    and can_receive(state, device, first.lesson, now.hour)
 }

@@ -3,6 +3,7 @@ import ./allocation { Demand, Need, Problem }
 import ./flow
 import ./hours { horizon, Hour, Slot }
 import ./state { Appointment, Call, Lesson, Line, Schedule, State }
+import ./terms { lists }
 import ./values { Name }
 
 // A pupil in the problem, and the lesson of each of their needs.
@@ -118,10 +119,6 @@ fn limits_of(call: Call, cuts: [Hour], now: Slot) -> List<Size> {
   }
 
   limits
-}
-
-spec fn lists(hours: [Hour], wanted: Int) -> Bool {
-  any hour in hours { hour == wanted }
 }
 
 fn by_hour(appointments: [Appointment], now: Slot) -> List<Size> {

@@ -1,3 +1,5 @@
+pub fn empty_school() -> State { State {} }
+
 // These tests break each rule in `State.rules` on purpose, which the commands never do.
 
 fn sent_at_seven(pieces: Size) -> Meter {

@@ -1,0 +1,48 @@
+// The words that the claims use for the stored facts. They read the tables' rows themselves, and
+// share no helper with the code that they judge.
+import ./hours { Hour }
+import ./meter { Meter }
+import ./state { Pupil, State }
+import ./values { Name, piece_size }
+
+pub spec fn lists(hours: [Hour], wanted: Int) -> Bool {
+  any hour in hours { hour == wanted }
+}
+
+// The device listed this hour, and no teacher has declared a cut in it.
+pub spec fn has_power(state: State, pupil: Pupil, hour: Int) -> Bool {
+  pupil.call is some(call)
+    and lists(call.online, hour)
+    and not (state.towns.row(pupil.town) is some(town) and lists(town.cuts, hour))
+}
+
+pub spec fn speed_of(pupil: Pupil) -> Int { pupil.call?.speed else 0 }
+
+pub spec fn capacity_in(state: State, hour: Hour) -> Int {
+  state.special_capacities.row(hour) else state.usual_capacity
+}
+
+// The pupil asked for the lesson, it's wholly uploaded, and this hour ends before it's due.
+pub spec fn is_in_time(state: State, pupil: Pupil, name: Name, hour: Int) -> Bool {
+  pupil.call is some(call)
+    and call.lessons.has(name)
+    and state.lessons.row(name) is some(lesson)
+    and lesson.status is :ready
+    and hour < lesson.due
+}
+
+pub spec fn confirmed_by(state: State, pupil: Name, lesson: Name) -> Int {
+  state.progress.row((pupil, lesson)) else 0
+}
+
+// How many of a lesson's pieces the pupil hasn't confirmed.
+pub spec fn unconfirmed(state: State, pupil: Name, name: Name) -> Int {
+  lesson = state.lessons.row(name) else return 0
+  (lesson.size + piece_size - 1) / piece_size - confirmed_by(state, pupil, name)
+}
+
+pub spec fn pupil_meter(state: State, pupil: Name) -> Meter {
+  state.lines.row(pupil)?.meter else Meter {}
+}
+
+pub spec fn school_meter(state: State, hour: Hour) -> Meter { state.sent.row(hour) else Meter {} }
