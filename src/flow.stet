@@ -36,6 +36,10 @@ const jammed: Size = 1 << 40
 // each pupil in each hour. It only affects when pieces are booked, and never how many.
 pub fn solve(problem: Problem, promised: Grid) -> List<List<Booking>> {
   claim is_valid(problem, result)
+  claim every bookings in result {
+    every booking in bookings { booking.pieces > 0 }
+  }
+
   claim every rival: List<List<Booking>> {
     if is_valid(problem, rival) { delivered(rival) <= delivered(result) }
   }
@@ -51,6 +55,10 @@ pub fn solve(problem: Problem, promised: Grid) -> List<List<Booking>> {
 
   (plan, cut) = propose(problem, promised)
   if not check_valid(problem, plan) { panic("the search made a plan that isn't valid") }
+  if plan.any(bookings => bookings.any(booking => booking.pieces == 0)) {
+    panic("the search made an empty booking")
+  }
+
   if not check_best(problem, plan, cut) { panic("the search missed a better plan") }
   plan
 }

@@ -1,13 +1,20 @@
 // Turns the school's state into an allocation problem, and its solution into appointments.
-import ./allocation { Demand, Need, Problem }
+part planning_proofs
+
+import ./allocation { Booking, Demand, for_need, in_hour, is_valid, Need, Problem, suits }
 import ./flow
 import ./hours { horizon, Hour, Slot }
-import ./state { Appointment, Call, Lesson, Line, Schedule, State }
-import ./terms { lists }
+import ./state { Appointment, Call, Lesson, Line, Pupil, Schedule, State }
+import ./terms { has_power, is_in_time, lists }
+import ./timetable {
+  is_sound, limit_in, pieces_in, pieces_of, room_in, still_to_send, stored_timetable, suits_pupil,
+}
 import ./values { Name }
 
-// A pupil in the problem, and the lesson of each of their needs.
-data Row { pupil: Name, lessons: List<Name> }
+// What's left to send to a pupil of one lesson.
+data Download { due: Hour, lesson: Name, pieces: Size }
+
+Download is Ordered
 
 // Makes a new plan, unless the current one is from this slot and covers the revision that the
 // caller saw. When many devices call at once, one plan therefore serves all that were waiting.
@@ -16,33 +23,44 @@ pub fn catch_up(edit state: State, seen_revision: Int, now: Slot) {
 }
 
 pub fn replan(edit state: State, now: Slot) {
-  open_lessons = lessons_to_plan(state, now)
-  var rows = List<Row>(), demands = List<Demand>(), promised = flow.Grid()
-  for (name, pupil) in state.pupils.all().to_list() {
-    call = pupil.call else continue
-    appointments = state.appointments(name)
-    count_missed(edit state, name, appointments, now)
+  claim is_sound(state, stored_timetable(state), now)
+
+  review_lines(edit state, now)
+  timetable = best_timetable(state, now)
+  save(edit state, timetable, now)
+}
+
+// Counts the calling times that were missed, and gives up on pieces that weren't confirmed.
+fn review_lines(edit state: State, now: Slot) {
+  for name in state.pupils.all().keys() {
+    count_missed(edit state, name, state.appointments(name), now)
     if is_overdue(state.line(name), now) { _ = state.forget_in_flight(name) }
-    wanted = needs_of(state, name, call, open_lessons, now)
-    rows.push(Row { pupil: name, lessons: wanted.map(((lesson, _)) => lesson) })
-    var limits = limits_of(call, state.cuts(pupil.town), now)
-    limits[0] = state.line(name).meter.left(limits[0], now)
-    demands.push(Demand { limits, needs: wanted.map(((_, need)) => need) })
-    promised.push(by_hour(appointments, now))
   }
+}
 
-  var room = List.filled_by(horizon, at => Size(state.capacity(now.hour + at)))
-  room[0] = state.meter(now.hour).left(room[0], now)
-  plan = flow.solve(Problem { room, demands }, promised)
-  for at, row in rows {
-    appointments = plan[at].map(booking => Appointment {
-      hour: now.hour + booking.hour,
-      lesson: row.lessons[booking.need],
-      pieces: booking.pieces,
-    })
+fn best_timetable(state: State, now: Slot) -> List<List<Appointment>> {
+  claim is_sound(state, result, now)
 
-    if appointments != state.appointments(row.pupil) {
-      state.schedules.put(row.pupil, Schedule { appointments })
+  (problem, lessons) = problem_of(state, now)
+  promised = state.pupils.all().keys().map(name => by_hour(state.appointments(name), now))
+  plan = flow.solve(problem, promised)
+  timetable = timetable_of(plan, lessons, now)
+  proof valid_is_sound(state, problem, lessons, plan, timetable, now)
+  timetable
+}
+
+fn save(edit state: State, timetable: [List<Appointment>], now: Slot) {
+  proved require timetable.size == state.pupils.entries().size
+  claim stored_timetable(state) == timetable
+
+  names = state.pupils.all().keys()
+  for at, name in names {
+    invariant every done in 0..at {
+      (state.schedules.row(names[done])?.appointments else []) == timetable[done]
+    }
+
+    if timetable[at] != state.appointments(name) {
+      state.schedules.put(name, Schedule { appointments: timetable[at] })
     }
   }
 
@@ -67,34 +85,114 @@ fn is_overdue(line: Line, now: Slot) -> Bool {
   line.in_flight is some(piece) and now.slots_since(piece.since) >= 2
 }
 
+// ## From the state to a problem
+
+// Also returns the lesson of each pupil's each need.
+fn problem_of(state: State, now: Slot) -> (Problem, List<List<Name>>) {
+  claim describes_school(state, result.0, result.1, now)
+
+  open_lessons = lessons_to_plan(state, now)
+  pupils = state.pupils.all().to_list()
+  var demands = List<Demand>(), lessons = List<List<Name>>()
+  for at, (name, pupil) in pupils {
+    invariant demands.size == at and lessons.size == at
+    invariant every done in 0..at {
+      describes_pupil(state, pupils[done].0, pupils[done].1, demands[done], lessons[done], now)
+    }
+
+    (demand, wanted) = demand_of(state, name, pupil, open_lessons, now)
+    demands.push(demand)
+    lessons.push(wanted)
+  }
+
+  (Problem { room: room_of(state, now), demands }, lessons)
+}
+
+fn room_of(state: State, now: Slot) -> List<Size> {
+  claim result.size == horizon
+  claim every ahead in 0..horizon { result[ahead] == room_in(state, now.hour + ahead, now) }
+
+  var room = List.filled_by(horizon, at => Size(state.capacity(now.hour + at)))
+  room[0] = state.meter(now.hour).left(room[0], now)
+  room
+}
+
 fn lessons_to_plan(state: State, now: Slot) -> Map<Name, Lesson> {
+  claim are_open_lessons(state, result, now)
+
   var lessons = state.lessons.all().to_map()
   lessons.retain((_, lesson) => lesson.status is :ready and lesson.due > now.hour)
   lessons
 }
 
+fn demand_of(
+  state: State,
+  name: Name,
+  pupil: Pupil,
+  open_lessons: Map<Name, Lesson>,
+  now: Slot,
+) -> (Demand, List<Name>) {
+  proved require are_open_lessons(state, open_lessons, now)
+  claim describes_pupil(state, name, pupil, result.0, result.1, now)
+
+  call = pupil.call else return (Demand { limits: List.filled(horizon, Size(0)), needs: [] }, [])
+  var limits = limits_of(call, state.cuts(pupil.town), now)
+  limits[0] = state.line(name).meter.left(limits[0], now)
+  wanted = downloads_of(state, name, call, open_lessons)
+
+  // Nobody has declared an hour past the horizon, so a later deadline is as good as that one.
+  needs = wanted.map(each => Need { pieces: each.pieces, due: min(each.due - now.hour, horizon) })
+  (Demand { limits, needs }, wanted.map(each => each.lesson))
+}
+
 // In order of their deadlines, and then of their names.
-fn needs_of(
+fn downloads_of(
   state: State,
   pupil: Name,
   call: Call,
   open_lessons: Map<Name, Lesson>,
-  now: Slot,
-) -> List<(Name, Need)> {
+) -> List<Download> {
+  proved require every name: Name {
+    if open_lessons.get(name) is some(lesson) { state.lessons.row(name) == lesson }
+  }
+
+  claim result.all_distinct(each => each.lesson)
+  claim every each in result { is_download(state, pupil, call, open_lessons, each) }
+
+  claim every name in call.lessons {
+    if open_lessons.has(name) and still_to_send(state, pupil, name) > 0 {
+      any each in result { each.lesson == name }
+    }
+  }
+
   line = state.line(pupil)
-  var wanted = List<(Hour, Name, Size)>()
-  for name in call.lessons {
+  var wanted = List<Download>()
+  names = Set.of(call.lessons).keys()
+  for at, name in names {
+    invariant wanted.all_distinct(each => each.lesson)
+    invariant every each in wanted {
+      every later in at..names.size { names[later] != each.lesson }
+    }
+
+    invariant every each in wanted { is_download(state, pupil, call, open_lessons, each) }
+    invariant every done in 0..at {
+      if open_lessons.has(names[done]) and still_to_send(state, pupil, names[done]) > 0 {
+        any each in wanted { each.lesson == names[done] }
+      }
+    }
+
     lesson = open_lessons.get(name) else continue
     left = lesson.piece_count()
       - state.confirmed(pupil, name)
       - if line.is_carrying(name) { 1 } else { 0 }
-    if left > 0 { wanted.push((lesson.due, name, left)) }
+    prove left == still_to_send(state, pupil, name)
+    if left > 0 {
+      wanted.push(Download { due: lesson.due, lesson: name, pieces: left })
+    }
   }
 
   wanted.sort()
-
-  // Nobody has declared an hour past the horizon, so a later deadline is as good as that one.
-  wanted.map(((due, name, pieces)) => (name, Need { pieces, due: min(due - now.hour, horizon) }))
+  wanted
 }
 
 // What a pupil can take in each whole hour, from the current one on.
@@ -128,4 +226,29 @@ fn by_hour(appointments: [Appointment], now: Slot) -> List<Size> {
   }
 
   pieces
+}
+
+// ## From a plan to a timetable
+
+fn timetable_of(
+  plan: [List<Booking>],
+  lessons: [List<Name>],
+  now: Slot,
+) -> List<List<Appointment>> {
+  claim result.size == plan.size
+  claim every at in 0..plan.size {
+    at < lessons.size and are_alike(plan[at], result[at], lessons[at], now)
+  }
+
+  List.filled_by(plan.size, at => appointments_of(plan[at], lessons[at], now))
+}
+
+fn appointments_of(bookings: [Booking], lessons: [Name], now: Slot) -> List<Appointment> {
+  claim are_alike(bookings, result, lessons, now)
+
+  bookings.map(booking => Appointment {
+    hour: now.hour + booking.hour,
+    lesson: lessons[booking.need],
+    pieces: booking.pieces,
+  })
 }

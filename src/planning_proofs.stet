@@ -1,0 +1,228 @@
+// Why what's proved of the solver's plan is also true of the timetable that's made from it.
+part of planning
+
+// ## What the problem says about the state
+
+spec fn are_open_lessons(state: State, open_lessons: Map<Name, Lesson>, now: Slot) -> Bool {
+  every name: Name {
+    if state.lessons.row(name) is some(lesson)
+        and lesson.status is :ready
+        and lesson.due > now.hour {
+      open_lessons.get(name) == lesson
+    } else {
+      not open_lessons.has(name)
+    }
+  }
+}
+
+spec fn is_download(
+  state: State,
+  pupil: Name,
+  call: Call,
+  open_lessons: Map<Name, Lesson>,
+  download: Download,
+) -> Bool {
+  call.lessons.has(download.lesson)
+    and open_lessons.get(download.lesson)?.due == download.due
+    and download.pieces == still_to_send(state, pupil, download.lesson)
+}
+
+spec fn describes_school(state: State, problem: Problem, lessons: [List<Name>], now: Slot) -> Bool {
+  pupils = state.pupils.entries()
+  problem.room.size == horizon
+    and problem.demands.size == pupils.size
+    and lessons.size == pupils.size
+    and (every ahead in 0..horizon { problem.room[ahead] == room_in(state, now.hour + ahead, now) })
+    and (every at in 0..pupils.size {
+      describes_pupil(state, pupils[at].0, pupils[at].1, problem.demands[at], lessons[at], now)
+    })
+}
+
+spec fn describes_pupil(
+  state: State,
+  name: Name,
+  pupil: Pupil,
+  demand: Demand,
+  lessons: [Name],
+  now: Slot,
+) -> Bool {
+  opaque
+  demand.limits.size == horizon
+    and demand.needs.size == lessons.size
+    and (every ahead in 0..horizon {
+      demand.limits[ahead] == limit_in(state, name, pupil, now.hour + ahead, now)
+    })
+    and (every first in 0..lessons.size {
+      every second in 0..first { lessons[first] != lessons[second] }
+    })
+    and (every at in 0..lessons.size {
+      is_in_time(state, pupil, lessons[at], now.hour)
+        and demand.needs[at].pieces == still_to_send(state, name, lessons[at])
+        and demand.needs[at].due
+          == min((state.lessons.row(lessons[at])?.due else 0) - now.hour, horizon)
+    })
+    and (every lesson: Name {
+      if is_in_time(state, pupil, lesson, now.hour) and still_to_send(state, name, lesson) > 0 {
+        lessons.has(lesson)
+      }
+    })
+}
+
+// Each appointment is the booking at its position, with the hour and the lesson spelled out.
+spec fn are_alike(
+  bookings: [Booking],
+  appointments: [Appointment],
+  lessons: [Name],
+  now: Slot,
+) -> Bool {
+  bookings.size == appointments.size and every at in 0..bookings.size {
+    bookings[at].need < lessons.size
+      and appointments[at].lesson == lessons[bookings[at].need]
+      and appointments[at].hour == now.hour + bookings[at].hour
+      and appointments[at].pieces == bookings[at].pieces
+  }
+}
+
+// ## Alike lists have the same totals
+
+proof fn hour_totals_agree(
+  bookings: [Booking],
+  appointments: [Appointment],
+  lessons: [Name],
+  now: Slot,
+  ahead: Int,
+) {
+  require are_alike(bookings, appointments, lessons, now)
+  decreases bookings.size
+  claim pieces_in(appointments, now.hour + ahead) == in_hour(bookings, ahead)
+
+  if bookings.size == 0 { return }
+  last = bookings.size - 1
+  hour_totals_agree(bookings[..last], appointments[..last], lessons, now, ahead)
+}
+
+proof fn lesson_totals_agree(
+  bookings: [Booking],
+  appointments: [Appointment],
+  lessons: [Name],
+  now: Slot,
+  need: Int,
+) {
+  require are_alike(bookings, appointments, lessons, now), 0 <= need < lessons.size
+  require every other in 0..lessons.size { other == need or lessons[other] != lessons[need] }
+  decreases bookings.size
+  claim pieces_of(appointments, lessons[need]) == for_need(bookings, need)
+
+  if bookings.size == 0 { return }
+  last = bookings.size - 1
+  lesson_totals_agree(bookings[..last], appointments[..last], lessons, now, need)
+}
+
+proof fn school_totals_agree(
+  plan: [List<Booking>],
+  timetable: [List<Appointment>],
+  lessons: [List<Name>],
+  now: Slot,
+  ahead: Int,
+) {
+  require plan.size == timetable.size, plan.size <= lessons.size
+  require every at in 0..plan.size { are_alike(plan[at], timetable[at], lessons[at], now) }
+  decreases plan.size
+  claim timetable.sum(appointments => pieces_in(appointments, now.hour + ahead))
+    == plan.sum(bookings => in_hour(bookings, ahead))
+
+  if plan.size == 0 { return }
+  last = plan.size - 1
+  school_totals_agree(plan[..last], timetable[..last], lessons, now, ahead)
+  hour_totals_agree(plan[last], timetable[last], lessons[last], now, ahead)
+}
+
+proof fn pupil_totals_agree(
+  state: State,
+  name: Name,
+  pupil: Pupil,
+  demand: Demand,
+  lessons: [Name],
+  bookings: [Booking],
+  appointments: [Appointment],
+  now: Slot,
+) {
+  require describes_pupil(state, name, pupil, demand, lessons, now)
+  require are_alike(bookings, appointments, lessons, now)
+  claim every ahead in 0..horizon {
+    pieces_in(appointments, now.hour + ahead) == in_hour(bookings, ahead)
+  } by {
+    hour_totals_agree(bookings, appointments, lessons, now, ahead)
+  }
+
+  claim every need in 0..lessons.size {
+    pieces_of(appointments, lessons[need]) == for_need(bookings, need)
+  } by {
+    lesson_totals_agree(bookings, appointments, lessons, now, need)
+  }
+}
+
+// ## A valid plan makes a sound timetable
+
+proof fn valid_is_sound(
+  state: State,
+  problem: Problem,
+  lessons: [List<Name>],
+  plan: [List<Booking>],
+  timetable: [List<Appointment>],
+  now: Slot,
+) {
+  require describes_school(state, problem, lessons, now), is_valid(problem, plan)
+  require every bookings in plan {
+    every booking in bookings { booking.pieces > 0 }
+  }
+
+  require timetable.size == plan.size
+  require every at in 0..plan.size { are_alike(plan[at], timetable[at], lessons[at], now) }
+  claim is_sound(state, timetable, now)
+
+  pupils = state.pupils.entries()
+  prove every at in 0..pupils.size {
+    suits_pupil(state, pupils[at].0, pupils[at].1, timetable[at], now)
+  } by {
+    bookings_suit_pupil(
+      state,
+      pupils[at].0,
+      pupils[at].1,
+      problem.demands[at],
+      lessons[at],
+      plan[at],
+      timetable[at],
+      now,
+    )
+  }
+
+  prove every ahead in 0..horizon {
+    timetable.sum(appointments => pieces_in(appointments, now.hour + ahead))
+      <= room_in(state, now.hour + ahead, now)
+  } by {
+    school_totals_agree(plan, timetable, lessons, now, ahead)
+  }
+}
+
+proof fn bookings_suit_pupil(
+  state: State,
+  name: Name,
+  pupil: Pupil,
+  demand: Demand,
+  lessons: [Name],
+  bookings: [Booking],
+  appointments: [Appointment],
+  now: Slot,
+) {
+  require describes_pupil(state, name, pupil, demand, lessons, now)
+  require are_alike(bookings, appointments, lessons, now), suits(demand, bookings)
+  require every booking in bookings { booking.pieces > 0 }
+  claim suits_pupil(state, name, pupil, appointments, now)
+
+  pupil_totals_agree(state, name, pupil, demand, lessons, bookings, appointments, now)
+  prove every at in 0..bookings.size { has_power(state, pupil, appointments[at].hour) } by {
+    prove in_hour(bookings, bookings[at].hour) > 0
+    prove demand.limits[bookings[at].hour] > 0
+  }
+}

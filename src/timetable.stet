@@ -1,0 +1,73 @@
+// Rules 1 to 3 of NOTES.md, said of appointments and of the stored facts. A timetable has a list of
+// appointments for each pupil, in the order of their names.
+import ./hours { horizon, Hour, Slot }
+import ./state { Appointment, Pupil, State }
+import ./terms {
+  capacity_in, has_power, is_in_time, pupil_meter, school_meter, speed_of, unconfirmed,
+}
+import ./values { Name }
+
+// No appointment is at a time that the pupil can't use, and no hour is overbooked.
+pub spec fn is_sound(state: State, timetable: [List<Appointment>], now: Slot) -> Bool {
+  pupils = state.pupils.entries()
+  timetable.size == pupils.size
+    and (every at in 0..pupils.size {
+      suits_pupil(state, pupils[at].0, pupils[at].1, timetable[at], now)
+    })
+    and (every ahead in 0..horizon {
+      timetable.sum(appointments => pieces_in(appointments, now.hour + ahead))
+        <= room_in(state, now.hour + ahead, now)
+    })
+}
+
+pub spec fn suits_pupil(
+  state: State,
+  name: Name,
+  pupil: Pupil,
+  appointments: [Appointment],
+  now: Slot,
+) -> Bool {
+  (every each in appointments {
+    now.hour <= each.hour < now.hour + horizon
+      and has_power(state, pupil, each.hour)
+      and is_in_time(state, pupil, each.lesson, each.hour)
+      and each.pieces > 0
+      and pieces_of(appointments, each.lesson) <= still_to_send(state, name, each.lesson)
+  })
+    and (every ahead in 0..horizon {
+      pieces_in(appointments, now.hour + ahead)
+        <= limit_in(state, name, pupil, now.hour + ahead, now)
+    })
+}
+
+pub spec fn pieces_in(appointments: [Appointment], hour: Int) -> Int {
+  appointments.sum(each => if each.hour == hour { each.pieces } else { 0 })
+}
+
+pub spec fn pieces_of(appointments: [Appointment], lesson: Name) -> Int {
+  appointments.sum(each => if each.lesson == lesson { each.pieces } else { 0 })
+}
+
+// The most that the pupil's line can still carry in an hour.
+pub spec fn limit_in(state: State, name: Name, pupil: Pupil, hour: Int, now: Slot) -> Int {
+  speed = if has_power(state, pupil, hour) { speed_of(pupil) } else { 0 }
+  if hour == now.hour { pupil_meter(state, name).allowance(speed, now) } else { speed }
+}
+
+// The most that the school's line can still carry in an hour.
+pub spec fn room_in(state: State, hour: Int, now: Slot) -> Int {
+  real_hour = Hour.of(hour) else return 0
+  capacity = capacity_in(state, real_hour)
+  if hour == now.hour { school_meter(state, now.hour).allowance(capacity, now) } else { capacity }
+}
+
+// A piece that's on its way needs no other place.
+pub spec fn still_to_send(state: State, pupil: Name, lesson: Name) -> Int {
+  is_on_its_way = state.lines.row(pupil)?.in_flight is some(piece) and piece.lesson == lesson
+  unconfirmed(state, pupil, lesson) - if is_on_its_way { 1 } else { 0 }
+}
+
+// The timetable that PLAN shows and GET follows.
+pub spec fn stored_timetable(state: State) -> [List<Appointment>] {
+  state.pupils.entries().map(entry => state.schedules.row(entry.0)?.appointments else [])
+}
