@@ -247,7 +247,7 @@ pub spec fn is_complete(problem: Problem, plan: [List<Booking>]) -> Bool {
     and (every pupil in 0..plan.size { has_all(problem.demands[pupil], plan[pupil]) })
 }
 
-spec fn has_all(demand: Demand, bookings: [Booking]) -> Bool {
+pub spec fn has_all(demand: Demand, bookings: [Booking]) -> Bool {
   every need in 0..demand.needs.size { for_need(bookings, need) == demand.needs[need].pieces }
 }
 

@@ -2,12 +2,14 @@
 part planning_proofs
 
 import ./allocation { Booking, Demand, for_need, in_hour, is_valid, Need, Problem, suits }
+import ./bottleneck { has_all, is_complete }
 import ./flow
 import ./hours { horizon, Hour, Slot }
 import ./state { Appointment, Call, Lesson, Line, Pupil, Schedule, State }
 import ./terms { has_power, is_in_time, lists }
 import ./timetable {
-  is_sound, limit_in, pieces_in, pieces_of, room_in, still_to_send, stored_timetable, suits_pupil,
+  finishes_all, finishes_if_any_can, finishes_pupil, is_sound, limit_in, pieces_in, pieces_of,
+  room_in, still_to_send, stored_timetable, suits_pupil,
 }
 import ./values { Name }
 
@@ -24,6 +26,7 @@ pub fn catch_up(edit state: State, seen_revision: Int, now: Slot) {
 
 pub fn replan(edit state: State, now: Slot) {
   claim is_sound(state, stored_timetable(state), now)
+  claim finishes_if_any_can(state, stored_timetable(state), now)
 
   review_lines(edit state, now)
   timetable = best_timetable(state, now)
@@ -40,12 +43,14 @@ fn review_lines(edit state: State, now: Slot) {
 
 fn best_timetable(state: State, now: Slot) -> List<List<Appointment>> {
   claim is_sound(state, result, now)
+  claim finishes_if_any_can(state, result, now)
 
   (problem, lessons) = problem_of(state, now)
   promised = state.pupils.all().keys().map(name => by_hour(state.appointments(name), now))
   plan = flow.solve(problem, promised)
   timetable = timetable_of(plan, lessons, now)
   proof valid_is_sound(state, problem, lessons, plan, timetable, now)
+  proof best_finishes_if_any_can(state, problem, lessons, plan, timetable, now)
   timetable
 }
 

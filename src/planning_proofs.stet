@@ -25,6 +25,7 @@ spec fn is_download(
   call.lessons.has(download.lesson)
     and open_lessons.get(download.lesson)?.due == download.due
     and download.pieces == still_to_send(state, pupil, download.lesson)
+    and download.pieces > 0
 }
 
 spec fn describes_school(state: State, problem: Problem, lessons: [List<Name>], now: Slot) -> Bool {
@@ -57,6 +58,7 @@ spec fn describes_pupil(
     })
     and (every at in 0..lessons.size {
       is_in_time(state, pupil, lessons[at], now.hour)
+        and demand.needs[at].pieces > 0
         and demand.needs[at].pieces == still_to_send(state, name, lessons[at])
         and demand.needs[at].due
           == min((state.lessons.row(lessons[at])?.due else 0) - now.hour, horizon)
@@ -224,5 +226,162 @@ proof fn bookings_suit_pupil(
   prove every at in 0..bookings.size { has_power(state, pupil, appointments[at].hour) } by {
     prove in_hour(bookings, bookings[at].hour) > 0
     prove demand.limits[bookings[at].hour] > 0
+  }
+}
+
+// ## A rival timetable makes a rival plan
+
+spec fn as_booking(appointment: Appointment, lessons: [Name], now: Slot) -> Booking {
+  Booking {
+    need: Size.of(lessons.find(appointment.lesson) else 0) else 0,
+    hour: Size.of(appointment.hour - now.hour) else 0,
+    pieces: appointment.pieces,
+  }
+}
+
+spec fn as_bookings(appointments: [Appointment], lessons: [Name], now: Slot) -> [Booking] {
+  claim result.size == appointments.size
+
+  appointments.map(each => as_booking(each, lessons, now))
+}
+
+spec fn as_plan(
+  timetable: [List<Appointment>],
+  lessons: [List<Name>],
+  now: Slot,
+) -> [List<Booking>] {
+  opaque
+
+  claim result.size == timetable.size
+  claim every at in 0..min(timetable.size, lessons.size) {
+    result[at] == as_bookings(timetable[at], lessons[at], now)
+  }
+
+  range_list(0, timetable.size)
+    .map(at => as_bookings(timetable.get(at) else [], lessons.get(at) else [], now))
+}
+
+proof fn appointments_suit_demand(
+  state: State,
+  name: Name,
+  pupil: Pupil,
+  demand: Demand,
+  lessons: [Name],
+  appointments: [Appointment],
+  now: Slot,
+) {
+  require describes_pupil(state, name, pupil, demand, lessons, now)
+  require suits_pupil(state, name, pupil, appointments, now)
+  require finishes_pupil(state, name, pupil, appointments, now)
+  claim are_alike(as_bookings(appointments, lessons, now), appointments, lessons, now)
+  claim suits(demand, as_bookings(appointments, lessons, now))
+  claim has_all(demand, as_bookings(appointments, lessons, now))
+  claim demand.limits.size == horizon
+
+  bookings = as_bookings(appointments, lessons, now)
+  prove every each in appointments { lessons.has(each.lesson) } by {
+    prove pieces_of(appointments, each.lesson) > 0
+    prove is_in_time(state, pupil, each.lesson, now.hour)
+  }
+
+  prove are_alike(bookings, appointments, lessons, now)
+  pupil_totals_agree(state, name, pupil, demand, lessons, bookings, appointments, now)
+  prove every need in 0..lessons.size { for_need(bookings, need) == demand.needs[need].pieces }
+}
+
+proof fn rival_has_a_plan(
+  state: State,
+  problem: Problem,
+  lessons: [List<Name>],
+  rival: [List<Appointment>],
+  now: Slot,
+) {
+  require describes_school(state, problem, lessons, now)
+  require is_sound(state, rival, now), finishes_all(state, rival, now)
+  claim is_valid(problem, as_plan(rival, lessons, now))
+  claim is_complete(problem, as_plan(rival, lessons, now))
+
+  (pupils, plan) = (state.pupils.entries(), as_plan(rival, lessons, now))
+  prove every at in 0..pupils.size {
+    are_alike(plan[at], rival[at], lessons[at], now)
+      and suits(problem.demands[at], plan[at])
+      and has_all(problem.demands[at], plan[at])
+      and problem.demands[at].limits.size == horizon
+  } by {
+    appointments_suit_demand(
+      state,
+      pupils[at].0,
+      pupils[at].1,
+      problem.demands[at],
+      lessons[at],
+      rival[at],
+      now,
+    )
+  }
+
+  prove every ahead in 0..horizon {
+    plan.sum(bookings => in_hour(bookings, ahead)) <= problem.room[ahead]
+  } by {
+    school_totals_agree(plan, rival, lessons, now, ahead)
+  }
+}
+
+// ## A complete plan finishes every download
+
+proof fn complete_finishes_all(
+  state: State,
+  problem: Problem,
+  lessons: [List<Name>],
+  plan: [List<Booking>],
+  timetable: [List<Appointment>],
+  now: Slot,
+) {
+  require describes_school(state, problem, lessons, now), is_complete(problem, plan)
+  require timetable.size == plan.size
+  require every at in 0..plan.size { are_alike(plan[at], timetable[at], lessons[at], now) }
+  claim finishes_all(state, timetable, now)
+
+  pupils = state.pupils.entries()
+  prove every at in 0..pupils.size {
+    finishes_pupil(state, pupils[at].0, pupils[at].1, timetable[at], now)
+  } by {
+    pupil_totals_agree(
+      state,
+      pupils[at].0,
+      pupils[at].1,
+      problem.demands[at],
+      lessons[at],
+      plan[at],
+      timetable[at],
+      now,
+    )
+  }
+}
+
+proof fn best_finishes_if_any_can(
+  state: State,
+  problem: Problem,
+  lessons: [List<Name>],
+  plan: [List<Booking>],
+  timetable: [List<Appointment>],
+  now: Slot,
+) {
+  require describes_school(state, problem, lessons, now), is_valid(problem, plan)
+  require every other: List<List<Booking>> {
+    if is_valid(problem, other) and is_complete(problem, other) { is_complete(problem, plan) }
+  }
+
+  require timetable.size == plan.size
+  require every at in 0..plan.size { are_alike(plan[at], timetable[at], lessons[at], now) }
+  claim finishes_if_any_can(state, timetable, now)
+
+  prove every rival: List<List<Appointment>> {
+    if is_sound(state, rival, now) and finishes_all(state, rival, now) {
+      finishes_all(state, timetable, now)
+    }
+  } by {
+    rival_has_a_plan(state, problem, lessons, rival, now)
+    prove is_complete(problem, plan)
+    complete_finishes_all(state, problem, lessons, plan, timetable, now)
   }
 }

@@ -40,6 +40,37 @@ pub spec fn suits_pupil(
     })
 }
 
+// Every pupil is booked the rest of each lesson that they asked for, if it's ready and not yet due.
+pub spec fn finishes_all(state: State, timetable: [List<Appointment>], now: Slot) -> Bool {
+  pupils = state.pupils.entries()
+  timetable.size == pupils.size and every at in 0..pupils.size {
+    finishes_pupil(state, pupils[at].0, pupils[at].1, timetable[at], now)
+  }
+}
+
+pub spec fn finishes_pupil(
+  state: State,
+  name: Name,
+  pupil: Pupil,
+  appointments: [Appointment],
+  now: Slot,
+) -> Bool {
+  every lesson: Name {
+    if is_in_time(state, pupil, lesson, now.hour) and still_to_send(state, name, lesson) > 0 {
+      pieces_of(appointments, lesson) == still_to_send(state, name, lesson)
+    }
+  }
+}
+
+// If any sound timetable finishes every download, this one does.
+pub spec fn finishes_if_any_can(state: State, timetable: [List<Appointment>], now: Slot) -> Bool {
+  every rival: List<List<Appointment>> {
+    if is_sound(state, rival, now) and finishes_all(state, rival, now) {
+      finishes_all(state, timetable, now)
+    }
+  }
+}
+
 pub spec fn pieces_in(appointments: [Appointment], hour: Int) -> Int {
   appointments.sum(each => if each.hour == hour { each.pieces } else { 0 })
 }
