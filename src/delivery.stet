@@ -5,7 +5,7 @@ import ./hours { Hour, Slot }
 import ./planning
 import ./pupils { Device }
 import ./rejection { Rejection }
-import ./state { InFlight, Line, Schedule, State }
+import ./state { InFlight, Line, State }
 import ./terms {
   capacity_in, confirmed_by, has_power, is_in_time, pupil_meter, school_meter, speed_of,
   unconfirmed,
@@ -30,7 +30,7 @@ pub fn send_if_booked(edit state: State, device: Device, now: Slot) -> Delivery?
     return none
   }
 
-  var appointments = state.appointments(device.name)
+  appointments = state.appointments(device.name)
   first = try appointments.first()
   if state.planned_slot != now or first.hour != now.hour { return none }
   if not may_send(state, device, first.lesson, now.hour) {
@@ -38,10 +38,8 @@ pub fn send_if_booked(edit state: State, device: Device, now: Slot) -> Delivery?
     return none
   }
 
-  delivery = send(edit state, device, first.lesson, now)
-  if first.pieces == 1 { _ = appointments.remove(0) } else { appointments[0].pieces -= 1 }
-  state.schedules.put(device.name, Schedule { appointments })
-  delivery
+  state.use_place(device.name)
+  send(edit state, device, first.lesson, now)
 }
 
 // Sends a piece, or says when to call. The plan has to be from this slot.

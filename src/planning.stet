@@ -5,7 +5,7 @@ import ./allocation { Booking, Demand, for_need, in_hour, is_valid, Need, Proble
 import ./bottleneck { has_all, is_complete }
 import ./flow
 import ./hours { horizon, Hour, Slot }
-import ./state { Appointment, Call, Lesson, Line, Pupil, Schedule, State }
+import ./state { Appointment, Call, Lesson, Line, Pupil, State }
 import ./terms { has_power, is_in_time, lists }
 import ./timetable {
   finishes_all, finishes_if_any_can, finishes_pupil, is_sound, limit_in, pieces_in, pieces_of,
@@ -21,16 +21,19 @@ Download is Ordered
 // Makes a new plan, unless the current one is from this slot and covers the revision that the
 // caller saw. When many devices call at once, one plan therefore serves all that were waiting.
 pub fn catch_up(edit state: State, seen_revision: Int, now: Slot) {
+  claim state.planned_slot == now and state.planned_revision >= min(seen_revision, state.revision)
+
   if state.planned_slot != now or state.planned_revision < seen_revision { replan(edit state, now) }
 }
 
 pub fn replan(edit state: State, now: Slot) {
   claim is_sound(state, stored_timetable(state), now)
   claim finishes_if_any_can(state, stored_timetable(state), now)
+  claim state.planned_slot == now and state.planned_revision == state.revision
 
   review_lines(edit state, now)
   timetable = best_timetable(state, now)
-  save(edit state, timetable, now)
+  state.save_plan(timetable, now)
 }
 
 // Counts the calling times that were missed, and gives up on pieces that weren't confirmed.
@@ -52,25 +55,6 @@ fn best_timetable(state: State, now: Slot) -> List<List<Appointment>> {
   proof valid_is_sound(state, problem, lessons, plan, timetable, now)
   proof best_finishes_if_any_can(state, problem, lessons, plan, timetable, now)
   timetable
-}
-
-fn save(edit state: State, timetable: [List<Appointment>], now: Slot) {
-  proved require timetable.size == state.pupils.entries().size
-  claim stored_timetable(state) == timetable
-
-  names = state.pupils.all().keys()
-  for at, name in names {
-    invariant every done in 0..at {
-      (state.schedules.row(names[done])?.appointments else []) == timetable[done]
-    }
-
-    if timetable[at] != state.appointments(name) {
-      state.schedules.put(name, Schedule { appointments: timetable[at] })
-    }
-  }
-
-  state.planned_slot = now
-  state.planned_revision = state.revision
 }
 
 // A calling time is missed if its hour ends with nothing fetched.

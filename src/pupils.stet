@@ -23,7 +23,7 @@ pub fn enroll(edit state: State, name: Name, town: Name, token: Str) {
 pub fn remove(edit state: State, name: Name) {
   if not state.pupils.has(name) { fail Rejection.missing }
   state.pupils.remove(name)
-  state.schedules.remove(name)
+  state.remove_schedule(name)
   state.lines.remove(name)
   for (_, lesson) in state.progress.all().under(name).keys() {
     invariant every key: (Name, Name) {

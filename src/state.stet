@@ -3,6 +3,7 @@ import server/saved_state
 import server/store
 import ./hours { Hour, Slot }
 import ./meter { Meter }
+import ./timetable { finishes_if_any_can, is_sound, stored_timetable }
 import ./values { Digest, LessonSize, Name, piece_size, Rate }
 
 pub const max_pupils = 2_000
@@ -52,7 +53,7 @@ pub type State {
   pub pieces: store.Table<PieceKey, Piece, store.OnDisk> = store.Table(),
   // These are apart from the pieces so that a confirmation doesn't have to read the disk.
   pub piece_digests: store.Table<PieceKey, Digest> = store.Table(),
-  pub schedules: store.Table<Name, Schedule> = store.Table(),
+  pub readonly schedules: store.Table<Name, Schedule> = store.Table(),
   // How many pieces each pupil has confirmed of each lesson.
   pub progress: store.Table<(Name, Name), Size> = store.Table(),
   pub lines: store.Table<Name, Line> = store.Table(),
@@ -63,8 +64,8 @@ pub type State {
   pub special_capacities: store.Table<Hour, Rate> = store.Table(),
   // This counts the changes that call for a new plan.
   pub readonly revision: Int = 0,
-  pub planned_revision: Int = 0,
-  pub planned_slot: Slot? = none,
+  pub readonly planned_revision: Int = 0,
+  pub readonly planned_slot: Slot? = none,
 }
 
 pub State is store.Tables
@@ -90,10 +91,60 @@ pub State is saved_state.Stored {
     kept_within_capacity =
       tx.keeps_rule("no piece is sent beyond an hour's capacity", within_capacity)
     proved require kept_within_capacity
+
+    is_replanned = after.revision > before.revision or keeps_facts(before, after)
+    kept_replanned = tx.keeps_rule("a change to a plan's facts calls for a new one", is_replanned)
+    proved require kept_replanned
   }
 }
 
+// Whether a plan that was made before a change still has the right hours, speeds and needs.
+inline fn keeps_facts(before: State, after: State) -> Bool {
+  after.usual_capacity == before.usual_capacity
+    and after.special_capacities.all_changes(before.special_capacities, (_, _, _) => false)
+    and after.towns.all_changes(before.towns, (_, _, _) => false)
+    and after.pupils.all_changes(before.pupils, (_, was, now) => {
+      was?.call == now?.call and (now?.call is none or was?.town == now?.town)
+    })
+    and after.lessons.all_changes(before.lessons, (_, was, now) => {
+      was?.status is not some(:ready) and now?.status is not some(:ready)
+    })
+    // The plan already expects the piece that's on its way.
+    and after.progress.all_changes(before.progress, (key, was, now) => {
+      before.line(key.0).is_carrying(key.1) and now == (was else 0) + 1
+    })
+}
+
 pub fn State.ask_for_new_plan(edit self) { @revision += 1 }
+
+// This is the only way to make an appointment, or to mark the plan as up to date.
+pub fn State.save_plan(edit self, timetable: [List<Appointment>], now: Slot) {
+  proved require is_sound(self, timetable, now), finishes_if_any_can(self, timetable, now)
+  claim stored_timetable(self) == timetable
+
+  names = @pupils.all().keys()
+  for at, name in names {
+    invariant every done in 0..at {
+      (@schedules.row(names[done])?.appointments else []) == timetable[done]
+    }
+
+    if timetable[at] != @appointments(name) {
+      @schedules.put(name, Schedule { appointments: timetable[at] })
+    }
+  }
+
+  @planned_slot = now
+  @planned_revision = @revision
+}
+
+// Takes one piece off a pupil's first appointment.
+pub fn State.use_place(edit self, pupil: Name) {
+  var appointments = @appointments(pupil)
+  if appointments[0].pieces == 1 { _ = appointments.remove(0) } else { appointments[0].pieces -= 1 }
+  @schedules.put(pupil, Schedule { appointments })
+}
+
+pub fn State.remove_schedule(edit self, pupil: Name) { @schedules.remove(pupil) }
 
 pub fn State.appointments(self, pupil: Name) -> List<Appointment> {
   @schedules.get(pupil)?.appointments else []
