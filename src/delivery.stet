@@ -2,13 +2,14 @@
 // order, one at a time, so a pupil's progress is just a count.
 import sha256
 import ./hours { Hour, Slot }
+import ./meter { Meter }
 import ./planning
 import ./pupils { Device }
 import ./rejection { Rejection }
 import ./state { InFlight, Line, State }
 import ./terms {
-  capacity_in, confirmed_by, has_power, is_in_time, pupil_meter, school_meter, speed_of,
-  unconfirmed,
+  capacity_in, confirmed_by, has_power, is_in_time, keeps_meters, pupil_meter, school_meter,
+  speed_of, unconfirmed,
 }
 import ./values { Digest, Name }
 
@@ -19,6 +20,7 @@ pub type Delivery =
 // Sends a piece if the plan as it stands has one for now, so that a download doesn't pause whenever
 // someone else calls. A piece uses up its place when it's sent, whether or not it arrives.
 pub fn send_if_booked(edit state: State, device: Device, now: Slot) -> Delivery? {
+  claim is_accounted_for(old state, state, device, result else :wait(none), now)
   claim result is not some(:wait(_))
 
   // A booking is honored, unless a change since its plan has ruled it out.
@@ -44,6 +46,8 @@ pub fn send_if_booked(edit state: State, device: Device, now: Slot) -> Delivery?
 
 // Sends a piece, or says when to call. The plan has to be from this slot.
 pub fn next_piece(edit state: State, device: Device, now: Slot) -> Delivery {
+  claim is_accounted_for(old state, state, device, result, now)
+
   revision = state.revision
   if send_if_booked(edit state, device, now) is some(piece) { return piece }
 
@@ -76,14 +80,7 @@ fn may_send(state: State, device: Device, name: Name, hour: Hour) -> Bool {
 fn send(edit state: State, device: Device, lesson: Name, now: Slot) -> Delivery {
   proved require can_receive(state, device, lesson, now.hour)
 
-  // It's the pupil's next piece, and it has the hash that was recorded when it was uploaded.
-  claim result is :piece(name, index, digest, bytes)
-    and name == lesson
-    and index == confirmed_by(old state, device.name, lesson)
-    and (old state).piece_digests.row((name, index)) == digest
-    and sha256.sha256(bytes) == digest
-  claim school_meter(state, now.hour) == school_meter(old state, now.hour).plus_one(now)
-  claim pupil_meter(state, device.name) == pupil_meter(old state, device.name).plus_one(now)
+  claim result is :piece(..) and is_accounted_for(old state, state, device, result, now)
 
   index = state.confirmed(device.name, lesson)
   piece = state.pieces.get((lesson, index)) else panic("a ready lesson has every piece")
@@ -144,4 +141,35 @@ spec fn is_due_a_piece(state: State, device: Device, now: Slot) -> Bool {
     and state.schedules.row(device.name)?.appointments.first() is some(first)
     and first.hour == now.hour
     and can_receive(state, device, first.lesson, now.hour)
+}
+
+// A piece is one that the pupil may be sent, is their next, and has the hash that was recorded when
+// it was uploaded. It's counted once for the school and once for them. A wait counts for nothing.
+spec fn is_accounted_for(
+  before: State,
+  after: State,
+  device: Device,
+  delivery: Delivery,
+  now: Slot,
+) -> Bool {
+  match delivery {
+    :piece(lesson, index, digest, bytes) => can_receive(before, device, lesson, now.hour)
+      and index == confirmed_by(before, device.name, lesson)
+      and before.piece_digests.row((lesson, index)) == digest
+      and sha256.sha256(bytes) == digest
+      and after.sent.differs_only_at(before.sent, now.hour)
+      and is_one_more(school_meter(before, now.hour), school_meter(after, now.hour), now)
+      and is_one_more(pupil_meter(before, device.name), pupil_meter(after, device.name), now)
+      and after.lines.row(device.name)?.in_flight?.lesson == lesson
+      and every other: Name {
+        other == device.name or pupil_meter(after, other) == pupil_meter(before, other)
+      }
+    :wait(_) => identical(after.sent, before.sent) and keeps_meters(before, after)
+  }
+}
+
+spec fn is_one_more(before: Meter, after: Meter, now: Slot) -> Bool {
+  after.count_for(now.hour) == before.count_for(now.hour) + 1 and every rate: Size {
+    after.allowance(rate, now) == max(before.allowance(rate, now) - 1, 0)
+  }
 }

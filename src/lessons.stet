@@ -3,7 +3,8 @@
 import sha256 { Sha256 }
 import ./hours { Hour }
 import ./rejection { Rejection }
-import ./state { Lesson, LessonStatus, max_lessons, Piece, State }
+import ./state { Lesson, LessonStatus, max_lessons, Piece, PieceKey, State }
+import ./terms { keeps_meters }
 import ./values { Digest, LessonSize, Name, piece_size }
 
 // Removed pieces are held in memory until their change is saved.
@@ -33,6 +34,11 @@ pub fn announce(
 // Returns how many pieces are now stored, or none if this was the last and the lesson doesn't match
 // its hash. The upload then starts again. A piece that's sent twice is only compared.
 pub fn put(edit state: State, name: Name, index: Size, bytes: [u8]) -> Size? {
+  // Once a piece has been accepted, the hash on record is that of the teacher's bytes.
+  claim if succeeds {
+    state.piece_digests.row((name, index)) == sha256.sha256(bytes)
+  }
+
   var lesson = state.lessons.get(name) else fail Rejection.missing
   digest = sha256.sha256(bytes)
   if index < stored_count(lesson) {
@@ -72,6 +78,8 @@ pub fn begin_drop(edit state: State, name: Name) {
       key.1 == name or state.progress.row(key) == (old state).progress.row(key)
     }
 
+    invariant keeps_meters(old state, state)
+
     state.progress.remove((pupil, name))
     if state.line(pupil).is_carrying(name) { _ = state.forget_in_flight(pupil) }
   }
@@ -82,10 +90,20 @@ pub fn begin_drop(edit state: State, name: Name) {
 // Removes some of a dropped lesson's pieces, or else the lesson. Returns whether there's more to
 // do.
 pub fn remove_some(edit state: State, name: Name) -> Bool {
+  claim every key: PieceKey {
+    state.piece_digests.row(key) == (old state).piece_digests.row(key)
+      or (old state).lessons.row(key.0)?.status is some(:dropping)
+  }
+
   // Another teacher may have finished the job, and even used the name again.
   if state.lessons.get(name)?.status is not some(:dropping) { return false }
   keys = state.piece_digests.all().under(name).limit(pieces_per_removal).keys()
+  prove every key in keys { key.0 == name }
   for key in keys {
+    invariant every other: PieceKey {
+      other.0 == name or state.piece_digests.row(other) == (old state).piece_digests.row(other)
+    }
+
     state.pieces.remove(key)
     state.piece_digests.remove(key)
   }

@@ -6,7 +6,7 @@ import ./bottleneck { has_all, is_complete }
 import ./flow
 import ./hours { horizon, Hour, Slot }
 import ./state { Appointment, Call, Lesson, Line, Pupil, State }
-import ./terms { has_power, is_in_time, lists }
+import ./terms { has_power, is_in_time, keeps_meters, lists }
 import ./timetable {
   finishes_all, finishes_if_any_can, finishes_pupil, is_sound, limit_in, pieces_in, pieces_of,
   room_in, still_to_send, stored_timetable, suits_pupil,
@@ -22,6 +22,7 @@ Download is Ordered
 // caller saw. When many devices call at once, one plan therefore serves all that were waiting.
 pub fn catch_up(edit state: State, seen_revision: Int, now: Slot) {
   claim state.planned_slot == now and state.planned_revision >= min(seen_revision, state.revision)
+  claim keeps_meters(old state, state)
 
   if state.planned_slot != now or state.planned_revision < seen_revision { replan(edit state, now) }
 }
@@ -30,6 +31,7 @@ pub fn replan(edit state: State, now: Slot) {
   claim is_sound(state, stored_timetable(state), now)
   claim finishes_if_any_can(state, stored_timetable(state), now)
   claim state.planned_slot == now and state.planned_revision == state.revision
+  claim keeps_meters(old state, state)
 
   review_lines(edit state, now)
   timetable = best_timetable(state, now)
@@ -38,7 +40,11 @@ pub fn replan(edit state: State, now: Slot) {
 
 // Counts the calling times that were missed, and gives up on pieces that weren't confirmed.
 fn review_lines(edit state: State, now: Slot) {
+  claim keeps_meters(old state, state)
+
   for name in state.pupils.all().keys() {
+    invariant keeps_meters(old state, state)
+
     count_missed(edit state, name, state.appointments(name), now)
     if is_overdue(state.line(name), now) { _ = state.forget_in_flight(name) }
   }

@@ -92,10 +92,50 @@ pub State is saved_state.Stored {
       tx.keeps_rule("no piece is sent beyond an hour's capacity", within_capacity)
     proved require kept_within_capacity
 
+    hour = Slot.at(tx.now).hour
+    sends_fairly = after.lines.all_changes(before.lines, (name, was, now) => {
+      pupil = after.pupils.get(name) else return true
+      (earlier, later) = (was else Line {}, now else Line {})
+      later.meter == earlier.meter or may_have_carried(after, pupil, earlier, later, hour)
+    })
+
+    kept_sends_fairly =
+      tx.keeps_rule("a piece is sent only in time, with power and within a speed", sends_fairly)
+    proved require kept_sends_fairly
+
+    // `delivery.send` checks each piece against the hash that this keeps fixed.
+    keeps_lessons = after.piece_digests.all_changes(before.piece_digests, (key, _, _) => {
+      before.lessons.get(key.0)?.status is not some(:ready)
+    })
+      and after.lessons.all_changes(before.lessons, (_, was, now) => {
+        earlier = was else return true
+        later = now else return earlier.status is :dropping
+        later.size == earlier.size
+          and later.digest == earlier.digest
+          and (later.status is :dropping
+            or earlier.status is :uploading(..)
+            or later.status == earlier.status)
+      })
+
+    kept_lessons =
+      tx.keeps_rule("an uploaded lesson stays as it is until it's dropped", keeps_lessons)
+    proved require kept_lessons
+
     is_replanned = after.revision > before.revision or keeps_facts(before, after)
     kept_replanned = tx.keeps_rule("a change to a plan's facts calls for a new one", is_replanned)
     proved require kept_replanned
   }
+}
+
+// Whether a pupil's line could take one more piece in this hour, and has counted it.
+inline fn may_have_carried(state: State, pupil: Pupil, was: Line, now: Line, hour: Hour) -> Bool {
+  call = pupil.call else return false
+  piece = now.in_flight else return false
+  lesson = state.lessons.get(piece.lesson) else return false
+  was.meter.sent_in(hour) + 1 == now.meter.sent_in(hour) <= call.speed
+    and call.online.has(hour)
+    and not (state.towns.get(pupil.town) is some(town) and town.cuts.has(hour))
+    and hour < lesson.due
 }
 
 // Whether a plan that was made before a change still has the right hours, speeds and needs.
@@ -121,6 +161,7 @@ pub fn State.ask_for_new_plan(edit self) { @revision += 1 }
 pub fn State.save_plan(edit self, timetable: [List<Appointment>], now: Slot) {
   proved require is_sound(self, timetable, now), finishes_if_any_can(self, timetable, now)
   claim stored_timetable(self) == timetable
+  claim @planned_slot == now and @planned_revision == @revision
 
   names = @pupils.all().keys()
   for at, name in names {

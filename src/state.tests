@@ -14,15 +14,17 @@ fn art() -> Lesson {
 }
 
 // Returns whether the rules allow this edit. Ann starts with two pieces confirmed, and the school
-// has sent two of the three that it can in hour 7.
+// has sent two of the three that it can in hour 7, which is now. One of those was hers.
 fn is_allowed(make_edit: fn(edit State), asks_for_plan: Bool = true) -> Bool {
   var before = State { usual_capacity: 3 }
   before.pupils.put("ann", ann())
   before.lessons.put("art", art())
   before.progress.put(("ann", "art"), 2)
+  before.piece_digests.put(("art", 0), [1; 32])
   before.sent.put(7, sent_at_seven(2))
+  before.lines.put("ann", Line { meter: sent_at_seven(1) })
 
-  var after = copy before, tx = saved_state.fake_tx("", Moment.epoch())
+  var after = copy before, tx = saved_state.fake_tx("", Moment.from_seconds(7 * 3_600))
   make_edit(edit after)
   if asks_for_plan { after.ask_for_new_plan() }
   saved_state.run_rules(before, after, edit tx)
@@ -39,6 +41,58 @@ test "an hour's count can't pass its capacity, or be wound back" {
   expect is_allowed(state => state.sent.put(7, sent_at_seven(3)))
   expect not is_allowed(state => state.sent.put(7, sent_at_seven(4)))
   expect not is_allowed(state => state.sent.remove(7))
+}
+
+fn send_to_ann(edit state: State, count: Size) {
+  in_flight = InFlight { lesson: "art", since: Slot { hour: 7, position: 0 } }
+  state.lines.put("ann", Line { meter: sent_at_seven(count), in_flight })
+}
+
+fn set_call(edit state: State, speed: Rate, online: [Hour]) {
+  call = Call { speed, lessons: ["art"], online: copy online, made_in: 7 }
+  state.pupils.put("ann", Pupil { ..ann(), call })
+}
+
+test "a pupil's count goes up by one at a time, and is never wound back" {
+  expect is_allowed(state => send_to_ann(edit state, 2))
+  expect not is_allowed(state => send_to_ann(edit state, 0))
+  expect not is_allowed(state => state.lines.remove("ann"))
+  expect not is_allowed(state => {
+    set_call(edit state, 9, [7])
+    send_to_ann(edit state, 3)
+  })
+}
+
+type Obstacle = offline | cut | too_slow | too_late
+
+test "a piece can't go to a pupil who has no power, speed or time for it" {
+  obstacle = each(Obstacle.all)
+  expect not is_allowed(state => {
+    match obstacle {
+      :offline => set_call(edit state, 2, [8])
+      :cut => state.towns.put("sumy", Town { cuts: [7] })
+      :too_slow => set_call(edit state, 1, [7])
+      :too_late => state.lessons.put("art", Lesson { ..art(), due: 7 })
+    }
+
+    send_to_ann(edit state, 2)
+  })
+}
+
+test "an uploaded lesson can be put off or dropped, but not altered" {
+  expect is_allowed(state => state.lessons.put("art", Lesson { ..art(), due: 10 }))
+  expect is_allowed(state => state.lessons.put("art", Lesson { ..art(), status: :dropping }))
+  for altered in [
+    Lesson { ..art(), size: 1 },
+    Lesson { ..art(), digest: [1; 32] },
+    Lesson { ..art(), status: :uploading(0, []) },
+  ] {
+    expect not is_allowed(state => state.lessons.put("art", altered))
+  }
+
+  expect not is_allowed(state => state.lessons.remove("art"))
+  expect not is_allowed(state => state.piece_digests.put(("art", 0), [2; 32]))
+  expect not is_allowed(state => state.piece_digests.remove(("art", 0)))
 }
 
 type Fact = usual_capacity | special_capacity | cuts | call | town | pupil | due | progress

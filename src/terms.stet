@@ -46,3 +46,8 @@ pub spec fn pupil_meter(state: State, pupil: Name) -> Meter {
 }
 
 pub spec fn school_meter(state: State, hour: Hour) -> Meter { state.sent.row(hour) else Meter {} }
+
+// Every pupil's count of sent pieces is as it was.
+pub spec fn keeps_meters(before: State, after: State) -> Bool {
+  every pupil: Name { pupil_meter(after, pupil) == pupil_meter(before, pupil) }
+}
