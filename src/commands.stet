@@ -75,6 +75,7 @@ pub fn run_for_teacher(edit connection: Connection, request: TeacherRequest) -> 
 pub fn run_for_pupil(credentials: Credentials, request: PupilRequest) -> List<u8> {
   match request {
     :call(speed, wanted, online) => {
+      _ = pupils.sign_in(database.state(), credentials)  // A replaced token mustn't spend a call.
       if not rate.spend(call_rate, credentials.pupil, 1) { fail Rejection.busy }
       change((state, now) => {
         device = pupils.sign_in(state, credentials)

@@ -176,6 +176,18 @@ test "a token is good for one pupil, until it's replaced" {
   })
 }
 
+test "a replaced token can't use up the pupil's calls, or tell that they're used up" {
+  with_school(() => {
+    stolen = enroll("ann", "sumy")
+    for thief in ["early", "late"] { expect send(thief, "PUPIL ann {stolen}") == "OK" }
+    _ = join("ann")
+
+    expect send("early", "CALL 1 - -") == "ERR denied"
+    expect send("ann", "CALL 1 - -\n".repeat(119) + "CALL 1 - -").ends_with("OK 0")
+    expect send("late", "CALL 1 - -") == "ERR denied"
+  })
+}
+
 test "a town's power cut overrides what its devices expect, until it's lifted" {
   with_school(() => {
     set_capacity(9)
