@@ -5,3 +5,6 @@ limits src/main.stet
   may listen on $--listen
   may read $BACKUP_SENT
   may edit $--data, data
+  // A pupil's changes are proved to touch only what's theirs, and that mustn't be bypassed.
+  only src/commands may use saved_state.Database.change
+  nobody may use saved_state.Tx.skip_proof

@@ -5,12 +5,14 @@ import server/listener { Connection }
 import server/marks
 import server/rate
 import server/rules
+import server/saved_state
+import ./access
 import ./delivery { Delivery }
 import ./hours { Slot }
 import ./lessons
 import ./planning
 import ./protocol { Credentials, PupilRequest, TeacherRequest }
-import ./pupils
+import ./pupils { Device }
 import ./rejection { Rejection }
 import ./reports
 import ./state { database, State }
@@ -73,12 +75,15 @@ pub fn run_for_teacher(edit connection: Connection, request: TeacherRequest) -> 
 
 // The token is checked again for each request, since a connection can outlive it.
 pub fn run_for_pupil(credentials: Credentials, request: PupilRequest) -> List<u8> {
+  claim never uses saved_state.Database.change except [change_as_pupil]
+  claim before change_as_pupil(used, _) { used == credentials }
+  claim if succeeds { pupils.sign_in(credentials: credentials) returned _ }
+
   match request {
     :call(speed, wanted, online) => {
       _ = pupils.sign_in(database.state(), credentials)  // A replaced token mustn't spend a call.
       if not rate.spend(call_rate, credentials.pupil, 1) { fail Rejection.busy }
-      change((state, now) => {
-        device = pupils.sign_in(state, credentials)
+      change_as_pupil(credentials, (state, device, now) => {
         pupils.record_call(edit state, device, speed, wanted, hours_in(online, now), now)
       })
 
@@ -87,8 +92,8 @@ pub fn run_for_pupil(credentials: Credentials, request: PupilRequest) -> List<u8
     :show_plan => plan_for(credentials)
     :get => reply_with(next_piece_for(credentials))
     :confirm(lesson, index, digest) => {
-      confirmed = change((state, _) => {
-        delivery.confirm(edit state, pupils.sign_in(state, credentials), lesson, index, digest)
+      confirmed = change_as_pupil(credentials, (state, device, _) => {
+        delivery.confirm(edit state, device, lesson, index, digest)
       })
 
       "OK {confirmed}\n".into_bytes()
@@ -102,17 +107,17 @@ pub fn run_for_pupil(credentials: Credentials, request: PupilRequest) -> List<u8
 }
 
 fn plan_for(credentials: Credentials) -> List<u8> {
-  with_fresh_plan((state, _) => reports.plan(state, pupils.sign_in(state, credentials)))
+  with_fresh_plan_as_pupil(credentials, (state, device, _) => reports.plan(state, device))
     .into_bytes()
 }
 
 fn next_piece_for(credentials: Credentials) -> Delivery {
-  booked = change((state, now) => {
-    delivery.send_if_booked(edit state, pupils.sign_in(state, credentials), now)
+  booked = change_as_pupil(credentials, (state, device, now) => {
+    delivery.send_if_booked(edit state, device, now)
   })
 
-  booked else with_fresh_plan((state, now) => {
-    delivery.next_piece(edit state, pupils.sign_in(state, credentials), now)
+  booked else with_fresh_plan_as_pupil(credentials, (state, device, now) => {
+    delivery.next_piece(edit state, device, now)
   })
 }
 
@@ -154,18 +159,44 @@ fn change_and_plan<T: Copy + Owned>(
   value
 }
 
-// Whatever shows the plan goes through here. So the plan is brought up to date before
-// anyone can see that it isn't, and no timer has to notice a missed appointment.
+// Whatever shows the plan goes through here, or through the same for a pupil. So the plan is
+// brought up to date before anyone can see that it isn't, and no timer has to notice a missed
+// appointment.
 fn with_fresh_plan<T: Copy + Owned>(
   apply: pure fn(edit State, Slot) -> T fails Rejection allowing marks.Rows,
 ) -> T {
+  seen_revision = gather_changes()
+  change((state, now) => {
+    planning.catch_up(edit state, seen_revision, now)
+    apply(edit state, now)
+  })
+}
+
+// Returns the revision that a plan has to cover, once others have had a moment to add to it.
+fn gather_changes() -> Int {
   seen_revision = database.state().revision
   if database.state().planned_revision < seen_revision {
     _ = tasks.sleep(gathering_per_pupil * database.state().pupils.size())
   }
 
-  change((state, now) => {
+  seen_revision
+}
+
+// Every change that a pupil makes goes through here, and is proved to touch only what's theirs.
+fn change_as_pupil<T: Copy + Owned>(
+  credentials: Credentials,
+  apply: pure fn(edit State, Device, Slot) -> T fails Rejection allowing marks.Rows,
+) -> T {
+  change((state, now) => access.act_as_pupil(edit state, credentials, now, apply))
+}
+
+fn with_fresh_plan_as_pupil<T: Copy + Owned>(
+  credentials: Credentials,
+  apply: pure fn(edit State, Device, Slot) -> T fails Rejection allowing marks.Rows,
+) -> T {
+  seen_revision = gather_changes()
+  change_as_pupil(credentials, (state, device, now) => {
     planning.catch_up(edit state, seen_revision, now)
-    apply(edit state, now)
+    apply(edit state, device, now)
   })
 }

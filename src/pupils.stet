@@ -8,6 +8,8 @@ import ./values { Name, Rate }
 
 // Enrolling a pupil again replaces their town and their token, and keeps everything else.
 pub fn enroll(edit state: State, name: Name, town: Name, token: Str) {
+  claim if succeeds { state.pupils.row(name)?.token_digest == sha256.sha256(token) }
+
   token_digest = sha256.sha256(token)
   if state.pupils.get(name) is some(pupil) {
     state.pupils.put(name, Pupil { ..pupil, town, token_digest })
@@ -40,6 +42,12 @@ pub fn remove(edit state: State, name: Name) {
 pub check Device { pub name: Name, pub pupil: Pupil }
 
 pub fn sign_in(state: State, credentials: Credentials) -> Device {
+  claim succeeds
+    == (state.pupils.row(credentials.pupil)?.token_digest == sha256.sha256(credentials.token))
+  claim if succeeds {
+    result.name == credentials.pupil and state.pupils.row(result.name) == result.pupil
+  }
+
   pupil = state.pupils.get(credentials.pupil) else fail Rejection.denied
   if sha256.sha256(credentials.token) != pupil.token_digest { fail Rejection.denied }
   Device { name: credentials.pupil, pupil }

@@ -24,6 +24,10 @@ pub const options: listener.Options = listener.Options {
 }
 
 pub fn handle_connection(edit connection: Connection, teachers: config.Tokens) {
+  claim before commands.run_for_teacher(_, _) {
+    auth_throttle.verify_token_text(_, _, teachers) returned :valid(_)
+  }
+
   converse(edit connection, teachers) catch e {
     match e {
       listener.EndReason(reason) => fail reason
