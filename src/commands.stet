@@ -78,6 +78,13 @@ pub fn run_for_pupil(credentials: Credentials, request: PupilRequest) -> List<u8
   claim never uses saved_state.Database.change except [change_as_pupil]
   claim before change_as_pupil(used, _) { used == credentials }
   claim if succeeds { pupils.sign_in(credentials: credentials) returned _ }
+  claim before reply_with(next) {
+    any next_piece_for(_) returned found { identical(found, next) }
+  }
+
+  claim if succeeds and request is :get {
+    any reply_with(_) returned reply { identical(reply, result) }
+  }
 
   match request {
     :call(speed, wanted, online) => {
@@ -112,6 +119,11 @@ fn plan_for(credentials: Credentials) -> List<u8> {
 }
 
 fn next_piece_for(credentials: Credentials) -> Delivery {
+  // A piece that's handed out is one that `send` has counted.
+  claim if succeeds and result is :piece(..) {
+    any delivery.send(_, _, _, _) returned sent { identical(sent, result) }
+  }
+
   booked = change_as_pupil(credentials, (state, device, now) => {
     delivery.send_if_booked(edit state, device, now)
   })
@@ -122,6 +134,12 @@ fn next_piece_for(credentials: Credentials) -> Delivery {
 }
 
 fn reply_with(next: Delivery) -> List<u8> {
+  claim if next is :piece(_, _, _, bytes) {
+    result.starts_with("PIECE ") and result.ends_with(bytes)
+  } else {
+    result.starts_with("WAIT ")
+  }
+
   match next {
     :piece(lesson, index, digest, bytes) =>
       concat(["PIECE {lesson} {index} {bytes.size} {codec.hex(digest)}\n", bytes])
