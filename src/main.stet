@@ -10,6 +10,7 @@ import server/config
 import server/listener
 import server/saved_state
 import server/saved_state_disk
+import ./secrecy  // Nothing calls this, but importing it has it proved.
 import ./state { database }
 import ./talk
 
