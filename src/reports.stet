@@ -4,7 +4,9 @@ import ./hours { Hour, Slot }
 import ./lessons { stored_count }
 import ./pupils { Device }
 import ./rejection { Rejection }
-import ./state { Lesson, State }
+import ./state { Appointment, Lesson, Pupil, State }
+import ./terms { confirmed_by, unconfirmed }
+import ./timetable { pieces_of, still_to_send }
 import ./values { Name }
 
 pub fn all_lessons(state: State) -> Text {
@@ -36,24 +38,42 @@ pub fn plan(state: State, device: Device) -> Text {
   listing(lines)
 }
 
-// The pupils who won't have a lesson in time. A pupil who has never called may need it too.
 pub fn short_of(state: State, name: Name) -> Text {
   lesson = state.lessons.get(name) else fail Rejection.missing
-  var lines = List<Text>()
-  for (pupil, row) in state.pupils.all().to_list() {
+  listing(pupils_short_of(state, name, lesson).map(((pupil, standing)) => match standing {
+    some(found) => "{pupil} {found.text()} missed {state.line(pupil).missed}"
+    none => "{pupil} silent"
+  }))
+}
+
+// The pupils who won't have a lesson in time. A pupil who has never called may need it too, and is
+// listed with no outlook.
+fn pupils_short_of(state: State, name: Name, lesson: Lesson) -> List<(Name, Outlook?)> {
+  proved require state.lessons.row(name) == lesson
+  claim result.map(entry => entry.0)
+    == state.pupils.entries()
+      .filter(entry => may_be_short(state, entry.0, entry.1, name))
+      .map(entry => entry.0)
+
+  var short = List<(Name, Outlook?)>()
+  everyone = state.pupils.all().to_list()
+  for at, (pupil, row) in everyone {
+    invariant short.map(entry => entry.0)
+      == everyone[..at]
+        .filter(entry => may_be_short(state, entry.0, entry.1, name))
+        .map(entry => entry.0)
+
     call = row.call else {
-      lines.push("{pupil} silent")
+      short.push((pupil, none))
       continue
     }
 
     if not call.lessons.has(name) { continue }
     found = outlook(state, pupil, name, lesson, planned_pieces(state, pupil))
-    if found.short > 0 {
-      lines.push("{pupil} {found.text()} missed {state.line(pupil).missed}")
-    }
+    if found.short > 0 { short.push((pupil, found)) }
   }
 
-  listing(lines)
+  short
 }
 
 // The lessons that aren't due yet and that someone will be short of, the soonest first.
@@ -88,6 +108,11 @@ fn outlook(
   lesson: Lesson,
   on_plan: Map<Name, Int>,
 ) -> Outlook {
+  proved require state.lessons.row(name) == lesson, counts_planned(state, pupil, on_plan)
+  claim result.confirmed == confirmed_by(state, pupil, name)
+  claim result.short == unplanned(state, pupil, name)
+  claim result.planned + result.short == unconfirmed(state, pupil, name)
+
   confirmed = state.confirmed(pupil, name)
   left = lesson.piece_count() - confirmed
 
@@ -98,9 +123,19 @@ fn outlook(
 
 // How many pieces of each lesson are booked for a pupil, or on their way.
 fn planned_pieces(state: State, pupil: Name) -> Map<Name, Int> {
+  claim counts_planned(state, pupil, result)
+
   var pieces = Map<Name, Int>()
-  for each in state.appointments(pupil) { pieces.get_or_insert(each.lesson, 0) += each.pieces }
-  if state.line(pupil).in_flight is some(piece) { pieces.increment(piece.lesson) }
+  appointments = state.appointments(pupil)
+  for at, each in appointments {
+    invariant every lesson: Name {
+      (pieces.get(lesson) else 0) == pieces_of(appointments[..at], lesson)
+    }
+
+    pieces.get_or_insert(each.lesson, 0) += each.pieces
+  }
+
+  if state.line(pupil).in_flight is some(piece) { pieces.get_or_insert(piece.lesson, 0) += 1 }
   pieces
 }
 
@@ -109,4 +144,29 @@ fn listing(lines: [Text]) -> Text {
   for line in lines { reply.add("{line}\n") }
 
   reply
+}
+
+// ## What being short means
+
+spec fn may_be_short(state: State, name: Name, pupil: Pupil, lesson: Name) -> Bool {
+  call = pupil.call else return true
+  call.lessons.has(lesson) and unplanned(state, name, lesson) > 0
+}
+
+// The pieces that the pupil hasn't confirmed, that aren't on their way, and that have no place.
+spec fn unplanned(state: State, pupil: Name, lesson: Name) -> Int {
+  max(still_to_send(state, pupil, lesson) - pieces_of(booked_for(state, pupil), lesson), 0)
+}
+
+spec fn booked_for(state: State, pupil: Name) -> [Appointment] {
+  state.schedules.row(pupil)?.appointments else []
+}
+
+spec fn counts_planned(state: State, pupil: Name, on_plan: Map<Name, Int>) -> Bool {
+  every lesson: Name {
+    (on_plan.get(lesson) else 0)
+      == pieces_of(booked_for(state, pupil), lesson)
+        + unconfirmed(state, pupil, lesson)
+        - still_to_send(state, pupil, lesson)
+  }
 }
