@@ -19,6 +19,9 @@ data Device {
   confirmed: [Int; 3] = [0; 3],
   sent: List<Int> = [],             // The minute at which each piece was sent.
   unconfirmed: (Int, Int)? = none,  // A lesson, and the minute when its piece was sent.
+  called_in: Int? = none,
+  calling_times: List<Int> = [],  // The hours in the plan that it last saw.
+  missed: Int = 0,
 }
 
 data Model {
@@ -88,10 +91,10 @@ fn number(word: Str) -> Int { word.trim_suffix("Z").to_int() else panic("not a n
 
 fn lesson_number(word: Str) -> Int { lesson_names.find(word) else panic("not a lesson") }
 
-// Returns the hour of each pupil's first calling time.
-fn Model.judge_plans(self) -> List<Int?> {
-  var school = [0; last_hour], first_calls = List<Int?>(), short = List.filled(3, List<Text>())
-  for pupil, device in @devices {
+fn Model.judge_plans(edit self) {
+  var school = [0; last_hour], short = List.filled(3, List<Text>())
+  for pupil in 0..3 {
+    device = @devices[pupil]
     var by_hour = [0; last_hour], by_lesson = [0; 3], outlooks = List<Text>()
     for line in listed(pupil_names[pupil], "PLAN") {
       ["call", hour, lesson, pieces] = line.words().list() else {
@@ -100,6 +103,7 @@ fn Model.judge_plans(self) -> List<Int?> {
       }
 
       expect number(hour) < @due[lesson_number(lesson)]
+      expect number(pieces) > 0
       by_hour[number(hour)] += number(pieces)
       by_lesson[lesson_number(lesson)] += number(pieces)
     }
@@ -117,24 +121,58 @@ fn Model.judge_plans(self) -> List<Int?> {
       planned = booked + @on_its_way(pupil, lesson)
       outlook = "confirmed {device.confirmed[lesson]} planned {planned} short {missing}"
       expected.push("lesson {lesson_names[lesson]} {outlook}")
-      if missing > 0 { short[lesson].push("{pupil_names[pupil]} {outlook}") }
+      if missing > 0 {
+        short[lesson].push("{pupil_names[pupil]} {outlook} missed {device.missed}")
+      }
     }
 
     expect outlooks == expected
-    first_calls.push(by_hour.find_where(pieces => pieces > 0))
+    @devices[pupil].calling_times =
+      List.filled_by(last_hour, hour => Int(hour)).filter(hour => by_hour[hour] > 0)
   }
 
   for hour, pieces in school { expect pieces <= @room(hour) }
   expect school.sum() == @most_deliverable()
-  for lesson, name in lesson_names {
-    expect listed("teacher", "SHORT {name}").map(line => copy line.cut_text(" missed").0)
-      == short[lesson]
-  }
-
-  first_calls
+  @judge_reports(short)
 }
 
-fn Model.fetch(edit self, pupil: Int, first_call: Int?, confirms: Bool) {
+// `short` has each lesson's lines about the pupils who are short of it.
+fn Model.judge_reports(self, short: [List<Text>]) {
+  var summary = List<(Int, Text)>()
+  for lesson, name in lesson_names {
+    expect listed("teacher", "SHORT {name}") == short[lesson]
+    if @due[lesson] > @hour() and not short[lesson].is_empty() {
+      summary.push((@due[lesson], "{name} due {clock(@due[lesson])} pupils {short[lesson].size}"))
+    }
+  }
+
+  expect listed("teacher", "SHORT") == summary.sorted().map(entry => entry.1)
+
+  var roll = List<Text>()
+  for pupil, device in @devices {
+    called = device.called_in.map(hour => clock(hour)) else "never"
+    roll.push("{pupil_names[pupil]} town-{pupil % 2} called {called} missed {device.missed}")
+  }
+
+  expect listed("teacher", "PUPILS") == roll
+}
+
+fn clock(hour: Int) -> Text { "{hour.zero_pad(2)}Z" }
+
+fn Model.pass_time(edit self, minutes: Int) {
+  move_clock(1m * minutes)
+  @minute += minutes
+  now = @hour()
+  for edit device in @devices {
+    device.missed += device.calling_times.count(hour => {
+      hour < now and not device.sent.any(minute => minute / 60 == hour)
+    })
+  }
+}
+
+fn Model.fetch(edit self, pupil: Int, confirms: Bool) {
+  first_call = @devices[pupil].calling_times.min()
+
   // Giving up on a piece makes a new plan, which the pupil hasn't seen.
   was_planned = @devices[pupil].unconfirmed is none
   @devices[pupil].unconfirmed = none
@@ -153,6 +191,7 @@ fn Model.fetch(edit self, pupil: Int, first_call: Int?, confirms: Bool) {
   expect @limit(pupil, hour) > 0 and @room(hour) > 0 and hour < @due[lesson]
   expect @need(pupil, lesson) > 0 and number(index) == @devices[pupil].confirmed[lesson]
   @devices[pupil].sent.push(@minute)
+  @devices[pupil].missed = 0
   if confirms {
     expect got(pupil_names[pupil], name, number(index), lesson + 1) == "OK {number(index) + 1}"
     @devices[pupil].confirmed[lesson] += 1
@@ -177,10 +216,10 @@ fn Model.call(edit self, edit rng: random.Rng, pupil: Int) {
     (rng.below(5), [0, 1, 2].filter(_ => rng.below(4) > 0), @some_hours(edit rng, 2))
   lessons = comma_list(wants.map(lesson => copy lesson_names[lesson]))
   _ = listed(pupil_names[pupil], "CALL {speed} {lessons} {spans(online)}")
-  @devices[pupil] = Device { ..@devices[pupil], speed, wants, online }
+  @devices[pupil] = Device { ..@devices[pupil], speed, wants, online, called_in: @hour() }
 }
 
-fn Model.step(edit self, edit rng: random.Rng, first_calls: [Int?]) {
+fn Model.step(edit self, edit rng: random.Rng) {
   pupil = rng.below(3)
   match rng.below(12) {
     0 | 1 => @call(edit rng, pupil)
@@ -198,12 +237,8 @@ fn Model.step(edit self, edit rng: random.Rng, first_calls: [Int?]) {
       @due[lesson] = @hour() + rng.below(5)
       expect announce(lesson_names[lesson], lesson + 1, @due[lesson]) == "OK {lesson + 1}"
     }
-    5 | 6 => {
-      minutes = [5, 10, 25][rng.below(3)]
-      move_clock(1m * minutes)
-      @minute += minutes
-    }
-    else => @fetch(pupil, first_calls[pupil], confirms: rng.below(3) > 0)
+    5 | 6 => @pass_time([5, 10, 25][rng.below(3)])
+    else => @fetch(pupil, confirms: rng.below(3) > 0)
   }
 }
 
@@ -221,8 +256,8 @@ test "every plan is valid, the best there is, and reported as it is" (seed: u64)
 
     // The requests' own time adds up to less than one slot, and the steps end within the day.
     for _ in 0..24 {
-      first_calls = model.judge_plans()
-      model.step(edit rng, first_calls)
+      model.judge_plans()
+      model.step(edit rng)
     }
   })
 }
