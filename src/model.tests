@@ -2,17 +2,22 @@
 // a model. The model is written from SPEC.md and NOTES.md, and calls none of the server's code.
 import graph
 import random
-import server/scenarios { move_clock }
-import ./scenes { announce, at, got, join, listed, publish, send, set_capacity, span, with_school }
+import server/scenarios { close, move_clock }
+import ./scenes {
+  announce, at, enroll, got, listed, piece_of, publish, put, restart_after_crash,
+  restart_after_power_loss, send, set_capacity, span, with_school,
+}
 
 with scenarios
 
-// Lesson n has n + 1 pieces, and pupil n lives in town n % 2. Hours are those of one day.
+// Lesson n has n + 1 pieces. Hours are those of one day.
 const lesson_names: [Str; 3] = ["art", "maths", "music"]
 const pupil_names: [Str; 3] = ["ann", "bo", "cy"]
 const last_hour = 24
 
 data Device {
+  token: Text? = none,  // It's none unless the pupil is enrolled.
+  town: Int = 0,
   speed: Int = 0,
   wants: List<Int> = [],
   online: List<Int> = [],
@@ -28,11 +33,15 @@ data Model {
   minute: Int = 9 * 60,
   capacity: [Int; last_hour] = [3; last_hour],
   due: [Int; 3] = [12; 3],
+  stored: List<Int?> = [1, 2, 3],  // Each lesson's uploaded pieces, or none if it was dropped.
+  sent: List<Int> = [],  // This includes the pieces of pupils who have since been removed.
   cuts: List<List<Int>> = [[], []],
   devices: List<Device> = [Device {}, Device {}, Device {}],
 }
 
 fn Model.hour(self) -> Int { @minute / 60 }
+
+fn Model.is_ready(self, lesson: Int) -> Bool { @stored[lesson] == lesson + 1 }
 
 // What an hourly rate still allows in an hour, of which some may have gone.
 fn Model.left(self, hour: Int, rate: Int, sent: [Int]) -> Int {
@@ -42,13 +51,11 @@ fn Model.left(self, hour: Int, rate: Int, sent: [Int]) -> Int {
   max(min((rate * minutes).ceil_div(60) - just_sent, rate - in_hour.size), 0)
 }
 
-fn Model.room(self, hour: Int) -> Int {
-  @left(hour, @capacity[hour], @devices.flat_map(device => copy device.sent))
-}
+fn Model.room(self, hour: Int) -> Int { @left(hour, @capacity[hour], @sent) }
 
 fn Model.limit(self, pupil: Int, hour: Int) -> Int {
   device = @devices[pupil]
-  has_power = device.online.has(hour) and not @cuts[pupil % 2].has(hour)
+  has_power = device.online.has(hour) and not @cuts[device.town].has(hour)
   if has_power { @left(hour, device.speed, device.sent) } else { 0 }
 }
 
@@ -74,6 +81,7 @@ fn Model.most_deliverable(self) -> Int {
     }
 
     for lesson in 0..3 {
+      if not @is_ready(lesson) { continue }
       need = first_need + pupil * 3 + lesson
       edges.push((source, need, @need(pupil, lesson)))
       for hour in 0..@due[lesson] { edges.push((need, line + hour, 3)) }
@@ -95,6 +103,7 @@ fn Model.judge_plans(edit self) {
   var school = [0; last_hour], short = List.filled(3, List<Text>())
   for pupil in 0..3 {
     device = @devices[pupil]
+    if device.token is none { continue }
     var by_hour = [0; last_hour], by_lesson = [0; 3], outlooks = List<Text>()
     for line in listed(pupil_names[pupil], "PLAN") {
       ["call", hour, lesson, pieces] = line.words().list() else {
@@ -102,7 +111,7 @@ fn Model.judge_plans(edit self) {
         continue
       }
 
-      expect number(hour) < @due[lesson_number(lesson)]
+      expect @is_ready(lesson_number(lesson)) and number(hour) < @due[lesson_number(lesson)]
       expect number(pieces) > 0
       by_hour[number(hour)] += number(pieces)
       by_lesson[lesson_number(lesson)] += number(pieces)
@@ -117,7 +126,13 @@ fn Model.judge_plans(edit self) {
     for lesson, booked in by_lesson {
       missing = @need(pupil, lesson) - booked
       expect missing >= 0
+      if device.called_in is none { short[lesson].push("{pupil_names[pupil]} silent") }
       if not device.wants.has(lesson) { continue }
+      if @stored[lesson] is none {
+        expected.push("lesson {lesson_names[lesson]} unknown")
+        continue
+      }
+
       planned = booked + @on_its_way(pupil, lesson)
       outlook = "confirmed {device.confirmed[lesson]} planned {planned} short {missing}"
       expected.push("lesson {lesson_names[lesson]} {outlook}")
@@ -138,23 +153,37 @@ fn Model.judge_plans(edit self) {
 
 // `short` has each lesson's lines about the pupils who are short of it.
 fn Model.judge_reports(self, short: [List<Text>]) {
-  var summary = List<(Int, Text)>()
+  var summary = List<(Int, Text)>(), catalog = List<Text>()
   for lesson, name in lesson_names {
+    stored = @stored[lesson] else {
+      expect send("teacher", "SHORT {name}") == "ERR missing"
+      continue
+    }
+
+    catalog.push("{name} due {clock(@due[lesson])} stored {stored}/{lesson + 1}")
     expect listed("teacher", "SHORT {name}") == short[lesson]
-    if @due[lesson] > @hour() and not short[lesson].is_empty() {
-      summary.push((@due[lesson], "{name} due {clock(@due[lesson])} pupils {short[lesson].size}"))
+    count = short[lesson].count(line => not line.ends_with(" silent"))
+    if @due[lesson] > @hour() and count > 0 {
+      summary.push((@due[lesson], "{name} due {clock(@due[lesson])} pupils {count}"))
     }
   }
 
   expect listed("teacher", "SHORT") == summary.sorted().map(entry => entry.1)
+  expect listed("teacher", "LESSONS").map(line => without_size_and_hash(line)) == catalog
 
   var roll = List<Text>()
   for pupil, device in @devices {
+    if device.token is none { continue }
     called = device.called_in.map(hour => clock(hour)) else "never"
-    roll.push("{pupil_names[pupil]} town-{pupil % 2} called {called} missed {device.missed}")
+    roll.push("{pupil_names[pupil]} town-{device.town} called {called} missed {device.missed}")
   }
 
   expect listed("teacher", "PUPILS") == roll
+}
+
+fn without_size_and_hash(line: Str) -> Text {
+  words = line.words().list()
+  "{words[0]} {words[3..].join(" ")}"
 }
 
 fn clock(hour: Int) -> Text { "{hour.zero_pad(2)}Z" }
@@ -190,6 +219,8 @@ fn Model.fetch(edit self, pupil: Int, confirms: Bool) {
   if was_planned { expect first_call == hour }
   expect @limit(pupil, hour) > 0 and @room(hour) > 0 and hour < @due[lesson]
   expect @need(pupil, lesson) > 0 and number(index) == @devices[pupil].confirmed[lesson]
+  expect @is_ready(lesson) and reply.ends_with("\n{piece_of(name, number(index), lesson + 1)}")
+  @sent.push(@minute)
   @devices[pupil].sent.push(@minute)
   @devices[pupil].missed = 0
   if confirms {
@@ -219,45 +250,149 @@ fn Model.call(edit self, edit rng: random.Rng, pupil: Int) {
   @devices[pupil] = Device { ..@devices[pupil], speed, wants, online, called_in: @hour() }
 }
 
-fn Model.step(edit self, edit rng: random.Rng) {
-  pupil = rng.below(3)
+// This announces the lesson afresh if it has been dropped.
+fn Model.set_due(edit self, lesson: Int, due: Int) {
+  stored = @stored[lesson] else 0
+  expect announce(lesson_names[lesson], lesson + 1, due) == "OK {stored}"
+  @stored[lesson] = stored
+  @due[lesson] = due
+}
+
+fn Model.step(edit self, edit rng: random.Rng, pupil: Int) {
   match rng.below(12) {
     0 | 1 => @call(edit rng, pupil)
     2 => {
-      @cuts[pupil % 2] = @some_hours(edit rng, 4)
-      expect send("teacher", "CUTS town-{pupil % 2} {spans(@cuts[pupil % 2])}").starts_with("OK")
+      town = @devices[pupil].town
+      @cuts[town] = @some_hours(edit rng, 4)
+      residents = @devices.count(device => device.token is not none and device.town == town)
+      expect send("teacher", "CUTS town-{town} {spans(@cuts[town])}") == "OK {residents}"
     }
     3 => {
       (pieces, hours) = (rng.below(6), @some_hours(edit rng, 2))
       expect send("teacher", "CAPACITY {pieces} {spans(hours)}") == "OK"
       for hour in hours { @capacity[hour] = pieces }
     }
-    4 => {
-      lesson = rng.below(3)
-      @due[lesson] = @hour() + rng.below(5)
-      expect announce(lesson_names[lesson], lesson + 1, @due[lesson]) == "OK {lesson + 1}"
-    }
+    4 => @set_due(rng.below(3), due: @hour() + rng.below(5))
     5 | 6 => @pass_time([5, 10, 25][rng.below(3)])
     else => @fetch(pupil, confirms: rng.below(3) > 0)
   }
 }
 
-test "every plan is valid, the best there is, and reported as it is" (seed: u64) {
-  set_time_limit(120s)
+// ## Upheavals
+
+// The pupil may be new, or may be moving. Either way, their last token stops working.
+fn Model.enroll(edit self, pupil: Int, town: Int) {
+  name = pupil_names[pupil]
+  token = enroll(name, "town-{town}")
+  if @devices[pupil].token is not none { sign_out(name) }
+  expect send(name, "PUPIL {name} {token}") == "OK"
+  @devices[pupil] = Device { ..@devices[pupil], token, town }
+}
+
+fn sign_out(name: Str) {
+  expect send(name, "GET") == "ERR denied"
+  close(name)
+}
+
+fn Model.remove(edit self, pupil: Int) {
+  expect send("teacher", "REMOVE {pupil_names[pupil]}") == "OK"
+  sign_out(pupil_names[pupil])
+  @devices[pupil] = Device {}
+}
+
+fn Model.restart(self, loses_power: Bool) {
+  if loses_power { restart_after_power_loss() } else { restart_after_crash() }
+
+  for pupil, name in pupil_names {
+    token = @devices[pupil].token else continue
+    close(name)
+    expect send(name, "PUPIL {name} {token}") == "OK"
+  }
+}
+
+fn Model.drop(edit self, lesson: Int) {
+  reply = send("teacher", "DROP {lesson_names[lesson]}")
+  expect reply == if @stored[lesson] is none { "ERR missing" } else { "OK" }
+  @stored[lesson] = none
+  for edit device in @devices {
+    device.confirmed[lesson] = 0
+    if device.unconfirmed?.0 == lesson { device.unconfirmed = none }
+  }
+}
+
+// Takes the first lesson that isn't ready one step nearer to it.
+fn Model.upload(edit self, due: Int) {
+  lesson = [0, 1, 2].find_where(each => not @is_ready(each)) else return
+  index = @stored[lesson] else return @set_due(lesson, due)
+  name = lesson_names[lesson]
+  expect put(name, index, piece_of(name, index, lesson + 1)) == "OK {index + 1}"
+  @stored[lesson] = index + 1
+}
+
+// The piece may be one that came before a cut, or from a friend.
+fn Model.confirm_next(edit self, pupil: Int, lesson: Int) {
+  index = @devices[pupil].confirmed[lesson]
+  reply = got(pupil_names[pupil], lesson_names[lesson], index, lesson + 1)
+  if not @is_ready(lesson) {
+    expect reply == "ERR missing"
+  } else if index > lesson {
+    expect reply == "ERR bad"
+  } else {
+    expect reply == "OK {index + 1}"
+    @devices[pupil].confirmed[lesson] += 1
+    if @devices[pupil].unconfirmed?.0 == lesson { @devices[pupil].unconfirmed = none }
+  }
+}
+
+fn Model.upheaval(edit self, edit rng: random.Rng, pupil: Int) {
+  match rng.below(12) {
+    0 | 1 => @restart(loses_power: rng.below(2) == 0)
+    2 => @drop(rng.below(3))
+    3 => @remove(pupil)
+    4 => @enroll(pupil, town: rng.below(2))
+    5 => @pass_time([60, 125][rng.below(2)])
+    6 | 7 => @confirm_next(pupil, rng.below(3))
+    else => @upload(due: @hour() + 1 + rng.below(4))
+  }
+}
+
+// ## Days
+
+// The requests' own time adds up to less than one slot.
+fn play_day(seed: u64, steps: Int, has_upheavals: Bool) {
   with_school(() => {
     var rng = random.new(seed), model = Model {}
     set_capacity(3)
     for lesson, name in lesson_names { publish(name, lesson + 1, due: 12) }
 
-    for pupil, name in pupil_names {
-      _ = join(name, "town-{pupil % 2}")
+    for pupil in 0..3 {
+      model.enroll(pupil, town: pupil % 2)
       model.call(edit rng, pupil)
     }
 
-    // The requests' own time adds up to less than one slot, and the steps end within the day.
-    for _ in 0..24 {
+    model.judge_plans()
+    for _ in 0..steps {
+      if model.hour() + 5 > last_hour { break }  // A step may name an hour that far ahead.
+      pupil = rng.below(3)
+      if model.devices[pupil].token is none {
+        model.enroll(pupil, town: rng.below(2))
+      } else if has_upheavals and rng.below(3) == 0 {
+        model.upheaval(edit rng, pupil)
+      } else {
+        model.step(edit rng, pupil)
+      }
+
       model.judge_plans()
-      model.step(edit rng)
     }
   })
+}
+
+test "every plan is valid, the best there is, and reported as it is" (seed: u64) {
+  set_time_limit(120s)
+  play_day(seed, steps: 24, has_upheavals: false)
+}
+
+test "that holds through restarts, dropped lessons, slow uploads and moves" (seed: u64) {
+  set_time_limit(120s)
+  play_day(seed, steps: 48, has_upheavals: true)
 }

@@ -1,7 +1,7 @@
 // The steps that scenes are made of. They run the real main on a simulated network, disk and clock.
 import codec
 import sha256
-import server/scenarios { close, power_loss, start, write_bytes }
+import server/scenarios { close, kill, power_loss, start, write_bytes }
 import ./main
 
 pub const teacher_token = "0123456789abcdef0123456789abcdef"
@@ -47,6 +47,15 @@ pub fn put(lesson: Str, index: Int, piece: Str) -> Text {
 
 pub fn restart_after_power_loss() {
   power_loss()
+  start_again()
+}
+
+pub fn restart_after_crash() {
+  kill()
+  start_again()
+}
+
+fn start_again() {
   start([])
   close("teacher")
   expect send("teacher", "TEACHER {teacher_token}") == "OK"
