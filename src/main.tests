@@ -374,6 +374,25 @@ test "whatever fails, a confirmation that was answered is kept" {
   })
 }
 
+// A crash can come after the cut is saved and before its plan is, so that GET meets the old plan.
+test "whatever fails, no piece is sent during a cut that was saved" {
+  with_school(() => {
+    set_capacity(9)
+    publish("maths", 1, due: 12)
+    token = join("ann")
+    expect times("ann", "CALL 9 maths {span(9, 12)}") == ["09Z maths 1"]
+    reply = simulate(() => send("teacher", "CUTS sumy {span(9, 10)}"))
+
+    expect send("back", "PUPIL ann {token}") == "OK"
+    first = send("back", "GET")
+    if first != "WAIT {at(10)}" {
+      // Asking again makes a new plan, which shows that the cut wasn't saved.
+      expect reply != "OK 1" and first.starts_with("PIECE maths 0 ")
+      get("back", "maths", 0, 1)
+    }
+  })
+}
+
 // ## What teachers see
 
 test "a teacher sees who will be short, before and after the lesson is due" {
