@@ -293,8 +293,10 @@ proof fn compare_needs(demand: Demand, bookings: [Booking], whole: [Booking], co
   if count == 0 { return }
   compare_needs(demand, bookings, whole, count - 1)
 
-  // Both sides grow by their pieces of the last need, and the whole plan has at least as many.
+  // Both sides grow by their pieces of the last need.
   add_need(bookings, count - 1)
+
+  // The whole plan has at least as many of those.
   add_need(whole, count - 1)
 }
 

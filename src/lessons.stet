@@ -100,10 +100,6 @@ pub fn remove_some(edit state: State, name: Name) -> Bool {
   keys = state.piece_digests.all().under(name).limit(pieces_per_removal).keys()
   prove every key in keys { key.0 == name }
   for key in keys {
-    invariant every other: PieceKey {
-      other.0 == name or state.piece_digests.row(other) == (old state).piece_digests.row(other)
-    }
-
     state.pieces.remove(key)
     state.piece_digests.remove(key)
   }

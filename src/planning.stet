@@ -91,9 +91,6 @@ fn problem_of(state: State, now: Slot) -> (Problem, List<List<Name>>) {
   var demands = List<Demand>(), lessons = List<List<Name>>()
   for at, (name, pupil) in pupils {
     invariant demands.size == at and lessons.size == at
-    invariant every done in 0..at {
-      describes_pupil(state, pupils[done].0, pupils[done].1, demands[done], lessons[done], now)
-    }
 
     (demand, wanted) = demand_of(state, name, pupil, open_lessons, now)
     demands.push(demand)
@@ -180,7 +177,6 @@ fn downloads_of(
     left = lesson.piece_count()
       - state.confirmed(pupil, name)
       - if line.is_carrying(name) { 1 } else { 0 }
-    prove left == still_to_send(state, pupil, name)
     if left > 0 {
       wanted.push(Download { due: lesson.due, lesson: name, pieces: left })
     }

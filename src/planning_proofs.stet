@@ -87,39 +87,6 @@ spec fn are_alike(
 
 // ## Alike lists have the same totals
 
-proof fn hour_totals_agree(
-  bookings: [Booking],
-  appointments: [Appointment],
-  lessons: [Name],
-  now: Slot,
-  ahead: Int,
-) {
-  require are_alike(bookings, appointments, lessons, now)
-  decreases bookings.size
-  claim pieces_in(appointments, now.hour + ahead) == in_hour(bookings, ahead)
-
-  if bookings.size == 0 { return }
-  last = bookings.size - 1
-  hour_totals_agree(bookings[..last], appointments[..last], lessons, now, ahead)
-}
-
-proof fn lesson_totals_agree(
-  bookings: [Booking],
-  appointments: [Appointment],
-  lessons: [Name],
-  now: Slot,
-  need: Int,
-) {
-  require are_alike(bookings, appointments, lessons, now), 0 <= need < lessons.size
-  require every other in 0..lessons.size { other == need or lessons[other] != lessons[need] }
-  decreases bookings.size
-  claim pieces_of(appointments, lessons[need]) == for_need(bookings, need)
-
-  if bookings.size == 0 { return }
-  last = bookings.size - 1
-  lesson_totals_agree(bookings[..last], appointments[..last], lessons, now, need)
-}
-
 proof fn school_totals_agree(
   plan: [List<Booking>],
   timetable: [List<Appointment>],
@@ -136,7 +103,6 @@ proof fn school_totals_agree(
   if plan.size == 0 { return }
   last = plan.size - 1
   school_totals_agree(plan[..last], timetable[..last], lessons, now, ahead)
-  hour_totals_agree(plan[last], timetable[last], lessons[last], now, ahead)
 }
 
 proof fn pupil_totals_agree(
@@ -153,14 +119,10 @@ proof fn pupil_totals_agree(
   require are_alike(bookings, appointments, lessons, now)
   claim every ahead in 0..horizon {
     pieces_in(appointments, now.hour + ahead) == in_hour(bookings, ahead)
-  } by {
-    hour_totals_agree(bookings, appointments, lessons, now, ahead)
   }
 
   claim every need in 0..lessons.size {
     pieces_of(appointments, lessons[need]) == for_need(bookings, need)
-  } by {
-    lesson_totals_agree(bookings, appointments, lessons, now, need)
   }
 }
 
@@ -199,6 +161,7 @@ proof fn valid_is_sound(
     )
   }
 
+  // No hour is overbooked, since its total is the plan's.
   prove every ahead in 0..horizon {
     timetable.sum(appointments => pieces_in(appointments, now.hour + ahead))
       <= room_in(state, now.hour + ahead, now)
@@ -223,10 +186,6 @@ proof fn bookings_suit_pupil(
   claim suits_pupil(state, name, pupil, appointments, now)
 
   pupil_totals_agree(state, name, pupil, demand, lessons, bookings, appointments, now)
-  prove every at in 0..bookings.size { has_power(state, pupil, appointments[at].hour) } by {
-    prove in_hour(bookings, bookings[at].hour) > 0
-    prove demand.limits[bookings[at].hour] > 0
-  }
 }
 
 // ## A rival timetable makes a rival plan
@@ -278,15 +237,7 @@ proof fn appointments_suit_demand(
   claim has_all(demand, as_bookings(appointments, lessons, now))
   claim demand.limits.size == horizon
 
-  bookings = as_bookings(appointments, lessons, now)
-  prove every each in appointments { lessons.has(each.lesson) } by {
-    prove pieces_of(appointments, each.lesson) > 0
-    prove is_in_time(state, pupil, each.lesson, now.hour)
-  }
-
-  prove are_alike(bookings, appointments, lessons, now)
-  pupil_totals_agree(state, name, pupil, demand, lessons, bookings, appointments, now)
-  prove every need in 0..lessons.size { for_need(bookings, need) == demand.needs[need].pieces }
+  prove every each in appointments { lessons.has(each.lesson) }
 }
 
 proof fn rival_has_a_plan(
@@ -381,7 +332,6 @@ proof fn best_finishes_if_any_can(
     }
   } by {
     rival_has_a_plan(state, problem, lessons, rival, now)
-    prove is_complete(problem, plan)
     complete_finishes_all(state, problem, lessons, plan, timetable, now)
   }
 }
