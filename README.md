@@ -66,27 +66,62 @@ A school may have 2,000 pupils with 100 lessons each, and 10,000 lessons of up t
 take 64 bytes. At the largest size, a new plan holds up other requests for a second or two.
 
 ## How sure it is
-**Checked on every plan, by checks that are proved.** The search itself isn't proved. If it ever
-failed a check, the request would be dropped and that plan wouldn't be saved. For the limits and
-needs that the solver is given, a plan that passes:
-- finishes every download on time if any plan can, and otherwise delivers as many pieces as any can.
-- books nothing after its deadline, and nothing beyond a pupil's or the school's limit for an hour.
+The numbers are those of the rules in NOTES.md. The proofs take the store's word for how its tables
+and changes work, and they're about requests that don't panic. One that panics is dropped, and the
+change that it was making isn't saved.
+
+**Checked on every plan, by checks that are proved (1 to 3).** The search itself isn't proved, and a
+plan that failed a check wouldn't be saved. The way from the stored calls, cuts, capacities and
+progress to the solver, and back to the stored appointments, is proved. So when a plan is saved:
+- it books the rest of every lesson that's asked for, uploaded and not yet due, if any timetable for
+  the next 14 days can.
+- each appointment is in an hour that the device listed, outside its town's cuts, and before the
+  lesson is due.
+- no hour has more than is left of the pupil's speed, or of the school's capacity.
+
+In a shortage, the solver's plan delivers as many pieces as any can. That isn't carried over to the
+appointments by a proof.
+
+**Checked on every piece (5).** Its hash is compared with the one on record before it's sent.
 
 **Proved.**
-- Given a device's call and a town's cuts, its limit is 0 in any hour that's unlisted or cut. Given
-  what's been sent this hour, no more than the rest is offered. Looking those up is only tested.
-- No request lowers a pupil's count of confirmed pieces, except by removing the pupil or the lesson.
-- No request raises an hour's count of sent pieces above its capacity, or lowers that count.
+- (1 to 3) Any change to a call, a caller's town, a cut, a capacity, an uploaded lesson or a pupil's
+  progress calls for a new plan, apart from confirming the piece that the plan already expects.
+- (2, 3) Even if the plan is out of date, a piece is sent only while the pupil has power, before the
+  lesson is due, and within that hour's speed and capacity. If the plan is from these five minutes,
+  its first appointment is for now and no piece is unconfirmed, then `GET` is refused a piece only
+  for one of those reasons, or because the pupil no longer needs it or it's no longer uploaded.
+- (3) The piece in a reply to `GET` has been counted once for the school and once for the pupil.
+  No request lowers the school's count for an hour, or a pupil's, except by removing the pupil. A
+  pupil's count is kept only for their latest hour, so it starts again if the server's clock is set
+  back to an earlier one.
+- (4) A `GOT` with the right hash, for the next piece of an uploaded lesson, is recorded. No request
+  lowers a pupil's count of confirmed pieces, except by removing the pupil or the lesson.
+- (5) The hash on record is that of the bytes that the teacher sent, and it stays fixed from the end
+  of the upload until the lesson is dropped. The piece that's sent is the pupil's next, and has it.
+- (6) `SHORT lesson` picks exactly the pupils who have never called, or who asked for the lesson and
+  have a piece that's not confirmed, on its way or booked.
+- (7) A pupil's request succeeds only with their current token. It changes no other pupil's call,
+  progress or count, and nothing that a teacher set. It may cause a new plan, which can move others.
+- (7) A teacher's request is run only after the library has accepted a teacher's token.
+- (7) Enrolling stores nothing of a token but its hash.
 
-The last two take the store's word for how its tables work.
+**Only tested.**
+- Reading requests and wording replies, including the line before a piece's bytes.
+- That each report brings the plan up to date first, and that between plans a sent piece comes off
+  its appointment.
+- Plain `SHORT`, `PUPILS`, `missed`, who goes short, and how little is moved.
+- Checking a whole upload against its hash.
+- That no reply depends on a token, apart from signing in and `ENROLL`'s, and that none is logged.
+- Races, crashes, disk faults and the largest sizes.
 
-**Only tested.** The rest of the way from requests to the solver and back to calling times, and the
-teachers' reports, are compared with an independent model on random school days. Tests also cover
-who goes short, how little is moved, that each piece sent is counted, signing in, uploads, races,
-crashes, disk faults and the largest sizes. A piece's hash is checked each time it's sent.
+An independent model judges every plan and report through random school days, which include
+restarts, dropped lessons, unfinished uploads, and pupils who move or are removed.
 
 ## The code
 - **allocation** says what a valid plan is, **flow** finds the best, and **bottleneck** shows that it is.
 - **planning** connects those to the stored **state**, and **meter** says what's left of an hour.
 - **delivery**, **lessons**, **pupils**, **supply** and **reports** do the requests' work on that state.
+- **terms** and **timetable** put the rules in terms of that state, and **planning_proofs** ties them to the solver's.
+- **access** and **secrecy** prove what a pupil may change, and what's kept of a token.
 - **talk** handles a connection, **protocol** parses its lines, and **commands** saves each change.
