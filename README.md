@@ -108,6 +108,7 @@ appointments by a proof.
 
 **Only tested.**
 - Reading requests and wording replies, including the line before a piece's bytes.
+- That each request is handed, with its own arguments, to the proved function that does its work.
 - That each report brings the plan up to date first, and that between plans a sent piece comes off
   its appointment.
 - Plain `SHORT`, `PUPILS`, `missed`, who goes short, and how little is moved.
@@ -122,6 +123,7 @@ restarts, dropped lessons, unfinished uploads, and pupils who move or are remove
 - **allocation** says what a valid plan is, **flow** finds the best, and **bottleneck** shows that it is.
 - **planning** connects those to the stored **state**, and **meter** says what's left of an hour.
 - **delivery**, **lessons**, **pupils**, **supply** and **reports** do the requests' work on that state.
-- **terms** and **timetable** put the rules in terms of that state, and **planning_proofs** ties them to the solver's.
+- **terms** and **timetable** put the rules in terms of that state, and **planning_proofs** ties them
+  to the solver's.
 - **access** and **secrecy** prove what a pupil may change, and what's kept of a token.
 - **talk** handles a connection, **protocol** parses its lines, and **commands** saves each change.
