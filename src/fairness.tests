@@ -1,4 +1,5 @@
 // What one faulty or stolen device can cost anyone else.
+import random
 import server/scenarios { close }
 import ./scenes { join, send, with_school }
 
@@ -7,6 +8,15 @@ with scenarios
 // Sends the requests without waiting for each reply, and returns the replies' lines.
 fn send_many(connection: Str, request: Str, count: Int) -> List<Text> {
   send(connection, "{request}\n".repeat(count).trim_end()).lines().map(line => copy line)
+}
+
+const pupil_names: [Str; 2] = ["ann", "bo"]
+
+// Gives the pupil a new token, in either of the ways that a teacher can.
+fn replace_token(edit rng: random.Rng, pupil: Str) -> Text {
+  if rng.below(2) == 0 { expect send("teacher", "REMOVE {pupil}") == "OK" }
+  close(pupil)
+  join(pupil)
 }
 
 // ## Calls
@@ -19,5 +29,26 @@ test "a new token can call, though a thief used up the last one's calls" {
     close("ann")
     _ = join("ann")
     expect send("ann", "CALL 1 - -") == "OK 0"
+  })
+}
+
+test "each token has 120 calls, whatever was done with any other" (seed: u64) {
+  with_school(() => {
+    var rng = random.new(seed), used = [0; 2]
+    for pupil in pupil_names { _ = join(pupil) }
+
+    for _ in 0..8 {
+      who = rng.below(2)
+      if rng.below(3) == 0 {
+        _ = replace_token(edit rng, pupil_names[who])
+        used[who] = 0
+      }
+
+      calls = 1 + rng.below(100)
+      accepted = min(calls, 120 - used[who])
+      expect send_many(pupil_names[who], "CALL 0 - -", calls)
+        == List<Text>.filled_by(calls, at => if at < accepted { "OK 0" } else { "ERR busy" })
+      used[who] += accepted
+    }
   })
 }
