@@ -88,8 +88,7 @@ pub fn run_for_pupil(credentials: Credentials, request: PupilRequest) -> List<u8
 
   match request {
     :call(speed, wanted, online) => {
-      _ = pupils.sign_in(database.state(), credentials)  // A replaced token mustn't spend a call.
-      if not rate.spend(call_rate, credentials.pupil, 1) { fail Rejection.busy }
+      spend(call_rate, credentials)
       change_as_pupil(credentials, (state, device, now) => {
         pupils.record_call(edit state, device, speed, wanted, hours_in(online, now), now)
       })
@@ -111,6 +110,11 @@ pub fn run_for_pupil(credentials: Credentials, request: PupilRequest) -> List<u8
       reports.all_lessons(state).into_bytes()
     }
   }
+}
+
+fn spend(limit: rate.Rate, credentials: Credentials) {
+  device = pupils.sign_in(database.state(), credentials)
+  if not rate.spend(limit, device.limit_key(), 1) { fail Rejection.busy }
 }
 
 fn plan_for(credentials: Credentials) -> List<u8> {

@@ -1,4 +1,5 @@
 // The school's pupils, and the tokens that their devices sign in with.
+import codec
 import sha256
 import ./hours { Hour, Slot }
 import ./protocol { Credentials }
@@ -52,6 +53,9 @@ pub fn sign_in(state: State, credentials: Credentials) -> Device {
   if sha256.sha256(credentials.token) != pupil.token_digest { fail Rejection.denied }
   Device { name: credentials.pupil, pupil }
 }
+
+// What a device's limits are counted under. A new token starts afresh, whoever had the last.
+pub fn Device.limit_key(self) -> Text { codec.hex(@pupil.token_digest) }
 
 // Replaces all that the device said before. A lesson needn't have been uploaded yet.
 pub fn record_call(
