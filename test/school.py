@@ -3,6 +3,7 @@ import asyncio
 import contextlib
 import hashlib
 import os
+import resource
 import subprocess
 import time
 
@@ -21,11 +22,15 @@ def span(start, end):
 
 
 @contextlib.contextmanager
-def running_server():
+def running_server(max_files=None):
+    def limit_files():
+        resource.setrlimit(resource.RLIMIT_NOFILE, (max_files, max_files))
+
     server = subprocess.Popen(
         [os.environ["PROGRAM"], "--listen", f"127.0.0.1:{PORT}"],
         env={**os.environ, "TEACHER_TOKENS": f"iryna:{TEACHER_TOKEN}"},
         stdout=subprocess.PIPE,
+        preexec_fn=limit_files if max_files else None,
     )
     try:
         assert server.stdout.readline().startswith(b"listening"), "the server didn't start"
