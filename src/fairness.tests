@@ -52,3 +52,38 @@ test "each token has 120 calls, whatever was done with any other" (seed: u64) {
     }
   })
 }
+
+// ## Connections
+
+test "each token has 32 connections, whatever is open with any other" (seed: u64) {
+  with_school(() => {
+    var rng = random.new(seed), tokens = List<Text>(), held = List<List<Text>>()
+    for pupil in pupil_names {
+      tokens.push(join(pupil))
+      held.push([pupil])
+    }
+
+    for round in 0..6 {
+      who = rng.below(2)
+      pupil = pupil_names[who]
+      if rng.below(4) == 0 {
+        tokens[who] = replace_token(edit rng, pupil)
+        held[who] = [pupil]  // The old token's connections are left open.
+      }
+
+      // A connection may end at either side's wish.
+      while rng.below(2) == 0 and held[who].pop() is some(connection) {
+        if rng.below(2) == 0 { expect send(connection, "QUIT") == "ERR unknown" }
+        close(connection)
+      }
+
+      for number in 0..rng.below(36) {
+        connection = "{round}-{number}"
+        has_room = held[who].size < 32
+        expect send(connection, "PUPIL {pupil} {tokens[who]}")
+          == if has_room { "OK" } else { "ERR busy" }
+        if has_room { held[who].push(connection) } else { close(connection) }
+      }
+    }
+  })
+}
