@@ -1,6 +1,6 @@
 // What one faulty or stolen device can cost anyone else.
 import random
-import server/scenarios { close }
+import server/scenarios { close, wait }
 import ./scenes { join, send, with_school }
 
 with scenarios
@@ -71,8 +71,8 @@ test "each token has 32 connections, whatever is open with any other" (seed: u64
         held[who] = [pupil]  // The old token's connections are left open.
       }
 
-      // A connection may end at either side's wish.
-      while rng.below(2) == 0 and held[who].pop() is some(connection) {
+      // Either side may hang up. The first connection is left for `replace_token` to close.
+      while held[who].size > 1 and rng.below(2) == 0 and held[who].pop() is some(connection) {
         if rng.below(2) == 0 { expect send(connection, "QUIT") == "ERR unknown" }
         close(connection)
       }
@@ -84,6 +84,16 @@ test "each token has 32 connections, whatever is open with any other" (seed: u64
           == if has_room { "OK" } else { "ERR busy" }
         if has_room { held[who].push(connection) } else { close(connection) }
       }
+    }
+  })
+}
+
+test "a device that keeps losing power isn't shut out by its dead connections" {
+  with_school(() => {
+    token = join("ann")
+    for number in 0..40 {
+      wait(30s)
+      expect send("boot-{number}", "PUPIL ann {token}") == "OK"
     }
   })
 }

@@ -5,6 +5,7 @@ import tasks
 import server/auth_throttle
 import server/config
 import server/listener { Connection }
+import server/slots
 import ./commands
 import ./protocol { Greeting }
 import ./pupils
@@ -14,6 +15,10 @@ import ./values { piece_size }
 
 const max_greeting_size = 1_024
 const max_line_size = 32_768
+
+// One device mustn't fill the server. Each cut can leave a dead connection until the idle timeout,
+// so this is enough for one that comes back every 30 seconds.
+const device_connections = slots.Limit { name: "device connections", max_per_key: 32 }
 
 pub const options: listener.Options = listener.Options {
   limits: tasks.Limits { cpu: :per_slice(60s) },  // The largest plans take a few seconds.
@@ -47,7 +52,22 @@ pub fn send_goodbye(_socket: net.Conn, _reason: listener.EndReason) {}
 fn converse(edit connection: Connection, teachers: config.Tokens) {
   connection.mark_idle()
   caller = protocol.parse_greeting(connection.read_line(max_greeting_size))
-  check_token(connection, caller, teachers)
+  match caller {
+    :teacher(token) => {
+      outcome = auth_throttle.verify_token_text(connection.socket, token, teachers)
+      if outcome is not :valid(_) { fail Rejection.denied }
+      answer_all(edit connection, caller)
+    }
+    :pupil(credentials) => {
+      // A pupil's token is 16 random bytes, so guesses needn't be slowed.
+      key = pupils.sign_in(database.state(), credentials).limit_key()
+      admitted = slots.try_run(device_connections, key, () => answer_all(edit connection, caller))
+      if admitted is none { fail Rejection.busy }
+    }
+  }
+}
+
+fn answer_all(edit connection: Connection, caller: Greeting) {
   connection.send("OK\n")
   loop {
     connection.mark_idle()  // A shutdown doesn't wait for a connection that is between requests.
@@ -60,17 +80,6 @@ fn converse(edit connection: Connection, teachers: config.Tokens) {
     }
 
     connection.send(reply)
-  }
-}
-
-fn check_token(connection: Connection, caller: Greeting, teachers: config.Tokens) {
-  match caller {
-    :teacher(token) => {
-      outcome = auth_throttle.verify_token_text(connection.socket, token, teachers)
-      if outcome is not :valid(_) { fail Rejection.denied }
-    }
-    // A pupil's token is 16 random bytes, so guesses needn't be slowed.
-    :pupil(credentials) => _ = pupils.sign_in(database.state(), credentials)
   }
 }
 
