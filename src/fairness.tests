@@ -1,7 +1,7 @@
 // What one faulty or stolen device can cost anyone else.
 import random
 import server/scenarios { close, wait }
-import ./scenes { join, send, with_school }
+import ./scenes { fetch, join, publish, send, set_capacity, span, times, with_school }
 
 with scenarios
 
@@ -95,5 +95,21 @@ test "a device that keeps losing power isn't shut out by its dead connections" {
       wait(30s)
       expect send("boot-{number}", "PUPIL ann {token}") == "OK"
     }
+  })
+}
+
+// ## Pieces that aren't confirmed
+
+test "a device that never confirms doesn't use up another pupil's only hour" {
+  with_school(() => {
+    set_capacity(200)
+    publish("art", 1, due: 10)
+    for pupil in pupil_names {
+      _ = join(pupil)
+      expect times(pupil, "CALL 500 art {span(9, 10)}") == ["09Z art 1"]
+    }
+
+    _ = send_many("ann", "GET", 200)
+    fetch("bo", "art", 0, 1)
   })
 }
