@@ -1,7 +1,10 @@
 // What one faulty or stolen device can cost anyone else.
 import random
-import server/scenarios { close, wait }
-import ./scenes { fetch, join, publish, send, set_capacity, span, times, with_school }
+import tasks
+import server/scenarios { close, move_clock, wait }
+import ./scenes {
+  fetch, got, hash_of, join, piece_of, publish, send, set_capacity, span, times, with_school,
+}
 
 with scenarios
 
@@ -111,5 +114,45 @@ test "a device that never confirms doesn't use up another pupil's only hour" {
 
     _ = send_many("ann", "GET", 200)
     fetch("bo", "art", 0, 1)
+  })
+}
+
+// What a device can send between two GETs without confirming the piece of "art" or "music".
+fn excuse(edit rng: random.Rng) -> Text {
+  match rng.below(6) {
+    0 => "GOT art 0 {hash_of("noise")}\n"
+    1 => "GOT done 0 {hash_of(piece_of("done", 0, 1))}\n"
+    2 => "CALL 5000 {["art", "music"][rng.below(2)]} {span(9, 10)}\n"
+    3 => "PLAN\n"
+    else => ""
+  }
+}
+
+// It may give up on 120 pieces in an hour. The server gives up on at most one in every ten minutes,
+// and one more is on its way at the end.
+test "whatever a device sends, on however many connections, it wastes few places" (seed: u64) {
+  set_time_limit(120s)
+  with_school(() => {
+    set_capacity(5_000)
+    for lesson in ["art", "music", "done"] { publish(lesson, 1, due: 10) }
+
+    var rng = random.new(seed), sent = 0
+    token = join("ann")
+    expect got("ann", "done", 0, 1) == "OK 1"
+    _ = times("ann", "CALL 5000 art {span(9, 10)}")
+    connections = List.filled_by(1 + rng.below(4), number => "ann-{number}")
+    for connection in connections { expect send(connection, "PUPIL ann {token}") == "OK" }
+
+    for _ in 0..4 {
+      bursts = connections.map(connection => {
+        (copy connection, List.filled_by(40, _ => "{excuse(edit rng)}GET").join("\n"))
+      })
+
+      replies = tasks.map(bursts, ((connection, requests)) => send(connection, requests))
+      sent += replies.sum(reply => reply.count("PIECE "))
+      move_clock(5m * rng.below(3))
+    }
+
+    expect sent <= 120 + 3 + 1
   })
 }
