@@ -61,6 +61,19 @@ test "a download doesn't wait for the plan that someone else's change calls for"
     == some(:piece("art", 0, sha256.sha256(art_piece(0)), art_piece(0)))
 }
 
+test "a GET that needs a new plan doesn't make one on the spot" {
+  var state = planned_school()
+  expect get(edit state) is :piece("art", 0, _, _)
+  if each(false, true) {
+    confirm_art(edit state, 0)
+    Setback.town_is_cut.happen(edit state)
+  }
+
+  planned_revision = state.planned_revision
+  _ = next_piece(edit state, device_of(state, "ann"), nine)
+  expect state.planned_revision == planned_revision
+}
+
 test "a piece that has changed on the disk isn't sent" {
   sim.allow_panics(1)
   var state = planned_school(), bytes = art_piece(0)
