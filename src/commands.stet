@@ -26,6 +26,10 @@ const call_rate = rate.Rate { name: "calls", n: 120, per: 1h }
 const gathering_per_pupil = 250us
 
 pub fn run_for_teacher(edit connection: Connection, request: TeacherRequest) -> Text {
+  // Every plan comes after a pause to gather changes, so plans can't crowd out downloads.
+  claim never uses State.save_plan except [planning.catch_up]
+  claim before planning.catch_up(_, seen, _) { gather_changes() returned seen }
+
   match request {
     :enroll(name, town) => {
       token = codec.hex(Random.bytes(16))
@@ -75,6 +79,8 @@ pub fn run_for_teacher(edit connection: Connection, request: TeacherRequest) -> 
 
 // The token is checked again for each request, since a connection can outlive it.
 pub fn run_for_pupil(credentials: Credentials, request: PupilRequest) -> List<u8> {
+  claim never uses State.save_plan except [planning.catch_up]
+  claim before planning.catch_up(_, seen, _) { gather_changes() returned seen }
   claim never uses saved_state.Database.change except [change_as_pupil]
   claim before change_as_pupil(used, _) { used == credentials }
   claim if succeeds { pupils.sign_in(credentials: credentials) returned _ }
