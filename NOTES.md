@@ -39,8 +39,8 @@
 - Confirmed pieces are forgotten only with their pupil or their lesson. For a device that has lost
   its files, remove the pupil and enroll them again.
 - If a `DROP` is cut short, the lesson isn't served, and its name is taken until `DROP` is repeated.
-- A device may have 32 connections, and `CALL` 120 times an hour. Past a limit it gets `ERR busy`.
-  Its limits start afresh with a new token.
+- A device may have 32 connections. In an hour, it may `CALL` 120 times, and `GET` 120 times without
+  having confirmed its last piece. Past a limit it gets `ERR busy`. A new token starts afresh.
 - A connection is closed after ten idle minutes.
 - There may be cuts on record for 10,000 towns, and a line may take 32 KiB.
 - Every teacher may do everything, and any pupil may ask for any lesson.

@@ -21,6 +21,9 @@ import ./supply
 // Each call can cost a new plan, so one faulty device mustn't make them without end.
 const call_rate = rate.Rate { name: "calls", n: 120, per: 1h }
 
+// Each piece that a device gives up on costs a new plan too, and a place that another could use.
+const resend_rate = rate.Rate { name: "resends", n: 120, per: 1h }
+
 // When power returns to a town, its devices all call together. Waiting a moment before planning
 // lets them share one plan. A larger school's plans take longer, so it waits longer.
 const gathering_per_pupil = 250us
@@ -138,9 +141,21 @@ fn next_piece_for(credentials: Credentials) -> Delivery {
     delivery.send_if_booked(edit state, device, now)
   })
 
-  booked else with_fresh_plan_as_pupil(credentials, (state, device, now) => {
-    delivery.next_piece(edit state, device, now)
-  })
+  if booked is some(piece) { return piece }
+  loop {
+    attempt = with_fresh_plan_as_pupil(credentials, (state, device, now) => {
+      delivery.next_piece(edit state, device, now)
+    })
+
+    match attempt {
+      :answered(next) => return next
+      :unconfirmed => {
+        spend(resend_rate, credentials)
+        change_as_pupil(credentials, (state, device, _) => delivery.give_up(edit state, device))
+      }
+      :outdated => {}  // The next turn waits for the new plan.
+    }
+  }
 }
 
 fn reply_with(next: Delivery) -> List<u8> {

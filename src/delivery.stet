@@ -3,7 +3,6 @@
 import sha256
 import ./hours { Hour, Slot }
 import ./meter { Meter }
-import ./planning
 import ./pupils { Device }
 import ./rejection { Rejection }
 import ./state { InFlight, Line, State }
@@ -17,6 +16,11 @@ pub type Delivery =
   | piece(lesson: Name, index: Size, digest: Digest, bytes: List<u8>)
   | wait(until: Hour?)
 
+pub type Attempt =
+  | answered(Delivery)
+  | unconfirmed  // The last piece has to be confirmed or given up first.
+  | outdated     // A change since the plan has ruled out the booking.
+
 // Sends a piece if the plan as it stands has one for now, so that a download doesn't pause whenever
 // someone else calls. A piece uses up its place when it's sent, whether or not it arrives.
 pub fn send_if_booked(edit state: State, device: Device, now: Slot) -> Delivery? {
@@ -26,40 +30,37 @@ pub fn send_if_booked(edit state: State, device: Device, now: Slot) -> Delivery?
   // A booking is honored, unless a change since its plan has ruled it out.
   claim (result is not none) == is_due_a_piece(old state, device, now)
 
-  // A device that asks without confirming has lost the last piece, which needs a new place.
-  if state.forget_in_flight(device.name) {
-    state.ask_for_new_plan()
-    return none
-  }
-
+  if state.line(device.name).in_flight is not none { return none }
   appointments = state.appointments(device.name)
   first = try appointments.first()
   if state.planned_slot != now or first.hour != now.hour { return none }
-  if not may_send(state, device, first.lesson, now.hour) {
-    state.ask_for_new_plan()
-    return none
-  }
+  if not may_send(state, device, first.lesson, now.hour) { return none }
 
   state.use_place(device.name)
   send(edit state, device, first.lesson, now)
 }
 
 // Sends a piece, or says when to call. The plan has to be from this slot.
-pub fn next_piece(edit state: State, device: Device, now: Slot) -> Delivery {
-  claim is_accounted_for(old state, state, device, result, now)
-
-  revision = state.revision
-  if send_if_booked(edit state, device, now) is some(piece) { return piece }
-
-  // Another request may have changed this pupil's facts since the plan was made.
-  if state.revision != revision {
-    planning.replan(edit state, now)
-    if send_if_booked(edit state, device, now) is some(piece) { return piece }
+pub fn next_piece(edit state: State, device: Device, now: Slot) -> Attempt {
+  claim match result {
+    :answered(delivery) => is_accounted_for(old state, state, device, delivery, now)
+    else => identical(state, old state)
   }
 
+  if send_if_booked(edit state, device, now) is some(piece) { return :answered(piece) }
+  if state.line(device.name).in_flight is not none { return :unconfirmed }
   next = state.appointments(device.name).first()?.hour
-  if next == now.hour { panic("a new plan booked a piece that may not be sent") }
-  :wait(next)
+  if next != now.hour { return :answered(:wait(next)) }
+  if state.planned_revision == state.revision {
+    panic("an up-to-date plan booked a piece that may not be sent")
+  }
+
+  :outdated
+}
+
+// A device that asks without confirming has lost the last piece, which needs a new place.
+pub fn give_up(edit state: State, device: Device) {
+  if state.forget_in_flight(device.name) { state.ask_for_new_plan() }
 }
 
 fn may_send(state: State, device: Device, name: Name, hour: Hour) -> Bool {

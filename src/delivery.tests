@@ -1,11 +1,12 @@
 import sim
 import tasks
 import ./lessons
+import ./planning
 import ./samples { announce_art, art_piece, credentials_of, device_of, nine, planned_school }
 import ./state { Piece }
 import ./supply
 
-fn get(edit state: State) -> Delivery { next_piece(edit state, device_of(state, "ann"), nine) }
+fn get(edit state: State) -> Attempt { next_piece(edit state, device_of(state, "ann"), nine) }
 
 fn confirm_art(edit state: State, index: Size) {
   _ = confirm(edit state, device_of(state, "ann"), "art", index, sha256.sha256(art_piece(index)))
@@ -44,13 +45,15 @@ fn Setback.happen(self, edit state: State) {
 
 test "a GET that comes between a change and its plan follows the change" {
   var state = planned_school()
-  expect get(edit state) is :piece("art", 0, _, _)
+  expect get(edit state) is :answered(:piece("art", 0, _, _))
   confirm_art(edit state, 0)
 
   setback = each(Setback.all)
   setback.happen(edit state)
   expect state.appointments("ann").first()?.hour == 9
-  expect get(edit state) == :wait(setback.next_call)
+  expect get(edit state) == :outdated
+  planning.catch_up(edit state, state.revision, nine)
+  expect get(edit state) == :answered(:wait(setback.next_call))
   expect state.meter(9).sent_in(9) == 1
 }
 
@@ -63,14 +66,14 @@ test "a download doesn't wait for the plan that someone else's change calls for"
 
 test "a GET that needs a new plan doesn't make one on the spot" {
   var state = planned_school()
-  expect get(edit state) is :piece("art", 0, _, _)
+  expect get(edit state) is :answered(:piece("art", 0, _, _))
   if each(false, true) {
     confirm_art(edit state, 0)
     Setback.town_is_cut.happen(edit state)
   }
 
   planned_revision = state.planned_revision
-  _ = next_piece(edit state, device_of(state, "ann"), nine)
+  _ = get(edit state)
   expect state.planned_revision == planned_revision
 }
 
@@ -81,7 +84,7 @@ test "a piece that has changed on the disk isn't sent" {
   state.pieces.put(("art", 0), Piece { bytes })
   was_sent = tasks.isolated(() => {
     var draft = copy state
-    get(edit draft) is :piece(..)
+    get(edit draft) is :answered(:piece(..))
   }) catch _ {
     false
   }

@@ -117,6 +117,22 @@ test "a device that never confirms doesn't use up another pupil's only hour" {
   })
 }
 
+test "a device that has lost too many pieces is served again within ten minutes" {
+  with_school(() => {
+    set_capacity(500)
+    publish("art", 1, due: 10)
+    publish("maths", 2, due: 10)
+    _ = join("ann")
+    _ = times("ann", "CALL 500 art,maths {span(9, 10)}")
+    replies = send("ann", "GET\n".repeat(121) + "GET")
+    expect replies.count("PIECE art 0 ") == 121 and replies.ends_with("ERR busy")
+
+    move_clock(10m)
+    fetch("ann", "art", 0, 1)
+    for index in 0..2 { fetch("ann", "maths", index, 2) }
+  })
+}
+
 // What a device can send between two GETs without confirming the piece of "art" or "music".
 fn excuse(edit rng: random.Rng) -> Text {
   match rng.below(6) {

@@ -354,6 +354,23 @@ test "fetches that race with a cut in capacity never exceed it" {
   })
 }
 
+test "a GET that races with a cut in its town is served before it or told to wait" {
+  with_school(() => {
+    set_capacity(9)
+    publish("maths", 1, due: 12)
+    _ = join("ann")
+    expect times("ann", "CALL 9 maths {span(9, 12)}") == ["09Z maths 1"]
+    get("ann", "maths", 0, 1)  // Asking again then takes several changes, which the cut can split.
+
+    requests = [("ann", "GET"), ("teacher", "CUTS sumy {span(9, 10)}")]
+    replies =
+      simulate(only: [], () => tasks.map(requests, ((name, request)) => send(name, request)))
+    expect replies[0].starts_with("PIECE maths 0 ") or replies[0] == "WAIT {at(10)}"
+    expect replies[1] == "OK 1"
+    expect send("ann", "GET") == "WAIT {at(10)}"
+  })
+}
+
 // This runs many times, with a crash, a power loss or a disk fault at each write and sync in turn.
 test "whatever fails, a confirmation that was answered is kept" {
   with_school(() => {

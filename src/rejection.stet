@@ -8,5 +8,5 @@ pub type Rejection =
   | order    // An earlier piece has to come first.
   | damaged  // The bytes don't match their hash.
   | far      // An hour is more than 14 days ahead.
-  | busy     // The device has called too often, or has too many connections.
+  | busy     // The device has called or lost pieces too often, or has too many connections.
   | full     // The school has as many pupils, towns or lessons as it may.
