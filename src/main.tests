@@ -447,6 +447,21 @@ test "a pupil who doesn't turn up for the last chance is shown as short while it
   })
 }
 
+test "a piece that was lost while the clock was fast doesn't hide that a pupil is short" {
+  with_school(() => {
+    set_capacity(9)
+    publish("maths", 1, due: 13)
+    _ = join("ann")
+    _ = times("ann", "CALL 1 maths {span(12, 13)}")
+    move_clock(3h)
+    get("ann", "maths", 0, 1)
+
+    move_clock(-150m)
+    expect announce("maths", 1, due: 11) == "OK 1"
+    expect listed("teacher", "SHORT") == ["maths due 11Z pupils 1"]
+  })
+}
+
 test "missed calling times are counted until the pupil fetches again" {
   with_school(() => {
     set_capacity(9)
