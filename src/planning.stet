@@ -6,7 +6,7 @@ import ./bottleneck { has_all, is_complete }
 import ./flow
 import ./hours { horizon, Hour, Slot }
 import ./state { Appointment, Call, Lesson, Line, Pupil, State }
-import ./terms { has_power, is_in_time, keeps_meters, lists }
+import ./terms { expects_only_recent, has_power, is_in_time, keeps_meters, lists }
 import ./timetable {
   finishes_all, finishes_if_any_can, finishes_pupil, is_sound, limit_in, pieces_in, pieces_of,
   room_in, still_to_send, stored_timetable, suits_pupil,
@@ -32,6 +32,9 @@ pub fn replan(edit state: State, now: Slot) {
   claim finishes_if_any_can(state, stored_timetable(state), now)
   claim state.planned_slot == now and state.planned_revision == state.revision
   claim keeps_meters(old state, state)
+  claim every name: Name {
+    if state.pupils.row(name) is not none { expects_only_recent(state, name, now) }
+  }
 
   review_lines(edit state, now)
   timetable = best_timetable(state, now)
@@ -41,9 +44,14 @@ pub fn replan(edit state: State, now: Slot) {
 // Counts the calling times that were missed, and gives up on pieces that weren't confirmed.
 fn review_lines(edit state: State, now: Slot) {
   claim keeps_meters(old state, state)
+  claim every name: Name {
+    if state.pupils.row(name) is not none { expects_only_recent(state, name, now) }
+  }
 
-  for name in state.pupils.all().keys() {
+  names = state.pupils.all().keys()
+  for at, name in names {
     invariant keeps_meters(old state, state)
+    invariant every done in 0..at { expects_only_recent(state, names[done], now) }
 
     count_missed(edit state, name, state.appointments(name), now)
     if is_overdue(state.line(name), now) { _ = state.forget_in_flight(name) }

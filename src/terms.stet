@@ -1,6 +1,6 @@
 // The words that the claims use for the stored facts. They read the tables' rows themselves, and
 // share no helper with the code that they judge.
-import ./hours { Hour }
+import ./hours { Hour, Slot }
 import ./meter { Meter }
 import ./state { Pupil, State }
 import ./values { Name, piece_size }
@@ -39,6 +39,13 @@ pub spec fn confirmed_by(state: State, pupil: Name, lesson: Name) -> Int {
 pub spec fn unconfirmed(state: State, pupil: Name, name: Name) -> Int {
   lesson = state.lessons.row(name) else return 0
   (lesson.size + piece_size - 1) / piece_size - confirmed_by(state, pupil, name)
+}
+
+// A piece counts as on its way only if it was sent in these five minutes or the last five.
+pub spec fn expects_only_recent(state: State, pupil: Name, now: Slot) -> Bool {
+  piece = state.lines.row(pupil)?.in_flight else return true
+  minutes_ago = 60 * (now.hour - piece.since.hour) + 5 * (now.position - piece.since.position)
+  0 <= minutes_ago < 10
 }
 
 pub spec fn pupil_meter(state: State, pupil: Name) -> Meter {
