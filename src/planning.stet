@@ -83,9 +83,10 @@ fn count_missed(edit state: State, pupil: Name, appointments: [Appointment], now
   state.lines.put(pupil, line)
 }
 
-// A piece has at least five minutes to be confirmed. After that, it's given another place.
+// A piece has at least five minutes to be confirmed. After that, it's given another place. So is
+// one that seems to be from the future, since the clock has been set back and its age is unknown.
 fn is_overdue(line: Line, now: Slot) -> Bool {
-  line.in_flight is some(piece) and now.slots_since(piece.since) >= 2
+  line.in_flight is some(piece) and now.slots_since(piece.since) is not 0..=1
 }
 
 // ## From the state to a problem
