@@ -97,6 +97,20 @@ test "a flexible pupil is moved aside for one with only one chance" {
   })
 }
 
+test "a pupil has only one chance if the school's line is down in her other hours" {
+  with_school(() => {
+    set_capacity(2)
+    expect send("teacher", "CAPACITY 0 {span(11, 13)}") == "OK"
+    publish("art", 2, due: 15)
+    publish("maths", 4, due: 15)
+    for pupil in ["flexible", "once"] { _ = join(pupil) }
+
+    _ = times("flexible", "CALL 2 maths {span(10, 11)},{span(14, 15)}")
+    expect times("once", "CALL 2 art {span(10, 13)}") == ["10Z art 2"]
+    expect times("flexible") == ["14Z maths 2"]
+  })
+}
+
 test "a plan follows the lessons as they're uploaded and put off" {
   with_school(() => {
     set_capacity(9)
