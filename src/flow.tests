@@ -142,6 +142,35 @@ test "each need gets all that those ahead of it leave, so the total is the most 
   }
 }
 
+// The hours in which a piece of this need could really be sent.
+fn usable_hours(problem: Problem, pupil: Size, need: Size) -> List<Size> {
+  each = problem.demands[pupil]
+  List
+    .filled_by(each.needs[need].due, hour => Size(hour))
+    .filter(hour => min(each.limits[hour], problem.room[hour]) > 0)
+}
+
+test "nobody with another chance keeps a place from a pupil who has only one" (seed: u64) {
+  var rng = random.new(seed)
+  for _ in 0..20 {
+    problem = random_problem(edit rng)
+    plan = solve(problem, random_promises(edit rng, problem))
+    for (pupil, need) in needs_in_order(problem) {
+      [hour] = usable_hours(problem, pupil, need) else continue
+      (own, wants) = (plan[pupil], problem.demands[pupil])
+      has_all =
+        own.sum(it => if it.need == need { it.pieces } else { 0 }) == wants.needs[need].pieces
+      is_full = own.sum(it => if it.hour == hour { it.pieces } else { 0 }) == wants.limits[hour]
+      if has_all or is_full { continue }
+      for other, bookings in plan {
+        for booking in bookings {
+          if booking.hour == hour { expect usable_hours(problem, other, booking.need) == [hour] }
+        }
+      }
+    }
+  }
+}
+
 test "when nothing has changed, nobody is moved" (seed: u64) {
   var rng = random.new(seed)
   problem = random_problem(edit rng)
