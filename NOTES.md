@@ -2,7 +2,7 @@
 
 ## Open questions
 - **Who goes short when not everyone can finish?** The spec doesn't say. The plan delivers as many
-  pieces as possible, and favors the download with the fewest online hours before it's due, then
+  pieces as possible, and favors the download with the fewest usable hours before it's due, then
   the earliest deadline, then the order of names. So a pupil who calls late can take pieces from
   one who was fully booked. It doesn't try to maximize the number of whole lessons.
 - **How does a pupil learn of being moved?** The server can't reach a device that isn't connected.

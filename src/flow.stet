@@ -90,7 +90,10 @@ fn by_priority(problem: Problem) -> List<(Size, Size)> {
   for pupil, demand in problem.demands {
     var chances = 0, counted: Size = 0
     for index, need in demand.needs {
-      chances += demand.limits[counted..need.due].count(limit => limit > 0)
+      for hour in counted..need.due {
+        if demand.limits[hour] > 0 and problem.room[hour] > 0 { chances += 1 }
+      }
+
       counted = need.due
       ranked.push((chances * (problem.room.size + 1) + need.due, (pupil, index)))
     }

@@ -109,7 +109,15 @@ fn most_deliverable(problem: Problem, chosen: [(Size, Size)]) -> Int {
   network.max_flow(source, sink, edges.map(edge => u32(edge.2))).total
 }
 
-// The order of NOTES.md: fewest online hours, then earliest deadline, then position.
+// The hours in which a piece of this need could really be sent.
+fn usable_hours(problem: Problem, pupil: Size, need: Size) -> List<Size> {
+  each = problem.demands[pupil]
+  List
+    .filled_by(each.needs[need].due, hour => Size(hour))
+    .filter(hour => min(each.limits[hour], problem.room[hour]) > 0)
+}
+
+// The order of NOTES.md: fewest usable hours, then earliest deadline, then position.
 fn needs_in_order(problem: Problem) -> List<(Size, Size)> {
   var all = List<(Size, Size)>()
   for pupil, each in problem.demands {
@@ -118,7 +126,7 @@ fn needs_in_order(problem: Problem) -> List<(Size, Size)> {
 
   all.sorted_by(((pupil, index)) => {
     due = problem.demands[pupil].needs[index].due
-    (problem.demands[pupil].limits[..due].count(limit => limit > 0), due)
+    (usable_hours(problem, pupil, index).size, due)
   })
 }
 
@@ -140,14 +148,6 @@ test "each need gets all that those ahead of it leave, so the total is the most 
       expect delivered == most_deliverable(problem, order[..at + 1])
     }
   }
-}
-
-// The hours in which a piece of this need could really be sent.
-fn usable_hours(problem: Problem, pupil: Size, need: Size) -> List<Size> {
-  each = problem.demands[pupil]
-  List
-    .filled_by(each.needs[need].due, hour => Size(hour))
-    .filter(hour => min(each.limits[hour], problem.room[hour]) > 0)
 }
 
 test "nobody with another chance keeps a place from a pupil who has only one" (seed: u64) {
