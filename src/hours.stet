@@ -73,6 +73,8 @@ expect [
   "2027-03-01T09+05:30", "1969-12-31T23Z", "2027-03-01T0яZ",
 ].all(word => parse(word) is none)
 
+expect parse("2027-03-01T09.5+02") is none
+
 test "an hour reads back as it was written" (hour: Hour) { expect parse(format(hour)) == hour }
 
 test "spans may overlap, come in any order and begin in the past" {
