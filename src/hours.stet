@@ -77,6 +77,14 @@ expect parse("2027-03-01T09.5+02") is none
 
 test "an hour reads back as it was written" (hour: Hour) { expect parse(format(hour)) == hour }
 
+test "nothing may come between an hour and its zone, or after them" {
+  extra = each(".", ":", ",", "-", "+", "0", "Z") + each("", "0", "5", "30", "000")
+  zone = each("Z", "+02", "-11")
+  expect parse("2027-03-01T09{zone}") is not none
+  expect parse("2027-03-01T09{extra}{zone}") is none
+  expect parse("2027-03-01T09{zone}{extra}") is none
+}
+
 test "spans may overlap, come in any order and begin in the past" {
   now = Slot { hour: 10, position: 11 }
   spans = [Span { from: 13, until: 15 }, Span { from: 0, until: 11 }, Span { from: 14, until: 16 }]
