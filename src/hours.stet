@@ -55,7 +55,8 @@ pub fn Slot.hours_in(self, spans: [Span]) -> List<Hour>? {
 pub fn parse(word: Str) -> Hour? {
   zone = match try word.bytes.slice(13, word.size)?.utf8() {
     "Z" => "Z"
-    offset => "{offset}:00"
+    offset if offset.size == 3 => "{offset}:00"
+    else => return none
   }
 
   moment = try time.parse("{word[..13]}:00:00{zone}")
