@@ -42,9 +42,21 @@ pub fn Slot.hours_until(self, hour: Hour) -> Size? {
 // The spans' hours that aren't over, in order and once each. Returns none if any is past the
 // horizon.
 pub fn Slot.hours_in(self, spans: [Span]) -> List<Hour>? {
+  claim (result is none) == any span in spans { span.until > @hour + 14 * 24 }
+  claim if result is some(listed) {
+    every hour: Hour {
+      listed.has(hour) == (hour >= @hour and any span in spans { span.from <= hour < span.until })
+    }
+  }
+
   if spans.any(span => span.until > @hour + horizon) { return none }
   var hours = List<Hour>()
   for hour in @hour..@hour + horizon {
+    invariant every done: Hour {
+      hours.has(done)
+        == (@hour <= done < hour and any span in spans { span.from <= done < span.until })
+    }
+
     if spans.any(span => span.from <= hour < span.until) { hours.push(hour) }
   }
 

@@ -18,6 +18,11 @@ pub fn announce(
   digest: Digest,
   due: Hour,
 ) -> Size {
+  claim if succeeds {
+    state.lessons.row(name) is some(saved)
+      and (saved.size, saved.digest, saved.due) == (size, digest, due)
+  }
+
   if state.lessons.get(name) is some(lesson) {
     if lesson.status is :dropping { fail Rejection.exists }
     if lesson.size != size or lesson.digest != digest { fail Rejection.exists }

@@ -10,6 +10,7 @@ import ./values { Name, Rate }
 // Enrolling a pupil again replaces their town and their token, and keeps everything else.
 pub fn enroll(edit state: State, name: Name, town: Name, token: Str) {
   claim if succeeds { state.pupils.row(name)?.token_digest == sha256.sha256(token) }
+  claim if succeeds { state.pupils.row(name)?.town == town }
 
   token_digest = sha256.sha256(token)
   if state.pupils.get(name) is some(pupil) {
@@ -66,6 +67,13 @@ pub fn record_call(
   online: [Hour],
   now: Slot,
 ) {
+  claim if (old state).pupils.row(device.name) == device.pupil {
+    state.pupils.row(device.name)?.call is some(saved)
+      and saved.speed == speed
+      and saved.online == online
+      and every name: Name { saved.lessons.has(name) == lessons.has(name) }
+  }
+
   call = Call {
     speed,
     lessons: Set.of(lessons).keys().sorted(),

@@ -2,15 +2,27 @@
 import ./hours { Hour }
 import ./rejection { Rejection }
 import ./state { max_towns, State, Town }
+import ./terms { capacity_in }
 import ./values { Name, Rate }
 
 pub fn set_usual_capacity(edit state: State, pieces: Rate) {
+  claim state.usual_capacity == pieces
+
   state.usual_capacity = pieces
   state.ask_for_new_plan()
 }
 
 // With none, the hours go back to the usual capacity.
 pub fn set_special_capacity(edit state: State, pieces: Rate?, hours: [Hour]) {
+  claim every hour: Hour {
+    capacity_in(state, hour)
+      == if hours.has(hour) {
+        pieces else state.usual_capacity
+      } else {
+        capacity_in(old state, hour)
+      }
+  }
+
   for hour in hours {
     match pieces {
       some(special) => state.special_capacities.put(hour, special)
@@ -23,6 +35,9 @@ pub fn set_special_capacity(edit state: State, pieces: Rate?, hours: [Hour]) {
 
 // Replaces a town's timetable. Returns how many pupils live there, which shows up a misspelling.
 pub fn set_cuts(edit state: State, town: Name, cuts: [Hour]) -> Size {
+  claim if succeeds { (state.towns.row(town)?.cuts else []) == cuts }
+  claim state.towns.differs_only_at((old state).towns, town)
+
   if cuts.is_empty() {
     state.towns.remove(town)
   } else {
