@@ -33,6 +33,11 @@ pub fn run_for_teacher(edit connection: Connection, request: TeacherRequest) -> 
   claim never uses State.save_plan except [planning.catch_up]
   claim before planning.catch_up(_, seen, _) { gather_changes() returned seen }
 
+  // No report shows a plan without bringing it up to date.
+  claim before reports.all_pupils(_) { planning.catch_up returned _ }
+  claim before reports.all_shortages(_, _) { planning.catch_up returned _ }
+  claim before reports.short_of(_, _) { planning.catch_up returned _ }
+
   match request {
     :enroll(name, town) => {
       token = codec.hex(Random.bytes(16))
@@ -84,6 +89,8 @@ pub fn run_for_teacher(edit connection: Connection, request: TeacherRequest) -> 
 pub fn run_for_pupil(credentials: Credentials, request: PupilRequest) -> List<u8> {
   claim never uses State.save_plan except [planning.catch_up]
   claim before planning.catch_up(_, seen, _) { gather_changes() returned seen }
+  claim before reports.plan(_, _) { planning.catch_up returned _ }
+  claim before delivery.next_piece(_, _, _) { planning.catch_up returned _ }
   claim never uses saved_state.Database.change except [change_as_pupil]
   claim before change_as_pupil(used, _) { used == credentials }
   claim if succeeds { pupils.sign_in(credentials: credentials) returned _ }

@@ -10,6 +10,7 @@ import ./terms {
   capacity_in, confirmed_by, has_power, is_in_time, keeps_meters, pupil_meter, school_meter,
   speed_of, unconfirmed,
 }
+import ./timetable { booked_for, pieces_in, pieces_of }
 import ./values { Digest, Name }
 
 pub type Delivery =
@@ -30,6 +31,13 @@ pub fn send_if_booked(edit state: State, device: Device, now: Slot) -> Delivery?
   // A booking is honored, unless a change since its plan has ruled it out.
   claim (result is not none) == is_due_a_piece(old state, device, now)
 
+  // The piece comes off the pupil's appointments for this hour.
+  claim if result is some(:piece(lesson, _, _, _)) {
+    (was, left) = (booked_for(old state, device.name), booked_for(state, device.name))
+    pieces_of(left, lesson) == pieces_of(was, lesson) - 1
+      and pieces_in(left, now.hour) == pieces_in(was, now.hour) - 1
+  }
+
   if state.line(device.name).in_flight is not none { return none }
   appointments = state.appointments(device.name)
   first = try appointments.first()
@@ -45,6 +53,11 @@ pub fn next_piece(edit state: State, device: Device, now: Slot) -> Attempt {
   claim match result {
     :answered(delivery) => is_accounted_for(old state, state, device, delivery, now)
     else => identical(state, old state)
+  }
+
+  claim (result is :answered(:piece(..))) == is_due_a_piece(old state, device, now)
+  claim if result is :answered(:wait(until)) {
+    until == booked_for(state, device.name).first()?.hour and until != now.hour
   }
 
   if send_if_booked(edit state, device, now) is some(piece) { return :answered(piece) }

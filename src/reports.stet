@@ -4,9 +4,9 @@ import ./hours { Hour, Slot }
 import ./lessons { stored_count }
 import ./pupils { Device }
 import ./rejection { Rejection }
-import ./state { Appointment, Lesson, Pupil, State }
+import ./state { Lesson, Pupil, State }
 import ./terms { confirmed_by, unconfirmed }
-import ./timetable { pieces_of, still_to_send }
+import ./timetable { booked_for, pieces_of, still_to_send }
 import ./values { Name }
 
 pub fn all_lessons(state: State) -> Text {
@@ -156,10 +156,6 @@ spec fn may_be_short(state: State, name: Name, pupil: Pupil, lesson: Name) -> Bo
 // The pieces that the pupil hasn't confirmed, that aren't on their way, and that have no place.
 spec fn unplanned(state: State, pupil: Name, lesson: Name) -> Int {
   max(still_to_send(state, pupil, lesson) - pieces_of(booked_for(state, pupil), lesson), 0)
-}
-
-spec fn booked_for(state: State, pupil: Name) -> [Appointment] {
-  state.schedules.row(pupil)?.appointments else []
 }
 
 spec fn counts_planned(state: State, pupil: Name, on_plan: Map<Name, Int>) -> Bool {

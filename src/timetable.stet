@@ -98,6 +98,10 @@ pub spec fn still_to_send(state: State, pupil: Name, lesson: Name) -> Int {
   unconfirmed(state, pupil, lesson) - if is_on_its_way { 1 } else { 0 }
 }
 
+pub spec fn booked_for(state: State, pupil: Name) -> [Appointment] {
+  state.schedules.row(pupil)?.appointments else []
+}
+
 // The timetable that PLAN shows and GET follows.
 pub spec fn stored_timetable(state: State) -> [List<Appointment>] {
   state.pupils.entries().map(entry => state.schedules.row(entry.0)?.appointments else [])
