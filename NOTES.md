@@ -2,16 +2,34 @@
 
 ## Open questions
 - **Who goes short when not everyone can finish?** The spec doesn't say. The plan delivers as many
-  pieces as possible, and favors the download with the fewest usable hours before it's due, then
-  the earliest deadline, then the order of names. So a pupil who calls late can take pieces from
-  one who was fully booked. It doesn't try to maximize the number of whole lessons.
+  pieces as possible, and favors the download with the fewest hours before it's due in which both
+  the pupil and the school can work, then the earliest deadline, then the order of names. So a pupil
+  who calls late can take pieces from one who was fully booked, even for a lesson that still can't
+  be finished. It could instead maximize the number of whole lessons.
 - **How does a pupil learn of being moved?** The server can't reach a device that isn't connected.
-  It moves as little as it can, and to a later hour where there's a choice, so that the device
-  hears of it at its old calling time. A move to an earlier hour only helps a device that asks for
-  its plan whenever it's online.
+  It moves as little as it can. A pupil who makes way for another goes to a later hour where that
+  takes no more moves, so that the device hears of it at its old calling time. One who loses an hour
+  to a cut or a lower capacity goes to the earliest free hour, which may be before the old one. That
+  only helps a device that asks whenever it's online, so it could go later too.
 - **Should teachers assign lessons?** The spec has each device state what it requires. So a pupil
-  whose device has called, but never asked for a lesson, isn't shown as short of it. `PUPILS` shows
-  when each last called.
+  whose device has called, but never asked for a lesson, isn't shown as short of it, even if it has
+  had no power since the lesson came out. `PUPILS` shows when each last called. A pupil who has
+  never called is in `SHORT lesson`, but isn't counted by plain `SHORT`.
+- **How long before class should a no-show count as short?** A pupil isn't short while the time
+  that's left could still carry the lesson. One who has missed four calling times may show as fine
+  at two minutes to class, and only `PUPILS` has the misses. A teacher can make the lesson due an
+  hour early, or `SHORT` could list those who have missed a time.
+- **Are two spellings one town?** Names are compared byte for byte. So a cut in Кам’янське doesn't
+  cover a pupil who was enrolled in Кам'янське, or in lower case, and only the count in `CUTS`'s
+  reply shows it. Towns could be matched loosely, or be chosen from a list.
+- **What should setting the server's clock back undo?** A pupil's count is kept only for their latest
+  hour, so it starts again. The school's counts stay with the hours that the wrong clock named. A
+  plan books such an hour in full, and finds it partly used only when it comes. Those counts could
+  be forgotten instead.
+- **Should `GOT` and `LESSONS` be limited?** They aren't, since a lesson from a friend takes up to
+  16,384 `GOT`s. Each of those calls for a new plan, so at the largest size one device can keep the
+  server planning for about two thirds of its time. They could wait for the next five minutes' plan
+  instead. A `LESSONS` reply may be 1.7 MB, and doesn't count against the school's capacity.
 - **Are whole hours fine enough?** A lesson for a class at 08:30 has to be due at 08:00, and a device
   with power for half of an hour has to leave that hour out, or state a lower speed.
 
@@ -36,8 +54,12 @@
   asks again without confirming it, or after five to ten minutes.
 - `GOT` works at any time, for the next piece of any uploaded lesson, even one got from a friend.
 - `missed` counts the calling times that ended with nothing fetched, since the pupil last fetched.
+  It goes by the last plan that was made, even if the lesson has since come from a friend.
 - Confirmed pieces are forgotten only with their pupil or their lesson. For a device that has lost
   its files, remove the pupil and enroll them again.
+- If a stored piece is damaged on the disk, `GET` hangs up. Those who need it next get nothing else,
+  and don't show as short until their time runs out. `DROP` fails too, and the log names the file to
+  restore from a backup.
 - If a `DROP` is cut short, the lesson isn't served, and its name is taken until `DROP` is repeated.
 - A device may have 32 connections. In an hour, it may `CALL` 120 times, and `GET` 120 times without
   having confirmed its last piece. Past a limit it gets `ERR busy`. A new token starts afresh.

@@ -44,7 +44,7 @@ the words), and a listing is `OK n` and then n lines. The first line has to be `
 
 Whenever a device comes online, it should send `GOT` for any piece that it saved but didn't confirm,
 then `CALL`, and then `GET` and `GOT` until it's told to wait. It may be moved at any time, so it
-should also try `GET` every few minutes while it has power.
+should also try `GET` every few minutes while it has power, and after `ERR busy`.
 
 | A teacher sends | The reply |
 |-|-|
@@ -54,7 +54,7 @@ should also try `GET` every few minutes while it has power.
 | `CUTS town spans` | `OK n`, the pupils who live there. This replaces the town's power cut timetable |
 | `LESSON name size hash hour` | `OK n`, the pieces stored. It's due by the start of that hour. Repeat it to resume an upload or to change the hour |
 | `PUT name index size`, and the bytes | `OK n`. Pieces count from 0. After `ERR damaged`, start again |
-| `SHORT` | A listing of `lesson due hour pupils n`, for each coming lesson that someone will be short of |
+| `SHORT` | A listing of `lesson due hour pupils n`, for each coming lesson that someone who asked for it will be short of |
 | `SHORT lesson` | A listing of `pupil confirmed n planned n short n missed n`, or `pupil silent` for one who has never called |
 | `PUPILS` | A listing of `pupil town called hour missed n` |
 | `LESSONS`, `DROP lesson`, `REMOVE pupil` | The listing above, or `OK` |
@@ -85,12 +85,16 @@ appointments by a proof.
 **Checked on every piece (5).** Its hash is compared with the one on record before it's sent.
 
 **Proved.**
+- (1 to 3) A list of spans stands for exactly its hours that aren't over. A call, a town, a cut, a
+  capacity and a deadline are stored as they're given.
 - (1 to 3) Any change to a call, a caller's town, a cut, a capacity, an uploaded lesson or a pupil's
   progress calls for a new plan, apart from confirming the piece that the plan already expects.
 - (2, 3) Even if the plan is out of date, a piece is sent only while the pupil has power, before the
   lesson is due, and within that hour's speed and capacity. If the plan is from these five minutes,
   its first appointment is for now and no piece is unconfirmed, then `GET` is refused a piece only
   for one of those reasons, or because the pupil no longer needs it or it's no longer uploaded.
+- (3) A piece that's sent comes off the pupil's appointments for that hour. `WAIT` names the first of
+  their stored appointments, and never the current hour.
 - (3) The piece in a reply to `GET` has been counted once for the school and once for the pupil.
   No request lowers the school's count for an hour, or a pupil's, except by removing the pupil. A
   pupil's count is kept only for their latest hour, so it starts again if the server's clock is set
@@ -101,6 +105,8 @@ appointments by a proof.
   of the upload until the lesson is dropped. The piece that's sent is the pupil's next, and has it.
 - (6) `SHORT lesson` picks exactly the pupils who have never called, or who asked for the lesson and
   have a piece that's not confirmed, on its way or booked.
+- (6) `PLAN`, `SHORT` and `PUPILS` bring the plan up to date first. A new plan counts a piece as on
+  its way only if it was sent in the last ten minutes, even if the clock has been set back.
 - (7) A pupil's request succeeds only with their current token. It changes no other pupil's call,
   progress or count, and nothing that a teacher set. It may cause a new plan, which can move others.
 - (7) A teacher's request is run only after the library has accepted a teacher's token.
@@ -109,8 +115,9 @@ appointments by a proof.
 **Only tested.**
 - Reading requests and wording replies, including the line before a piece's bytes.
 - That each request is handed, with its own arguments, to the proved function that does its work.
-- That each report brings the plan up to date first, and that between plans a sent piece comes off
-  its appointment.
+- Turning the clock's time into an hour, and that a pupil's appointments are stored in order.
+- A device's limits on connections, calls and lost pieces. It's proved that a request goes through
+  the step that gathers changes before it makes a plan, but that step's pause is only measured.
 - Plain `SHORT`, `PUPILS`, `missed`, who goes short, and how little is moved.
 - Checking a whole upload against its hash.
 - That no reply depends on a token, apart from signing in and `ENROLL`'s, and that none is logged.
