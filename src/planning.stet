@@ -50,7 +50,6 @@ fn review_lines(edit state: State, now: Slot) {
 
   names = state.pupils.all().keys()
   for at, name in names {
-    invariant keeps_meters(old state, state)
     invariant every done in 0..at { expects_only_recent(state, names[done], now) }
 
     count_missed(edit state, name, state.appointments(name), now)

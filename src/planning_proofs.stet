@@ -166,6 +166,7 @@ proof fn valid_is_sound(
     timetable.sum(appointments => pieces_in(appointments, now.hour + ahead))
       <= room_in(state, now.hour + ahead, now)
   } by {
+    // The plan's totals are the ones that were checked.
     school_totals_agree(plan, timetable, lessons, now, ahead)
   }
 }
