@@ -1,6 +1,6 @@
 // These tests run the real main on a simulated network, disk and clock.
 import tasks
-import server/scenarios { checkpoint, close, move_clock, send_sigterm, write_bytes }
+import server/scenarios { checkpoint, close, move_clock, send_sigterm, wait, write_bytes }
 import ./scenes {
   announce, at, enroll, fetch, get, got, hash_of, join, listed, piece_of, publish, put,
   restart_after_power_loss, send, set_capacity, span, teacher_token, times, with_school,
@@ -521,6 +521,7 @@ test "whatever fails, a half-dropped lesson is never served, and can be dropped 
     token = join("ann")
     expect times("ann", "CALL 9 art {span(9, 12)}") == ["09Z art 1"]
     reply = simulate(() => send("teacher", "DROP art"))
+    wait(10s)  // A DROP that lost its connection may still be waiting for a slow disk.
 
     expect send("again", "TEACHER {teacher_token}") == "OK"
     expect send("back", "PUPIL ann {token}") == "OK"
