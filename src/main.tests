@@ -3,7 +3,8 @@ import tasks
 import server/scenarios { checkpoint, close, move_clock, send_sigterm, wait, write_bytes }
 import ./scenes {
   announce, at, enroll, fetch, get, got, hash_of, join, listed, piece_of, publish, put,
-  restart_after_power_loss, send, set_capacity, span, teacher_token, times, with_school,
+  restart_after_power_loss, send, set_capacity, span, teacher_token, times, with_early_school,
+  with_school,
 }
 
 with scenarios
@@ -458,6 +459,43 @@ test "a pupil who doesn't turn up for the last chance is shown as short while it
     expect listed("teacher", "SHORT maths") == []
     move_clock(30m)
     expect listed("teacher", "SHORT maths") == ["ann confirmed 0 planned 2 short 2 missed 0"]
+  })
+}
+
+// Expects these lines from SHORT maths, and as many pupils in plain SHORT.
+fn expect_short_of_maths(lines: [Text]) {
+  expect listed("teacher", "SHORT maths") == lines
+  summary: List<Text> = if lines.is_empty() { [] } else { ["maths due 10Z pupils {lines.size}"] }
+  expect listed("teacher", "SHORT") == summary
+}
+
+test "a pupil who has missed a calling time is shown until she fetches again" {
+  with_early_school(() => {
+    _ = join("olia")
+    _ = times("olia", "CALL 100 maths {span(6, 10)}")
+    move_clock(55m)
+    expect_short_of_maths([])
+    move_clock(5m)
+    expect_short_of_maths(["olia confirmed 0 planned 4 short 0 missed 1"])
+    move_clock(5m)
+    fetch("olia", "maths", 0, 4)
+    expect_short_of_maths([])
+  })
+}
+
+test "in the last hour before class, a pupil is shown until she has confirmed every piece" {
+  with_early_school(() => {
+    _ = join("olia")
+    _ = times("olia", "CALL 100 maths {span(9, 10)}")
+    move_clock(175m)
+    expect_short_of_maths([])
+    move_clock(5m)
+    expect_short_of_maths(["olia confirmed 0 planned 4 short 0 missed 0"])
+    for index in 0..3 { fetch("olia", "maths", index, 4) }
+    get("olia", "maths", 3, 4)
+    expect_short_of_maths(["olia confirmed 3 planned 1 short 0 missed 0"])
+    expect got("olia", "maths", 3, 4) == "OK 4"
+    expect_short_of_maths([])
   })
 }
 

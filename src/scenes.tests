@@ -1,7 +1,7 @@
 // The steps that scenes are made of. They run the real main on a simulated network, disk and clock.
 import codec
 import sha256
-import server/scenarios { close, kill, power_loss, start, write_bytes }
+import server/scenarios { close, kill, move_clock, power_loss, start, write_bytes }
 import ./main
 
 pub const teacher_token = "0123456789abcdef0123456789abcdef"
@@ -11,6 +11,16 @@ pub fn with_school(scene: fn()) {
   settings: List<Text> = ["--listen", "127.0.0.1:8090", "TEACHER_TOKENS=iryna:{teacher_token}"]
   scenarios.run(main.main, settings: settings, () => {
     expect send("teacher", "TEACHER {teacher_token}") == "OK"
+    scene()
+  })
+}
+
+// The same at 06:00, with a capacity of 100, and four pieces of "maths" that are due at 10:00.
+pub fn with_early_school(scene: fn()) {
+  with_school(() => {
+    move_clock(-3h)
+    set_capacity(100)
+    publish("maths", 4, due: 10)
     scene()
   })
 }
