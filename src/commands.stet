@@ -36,7 +36,7 @@ pub fn run_for_teacher(edit connection: Connection, request: TeacherRequest) -> 
   // No report shows a plan without bringing it up to date.
   claim before reports.all_pupils(_) { planning.catch_up returned _ }
   claim before reports.all_shortages(_, _) { planning.catch_up returned _ }
-  claim before reports.short_of(_, _) { planning.catch_up returned _ }
+  claim before reports.short_of(_, _, _) { planning.catch_up returned _ }
 
   match request {
     :enroll(name, town) => {
@@ -66,7 +66,8 @@ pub fn run_for_teacher(edit connection: Connection, request: TeacherRequest) -> 
     :list_lessons => reports.all_lessons(database.state())
     :list_pupils => with_fresh_plan((state, _) => reports.all_pupils(state))
     :list_shortages => with_fresh_plan((state, now) => reports.all_shortages(state, now))
-    :list_short_pupils(lesson) => with_fresh_plan((state, _) => reports.short_of(state, lesson))
+    :list_short_pupils(lesson) =>
+      with_fresh_plan((state, now) => reports.short_of(state, lesson, now))
     :set_usual_capacity(pieces) => {
       change_and_plan((state, _) => supply.set_usual_capacity(edit state, pieces))
       "OK\n"

@@ -136,7 +136,8 @@ fn Model.judge_plans(edit self) {
       planned = booked + @on_its_way(pupil, lesson)
       outlook = "confirmed {device.confirmed[lesson]} planned {planned} short {missing}"
       expected.push("lesson {lesson_names[lesson]} {outlook}")
-      if missing > 0 {
+      is_in_doubt = device.missed >= 1 or @due[lesson] * 60 - @minute <= 60
+      if missing > 0 or (is_in_doubt and device.confirmed[lesson] < lesson + 1) {
         short[lesson].push("{pupil_names[pupil]} {outlook} missed {device.missed}")
       }
     }

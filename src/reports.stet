@@ -38,9 +38,9 @@ pub fn plan(state: State, device: Device) -> Text {
   listing(lines)
 }
 
-pub fn short_of(state: State, name: Name) -> Text {
+pub fn short_of(state: State, name: Name, now: Slot) -> Text {
   lesson = state.lessons.get(name) else fail Rejection.missing
-  listing(pupils_short_of(state, name, lesson).map(((pupil, standing)) => match standing {
+  listing(pupils_short_of(state, name, lesson, now).map(((pupil, standing)) => match standing {
     some(found) => "{pupil} {found.text()} missed {state.line(pupil).missed}"
     none => "{pupil} silent"
   }))
@@ -48,19 +48,30 @@ pub fn short_of(state: State, name: Name) -> Text {
 
 // The pupils who won't have a lesson in time. A pupil who has never called may need it too, and is
 // listed with no outlook.
-fn pupils_short_of(state: State, name: Name, lesson: Lesson) -> List<(Name, Outlook?)> {
+fn pupils_short_of(state: State, name: Name, lesson: Lesson, now: Slot) -> List<(Name, Outlook?)> {
   proved require state.lessons.row(name) == lesson
   claim result.map(entry => entry.0)
     == state.pupils.entries()
-      .filter(entry => may_be_short(state, entry.0, entry.1, name))
+      .filter(entry => may_be_short(state, entry.0, entry.1, name, now))
       .map(entry => entry.0)
+
+  // Whatever the plan says, nobody who lacks a piece is hidden in the last hour before class.
+  claim if 60 * (lesson.due - now.hour) - 5 * now.position <= 60 {
+    every entry in state.pupils.entries() {
+      if entry.1.call is some(call)
+          and call.lessons.has(name)
+          and unconfirmed(state, entry.0, name) > 0 {
+        result.map(listed => listed.0).has(entry.0)
+      }
+    }
+  }
 
   var short = List<(Name, Outlook?)>()
   everyone = state.pupils.all().to_list()
   for at, (pupil, row) in everyone {
     invariant short.map(entry => entry.0)
       == everyone[..at]
-        .filter(entry => may_be_short(state, entry.0, entry.1, name))
+        .filter(entry => may_be_short(state, entry.0, entry.1, name, now))
         .map(entry => entry.0)
 
     call = row.call else {
@@ -148,9 +159,13 @@ fn listing(lines: [Text]) -> Text {
 
 // ## What being short means
 
-spec fn may_be_short(state: State, name: Name, pupil: Pupil, lesson: Name) -> Bool {
+spec fn may_be_short(state: State, name: Name, pupil: Pupil, lesson: Name, now: Slot) -> Bool {
   call = pupil.call else return true
-  call.lessons.has(lesson) and unplanned(state, name, lesson) > 0
+  has_missed = (state.lines.row(name)?.missed else 0) >= 1
+  is_nearly_due = state.lessons.row(lesson) is some(row) and row.due <= now.hour + 1
+  call.lessons.has(lesson)
+    and unconfirmed(state, name, lesson) > 0
+    and (unplanned(state, name, lesson) > 0 or has_missed or is_nearly_due)
 }
 
 // The pieces that the pupil hasn't confirmed, that aren't on their way, and that have no place.
