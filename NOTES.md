@@ -15,10 +15,6 @@
   whose device has called, but never asked for a lesson, isn't shown as short of it, even if it has
   had no power since the lesson came out. `PUPILS` shows when each last called. A pupil who has
   never called is in `SHORT lesson`, but isn't counted by plain `SHORT`.
-- **How long before class should a no-show count as short?** A pupil isn't short while the time
-  that's left could still carry the lesson. One who has missed four calling times may show as fine
-  at two minutes to class, and only `PUPILS` has the misses. A teacher can make the lesson due an
-  hour early, or `SHORT` could list those who have missed a time.
 - **Are two spellings one town?** Names are compared byte for byte. So a cut in Кам’янське doesn't
   cover a pupil who was enrolled in Кам'янське, or in lower case, and only the count in `CUTS`'s
   reply shows it. Towns could be matched loosely, or be chosen from a list.
@@ -39,7 +35,8 @@
 3. No hour is overbooked, for the school's line or for mine.
 4. A piece that I've confirmed stays mine, whatever is replanned and whoever loses power.
 5. The piece that I receive is the one that the teacher uploaded.
-6. If I'm going to be short, my teacher can see it before class.
+6. If I'm going to be short, my teacher can see it before class. Throughout the last hour before
+   class, my teacher sees me if I asked for the lesson and haven't confirmed all of it.
 7. Nobody else can act as me, and no pupil can act as a teacher.
 
 ## Other rules

@@ -54,10 +54,14 @@ should also try `GET` every few minutes while it has power, and after `ERR busy`
 | `CUTS town spans` | `OK n`, the pupils who live there. This replaces the town's power cut timetable |
 | `LESSON name size hash hour` | `OK n`, the pieces stored. It's due by the start of that hour. Repeat it to resume an upload or to change the hour |
 | `PUT name index size`, and the bytes | `OK n`. Pieces count from 0. After `ERR damaged`, start again |
-| `SHORT` | A listing of `lesson due hour pupils n`, for each coming lesson that someone who asked for it will be short of |
+| `SHORT` | A listing of `lesson due hour pupils n`, for each coming lesson that someone who asked for it may be short of |
 | `SHORT lesson` | A listing of `pupil confirmed n planned n short n missed n`, or `pupil silent` for one who has never called |
 | `PUPILS` | A listing of `pupil town called hour missed n` |
 | `LESSONS`, `DROP lesson`, `REMOVE pupil` | The listing above, or `OK` |
+
+Both forms of `SHORT` take in a pupil who asked for the lesson and hasn't confirmed all of it, if a
+piece has no place, or their `missed` is 1 or more, or the lesson is due by the end of this hour. So
+a line may say `short 0`. Plain `SHORT` doesn't count the silent.
 
 The server hangs up after a rejected first line, `ERR unknown`, `ERR denied` or `ERR down`. After
 `ERR down` or no reply, the request may or may not have been saved, and it's safe to send it again.
@@ -104,7 +108,8 @@ appointments by a proof.
 - (5) The hash on record is that of the bytes that the teacher sent, and it stays fixed from the end
   of the upload until the lesson is dropped. The piece that's sent is the pupil's next, and has it.
 - (6) `SHORT lesson` picks exactly the pupils who have never called, or who asked for the lesson and
-  have a piece that's not confirmed, on its way or booked.
+  have a piece that's not confirmed, on its way or booked. It also picks those who asked and haven't
+  confirmed it all, if their `missed` is 1 or more, or from an hour before it's due.
 - (6) `PLAN`, `SHORT` and `PUPILS` bring the plan up to date first. A new plan counts a piece as on
   its way only if it was sent in the last ten minutes, even if the clock has been set back.
 - (7) A pupil's request succeeds only with their current token. It changes no other pupil's call,

@@ -456,7 +456,7 @@ test "a pupil who doesn't turn up for the last chance is shown as short while it
     publish("maths", 4, due: 10)
     _ = join("ann")
     expect times("ann", "CALL 4 maths {span(9, 10)}") == ["09Z maths 4"]
-    expect listed("teacher", "SHORT maths") == []
+    expect listed("teacher", "SHORT maths") == ["ann confirmed 0 planned 4 short 0 missed 0"]
     move_clock(30m)
     expect listed("teacher", "SHORT maths") == ["ann confirmed 0 planned 2 short 2 missed 0"]
   })

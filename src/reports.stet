@@ -46,8 +46,8 @@ pub fn short_of(state: State, name: Name, now: Slot) -> Text {
   }))
 }
 
-// The pupils who won't have a lesson in time. A pupil who has never called may need it too, and is
-// listed with no outlook.
+// The pupils who may not have a lesson in time. A pupil who has never called may need it too, and
+// is listed with no outlook.
 fn pupils_short_of(state: State, name: Name, lesson: Lesson, now: Slot) -> List<(Name, Outlook?)> {
   proved require state.lessons.row(name) == lesson
   claim result.map(entry => entry.0)
@@ -81,21 +81,21 @@ fn pupils_short_of(state: State, name: Name, lesson: Lesson, now: Slot) -> List<
 
     if not call.lessons.has(name) { continue }
     found = outlook(state, pupil, name, lesson, planned_pieces(state, pupil))
-    if found.short > 0 { short.push((pupil, found)) }
+    if found.is_at_risk(state.line(pupil).missed, lesson.due, now) { short.push((pupil, found)) }
   }
 
   short
 }
 
-// The lessons that aren't due yet and that someone will be short of, the soonest first.
+// The lessons that aren't due yet and that someone may be short of, the soonest first.
 pub fn all_shortages(state: State, now: Slot) -> Text {
   var coming = state.lessons.all().to_map(), counts = Map<(Hour, Name), Int>()
   coming.retain((_, lesson) => lesson.due > now.hour)
   for (pupil, row) in state.pupils.all().to_list() {
-    planned = planned_pieces(state, pupil)
+    (planned, missed) = (planned_pieces(state, pupil), state.line(pupil).missed)
     for name in row.call?.lessons else [] {
       lesson = coming.get(name) else continue
-      if outlook(state, pupil, name, lesson, planned).short > 0 {
+      if outlook(state, pupil, name, lesson, planned).is_at_risk(missed, lesson.due, now) {
         counts.increment((lesson.due, name))
       }
     }
@@ -111,6 +111,11 @@ pub fn all_shortages(state: State, now: Slot) -> Text {
 data Outlook { confirmed: Size, planned: Size, short: Size }
 
 fn Outlook.text(self) -> Text { "confirmed {@confirmed} planned {@planned} short {@short}" }
+
+// A booking is no comfort once the pupil has missed one, or in the last hour before class.
+fn Outlook.is_at_risk(self, missed: Size, due: Hour, now: Slot) -> Bool {
+  @short > 0 or (@planned > 0 and (missed > 0 or due <= now.hour + 1))
+}
 
 fn outlook(
   state: State,
