@@ -3,9 +3,10 @@ import tasks
 import server/scenarios { checkpoint, close, move_clock, send_sigterm, wait, write_bytes }
 import ./scenes {
   announce, at, enroll, fetch, get, got, hash_of, join, listed, piece_of, publish, put,
-  restart_after_power_loss, send, set_capacity, span, teacher_token, times, with_early_school,
-  with_school,
+  restart_after_power_loss, restart_with_old_data, send, set_capacity, span, teacher_token, times,
+  with_early_school, with_school,
 }
+import ./state { Town }
 
 with scenarios
 
@@ -233,6 +234,60 @@ test "a pupil who moves is under the new town's cuts" {
     close("ann")
     _ = join("ann", "lviv")
     expect times("ann") == ["11Z maths 1"]
+  })
+}
+
+test "a cut covers its town's pupils, whichever case or apostrophe was typed" {
+  with_early_school(() => {
+    for (pupil, town) in [("olia", "Кам'янське"), ("petro", "кам’янське"), ("ivan", "Камянське")] {
+      _ = join(pupil, town)
+    }
+
+    expect send("teacher", "CUTS КАМʼЯНСЬКЕ {span(6, 8)}") == "OK 2"
+    call = "CALL 100 maths {span(6, 10)}"
+    expect times("ivan", call) == ["06Z maths 4"]
+    for pupil in ["olia", "petro"] {
+      expect times(pupil, call) == ["08Z maths 4"]
+      expect send(pupil, "GET") == "WAIT {at(8)}"
+    }
+
+    expect listed("teacher", "PUPILS") == [
+      "ivan Камянське called 06Z missed 0",
+      "olia Кам'янське called 06Z missed 0",
+      "petro кам’янське called 06Z missed 0",
+    ]
+  })
+}
+
+test "cuts that were saved under several spellings all hold, until the town's next CUTS" {
+  with_early_school(() => {
+    token = enroll("olia", "Суми")
+    restart_with_old_data((state, now) => {
+      state.towns.put("Суми", Town { cuts: [now.hour] })
+      state.towns.put("суми", Town { cuts: [now.hour + 1] })
+      state.ask_for_new_plan()
+    })
+
+    expect send("olia", "PUPIL olia {token}") == "OK"
+    expect times("olia", "CALL 100 maths {span(6, 10)}") == ["08Z maths 4"]
+    expect send("teacher", "CUTS СУМИ -") == "OK 1"
+    expect times("olia", "CALL 2 maths {span(6, 8)}") == ["06Z maths 2", "07Z maths 2"]
+  })
+}
+
+test "a plan that was saved with a booking in a misspelled cut isn't followed" {
+  with_early_school(() => {
+    token = join("olia", "Суми")
+    expect times("olia", "CALL 100 maths {span(6, 10)}") == ["06Z maths 4"]
+    restart_with_old_data((state, now) => {
+      state.towns.put("суми", Town { cuts: [now.hour] })
+      state.ask_for_new_plan()
+      state.save_plan([state.appointments("olia")], now)
+    })
+
+    expect send("back", "PUPIL olia {token}") == "OK"
+    if each(false, true) { expect times("back") == ["07Z maths 4"] }
+    expect send("back", "GET") == "WAIT {at(7)}"
   })
 }
 

@@ -1,8 +1,13 @@
 // The steps that scenes are made of. They run the real main on a simulated network, disk and clock.
 import codec
 import sha256
-import server/scenarios { close, kill, move_clock, power_loss, start, write_bytes }
+import server/scenarios { close, kill, main_host, move_clock, power_loss, start, write_bytes }
+import server/rules
+import server/saved_state
+import server/saved_state_disk
+import ./hours { Slot }
 import ./main
+import ./state { database, State }
 
 pub const teacher_token = "0123456789abcdef0123456789abcdef"
 
@@ -62,6 +67,20 @@ pub fn restart_after_power_loss() {
 
 pub fn restart_after_crash() {
   kill()
+  start_again()
+}
+
+// Stops the server, saves what only an earlier release would have, and starts it on that data.
+pub fn restart_with_old_data(save: pure fn(edit State, Slot)) {
+  kill()
+  main_host().run_function(() => {
+    with saved_state.Store = saved_state_disk.open_in(database, "data") {
+      database.upkeep().run(() => {
+        database.change(rules.no_caller(), (state, tx) => save(edit state, Slot.at(tx.now)))
+      })
+    }
+  })
+
   start_again()
 }
 
