@@ -15,9 +15,16 @@ const lesson_names: [Str; 3] = ["art", "maths", "music"]
 const pupil_names: [Str; 3] = ["ann", "bo", "cy"]
 const last_hour = 24
 
+// Each row is one town.
+const town_names: [[Str; 3]; 2] = [
+  ["Кам'янське", "кам’янське", "КАМʼЯНСЬКЕ"],
+  ["Камянське", "камянське", "кАМЯНСЬКЕ"],
+]
+
 data Device {
   token: Text? = none,  // It's none unless the pupil is enrolled.
   town: Int = 0,
+  town_as_typed: Text = "",
   speed: Int = 0,
   wants: List<Int> = [],
   online: List<Int> = [],
@@ -176,7 +183,7 @@ fn Model.judge_reports(self, short: [List<Text>]) {
   for pupil, device in @devices {
     if device.token is none { continue }
     called = device.called_in.map(hour => clock(hour)) else "never"
-    roll.push("{pupil_names[pupil]} town-{device.town} called {called} missed {device.missed}")
+    roll.push("{pupil_names[pupil]} {device.town_as_typed} called {called} missed {device.missed}")
   }
 
   expect listed("teacher", "PUPILS") == roll
@@ -266,7 +273,8 @@ fn Model.step(edit self, edit rng: random.Rng, pupil: Int) {
       town = @devices[pupil].town
       @cuts[town] = @some_hours(edit rng, 4)
       residents = @devices.count(device => device.token is not none and device.town == town)
-      expect send("teacher", "CUTS town-{town} {spans(@cuts[town])}") == "OK {residents}"
+      expect send("teacher", "CUTS {town_names[town][rng.below(3)]} {spans(@cuts[town])}")
+        == "OK {residents}"
     }
     3 => {
       (pieces, hours) = (rng.below(6), @some_hours(edit rng, 2))
@@ -282,12 +290,12 @@ fn Model.step(edit self, edit rng: random.Rng, pupil: Int) {
 // ## Upheavals
 
 // The pupil may be new, or may be moving. Either way, their last token stops working.
-fn Model.enroll(edit self, pupil: Int, town: Int) {
-  name = pupil_names[pupil]
-  token = enroll(name, "town-{town}")
+fn Model.enroll(edit self, edit rng: random.Rng, pupil: Int, town: Int) {
+  (name, town_as_typed) = (pupil_names[pupil], town_names[town][rng.below(3)])
+  token = enroll(name, town_as_typed)
   if @devices[pupil].token is not none { sign_out(name) }
   expect send(name, "PUPIL {name} {token}") == "OK"
-  @devices[pupil] = Device { ..@devices[pupil], token, town }
+  @devices[pupil] = Device { ..@devices[pupil], token, town, town_as_typed }
 }
 
 fn sign_out(name: Str) {
@@ -350,7 +358,7 @@ fn Model.upheaval(edit self, edit rng: random.Rng, pupil: Int) {
     0 | 1 => @restart(loses_power: rng.below(2) == 0)
     2 => @drop(rng.below(3))
     3 => @remove(pupil)
-    4 => @enroll(pupil, town: rng.below(2))
+    4 => @enroll(edit rng, pupil, town: rng.below(2))
     5 => @pass_time([60, 125][rng.below(2)])
     6 | 7 => @confirm_next(pupil, rng.below(3))
     else => @upload(due: @hour() + 1 + rng.below(4))
@@ -367,7 +375,7 @@ fn play_day(seed: u64, steps: Int, has_upheavals: Bool) {
     for lesson, name in lesson_names { publish(name, lesson + 1, due: 12) }
 
     for pupil in 0..3 {
-      model.enroll(pupil, town: pupil % 2)
+      model.enroll(edit rng, pupil, town: pupil % 2)
       model.call(edit rng, pupil)
     }
 
@@ -376,7 +384,7 @@ fn play_day(seed: u64, steps: Int, has_upheavals: Bool) {
       if model.hour() + 5 > last_hour { break }  // A step may name an hour that far ahead.
       pupil = rng.below(3)
       if model.devices[pupil].token is none {
-        model.enroll(pupil, town: rng.below(2))
+        model.enroll(edit rng, pupil, town: rng.below(2))
       } else if has_upheavals and rng.below(3) == 0 {
         model.upheaval(edit rng, pupil)
       } else {

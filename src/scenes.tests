@@ -1,10 +1,10 @@
 // The steps that scenes are made of. They run the real main on a simulated network, disk and clock.
 import codec
 import sha256
-import server/scenarios { close, kill, main_host, move_clock, power_loss, start, write_bytes }
 import server/rules
 import server/saved_state
 import server/saved_state_disk
+import server/scenarios { close, kill, main_host, move_clock, power_loss, start, write_bytes }
 import ./hours { Slot }
 import ./main
 import ./state { database, State }

@@ -1,6 +1,7 @@
 // What teachers declare about the supply of power and bandwidth.
 import ./hours { Hour }
 import ./rejection { Rejection }
+import ./spelling { town_key }
 import ./state { max_towns, State, Town }
 import ./terms { capacity_in }
 import ./values { Name, Rate }
@@ -36,7 +37,17 @@ pub fn set_special_capacity(edit state: State, pieces: Rate?, hours: [Hour]) {
 // Replaces a town's timetable. Returns how many pupils live there, which shows up a misspelling.
 pub fn set_cuts(edit state: State, town: Name, cuts: [Hour]) -> Size {
   claim if succeeds { (state.towns.row(town)?.cuts else []) == cuts }
-  claim state.towns.differs_only_at((old state).towns, town)
+
+  // No other spelling of the town keeps a timetable, and no other town's is touched.
+  claim if succeeds {
+    every other: Name {
+      if other != town and town_key(other) == town_key(town) { state.towns.row(other) is none }
+    }
+  }
+
+  claim every other: Name {
+    if town_key(other) != town_key(town) { state.towns.row(other) == (old state).towns.row(other) }
+  }
 
   if cuts.is_empty() {
     state.towns.remove(town)

@@ -1,7 +1,8 @@
 // The words that the claims use for the stored facts. They read the tables' rows themselves, and
-// share no helper with the code that they judge.
+// share no helper with the code that they judge, apart from `town_key`.
 import ./hours { Hour, Slot }
 import ./meter { Meter }
+import ./spelling { town_key }
 import ./state { Pupil, State }
 import ./values { Name, piece_size }
 
@@ -9,11 +10,18 @@ pub spec fn lists(hours: [Hour], wanted: Int) -> Bool {
   any hour in hours { hour == wanted }
 }
 
+// A teacher has declared a cut in this hour, under some spelling of the town.
+pub spec fn is_cut(state: State, town: Name, hour: Int) -> Bool {
+  any spelling: Name {
+    state.towns.row(spelling) is some(saved)
+      and town_key(spelling) == town_key(town)
+      and lists(saved.cuts, hour)
+  }
+}
+
 // The device listed this hour, and no teacher has declared a cut in it.
 pub spec fn has_power(state: State, pupil: Pupil, hour: Int) -> Bool {
-  pupil.call is some(call)
-    and lists(call.online, hour)
-    and not (state.towns.row(pupil.town) is some(town) and lists(town.cuts, hour))
+  pupil.call is some(call) and lists(call.online, hour) and not is_cut(state, pupil.town, hour)
 }
 
 pub spec fn speed_of(pupil: Pupil) -> Int { pupil.call?.speed else 0 }
