@@ -15,9 +15,10 @@
   whose device has called, but never asked for a lesson, isn't shown as short of it, even if it has
   had no power since the lesson came out. `PUPILS` shows when each last called. A pupil who has
   never called is in `SHORT lesson`, but isn't counted by plain `SHORT`.
-- **Are two spellings one town?** Names are compared byte for byte. So a cut in Кам’янське doesn't
-  cover a pupil who was enrolled in Кам'янське, or in lower case, and only the count in `CUTS`'s
-  reply shows it. Towns could be matched loosely, or be chosen from a list.
+- **Are `ı` and `i` one letter in a town's name?** `I` is the capital of `i` in English and of `ı` in
+  Turkish, where `i` has `İ`. So that no cut is missed, all four count as one, and two towns that
+  differ only by that dot share a timetable. They could be kept apart, and `DİYARBAKIR` would then
+  miss `Diyarbakır`.
 - **What should setting the server's clock back undo?** A pupil's count is kept only for their latest
   hour, so it starts again. The school's counts stay with the hours that the wrong clock named. A
   plan books such an hour in full, and finds it partly used only when it comes. Those counts could
@@ -31,7 +32,8 @@
 
 ## Rules that always hold
 1. If our hours and speeds allow all of us to have our lessons on time, the plan does that.
-2. I'm never given a calling time when I've no power, or one that's too late for the lesson.
+2. I'm never given a calling time when I've no power, or one that's too late for the lesson. I'm
+   never booked or served during my town's cut, whichever case or apostrophe was typed.
 3. No hour is overbooked, for the school's line or for mine.
 4. A piece that I've confirmed stays mine, whatever is replanned and whoever loses power.
 5. The piece that I receive is the one that the teacher uploaded.
@@ -45,6 +47,9 @@
   fits in it. So a pupil who is late loses places, and is replanned or shown as short, within the hour.
 - New pieces take the earliest free hours. A booking isn't brought forward just because room opens up.
 - A town's cuts override what its devices say.
+- If older data has timetables under several spellings of a town, all their cuts hold until its next
+  `CUTS`. Until then, each counts toward the limit on towns.
+- A restart calls for a new plan, since the saved one may be an earlier release's.
 - A lesson is planned only once it's wholly uploaded. Until then, those who need it show as short.
 - Nothing is served once a lesson is due. To let pupils catch up, a teacher moves its hour.
 - A piece that's sent uses up its place, even if it's lost. It gets another place when the device

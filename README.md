@@ -33,6 +33,10 @@ the words), and a listing is `OK n` and then n lines. The first line has to be `
 - An **hour** is `2027-03-01T09Z` or `2027-03-01T11+02`. Replies are in UTC.
 - A **span** is `hour/hour`, without the second hour. It may reach up to 14 days ahead.
 - A **list** has commas and no spaces, or is `-` if it's empty. A **hash** is SHA-256, in hex.
+- A **town** is the same in upper or lower case, letter by letter in any alphabet, and with any of the
+  apostrophes `'`, `’` and `ʼ`. Any other difference makes another town, such as a missing apostrophe,
+  a Latin `C` for a Cyrillic `С`, `SS` for `ß`, or an accent that's typed as a character of its own. So
+  check the count that `CUTS` gives. Pupils' and lessons' names are matched exactly.
 
 | A device sends | The reply |
 |-|-|
@@ -51,12 +55,12 @@ should also try `GET` every few minutes while it has power, and after `ERR busy`
 | `CAPACITY pieces` | `OK`. This is the school's usual capacity, which starts at 0 |
 | `CAPACITY pieces spans` | `OK`. It's for those hours only, and `CAPACITY usual spans` undoes it |
 | `ENROLL pupil town` | `OK token`. Doing it again replaces the town and the token |
-| `CUTS town spans` | `OK n`, the pupils who live there. This replaces the town's power cut timetable |
+| `CUTS town spans` | `OK n`, the pupils who live there. This replaces the town's power cut timetable, under every spelling |
 | `LESSON name size hash hour` | `OK n`, the pieces stored. It's due by the start of that hour. Repeat it to resume an upload or to change the hour |
 | `PUT name index size`, and the bytes | `OK n`. Pieces count from 0. After `ERR damaged`, start again |
 | `SHORT` | A listing of `lesson due hour pupils n`, for each coming lesson that someone who asked for it may be short of |
 | `SHORT lesson` | A listing of `pupil confirmed n planned n short n missed n`, or `pupil silent` for one who has never called |
-| `PUPILS` | A listing of `pupil town called hour missed n` |
+| `PUPILS` | A listing of `pupil town called hour missed n`, with each town as it was typed |
 | `LESSONS`, `DROP lesson`, `REMOVE pupil` | The listing above, or `OK` |
 
 Both forms of `SHORT` take in a pupil who asked for the lesson and hasn't confirmed all of it, if a
@@ -134,6 +138,7 @@ restarts, dropped lessons, unfinished uploads, and pupils who move or are remove
 ## The code
 - **allocation** says what a valid plan is, **flow** finds the best, and **bottleneck** shows that it is.
 - **planning** connects those to the stored **state**, and **meter** says what's left of an hour.
+- **spelling** says which names are one town.
 - **delivery**, **lessons**, **pupils**, **supply** and **reports** do the requests' work on that state.
 - **terms** and **timetable** put the rules in terms of that state, and **planning_proofs** ties them
   to the solver's.

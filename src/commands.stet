@@ -1,5 +1,6 @@
 // Carries out each request, and returns its reply once its changes are safely on disk.
 import codec
+import error
 import tasks
 import server/listener { Connection }
 import server/marks
@@ -27,6 +28,14 @@ const resend_rate = rate.Rate { name: "resends", n: 120, per: 1h }
 // When power returns to a town, its devices all call together. Waiting a moment before planning
 // lets them share one plan. A larger school's plans take longer, so it waits longer.
 const gathering_per_pupil = 250us
+
+// The saved plan may be an earlier release's, which followed other rules. A full disk mustn't stop
+// the server from starting, and the plan expires by itself within five minutes.
+pub fn expire_saved_plan() {
+  change((state, _) => state.expire_plan()) catch error.Error(failure) {
+    Log.line("couldn't expire the saved plan: {failure}")
+  }
+}
 
 pub fn run_for_teacher(edit connection: Connection, request: TeacherRequest) -> Text {
   // Every plan comes after a pause to gather changes, so plans can't crowd out downloads.

@@ -10,6 +10,7 @@ import server/config
 import server/listener
 import server/saved_state
 import server/saved_state_disk
+import ./commands
 import ./secrecy  // Nothing calls this, but importing it has it proved.
 import ./state { database }
 import ./talk
@@ -20,6 +21,7 @@ data Options is cli.Cli {
 }
 
 fn serve(address: net.Address, teachers: config.Tokens) {
+  commands.expire_saved_plan()
   has_listened = listener.serve(
     address.host,
     address.port,

@@ -1,6 +1,8 @@
 // These tests run the real main on a simulated network, disk and clock.
 import tasks
-import server/scenarios { checkpoint, close, move_clock, send_sigterm, wait, write_bytes }
+import server/scenarios {
+  checkpoint, close, kill, move_clock, send_sigterm, set_disk_fault, start, wait, write_bytes,
+}
 import ./scenes {
   announce, at, enroll, fetch, get, got, hash_of, join, listed, piece_of, publish, put,
   restart_after_power_loss, restart_with_old_data, send, set_capacity, span, teacher_token, times,
@@ -38,6 +40,16 @@ test "a shutdown doesn't wait for an idle client" {
     send_sigterm()
     expect since.exit_codes() == [0]
     expect checkpoint().at - since.at < 1000
+  })
+}
+
+test "the server starts on a full disk" {
+  with_early_school(() => {
+    kill()
+    set_disk_fault(:full, checks_next_run: false)
+    start([])
+    expect send("back", "TEACHER {teacher_token}") == "OK"
+    expect listed("back", "LESSONS").size == 1
   })
 }
 
@@ -461,7 +473,7 @@ test "whatever fails, a confirmation that was answered is kept" {
   })
 }
 
-// A crash can come after the cut is saved and before its plan is, so that GET meets the old plan.
+// A crash can come after the cut is saved and before its plan is.
 test "whatever fails, no piece is sent during a cut that was saved" {
   with_school(() => {
     set_capacity(9)

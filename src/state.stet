@@ -3,6 +3,8 @@ import server/saved_state
 import server/store
 import ./hours { Hour, Slot }
 import ./meter { Meter }
+import ./spelling { town_key }
+import ./terms { is_cut, lists }
 import ./timetable { finishes_if_any_can, is_sound, stored_timetable }
 import ./values { Digest, LessonSize, Name, piece_size, Rate }
 
@@ -19,6 +21,13 @@ pub data Call { speed: Rate, lessons: List<Name>, online: List<Hour>, made_in: H
 
 // The hours in which a teacher has said that a town has no power, whatever its devices expect.
 pub data Town { cuts: List<Hour> }
+
+// A timetable is saved under the name as it was typed. Older data may have several for one town.
+pub data TownIndexes { town: store.Index<Text> }
+
+pub TownIndexes is store.Indexes<Name, Town> {
+  fn add_keys(edit self, name: Name, _town: Town) { @town.add(town_key(name)) }
+}
 
 // A calling time, and how many pieces of a lesson are left to fetch in it.
 pub data Appointment { hour: Hour, lesson: Name, pieces: Size }
@@ -59,7 +68,8 @@ pub type State {
   pub lines: store.Table<Name, Line> = store.Table(),
   // How many pieces the school has sent in each hour.
   pub sent: store.Table<Hour, Meter> = store.Table(),
-  pub towns: store.Table<Name, Town> = store.Table(max_rows: max_towns),
+  pub towns: store.Table<Name, Town, store.InMemory, TownIndexes> =
+    store.Table(max_rows: max_towns),
   pub usual_capacity: Rate = 0,
   pub special_capacities: store.Table<Hour, Rate> = store.Table(),
   // This counts the changes that call for a new plan.
@@ -134,7 +144,7 @@ inline fn may_have_carried(state: State, pupil: Pupil, was: Line, now: Line, hou
   lesson = state.lessons.get(piece.lesson) else return false
   was.meter.sent_in(hour) + 1 == now.meter.sent_in(hour) <= call.speed
     and call.online.has(hour)
-    and not (state.towns.get(pupil.town) is some(town) and town.cuts.has(hour))
+    and not state.cuts(pupil.town).has(hour)
     and hour < lesson.due
 }
 
@@ -156,6 +166,9 @@ inline fn keeps_facts(before: State, after: State) -> Bool {
 }
 
 pub fn State.ask_for_new_plan(edit self) { @revision += 1 }
+
+// Unlike one that's merely out of date, an expired plan isn't followed even until the next is made.
+pub fn State.expire_plan(edit self) { @planned_slot = none }
 
 // This is the only way to make an appointment, or to mark the plan as up to date.
 pub fn State.save_plan(edit self, timetable: [List<Appointment>], now: Slot) {
@@ -191,7 +204,20 @@ pub fn State.appointments(self, pupil: Name) -> List<Appointment> {
   @schedules.get(pupil)?.appointments else []
 }
 
-pub fn State.cuts(self, town: Name) -> List<Hour> { @towns.get(town)?.cuts else [] }
+// The names under which a town has a timetable.
+pub fn State.spellings(self, town: Name) -> List<Name> {
+  claim every name: Name {
+    result.has(name) == (@towns.row(name) is not none and town_key(name) == town_key(town))
+  }
+
+  @towns.all_with_key(it => it.town, town_key(town)).keys()
+}
+
+pub fn State.cuts(self, town: Name) -> List<Hour> {
+  claim every hour: Int { lists(result, hour) == is_cut(self, town, hour) }
+
+  @spellings(town).flat_map(name => @towns.get(name)?.cuts else [])
+}
 
 pub fn State.capacity(self, hour: Hour) -> Rate {
   @special_capacities.get(hour) else @usual_capacity

@@ -63,7 +63,7 @@ test "a pupil's count goes up by one at a time, and is never wound back" {
   })
 }
 
-type Obstacle = offline | cut | too_slow | too_late
+type Obstacle = offline | cut | respelled_cut | too_slow | too_late
 
 test "a piece can't go to a pupil who has no power, speed or time for it" {
   obstacle = each(Obstacle.all)
@@ -71,6 +71,7 @@ test "a piece can't go to a pupil who has no power, speed or time for it" {
     match obstacle {
       :offline => set_call(edit state, 2, [8])
       :cut => state.towns.put("sumy", Town { cuts: [7] })
+      :respelled_cut => state.towns.put("SUMY", Town { cuts: [7] })
       :too_slow => set_call(edit state, 1, [7])
       :too_late => state.lessons.put("art", Lesson { ..art(), due: 7 })
     }

@@ -49,13 +49,14 @@ pub fn set_cuts(edit state: State, town: Name, cuts: [Hour]) -> Size {
     if town_key(other) != town_key(town) { state.towns.row(other) == (old state).towns.row(other) }
   }
 
-  if cuts.is_empty() {
-    state.towns.remove(town)
-  } else {
-    if state.towns.size() >= max_towns and not state.towns.has(town) { fail Rejection.full }
+  for name in state.spellings(town) { state.towns.remove(name) }
+
+  if not cuts.is_empty() {
+    if state.towns.size() >= max_towns { fail Rejection.full }
     state.towns.put(town, Town { cuts: copy cuts })
   }
 
   state.ask_for_new_plan()
-  state.pupils.all().values().count(pupil => pupil.town == town)
+  key = town_key(town)
+  state.pupils.all().values().count(pupil => town_key(pupil.town) == key)
 }

@@ -12,6 +12,7 @@ pub spec fn lists(hours: [Hour], wanted: Int) -> Bool {
 
 // A teacher has declared a cut in this hour, under some spelling of the town.
 pub spec fn is_cut(state: State, town: Name, hour: Int) -> Bool {
+  opaque
   any spelling: Name {
     state.towns.row(spelling) is some(saved)
       and town_key(spelling) == town_key(town)
