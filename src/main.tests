@@ -125,6 +125,39 @@ test "a pupil has only one chance if the school's line is down in her other hour
   })
 }
 
+test "a lesson that can't be finished gets only what's left by one that can" {
+  with_early_school(() => {
+    set_capacity(6)
+    publish("big", 10, due: 8)
+    publish("small", 6, due: 8)
+    for pupil in ["petro", "olia"] { _ = join(pupil) }
+
+    _ = times("petro", "CALL 100 small {span(7, 8)}")
+    expect listed("olia", "CALL 100 big {span(7, 8)}")
+      == ["lesson big confirmed 0 planned 0 short 10"]
+    expect listed("petro", "PLAN").last() == "lesson small confirmed 0 planned 6 short 0"
+
+    set_capacity(8)
+    expect listed("petro", "PLAN").last() == "lesson small confirmed 0 planned 6 short 0"
+    expect listed("olia", "PLAN").last() == "lesson big confirmed 0 planned 2 short 8"
+
+    // Now either could be finished, so the order of names decides.
+    set_capacity(10)
+    expect listed("olia", "PLAN").last() == "lesson big confirmed 0 planned 10 short 0"
+    expect listed("petro", "PLAN") == ["lesson small confirmed 0 planned 0 short 6"]
+  })
+}
+
+test "a pupil's lesson that can't be finished doesn't spoil her other one" {
+  with_early_school(() => {
+    publish("big", 10, due: 8)
+    publish("small", 6, due: 8)
+    _ = join("olia")
+    expect listed("olia", "CALL 7 big,small {span(7, 8)}").last_items(2)
+      == ["lesson big confirmed 0 planned 1 short 9", "lesson small confirmed 0 planned 6 short 0"]
+  })
+}
+
 test "a plan follows the lessons as they're uploaded and put off" {
   with_school(() => {
     set_capacity(9)
