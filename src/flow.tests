@@ -117,7 +117,12 @@ fn usable_hours(problem: Problem, pupil: Size, need: Size) -> List<Size> {
     .filter(hour => min(each.limits[hour], problem.room[hour]) > 0)
 }
 
-// The order of NOTES.md: fewest usable hours, then earliest deadline, then position.
+// It couldn't be finished even as the school's only download.
+fn is_hopeless(problem: Problem, pupil: Size, need: Size) -> Bool {
+  most_deliverable(problem, [(pupil, need)]) < problem.demands[pupil].needs[need].pieces
+}
+
+// The order of NOTES.md: hopeless last, then fewest usable hours, earliest deadline and position.
 fn needs_in_order(problem: Problem) -> List<(Size, Size)> {
   var all = List<(Size, Size)>()
   for pupil, each in problem.demands {
@@ -126,7 +131,7 @@ fn needs_in_order(problem: Problem) -> List<(Size, Size)> {
 
   all.sorted_by(((pupil, index)) => {
     due = problem.demands[pupil].needs[index].due
-    (usable_hours(problem, pupil, index).size, due)
+    (is_hopeless(problem, pupil, index), usable_hours(problem, pupil, index).size, due)
   })
 }
 
@@ -164,18 +169,48 @@ test "nobody with another chance keeps a place from a pupil who has only one" (s
       if has_all or is_full { continue }
       for other, bookings in plan {
         for booking in bookings {
-          if booking.hour == hour { expect usable_hours(problem, other, booking.need) == [hour] }
+          if booking.hour != hour { continue }
+          outranks =
+            is_hopeless(problem, pupil, need) and not is_hopeless(problem, other, booking.need)
+          expect outranks or usable_hours(problem, other, booking.need) == [hour]
         }
       }
     }
   }
 }
 
+fn pieces_for(bookings: [Booking], need: Size) -> Int {
+  bookings.filter(booking => booking.need == need).sum(booking => booking.pieces)
+}
+
+test "a download that isn't hopeless gets all that it would without those that are" (seed: u64) {
+  var rng = random.new(seed)
+  for _ in 0..20 {
+    problem = random_problem(edit rng)
+    var without = copy problem, hopeful = List<(Size, Size)>()
+    for (pupil, need) in needs_in_order(problem) {
+      if is_hopeless(problem, pupil, need) {
+        without.demands[pupil].needs[need].pieces = 0
+      } else {
+        hopeful.push((pupil, need))
+      }
+    }
+
+    promised = random_promises(edit rng, problem)
+    (plan, undisturbed) = (solve(problem, promised), solve(without, promised))
+    for (pupil, need) in hopeful {
+      expect pieces_for(plan[pupil], need) == pieces_for(undisturbed[pupil], need)
+    }
+  }
+}
+
 test "when nothing has changed, nobody is moved" (seed: u64) {
   var rng = random.new(seed)
-  problem = random_problem(edit rng)
-  first = revised(problem, random_promises(edit rng, problem))
-  expect revised(problem, first) == first
+  for _ in 0..20 {
+    problem = random_problem(edit rng)
+    first = revised(problem, random_promises(edit rng, problem))
+    expect revised(problem, first) == first
+  }
 }
 
 // `solve` checks its own answer. Here the room is close to the demand, where paths are longest.

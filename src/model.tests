@@ -76,7 +76,12 @@ fn Model.need(self, pupil: Int, lesson: Int) -> Int {
   lesson + 1 - @devices[pupil].confirmed[lesson] - @on_its_way(pupil, lesson)
 }
 
-fn Model.most_deliverable(self) -> Int {
+fn Model.is_hopeless(self, pupil: Int, lesson: Int) -> Bool {
+  alone = List.filled_by(@due[lesson], hour => min(@limit(pupil, hour), @room(hour))).sum()
+  alone < @need(pupil, lesson)
+}
+
+fn Model.most_deliverable(self, with_hopeless: Bool) -> Int {
   (source, sink, first_need, first_hour, first_line) = (0, 1, 2, 11, 11 + last_hour)
   var edges = List<(Int, Int, Int)>()
   for hour in 0..last_hour { edges.push((first_hour + hour, sink, @room(hour))) }
@@ -88,7 +93,7 @@ fn Model.most_deliverable(self) -> Int {
     }
 
     for lesson in 0..3 {
-      if not @is_ready(lesson) { continue }
+      if not @is_ready(lesson) or (not with_hopeless and @is_hopeless(pupil, lesson)) { continue }
       need = first_need + pupil * 3 + lesson
       edges.push((source, need, @need(pupil, lesson)))
       for hour in 0..@due[lesson] { edges.push((need, line + hour, 3)) }
@@ -107,7 +112,7 @@ fn number(word: Str) -> Int { word.trim_suffix("Z").to_int() else panic("not a n
 fn lesson_number(word: Str) -> Int { lesson_names.find(word) else panic("not a lesson") }
 
 fn Model.judge_plans(edit self) {
-  var school = [0; last_hour], short = List.filled(3, List<Text>())
+  var school = [0; last_hour], short = List.filled(3, List<Text>()), hopeful = 0
   for pupil in 0..3 {
     device = @devices[pupil]
     if device.token is none { continue }
@@ -133,6 +138,7 @@ fn Model.judge_plans(edit self) {
     for lesson, booked in by_lesson {
       missing = @need(pupil, lesson) - booked
       expect missing >= 0
+      if not @is_hopeless(pupil, lesson) { hopeful += booked }
       if device.called_in is none { short[lesson].push("{pupil_names[pupil]} silent") }
       if not device.wants.has(lesson) { continue }
       if @stored[lesson] is none {
@@ -155,7 +161,8 @@ fn Model.judge_plans(edit self) {
   }
 
   for hour, pieces in school { expect pieces <= @room(hour) }
-  expect school.sum() == @most_deliverable()
+  expect school.sum() == @most_deliverable(with_hopeless: true)
+  expect hopeful == @most_deliverable(with_hopeless: false)
   @judge_reports(short)
 }
 
