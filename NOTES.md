@@ -1,11 +1,9 @@
 # Notes
 
 ## Open questions
-- **Who goes short when not everyone can finish?** The spec doesn't say. The plan delivers as many
-  pieces as possible, and favors the download with the fewest hours before it's due in which both
-  the pupil and the school can work, then the earliest deadline, then the order of names. So a pupil
-  who calls late can take pieces from one who was fully booked, even for a lesson that still can't
-  be finished. It could instead maximize the number of whole lessons.
+- **Should a pupil's hopeless lesson also be sent last?** It gets only the places that are left, but
+  a pupil's pieces are still sent in order of deadline and name. So its few pieces may come first,
+  and a device that then loses power unexpectedly has less of the lesson that it could have finished.
 - **How does a pupil learn of being moved?** The server can't reach a device that isn't connected.
   It moves as little as it can. A pupil who makes way for another goes to a later hour where that
   takes no more moves, so that the device hears of it at its old calling time. One who loses an hour
@@ -40,6 +38,7 @@
 6. If I'm going to be short, my teacher can see it before class. Throughout the last hour before
    class, my teacher sees me if I asked for the lesson and haven't confirmed all of it.
 7. Nobody else can act as me, and no pupil can act as a teacher.
+8. A hopeless download never costs any download that isn't hopeless a piece.
 
 ## Other rules
 - A lesson's last piece counts as a whole one against speeds and capacities, however short it is.

@@ -73,6 +73,16 @@ The server hangs up after a rejected first line, `ERR unknown`, `ERR denied` or 
 A school may have 2,000 pupils with 100 lessons each, and 10,000 lessons of up to 1 GiB. A name may
 take 64 bytes. At the largest size, a new plan holds up other requests for a second or two.
 
+## Who goes short
+When not everyone can finish, the plan delivers as many pieces as possible. It favors the download
+with the fewest hours before it's due in which both the pupil and the school can work, then the
+earliest deadline, then the order of names.
+
+A download is **hopeless** if it couldn't be finished even as the school's only one. Those rank after
+all others, a pupil's own included, and get whatever is left in the same order. This doesn't promise
+the most whole lessons possible: a pupil who calls late can still take pieces from one who was fully
+booked, and two downloads that could each be finished alone may both end up short.
+
 ## How sure it is
 The numbers are those of the rules in NOTES.md. The proofs take the store's word for how its tables
 and changes work, and they're about requests that don't panic. One that panics is dropped, and the
@@ -127,7 +137,8 @@ appointments by a proof.
 - Turning the clock's time into an hour, and that a pupil's appointments are stored in order.
 - A device's limits on connections, calls and lost pieces. It's proved that a request goes through
   the step that gathers changes before it makes a plan, but that step's pause is only measured.
-- Plain `SHORT`, `PUPILS`, `missed`, who goes short, and how little is moved.
+- Plain `SHORT`, `PUPILS`, `missed`, and how little is moved.
+- (8) Who goes short, and that a hopeless download costs no other a piece.
 - Checking a whole upload against its hash.
 - That no reply depends on a token, apart from signing in and `ENROLL`'s, and that none is logged.
 - Races, crashes, disk faults and the largest sizes.

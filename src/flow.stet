@@ -83,19 +83,24 @@ fn propose(problem: Problem, promised: Grid) -> (List<List<Booking>>, Bottleneck
   (plan, fresh.bottleneck())
 }
 
-// Lists each (pupil, need), from the fewest chances to the most, and then by deadline. Filling a
-// need moves the earlier ones but never shrinks them, so this order decides who goes short.
+// Lists each (pupil, need), from the fewest chances to the most, and then by deadline. A hopeless
+// need, which couldn't be met even with the school to itself, comes after all that aren't. Filling
+// a need moves the earlier ones but never shrinks them, so this order decides who goes short.
 fn by_priority(problem: Problem) -> List<(Size, Size)> {
+  base = problem.room.size + 1  // A rank has three digits, each of which is less than this.
   var ranked = List<(Int, (Size, Size))>()
   for pupil, demand in problem.demands {
-    var chances = 0, counted: Size = 0
+    var chances = 0, most_alone = 0, counted: Size = 0
     for index, need in demand.needs {
       for hour in counted..need.due {
-        if demand.limits[hour] > 0 and problem.room[hour] > 0 { chances += 1 }
+        usable = min(demand.limits[hour], problem.room[hour])
+        most_alone += usable
+        if usable > 0 { chances += 1 }
       }
 
       counted = need.due
-      ranked.push((chances * (problem.room.size + 1) + need.due, (pupil, index)))
+      hopeless = if most_alone < need.pieces { 1 } else { 0 }
+      ranked.push(((hopeless * base + chances) * base + need.due, (pupil, index)))
     }
   }
 
@@ -117,8 +122,9 @@ fn Flow.new(problem: read Problem) -> Flow {
 }
 
 // Books up to `goal` pieces of a need in the hours that were promised, as far as they still fit.
+// A hopeless need may find its own taken by the pupil's later lessons, and has to trade with them.
 fn Flow.keep(edit self, pupil: Size, need: Size, goal: Size, promised: [Size]) {
-  for hour in 0..@problem.demands[pupil].needs[need].due {
+  for hour in 0..@reach(pupil, need) {
     if @shares[pupil][need] == goal { return }
     unused = promised[hour] - @booked[pupil][hour]
     @book(pupil, need, hour, min(unused, goal - @shares[pupil][need]))
@@ -143,7 +149,9 @@ fn Flow.fill(edit self, pupil: Size, need: Size, goal: Size) {
 // Books as many of `wanted` as fit in the hour without moving anything.
 fn Flow.book(edit self, pupil: Size, need: Size, hour: Size, wanted: Size) {
   pieces = min(wanted, min(@free[hour], @headroom(pupil, hour)))
-  if pieces > 0 { @apply(Move { pupil, need, from: none, to: hour }, pieces) }
+  if pieces == 0 { return }
+  move = Move { pupil, need, from: none, to: hour }
+  @apply(move, min(pieces, @most_for(move)))
 }
 
 // How many more pieces the pupil's line can take in the hour.

@@ -56,6 +56,12 @@ test "an urgent lesson pushes its own pupil's later one back" {
   expect revised(Problem { room: [9, 9], demands: copy demands }, [[2, 0]]) == [[2, 2]]
 }
 
+test "a hopeless lesson gets what's left, and stays there, though it's due before one that isn't" {
+  problem = Problem { room: [9, 9, 9], demands: [demand([2, 2, 2], [(3, 1), (2, 3)])] }
+  expect timetable(problem) == [[2, 2, 0]]
+  expect revised(problem, [[2, 0, 2]]) == [[2, 0, 2]]
+}
+
 test "an empty problem has an empty plan" {
   expect timetable(Problem { room: [], demands: [] }) == []
   expect timetable(Problem { room: [], demands: [demand([], [(3, 0)])] }) == [[]]
