@@ -4,29 +4,10 @@
 - **Should a pupil's hopeless lesson also be sent last?** It gets only the places that are left, but
   a pupil's pieces are still sent in order of deadline and name. So its few pieces may come first,
   and a device that then loses power unexpectedly has less of the lesson that it could have finished.
-- **How does a pupil learn of being moved?** The server can't reach a device that isn't connected.
-  It moves as little as it can. A pupil who makes way for another goes to a later hour where that
-  takes no more moves, so that the device hears of it at its old calling time. One who loses an hour
-  to a cut or a lower capacity goes to the earliest free hour, which may be before the old one. That
-  only helps a device that asks whenever it's online, so it could go later too.
-- **Should teachers assign lessons?** The spec has each device state what it requires. So a pupil
-  whose device has called, but never asked for a lesson, isn't shown as short of it, even if it has
-  had no power since the lesson came out. `PUPILS` shows when each last called. A pupil who has
-  never called is in `SHORT lesson`, but isn't counted by plain `SHORT`.
 - **Are `ı` and `i` one letter in a town's name?** `I` is the capital of `i` in English and of `ı` in
   Turkish, where `i` has `İ`. So that no cut is missed, all four count as one, and two towns that
   differ only by that dot share a timetable. They could be kept apart, and `DİYARBAKIR` would then
   miss `Diyarbakır`.
-- **What should setting the server's clock back undo?** A pupil's count is kept only for their latest
-  hour, so it starts again. The school's counts stay with the hours that the wrong clock named. A
-  plan books such an hour in full, and finds it partly used only when it comes. Those counts could
-  be forgotten instead.
-- **Should `GOT` and `LESSONS` be limited?** They aren't, since a lesson from a friend takes up to
-  16,384 `GOT`s. Each of those calls for a new plan, so at the largest size one device can keep the
-  server planning for about two thirds of its time. They could wait for the next five minutes' plan
-  instead. A `LESSONS` reply may be 1.7 MB, and doesn't count against the school's capacity.
-- **Are whole hours fine enough?** A lesson for a class at 08:30 has to be due at 08:00, and a device
-  with power for half of an hour has to leave that hour out, or state a lower speed.
 
 ## Rules that always hold
 1. If our hours and speeds allow all of us to have our lessons on time, the plan does that.
@@ -45,10 +26,13 @@
 - The current hour shrinks every five minutes, to the share of each speed and capacity that still
   fits in it. So a pupil who is late loses places, and is replanned or shown as short, within the hour.
 - New pieces take the earliest free hours. A booking isn't brought forward just because room opens up.
+- A plan moves as little as it can. A pupil who makes way for another goes to a later hour where that
+  takes no more moves. One who loses an hour to a cut or a lower capacity goes to the earliest free one.
 - A town's cuts override what its devices say.
 - If older data has timetables under several spellings of a town, all their cuts hold until its next
   `CUTS`. Until then, each counts toward the limit on towns.
-- A restart calls for a new plan, since the saved one may be an earlier release's.
+- A restart calls for a new plan, since the saved one may be an earlier release's. If the disk is
+  too full to record that, the saved plan lasts out its five minutes, but nothing is sent during a cut.
 - A lesson is planned only once it's wholly uploaded. Until then, those who need it show as short.
 - Nothing is served once a lesson is due. To let pupils catch up, a teacher moves its hour.
 - A piece that's sent uses up its place, even if it's lost. It gets another place when the device
@@ -58,12 +42,7 @@
   It goes by the last plan that was made, even if the lesson has since come from a friend.
 - Confirmed pieces are forgotten only with their pupil or their lesson. For a device that has lost
   its files, remove the pupil and enroll them again.
-- If a stored piece is damaged on the disk, `GET` hangs up. Those who need it next get nothing else,
-  and don't show as short until their time runs out. `DROP` fails too, and the log names the file to
-  restore from a backup.
 - If a `DROP` is cut short, the lesson isn't served, and its name is taken until `DROP` is repeated.
-- A device may have 32 connections. In an hour, it may `CALL` 120 times, and `GET` 120 times without
-  having confirmed its last piece. Past a limit it gets `ERR busy`. A new token starts afresh.
 - A connection is closed after ten idle minutes.
 - There may be cuts on record for 10,000 towns, and a line may take 32 KiB.
 - Every teacher may do everything, and any pupil may ask for any lesson.

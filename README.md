@@ -47,8 +47,9 @@ the words), and a listing is `OK n` and then n lines. The first line has to be `
 | `LESSONS` | A listing of `name size hash due hour stored n/n` |
 
 Whenever a device comes online, it should send `GOT` for any piece that it saved but didn't confirm,
-then `CALL`, and then `GET` and `GOT` until it's told to wait. It may be moved at any time, so it
-should also try `GET` every few minutes while it has power, and after `ERR busy`.
+then `CALL`, and then `GET` and `GOT` until it's told to wait. It may be moved at any time, even to
+an earlier hour, and the server can't reach it to say so. So it should also try `GET` every few
+minutes while it has power, and after `ERR busy`.
 
 | A teacher sends | The reply |
 |-|-|
@@ -70,9 +71,6 @@ a line may say `short 0`. Plain `SHORT` doesn't count the silent.
 The server hangs up after a rejected first line, `ERR unknown`, `ERR denied` or `ERR down`. After
 `ERR down` or no reply, the request may or may not have been saved, and it's safe to send it again.
 
-A school may have 2,000 pupils with 100 lessons each, and 10,000 lessons of up to 1 GiB. A name may
-take 64 bytes. At the largest size, a new plan holds up other requests for a second or two.
-
 ## Who goes short
 When not everyone can finish, the plan delivers as many pieces as possible. It favors the download
 with the fewest hours before it's due in which both the pupil and the school can work, then the
@@ -82,6 +80,25 @@ A download is **hopeless** if it couldn't be finished even as the school's only 
 all others, a pupil's own included, and get whatever is left in the same order. This doesn't promise
 the most whole lessons possible: a pupil who calls late can still take pieces from one who was fully
 booked, and two downloads that could each be finished alone may both end up short.
+
+## Limits
+- A school may have 2,000 pupils with 100 lessons each, and 10,000 lessons of up to 1 GiB. A name may
+  take 64 bytes. At the largest size, a new plan holds up other requests for a second or two, and
+  for several seconds if the school's capacity is close to what's asked for.
+- A device may have 32 connections. In an hour, it may `CALL` 120 times, and `GET` 120 times without
+  having confirmed its last piece. Past a limit it gets `ERR busy`. A new token starts afresh.
+- `GOT` and `LESSONS` aren't limited. Each `GOT` of a piece from a friend calls for a new plan, so at
+  the largest size one device can keep the server planning for about two thirds of its time. A
+  `LESSONS` reply may be 1.7 MB, and doesn't count against the school's capacity.
+- Hours are whole. A lesson for a class at 08:30 has to be due at 08:00, and a device with power for
+  half of an hour has to leave that hour out, or state a lower speed.
+- Teachers can't assign lessons yet. A pupil whose device has called, but never asked for a lesson,
+  isn't shown as short of it. `PUPILS` shows when each last called.
+- If the server's clock is set back to an earlier hour, each pupil's count of sent pieces starts
+  again. The school's counts stay with the hours that the wrong clock named, so a plan books such an
+  hour in full, and finds it partly used only when it comes.
+- If a stored piece is damaged on the disk, `GET` hangs up, and those who need it next get nothing
+  else. `DROP` fails too. The log names the file, which has to be restored from a backup.
 
 ## How sure it is
 The numbers are those of the rules in NOTES.md. The proofs take the store's word for how its tables
@@ -93,8 +110,8 @@ plan that failed a check wouldn't be saved. The way from the stored calls, cuts,
 progress to the solver, and back to the stored appointments, is proved. So when a plan is saved:
 - it books the rest of every lesson that's asked for, uploaded and not yet due, if any timetable for
   the next 14 days can.
-- each appointment is in an hour that the device listed, outside its town's cuts, and before the
-  lesson is due.
+- each appointment is in an hour that the device listed, outside its town's cuts under any
+  spelling, and before the lesson is due.
 - no hour has more than is left of the pupil's speed, or of the school's capacity.
 
 In a shortage, the solver's plan delivers as many pieces as any can. That isn't carried over to the
@@ -104,7 +121,8 @@ appointments by a proof.
 
 **Proved.**
 - (1 to 3) A list of spans stands for exactly its hours that aren't over. A call, a town, a cut, a
-  capacity and a deadline are stored as they're given.
+  capacity and a deadline are stored as they're given. `CUTS` leaves no timetable under another
+  spelling of its town, and changes no other town's.
 - (1 to 3) Any change to a call, a caller's town, a cut, a capacity, an uploaded lesson or a pupil's
   progress calls for a new plan, apart from confirming the piece that the plan already expects.
 - (2, 3) Even if the plan is out of date, a piece is sent only while the pupil has power, before the
@@ -134,6 +152,8 @@ appointments by a proof.
 **Only tested.**
 - Reading requests and wording replies, including the line before a piece's bytes.
 - That each request is handed, with its own arguments, to the proved function that does its work.
+- Which spellings are one town, which is tried on every character, and the count in `CUTS`'s reply.
+- That a plan saved by an earlier release isn't followed.
 - Turning the clock's time into an hour, and that a pupil's appointments are stored in order.
 - A device's limits on connections, calls and lost pieces. It's proved that a request goes through
   the step that gathers changes before it makes a plan, but that step's pause is only measured.
