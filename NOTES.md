@@ -1,6 +1,11 @@
 # Notes
 
 ## Open questions
+- **Should a download that turns hopeless give way at once?** Downloads are ranked when a plan is
+  made. One that's only partly booked can turn hopeless as other pieces are sent, and it keeps its
+  places until the next plan, up to five minutes later. A piece that it fetches meanwhile might have
+  gone to another. Each such turn could call for a new plan, but in a shortage that's many plans, and
+  in a large school each holds up every download.
 - **Should a pupil's hopeless lesson also be sent last?** It gets only the places that are left, but
   a pupil's pieces are still sent in order of deadline and name. So its few pieces may come first,
   and a device that then loses power unexpectedly has less of the lesson that it could have finished.
@@ -19,7 +24,8 @@
 6. If I'm going to be short, my teacher can see it before class. Throughout the last hour before
    class, my teacher sees me if I asked for the lesson and haven't confirmed all of it.
 7. Nobody else can act as me, and no pupil can act as a teacher.
-8. A hopeless download never costs any download that isn't hopeless a piece.
+8. A hopeless download never costs any download that isn't hopeless a piece. Which are hopeless
+   is judged each time that a plan is made.
 
 ## Other rules
 - A lesson's last piece counts as a whole one against speeds and capacities, however short it is.

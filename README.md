@@ -79,7 +79,8 @@ earliest deadline, then the order of names.
 A download is **hopeless** if it couldn't be finished even as the school's only one. Those rank after
 all others, a pupil's own included, and get whatever is left in the same order. This doesn't promise
 the most whole lessons possible: a pupil who calls late can still take pieces from one who was fully
-booked, and two downloads that could each be finished alone may both end up short.
+booked, and two downloads that could each be finished alone may both end up short. One that turns
+hopeless as other pieces are sent keeps its places until the next plan, for five minutes at most.
 
 ## Limits
 - A school may have 2,000 pupils with 100 lessons each, and 10,000 lessons of up to 1 GiB. A name may

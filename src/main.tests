@@ -158,6 +158,23 @@ test "a pupil's lesson that can't be finished doesn't spoil her other one" {
   })
 }
 
+test "a download that turns hopeless as pieces are sent gives way within five minutes" {
+  with_school(() => {
+    set_capacity(2)
+    publish("art", 1, due: 12)
+    publish("maths", 2, due: 12)
+    for pupil in ["ann", "bo"] { _ = join(pupil) }
+    expect times("ann", "CALL 2 art,maths {span(9, 10)}") == ["09Z art 1", "09Z maths 1"]
+    expect times("bo", "CALL 1 maths {span(9, 11)}") == ["10Z maths 1"]
+
+    fetch("ann", "art", 0, 1)
+    expect times("ann") == ["09Z maths 1"]
+    move_clock(5m)
+    expect times("bo") == ["09Z maths 1", "10Z maths 1"]
+    expect times("ann") == []
+  })
+}
+
 test "a plan follows the lessons as they're uploaded and put off" {
   with_school(() => {
     set_capacity(9)

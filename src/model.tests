@@ -43,6 +43,7 @@ data Model {
   stored: List<Int?> = [1, 2, 3],  // Each lesson's uploaded pieces, or none if it was dropped.
   sent: List<Int> = [],  // This includes the pieces of pupils who have since been removed.
   cuts: List<List<Int>> = [[], []],
+  turned_hopeless_at: Int? = none,  // The last minute at which a sent piece made a download so.
   devices: List<Device> = [Device {}, Device {}, Device {}],
 }
 
@@ -79,6 +80,10 @@ fn Model.need(self, pupil: Int, lesson: Int) -> Int {
 fn Model.is_hopeless(self, pupil: Int, lesson: Int) -> Bool {
   alone = List.filled_by(@due[lesson], hour => min(@limit(pupil, hour), @room(hour))).sum()
   alone < @need(pupil, lesson)
+}
+
+fn Model.hopeless_count(self) -> Int {
+  [0, 1, 2].sum(pupil => [0, 1, 2].count(lesson => @is_hopeless(pupil, lesson)))
 }
 
 fn Model.most_deliverable(self, with_hopeless: Bool) -> Int {
@@ -162,7 +167,9 @@ fn Model.judge_plans(edit self) {
 
   for hour, pieces in school { expect pieces <= @room(hour) }
   expect school.sum() == @most_deliverable(with_hopeless: true)
-  expect hopeful == @most_deliverable(with_hopeless: false)
+
+  // Downloads are ranked when a plan is made, and sending a piece doesn't make one.
+  if @turned_hopeless_at != @minute { expect hopeful == @most_deliverable(with_hopeless: false) }
   @judge_reports(short)
 }
 
@@ -235,6 +242,7 @@ fn Model.fetch(edit self, pupil: Int, confirms: Bool) {
   expect @limit(pupil, hour) > 0 and @room(hour) > 0 and hour < @due[lesson]
   expect @need(pupil, lesson) > 0 and number(index) == @devices[pupil].confirmed[lesson]
   expect @is_ready(lesson) and reply.ends_with("\n{piece_of(name, number(index), lesson + 1)}")
+  were_hopeless = @hopeless_count()
   @sent.push(@minute)
   @devices[pupil].sent.push(@minute)
   @devices[pupil].missed = 0
@@ -244,6 +252,8 @@ fn Model.fetch(edit self, pupil: Int, confirms: Bool) {
   } else {
     @devices[pupil].unconfirmed = (lesson, @minute)
   }
+
+  if @hopeless_count() > were_hopeless { @turned_hopeless_at = @minute }
 }
 
 fn comma_list(items: [Text]) -> Text {
