@@ -1,18 +1,7 @@
 # Notes
 
 ## Open questions
-- **Should a download that turns hopeless give way at once?** Downloads are ranked when a plan is
-  made. One that's only partly booked can turn hopeless as other pieces are sent, and it keeps its
-  places until the next plan, up to five minutes later. A piece that it fetches meanwhile might have
-  gone to another. Each such turn could call for a new plan, but in a shortage that's many plans, and
-  in a large school each holds up every download.
-- **Should a pupil's hopeless lesson also be sent last?** It gets only the places that are left, but
-  a pupil's pieces are still sent in order of deadline and name. So its few pieces may come first,
-  and a device that then loses power unexpectedly has less of the lesson that it could have finished.
-- **Are `ı` and `i` one letter in a town's name?** `I` is the capital of `i` in English and of `ı` in
-  Turkish, where `i` has `İ`. So that no cut is missed, all four count as one, and two towns that
-  differ only by that dot share a timetable. They could be kept apart, and `DİYARBAKIR` would then
-  miss `Diyarbakır`.
+None.
 
 ## Rules that always hold
 1. If our hours and speeds allow all of us to have our lessons on time, the plan does that.
@@ -22,10 +11,13 @@
 4. A piece that I've confirmed stays mine, whatever is replanned and whoever loses power.
 5. The piece that I receive is the one that the teacher uploaded.
 6. If I'm going to be short, my teacher can see it before class. Throughout the last hour before
-   class, my teacher sees me if I asked for the lesson and haven't confirmed all of it.
+   class, my teacher sees me if I haven't confirmed all of a lesson that I asked for, or of one
+   that's assigned to me, even if I've never called.
 7. Nobody else can act as me, and no pupil can act as a teacher.
 8. A hopeless download never costs any download that isn't hopeless a piece. Which are hopeless
    is judged each time that a plan is made.
+9. A lesson that's assigned to me is planned as if I'd asked for it, whatever my device asks for.
+10. Only teachers change groups and assignments, and that never costs me a confirmed piece.
 
 ## Other rules
 - A lesson's last piece counts as a whole one against speeds and capacities, however short it is.
@@ -49,6 +41,12 @@
 - Confirmed pieces are forgotten only with their pupil or their lesson. For a device that has lost
   its files, remove the pupil and enroll them again.
 - If a `DROP` is cut short, the lesson isn't served, and its name is taken until `DROP` is repeated.
+  Its assignments have already ended, and `ASSIGN` answers `ERR missing`.
+- A lesson whose groups are all empty still has groups, so nobody is listed as `silent` for it.
+- A request that names something unknown gets `ERR missing`, even if it would also pass a limit.
+- If the clock is set back, a pupil may have over 100 assigned lessons that aren't yet due. All are
+  planned, and only a request that would give that pupil another gets `ERR full`.
 - A connection is closed after ten idle minutes.
-- There may be cuts on record for 10,000 towns, and a line may take 32 KiB.
+- There may be cuts on record for 10,000 towns, and a line may take 32 KiB. A `GROUP` line may take
+  128 KiB, which is enough to name every pupil.
 - Every teacher may do everything, and any pupil may ask for any lesson.

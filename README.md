@@ -36,7 +36,8 @@ the words), and a listing is `OK n` and then n lines. The first line has to be `
 - A **town** is the same in upper or lower case, letter by letter in any alphabet, and with any of the
   apostrophes `'`, `’` and `ʼ`. Any other difference makes another town, such as a missing apostrophe,
   a Latin `C` for a Cyrillic `С`, `SS` for `ß`, or an accent that's typed as a character of its own. So
-  check the count that `CUTS` gives. Pupils' and lessons' names are matched exactly.
+  check the count that `CUTS` gives. Turkish `ı` and `İ` count as `i`, so two towns that differ only by
+  that dot share a timetable. Pupils' and lessons' names are matched exactly.
 
 | A device sends | The reply |
 |-|-|
@@ -79,8 +80,11 @@ earliest deadline, then the order of names.
 A download is **hopeless** if it couldn't be finished even as the school's only one. Those rank after
 all others, a pupil's own included, and get whatever is left in the same order. This doesn't promise
 the most whole lessons possible: a pupil who calls late can still take pieces from one who was fully
-booked, and two downloads that could each be finished alone may both end up short. One that turns
-hopeless as other pieces are sent keeps its places until the next plan, for five minutes at most.
+booked, and two downloads that could each be finished alone may both end up short.
+
+Hopeless downloads are judged when a plan is made. One that turns hopeless as other pieces are sent
+keeps its places until the next plan, for five minutes at most. A pupil's pieces are sent in order of
+deadline and then of name, so a hopeless lesson's few pieces may come first.
 
 ## Limits
 - A school may have 2,000 pupils with 100 lessons each, and 10,000 lessons of up to 1 GiB. A name may
