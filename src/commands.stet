@@ -9,6 +9,7 @@ import server/rules
 import server/saved_state
 import ./access
 import ./delivery { Delivery }
+import ./groups
 import ./hours { Slot }
 import ./lessons
 import ./planning
@@ -72,6 +73,15 @@ pub fn run_for_teacher(edit connection: Connection, request: TeacherRequest) -> 
 
       "OK\n"
     }
+    :set_group(name, members) => {
+      count = change_and_plan((state, _) => groups.set_members(edit state, name, members))
+      "OK {count}\n"
+    }
+    :remove_group(name) => {
+      change_and_plan((state, _) => groups.remove(edit state, name))
+      "OK 0\n"
+    }
+    :list_groups => reports.all_groups(database.state())
     :list_lessons => reports.all_lessons(database.state())
     :list_pupils => with_fresh_plan((state, _) => reports.all_pupils(state))
     :list_shortages => with_fresh_plan((state, now) => reports.all_shortages(state, now))

@@ -16,6 +16,9 @@ pub type TeacherRequest =
   | announce(lesson: Name, size: LessonSize, digest: Digest, due: Hour)
   | put(lesson: Name, index: Size, size: PieceSize)
   | drop(lesson: Name)
+  | set_group(group: Name, pupils: List<Name>)
+  | remove_group(group: Name)
+  | list_groups
   | list_lessons
   | list_pupils
   | list_shortages
@@ -54,6 +57,9 @@ pub fn parse_teacher_request(line: [u8]) -> TeacherRequest {
       fail Rejection.unknown
     }
     ["DROP", lesson] => :drop(parse_name(lesson))
+    ["GROUP", group, "-"] => :remove_group(parse_name(group))
+    ["GROUP", group, pupils] => :set_group(parse_name(group), parse_names(pupils))
+    ["GROUPS"] => :list_groups
     ["LESSONS"] => :list_lessons
     ["PUPILS"] => :list_pupils
     ["SHORT"] => :list_shortages
@@ -100,10 +106,12 @@ fn items_of(list: Str) -> List<Str> {
   if list == "-" { [] } else { list.split(',').list() }
 }
 
+fn parse_names(list: Str) -> List<Name> { items_of(list).map(name => parse_name(name)) }
+
 fn parse_lessons(list: Str) -> List<Name> {
-  names = items_of(list)
+  names = parse_names(list)
   if names.size > max_lessons_per_pupil { fail Rejection.bad }
-  names.map(name => parse_name(name))
+  names
 }
 
 fn parse_spans(list: Str) -> List<Span> {

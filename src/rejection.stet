@@ -3,10 +3,10 @@ pub type Rejection =
   | unknown  // It isn't a command that this caller has, or has the wrong number of arguments.
   | denied   // The token is wrong, or has been replaced.
   | bad      // An argument is malformed or out of range.
-  | missing  // There's no such lesson or pupil.
+  | missing  // There's no such lesson, pupil or group.
   | exists   // A different lesson already has that name.
   | order    // An earlier piece has to come first.
   | damaged  // The bytes don't match their hash.
   | far      // An hour is more than 14 days ahead.
   | busy     // The device has called or lost pieces too often, or has too many connections.
-  | full     // The school has as many pupils, towns or lessons as it may.
+  | full     // The school has as many pupils, towns, lessons or groups as it may.

@@ -4,7 +4,7 @@ import ./hours { Hour, Slot }
 import ./lessons { stored_count }
 import ./pupils { Device }
 import ./rejection { Rejection }
-import ./state { Lesson, Pupil, State }
+import ./state { Lesson, max_groups, Pupil, State }
 import ./terms { confirmed_by, unconfirmed }
 import ./timetable { booked_for, pieces_of, still_to_send }
 import ./values { Name }
@@ -21,6 +21,17 @@ pub fn all_pupils(state: State) -> Text {
     called = pupil.call.map(call => hours.format(call.made_in)) else "never"
     "{name} {pupil.town} called {called} missed {state.line(name).missed}"
   }))
+}
+
+pub fn all_groups(state: State) -> Text {
+  var members = List.filled(max_groups, List<Name>())
+  for (name, pupil) in state.pupils.all().to_list() {
+    for id in pupil.groups { members[id].push(name) }
+  }
+
+  listing(state.groups.all()
+    .to_list()
+    .map(((name, id)) => { "{name} pupils {comma_list(members[id])} lessons -" }))
 }
 
 // A pupil's calling times, and then how each of their lessons stands.
@@ -153,6 +164,10 @@ fn planned_pieces(state: State, pupil: Name) -> Map<Name, Int> {
 
   if state.line(pupil).in_flight is some(piece) { pieces.get_or_insert(piece.lesson, 0) += 1 }
   pieces
+}
+
+fn comma_list(names: [Name]) -> Text {
+  if names.is_empty() { "-" } else { names.join(",") }
 }
 
 fn listing(lines: [Text]) -> Text {

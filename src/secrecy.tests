@@ -21,6 +21,10 @@ fn teacher_requests() -> List<Text> {
     "CUTS sumy {span(11, 12)}",
     "CUTS ann ann",
     "REMOVE nobody",
+    "GROUP 7a ann,bo",
+    "GROUP ann nobody",
+    "GROUPS",
+    "GROUP 7a -",
     "LESSON art 1 {hash_of("")} {at(12)}",
     "LESSON ann 1 {hash_of("x")} {at(12)}",
     "PUT ann 0 1\n",

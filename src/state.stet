@@ -12,9 +12,14 @@ pub const max_pupils = 2_000
 pub const max_towns = 10_000
 pub const max_lessons = 10_000
 pub const max_lessons_per_pupil = 100
+pub const max_groups = 200
+
+// Rows name a group by a number, which keeps them small and quick to compare. A removed group's
+// number is used again, so no row may keep it.
+pub type GroupId = u8 where it < max_groups
 
 // `call` is none until the pupil's device first calls.
-pub data Pupil { town: Name, token_digest: Digest, call: Call? = none }
+pub data Pupil { town: Name, token_digest: Digest, call: Call? = none, groups: List<GroupId> = [] }
 
 // What a device last said. Any hour that it didn't list counts as an outage.
 pub data Call { speed: Rate, lessons: List<Name>, online: List<Hour>, made_in: Hour }
@@ -59,6 +64,7 @@ pub data Piece { bytes: List<u8> }
 pub type State {
   pub pupils: store.Table<Name, Pupil> = store.Table(max_rows: max_pupils),
   pub lessons: store.Table<Name, Lesson> = store.Table(max_rows: max_lessons),
+  pub groups: store.Table<Name, GroupId> = store.Table(max_rows: max_groups),
   pub pieces: store.Table<PieceKey, Piece, store.OnDisk> = store.Table(),
   // These are apart from the pieces so that a confirmation doesn't have to read the disk.
   pub piece_digests: store.Table<PieceKey, Digest> = store.Table(),

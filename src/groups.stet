@@ -1,0 +1,41 @@
+// The groups that teachers put pupils in.
+import ./rejection { Rejection }
+import ./state { GroupId, max_groups, Pupil, State }
+import ./values { Name }
+
+// Makes a group, or replaces its members. Returns how many it has.
+pub fn set_members(edit state: State, name: Name, pupils: [Name]) -> Size {
+  if pupils.any(pupil => not state.pupils.has(pupil)) { fail Rejection.missing }
+  id = state.groups.get(name) else unused_id(state)
+  state.groups.put(name, id)
+  members = Set.of(pupils)
+  regroup(edit state, id, members)
+  members.size
+}
+
+// It's no error if there's no such group.
+pub fn remove(edit state: State, name: Name) {
+  id = state.groups.get(name) else return
+  state.groups.remove(name)
+  regroup(edit state, id, Set())
+}
+
+fn unused_id(state: State) -> GroupId {
+  used = state.groups.all().values()
+  for number in 0..max_groups {
+    id = GroupId(number)
+    if not used.has(id) { return id }
+  }
+
+  fail Rejection.full
+}
+
+fn regroup(edit state: State, id: GroupId, members: Set<Name>) {
+  for (name, pupil) in state.pupils.all().to_list() {
+    if pupil.groups.has(id) == members.has(name) { continue }
+    groups = if members.has(name) { pupil.groups + [id] } else { without(pupil.groups, id) }
+    state.pupils.put(name, Pupil { ..pupil, groups })
+  }
+}
+
+fn without(groups: [GroupId], id: GroupId) -> List<GroupId> { groups.filter(other => other != id) }
