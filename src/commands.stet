@@ -81,7 +81,11 @@ pub fn run_for_teacher(edit connection: Connection, request: TeacherRequest) -> 
       change_and_plan((state, _) => groups.remove(edit state, name))
       "OK 0\n"
     }
-    :list_groups => reports.all_groups(database.state())
+    :assign(lesson, names) => {
+      count = change_and_plan((state, _) => groups.assign(edit state, lesson, names))
+      "OK {count}\n"
+    }
+    :list_groups => reports.all_groups(database.state(), Slot.at(Clock.now()))
     :list_lessons => reports.all_lessons(database.state())
     :list_pupils => with_fresh_plan((state, _) => reports.all_pupils(state))
     :list_shortages => with_fresh_plan((state, now) => reports.all_shortages(state, now))

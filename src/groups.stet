@@ -1,6 +1,6 @@
-// The groups that teachers put pupils in.
+// The groups that teachers put pupils in, and assign lessons to.
 import ./rejection { Rejection }
-import ./state { GroupId, max_groups, Pupil, State }
+import ./state { GroupId, Lesson, max_groups, Pupil, State }
 import ./values { Name }
 
 // Makes a group, or replaces its members. Returns how many it has.
@@ -13,11 +13,27 @@ pub fn set_members(edit state: State, name: Name, pupils: [Name]) -> Size {
   members.size
 }
 
-// It's no error if there's no such group.
+// Removes a group and its assignments. It's no error if there's no such group.
 pub fn remove(edit state: State, name: Name) {
   id = state.groups.get(name) else return
   state.groups.remove(name)
   regroup(edit state, id, Set())
+  for (title, lesson) in state.lessons.all().to_list() {
+    if not lesson.groups.has(id) { continue }
+    state.lessons.put(title, Lesson { ..lesson, groups: without(lesson.groups, id) })
+    state.ask_for_new_plan()
+  }
+}
+
+// Replaces a lesson's groups. Returns how many pupils are in them.
+pub fn assign(edit state: State, name: Name, groups: [Name]) -> Size {
+  was = state.lessons.get(name) else fail Rejection.missing
+  if was.status is :dropping { fail Rejection.missing }
+  ids = groups.map(group => state.groups.get(group) else fail Rejection.missing)
+  lesson = Lesson { ..was, groups: Set.of(ids).keys() }
+  state.lessons.put(name, lesson)
+  state.ask_for_new_plan()
+  state.pupils.all().values().count(pupil => lesson.is_assigned_to(pupil))
 }
 
 fn unused_id(state: State) -> GroupId {

@@ -74,10 +74,11 @@ pub fn put(edit state: State, name: Name, index: Size, bytes: [u8]) -> Size? {
   if is_damaged { none } else { index + 1 }
 }
 
-// Takes a lesson out of the plan, and forgets who has it. `remove_some` does the rest.
+// Takes a lesson out of the plan and its groups, and forgets who has it. `remove_some` does the
+// rest.
 pub fn begin_drop(edit state: State, name: Name) {
   lesson = state.lessons.get(name) else fail Rejection.missing
-  state.lessons.put(name, Lesson { ..lesson, status: :dropping })
+  state.lessons.put(name, Lesson { ..lesson, status: :dropping, groups: [] })
   for pupil in state.pupils.all().keys() {
     invariant every key: (Name, Name) {
       key.1 == name or state.progress.row(key) == (old state).progress.row(key)

@@ -18,6 +18,7 @@ pub type TeacherRequest =
   | drop(lesson: Name)
   | set_group(group: Name, pupils: List<Name>)
   | remove_group(group: Name)
+  | assign(lesson: Name, groups: List<Name>)
   | list_groups
   | list_lessons
   | list_pupils
@@ -59,6 +60,7 @@ pub fn parse_teacher_request(line: [u8]) -> TeacherRequest {
     ["DROP", lesson] => :drop(parse_name(lesson))
     ["GROUP", group, "-"] => :remove_group(parse_name(group))
     ["GROUP", group, pupils] => :set_group(parse_name(group), parse_names(pupils))
+    ["ASSIGN", lesson, groups] => :assign(parse_name(lesson), parse_names(groups))
     ["GROUPS"] => :list_groups
     ["LESSONS"] => :list_lessons
     ["PUPILS"] => :list_pupils

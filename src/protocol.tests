@@ -5,7 +5,7 @@ test "each line is read or rejected, and none panics" (command: Command, argumen
   _ = parse_pupil_request(line) catch _ {}
 }
 
-type Command = pupil | enroll | lesson | put | capacity | cuts | group | short | call | got
+type Command = pupil | enroll | lesson | put | capacity | cuts | group | assign | short | call | got
 
 test "a number that's too large is rejected" {
   huge = "9".repeat(each(19, 30))

@@ -23,15 +23,16 @@ pub fn all_pupils(state: State) -> Text {
   }))
 }
 
-pub fn all_groups(state: State) -> Text {
+pub fn all_groups(state: State, now: Slot) -> Text {
   var members = List.filled(max_groups, List<Name>())
   for (name, pupil) in state.pupils.all().to_list() {
     for id in pupil.groups { members[id].push(name) }
   }
 
-  listing(state.groups.all()
-    .to_list()
-    .map(((name, id)) => { "{name} pupils {comma_list(members[id])} lessons -" }))
+  listing(state.groups.all().to_list().map(((name, id)) => {
+    coming = state.coming_for_group(id, now).sorted()
+    "{name} pupils {comma_list(members[id])} lessons {comma_list(coming)}"
+  }))
 }
 
 // A pupil's calling times, and then how each of their lessons stands.

@@ -23,6 +23,8 @@ fn teacher_requests() -> List<Text> {
     "REMOVE nobody",
     "GROUP 7a ann,bo",
     "GROUP ann nobody",
+    "ASSIGN art 7a",
+    "ASSIGN art ann",
     "GROUPS",
     "GROUP 7a -",
     "LESSON art 1 {hash_of("")} {at(12)}",

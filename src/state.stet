@@ -49,12 +49,29 @@ pub data InFlight { lesson: Name, since: Slot }
 pub fn Line.is_carrying(self, lesson: Name) -> Bool { @in_flight?.lesson == lesson }
 
 // `due` is the hour by whose start the pupils have to have it.
-pub data Lesson { size: LessonSize, digest: Digest, due: Hour, status: LessonStatus }
+pub data Lesson {
+  size: LessonSize,
+  digest: Digest,
+  due: Hour,
+  status: LessonStatus,
+  groups: List<GroupId> = [],
+}
+
+// This finds a group's coming lessons without going through its past ones.
+pub data LessonIndexes { group_and_due: store.Index<(GroupId, Hour)> }
+
+pub LessonIndexes is store.Indexes<Name, Lesson> {
+  fn add_keys(edit self, _name: Name, lesson: Lesson) {
+    for id in lesson.groups { @group_and_due.add((id, lesson.due)) }
+  }
+}
 
 // An upload keeps the state of the hash of its pieces so far, so that it can resume after a cut.
 pub type LessonStatus = uploading(stored: Size, hash_state: List<u8>) | ready | dropping
 
 pub fn Lesson.piece_count(self) -> Size { @size.ceil_div(piece_size) }
+
+pub fn Lesson.is_assigned_to(self, pupil: Pupil) -> Bool { @groups.any(id => pupil.groups.has(id)) }
 
 // A lesson's name, and a position in it from 0.
 pub type PieceKey = (Name, Size)
@@ -63,7 +80,8 @@ pub data Piece { bytes: List<u8> }
 
 pub type State {
   pub pupils: store.Table<Name, Pupil> = store.Table(max_rows: max_pupils),
-  pub lessons: store.Table<Name, Lesson> = store.Table(max_rows: max_lessons),
+  pub lessons: store.Table<Name, Lesson, store.InMemory, LessonIndexes> =
+    store.Table(max_rows: max_lessons),
   pub groups: store.Table<Name, GroupId> = store.Table(max_rows: max_groups),
   pub pieces: store.Table<PieceKey, Piece, store.OnDisk> = store.Table(),
   // These are apart from the pieces so that a confirmation doesn't have to read the disk.
@@ -223,6 +241,11 @@ pub fn State.cuts(self, town: Name) -> List<Hour> {
   claim every hour: Int { lists(result, hour) == is_cut(self, town, hour) }
 
   @spellings(town).flat_map(name => @towns.get(name)?.cuts else [])
+}
+
+// The group's lessons that aren't yet due.
+pub fn State.coming_for_group(self, id: GroupId, now: Slot) -> List<Name> {
+  @lessons.all_by(it => it.group_and_due).under(id).after((id, now.hour)).keys()
 }
 
 pub fn State.capacity(self, hour: Hour) -> Rate {
