@@ -113,7 +113,7 @@ pub fn run_for_teacher(edit connection: Connection, request: TeacherRequest) -> 
 pub fn run_for_pupil(credentials: Credentials, request: PupilRequest) -> List<u8> {
   claim never uses State.save_plan except [planning.catch_up]
   claim before planning.catch_up(_, seen, _) { gather_changes() returned seen }
-  claim before reports.plan(_, _) { planning.catch_up returned _ }
+  claim before reports.plan(_, _, _) { planning.catch_up returned _ }
   claim before delivery.next_piece(_, _, _) { planning.catch_up returned _ }
   claim never uses saved_state.Database.change except [change_as_pupil]
   claim before change_as_pupil(used, _) { used == credentials }
@@ -158,7 +158,7 @@ fn spend(limit: rate.Rate, credentials: Credentials) {
 }
 
 fn plan_for(credentials: Credentials) -> List<u8> {
-  with_fresh_plan_as_pupil(credentials, (state, device, _) => reports.plan(state, device))
+  with_fresh_plan_as_pupil(credentials, (state, device, now) => reports.plan(state, device, now))
     .into_bytes()
 }
 

@@ -81,7 +81,7 @@ fn may_send(state: State, device: Device, name: Name, hour: Hour) -> Bool {
 
   call = device.pupil.call else return false
   lesson = state.lessons.get(name) else return false
-  call.lessons.has(name)
+  (call.lessons.has(name) or lesson.is_assigned_to(device.pupil))
     and lesson.status is :ready
     and hour < lesson.due
     and state.confirmed(device.name, name) < lesson.piece_count()

@@ -1,5 +1,6 @@
 import sim
 import tasks
+import ./groups
 import ./lessons
 import ./planning
 import ./samples { announce_art, art_piece, credentials_of, device_of, nine, planned_school }
@@ -55,6 +56,28 @@ test "a GET that comes between a change and its plan follows the change" {
   planning.catch_up(edit state, state.revision, nine)
   expect get(edit state) == :answered(:wait(setback.next_call))
   expect state.meter(9).sent_in(9) == 1
+}
+
+type Unassignment = leaves_group | lesson_leaves_group | group_is_removed
+
+test "a GET that comes between the end of an assignment and its plan gets no piece" {
+  var state = planned_school()
+  _ = groups.set_members(edit state, "7a", ["ann"])
+  _ = groups.assign(edit state, "art", ["7a"])
+  Setback.stops_asking.happen(edit state)
+  planning.replan(edit state, nine)
+  expect get(edit state) is :answered(:piece("art", 0, _, _))
+  confirm_art(edit state, 0)
+
+  match each(Unassignment.all) {
+    :leaves_group => _ = groups.set_members(edit state, "7a", ["bo"])
+    :lesson_leaves_group => _ = groups.assign(edit state, "art", [])
+    :group_is_removed => groups.remove(edit state, "7a")
+  }
+
+  expect get(edit state) == :outdated
+  planning.catch_up(edit state, state.revision, nine)
+  expect get(edit state) == :answered(:wait(none))
 }
 
 test "a download doesn't wait for the plan that someone else's change calls for" {

@@ -51,6 +51,7 @@ fn regroup(edit state: State, id: GroupId, members: Set<Name>) {
     if pupil.groups.has(id) == members.has(name) { continue }
     groups = if members.has(name) { pupil.groups + [id] } else { without(pupil.groups, id) }
     state.pupils.put(name, Pupil { ..pupil, groups })
+    if pupil.call is not none { state.ask_for_new_plan() }
   }
 }
 

@@ -1,9 +1,10 @@
 // These tests run the real main on a simulated network, disk and clock.
-import server/scenarios { move_clock }
+import tasks
+import server/scenarios { close, move_clock, wait }
 import ./lessons
 import ./scenes {
-  announce, enroll, join, listed, publish, restart_after_power_loss, restart_with_old_data, send,
-  with_early_school,
+  announce, enroll, fetch, get, got, join, listed, publish, set_capacity, span, teacher_token,
+  times, with_school, restart_after_power_loss, restart_with_old_data, send, with_early_school,
 }
 
 with scenarios
@@ -147,5 +148,119 @@ test "a lesson whose DROP was cut short has no groups, and can't be given any" {
 
     expect teach("ASSIGN maths 7a") == "ERR missing"
     expect all_groups() == ["7a pupils olia lessons -"]
+  })
+}
+
+// ## Plans
+
+test "an assigned lesson is planned without another call, and no call takes it away" {
+  with_class(() => {
+    set_capacity(4)
+    close("olia")
+    token = join("olia")
+    call = "CALL 100 - {span(7, 8)}"
+    expect listed("olia", call) == []
+    expect times("petro", "CALL 100 maths {span(7, 9)}") == ["07Z maths 4"]
+
+    assign_maths_to("olia")
+    plan: List<Text> = ["call 07Z maths 4", "lesson maths confirmed 0 planned 4 short 0"]
+    expect listed("olia", "PLAN") == plan
+    expect times("petro") == ["08Z maths 4"]
+    expect listed("olia", call) == plan
+
+    restart_after_power_loss()
+    move_clock(1h)
+    expect send("back", "PUPIL olia {token}") == "OK"
+    get("back", "maths", 0, 4)
+  })
+}
+
+test "a lesson is needed once, however many ways it's needed" {
+  with_class(() => {
+    expect teach("GROUP club olia") == "OK 1"
+    expect teach("GROUP 7a petro,olia,petro") == "OK 2"
+    expect teach("ASSIGN maths club,7a") == "OK 2"
+    expect all_groups() == ["7a pupils olia,petro lessons maths", "club pupils olia lessons maths"]
+
+    plan: List<Text> = ["call 06Z maths 4", "lesson maths confirmed 0 planned 4 short 0"]
+    expect listed("olia", "CALL 100 maths {span(6, 10)}") == plan
+    expect teach("ASSIGN maths -") == "OK 0"
+    expect listed("olia", "PLAN") == plan
+  })
+}
+
+test "a pupil who leaves a group is sent no more, and keeps what she has confirmed" {
+  with_class(() => {
+    assign_maths_to("olia")
+    _ = times("olia", "CALL 100 - {span(6, 10)}")
+    fetch("olia", "maths", 0, 4)
+    get("olia", "maths", 1, 4)
+
+    expect teach("GROUP 7a petro") == "OK 1"
+    expect listed("olia", "PLAN") == []
+    expect got("olia", "maths", 1, 4) == "OK 2"
+    expect send("olia", "GET") == "WAIT -"
+
+    expect teach("GROUP 7a olia,petro") == "OK 2"
+    expect listed("olia", "PLAN")
+      == ["call 06Z maths 2", "lesson maths confirmed 2 planned 2 short 0"]
+  })
+}
+
+test "an assigned lesson is ranked like any other, once it's uploaded" {
+  with_class(() => {
+    publish("small", 6, due: 8)
+    expect announce("big", 10, due: 8) == "OK 0"
+    for request in ["GROUP 7a olia", "ASSIGN big 7a"] { expect teach(request) == "OK 1" }
+
+    small = "lesson small confirmed 0 planned 6 short 0"
+    expect listed("olia", "CALL 7 small {span(7, 8)}").last_items(2)
+      == ["lesson big confirmed 0 planned 0 short 10", small]
+    publish("big", 10, due: 8)
+    expect listed("olia", "PLAN").last_items(2)
+      == ["lesson big confirmed 0 planned 1 short 9", small]
+  })
+}
+
+test "a GET that races with changes to its group is served before them or not at all" {
+  with_class(() => {
+    assign_maths_to("olia,petro")
+    for pupil in ["olia", "petro"] { _ = times(pupil, "CALL 100 - {span(6, 10)}") }
+    expect send("other", "TEACHER {teacher_token}") == "OK"
+
+    requests = [
+      ("teacher", "GROUP 7a petro"),
+      ("other", "GROUP 7b ivan"),
+      ("olia", "GET"),
+      ("petro", "GET"),
+    ]
+    replies =
+      simulate(only: [], () => tasks.map(requests, ((name, request)) => send(name, request)))
+    expect replies[..2] == ["OK 1", "OK 1"]
+    expect replies[2].starts_with("PIECE maths 0 ") or replies[2] == "WAIT -"
+    expect replies[3].starts_with("PIECE maths 0 ")
+    expect send("olia", "GET") == "WAIT -"
+    expect all_groups() == ["7a pupils petro lessons maths", "7b pupils ivan lessons -"]
+  })
+}
+
+// A crash can come after the assignment is saved and before its plan is.
+test "whatever fails, an assignment that was answered is kept, and one that's kept is planned" {
+  with_school(() => {
+    set_capacity(9)
+    publish("maths", 1, due: 12)
+    token = join("olia")
+    _ = times("olia", "CALL 9 - {span(9, 12)}")
+    expect teach("GROUP 7a olia") == "OK 1"
+    reply = simulate(() => teach("ASSIGN maths 7a"))
+    wait(10s)  // An ASSIGN that lost its connection may still be waiting for a slow disk.
+
+    expect send("again", "TEACHER {teacher_token}") == "OK"
+    expect send("back", "PUPIL olia {token}") == "OK"
+    if listed("again", "GROUPS") == ["7a pupils olia lessons maths"] {
+      get("back", "maths", 0, 1)
+    } else {
+      expect reply != "OK 1" and send("back", "GET") == "WAIT -"
+    }
   })
 }

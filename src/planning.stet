@@ -138,7 +138,8 @@ fn demand_of(
   call = pupil.call else return (Demand { limits: List.filled(horizon, Size(0)), needs: [] }, [])
   var limits = limits_of(call, state.cuts(pupil.town), now)
   limits[0] = state.line(name).meter.left(limits[0], now)
-  wanted = downloads_of(state, name, call, open_lessons)
+  needed = call.lessons + pupil.assigned_among(open_lessons)
+  wanted = downloads_of(state, name, needed, open_lessons)
 
   // Nobody has declared an hour past the horizon, so a later deadline is as good as that one.
   needs = wanted.map(each => Need { pieces: each.pieces, due: min(each.due - now.hour, horizon) })
@@ -149,7 +150,7 @@ fn demand_of(
 fn downloads_of(
   state: State,
   pupil: Name,
-  call: Call,
+  needed: [Name],
   open_lessons: Map<Name, Lesson>,
 ) -> List<Download> {
   proved require every name: Name {
@@ -157,9 +158,9 @@ fn downloads_of(
   }
 
   claim result.all_distinct(each => each.lesson)
-  claim every each in result { is_download(state, pupil, call, open_lessons, each) }
+  claim every each in result { is_download(state, pupil, needed, open_lessons, each) }
 
-  claim every name in call.lessons {
+  claim every name in needed {
     if open_lessons.has(name) and still_to_send(state, pupil, name) > 0 {
       any each in result { each.lesson == name }
     }
@@ -167,14 +168,14 @@ fn downloads_of(
 
   line = state.line(pupil)
   var wanted = List<Download>()
-  names = Set.of(call.lessons).keys()
+  names = Set.of(needed).keys()
   for at, name in names {
     invariant wanted.all_distinct(each => each.lesson)
     invariant every each in wanted {
       every later in at..names.size { names[later] != each.lesson }
     }
 
-    invariant every each in wanted { is_download(state, pupil, call, open_lessons, each) }
+    invariant every each in wanted { is_download(state, pupil, needed, open_lessons, each) }
     invariant every done in 0..at {
       if open_lessons.has(names[done]) and still_to_send(state, pupil, names[done]) > 0 {
         any each in wanted { each.lesson == names[done] }

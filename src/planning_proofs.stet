@@ -18,11 +18,11 @@ spec fn are_open_lessons(state: State, open_lessons: Map<Name, Lesson>, now: Slo
 spec fn is_download(
   state: State,
   pupil: Name,
-  call: Call,
+  needed: [Name],
   open_lessons: Map<Name, Lesson>,
   download: Download,
 ) -> Bool {
-  call.lessons.has(download.lesson)
+  needed.has(download.lesson)
     and open_lessons.get(download.lesson)?.due == download.due
     and download.pieces == still_to_send(state, pupil, download.lesson)
     and download.pieces > 0

@@ -36,11 +36,15 @@ pub fn all_groups(state: State, now: Slot) -> Text {
 }
 
 // A pupil's calling times, and then how each of their lessons stands.
-pub fn plan(state: State, device: Device) -> Text {
+pub fn plan(state: State, device: Device, now: Slot) -> Text {
+  call = device.pupil.call else return listing([])
   var lines = state.appointments(device.name)
     .map(each => "call {hours.format(each.hour)} {each.lesson} {each.pieces}")
   planned = planned_pieces(state, device.name)
-  for name in device.pupil.call?.lessons else [] {
+  var names = Set.of(call.lessons)
+  for id in device.pupil.groups { names.extend(state.coming_for_group(id, now)) }
+
+  for name in names.keys().sorted() {
     lines.push(match state.lessons.get(name) {
       some(lesson) => "lesson {name} {outlook(state, device.name, name, lesson, planned).text()}"
       none => "lesson {name} unknown"

@@ -73,6 +73,17 @@ pub fn Lesson.piece_count(self) -> Size { @size.ceil_div(piece_size) }
 
 pub fn Lesson.is_assigned_to(self, pupil: Pupil) -> Bool { @groups.any(id => pupil.groups.has(id)) }
 
+// Those of these lessons that are assigned to the pupil.
+pub fn Pupil.assigned_among(self, lessons: Map<Name, Lesson>) -> List<Name> {
+  var names = List<Name>()
+  if @groups.is_empty() { return names }
+  for name, lesson in lessons {
+    if lesson.is_assigned_to(self) { names.push(name) }
+  }
+
+  names
+}
+
 // A lesson's name, and a position in it from 0.
 pub type PieceKey = (Name, Size)
 
@@ -178,7 +189,8 @@ inline fn keeps_facts(before: State, after: State) -> Bool {
     and after.special_capacities.all_changes(before.special_capacities, (_, _, _) => false)
     and after.towns.all_changes(before.towns, (_, _, _) => false)
     and after.pupils.all_changes(before.pupils, (_, was, now) => {
-      was?.call == now?.call and (now?.call is none or was?.town == now?.town)
+      was?.call == now?.call
+        and (now?.call is none or (was?.town == now?.town and was?.groups == now?.groups))
     })
     and after.lessons.all_changes(before.lessons, (_, was, now) => {
       was?.status is not some(:ready) and now?.status is not some(:ready)

@@ -96,7 +96,17 @@ test "an uploaded lesson can be put off or dropped, but not altered" {
   expect not is_allowed(state => state.piece_digests.remove(("art", 0)))
 }
 
-type Fact = usual_capacity | special_capacity | cuts | call | town | pupil | due | progress
+type Fact =
+  | usual_capacity
+  | special_capacity
+  | cuts
+  | call
+  | town
+  | groups
+  | assignment
+  | pupil
+  | due
+  | progress
 
 fn Fact.change(self, edit state: State) {
   match self {
@@ -105,6 +115,8 @@ fn Fact.change(self, edit state: State) {
     :cuts => state.towns.put("sumy", Town { cuts: [8] })
     :call => state.pupils.put("ann", Pupil { ..ann(), call: none })
     :town => state.pupils.put("ann", Pupil { ..ann(), town: "lviv" })
+    :groups => state.pupils.put("ann", Pupil { ..ann(), groups: [0] })
+    :assignment => state.lessons.put("art", Lesson { ..art(), groups: [0] })
     :pupil => state.pupils.remove("ann")
     :due => state.lessons.put("art", Lesson { ..art(), due: 8 })
     :progress => state.progress.put(("ann", "art"), 3)

@@ -3,7 +3,7 @@
 import ./hours { Hour, Slot }
 import ./meter { Meter }
 import ./spelling { town_key }
-import ./state { Pupil, State }
+import ./state { Lesson, Pupil, State }
 import ./values { Name, piece_size }
 
 pub spec fn lists(hours: [Hour], wanted: Int) -> Bool {
@@ -31,10 +31,22 @@ pub spec fn capacity_in(state: State, hour: Hour) -> Int {
   state.special_capacities.row(hour) else state.usual_capacity
 }
 
-// The pupil asked for the lesson, it's wholly uploaded, and this hour ends before it's due.
+// The pupil is in one of the lesson's groups.
+pub spec fn is_assigned(lesson: Lesson, pupil: Pupil) -> Bool {
+  any id in lesson.groups { pupil.groups.has(id) }
+}
+
+// The pupil's device last asked for the lesson, or it's assigned to them.
+pub spec fn is_needed(state: State, pupil: Pupil, name: Name) -> Bool {
+  (pupil.call is some(call) and call.lessons.has(name))
+    or (state.lessons.row(name) is some(lesson) and is_assigned(lesson, pupil))
+}
+
+// The pupil has called and needs the lesson, it's wholly uploaded, and this hour ends before it's
+// due.
 pub spec fn is_in_time(state: State, pupil: Pupil, name: Name, hour: Int) -> Bool {
-  pupil.call is some(call)
-    and call.lessons.has(name)
+  pupil.call is not none
+    and is_needed(state, pupil, name)
     and state.lessons.row(name) is some(lesson)
     and lesson.status is :ready
     and hour < lesson.due

@@ -40,7 +40,7 @@ pub spec fn suits_pupil(
     })
 }
 
-// Every pupil is booked the rest of each lesson that they asked for, if it's ready and not yet due.
+// Every pupil is booked the rest of each lesson that they need, if it's ready and not yet due.
 pub spec fn finishes_all(state: State, timetable: [List<Appointment>], now: Slot) -> Bool {
   pupils = state.pupils.entries()
   timetable.size == pupils.size and every at in 0..pupils.size {
