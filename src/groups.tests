@@ -264,3 +264,65 @@ test "whatever fails, an assignment that was answered is kept, and one that's ke
     }
   })
 }
+
+// ## Reports
+
+fn short_of_maths() -> List<Text> { listed("teacher", "SHORT maths") }
+
+test "a lesson's groups say which silent pupils are short of it" {
+  with_class(() => {
+    _ = times("olia", "CALL 100 - {span(11, 12)}")
+    expect teach("GROUP 7a olia,petro") == "OK 2"
+    expect short_of_maths() == ["ivan silent", "petro silent"]
+    expect listed("teacher", "SHORT") == []
+
+    expect teach("ASSIGN maths 7a") == "OK 2"
+    olia = "olia confirmed 0 planned 0 short 4 missed 0"
+    expect listed("petro", "PLAN") == []
+    for index in 0..4 {
+      expect short_of_maths() == [olia, "petro silent"]
+      expect listed("teacher", "SHORT") == ["maths due 10Z pupils 2"]
+      expect got("petro", "maths", index, 4) == "OK {index + 1}"
+    }
+
+    expect short_of_maths() == [olia]
+    expect listed("teacher", "SHORT") == ["maths due 10Z pupils 1"]
+  })
+}
+
+test "once an assigned lesson is due, only SHORT lesson shows it, until it's put off" {
+  with_class(() => {
+    assign_maths_to("olia")
+    _ = times("olia", "CALL 100 - {span(11, 12)}")
+    move_clock(4h)
+    expect listed("olia", "PLAN") == []
+    expect listed("teacher", "SHORT") == []
+    expect all_groups() == ["7a pupils olia lessons -"]
+    expect short_of_maths() == ["olia confirmed 0 planned 0 short 4 missed 0"]
+
+    expect announce("maths", 4, due: 12) == "OK 4"
+    expect times("olia") == ["11Z maths 4"]
+  })
+}
+
+test "in the last hour before class, an assigned pupil is shown even if she's fully booked" {
+  with_class(() => {
+    assign_maths_to("olia,petro")
+    _ = times("olia", "CALL 100 {each("-", "maths")} {span(9, 10)}")
+    move_clock(175m)
+    expect short_of_maths() == ["petro silent"]
+    move_clock(5m)
+    expect short_of_maths() == ["olia confirmed 0 planned 4 short 0 missed 0", "petro silent"]
+    expect listed("teacher", "SHORT") == ["maths due 10Z pupils 2"]
+  })
+}
+
+test "nobody is silent about a lesson whose only group is empty" {
+  with_class(() => {
+    assign_maths_to("olia")
+    expect teach("REMOVE olia") == "OK"
+    expect short_of_maths() == []
+    expect teach("ASSIGN maths -") == "OK 0"
+    expect short_of_maths() == ["ivan silent", "petro silent"]
+  })
+}

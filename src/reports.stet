@@ -5,7 +5,7 @@ import ./lessons { stored_count }
 import ./pupils { Device }
 import ./rejection { Rejection }
 import ./state { Lesson, max_groups, Pupil, State }
-import ./terms { confirmed_by, unconfirmed }
+import ./terms { confirmed_by, is_needed, unconfirmed }
 import ./timetable { booked_for, pieces_of, still_to_send }
 import ./values { Name }
 
@@ -62,8 +62,8 @@ pub fn short_of(state: State, name: Name, now: Slot) -> Text {
   }))
 }
 
-// The pupils who may not have a lesson in time. A pupil who has never called may need it too, and
-// is listed with no outlook.
+// The pupils who may not have a lesson in time. One who has never called is listed with no outlook.
+// If the lesson has no groups, any of those may need it.
 fn pupils_short_of(state: State, name: Name, lesson: Lesson, now: Slot) -> List<(Name, Outlook?)> {
   proved require state.lessons.row(name) == lesson
   claim result.map(entry => entry.0)
@@ -74,9 +74,7 @@ fn pupils_short_of(state: State, name: Name, lesson: Lesson, now: Slot) -> List<
   // Whatever the plan says, nobody who lacks a piece is hidden in the last hour before class.
   claim if 60 * (lesson.due - now.hour) - 5 * now.position <= 60 {
     every entry in state.pupils.entries() {
-      if entry.1.call is some(call)
-          and call.lessons.has(name)
-          and unconfirmed(state, entry.0, name) > 0 {
+      if is_needed(state, entry.1, name) and unconfirmed(state, entry.0, name) > 0 {
         result.map(listed => listed.0).has(entry.0)
       }
     }
@@ -90,12 +88,14 @@ fn pupils_short_of(state: State, name: Name, lesson: Lesson, now: Slot) -> List<
         .filter(entry => may_be_short(state, entry.0, entry.1, name, now))
         .map(entry => entry.0)
 
+    is_assigned = lesson.is_assigned_to(row)
     call = row.call else {
-      short.push((pupil, none))
+      lacks_assigned = is_assigned and state.confirmed(pupil, name) < lesson.piece_count()
+      if lesson.groups.is_empty() or lacks_assigned { short.push((pupil, none)) }
       continue
     }
 
-    if not call.lessons.has(name) { continue }
+    if not is_assigned and not call.lessons.has(name) { continue }
     found = outlook(state, pupil, name, lesson, planned_pieces(state, pupil))
     if found.is_at_risk(state.line(pupil).missed, lesson.due, now) { short.push((pupil, found)) }
   }
@@ -109,7 +109,7 @@ pub fn all_shortages(state: State, now: Slot) -> Text {
   coming.retain((_, lesson) => lesson.due > now.hour)
   for (pupil, row) in state.pupils.all().to_list() {
     (planned, missed) = (planned_pieces(state, pupil), state.line(pupil).missed)
-    for name in row.call?.lessons else [] {
+    for name in Set.of((row.call?.lessons else []) + row.assigned_among(coming)) {
       lesson = coming.get(name) else continue
       if outlook(state, pupil, name, lesson, planned).is_at_risk(missed, lesson.due, now) {
         counts.increment((lesson.due, name))
@@ -185,10 +185,14 @@ fn listing(lines: [Text]) -> Text {
 // ## What being short means
 
 spec fn may_be_short(state: State, name: Name, pupil: Pupil, lesson: Name, now: Slot) -> Bool {
-  call = pupil.call else return true
+  if pupil.call is none {
+    return state.lessons.row(lesson)?.groups.size == 0
+      or (is_needed(state, pupil, lesson) and unconfirmed(state, name, lesson) > 0)
+  }
+
   has_missed = (state.lines.row(name)?.missed else 0) >= 1
   is_nearly_due = state.lessons.row(lesson) is some(row) and row.due <= now.hour + 1
-  call.lessons.has(lesson)
+  is_needed(state, pupil, lesson)
     and unconfirmed(state, name, lesson) > 0
     and (unplanned(state, name, lesson) > 0 or has_missed or is_nearly_due)
 }
