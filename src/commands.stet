@@ -59,7 +59,8 @@ pub fn run_for_teacher(edit connection: Connection, request: TeacherRequest) -> 
       "OK\n"
     }
     :announce(name, size, digest, due) => {
-      stored = change_and_plan((state, _) => lessons.announce(edit state, name, size, digest, due))
+      stored =
+        change_and_plan((state, now) => lessons.announce(edit state, name, size, digest, due, now))
       "OK {stored}\n"
     }
     :put(name, index, size) => {
@@ -74,7 +75,7 @@ pub fn run_for_teacher(edit connection: Connection, request: TeacherRequest) -> 
       "OK\n"
     }
     :set_group(name, members) => {
-      count = change_and_plan((state, _) => groups.set_members(edit state, name, members))
+      count = change_and_plan((state, now) => groups.set_members(edit state, name, members, now))
       "OK {count}\n"
     }
     :remove_group(name) => {
@@ -82,7 +83,7 @@ pub fn run_for_teacher(edit connection: Connection, request: TeacherRequest) -> 
       "OK 0\n"
     }
     :assign(lesson, names) => {
-      count = change_and_plan((state, _) => groups.assign(edit state, lesson, names))
+      count = change_and_plan((state, now) => groups.assign(edit state, lesson, names, now))
       "OK {count}\n"
     }
     :list_groups => reports.all_groups(database.state(), Slot.at(Clock.now()))

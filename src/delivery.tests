@@ -62,16 +62,16 @@ type Unassignment = leaves_group | lesson_leaves_group | group_is_removed
 
 test "a GET that comes between the end of an assignment and its plan gets no piece" {
   var state = planned_school()
-  _ = groups.set_members(edit state, "7a", ["ann"])
-  _ = groups.assign(edit state, "art", ["7a"])
+  _ = groups.set_members(edit state, "7a", ["ann"], nine)
+  _ = groups.assign(edit state, "art", ["7a"], nine)
   Setback.stops_asking.happen(edit state)
   planning.replan(edit state, nine)
   expect get(edit state) is :answered(:piece("art", 0, _, _))
   confirm_art(edit state, 0)
 
   match each(Unassignment.all) {
-    :leaves_group => _ = groups.set_members(edit state, "7a", ["bo"])
-    :lesson_leaves_group => _ = groups.assign(edit state, "art", [])
+    :leaves_group => _ = groups.set_members(edit state, "7a", ["bo"], nine)
+    :lesson_leaves_group => _ = groups.assign(edit state, "art", [], nine)
     :group_is_removed => groups.remove(edit state, "7a")
   }
 

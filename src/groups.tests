@@ -326,3 +326,83 @@ test "nobody is silent about a lesson whose only group is empty" {
     expect short_of_maths() == ["ivan silent", "petro silent"]
   })
 }
+
+// ## The limit on a pupil's lessons
+
+// Puts Olia alone in 7a, and gives it this many lessons from a0 on, all due at 10:00.
+fn load_olia(count: Int) {
+  expect teach("GROUP 7a olia") == "OK 1"
+  for number in 0..count {
+    expect announce("a{number}", 1, due: 10) == "OK 0"
+    expect teach("ASSIGN a{number} 7a") == "OK 1"
+  }
+}
+
+test "a pupil may have 100 assigned lessons that aren't due, besides those she asks for" {
+  with_class(() => {
+    load_olia(100)
+    expect teach("GROUP 7b petro") == "OK 1"
+    expect teach("ASSIGN maths 7a") == "ERR full"
+    expect teach("ASSIGN maths 7b") == "OK 1"
+    expect teach("GROUP 7b olia,petro") == "ERR full"
+    expect all_groups()[1] == "7b pupils petro lessons maths"
+
+    expect announce("old", 1, due: 5) == "OK 0"
+    expect teach("ASSIGN old 7a") == "OK 1"
+    for due in [10, 7] { expect announce("old", 1, due) == "ERR full" }
+    expect listed("teacher", "LESSONS").last()?.ends_with(" due 05Z stored 0/1") == true
+    expect announce("old", 1, due: 6) == "OK 0"
+
+    asked = List.filled_by(100, number => "b{number}").join(",")
+    expect listed("olia", "CALL 100 {asked} -").count(line => line.starts_with("lesson ")) == 200
+  })
+}
+
+test "a lesson that a pupil has already doesn't count again" {
+  with_class(() => {
+    load_olia(99)
+    expect teach("GROUP 7b petro") == "OK 1"
+    for lesson in ["maths", "a0"] { expect teach("ASSIGN {lesson} 7b") == "OK 1" }
+    expect teach("ASSIGN a0 7a,7b") == "OK 2"
+    for _ in 0..2 { expect teach("GROUP 7b olia,petro") == "OK 2" }
+
+    expect teach("ASSIGN a1 7a,7b") == "OK 2"
+    expect teach("ASSIGN a2 7b") == "OK 2"
+    expect announce("a3", 1, due: 12) == "OK 0"
+    expect announce("art", 1, due: 12) == "OK 0"
+    expect teach("ASSIGN art 7b") == "ERR full"
+  })
+}
+
+test "a pupil whom the clock has put over the limit is refused only another lesson" {
+  with_class(() => {
+    load_olia(100)
+    move_clock(4h)
+    expect announce("art", 1, due: 12) == "OK 0"
+    expect teach("ASSIGN art 7a") == "OK 1"
+    move_clock(-4h)
+    expect listed("olia", "CALL 100 - -").size == 101
+
+    expect teach("GROUP 7b petro") == "OK 1"
+    expect teach("ASSIGN art 7a,7b") == "OK 2"
+    expect teach("GROUP 7b olia,petro") == "OK 2"
+    expect announce("art", 1, due: 13) == "OK 0"
+    expect teach("ASSIGN maths 7b") == "ERR full"
+  })
+}
+
+test "teachers who act at once never share a pupil's last place" {
+  with_class(() => {
+    load_olia(99)
+    expect teach("GROUP 7b petro") == "OK 1"
+    expect announce("art", 1, due: 12) == "OK 0"
+    expect teach("ASSIGN art 7b") == "OK 1"
+    expect send("other", "TEACHER {teacher_token}") == "OK"
+
+    requests = [("teacher", "ASSIGN maths 7a"), ("other", "GROUP 7b olia")]
+    replies =
+      simulate(only: [], () => tasks.map(requests, ((name, request)) => send(name, request)))
+    expect replies.sorted() == ["ERR full", "OK 1"]
+    expect listed("olia", "CALL 100 - -").size == 100
+  })
+}

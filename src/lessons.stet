@@ -1,7 +1,8 @@
 // Uploading and dropping lessons. A teacher announces a lesson's size and hash, and then sends its
 // pieces in order. It's ready for pupils once the whole matches that hash.
 import sha256 { Sha256 }
-import ./hours { Hour }
+import ./groups
+import ./hours { Hour, Slot }
 import ./rejection { Rejection }
 import ./state { Lesson, LessonStatus, max_lessons, Piece, PieceKey, State }
 import ./terms { keeps_meters }
@@ -17,6 +18,7 @@ pub fn announce(
   size: LessonSize,
   digest: Digest,
   due: Hour,
+  now: Slot,
 ) -> Size {
   claim if succeeds {
     state.lessons.row(name) is some(saved)
@@ -26,7 +28,9 @@ pub fn announce(
   if state.lessons.get(name) is some(lesson) {
     if lesson.status is :dropping { fail Rejection.exists }
     if lesson.size != size or lesson.digest != digest { fail Rejection.exists }
-    state.lessons.put(name, Lesson { ..lesson, due })
+    moved = Lesson { ..lesson, due }
+    if groups.lesson_overloads(state, lesson, moved, now) { fail Rejection.full }
+    state.lessons.put(name, moved)
     if lesson.due != due { state.ask_for_new_plan() }
     return stored_count(lesson)
   }

@@ -9,4 +9,4 @@ pub type Rejection =
   | damaged  // The bytes don't match their hash.
   | far      // An hour is more than 14 days ahead.
   | busy     // The device has called or lost pieces too often, or has too many connections.
-  | full     // The school has as many pupils, towns, lessons or groups as it may.
+  | full     // There would be too many pupils, towns, lessons, groups or assigned lessons.

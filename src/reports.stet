@@ -105,8 +105,8 @@ fn pupils_short_of(state: State, name: Name, lesson: Lesson, now: Slot) -> List<
 
 // The lessons that aren't due yet and that someone may be short of, the soonest first.
 pub fn all_shortages(state: State, now: Slot) -> Text {
-  var coming = state.lessons.all().to_map(), counts = Map<(Hour, Name), Int>()
-  coming.retain((_, lesson) => lesson.due > now.hour)
+  coming = state.coming_lessons(now)
+  var counts = Map<(Hour, Name), Int>()
   for (pupil, row) in state.pupils.all().to_list() {
     (planned, missed) = (planned_pieces(state, pupil), state.line(pupil).missed)
     for name in Set.of((row.call?.lessons else []) + row.assigned_among(coming)) {

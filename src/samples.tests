@@ -16,7 +16,7 @@ pub fn art_piece(index: Int) -> List<u8> { List.filled(65_536, u8(index)) }
 
 pub fn announce_art(edit state: State, due: hours.Hour) {
   whole = art_piece(0) + art_piece(1) + art_piece(2)
-  _ = lessons.announce(edit state, "art", 3 * 65_536, sha256.sha256(whole), due)
+  _ = lessons.announce(edit state, "art", 3 * 65_536, sha256.sha256(whole), due, nine)
 }
 
 pub fn credentials_of(pupil: Name) -> Credentials {

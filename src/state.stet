@@ -12,6 +12,7 @@ pub const max_pupils = 2_000
 pub const max_towns = 10_000
 pub const max_lessons = 10_000
 pub const max_lessons_per_pupil = 100
+pub const max_assigned_per_pupil = 100  // Only lessons that aren't yet due count.
 pub const max_groups = 200
 
 // Rows name a group by a number, which keeps them small and quick to compare. A removed group's
@@ -253,6 +254,13 @@ pub fn State.cuts(self, town: Name) -> List<Hour> {
   claim every hour: Int { lists(result, hour) == is_cut(self, town, hour) }
 
   @spellings(town).flat_map(name => @towns.get(name)?.cuts else [])
+}
+
+// The lessons that aren't yet due.
+pub fn State.coming_lessons(self, now: Slot) -> Map<Name, Lesson> {
+  var coming = @lessons.all().to_map()
+  coming.retain((_, lesson) => lesson.due > now.hour)
+  coming
 }
 
 // The group's lessons that aren't yet due.
