@@ -13,6 +13,7 @@ with scenarios
 // Lesson n has n + 1 pieces. Hours are those of one day.
 const lesson_names: [Str; 3] = ["art", "maths", "music"]
 const pupil_names: [Str; 3] = ["ann", "bo", "cy"]
+const group_names: [Str; 2] = ["7a", "club"]
 const last_hour = 24
 
 // Each row is one town.
@@ -36,7 +37,10 @@ data Device {
   missed: Int = 0,
 }
 
+data Group { pupils: List<Int> = [], lessons: List<Int> = [] }
+
 data Model {
+  groups: List<Group?> = [none, none],
   minute: Int = 9 * 60,
   capacity: [Int; last_hour] = [3; last_hour],
   due: [Int; 3] = [12; 3],
@@ -72,8 +76,20 @@ fn Model.on_its_way(self, pupil: Int, lesson: Int) -> Int {
   if sent_lesson == lesson and @minute < sent_at + 10 { 1 } else { 0 }
 }
 
+fn Model.groups_of(self, lesson: Int) -> List<Group> {
+  @groups.filter_map(group => group).filter(group => group.lessons.has(lesson))
+}
+
+fn Model.is_assigned(self, pupil: Int, lesson: Int) -> Bool {
+  @groups_of(lesson).any(group => group.pupils.has(pupil))
+}
+
+fn Model.is_needed(self, pupil: Int, lesson: Int) -> Bool {
+  @devices[pupil].wants.has(lesson) or @is_assigned(pupil, lesson)
+}
+
 fn Model.need(self, pupil: Int, lesson: Int) -> Int {
-  if not @devices[pupil].wants.has(lesson) { return 0 }
+  if not @is_needed(pupil, lesson) { return 0 }
   lesson + 1 - @devices[pupil].confirmed[lesson] - @on_its_way(pupil, lesson)
 }
 
@@ -144,8 +160,16 @@ fn Model.judge_plans(edit self) {
       missing = @need(pupil, lesson) - booked
       expect missing >= 0
       if not @is_hopeless(pupil, lesson) { hopeful += booked }
-      if device.called_in is none { short[lesson].push("{pupil_names[pupil]} silent") }
-      if not device.wants.has(lesson) { continue }
+      if device.called_in is none {
+        lacks_assigned = @is_assigned(pupil, lesson) and device.confirmed[lesson] < lesson + 1
+        if lacks_assigned or @groups_of(lesson).is_empty() {
+          short[lesson].push("{pupil_names[pupil]} silent")
+        }
+
+        continue
+      }
+
+      if not @is_needed(pupil, lesson) { continue }
       if @stored[lesson] is none {
         expected.push("lesson {lesson_names[lesson]} unknown")
         continue
@@ -153,7 +177,10 @@ fn Model.judge_plans(edit self) {
 
       planned = booked + @on_its_way(pupil, lesson)
       outlook = "confirmed {device.confirmed[lesson]} planned {planned} short {missing}"
-      expected.push("lesson {lesson_names[lesson]} {outlook}")
+      if device.wants.has(lesson) or @due[lesson] > @hour() {
+        expected.push("lesson {lesson_names[lesson]} {outlook}")
+      }
+
       is_in_doubt = device.missed >= 1 or @due[lesson] * 60 - @minute <= 60
       if missing > 0 or (is_in_doubt and device.confirmed[lesson] < lesson + 1) {
         short[lesson].push("{pupil_names[pupil]} {outlook} missed {device.missed}")
@@ -171,6 +198,7 @@ fn Model.judge_plans(edit self) {
   // Downloads are ranked when a plan is made, and sending a piece doesn't make one.
   if @turned_hopeless_at != @minute { expect hopeful == @most_deliverable(with_hopeless: false) }
   @judge_reports(short)
+  @judge_groups()
 }
 
 // `short` has each lesson's lines about the pupils who are short of it.
@@ -184,7 +212,8 @@ fn Model.judge_reports(self, short: [List<Text>]) {
 
     catalog.push("{name} due {clock(@due[lesson])} stored {stored}/{lesson + 1}")
     expect listed("teacher", "SHORT {name}") == short[lesson]
-    count = short[lesson].count(line => not line.ends_with(" silent"))
+    has_groups = not @groups_of(lesson).is_empty()
+    count = short[lesson].count(line => has_groups or not line.ends_with(" silent"))
     if @due[lesson] > @hour() and count > 0 {
       summary.push((@due[lesson], "{name} due {clock(@due[lesson])} pupils {count}"))
     }
@@ -201,6 +230,18 @@ fn Model.judge_reports(self, short: [List<Text>]) {
   }
 
   expect listed("teacher", "PUPILS") == roll
+}
+
+fn Model.judge_groups(self) {
+  var expected = List<Text>()
+  for number, name in group_names {
+    group = @groups[number] else continue
+    coming = [0, 1, 2].filter(lesson => group.lessons.has(lesson) and @due[lesson] > @hour())
+    members = named(group.pupils, pupil_names)
+    expected.push("{name} pupils {members} lessons {named(coming, lesson_names)}")
+  }
+
+  expect listed("teacher", "GROUPS") == expected
 }
 
 fn without_size_and_hash(line: Str) -> Text {
@@ -260,6 +301,10 @@ fn comma_list(items: [Text]) -> Text {
   if items.is_empty() { "-" } else { items.join(",") }
 }
 
+fn named(numbers: [Int], names: [Str]) -> Text {
+  comma_list(numbers.map(number => copy names[number]))
+}
+
 fn spans(hours: [Int]) -> Text { comma_list(hours.map(hour => span(hour, hour + 1))) }
 
 // Each of the next few hours is chosen with one chance in `odds`.
@@ -267,10 +312,10 @@ fn Model.some_hours(self, edit rng: random.Rng, odds: Int) -> List<Int> {
   List.filled_by(4, ahead => @hour() + ahead).filter(_ => rng.below(odds) == 0)
 }
 
-fn Model.call(edit self, edit rng: random.Rng, pupil: Int) {
+fn Model.call(edit self, edit rng: random.Rng, pupil: Int, asks: Bool = true) {
   (speed, wants, online) =
-    (rng.below(5), [0, 1, 2].filter(_ => rng.below(4) > 0), @some_hours(edit rng, 2))
-  lessons = comma_list(wants.map(lesson => copy lesson_names[lesson]))
+    (rng.below(5), [0, 1, 2].filter(_ => asks and rng.below(4) > 0), @some_hours(edit rng, 2))
+  lessons = named(wants, lesson_names)
   _ = listed(pupil_names[pupil], "CALL {speed} {lessons} {spans(online)}")
   @devices[pupil] = Device { ..@devices[pupil], speed, wants, online, called_in: @hour() }
 }
@@ -324,6 +369,9 @@ fn Model.remove(edit self, pupil: Int) {
   expect send("teacher", "REMOVE {pupil_names[pupil]}") == "OK"
   sign_out(pupil_names[pupil])
   @devices[pupil] = Device {}
+  for edit each_group in @groups {
+    if edit each_group is some(group) { group.pupils.retain(member => member != pupil) }
+  }
 }
 
 fn Model.restart(self, loses_power: Bool) {
@@ -340,6 +388,7 @@ fn Model.drop(edit self, lesson: Int) {
   reply = send("teacher", "DROP {lesson_names[lesson]}")
   expect reply == if @stored[lesson] is none { "ERR missing" } else { "OK" }
   @stored[lesson] = none
+  @set_groups(lesson, [])
   for edit device in @devices {
     device.confirmed[lesson] = 0
     if device.unconfirmed?.0 == lesson { device.unconfirmed = none }
@@ -382,10 +431,58 @@ fn Model.upheaval(edit self, edit rng: random.Rng, pupil: Int) {
   }
 }
 
+// ## Groups
+
+// With no pupils, this removes the group.
+fn Model.set_members(edit self, group: Int, pupils: [Int]) {
+  reply = send("teacher", "GROUP {group_names[group]} {named(pupils, pupil_names)}")
+  if pupils.any(pupil => @devices[pupil].token is none) {
+    expect reply == "ERR missing"
+    return
+  }
+
+  expect reply == "OK {pupils.size}"
+  lessons = @groups[group]?.lessons else []
+  @groups[group] = if pupils.is_empty() { none } else { Group { pupils: copy pupils, lessons } }
+}
+
+fn Model.assign(edit self, lesson: Int, groups: [Int]) {
+  reply = send("teacher", "ASSIGN {lesson_names[lesson]} {named(groups, group_names)}")
+  if @stored[lesson] is none or groups.any(group => @groups[group] is none) {
+    expect reply == "ERR missing"
+    return
+  }
+
+  @set_groups(lesson, groups)
+  expect reply == "OK {[0, 1, 2].count(pupil => @is_assigned(pupil, lesson))}"
+}
+
+fn Model.set_groups(edit self, lesson: Int, groups: [Int]) {
+  for number in 0..@groups.size {
+    edit group = @groups[number] else continue
+    group.lessons.retain(other => other != lesson)
+    if groups.has(number) { group.lessons.push(lesson) }
+  }
+}
+
+fn Model.organize(edit self, edit rng: random.Rng, pupil: Int) {
+  match rng.below(8) {
+    0 | 1 => @set_members(rng.below(2), [0, 1, 2].filter(_ => rng.below(2) == 0))
+    2 => @call(edit rng, pupil, asks: false)
+    3 => {
+      // The pupil comes back as one who has never called.
+      @remove(pupil)
+      @enroll(edit rng, pupil, town: rng.below(2))
+      @set_members(rng.below(2), [0, 1, 2].filter(each => each == pupil or rng.below(2) == 0))
+    }
+    else => @assign(rng.below(3), [0, 1].filter(_ => rng.below(3) > 0))
+  }
+}
+
 // ## Days
 
 // The requests' own time adds up to less than one slot.
-fn play_day(seed: u64, steps: Int, has_upheavals: Bool) {
+fn play_day(seed: u64, steps: Int, has_upheavals: Bool, has_groups: Bool = false) {
   with_school(() => {
     var rng = random.new(seed), model = Model {}
     set_capacity(3)
@@ -393,7 +490,12 @@ fn play_day(seed: u64, steps: Int, has_upheavals: Bool) {
 
     for pupil in 0..3 {
       model.enroll(edit rng, pupil, town: pupil % 2)
-      model.call(edit rng, pupil)
+      model.call(edit rng, pupil, asks: not has_groups or pupil == 0)
+    }
+
+    if has_groups {
+      for group in 0..2 { model.set_members(group, [group, 2]) }
+      for lesson in 0..2 { model.assign(lesson, [lesson]) }
     }
 
     model.judge_plans()
@@ -402,6 +504,8 @@ fn play_day(seed: u64, steps: Int, has_upheavals: Bool) {
       pupil = rng.below(3)
       if model.devices[pupil].token is none {
         model.enroll(edit rng, pupil, town: rng.below(2))
+      } else if has_groups and rng.below(4) == 0 {
+        model.organize(edit rng, pupil)
       } else if has_upheavals and rng.below(3) == 0 {
         model.upheaval(edit rng, pupil)
       } else {
@@ -421,4 +525,9 @@ test "every plan is valid, the best there is, and reported as it is" (seed: u64)
 test "that holds through restarts, dropped lessons, slow uploads and moves" (seed: u64) {
   set_time_limit(120s)
   play_day(seed, steps: 48, has_upheavals: true)
+}
+
+test "that holds as teachers change groups and assignments" (seed: u64) {
+  set_time_limit(120s)
+  play_day(seed, steps: 48, has_upheavals: true, has_groups: true)
 }
