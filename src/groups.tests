@@ -1,6 +1,6 @@
 // These tests run the real main on a simulated network, disk and clock.
 import tasks
-import server/scenarios { close, move_clock, wait }
+import server/scenarios { close, move_clock, wait, write_bytes }
 import ./lessons
 import ./scenes {
   announce, enroll, fetch, get, got, join, listed, publish, set_capacity, span, teacher_token,
@@ -57,6 +57,21 @@ test "a pupil keeps her groups until she's removed, and they stay when they're e
     expect teach("REMOVE petro") == "OK"
     for pupil in ["olia", "petro"] { _ = enroll(pupil, "lviv") }
     expect all_groups() == ["7a pupils olia lessons -", "club pupils - lessons -"]
+  })
+}
+
+test "only a teacher's GROUP may be longer than other lines" {
+  with_class(() => {
+    longest = "GROUP 7a olia".pad_end(131_072, ' ')
+    expect teach(longest) == "OK 1"
+    (caller, line) = each(
+      ("teacher", longest + " "),
+      ("teacher", "GROUPS".pad_end(32_769, ' ')),
+      ("olia", longest),
+    )
+
+    reply = write_bytes(caller, "{line}\n", 1s)
+    expect reply.bytes() == "" and reply.is_closed()
   })
 }
 

@@ -15,6 +15,7 @@ import ./values { piece_size }
 
 const max_greeting_size = 1_024
 const max_line_size = 32_768
+const max_group_line_size = 131_072  // A group is set in one line, which may name every pupil.
 
 // One device mustn't fill the server. Each cut can leave a dead connection until the idle timeout,
 // so this is enough for one that comes back every 30 seconds.
@@ -71,7 +72,7 @@ fn answer_all(edit connection: Connection, caller: Greeting) {
   connection.send("OK\n")
   loop {
     connection.mark_idle()  // A shutdown doesn't wait for a connection that is between requests.
-    line = connection.read_line(max_line_size)
+    line = read_request(edit connection, caller)
     reply = answer(edit connection, caller, line) catch Rejection(reason) {
       // After :unknown, the client may be speaking another protocol, so its later lines mustn't
       // run.
@@ -80,6 +81,14 @@ fn answer_all(edit connection: Connection, caller: Greeting) {
     }
 
     connection.send(reply)
+  }
+}
+
+fn read_request(edit connection: Connection, caller: Greeting) -> List<u8> {
+  connection.read_line(max_line_size) catch :too_long {
+    is_group = caller is :teacher(_) and connection.buffered().starts_with("GROUP ")
+    if not is_group { fail listener.EndReason.too_long }
+    connection.read_line(max_group_line_size)
   }
 }
 
