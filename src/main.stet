@@ -20,6 +20,9 @@ data Options is cli.Cli {
   data: cli.File?,      // the folder that holds the school's data (data by default)
 }
 
+// A plan is saved in one change. With 200 lessons for each pupil, the largest takes about 90 MB.
+const store_options = saved_state.Options { max_change_bytes: 128 << 20 }
+
 fn serve(address: net.Address, teachers: config.Tokens) {
   commands.expire_saved_plan()
   has_listened = listener.serve(
@@ -40,7 +43,7 @@ fn main() {
   options = cli.read<Options>("lessons")
   teachers = config.tokens_from_env("TEACHER_TOKENS")
   data: Path = options.data?.path() else "data"
-  with saved_state.Store = saved_state_disk.open_in(database, data) {
+  with saved_state.Store = saved_state_disk.open_in(database, data, store_options) {
     database.upkeep().run(() => serve(options.listen, teachers))
   }
 }

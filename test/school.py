@@ -10,6 +10,7 @@ import time
 PORT = int(os.environ["PORT"])
 TEACHER_TOKEN = "0123456789abcdef0123456789abcdef"
 PIECE_SIZE = 65536
+LONGEST_LINE = 1 << 20  # A line of GROUPS may name every pupil and lesson.
 FIRST_HOUR = int(time.time()) // 3600
 
 
@@ -51,7 +52,9 @@ class Client:
     @classmethod
     async def open(cls, greeting=f"TEACHER {TEACHER_TOKEN}"):
         client = cls()
-        client.reader, client.writer = await asyncio.open_connection("127.0.0.1", PORT)
+        client.reader, client.writer = await asyncio.open_connection(
+            "127.0.0.1", PORT, limit=LONGEST_LINE
+        )
         await client.ok(greeting)
         return client
 
