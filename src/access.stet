@@ -1,4 +1,4 @@
-// Rule 7 of NOTES.md: what a pupil's request may change.
+// Rules 7 and 10 of NOTES.md: what a pupil's request may change.
 import sha256
 import server/marks
 import ./hours { Slot }
@@ -41,6 +41,7 @@ spec fn changes_only_own(before: State, after: State, pupil: Name) -> Bool {
 
 spec fn keeps_what_teachers_set(before: State, after: State) -> Bool {
   identical(after.lessons, before.lessons)
+    and identical(after.groups, before.groups)
     and identical(after.pieces, before.pieces)
     and identical(after.piece_digests, before.piece_digests)
     and identical(after.towns, before.towns)
@@ -48,6 +49,8 @@ spec fn keeps_what_teachers_set(before: State, after: State) -> Bool {
     and after.usual_capacity == before.usual_capacity
     and every name: Name {
       (was, now) = (before.pupils.row(name), after.pupils.row(name))
-      now?.town == was?.town and now?.token_digest == was?.token_digest
+      now?.town == was?.town
+        and now?.groups == was?.groups
+        and now?.token_digest == was?.token_digest
     }
 }

@@ -6,6 +6,22 @@ import ./values { Name }
 
 // Makes a group, or replaces its members. Returns how many it has.
 pub fn set_members(edit state: State, name: Name, pupils: [Name], now: Slot) -> Size {
+  claim if succeeds {
+    state.groups.row(name) is some(id) and every pupil: Name {
+      is_in(state, pupil, id) == pupils.has(pupil) and keeps_others(old state, state, pupil, id)
+    }
+  }
+
+  // A group keeps its number, and a new one doesn't take another's.
+  claim if succeeds {
+    match (old state).groups.row(name) {
+      some(id) => state.groups.row(name) == id
+      none => every other: Name { (old state).groups.row(other) != state.groups.row(name) }
+    }
+  }
+
+  claim identical(state.lessons, (old state).lessons) and only_regroups_pupils(old state, state)
+
   if pupils.any(pupil => not state.pupils.has(pupil)) { fail Rejection.missing }
   id = state.groups.get(name) else unused_id(state)
   members = Set.of(pupils)
@@ -17,18 +33,41 @@ pub fn set_members(edit state: State, name: Name, pupils: [Name], now: Slot) -> 
 
 // Removes a group and its assignments. It's no error if there's no such group.
 pub fn remove(edit state: State, name: Name) {
+  claim state.groups.row(name) is none
+  claim if (old state).groups.row(name) is some(id) {
+    every pupil: Name {
+      not is_in(state, pupil, id) and keeps_others(old state, state, pupil, id)
+    }
+  }
+
+  // Every lesson loses this group, and keeps its others.
+  claim every title: Name {
+    every id: GroupId {
+      is_given(state, title, id)
+        == (is_given(old state, title, id) and (old state).groups.row(name) != id)
+    }
+  }
+
+  claim only_regroups_pupils(old state, state) and only_regroups_lessons(old state, state)
+
   id = state.groups.get(name) else return
   state.groups.remove(name)
   regroup(edit state, id, Set())
-  for (title, lesson) in state.lessons.all().to_list() {
-    if not lesson.groups.has(id) { continue }
-    state.lessons.put(title, Lesson { ..lesson, groups: without(lesson.groups, id) })
-    state.ask_for_new_plan()
-  }
+  end_assignments(edit state, id)
 }
 
 // Replaces a lesson's groups. Returns how many pupils are in them.
 pub fn assign(edit state: State, name: Name, groups: [Name], now: Slot) -> Size {
+  claim if succeeds {
+    every id: GroupId {
+      is_given(state, name, id) == any group in groups { state.groups.row(group) == id }
+    }
+  }
+
+  claim every other: Name {
+    other == name or state.lessons.row(other) == (old state).lessons.row(other)
+  }
+
   was = state.lessons.get(name) else fail Rejection.missing
   if was.status is :dropping { fail Rejection.missing }
   ids = groups.map(group => state.groups.get(group) else fail Rejection.missing)
@@ -40,6 +79,10 @@ pub fn assign(edit state: State, name: Name, groups: [Name], now: Slot) -> Size 
 }
 
 fn unused_id(state: State) -> GroupId {
+  claim if succeeds {
+    every name: Name { state.groups.row(name) != result }
+  }
+
   used = state.groups.all().values()
   for number in 0..max_groups {
     id = GroupId(number)
@@ -50,11 +93,36 @@ fn unused_id(state: State) -> GroupId {
 }
 
 fn regroup(edit state: State, id: GroupId, members: Set<Name>) {
-  for (name, pupil) in state.pupils.all().to_list() {
+  names = state.pupils.all().keys()
+  for at, name in names {
+    invariant every done in 0..at { is_in(state, names[done], id) == members.has(names[done]) }
+    invariant every other: Name { keeps_others(old state, state, other, id) }
+    invariant only_regroups_pupils(old state, state)
+
+    pupil = state.pupils.get(name) else panic("it was just listed")
     if pupil.groups.has(id) == members.has(name) { continue }
     groups = if members.has(name) { pupil.groups + [id] } else { without(pupil.groups, id) }
     state.pupils.put(name, Pupil { ..pupil, groups })
     if pupil.call is not none { state.ask_for_new_plan() }
+  }
+}
+
+fn end_assignments(edit state: State, id: GroupId) {
+  names = state.lessons.all().keys()
+  for at, name in names {
+    invariant every done in 0..at { not is_given(state, names[done], id) }
+    invariant every title: Name {
+      every other: GroupId {
+        other == id or is_given(state, title, other) == is_given(old state, title, other)
+      }
+    }
+
+    invariant only_regroups_lessons(old state, state)
+
+    lesson = state.lessons.get(name) else panic("it was just listed")
+    if not lesson.groups.has(id) { continue }
+    state.lessons.put(name, Lesson { ..lesson, groups: without(lesson.groups, id) })
+    state.ask_for_new_plan()
   }
 }
 
@@ -86,4 +154,44 @@ pub fn lesson_overloads(state: State, was: Lesson, lesson: Lesson, now: Slot) ->
       and not had_it
       and pupil.assigned_among(coming).size >= max_assigned_per_pupil
   })
+}
+
+// ## For claims
+
+spec fn is_in(state: State, pupil: Name, id: GroupId) -> Bool {
+  state.pupils.row(pupil) is some(row) and row.groups.has(id)
+}
+
+spec fn is_given(state: State, lesson: Name, id: GroupId) -> Bool {
+  state.lessons.row(lesson) is some(row) and row.groups.has(id)
+}
+
+// The pupil has joined or left no group but this one.
+spec fn keeps_others(before: State, after: State, pupil: Name, id: GroupId) -> Bool {
+  every other: GroupId {
+    other == id or is_in(after, pupil, other) == is_in(before, pupil, other)
+  }
+}
+
+// Pupils differ only in their groups, and that calls for a new plan unless they've never called.
+spec fn only_regroups_pupils(before: State, after: State) -> Bool {
+  after.revision >= before.revision and every name: Name {
+    (was, now) = (before.pupils.row(name), after.pupils.row(name))
+    now?.town == was?.town
+      and now?.token_digest == was?.token_digest
+      and now?.call == was?.call
+      and (now?.groups == was?.groups or now?.call is none or after.revision > before.revision)
+  }
+}
+
+// Lessons differ only in their groups, and that calls for a new plan.
+spec fn only_regroups_lessons(before: State, after: State) -> Bool {
+  after.revision >= before.revision and every name: Name {
+    (was, now) = (before.lessons.row(name), after.lessons.row(name))
+    now?.size == was?.size
+      and now?.digest == was?.digest
+      and now?.due == was?.due
+      and now?.status == was?.status
+      and (now?.groups == was?.groups or after.revision > before.revision)
+  }
 }

@@ -23,6 +23,7 @@ pub fn announce(
   claim if succeeds {
     state.lessons.row(name) is some(saved)
       and (saved.size, saved.digest, saved.due) == (size, digest, due)
+      and saved.groups == ((old state).lessons.row(name)?.groups else [])
   }
 
   if state.lessons.get(name) is some(lesson) {

@@ -139,6 +139,10 @@ fn demand_of(
   var limits = limits_of(call, state.cuts(pupil.town), now)
   limits[0] = state.line(name).meter.left(limits[0], now)
   needed = call.lessons + pupil.assigned_among(open_lessons)
+  prove every lesson: Name {
+    (needed.has(lesson) and open_lessons.has(lesson)) == is_in_time(state, pupil, lesson, now.hour)
+  }
+
   wanted = downloads_of(state, name, needed, open_lessons)
 
   // Nobody has declared an hour past the horizon, so a later deadline is as good as that one.

@@ -11,6 +11,9 @@ import ./values { Name, Rate }
 pub fn enroll(edit state: State, name: Name, town: Name, token: Str) {
   claim if succeeds { state.pupils.row(name)?.token_digest == sha256.sha256(token) }
   claim if succeeds { state.pupils.row(name)?.town == town }
+  claim if succeeds {
+    state.pupils.row(name)?.groups == ((old state).pupils.row(name)?.groups else [])
+  }
 
   token_digest = sha256.sha256(token)
   if state.pupils.get(name) is some(pupil) {

@@ -4,7 +4,7 @@ import server/store
 import ./hours { Hour, Slot }
 import ./meter { Meter }
 import ./spelling { town_key }
-import ./terms { is_cut, lists }
+import ./terms { is_assigned, is_cut, lists }
 import ./timetable { finishes_if_any_can, is_sound, stored_timetable }
 import ./values { Digest, LessonSize, Name, piece_size, Rate }
 
@@ -72,10 +72,18 @@ pub type LessonStatus = uploading(stored: Size, hash_state: List<u8>) | ready | 
 
 pub fn Lesson.piece_count(self) -> Size { @size.ceil_div(piece_size) }
 
-pub fn Lesson.is_assigned_to(self, pupil: Pupil) -> Bool { @groups.any(id => pupil.groups.has(id)) }
+pub fn Lesson.is_assigned_to(self, pupil: Pupil) -> Bool {
+  claim result == is_assigned(self, pupil)
+
+  @groups.any(id => pupil.groups.has(id))
+}
 
 // Those of these lessons that are assigned to the pupil.
 pub fn Pupil.assigned_among(self, lessons: Map<Name, Lesson>) -> List<Name> {
+  claim every name: Name {
+    result.has(name) == (lessons.get(name) is some(lesson) and is_assigned(lesson, self))
+  }
+
   var names = List<Name>()
   if @groups.is_empty() { return names }
   for name, lesson in lessons {
