@@ -1,10 +1,10 @@
 # Lessons Between Power Cuts
 
 A TCP server that schedules pupils' lesson downloads around their hours of electricity. Each device
-says when it expects to be online, how fast it is and which lessons it needs. The server shares out
-the school's line as a maximum flow, moves flexible pupils aside for those with only one chance, and
-serves checked pieces at the times it handed out. It replans when anything changes or a time is
-missed, and teachers can see who will be short before class.
+says when it expects to be online, how fast it is and which lessons it needs, and teachers can assign
+more to groups of pupils. The server shares out the school's line as a maximum flow, moves flexible
+pupils aside for those with only one chance, and serves checked pieces at the times it handed out. It
+replans when anything changes or a time is missed, and teachers can see who will be short before class.
 
 ## Running it
 
@@ -37,7 +37,7 @@ the words), and a listing is `OK n` and then n lines. The first line has to be `
   apostrophes `'`, `’` and `ʼ`. Any other difference makes another town, such as a missing apostrophe,
   a Latin `C` for a Cyrillic `С`, `SS` for `ß`, or an accent that's typed as a character of its own. So
   check the count that `CUTS` gives. Turkish `ı` and `İ` count as `i`, so two towns that differ only by
-  that dot share a timetable. Pupils' and lessons' names are matched exactly.
+  that dot share a timetable. Pupils', groups' and lessons' names are matched exactly.
 
 | A device sends | The reply |
 |-|-|
@@ -60,14 +60,28 @@ minutes while it has power, and after `ERR busy`.
 | `CUTS town spans` | `OK n`, the pupils who live there. This replaces the town's power cut timetable, under every spelling |
 | `LESSON name size hash hour` | `OK n`, the pieces stored. It's due by the start of that hour. Repeat it to resume an upload or to change the hour |
 | `PUT name index size`, and the bytes | `OK n`. Pieces count from 0. After `ERR damaged`, start again |
-| `SHORT` | A listing of `lesson due hour pupils n`, for each coming lesson that someone who asked for it may be short of |
+| `GROUP group pupils` | `OK n`, the members. This makes a group or replaces its members, and `GROUP group -` removes it and its assignments |
+| `ASSIGN lesson groups` | `OK n`, the different pupils in them. This replaces the lesson's groups. It may be partly uploaded, or already due |
+| `GROUPS` | A listing of `group pupils list lessons list`, with the lessons that aren't yet due, all in order of names |
+| `SHORT` | A listing of `lesson due hour pupils n`, for each coming lesson that someone who needs it may be short of |
 | `SHORT lesson` | A listing of `pupil confirmed n planned n short n missed n`, or `pupil silent` for one who has never called |
 | `PUPILS` | A listing of `pupil town called hour missed n`, with each town as it was typed |
 | `LESSONS`, `DROP lesson`, `REMOVE pupil` | The listing above, or `OK` |
 
-Both forms of `SHORT` take in a pupil who asked for the lesson and hasn't confirmed all of it, if a
+A pupil **needs** the lessons that their device last asked for, and those assigned to any group that
+they're in now. Both kinds are planned, ranked and served alike, by the hours and speed of the last
+call, and no `CALL` takes an assignment away. `PLAN` lists them together by name, but once a lesson is
+due it stays there only if it was asked for. A pupil who has never called has an empty plan.
+
+A name that's repeated in a list counts once, and an unknown one in `GROUP` or `ASSIGN` gets
+`ERR missing`. `REMOVE` takes a pupil out of every group, and the groups stay, even if they're empty.
+`DROP` ends a lesson's assignments. Repeating `ENROLL` or `LESSON` keeps the pupil's or lesson's groups.
+
+Both forms of `SHORT` take in a pupil who needs the lesson and hasn't confirmed all of it, if a
 piece has no place, or their `missed` is 1 or more, or the lesson is due by the end of this hour. So
-a line may say `short 0`. Plain `SHORT` doesn't count the silent.
+a line may say `short 0`. If a lesson has groups, a pupil who has never called is `silent` only if
+it's assigned to them and they haven't confirmed all of it, and plain `SHORT` counts them. If it has
+none, everyone who has never called is `silent`, and plain `SHORT` doesn't count them.
 
 The server hangs up after a rejected first line, `ERR unknown`, `ERR denied` or `ERR down`. After
 `ERR down` or no reply, the request may or may not have been saved, and it's safe to send it again.
@@ -87,9 +101,11 @@ keeps its places until the next plan, for five minutes at most. A pupil's pieces
 deadline and then of name, so a hopeless lesson's few pieces may come first.
 
 ## Limits
-- A school may have 2,000 pupils with 100 lessons each, and 10,000 lessons of up to 1 GiB. A name may
-  take 64 bytes. At the largest size, a new plan holds up other requests for a second or two, and
-  for several seconds if the school's capacity is close to what's asked for.
+- A school may have 2,000 pupils, 200 groups, and 10,000 lessons of up to 1 GiB. A name may take 64
+  bytes. At the largest size, a new plan holds up other requests for a second or two, and for several
+  seconds if the school's capacity is close to what's needed.
+- A pupil may ask for 100 lessons, and be assigned 100 more that aren't yet due. A `GROUP`, `ASSIGN` or
+  `LESSON` that would pass that, or the limit on groups, gets `ERR full` and changes nothing.
 - A device may have 32 connections. In an hour, it may `CALL` 120 times, and `GET` 120 times without
   having confirmed its last piece. Past a limit it gets `ERR busy`. A new token starts afresh.
 - `GOT` and `LESSONS` aren't limited. Each `GOT` of a piece from a friend calls for a new plan, so at
@@ -97,8 +113,9 @@ deadline and then of name, so a hopeless lesson's few pieces may come first.
   `LESSONS` reply may be 1.7 MB, and doesn't count against the school's capacity.
 - Hours are whole. A lesson for a class at 08:30 has to be due at 08:00, and a device with power for
   half of an hour has to leave that hour out, or state a lower speed.
-- Teachers can't assign lessons yet. A pupil whose device has called, but never asked for a lesson,
-  isn't shown as short of it. `PUPILS` shows when each last called.
+- A pupil whose device has called isn't shown as short of a lesson that's neither asked for nor
+  assigned. `PUPILS` shows when each last called.
+- Once a group has been made, a release from before groups may refuse to open the data.
 - If the server's clock is set back to an earlier hour, each pupil's count of sent pieces starts
   again. The school's counts stay with the hours that the wrong clock named, so a plan books such an
   hour in full, and finds it partly used only when it comes.
@@ -110,11 +127,12 @@ The numbers are those of the rules in NOTES.md. The proofs take the store's word
 and changes work, and they're about requests that don't panic. One that panics is dropped, and the
 change that it was making isn't saved.
 
-**Checked on every plan, by checks that are proved (1 to 3).** The search itself isn't proved, and a
-plan that failed a check wouldn't be saved. The way from the stored calls, cuts, capacities and
-progress to the solver, and back to the stored appointments, is proved. So when a plan is saved:
-- it books the rest of every lesson that's asked for, uploaded and not yet due, if any timetable for
-  the next 14 days can.
+**Checked on every plan, by checks that are proved (1 to 3, 9).** The search itself isn't proved, and a
+plan that failed a check wouldn't be saved. The way from the stored calls, assignments, cuts,
+capacities and progress to the solver, and back to the stored appointments, is proved. So when a plan
+is saved:
+- it books each pupil who has called the rest of every lesson that they asked for or are assigned, and
+  that's uploaded and not yet due, if any timetable for the next 14 days can.
 - each appointment is in an hour that the device listed, outside its town's cuts under any
   spelling, and before the lesson is due.
 - no hour has more than is left of the pupil's speed, or of the school's capacity.
@@ -128,10 +146,11 @@ appointments by a proof.
 - (1 to 3) A list of spans stands for exactly its hours that aren't over. A call, a town, a cut, a
   capacity and a deadline are stored as they're given. `CUTS` leaves no timetable under another
   spelling of its town, and changes no other town's.
-- (1 to 3) Any change to a call, a caller's town, a cut, a capacity, an uploaded lesson or a pupil's
-  progress calls for a new plan, apart from confirming the piece that the plan already expects.
-- (2, 3) Even if the plan is out of date, a piece is sent only while the pupil has power, before the
-  lesson is due, and within that hour's speed and capacity. If the plan is from these five minutes,
+- (1 to 3, 9) Any change to a call, a caller's town or groups, a cut, a capacity, an uploaded lesson or
+  its groups, or a pupil's progress calls for a new plan, apart from confirming the piece that the
+  plan already expects.
+- (2, 3) Even if the plan is out of date, a piece is sent only while the pupil has power and needs
+  the lesson, before it's due, and within that hour's speed and capacity. If the plan is from these five minutes,
   its first appointment is for now and no piece is unconfirmed, then `GET` is refused a piece only
   for one of those reasons, or because the pupil no longer needs it or it's no longer uploaded.
 - (3) A piece that's sent comes off the pupil's appointments for that hour. `WAIT` names the first of
@@ -140,19 +159,23 @@ appointments by a proof.
   No request lowers the school's count for an hour, or a pupil's, except by removing the pupil. A
   pupil's count is kept only for their latest hour, so it starts again if the server's clock is set
   back to an earlier one.
-- (4) A `GOT` with the right hash, for the next piece of an uploaded lesson, is recorded. No request
+- (4, 10) A `GOT` with the right hash, for the next piece of an uploaded lesson, is recorded. No request
   lowers a pupil's count of confirmed pieces, except by removing the pupil or the lesson.
 - (5) The hash on record is that of the bytes that the teacher sent, and it stays fixed from the end
   of the upload until the lesson is dropped. The piece that's sent is the pupil's next, and has it.
-- (6) `SHORT lesson` picks exactly the pupils who have never called, or who asked for the lesson and
-  have a piece that's not confirmed, on its way or booked. It also picks those who asked and haven't
-  confirmed it all, if their `missed` is 1 or more, or from an hour before it's due.
+- (6) `SHORT lesson` picks exactly the pupils that "The protocol" says it does. From an hour before a
+  lesson is due, that includes everyone who asked for it or is assigned it and hasn't confirmed it
+  all, even if they've never called.
 - (6) `PLAN`, `SHORT` and `PUPILS` bring the plan up to date first. A new plan counts a piece as on
   its way only if it was sent in the last ten minutes, even if the clock has been set back.
-- (7) A pupil's request succeeds only with their current token. It changes no other pupil's call,
-  progress or count, and nothing that a teacher set. It may cause a new plan, which can move others.
+- (7, 10) A pupil's request succeeds only with their current token. It changes no other pupil's call,
+  progress or count, and nothing that a teacher set, including groups and assignments. It may cause a
+  new plan, which can move others.
 - (7) A teacher's request is run only after the library has accepted a teacher's token.
 - (7) Enrolling stores nothing of a token but its hash.
+- (9) A `GROUP` that's accepted leaves exactly its pupils in the group, and such an `ASSIGN` leaves the
+  lesson exactly its groups. A removed group is taken from every pupil and lesson. Repeating `ENROLL`
+  or `LESSON` keeps their groups.
 
 **Only tested.**
 - Reading requests and wording replies, including the line before a piece's bytes.
@@ -162,20 +185,23 @@ appointments by a proof.
 - Turning the clock's time into an hour, and that a pupil's appointments are stored in order.
 - A device's limits on connections, calls and lost pieces. It's proved that a request goes through
   the step that gathers changes before it makes a plan, but that step's pause is only measured.
-- Plain `SHORT`, `PUPILS`, `missed`, and how little is moved.
+- When `GROUP` and `ASSIGN` are refused, their counts, and the limits on groups and assigned lessons.
+- That one group's changes never reach another's, and that `DROP` ends a lesson's assignments.
+- Which lessons `PLAN` lists, `GROUPS`, plain `SHORT`, `PUPILS`, `missed`, and how little is moved.
 - (8) Who goes short, and that a hopeless download costs no other a piece.
 - Checking a whole upload against its hash.
 - That no reply depends on a token, apart from signing in and `ENROLL`'s, and that none is logged.
 - Races, crashes, disk faults and the largest sizes.
 
 An independent model judges every plan and report through random school days, which include
-restarts, dropped lessons, unfinished uploads, and pupils who move or are removed.
+restarts, dropped lessons, unfinished uploads, changing groups, and pupils who move or are removed.
 
 ## The code
 - **allocation** says what a valid plan is, **flow** finds the best, and **bottleneck** shows that it is.
 - **planning** connects those to the stored **state**, and **meter** says what's left of an hour.
 - **spelling** says which names are one town.
-- **delivery**, **lessons**, **pupils**, **supply** and **reports** do the requests' work on that state.
+- **delivery**, **groups**, **lessons**, **pupils**, **supply** and **reports** do the requests' work
+  on that state.
 - **terms** and **timetable** put the rules in terms of that state, and **planning_proofs** ties them
   to the solver's.
 - **access** and **secrecy** prove what a pupil may change, and what's kept of a token.
