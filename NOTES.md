@@ -1,7 +1,8 @@
 # Notes
 
 ## Open questions
-None.
+- May `AGAIN` take a place from a hopeless download? For now it never costs any download a piece, so
+  one that fills the school's line keeps `AGAIN` at `ERR busy` until a teacher makes room.
 
 ## Rules that always hold
 1. If our hours and speeds allow all of us to have our lessons on time, the plan does that.
@@ -18,6 +19,8 @@ None.
    is judged each time that a plan is made.
 9. A lesson that's assigned to me is planned as if I'd asked for it, whatever my device asks for.
 10. Only teachers change groups and assignments, and that never costs me a confirmed piece.
+11. The piece that I get again is the very one that I confirmed.
+12. Asking again never changes how many pieces I've confirmed.
 
 ## Other rules
 - A lesson's last piece counts as a whole one against speeds and capacities, however short it is.
@@ -36,10 +39,16 @@ None.
 - A piece that's sent uses up its place, even if it's lost. It gets another place when the device
   asks again without confirming it, or after five to ten minutes.
 - `GOT` works at any time, for the next piece of any uploaded lesson, even one got from a friend.
+- A piece that's sent again uses a place in the current hour, on the school's line and on the pupil's.
+  So by rules 2 and 3, `AGAIN` gets `ERR busy` during a cut, in an hour that the last call left out,
+  before the first call, and once the hour's speed or capacity is used up.
+- If the hour's remaining places are all booked, `AGAIN` puts off one booked piece to the earliest
+  later hour that suits its pupil and has room. It tries the asker's own first, and then the others' in
+  order of names. It makes no chain of moves, so if no piece can simply wait, it gets `ERR busy`.
 - `missed` counts the calling times that ended with nothing fetched, since the pupil last fetched.
   It goes by the last plan that was made, even if the lesson has since come from a friend.
-- Confirmed pieces are forgotten only with their pupil or their lesson. For a device that has lost
-  its files, remove the pupil and enroll them again.
+- Confirmed pieces are forgotten only with their pupil or their lesson. A device that has lost some
+  fetches them with `AGAIN`. To have them all planned afresh, remove the pupil and enroll them again.
 - If a `DROP` is cut short, the lesson isn't served, and its name is taken until `DROP` is repeated.
   Its assignments have already ended, and `ASSIGN` answers `ERR missing`.
 - A lesson whose groups are all empty still has groups, so nobody is listed as `silent` for it.
