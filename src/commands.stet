@@ -19,6 +19,7 @@ import ./rejection { Rejection }
 import ./reports
 import ./state { database, State }
 import ./supply
+import ./values { Name }
 
 // Each call can cost a new plan, so one faulty device mustn't make them without end.
 const call_rate = rate.Rate { name: "calls", n: 120, per: 1h }
@@ -120,10 +121,14 @@ pub fn run_for_pupil(credentials: Credentials, request: PupilRequest) -> List<u8
   claim before change_as_pupil(used, _) { used == credentials }
   claim if succeeds { pupils.sign_in(credentials: credentials) returned _ }
   claim before reply_with(next) {
-    any next_piece_for(_) returned found { identical(found, next) }
+    if request is :again(..) {
+      any piece_again_for(_, _, _) returned found { identical(found, next) }
+    } else {
+      any next_piece_for(_) returned found { identical(found, next) }
+    }
   }
 
-  claim if succeeds and request is :get {
+  claim if succeeds and request is :get | :again(..) {
     any reply_with(_) returned reply { identical(reply, result) }
   }
 
@@ -145,6 +150,7 @@ pub fn run_for_pupil(credentials: Credentials, request: PupilRequest) -> List<u8
 
       "OK {confirmed}\n".into_bytes()
     }
+    :again(lesson, index) => reply_with(piece_again_for(credentials, lesson, index))
     :list_lessons => {
       state = database.state()
       _ = pupils.sign_in(state, credentials)
@@ -188,6 +194,20 @@ fn next_piece_for(credentials: Credentials) -> Delivery {
       :outdated => {}  // The next turn waits for the new plan.
     }
   }
+}
+
+fn piece_again_for(credentials: Credentials, lesson: Name, index: Size) -> Delivery {
+  // A change that fails throws away the plan that it made, so refuse what we can beforehand.
+  check_confirmed(credentials, lesson, index)
+  with_fresh_plan_as_pupil(credentials, (state, device, now) => {
+    delivery.send_again(edit state, device, lesson, index, now)
+  }) else fail Rejection.busy
+}
+
+fn check_confirmed(credentials: Credentials, lesson: Name, index: Size) {
+  state = database.state()
+  device = pupils.sign_in(state, credentials)
+  delivery.check_confirmed(state, device, lesson, index, Slot.at(Clock.now()))
 }
 
 fn reply_with(next: Delivery) -> List<u8> {

@@ -3,6 +3,7 @@
 import sha256
 import ./hours { Hour, Slot }
 import ./meter { Meter }
+import ./places
 import ./pupils { Device }
 import ./rejection { Rejection }
 import ./state { InFlight, Line, State }
@@ -96,18 +97,47 @@ fn send(edit state: State, device: Device, lesson: Name, now: Slot) -> Delivery 
 
   claim result is :piece(..) and is_accounted_for(old state, state, device, result, now)
 
-  index = state.confirmed(device.name, lesson)
+  piece = stored_piece(state, lesson, state.confirmed(device.name, lesson))
+  count_fetch(edit state, device, InFlight { lesson, since: now }, now)
+  piece
+}
+
+// Sends a confirmed piece again, or returns none if this hour has no place for it. The plan has to
+// be from this slot.
+pub fn send_again(
+  edit state: State,
+  device: Device,
+  lesson: Name,
+  index: Size,
+  now: Slot,
+) -> Delivery? {
+  check_confirmed(state, device, lesson, index, now)
+  if not places.has_spare(state, device, now) { return none }
+
+  count_fetch(edit state, device, state.line(device.name).in_flight, now)
+  stored_piece(state, lesson, index)
+}
+
+// Fails unless the pupil has confirmed this piece, and its lesson is still being served.
+pub fn check_confirmed(state: State, device: Device, name: Name, index: Size, now: Slot) {
+  lesson = state.lessons.get(name) else fail Rejection.missing
+  if lesson.status is not :ready or lesson.due <= now.hour { fail Rejection.missing }
+  if index >= lesson.piece_count() { fail Rejection.bad }
+  if index >= state.confirmed(device.name, name) { fail Rejection.order }
+}
+
+fn stored_piece(state: State, lesson: Name, index: Size) -> Delivery {
   piece = state.pieces.get((lesson, index)) else panic("a ready lesson has every piece")
   digest = state.piece_digests.get((lesson, index)) else panic("every piece has a digest")
   if sha256.sha256(piece.bytes) != digest { panic("a stored piece has changed since its upload") }
-
-  state.sent.put(now.hour, state.meter(now.hour).plus_one(now))
-  state.lines.put(device.name, Line {
-    meter: state.line(device.name).meter.plus_one(now),
-    in_flight: InFlight { lesson, since: now },
-  })
-
   :piece(lesson, index, digest, piece.bytes)
+}
+
+// Counts a piece for the school and for the pupil, which clears their missed calling times.
+fn count_fetch(edit state: State, device: Device, in_flight: InFlight?, now: Slot) {
+  state.sent.put(now.hour, state.meter(now.hour).plus_one(now))
+  meter = state.line(device.name).meter.plus_one(now)
+  state.lines.put(device.name, Line { meter, in_flight })
 }
 
 // Returns how many of the lesson's pieces are now confirmed. This needs no appointment, and is safe

@@ -114,3 +114,20 @@ test "a piece that has changed on the disk isn't sent" {
 
   expect not was_sent
 }
+
+test "a piece that has changed on the disk since it was confirmed isn't sent again" {
+  sim.allow_panics(1)
+  var state = planned_school()
+  confirm_art(edit state, 0)
+  planning.replan(edit state, nine)
+  is_damaged = each(false, true)
+  if is_damaged { state.pieces.put(("art", 0), Piece { bytes: art_piece(1) }) }
+  was_sent = tasks.isolated(() => {
+    var draft = copy state
+    send_again(edit draft, device_of(draft, "ann"), "art", 0, nine) is not none
+  }) catch _ {
+    false
+  }
+
+  expect was_sent == not is_damaged
+}

@@ -249,8 +249,10 @@ test "a token is good for one pupil, until it's replaced" {
     expect send("bo", "CAPACITY 0") == "ERR unknown"
 
     _ = enroll("ann", "sumy")
-    expect send("ann", each("PLAN", "LESSONS", "CALL 1 - -", "GET", "GOT maths 0 {hash_of("")}"))
-      == "ERR denied"
+    expect send(
+      "ann",
+      each("PLAN", "LESSONS", "CALL 1 - -", "GET", "GOT maths 0 {hash_of("")}", "AGAIN maths 0"),
+    ) == "ERR denied"
   })
 }
 

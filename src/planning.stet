@@ -108,7 +108,7 @@ fn problem_of(state: State, now: Slot) -> (Problem, List<List<Name>>) {
   (Problem { room: room_of(state, now), demands }, lessons)
 }
 
-fn room_of(state: State, now: Slot) -> List<Size> {
+pub fn room_of(state: State, now: Slot) -> List<Size> {
   claim result.size == horizon
   claim every ahead in 0..horizon { result[ahead] == room_in(state, now.hour + ahead, now) }
 
@@ -200,7 +200,7 @@ fn downloads_of(
 }
 
 // What a pupil can take in each whole hour, from the current one on.
-fn limits_of(call: Call, cuts: [Hour], now: Slot) -> List<Size> {
+pub fn limits_of(call: Call, cuts: [Hour], now: Slot) -> List<Size> {
   claim result.size == horizon
   claim every at in 0..horizon {
     result[at]
@@ -223,7 +223,7 @@ fn limits_of(call: Call, cuts: [Hour], now: Slot) -> List<Size> {
   limits
 }
 
-fn by_hour(appointments: [Appointment], now: Slot) -> List<Size> {
+pub fn by_hour(appointments: [Appointment], now: Slot) -> List<Size> {
   var pieces = List.filled(horizon, Size(0))
   for appointment in appointments {
     if now.hours_until(appointment.hour) is some(at) { pieces[at] += appointment.pieces }

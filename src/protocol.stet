@@ -33,6 +33,7 @@ pub type PupilRequest =
   | show_plan
   | get
   | confirm(lesson: Name, index: Size, digest: Digest)
+  | again(lesson: Name, index: Size)
   | list_lessons
 
 pub fn parse_greeting(line: [u8]) -> Greeting {
@@ -82,6 +83,7 @@ pub fn parse_pupil_request(line: [u8]) -> PupilRequest {
     ["GET"] => :get
     ["GOT", lesson, index, digest] =>
       :confirm(parse_name(lesson), parse_number(index), parse_digest(digest))
+    ["AGAIN", lesson, index] => :again(parse_name(lesson), parse_number(index))
     ["LESSONS"] => :list_lessons
     else => fail Rejection.unknown
   }

@@ -5,12 +5,25 @@ test "each line is read or rejected, and none panics" (command: Command, argumen
   _ = parse_pupil_request(line) catch _ {}
 }
 
-type Command = pupil | enroll | lesson | put | capacity | cuts | group | assign | short | call | got
+type Command =
+  | pupil
+  | enroll
+  | lesson
+  | put
+  | capacity
+  | cuts
+  | group
+  | assign
+  | short
+  | call
+  | got
+  | again
 
 test "a number that's too large is rejected" {
   huge = "9".repeat(each(19, 30))
   expect parse_teacher_request("CAPACITY {huge}") fails :bad
   expect parse_pupil_request("GOT art {huge} {"0".repeat(64)}") fails :bad
+  expect parse_pupil_request("AGAIN art {huge}") fails :bad
 }
 
 test "a span needs two hours, in order" {

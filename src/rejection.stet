@@ -5,8 +5,8 @@ pub type Rejection =
   | bad      // An argument is malformed or out of range.
   | missing  // There's no such lesson, pupil or group.
   | exists   // A different lesson already has that name.
-  | order    // An earlier piece has to come first.
+  | order    // An earlier piece has to come first, or this one hasn't been confirmed.
   | damaged  // The bytes don't match their hash.
   | far      // An hour is more than 14 days ahead.
-  | busy     // The device has called or lost pieces too often, or has too many connections.
+  | busy     // The device is past one of its limits, or a piece can't be sent again just now.
   | full     // There would be too many pupils, towns, lessons, groups or assigned lessons.

@@ -48,6 +48,8 @@ fn pupil_requests() -> List<Text> {
     "GOT art 0 {hash_of("")}",
     "GOT art 0 {hash_of(piece_of("art", 0, 1))}",
     "GOT ann 0 {hash_of("")}",
+    "AGAIN art 0",
+    "AGAIN ann 0",
     "PLAN",
   ]
 }

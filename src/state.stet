@@ -150,7 +150,7 @@ pub State is saved_state.Stored {
     sends_fairly = after.lines.all_changes(before.lines, (name, was, now) => {
       pupil = after.pupils.get(name) else return true
       (earlier, later) = (was else Line {}, now else Line {})
-      later.meter == earlier.meter or may_have_carried(after, pupil, earlier, later, hour)
+      later.meter == earlier.meter or may_have_carried(after, name, pupil, earlier, later, hour)
     })
 
     kept_sends_fairly =
@@ -182,14 +182,29 @@ pub State is saved_state.Stored {
 }
 
 // Whether a pupil's line could take one more piece in this hour, and has counted it.
-inline fn may_have_carried(state: State, pupil: Pupil, was: Line, now: Line, hour: Hour) -> Bool {
+inline fn may_have_carried(
+  state: State,
+  name: Name,
+  pupil: Pupil,
+  was: Line,
+  now: Line,
+  hour: Hour,
+) -> Bool {
   call = pupil.call else return false
-  piece = now.in_flight else return false
-  lesson = state.lessons.get(piece.lesson) else return false
   was.meter.sent_in(hour) + 1 == now.meter.sent_in(hour) <= call.speed
     and call.online.has(hour)
     and not state.cuts(pupil.town).has(hour)
-    and hour < lesson.due
+    and ((now.in_flight is some(piece) and is_coming(state, piece.lesson, hour))
+      or (now.in_flight == was.in_flight and has_piece_to_repeat(state, name, hour)))
+}
+
+fn is_coming(state: State, name: Name, hour: Hour) -> Bool {
+  state.lessons.get(name) is some(lesson) and hour < lesson.due
+}
+
+// A piece that's sent again isn't in flight, so its line doesn't say which lesson it's from.
+fn has_piece_to_repeat(state: State, pupil: Name, hour: Hour) -> Bool {
+  state.progress.all().under(pupil).keys().any(key => is_coming(state, key.1, hour))
 }
 
 // Whether a plan that was made before a change still has the right hours, speeds and needs.

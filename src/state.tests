@@ -66,7 +66,7 @@ test "a pupil's count goes up by one at a time, and is never wound back" {
 type Obstacle = offline | cut | respelled_cut | too_slow | too_late
 
 test "a piece can't go to a pupil who has no power, speed or time for it" {
-  obstacle = each(Obstacle.all)
+  (obstacle, is_sent_again) = (each(Obstacle.all), each(false, true))
   expect not is_allowed(state => {
     match obstacle {
       :offline => set_call(edit state, 2, [8])
@@ -76,7 +76,17 @@ test "a piece can't go to a pupil who has no power, speed or time for it" {
       :too_late => state.lessons.put("art", Lesson { ..art(), due: 7 })
     }
 
-    send_to_ann(edit state, 2)
+    if is_sent_again { send_again_to_ann(edit state) } else { send_to_ann(edit state, 2) }
+  })
+}
+
+fn send_again_to_ann(edit state: State) { state.lines.put("ann", Line { meter: sent_at_seven(2) }) }
+
+test "a piece that needs no confirmation goes only to a pupil who has confirmed one" {
+  expect is_allowed(state => send_again_to_ann(edit state))
+  expect not is_allowed(state => {
+    state.pupils.put("bo", ann())
+    state.lines.put("bo", Line { meter: sent_at_seven(1) })
   })
 }
 

@@ -1,0 +1,209 @@
+// Fetching a confirmed piece again, through the protocol.
+import tasks
+import server/scenarios { close, move_clock }
+import ./scenes {
+  announce, at, hash_of, join, listed, publish, put, restart_after_crash, send, set_capacity, span,
+  times, with_school,
+}
+
+with scenarios
+
+// "maths" has 200,000 bytes.
+fn piece(index: Int) -> Text {
+  "{index}".pad_end(if index == 3 { 3_392 } else { 65_536 }, '.')
+}
+
+fn piece_reply(index: Int) -> Text {
+  "PIECE maths {index} {piece(index).size} {hash_of(piece(index))}\n{piece(index)}"
+}
+
+fn announce_maths(due: Int) -> Text {
+  whole = List.filled_by(4, index => piece(index)).join("")
+  send("teacher", "LESSON maths 200000 {hash_of(whole)} {at(due)}")
+}
+
+fn publish_maths(due: Int) {
+  expect announce_maths(due) == "OK 0"
+  for index in 0..4 { expect put("maths", index, piece(index)) == "OK {index + 1}" }
+}
+
+// It's 06:00, and Olia has called for maths, which is due at 10:00. The scene is given her token.
+fn with_olia(scene: fn(Str)) {
+  with_school(() => {
+    move_clock(-3h)
+    set_capacity(1_000)
+    publish_maths(due: 10)
+    token = join("olia")
+    _ = join("petro")
+    _ = times("olia", "CALL 500 maths {span(6, 12)}")
+    scene(token)
+  })
+}
+
+fn confirm(pupil: Str, index: Int) {
+  expect send(pupil, "GOT maths {index} {hash_of(piece(index))}") == "OK {index + 1}"
+}
+
+fn fetch_first(count: Int) {
+  for index in 0..count {
+    expect send("olia", "GET") == piece_reply(index)
+    confirm("olia", index)
+  }
+}
+
+fn again(index: Int) -> Text { send("olia", "AGAIN maths {index}") }
+
+test "a confirmed piece is sent again, and stays confirmed" {
+  with_olia(_ => {
+    fetch_first(4)
+    for index in [1, 1, 3] { expect again(index) == piece_reply(index) }
+    expect listed("olia", "PLAN") == ["lesson maths confirmed 4 planned 0 short 0"]
+    expect send("olia", "GET") == "WAIT -"
+    expect listed("teacher", "SHORT maths") == ["petro silent"]
+  })
+}
+
+test "a piece that's on its way isn't sent again, and stays on its way" {
+  with_olia(_ => {
+    fetch_first(1)
+    expect send("olia", "GET") == piece_reply(1)
+    expect again(1) == "ERR order"
+    expect again(0) == piece_reply(0)
+    expect listed("olia", "PLAN")
+      == ["call 06Z maths 2", "lesson maths confirmed 1 planned 3 short 0"]
+    confirm("olia", 1)
+    expect send("olia", "GET") == piece_reply(2)
+  })
+}
+
+test "a friend's piece is sent after a restart, though its lesson is no longer needed" {
+  with_olia(token => {
+    for index in 0..4 { confirm("olia", index) }
+    _ = times("olia", "CALL 500 - {span(6, 12)}")
+    restart_after_crash()
+    close("olia")
+    expect send("olia", "PUPIL olia {token}") == "OK"
+    expect again(2) == piece_reply(2)
+    expect listed("olia", "PLAN") == []
+  })
+}
+
+test "a refusal gives the first reason that applies, and leaves the connection open" {
+  with_olia(_ => {
+    fetch_first(1)
+    expect again(4) == "ERR bad"
+    expect send("olia", "AGAIN maths x") == "ERR bad"
+    expect send("olia", "AGAIN art 4") == "ERR missing"
+    expect announce("art", 2, due: 10) == "OK 0"
+    expect send("olia", "AGAIN art 4") == "ERR missing"
+    expect again(0) == piece_reply(0)
+
+    expect send("petro", "AGAIN maths 0") == "ERR order"
+    _ = times("petro", "CALL 500 maths {span(6, 12)}")
+    expect send("petro", "AGAIN maths 0") == "ERR order"
+    expect send("teacher", "AGAIN maths 0") == "ERR unknown"
+  })
+}
+
+test "a piece isn't sent again once its lesson is due, or from a new lesson of that name" {
+  with_olia(_ => {
+    fetch_first(4)
+    move_clock(4h)
+    for index in [0, 4] { expect again(index) == "ERR missing" }
+    expect announce_maths(due: 11) == "OK 4"
+    expect again(0) == piece_reply(0)
+
+    expect send("teacher", "DROP maths") == "OK"
+    publish_maths(due: 11)
+    expect again(0) == "ERR order"
+  })
+}
+
+fn expect_missed(count: Int) {
+  expect listed("teacher", "PUPILS")[0] == "olia sumy called 06Z missed {count}"
+}
+
+test "a piece that's sent again counts as a fetch, whether or not the miss had been noticed" {
+  with_olia(_ => {
+    confirm("olia", 0)
+    expect times("olia") == ["06Z maths 3"]
+    move_clock(1h)
+    if each(true, false) {
+      expect again(1) == "ERR order"
+      expect_missed(1)
+    }
+
+    expect again(0) == piece_reply(0)
+    expect_missed(0)
+    move_clock(1h)
+    expect_missed(0)
+  })
+}
+
+test "whatever fails, asking again brings that piece or none, and leaves it confirmed" {
+  with_olia(token => {
+    for index in 0..4 { confirm("olia", index) }
+    reply = simulate(() => again(3))
+    expect piece_reply(3).starts_with(reply) or reply == "ERR down"
+
+    expect send("back", "PUPIL olia {token}") == "OK"
+    expect listed("back", "PLAN") == ["lesson maths confirmed 4 planned 0 short 0"]
+    expect send("back", "AGAIN maths 3") == piece_reply(3)
+  })
+}
+
+// ## Power and places
+
+test "a piece isn't sent again without power, or past a speed or a capacity" {
+  with_olia(_ => {
+    fetch_first(4)
+    (who, obstacle, remedy) = each(
+      ("teacher", "CUTS SUMY {span(6, 7)}", "CUTS sumy {span(7, 8)}"),
+      ("teacher", "CAPACITY 4 {span(6, 7)}", "CAPACITY 5 {span(6, 7)}"),
+      ("olia", "CALL 500 - {span(7, 12)}", "CALL 500 - {span(6, 7)}"),
+      ("olia", "CALL 4 - {span(6, 12)}", "CALL 5 - {span(6, 12)}"),
+    )
+
+    expect send(who, obstacle).starts_with("OK")
+    expect again(0) == "ERR busy"
+    expect send(who, remedy).starts_with("OK")
+    expect again(0) == piece_reply(0)
+  })
+}
+
+test "a device has to have called, and each piece counts against its speed" {
+  with_olia(_ => {
+    confirm("petro", 0)
+    expect send("petro", "AGAIN maths 0") == "ERR busy"
+    _ = times("petro", "CALL 1 - {span(6, 7)}")
+    expect send("petro", "AGAIN maths 0") == piece_reply(0)
+    expect send("petro", "AGAIN maths 0") == "ERR busy"
+  })
+}
+
+test "a piece that's sent again takes nobody's only chance, not even the pupil's own" {
+  with_olia(_ => {
+    for index in 0..4 { confirm("olia", index) }
+    publish("art", 2, due: 10)
+    (pupil, capacity) = each(("petro", 3), ("olia", 1_000))
+    set_capacity(capacity)
+    expect times(pupil, "CALL 3 art {span(6, 7)}") == ["06Z art 2"]
+    expect again(3) == piece_reply(3)
+    expect again(3) == "ERR busy"
+    expect times(pupil) == ["06Z art 2"]
+  })
+}
+
+test "pupils who ask again at once never share the last place" {
+  with_olia(_ => {
+    pupils = ["olia", "petro"]
+    for pupil in pupils {
+      confirm(pupil, 0)
+      _ = times(pupil, "CALL 500 - {span(6, 12)}")
+    }
+
+    set_capacity(1)
+    replies = simulate(only: [], () => tasks.map(pupils, pupil => send(pupil, "AGAIN maths 0")))
+    expect replies.sorted() == ["ERR busy", piece_reply(0)]
+  })
+}
