@@ -1,9 +1,9 @@
 // Fetching a confirmed piece again, through the protocol.
 import tasks
-import server/scenarios { close, move_clock }
+import server/scenarios { close, move_clock, wait }
 import ./scenes {
-  announce, at, hash_of, join, listed, publish, put, restart_after_crash, send, set_capacity, span,
-  times, with_school,
+  announce, at, get, hash_of, join, listed, publish, put, restart_after_crash, send, set_capacity,
+  span, times, with_school,
 }
 
 with scenarios
@@ -205,5 +205,50 @@ test "pupils who ask again at once never share the last place" {
     set_capacity(1)
     replies = simulate(only: [], () => tasks.map(pupils, pupil => send(pupil, "AGAIN maths 0")))
     expect replies.sorted() == ["ERR busy", piece_reply(0)]
+  })
+}
+
+// ## The limit on lost pieces
+
+// Sends the requests without waiting for each reply, and returns how many brought the last piece.
+fn count_pieces(connection: Str, request: Str, count: Int) -> Int {
+  send(connection, "{request}\n".repeat(count).trim_end()).count(piece_reply(3))
+}
+
+test "120 pieces are sent again in an hour, and refusals don't count" {
+  with_olia(token => {
+    fetch_first(4)
+    for _ in 0..5 { expect send("olia", "AGAIN art 0") == "ERR missing" }
+    set_capacity(0)
+    expect again(3) == "ERR busy"
+    set_capacity(1_000)
+    expect count_pieces("olia", "AGAIN maths 3", 120) == 120
+    expect again(3) == "ERR busy"
+    expect again(4) == "ERR bad"
+
+    // The refusals used no places either.
+    set_capacity(125)
+    expect times("petro", "CALL 500 maths {span(6, 7)}") == ["06Z maths 1"]
+    wait(1h)
+    close("olia")
+    expect send("olia", "PUPIL olia {token}") == "OK"
+    expect again(3) == piece_reply(3)
+  })
+}
+
+test "AGAIN and a repeated GET share one limit, even when they race for the last of it" {
+  with_olia(token => {
+    for index in 0..4 { confirm("olia", index) }
+    publish("art", 1, due: 10)
+    _ = times("olia", "CALL 500 art {span(6, 12)}")
+    for _ in 0..2 { get("olia", "art", 0, 1) }
+    expect count_pieces("olia", "AGAIN maths 3", 118) == 118
+
+    requests = [("a", "AGAIN maths 3"), ("b", "AGAIN maths 3"), ("c", "GET")]
+    for (name, _) in requests { expect send(name, "PUPIL olia {token}") == "OK" }
+    replies =
+      simulate(only: [], () => tasks.map(requests, ((name, request)) => send(name, request)))
+    expect replies.count(reply => reply.starts_with("PIECE ")) == 1
+    expect replies.count(reply => reply == "ERR busy") == 2
   })
 }
