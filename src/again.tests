@@ -194,6 +194,68 @@ test "a piece that's sent again takes nobody's only chance, not even the pupil's
   })
 }
 
+test "in a full hour, a flexible pupil's piece is put off to an hour with power, room and time" {
+  with_olia(_ => {
+    for index in 0..4 { confirm("olia", index) }
+    set_capacity(4)
+    expect times("petro", "CALL 9 maths {span(6, 12)}") == ["06Z maths 4"]
+    expect send("teacher", "CUTS sumy {span(7, 8)}") == "OK 2"
+    expect send("teacher", "CAPACITY 0 {span(8, 9)}") == "OK"
+    expect send("teacher", "CAPACITY 2 {span(9, 10)}") == "OK"
+
+    for moved in 1..=2 {
+      expect again(3) == piece_reply(3)
+      expect times("petro") == ["06Z maths {4 - moved}", "09Z maths {moved}"]
+    }
+
+    expect again(3) == "ERR busy"
+    for index in 0..2 {
+      expect send("petro", "GET") == piece_reply(index)
+      confirm("petro", index)
+    }
+
+    expect send("petro", "GET") == "WAIT {at(9)}"
+  })
+}
+
+test "the asker's own piece is put off first, and it's the one that's due last" {
+  with_olia(_ => {
+    publish("art", 1, due: 7)
+    publish("music", 1, due: 10)
+    confirm("petro", 0)
+    (capacity, speed) = each((6, 9), (99, 2), (6, 2))
+    set_capacity(capacity)
+    expect times("petro", "CALL {speed} art,music {span(6, 12)}") == ["06Z art 1", "06Z music 1"]
+    expect send("petro", "AGAIN maths 0") == piece_reply(0)
+    expect times("petro") == ["06Z art 1", "07Z music 1"]
+    expect times("olia") == ["06Z maths 4"]
+
+    // Moving Olia helps only if it's the school's line that's full, and not his.
+    if speed == 2 {
+      expect send("petro", "AGAIN maths 0") == "ERR busy"
+      expect times("olia") == ["06Z maths 4"]
+    } else {
+      expect send("petro", "AGAIN maths 0") == piece_reply(0)
+      expect times("olia") == ["06Z maths 3", "07Z maths 1"]
+    }
+  })
+}
+
+test "a GET and an AGAIN that race for a booked place don't both get it" {
+  with_olia(_ => {
+    for index in 0..4 { confirm("olia", index) }
+    set_capacity(1)
+    publish("art", 1, due: 10)
+    expect times("petro", "CALL 9 art {span(6, 12)}") == ["06Z art 1"]
+
+    requests = [("olia", "AGAIN maths 3"), ("petro", "GET")]
+    replies =
+      simulate(only: [], () => tasks.map(requests, ((name, request)) => send(name, request)))
+    expect replies == [piece_reply(3), "WAIT {at(7)}"]
+      or (replies[0] == "ERR busy" and replies[1].starts_with("PIECE art 0 "))
+  })
+}
+
 test "pupils who ask again at once never share the last place" {
   with_olia(_ => {
     pupils = ["olia", "petro"]

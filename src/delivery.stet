@@ -112,7 +112,7 @@ pub fn send_again(
   now: Slot,
 ) -> Delivery? {
   check_confirmed(state, device, lesson, index, now)
-  if not places.has_spare(state, device, now) { return none }
+  if not places.make_spare(edit state, device, now) { return none }
 
   count_fetch(edit state, device, state.line(device.name).in_flight, now)
   stored_piece(state, lesson, index)

@@ -58,6 +58,19 @@ test "a GET that comes between a change and its plan follows the change" {
   expect state.meter(9).sent_in(9) == 1
 }
 
+test "an AGAIN that comes between a change and its plan follows the change" {
+  var state = planned_school()
+  expect get(edit state) is :answered(:piece("art", 0, _, _))
+  confirm_art(edit state, 0)
+
+  setback: Setback =
+    each(:goes_offline, :town_is_cut, :moves_to_a_cut, :slows_down, :capacity_falls)
+  setback.happen(edit state)
+  booked = state.appointments("ann")
+  expect send_again(edit state, device_of(state, "ann"), "art", 0, nine) is none
+  expect state.appointments("ann") == booked and state.meter(9).sent_in(9) == 1
+}
+
 type Unassignment = leaves_group | lesson_leaves_group | group_is_removed
 
 test "a GET that comes between the end of an assignment and its plan gets no piece" {

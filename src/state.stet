@@ -230,7 +230,7 @@ pub fn State.ask_for_new_plan(edit self) { @revision += 1 }
 // Unlike one that's merely out of date, an expired plan isn't followed even until the next is made.
 pub fn State.expire_plan(edit self) { @planned_slot = none }
 
-// This is the only way to make an appointment, or to mark the plan as up to date.
+// This is the only way to book more pieces, or to mark the plan as up to date.
 pub fn State.save_plan(edit self, timetable: [List<Appointment>], now: Slot) {
   proved require is_sound(self, timetable, now), finishes_if_any_can(self, timetable, now)
   claim stored_timetable(self) == timetable
@@ -254,8 +254,35 @@ pub fn State.save_plan(edit self, timetable: [List<Appointment>], now: Slot) {
 // Takes one piece off a pupil's first appointment.
 pub fn State.use_place(edit self, pupil: Name) {
   var appointments = @appointments(pupil)
-  if appointments[0].pieces == 1 { _ = appointments.remove(0) } else { appointments[0].pieces -= 1 }
+  take_piece(edit appointments, 0)
   @schedules.put(pupil, Schedule { appointments })
+}
+
+// Moves one piece of the pupil's appointment at this position to another hour.
+pub fn State.move_place(edit self, pupil: Name, at: Size, to: Hour) {
+  var appointments = @appointments(pupil)
+  lesson = appointments[at].lesson
+  take_piece(edit appointments, at)
+  add_piece(edit appointments, lesson, to)
+  @schedules.put(pupil, Schedule { appointments })
+}
+
+fn take_piece(edit appointments: List<Appointment>, at: Size) {
+  if appointments[at].pieces == 1 {
+    _ = appointments.remove(at)
+  } else {
+    appointments[at].pieces -= 1
+  }
+}
+
+// The piece goes first in its hour, since one from an earlier hour is due no later than the rest.
+fn add_piece(edit appointments: List<Appointment>, lesson: Name, hour: Hour) {
+  at = appointments.find_where(each => each.hour >= hour) else appointments.size
+  if appointments.get(at) is some(next) and next.hour == hour and next.lesson == lesson {
+    appointments[at].pieces += 1
+  } else {
+    appointments.insert(at, Appointment { hour, lesson, pieces: 1 })
+  }
 }
 
 pub fn State.remove_schedule(edit self, pupil: Name) { @schedules.remove(pupil) }
