@@ -4,7 +4,7 @@ import graph
 import random
 import server/scenarios { close, move_clock }
 import ./scenes {
-  announce, at, enroll, got, listed, piece_of, publish, put, restart_after_crash,
+  announce, at, enroll, got, hash_of, listed, piece_of, publish, put, restart_after_crash,
   restart_after_power_loss, send, set_capacity, span, with_school,
 }
 
@@ -37,6 +37,8 @@ data Device {
   missed: Int = 0,
 }
 
+data Booking { pupil: Int, lesson: Int, hour: Int, pieces: Int }
+
 data Group { pupils: List<Int> = [], lessons: List<Int> = [] }
 
 data Model {
@@ -48,6 +50,7 @@ data Model {
   sent: List<Int> = [],  // This includes the pieces of pupils who have since been removed.
   cuts: List<List<Int>> = [[], []],
   turned_hopeless_at: Int? = none,  // The last minute at which a sent piece made a download so.
+  bookings: List<Booking> = [],     // These are from the plans that the pupils last saw.
   devices: List<Device> = [Device {}, Device {}, Device {}],
 }
 
@@ -134,6 +137,7 @@ fn lesson_number(word: Str) -> Int { lesson_names.find(word) else panic("not a l
 
 fn Model.judge_plans(edit self) {
   var school = [0; last_hour], short = List.filled(3, List<Text>()), hopeful = 0
+  @bookings.clear()
   for pupil in 0..3 {
     device = @devices[pupil]
     if device.token is none { continue }
@@ -148,6 +152,12 @@ fn Model.judge_plans(edit self) {
       expect number(pieces) > 0
       by_hour[number(hour)] += number(pieces)
       by_lesson[lesson_number(lesson)] += number(pieces)
+      @bookings.push(Booking {
+        pupil,
+        lesson: lesson_number(lesson),
+        hour: number(hour),
+        pieces: number(pieces),
+      })
     }
 
     for hour, pieces in by_hour {
@@ -479,10 +489,75 @@ fn Model.organize(edit self, edit rng: random.Rng, pupil: Int) {
   }
 }
 
+// ## Spoiled pieces
+
+fn Model.has_spare_speed(self, pupil: Int, hour: Int) -> Bool {
+  booked = @bookings.filter(booking => booking.pupil == pupil and booking.hour == hour)
+  booked.sum(booking => booking.pieces) < @limit(pupil, hour)
+}
+
+fn Model.has_spare_place(self, pupil: Int, hour: Int) -> Bool {
+  booked = @bookings.filter(booking => booking.hour == hour)
+  booked.sum(booking => booking.pieces) < @room(hour) and @has_spare_speed(pupil, hour)
+}
+
+fn Model.can_send_again(self, pupil: Int) -> Bool {
+  if @has_spare_place(pupil, @hour()) { return true }
+  for booking in @bookings {
+    if booking.hour != @hour() { continue }
+    if booking.pupil != pupil and not @has_spare_speed(pupil, @hour()) { continue }
+    for later in booking.hour + 1..@due[booking.lesson] {
+      if @has_spare_place(booking.pupil, later) { return true }
+    }
+  }
+
+  false
+}
+
+fn Model.refusal(self, pupil: Int, lesson: Int, index: Int) -> Text? {
+  if not @is_ready(lesson) or @due[lesson] <= @hour() { return "ERR missing" }
+  if index > lesson { return "ERR bad" }
+  if index >= @devices[pupil].confirmed[lesson] { return "ERR order" }
+  if not @can_send_again(pupil) { return "ERR busy" }
+  none
+}
+
+fn Model.ask_again(edit self, pupil: Int, lesson: Int, index: Int) {
+  name = lesson_names[lesson]
+  reply = send(pupil_names[pupil], "AGAIN {name} {index}")
+  if @refusal(pupil, lesson, index) is some(refusal) {
+    expect reply == refusal
+    return
+  }
+
+  piece = piece_of(name, index, lesson + 1)
+  expect reply == "PIECE {name} {index} {piece.size} {hash_of(piece)}\n{piece}"
+  (were_hopeless, deliverable) = (@hopeless_count(), @most_deliverable(with_hopeless: true))
+  @sent.push(@minute)
+  @devices[pupil].sent.push(@minute)
+  @devices[pupil].missed = 0
+  expect @most_deliverable(with_hopeless: true) == deliverable
+  if @hopeless_count() > were_hopeless { @turned_hopeless_at = @minute }
+}
+
+// Most requests are for a piece that the pupil has, if need be from a friend.
+fn Model.spoil(edit self, edit rng: random.Rng, pupil: Int) {
+  lesson = rng.below(3)
+  if @devices[pupil].confirmed[lesson] == 0 and rng.below(4) > 0 { @confirm_next(pupil, lesson) }
+  @judge_plans()
+  @ask_again(pupil, lesson, if rng.below(2) == 0 { 0 } else { rng.below(3) })
+}
+
 // ## Days
 
 // The requests' own time adds up to less than one slot.
-fn play_day(seed: u64, steps: Int, has_upheavals: Bool, has_groups: Bool = false) {
+fn play_day(
+  seed: u64,
+  steps: Int,
+  has_upheavals: Bool,
+  has_groups: Bool = false,
+  has_spoiling: Bool = false,
+) {
   with_school(() => {
     var rng = random.new(seed), model = Model {}
     set_capacity(3)
@@ -504,6 +579,8 @@ fn play_day(seed: u64, steps: Int, has_upheavals: Bool, has_groups: Bool = false
       pupil = rng.below(3)
       if model.devices[pupil].token is none {
         model.enroll(edit rng, pupil, town: rng.below(2))
+      } else if has_spoiling and rng.below(2) == 0 {
+        model.spoil(edit rng, pupil)
       } else if has_groups and rng.below(4) == 0 {
         model.organize(edit rng, pupil)
       } else if has_upheavals and rng.below(3) == 0 {
@@ -530,4 +607,9 @@ test "that holds through restarts, dropped lessons, slow uploads and moves" (see
 test "that holds as teachers change groups and assignments" (seed: u64) {
   set_time_limit(120s)
   play_day(seed, steps: 48, has_upheavals: true, has_groups: true)
+}
+
+test "that holds as devices ask for spoiled pieces again" (seed: u64) {
+  set_time_limit(120s)
+  play_day(seed, steps: 36, has_upheavals: true, has_groups: seed % 2 == 0, has_spoiling: true)
 }
