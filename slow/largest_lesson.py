@@ -30,6 +30,10 @@ async def main():
             for start in range(0, SIZE, PIECE_SIZE):
                 assert await device.fetch() == film[start : start + PIECE_SIZE]
 
+        last = SIZE // PIECE_SIZE - 1
+        assert (await device.ask(f"AGAIN film {last}"))[:3] == ["PIECE", "film", str(last)]
+        assert await device.reader.readexactly(PIECE_SIZE) == film[-PIECE_SIZE:]
+
         with timed("dropping it"):
             await teacher.ok("DROP film")
 
