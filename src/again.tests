@@ -76,6 +76,16 @@ test "a piece that's on its way isn't sent again, and stays on its way" {
   })
 }
 
+test "a piece is sent again by the request whose plan gives up on an unconfirmed one" {
+  with_olia(_ => {
+    fetch_first(1)
+    expect send("olia", "GET") == piece_reply(1)
+    move_clock(10m)
+    expect again(0) == piece_reply(0)
+    expect times("olia") == ["06Z maths 3"]
+  })
+}
+
 test "a friend's piece is sent after a restart, though its lesson is no longer needed" {
   with_olia(token => {
     for index in 0..4 { confirm("olia", index) }

@@ -191,11 +191,12 @@ inline fn may_have_carried(
   hour: Hour,
 ) -> Bool {
   call = pupil.call else return false
+  adds_none_in_flight = now.in_flight is none or now.in_flight == was.in_flight
   was.meter.sent_in(hour) + 1 == now.meter.sent_in(hour) <= call.speed
     and call.online.has(hour)
     and not state.cuts(pupil.town).has(hour)
     and ((now.in_flight is some(piece) and is_coming(state, piece.lesson, hour))
-      or (now.in_flight == was.in_flight and has_piece_to_repeat(state, name, hour)))
+      or (adds_none_in_flight and has_piece_to_repeat(state, name, hour)))
 }
 
 fn is_coming(state: State, name: Name, hour: Hour) -> Bool {
