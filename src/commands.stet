@@ -119,6 +119,7 @@ pub fn run_for_pupil(credentials: Credentials, request: PupilRequest) -> List<u8
   claim before planning.catch_up(_, seen, _) { gather_changes() returned seen }
   claim before reports.plan(_, _, _) { planning.catch_up returned _ }
   claim before delivery.next_piece(_, _, _) { planning.catch_up returned _ }
+  claim before delivery.send_again(_, _, _, _, _) { planning.catch_up returned _ }
   claim never uses saved_state.Database.change except [change_as_pupil]
   claim before change_as_pupil(used, _) { used == credentials }
   claim if succeeds { pupils.sign_in(credentials: credentials) returned _ }
@@ -199,6 +200,12 @@ fn next_piece_for(credentials: Credentials) -> Delivery {
 }
 
 fn piece_again_for(credentials: Credentials, lesson: Name, index: Size) -> Delivery {
+  claim if succeeds {
+    any delivery.send_again(_, _, name, number, _) returned sent {
+      (name, number) == (lesson, index) and identical(sent, some(result))
+    }
+  }
+
   with_resend_lock(credentials, key => {
     // A change that fails throws away the plan that it made, so refuse what we can beforehand.
     check_confirmed(credentials, lesson, index)

@@ -8,10 +8,10 @@ import ./pupils { Device }
 import ./rejection { Rejection }
 import ./state { InFlight, Line, State }
 import ./terms {
-  capacity_in, confirmed_by, has_power, is_in_time, keeps_meters, pupil_meter, school_meter,
-  speed_of, unconfirmed,
+  can_carry, capacity_in, confirmed_by, has_power, is_in_time, keeps_meters, pupil_meter,
+  school_meter, speed_of, unconfirmed,
 }
-import ./timetable { booked_for, pieces_in, pieces_of }
+import ./timetable { booked_for, costs_nobody, has_spare, pieces_in, pieces_of }
 import ./values { Digest, Name }
 
 pub type Delivery =
@@ -28,6 +28,7 @@ pub type Attempt =
 pub fn send_if_booked(edit state: State, device: Device, now: Slot) -> Delivery? {
   claim is_accounted_for(old state, state, device, result else :wait(none), now)
   claim result is not some(:wait(_))
+  claim if result is none { identical(state, old state) }
 
   // A booking is honored, unless a change since its plan has ruled it out.
   claim (result is not none) == is_due_a_piece(old state, device, now)
@@ -111,6 +112,18 @@ pub fn send_again(
   index: Size,
   now: Slot,
 ) -> Delivery? {
+  claim succeeds == may_ask_again(old state, device, lesson, index, now)
+  claim identical(state.progress, (old state).progress)
+  claim costs_nobody(old state, state, now)
+  claim if succeeds and has_spare(old state, device.name, now.hour, now) { result is not none }
+  claim if fails or result is none { identical(state, old state) }
+  claim if succeeds and result is some(sent) { is_piece(old state, sent, lesson, index) }
+  claim if succeeds and result is not none {
+    can_carry(old state, device.name, now.hour)
+      and is_counted(old state, state, device, now)
+      and state.lines.row(device.name)?.in_flight == (old state).lines.row(device.name)?.in_flight
+  }
+
   check_confirmed(state, device, lesson, index, now)
   if not places.make_spare(edit state, device, now) { return none }
 
@@ -201,15 +214,36 @@ spec fn is_accounted_for(
       and index == confirmed_by(before, device.name, lesson)
       and before.piece_digests.row((lesson, index)) == digest
       and sha256.sha256(bytes) == digest
-      and after.sent.differs_only_at(before.sent, now.hour)
-      and is_one_more(school_meter(before, now.hour), school_meter(after, now.hour), now)
-      and is_one_more(pupil_meter(before, device.name), pupil_meter(after, device.name), now)
+      and is_counted(before, after, device, now)
       and after.lines.row(device.name)?.in_flight?.lesson == lesson
-      and every other: Name {
-        other == device.name or pupil_meter(after, other) == pupil_meter(before, other)
-      }
     :wait(_) => identical(after.sent, before.sent) and keeps_meters(before, after)
   }
+}
+
+// The pupil has confirmed this piece, of a lesson that's wholly uploaded and not yet due.
+spec fn may_ask_again(state: State, device: Device, name: Name, index: Int, now: Slot) -> Bool {
+  state.lessons.row(name) is some(lesson)
+    and lesson.status is :ready
+    and now.hour < lesson.due
+    and index * 65_536 < lesson.size
+    and index < confirmed_by(state, device.name, name)
+}
+
+// The bytes have the hash on record for this piece, which is the only one that `confirm` accepts.
+spec fn is_piece(state: State, delivery: Delivery, lesson: Name, index: Size) -> Bool {
+  delivery is :piece(sent_lesson, sent_index, digest, bytes)
+    and (sent_lesson, sent_index) == (lesson, index)
+    and state.piece_digests.row((lesson, index)) == digest
+    and sha256.sha256(bytes) == digest
+}
+
+spec fn is_counted(before: State, after: State, device: Device, now: Slot) -> Bool {
+  after.sent.differs_only_at(before.sent, now.hour)
+    and is_one_more(school_meter(before, now.hour), school_meter(after, now.hour), now)
+    and is_one_more(pupil_meter(before, device.name), pupil_meter(after, device.name), now)
+    and every other: Name {
+      other == device.name or pupil_meter(after, other) == pupil_meter(before, other)
+    }
 }
 
 spec fn is_one_more(before: Meter, after: Meter, now: Slot) -> Bool {

@@ -82,6 +82,12 @@ pub fn put(edit state: State, name: Name, index: Size, bytes: [u8]) -> Size? {
 // Takes a lesson out of the plan and its groups, and forgets who has it. `remove_some` does the
 // rest.
 pub fn begin_drop(edit state: State, name: Name) {
+  claim if succeeds {
+    every pupil: Name {
+      if state.pupils.row(pupil) is not none { state.progress.row((pupil, name)) is none }
+    }
+  }
+
   lesson = state.lessons.get(name) else fail Rejection.missing
   state.lessons.put(name, Lesson { ..lesson, status: :dropping, groups: [] })
   for pupil in state.pupils.all().keys() {

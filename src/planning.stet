@@ -6,7 +6,9 @@ import ./bottleneck { has_all, is_complete }
 import ./flow
 import ./hours { horizon, Hour, Slot }
 import ./state { Appointment, Call, Lesson, Line, Pupil, State }
-import ./terms { expects_only_recent, has_power, is_in_time, keeps_meters, lists }
+import ./terms {
+  adds_none_in_flight, expects_only_recent, has_power, is_in_time, keeps_meters, lists,
+}
 import ./timetable {
   finishes_all, finishes_if_any_can, finishes_pupil, is_sound, limit_in, pieces_in, pieces_of,
   room_in, still_to_send, stored_timetable, suits_pupil,
@@ -23,6 +25,8 @@ Download is Ordered
 pub fn catch_up(edit state: State, seen_revision: Int, now: Slot) {
   claim state.planned_slot == now and state.planned_revision >= min(seen_revision, state.revision)
   claim keeps_meters(old state, state)
+  claim adds_none_in_flight(old state, state)
+  claim identical(state.progress, (old state).progress)
 
   if state.planned_slot != now or state.planned_revision < seen_revision { replan(edit state, now) }
 }
@@ -32,6 +36,7 @@ pub fn replan(edit state: State, now: Slot) {
   claim finishes_if_any_can(state, stored_timetable(state), now)
   claim state.planned_slot == now and state.planned_revision == state.revision
   claim keeps_meters(old state, state)
+  claim adds_none_in_flight(old state, state)
   claim every name: Name {
     if state.pupils.row(name) is not none { expects_only_recent(state, name, now) }
   }
@@ -44,6 +49,7 @@ pub fn replan(edit state: State, now: Slot) {
 // Counts the calling times that were missed, and gives up on pieces that weren't confirmed.
 fn review_lines(edit state: State, now: Slot) {
   claim keeps_meters(old state, state)
+  claim adds_none_in_flight(old state, state)
   claim every name: Name {
     if state.pupils.row(name) is not none { expects_only_recent(state, name, now) }
   }
@@ -224,6 +230,9 @@ pub fn limits_of(call: Call, cuts: [Hour], now: Slot) -> List<Size> {
 }
 
 pub fn by_hour(appointments: [Appointment], now: Slot) -> List<Size> {
+  claim result.size == horizon
+  claim every ahead in 0..horizon { result[ahead] == pieces_in(appointments, now.hour + ahead) }
+
   var pieces = List.filled(horizon, Size(0))
   for appointment in appointments {
     if now.hours_until(appointment.hour) is some(at) { pieces[at] += appointment.pieces }

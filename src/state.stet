@@ -5,7 +5,9 @@ import ./hours { Hour, Slot }
 import ./meter { Meter }
 import ./spelling { town_key }
 import ./terms { is_assigned, is_cut, lists }
-import ./timetable { finishes_if_any_can, is_sound, stored_timetable }
+import ./timetable {
+  finishes_if_any_can, booked_for, has_spare, is_sound, pieces_in, pieces_of, stored_timetable,
+}
 import ./values { Digest, LessonSize, Name, piece_size, Rate }
 
 pub const max_pupils = 2_000
@@ -205,6 +207,10 @@ fn is_coming(state: State, name: Name, hour: Hour) -> Bool {
 
 // A piece that's sent again isn't in flight, so its line doesn't say which lesson it's from.
 fn has_piece_to_repeat(state: State, pupil: Name, hour: Hour) -> Bool {
+  claim every name: Name {
+    if state.progress.row((pupil, name)) is not none and is_coming(state, name, hour) { result }
+  }
+
   state.progress.all().under(pupil).keys().any(key => is_coming(state, key.1, hour))
 }
 
@@ -260,7 +266,22 @@ pub fn State.use_place(edit self, pupil: Name) {
 }
 
 // Moves one piece of the pupil's appointment at this position to another hour.
-pub fn State.move_place(edit self, pupil: Name, at: Size, to: Hour) {
+pub fn State.move_place(edit self, pupil: Name, at: Size, to: Hour, now: Slot) {
+  proved require has_spare(self, pupil, to, now)
+  proved require booked_for(self, pupil).get(at) is some(moved)
+    and is_coming(self, moved.lesson, to)
+  claim @schedules.differs_only_at((old self).schedules, pupil)
+  claim every name: Name {
+    pieces_of(booked_for(self, pupil), name) == pieces_of(booked_for(old self, pupil), name)
+  }
+
+  claim every hour: Int {
+    pieces_in(booked_for(self, pupil), hour)
+      == pieces_in(booked_for(old self, pupil), hour)
+        + (if hour == to { 1 } else { 0 })
+        - (if hour == booked_for(old self, pupil)[at].hour { 1 } else { 0 })
+  }
+
   var appointments = @appointments(pupil)
   lesson = appointments[at].lesson
   take_piece(edit appointments, at)
@@ -269,6 +290,14 @@ pub fn State.move_place(edit self, pupil: Name, at: Size, to: Hour) {
 }
 
 fn take_piece(edit appointments: List<Appointment>, at: Size) {
+  require at < appointments.size
+  claim has_one_more(
+    old appointments,
+    appointments,
+    (old appointments)[at].lesson,
+    (old appointments)[at].hour,
+  )
+
   if appointments[at].pieces == 1 {
     _ = appointments.remove(at)
   } else {
@@ -278,12 +307,23 @@ fn take_piece(edit appointments: List<Appointment>, at: Size) {
 
 // The piece goes first in its hour, since one from an earlier hour is due no later than the rest.
 fn add_piece(edit appointments: List<Appointment>, lesson: Name, hour: Hour) {
+  claim has_one_more(appointments, old appointments, lesson, hour)
+
   at = appointments.find_where(each => each.hour >= hour) else appointments.size
   if appointments.get(at) is some(next) and next.hour == hour and next.lesson == lesson {
     appointments[at].pieces += 1
   } else {
     appointments.insert(at, Appointment { hour, lesson, pieces: 1 })
   }
+}
+
+spec fn has_one_more(more: [Appointment], fewer: [Appointment], lesson: Name, hour: Hour) -> Bool {
+  (every name: Name {
+    pieces_of(more, name) == pieces_of(fewer, name) + if name == lesson { 1 } else { 0 }
+  })
+    and (every other: Int {
+      pieces_in(more, other) == pieces_in(fewer, other) + if other == hour { 1 } else { 0 }
+    })
 }
 
 pub fn State.remove_schedule(edit self, pupil: Name) { @schedules.remove(pupil) }

@@ -75,7 +75,23 @@ pub spec fn pupil_meter(state: State, pupil: Name) -> Meter {
 
 pub spec fn school_meter(state: State, hour: Hour) -> Meter { state.sent.row(hour) else Meter {} }
 
+// The pupil has power, and neither their line nor the school's has sent all that it can this hour.
+pub spec fn can_carry(state: State, name: Name, hour: Hour) -> Bool {
+  pupil = state.pupils.row(name) else return false
+  has_power(state, pupil, hour)
+    and pupil_meter(state, name).count_for(hour) < speed_of(pupil)
+    and school_meter(state, hour).count_for(hour) < capacity_in(state, hour)
+}
+
 // Every pupil's count of sent pieces is as it was.
 pub spec fn keeps_meters(before: State, after: State) -> Bool {
   every pupil: Name { pupil_meter(after, pupil) == pupil_meter(before, pupil) }
+}
+
+// Any piece that's on its way already was.
+pub spec fn adds_none_in_flight(before: State, after: State) -> Bool {
+  every pupil: Name {
+    piece = after.lines.row(pupil)?.in_flight
+    piece is none or piece == before.lines.row(pupil)?.in_flight
+  }
 }

@@ -106,3 +106,38 @@ pub spec fn booked_for(state: State, pupil: Name) -> [Appointment] {
 pub spec fn stored_timetable(state: State) -> [List<Appointment>] {
   state.pupils.entries().map(entry => state.schedules.row(entry.0)?.appointments else [])
 }
+
+// What all the pupils together have booked in an hour.
+pub spec fn booked_in(state: State, hour: Int) -> Int {
+  claim result >= 0
+
+  state.pupils.entries().sum(entry => pieces_in(booked_for(state, entry.0), hour))
+}
+
+// The school's places in an hour that aren't booked. It's negative if the hour is overbooked.
+pub spec fn spare_room_in(state: State, hour: Int, now: Slot) -> Int {
+  room_in(state, hour, now) - booked_in(state, hour)
+}
+
+// The same for a pupil's line, which has no places while they have no power.
+pub spec fn spare_speed_in(state: State, name: Name, hour: Int, now: Slot) -> Int {
+  pupil = state.pupils.row(name) else return 0
+  limit_in(state, name, pupil, hour, now) - pieces_in(booked_for(state, name), hour)
+}
+
+pub spec fn has_spare(state: State, pupil: Name, hour: Int, now: Slot) -> Bool {
+  spare_room_in(state, hour, now) > 0 and spare_speed_in(state, pupil, hour, now) > 0
+}
+
+// Every download has as many pieces booked as it had, and no line has become overbooked.
+pub spec fn costs_nobody(before: State, after: State, now: Slot) -> Bool {
+  (every name: Name, lesson: Name {
+    pieces_of(booked_for(after, name), lesson) == pieces_of(booked_for(before, name), lesson)
+  })
+    and (every hour: Int {
+      spare_room_in(after, hour, now) >= min(spare_room_in(before, hour, now), 0)
+    })
+    and (every name: Name, hour: Int {
+      spare_speed_in(after, name, hour, now) >= min(spare_speed_in(before, name, hour, now), 0)
+    })
+}
