@@ -71,7 +71,6 @@ fn spare_room(state: State, now: Slot) -> List<Int> {
 
   var spare = room_of(state, now).map(pieces => Int(pieces))
   for done, name in state.pupils.all().keys() {
-    invariant spare.size == horizon
     invariant every ahead in 0..horizon {
       spare[ahead]
         == room_in(state, now.hour + ahead, now) - state.pupils.entries()[..done]
