@@ -36,8 +36,8 @@
   too full to record that, the saved plan lasts out its five minutes, but nothing is sent during a cut.
 - A lesson is planned only once it's wholly uploaded. Until then, those who need it show as short.
 - Nothing is served once a lesson is due. To let pupils catch up, a teacher moves its hour.
-- A piece that's sent uses up its place, even if it's lost. It gets another place when the device
-  asks again without confirming it, or after five to ten minutes.
+- A piece from `GET` uses up its place, even if it's lost. It gets another place when the device
+  repeats `GET` without confirming it, or after five to ten minutes.
 - `GOT` works at any time, for the next piece of any uploaded lesson, even one got from a friend.
 - A piece that's sent again uses a place in the current hour, on the school's line and on the pupil's.
   So by rules 2 and 3, `AGAIN` gets `ERR busy` during a cut, in an hour that the last call left out,

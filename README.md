@@ -45,12 +45,28 @@ the words), and a listing is `OK n` and then n lines. The first line has to be `
 | `PLAN` | A listing of `call hour lesson pieces`, and then `lesson name confirmed n planned n short n` or `lesson name unknown` |
 | `GET` | `PIECE lesson index size hash` and the bytes, or `WAIT hour`, or `WAIT -` if nothing is booked |
 | `GOT lesson index hash` | `OK n`, the pieces now confirmed. Send the hash of what was saved, before the next `GET` |
+| `AGAIN lesson index` | `PIECE lesson index size hash` and the bytes, for a piece that this pupil has confirmed |
 | `LESSONS` | A listing of `name size hash due hour stored n/n` |
 
 Whenever a device comes online, it should send `GOT` for any piece that it saved but didn't confirm,
 then `CALL`, and then `GET` and `GOT` until it's told to wait. It may be moved at any time, even to
 an earlier hour, and the server can't reach it to say so. So it should also try `GET` every few
 minutes while it has power, and after `ERR busy`.
+
+If a piece that it has confirmed turns out to be **spoiled**, a device should send `AGAIN` for it,
+check the bytes against the hash, and save them. To find such pieces after a cut, it can keep the hash
+that it confirmed for each. `AGAIN` needs no calling time and no `GOT`, and works even if the piece came
+from a friend or the lesson is no longer needed. The piece stays confirmed, one from `GET` stays on its
+way, and for `missed` it counts as a fetch. A refusal is the first of these that applies, and leaves
+the connection open:
+
+- `ERR missing`: the lesson is unknown, isn't wholly uploaded, or is already due.
+- `ERR bad`: the lesson has no such piece.
+- `ERR order`: the pupil hasn't confirmed that piece, so it has to come by `GET`.
+- `ERR busy`: try again in a few minutes. The device's last `CALL` has to list this hour, even if it
+  asks for no lessons. Its town mustn't have a cut, it has to be within its limit on lost pieces, and
+  both its line and the school's need a place. A booked piece may be put off to make one, but only if
+  it will still be in time.
 
 | A teacher sends | The reply |
 |-|-|
@@ -106,8 +122,11 @@ deadline and then of name, so a hopeless lesson's few pieces may come first.
   seconds if the school's capacity is close to what's needed.
 - A pupil may ask for 100 lessons, and be assigned 100 more that aren't yet due. A `GROUP`, `ASSIGN` or
   `LESSON` that would pass that, or the limit on groups, gets `ERR full` and changes nothing.
-- A device may have 32 connections. In an hour, it may `CALL` 120 times, and `GET` 120 times without
-  having confirmed its last piece. Past a limit it gets `ERR busy`. A new token starts afresh.
+- A device may have 32 connections. In an hour, it may `CALL` 120 times, and lose 120 pieces. A
+  piece is lost if the device sends `GET` without having confirmed it, and each time that `AGAIN` brings
+  it. Past a limit it gets `ERR busy`. A new token starts afresh.
+- A refused `AGAIN` isn't limited. At the largest size, finding that there's no place takes about
+  20 ms, so a device that asks without pause can add that much to every other request.
 - `GOT` and `LESSONS` aren't limited. Each `GOT` of a piece from a friend calls for a new plan, so at
   the largest size one device can keep the server planning for about two thirds of its time. A
   `LESSONS` reply may be 1.7 MB, and doesn't count against the school's capacity.
@@ -119,8 +138,8 @@ deadline and then of name, so a hopeless lesson's few pieces may come first.
 - If the server's clock is set back to an earlier hour, each pupil's count of sent pieces starts
   again. The school's counts stay with the hours that the wrong clock named, so a plan books such an
   hour in full, and finds it partly used only when it comes.
-- If a stored piece is damaged on the disk, `GET` hangs up, and those who need it next get nothing
-  else. `DROP` fails too. The log names the file, which has to be restored from a backup.
+- If a stored piece is damaged on the disk, `GET` or `AGAIN` hangs up, and those who need it next get
+  nothing else. `DROP` fails too. The log names the file, which has to be restored from a backup.
 
 ## How sure it is
 The numbers are those of the rules in NOTES.md. The proofs take the store's word for how its tables
@@ -140,7 +159,7 @@ is saved:
 In a shortage, the solver's plan delivers as many pieces as any can. That isn't carried over to the
 appointments by a proof.
 
-**Checked on every piece (5).** Its hash is compared with the one on record before it's sent.
+**Checked on every piece (5, 11).** Its hash is compared with the one on record before it's sent.
 
 **Proved.**
 - (1 to 3) A list of spans stands for exactly its hours that aren't over. A call, a town, a cut, a
@@ -149,11 +168,11 @@ appointments by a proof.
 - (1 to 3, 9) Any change to a call, a caller's town or groups, a cut, a capacity, an uploaded lesson or
   its groups, or a pupil's progress calls for a new plan, apart from confirming the piece that the
   plan already expects.
-- (2, 3) Even if the plan is out of date, a piece is sent only while the pupil has power and needs
+- (2, 3) Even if the plan is out of date, `GET` sends a piece only while the pupil has power and needs
   the lesson, before it's due, and within that hour's speed and capacity. If the plan is from these five minutes,
   its first appointment is for now and no piece is unconfirmed, then `GET` is refused a piece only
   for one of those reasons, or because the pupil no longer needs it or it's no longer uploaded.
-- (3) A piece that's sent comes off the pupil's appointments for that hour. `WAIT` names the first of
+- (3) A piece from `GET` comes off the pupil's appointments for that hour. `WAIT` names the first of
   their stored appointments, and never the current hour.
 - (3) The piece in a reply to `GET` has been counted once for the school and once for the pupil.
   No request lowers the school's count for an hour, or a pupil's, except by removing the pupil. A
@@ -162,7 +181,7 @@ appointments by a proof.
 - (4, 10) A `GOT` with the right hash, for the next piece of an uploaded lesson, is recorded. No request
   lowers a pupil's count of confirmed pieces, except by removing the pupil or the lesson.
 - (5) The hash on record is that of the bytes that the teacher sent, and it stays fixed from the end
-  of the upload until the lesson is dropped. The piece that's sent is the pupil's next, and has it.
+  of the upload until the lesson is dropped. The piece from `GET` is the pupil's next, and has it.
 - (6) `SHORT lesson` picks exactly the pupils that "The protocol" says it does. From an hour before a
   lesson is due, that includes everyone who asked for it or is assigned it and hasn't confirmed it
   all, even if they've never called.
@@ -176,6 +195,15 @@ appointments by a proof.
 - (9) A `GROUP` that's accepted leaves exactly its pupils in the group, and such an `ASSIGN` leaves the
   lesson exactly its groups. A removed group is taken from every pupil and lesson. Repeating `ENROLL`
   or `LESSON` keeps their groups.
+- (11) `AGAIN` brings only the piece that it names, which the pupil has confirmed, of an uploaded lesson
+  that isn't yet due. The hash on record for it is the only one that `GOT` accepts. `DROP` forgets what
+  each enrolled pupil had confirmed of the lesson.
+- (12) Neither sending a piece again nor making a plan changes anyone's count of confirmed pieces.
+- (1 to 3) A piece is sent again only while the pupil has power, and within that hour's speed and
+  capacity. It's counted once for the school and once for the pupil, overbooks no hour, leaves every
+  download as many booked pieces as it had, and leaves a piece from `GET` on its way. A piece is put
+  off only to an hour that has power and room, before it's due. If both lines have a spare place,
+  nothing is put off, and the piece isn't refused for lack of one.
 
 **Only tested.**
 - Reading requests and wording replies, including the line before a piece's bytes.
@@ -185,6 +213,7 @@ appointments by a proof.
 - Turning the clock's time into an hour, and that a pupil's appointments are stored in order.
 - A device's limits on connections, calls and lost pieces. It's proved that a request goes through
   the step that gathers changes before it makes a plan, but that step's pause is only measured.
+- Which refusal `AGAIN` gets, that it finds a piece to put off when there is one, and which it picks.
 - When `GROUP` and `ASSIGN` are refused, their counts, and the limits on groups and assigned lessons.
 - That one group's changes never reach another's, and that `DROP` ends a lesson's assignments.
 - Which lessons `PLAN` lists, `GROUPS`, plain `SHORT`, `PUPILS`, `missed`, and how little is moved.
@@ -194,11 +223,13 @@ appointments by a proof.
 - Races, crashes, disk faults and the largest sizes.
 
 An independent model judges every plan and report through random school days, which include
-restarts, dropped lessons, unfinished uploads, changing groups, and pupils who move or are removed.
+restarts, dropped lessons, unfinished uploads, changing groups, spoiled pieces, and pupils who move or
+are removed.
 
 ## The code
 - **allocation** says what a valid plan is, **flow** finds the best, and **bottleneck** shows that it is.
 - **planning** connects those to the stored **state**, and **meter** says what's left of an hour.
+- **places** finds room in the current hour for a piece that's sent again.
 - **spelling** says which names are one town.
 - **delivery**, **groups**, **lessons**, **pupils**, **supply** and **reports** do the requests' work
   on that state.
