@@ -169,15 +169,14 @@ appointments by a proof.
   its groups, or a pupil's progress calls for a new plan, apart from confirming the piece that the
   plan already expects.
 - (2, 3) Even if the plan is out of date, `GET` sends a piece only while the pupil has power and needs
-  the lesson, before it's due, and within that hour's speed and capacity. If the plan is from these five minutes,
-  its first appointment is for now and no piece is unconfirmed, then `GET` is refused a piece only
-  for one of those reasons, or because the pupil no longer needs it or it's no longer uploaded.
+  more of an uploaded lesson, before it's due, and within that hour's speed and capacity.
+- (1) When those hold, a booking is honored: `GET` brings a piece if the pupil's first appointment is
+  for now, the plan is from these five minutes, and no piece is still on its way to them.
 - (3) A piece from `GET` comes off the pupil's appointments for that hour. `WAIT` names the first of
   their stored appointments, and never the current hour.
 - (3) The piece in a reply to `GET` has been counted once for the school and once for the pupil.
-  No request lowers the school's count for an hour, or a pupil's, except by removing the pupil. A
-  pupil's count is kept only for their latest hour, so it starts again if the server's clock is set
-  back to an earlier one.
+  No request lowers either count for an hour. A pupil's starts again only if they're removed, or the
+  server's clock is set back to an earlier hour.
 - (4, 10) A `GOT` with the right hash, for the next piece of an uploaded lesson, is recorded. No request
   lowers a pupil's count of confirmed pieces, except by removing the pupil or the lesson.
 - (5) The hash on record is that of the bytes that the teacher sent, and it stays fixed from the end
@@ -185,35 +184,44 @@ appointments by a proof.
 - (6) `SHORT lesson` picks exactly the pupils that "The protocol" says it does. From an hour before a
   lesson is due, that includes everyone who asked for it or is assigned it and hasn't confirmed it
   all, even if they've never called.
-- (6) `PLAN`, `SHORT` and `PUPILS` bring the plan up to date first. A new plan counts a piece as on
-  its way only if it was sent in the last ten minutes, even if the clock has been set back.
+- (6) `PLAN`, `SHORT` and `PUPILS` first make a new plan if the last isn't from these five minutes. A
+  new plan counts a piece as on its way only if it was sent in the last ten minutes, even if the clock
+  has been set back.
 - (7, 10) A pupil's request succeeds only with their current token. It changes no other pupil's call,
   progress or count, and nothing that a teacher set, including groups and assignments. It may cause a
   new plan, which can move others.
-- (7) A teacher's request is run only after the library has accepted a teacher's token.
+- (7) A teacher's request is run only after a teacher's token has been accepted. Stet's server
+  library does that check.
 - (7) Enrolling stores nothing of a token but its hash.
 - (9) A `GROUP` that's accepted leaves exactly its pupils in the group, and such an `ASSIGN` leaves the
   lesson exactly its groups. A removed group is taken from every pupil and lesson. Repeating `ENROLL`
   or `LESSON` keeps their groups.
 - (11) `AGAIN` brings only the piece that it names, which the pupil has confirmed, of an uploaded lesson
-  that isn't yet due. The hash on record for it is the only one that `GOT` accepts. `DROP` forgets what
-  each enrolled pupil had confirmed of the lesson.
+  that isn't yet due. `GOT` and `AGAIN` go by the same hash on record. `DROP` forgets what each enrolled
+  pupil had confirmed of the lesson.
 - (12) Neither sending a piece again nor making a plan changes anyone's count of confirmed pieces.
 - (1 to 3) A piece is sent again only while the pupil has power, and within that hour's speed and
-  capacity. It's counted once for the school and once for the pupil, overbooks no hour, leaves every
-  download as many booked pieces as it had, and leaves a piece from `GET` on its way. A piece is put
-  off only to an hour that has power and room, before it's due. If both lines have a spare place,
-  nothing is put off, and the piece isn't refused for lack of one.
+  capacity. It's counted once for the school and once for the pupil.
+- (1, 3) Sending it overbooks no hour, costs no download a booked piece, and leaves a piece from `GET`
+  on its way. `AGAIN` may make a new plan first, though. Like any other, that plan can change bookings,
+  and give up on a piece that has gone unconfirmed for too long.
+- (1 to 3) A booked piece that makes way for `AGAIN` goes only to an hour that has power and room,
+  before it's due. If the school's line and the pupil's both have a spare place, `AGAIN` uses that, and
+  nothing is moved.
 
 **Only tested.**
 - Reading requests and wording replies, including the line before a piece's bytes.
 - That each request is handed, with its own arguments, to the proved function that does its work.
 - Which spellings are one town, which is tried on every character, and the count in `CUTS`'s reply.
+- That a change which calls for a new plan shows in the very next `PLAN` or `SHORT`. The proofs would
+  let it wait for up to five minutes.
 - That a plan saved by an earlier release isn't followed.
 - Turning the clock's time into an hour, and that a pupil's appointments are stored in order.
-- A device's limits on connections, calls and lost pieces. It's proved that a request goes through
-  the step that gathers changes before it makes a plan, but that step's pause is only measured.
-- Which refusal `AGAIN` gets, that it finds a piece to put off when there is one, and which it picks.
+- A device's limits on connections, calls and lost pieces, and the pause that lets devices which call
+  together share one plan.
+- Which refusal `AGAIN` gets, that it finds a piece to put off when there is one, which it picks, and
+  that the piece's new hour isn't one that's already over.
+- (11) That `REMOVE` forgets what the pupil had confirmed, so a new pupil of that name starts afresh.
 - When `GROUP` and `ASSIGN` are refused, their counts, and the limits on groups and assigned lessons.
 - That one group's changes never reach another's, and that `DROP` ends a lesson's assignments.
 - Which lessons `PLAN` lists, `GROUPS`, plain `SHORT`, `PUPILS`, `missed`, and how little is moved.
