@@ -1,6 +1,7 @@
 // The steps that scenes are made of. They run the real main on a simulated network, disk and clock.
 import codec
 import sha256
+import time
 import server/rules
 import server/saved_state
 import server/saved_state_disk
@@ -30,6 +31,16 @@ pub fn with_early_school(scene: fn()) {
   })
 }
 
+// The same at 00:00, with a capacity of 4 and no lessons. These pupils have joined.
+pub fn with_small_school(pupils: [Str], scene: fn()) {
+  with_school(() => {
+    move_clock(-9h)
+    set_capacity(4)
+    for pupil in pupils { _ = join(pupil) }
+    scene()
+  })
+}
+
 // Sends a request on the named connection, which stays open. The reply is empty if there was none.
 pub fn send(connection: Str, request: Str) -> Text {
   write_bytes(connection, "{request}\n", 10s).bytes().utf8_lossy().trim_end()
@@ -40,8 +51,11 @@ pub fn enroll(pupil: Str, town: Str) -> Text {
   send("teacher", "ENROLL {pupil} {town}").strip_prefix("OK ") else panic("not enrolled")
 }
 
-// Names an hour of the day on which a scene starts.
-pub fn at(hour: Int) -> Text { "2027-03-01T{hour.zero_pad(2)}Z" }
+// Names an hour, counted from the midnight before a scene starts.
+pub fn at(hour: Int) -> Text {
+  midnight = time.parse("2027-03-01T00:00:00Z") else panic("not a time")
+  "{time.format(midnight + 1h * hour)[..13]}Z"
+}
 
 // Each piece of each lesson is different, and the last is short.
 pub fn piece_of(lesson: Str, index: Int, count: Int) -> Text {

@@ -1,0 +1,39 @@
+// Who gets a place, and when, through the protocol.
+import server/scenarios
+import ./scenes { listed, publish, span, times, with_small_school }
+
+with scenarios
+
+// ## Who goes short
+
+test "next week's lesson doesn't cost a pupil today's, though its device lists only one hour" {
+  with_small_school(["olia", "petro"], () => {
+    publish("maths", 8, due: 9)
+    publish("art", 4, due: 10 * 24)
+    _ = times("olia", "CALL 4 maths {span(7, 10)}")
+    expect listed("petro", "CALL 4 art {span(7, 8)}")
+      == ["lesson art confirmed 0 planned 0 short 4"]
+    expect times("olia") == ["07Z maths 4", "08Z maths 4"]
+  })
+}
+
+test "with the same deadline, the pupil with fewer hours wins" {
+  with_small_school(["olia", "petro"], () => {
+    publish("maths", 8, due: 9)
+    publish("art", 4, due: 9)
+    _ = times("olia", "CALL 4 maths {span(7, 10)}")
+    expect times("petro", "CALL 4 art {span(7, 8)}") == ["07Z art 4"]
+    expect listed("olia", "PLAN")
+      == ["call 08Z maths 4", "lesson maths confirmed 0 planned 4 short 4"]
+  })
+}
+
+test "an earlier lesson still makes way if it can" {
+  with_small_school(["olia", "petro"], () => {
+    publish("maths", 8, due: 10)
+    publish("art", 4, due: 10 * 24)
+    _ = times("olia", "CALL 4 maths {span(7, 10)}")
+    expect times("petro", "CALL 4 art {span(7, 8)}") == ["07Z art 4"]
+    expect times("olia") == ["08Z maths 4", "09Z maths 4"]
+  })
+}
