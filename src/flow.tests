@@ -128,7 +128,7 @@ fn is_hopeless(problem: Problem, pupil: Size, need: Size) -> Bool {
   most_deliverable(problem, [(pupil, need)]) < problem.demands[pupil].needs[need].pieces
 }
 
-// The order of NOTES.md: hopeless last, then fewest usable hours, earliest deadline and position.
+// The order of README.md: hopeless last, then earliest deadline, fewest usable hours and position.
 fn needs_in_order(problem: Problem) -> List<(Size, Size)> {
   var all = List<(Size, Size)>()
   for pupil, each in problem.demands {
@@ -137,7 +137,7 @@ fn needs_in_order(problem: Problem) -> List<(Size, Size)> {
 
   all.sorted_by(((pupil, index)) => {
     due = problem.demands[pupil].needs[index].due
-    (is_hopeless(problem, pupil, index), usable_hours(problem, pupil, index).size, due)
+    (is_hopeless(problem, pupil, index), due, usable_hours(problem, pupil, index).size)
   })
 }
 
@@ -161,7 +161,9 @@ test "each need gets all that those ahead of it leave, so the total is the most 
   }
 }
 
-test "nobody with another chance keeps a place from a pupil who has only one" (seed: u64) {
+test "a pupil with one chance gives way to one with more only if theirs is more urgent" (
+  seed: u64,
+) {
   var rng = random.new(seed)
   for _ in 0..20 {
     problem = random_problem(edit rng)
@@ -176,8 +178,9 @@ test "nobody with another chance keeps a place from a pupil who has only one" (s
       for other, bookings in plan {
         for booking in bookings {
           if booking.hour != hour { continue }
-          outranks =
-            is_hopeless(problem, pupil, need) and not is_hopeless(problem, other, booking.need)
+          due = problem.demands[other].needs[booking.need].due
+          outranks = (is_hopeless(problem, other, booking.need), due)
+            < (is_hopeless(problem, pupil, need), wants.needs[need].due)
           expect outranks or usable_hours(problem, other, booking.need) == [hour]
         }
       }
@@ -205,6 +208,41 @@ test "a download that isn't hopeless gets all that it would without those that a
     promised = random_promises(edit rng, problem)
     (plan, undisturbed) = (solve(problem, promised), solve(without, promised))
     for (pupil, need) in hopeful {
+      expect pieces_for(plan[pupil], need) == pieces_for(undisturbed[pupil], need)
+    }
+  }
+}
+
+// Most of these downloads need several hours, and could be finished alone but not together.
+fn random_shortage(edit rng: random.Rng) -> Problem {
+  hours = Size(2 + rng.below(6))
+  demands = List.filled_by(2 + rng.below(4), _ => {
+    limits = List.filled_by(hours, _ => Size(rng.below(3)))
+    needs =
+      List.filled_by(1 + rng.below(2), _ => (Size(1 + rng.below(4)), Size(1 + rng.below(hours))))
+    demand(limits, needs.sorted_by(need => need.1))
+  })
+
+  Problem { room: List.filled_by(hours, _ => Size(1 + rng.below(3))), demands }
+}
+
+test "unless it's hopeless, a download never goes short for one that's due later" (seed: u64) {
+  var rng = random.new(seed)
+  for _ in 0..20 {
+    problem = random_shortage(edit rng)
+    last_due = 1 + rng.below(problem.room.size - 1)
+    var without = copy problem, urgent = List<(Size, Size)>()
+    for (pupil, need) in needs_in_order(problem) {
+      if problem.demands[pupil].needs[need].due > last_due {
+        without.demands[pupil].needs[need].pieces = 0
+      } else if not is_hopeless(problem, pupil, need) {
+        urgent.push((pupil, need))
+      }
+    }
+
+    promised = random_promises(edit rng, problem)
+    (plan, undisturbed) = (solve(problem, promised), solve(without, promised))
+    for (pupil, need) in urgent {
       expect pieces_for(plan[pupil], need) == pieces_for(undisturbed[pupil], need)
     }
   }
