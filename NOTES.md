@@ -21,6 +21,7 @@
 10. Only teachers change groups and assignments, and that never costs me a confirmed piece.
 11. The piece that I get again is the very one that I confirmed.
 12. Asking again never changes how many pieces I've confirmed.
+13. Unless my download is hopeless, it never goes short for one that's due later.
 
 ## Other rules
 - A lesson's last piece counts as a whole one against speeds and capacities, however short it is.

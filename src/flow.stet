@@ -83,7 +83,7 @@ fn propose(problem: Problem, promised: Grid) -> (List<List<Booking>>, Bottleneck
   (plan, fresh.bottleneck())
 }
 
-// Lists each (pupil, need), from the fewest chances to the most, and then by deadline. A hopeless
+// Lists each (pupil, need), by deadline, and then from the fewest chances to the most. A hopeless
 // need, which couldn't be met even with the school to itself, comes after all that aren't. Filling
 // a need moves the earlier ones but never shrinks them, so this order decides who goes short.
 fn by_priority(problem: Problem) -> List<(Size, Size)> {
@@ -100,7 +100,7 @@ fn by_priority(problem: Problem) -> List<(Size, Size)> {
 
       counted = need.due
       hopeless = if most_alone < need.pieces { 1 } else { 0 }
-      ranked.push(((hopeless * base + chances) * base + need.due, (pupil, index)))
+      ranked.push(((hopeless * base + need.due) * base + chances, (pupil, index)))
     }
   }
 
