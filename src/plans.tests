@@ -37,3 +37,13 @@ test "an earlier lesson still makes way if it can" {
     expect times("olia") == ["08Z maths 4", "09Z maths 4"]
   })
 }
+
+test "a lesson that's due in 15 days keeps its places from one that's due in 30" {
+  with_small_school(["anna", "olia"], () => {
+    publish("maths", 4, due: 15 * 24)
+    publish("art", 4, due: 30 * 24)
+    _ = times("olia", "CALL 4 maths {span(7, 8)}")
+    expect listed("anna", "CALL 4 art {span(7, 8)}") == ["lesson art confirmed 0 planned 0 short 4"]
+    expect times("olia") == ["07Z maths 4"]
+  })
+}
