@@ -1,6 +1,7 @@
 // Who gets a place, and when, through the protocol.
+import random
 import server/scenarios
-import ./scenes { listed, publish, span, times, with_small_school }
+import ./scenes { listed, publish, set_capacity, span, times, with_small_school }
 
 with scenarios
 
@@ -45,5 +46,24 @@ test "a lesson that's due in 15 days keeps its places from one that's due in 30"
     _ = times("olia", "CALL 4 maths {span(7, 8)}")
     expect listed("anna", "CALL 4 art {span(7, 8)}") == ["lesson art confirmed 0 planned 0 short 4"]
     expect times("olia") == ["07Z maths 4"]
+  })
+}
+
+// The deadlines are from hours to centuries away, and from an hour to centuries apart.
+test "the earliest deadline wins, however far off they all are" (seed: u64) {
+  pupils = ["anna", "ivan", "olia"]
+  with_small_school(pupils, () => {
+    var rng = random.new(seed), due = 7, ranked = copy pupils[..]
+    rng.shuffle(edit ranked)
+    for pupil in ranked {
+      due += 1 + rng.below(1 << rng.below(22))
+      publish("for-{pupil}", 1, due)
+      _ = times(pupil, "CALL 1 for-{pupil} {span(7, 8)}")
+    }
+
+    for capacity in 1..3 {
+      set_capacity(capacity)
+      for rank, pupil in ranked { expect times(pupil).is_empty() == (rank >= capacity) }
+    }
   })
 }
