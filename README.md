@@ -104,8 +104,8 @@ The server hangs up after a rejected first line, `ERR unknown`, `ERR denied` or 
 
 ## Who goes short
 When not everyone can finish, the plan delivers as many pieces as possible. It favors the download
-with the earliest deadline, then the one with the fewest hours before it's due in which both the pupil
-and the school can work, then the order of names.
+with the earliest deadline, however far off, then the one with the fewest hours before it's due in which
+both the pupil and the school can work, then the order of names.
 
 A day that a device hasn't listed still counts as an outage. So if it lists only today for next week's
 lesson, and an earlier lesson needs those hours, its pupil shows as short until it lists more.

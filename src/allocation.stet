@@ -1,7 +1,8 @@
 // The allocation problem, and what makes a plan for it valid. Pupils, their needs and the hours
 // are all numbered from 0, and every amount is in pieces.
 
-// What's left to download of one lesson. Only the hours before `due` are in time.
+// What's left to download of one lesson. Only the hours before `due` are in time. It may be past
+// the problem's last hour, and still decides which of two needs is the more urgent.
 pub data Need { pieces: Size, due: Size }
 
 // One pupil's part. `limits` has the most that they can take in each hour, which is 0 in an outage.
@@ -9,6 +10,9 @@ pub data Demand { limits: List<Size>, needs: List<Need> }
 
 // `room` has the most that the school can send in each hour.
 pub data Problem { room: List<Size>, demands: List<Demand> }
+
+// How many of the problem's hours are in time for a need.
+pub fn Problem.hours_for(self, need: Need) -> Size { min(need.due, @room.size) }
 
 // A plan is a list of these for each pupil.
 pub data Booking { need: Size, hour: Size, pieces: Size }

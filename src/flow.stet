@@ -5,7 +5,7 @@
 // full hour, someone who was there moves to another, and so on until an hour has room. A pupil's
 // pieces aren't tied to lessons until the end, since it's enough that each deadline has as many
 // pieces booked before it as are due by then.
-import ./allocation { Booking, check_valid, Demand, is_valid, Problem }
+import ./allocation { Booking, check_valid, Demand, is_valid, Need, Problem }
 import ./bottleneck { Bottleneck, check_best, delivered, is_complete }
 
 // A number of pieces for each pupil and hour, or for each pupil and need.
@@ -32,8 +32,8 @@ data Move { pupil: Size, need: Size, from: Size?, to: Size }
 const jammed: Size = 1 << 40
 
 // Returns a plan that delivers as much as any can. Each pupil's needs have to be in order of their
-// deadlines, none of which is past the problem's last hour. `promised` is what the last plan gave
-// each pupil in each hour. It only affects when pieces are booked, and never how many.
+// deadlines. `promised` is what the last plan gave each pupil in each hour. It only affects when
+// pieces are booked, and never how many.
 pub fn solve(problem: Problem, promised: Grid) -> List<List<Booking>> {
   claim is_valid(problem, result)
   claim every bookings in result {
@@ -87,18 +87,19 @@ fn propose(problem: Problem, promised: Grid) -> (List<List<Booking>>, Bottleneck
 // need, which couldn't be met even with the school to itself, comes after all that aren't. Filling
 // a need moves the earlier ones but never shrinks them, so this order decides who goes short.
 fn by_priority(problem: Problem) -> List<(Size, Size)> {
-  base = problem.room.size + 1  // A rank has three digits, each of which is less than this.
+  // A rank has three digits, each of which is less than this.
+  base = 1 + (problem.demands.filter_map(demand => demand.needs.last()?.due).max() else 0)
   var ranked = List<(Int, (Size, Size))>()
   for pupil, demand in problem.demands {
     var chances = 0, most_alone = 0, counted: Size = 0
     for index, need in demand.needs {
-      for hour in counted..need.due {
+      for hour in counted..problem.hours_for(need) {
         usable = min(demand.limits[hour], problem.room[hour])
         most_alone += usable
         if usable > 0 { chances += 1 }
       }
 
-      counted = need.due
+      counted = problem.hours_for(need)
       hopeless = if most_alone < need.pieces { 1 } else { 0 }
       ranked.push(((hopeless * base + need.due) * base + chances, (pupil, index)))
     }
@@ -134,7 +135,7 @@ fn Flow.keep(edit self, pupil: Size, need: Size, goal: Size, promised: [Size]) {
 // Books up to `goal` pieces of a need. It takes the earliest free hours first, which leaves time
 // to recover from a missed appointment, and only then moves other pieces aside.
 fn Flow.fill(edit self, pupil: Size, need: Size, goal: Size) {
-  for hour in 0..@problem.demands[pupil].needs[need].due {
+  for hour in 0..@problem.hours_for(@problem.demands[pupil].needs[need]) {
     if @shares[pupil][need] == goal { return }
     @book(pupil, need, hour, goal - @shares[pupil][need])
   }
@@ -256,12 +257,16 @@ fn Flow.raise_distance(edit self, hour: Size) {
   }
 }
 
-// A piece of this need can go in any hour before the result. That may be past its own deadline, if
-// it can trade places with an early piece of a later lesson.
+// A piece of this need can go in any hour before the result.
 fn Flow.reach(self, pupil: Size, need: Size) -> Size {
+  @problem.hours_for(@last_to_trade_with(pupil, need))
+}
+
+// A piece can go past its own deadline by trading places with an early piece of a later lesson.
+fn Flow.last_to_trade_with(self, pupil: Size, need: Size) -> Need {
   var last = need
   while @slack[pupil][last] > 0 { last += 1 }  // The pupil's last need never has slack.
-  @problem.demands[pupil].needs[last].due
+  @problem.demands[pupil].needs[last]
 }
 
 // ## The result
@@ -297,12 +302,14 @@ fn Flow.cutoff(self, pupil: Size) -> Size {
   demand = @problem.demands[pupil]
   var cutoff: Size = 0
   for index, need in demand.needs {
-    if @shares[pupil][index] < need.pieces and need.due > cutoff { cutoff = @reach(pupil, index) }
+    if @shares[pupil][index] < need.pieces and need.due > cutoff {
+      cutoff = @last_to_trade_with(pupil, index).due
+    }
   }
 
   for hour, pieces in @booked[pupil] {
     if pieces > 0 and @distances[hour] == jammed and hour >= cutoff {
-      cutoff = @reach(pupil, next_due(demand, hour))
+      cutoff = @last_to_trade_with(pupil, next_due(demand, hour)).due
     }
   }
 

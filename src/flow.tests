@@ -1,6 +1,5 @@
 import graph
 import random
-import ./allocation { check_valid, Need }
 
 // Each need is (pieces, due).
 fn demand(limits: [Size], needs: [(Size, Size)]) -> Demand {
@@ -75,7 +74,7 @@ fn random_problem(edit rng: random.Rng) -> Problem {
   var demands = List<Demand>()
   for _ in 0..1 + rng.below(6) {
     limits = List.filled_by(hours, _ => Size(rng.below(2) * rng.below(7)))
-    needs = List.filled_by(rng.below(5), _ => (Size(rng.below(6)), Size(rng.below(hours + 1))))
+    needs = List.filled_by(rng.below(5), _ => (Size(rng.below(6)), Size(rng.below(hours + 3))))
     demands.push(demand(limits, needs.sorted_by(need => need.1)))
   }
 
@@ -105,7 +104,7 @@ fn most_deliverable(problem: Problem, chosen: [(Size, Size)]) -> Int {
   for at, (pupil, index) in chosen {
     need = problem.demands[pupil].needs[index]
     edges.push((source, first_need + at, need.pieces))
-    for hour in 0..need.due {
+    for hour in 0..min(need.due, hours) {
       edges.push((first_need + at, first_line + pupil * hours + hour, need.pieces))
     }
   }
@@ -119,7 +118,7 @@ fn most_deliverable(problem: Problem, chosen: [(Size, Size)]) -> Int {
 fn usable_hours(problem: Problem, pupil: Size, need: Size) -> List<Size> {
   each = problem.demands[pupil]
   List
-    .filled_by(each.needs[need].due, hour => Size(hour))
+    .filled_by(min(each.needs[need].due, problem.room.size), hour => Size(hour))
     .filter(hour => min(each.limits[hour], problem.room[hour]) > 0)
 }
 

@@ -150,9 +150,7 @@ fn demand_of(
   }
 
   wanted = downloads_of(state, name, needed, open_lessons)
-
-  // Nobody has declared an hour past the horizon, so a later deadline is as good as that one.
-  needs = wanted.map(each => Need { pieces: each.pieces, due: min(each.due - now.hour, horizon) })
+  needs = wanted.map(each => Need { pieces: each.pieces, due: each.due - now.hour })
   (Demand { limits, needs }, wanted.map(each => each.lesson))
 }
 

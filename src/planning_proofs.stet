@@ -60,8 +60,7 @@ spec fn describes_pupil(
       is_in_time(state, pupil, lessons[at], now.hour)
         and demand.needs[at].pieces > 0
         and demand.needs[at].pieces == still_to_send(state, name, lessons[at])
-        and demand.needs[at].due
-          == min((state.lessons.row(lessons[at])?.due else 0) - now.hour, horizon)
+        and demand.needs[at].due == (state.lessons.row(lessons[at])?.due else 0) - now.hour
     })
     and (every lesson: Name {
       if is_in_time(state, pupil, lesson, now.hour) and still_to_send(state, name, lesson) > 0 {
