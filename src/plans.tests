@@ -1,7 +1,7 @@
 // Who gets a place, and when, through the protocol.
 import random
 import server/scenarios
-import ./scenes { listed, publish, set_capacity, span, times, with_small_school }
+import ./scenes { get, listed, publish, set_capacity, span, times, with_small_school }
 
 with scenarios
 
@@ -65,5 +65,29 @@ test "the earliest deadline wins, however far off they all are" (seed: u64) {
       set_capacity(capacity)
       for rank, pupil in ranked { expect times(pupil).is_empty() == (rank >= capacity) }
     }
+  })
+}
+
+// ## The order of a pupil's pieces
+
+test "a hopeless film doesn't push a lesson that can be finished to the end of the last hour" {
+  with_small_school(["olia"], () => {
+    set_capacity(1_000)
+    publish("maths", 4, due: each(2, 3))
+    publish("film", 400, due: 2)
+    expect times("olia", "CALL 100 film,maths {span(0, 2)}")
+      == ["00Z maths 4", "00Z film 96", "01Z film 100"]
+    get("olia", "maths", 0, 4)
+  })
+}
+
+test "a hopeless film still comes first where its booked pieces would otherwise be late" {
+  with_small_school(["olia"], () => {
+    set_capacity(1_000)
+    publish("maths", 4, due: 3)
+    publish("film", 400, due: 2)
+    expect times("olia", "CALL 100 film,maths {span(0, 3)}")
+      == ["00Z film 100", "01Z film 100", "02Z maths 4"]
+    get("olia", "film", 0, 400)
   })
 }
