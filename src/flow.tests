@@ -269,3 +269,24 @@ test "a crowded week is solved" (seed: u64) {
   problem = Problem { room: List.filled(48, Size(30 + rng.below(30))), demands }
   expect check_valid(problem, solve(problem, random_promises(edit rng, problem)))
 }
+
+// ## The order of a pupil's pieces
+
+// Trading the two pieces' places would change nothing else, unless it made the hopeless one late.
+test "no piece waits for a hopeless one that could have come after it" (seed: u64) {
+  var rng = random.new(seed)
+  for _ in 0..20 {
+    problem = random_problem(edit rng)
+    for pupil, bookings in solve(problem, random_promises(edit rng, problem)) {
+      hopeless = bookings.map(booking => is_hopeless(problem, pupil, booking.need))
+      for at, waiting in bookings {
+        for before, ahead in bookings[..at] {
+          expect ahead.hour <= waiting.hour
+          if hopeless[before] and not hopeless[at] {
+            expect waiting.hour >= problem.demands[pupil].needs[ahead.need].due
+          }
+        }
+      }
+    }
+  }
+}

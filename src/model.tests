@@ -49,8 +49,10 @@ data Model {
   stored: List<Int?> = [1, 2, 3],  // Each lesson's uploaded pieces, or none if it was dropped.
   sent: List<Int> = [],  // This includes the pieces of pupils who have since been removed.
   cuts: List<List<Int>> = [[], []],
-  turned_hopeless_at: Int? = none,  // The last minute at which a sent piece made a download so.
-  bookings: List<Booking> = [],     // These are from the plans that the pupils last saw.
+  hopeless: List<(Int, Int)> = [],    // Each is a pupil and a lesson, as the last plan judged them.
+  has_turned_hopeless: Bool = false,  // Pieces that were sent since have made another one so.
+  has_only_sent: Bool = false,        // The last step did no more than send a piece.
+  bookings: List<Booking> = [],       // These are from the plans that the pupils last saw.
   devices: List<Device> = [Device {}, Device {}, Device {}],
 }
 
@@ -101,8 +103,22 @@ fn Model.is_hopeless(self, pupil: Int, lesson: Int) -> Bool {
   alone < @need(pupil, lesson)
 }
 
-fn Model.hopeless_count(self) -> Int {
-  [0, 1, 2].sum(pupil => [0, 1, 2].count(lesson => @is_hopeless(pupil, lesson)))
+fn Model.hopeless_now(self) -> List<(Int, Int)> {
+  [0, 1, 2].flat_map(pupil => {
+    [0, 1, 2].filter(lesson => @is_hopeless(pupil, lesson)).map(lesson => (pupil, lesson))
+  })
+}
+
+// Downloads are judged when a plan is made, and sending a piece doesn't make one. Nor do some other
+// steps, so this asks for a plan where that would leave a doubt.
+fn Model.judge_hopeless(edit self) {
+  if not @has_only_sent {
+    if @has_turned_hopeless { expect send("teacher", "CAPACITY usual -") == "OK" }
+    @hopeless = @hopeless_now()
+  }
+
+  @has_turned_hopeless = @hopeless != @hopeless_now()
+  @has_only_sent = false
 }
 
 fn Model.most_deliverable(self, with_hopeless: Bool) -> Int {
@@ -137,6 +153,7 @@ fn lesson_number(word: Str) -> Int { lesson_names.find(word) else panic("not a l
 
 fn Model.judge_plans(edit self) {
   var school = [0; last_hour], short = List.filled(3, List<Text>()), hopeful = 0
+  @judge_hopeless()
   @bookings.clear()
   for pupil in 0..3 {
     device = @devices[pupil]
@@ -160,6 +177,7 @@ fn Model.judge_plans(edit self) {
       })
     }
 
+    @judge_order(pupil)
     for hour, pieces in by_hour {
       expect pieces <= @limit(pupil, hour)
       school[hour] += pieces
@@ -204,11 +222,29 @@ fn Model.judge_plans(edit self) {
 
   for hour, pieces in school { expect pieces <= @room(hour) }
   expect school.sum() == @most_deliverable(with_hopeless: true)
-
-  // Downloads are ranked when a plan is made, and sending a piece doesn't make one.
-  if @turned_hopeless_at != @minute { expect hopeful == @most_deliverable(with_hopeless: false) }
+  if not @has_turned_hopeless { expect hopeful == @most_deliverable(with_hopeless: false) }
   @judge_reports(short)
   @judge_groups()
+}
+
+// Each place, from the earliest on, goes to the first download that leaves the rest in time.
+fn Model.judge_order(self, pupil: Int) {
+  own = @bookings.filter(booking => booking.pupil == pupil)
+  expect Set.of(own.map(booking => (booking.hour, booking.lesson))).size == own.size
+  hours = own.flat_map(booking => List.filled(booking.pieces, booking.hour))
+  pieces = own.flat_map(booking => List.filled(booking.pieces, booking.lesson))
+  expect hours.is_sorted()
+  for place, given in pieces {
+    waiting =
+      pieces[place..].sorted_by(lesson => (@hopeless.has((pupil, lesson)), @due[lesson], lesson))
+    first = waiting.first_where(lesson => {
+      var deadlines = waiting.map(other => @due[other]).sorted()
+      _ = deadlines.remove(deadlines.find(@due[lesson]) else panic("it's waiting"))
+      List.filled_by(deadlines.size, at => hours[place + 1 + at] < deadlines[at]).all(fits => fits)
+    })
+
+    expect first == given
+  }
 }
 
 // `short` has each lesson's lines about the pupils who are short of it.
@@ -277,7 +313,10 @@ fn Model.fetch(edit self, pupil: Int, confirms: Bool) {
 
   // Giving up on a piece makes a new plan, which the pupil hasn't seen.
   was_planned = @devices[pupil].unconfirmed is none
+  gives_up = [0, 1, 2].any(lesson => @on_its_way(pupil, lesson) > 0)
   @devices[pupil].unconfirmed = none
+  if gives_up { @hopeless = @hopeless_now() }
+  @has_only_sent = true
   reply = send(pupil_names[pupil], "GET")
   ["PIECE", name, index, ..] = reply.words().list() else {
     expect reply.starts_with("WAIT ")
@@ -293,7 +332,6 @@ fn Model.fetch(edit self, pupil: Int, confirms: Bool) {
   expect @limit(pupil, hour) > 0 and @room(hour) > 0 and hour < @due[lesson]
   expect @need(pupil, lesson) > 0 and number(index) == @devices[pupil].confirmed[lesson]
   expect @is_ready(lesson) and reply.ends_with("\n{piece_of(name, number(index), lesson + 1)}")
-  were_hopeless = @hopeless_count()
   @sent.push(@minute)
   @devices[pupil].sent.push(@minute)
   @devices[pupil].missed = 0
@@ -303,8 +341,6 @@ fn Model.fetch(edit self, pupil: Int, confirms: Bool) {
   } else {
     @devices[pupil].unconfirmed = (lesson, @minute)
   }
-
-  if @hopeless_count() > were_hopeless { @turned_hopeless_at = @minute }
 }
 
 fn comma_list(items: [Text]) -> Text {
@@ -525,6 +561,7 @@ fn Model.refusal(self, pupil: Int, lesson: Int, index: Int) -> Text? {
 fn Model.ask_again(edit self, pupil: Int, lesson: Int, index: Int) {
   name = lesson_names[lesson]
   reply = send(pupil_names[pupil], "AGAIN {name} {index}")
+  @has_only_sent = true
   if @refusal(pupil, lesson, index) is some(refusal) {
     expect reply == refusal
     return
@@ -532,12 +569,11 @@ fn Model.ask_again(edit self, pupil: Int, lesson: Int, index: Int) {
 
   piece = piece_of(name, index, lesson + 1)
   expect reply == "PIECE {name} {index} {piece.size} {hash_of(piece)}\n{piece}"
-  (were_hopeless, deliverable) = (@hopeless_count(), @most_deliverable(with_hopeless: true))
+  deliverable = @most_deliverable(with_hopeless: true)
   @sent.push(@minute)
   @devices[pupil].sent.push(@minute)
   @devices[pupil].missed = 0
   expect @most_deliverable(with_hopeless: true) == deliverable
-  if @hopeless_count() > were_hopeless { @turned_hopeless_at = @minute }
 }
 
 // Most requests are for a piece that the pupil has, if need be from a friend.
