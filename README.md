@@ -137,7 +137,7 @@ deadline and then of name, so a hopeless lesson's few pieces may come first.
   half of an hour has to leave that hour out, or state a lower speed.
 - A pupil whose device has called isn't shown as short of a lesson that's neither asked for nor
   assigned. `PUPILS` shows when each last called.
-- Once a group has been made, a release from before groups may refuse to open the data.
+- Data from an earlier release still opens, but that release may refuse to open it afterwards.
 - If the server's clock is set back to an earlier hour, each pupil's count of sent pieces starts
   again. The school's counts stay with the hours that the wrong clock named, so a plan books such an
   hour in full, and finds it partly used only when it comes.

@@ -17,6 +17,34 @@ pub fn Problem.hours_for(self, need: Need) -> Size { min(need.due, @room.size) }
 // A plan is a list of these for each pupil.
 pub data Booking { need: Size, hour: Size, pieces: Size }
 
+// ## Hopeless needs
+
+// The need couldn't be met even with the school to itself.
+pub spec fn is_out_of_reach(problem: Problem, demand: Demand, need: Need) -> Bool {
+  most_alone(problem, demand, min(need.due, problem.room.size)) < need.pieces
+}
+
+pub spec fn most_alone(problem: Problem, demand: Demand, hours: Int) -> Int {
+  range_list(0, hours)
+    .sum(hour => min(demand.limits.get(hour) else 0, problem.room.get(hour) else 0))
+}
+
+// Whether each of a pupil's needs is hopeless.
+pub fn Problem.hopeless_needs(self, demand: Demand) -> List<Bool> {
+  claim result.size == demand.needs.size
+  claim every at, need in demand.needs { result[at] == is_out_of_reach(self, demand, need) }
+
+  var most_before: List<Int> = [0]
+  for hour, room in @room {
+    invariant most_before.size == hour + 1
+    invariant every end, most in most_before { most == most_alone(self, demand, end) }
+
+    most_before.push(most_before[hour] + min(demand.limits[hour], room))
+  }
+
+  demand.needs.map(need => most_before[@hours_for(need)] < need.pieces)
+}
+
 // ## What a valid plan is
 
 pub spec fn in_hour(bookings: [Booking], hour: Int) -> Int {

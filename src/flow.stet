@@ -91,16 +91,15 @@ fn by_priority(problem: Problem) -> List<(Size, Size)> {
   base = 1 + (problem.demands.filter_map(demand => demand.needs.last()?.due).max() else 0)
   var ranked = List<(Int, (Size, Size))>()
   for pupil, demand in problem.demands {
-    var chances = 0, most_alone = 0, counted: Size = 0
+    is_hopeless = problem.hopeless_needs(demand)
+    var chances = 0, counted: Size = 0
     for index, need in demand.needs {
       for hour in counted..problem.hours_for(need) {
-        usable = min(demand.limits[hour], problem.room[hour])
-        most_alone += usable
-        if usable > 0 { chances += 1 }
+        if demand.limits[hour] > 0 and problem.room[hour] > 0 { chances += 1 }
       }
 
       counted = problem.hours_for(need)
-      hopeless = if most_alone < need.pieces { 1 } else { 0 }
+      hopeless = if is_hopeless[index] { 1 } else { 0 }
       ranked.push(((hopeless * base + need.due) * base + chances, (pupil, index)))
     }
   }

@@ -1,7 +1,9 @@
 // Turns the school's state into an allocation problem, and its solution into appointments.
 part planning_proofs
 
-import ./allocation { Booking, Demand, for_need, in_hour, is_valid, Need, Problem, suits }
+import ./allocation {
+  Booking, Demand, for_need, in_hour, is_out_of_reach, is_valid, Need, Problem, suits,
+}
 import ./bottleneck { has_all, is_complete }
 import ./flow
 import ./hours { horizon, Hour, Slot }
@@ -10,8 +12,8 @@ import ./terms {
   adds_none_in_flight, expects_only_recent, has_power, is_in_time, keeps_meters, lists,
 }
 import ./timetable {
-  finishes_all, finishes_if_any_can, finishes_pupil, is_sound, limit_in, pieces_in, pieces_of,
-  room_in, still_to_send, stored_timetable, suits_pupil,
+  finishes_all, finishes_if_any_can, finishes_pupil, is_hopeless, is_sound, limit_in,
+  marks_hopeless, pieces_in, pieces_of, room_in, still_to_send, stored_timetable, suits_pupil,
 }
 import ./values { Name }
 
@@ -34,6 +36,7 @@ pub fn catch_up(edit state: State, seen_revision: Int, now: Slot) {
 pub fn replan(edit state: State, now: Slot) {
   claim is_sound(state, stored_timetable(state), now)
   claim finishes_if_any_can(state, stored_timetable(state), now)
+  claim marks_hopeless(state, stored_timetable(state), now)
   claim state.planned_slot == now and state.planned_revision == state.revision
   claim keeps_meters(old state, state)
   claim adds_none_in_flight(old state, state)
@@ -66,13 +69,15 @@ fn review_lines(edit state: State, now: Slot) {
 fn best_timetable(state: State, now: Slot) -> List<List<Appointment>> {
   claim is_sound(state, result, now)
   claim finishes_if_any_can(state, result, now)
+  claim marks_hopeless(state, result, now)
 
   (problem, lessons) = problem_of(state, now)
   promised = state.pupils.all().keys().map(name => by_hour(state.appointments(name), now))
   plan = flow.solve(problem, promised)
-  timetable = timetable_of(plan, lessons, now)
+  timetable = timetable_of(problem, plan, lessons, now)
   proof valid_is_sound(state, problem, lessons, plan, timetable, now)
   proof best_finishes_if_any_can(state, problem, lessons, plan, timetable, now)
+  proof marks_are_right(state, problem, lessons, plan, timetable, now)
   timetable
 }
 
@@ -242,6 +247,7 @@ pub fn by_hour(appointments: [Appointment], now: Slot) -> List<Size> {
 // ## From a plan to a timetable
 
 fn timetable_of(
+  problem: Problem,
   plan: [List<Booking>],
   lessons: [List<Name>],
   now: Slot,
@@ -251,15 +257,31 @@ fn timetable_of(
     at < lessons.size and are_alike(plan[at], result[at], lessons[at], now)
   }
 
-  List.filled_by(plan.size, at => appointments_of(plan[at], lessons[at], now))
+  claim every at in 0..plan.size {
+    at < problem.demands.size and are_marked(problem, problem.demands[at], plan[at], result[at])
+  }
+
+  List.filled_by(
+    plan.size,
+    at => appointments_of(problem, problem.demands[at], plan[at], lessons[at], now),
+  )
 }
 
-fn appointments_of(bookings: [Booking], lessons: [Name], now: Slot) -> List<Appointment> {
+fn appointments_of(
+  problem: Problem,
+  demand: Demand,
+  bookings: [Booking],
+  lessons: [Name],
+  now: Slot,
+) -> List<Appointment> {
   claim are_alike(bookings, result, lessons, now)
+  claim are_marked(problem, demand, bookings, result)
 
+  hopeless = problem.hopeless_needs(demand)
   bookings.map(booking => Appointment {
     hour: now.hour + booking.hour,
     lesson: lessons[booking.need],
     pieces: booking.pieces,
+    is_hopeless: hopeless[booking.need],
   })
 }

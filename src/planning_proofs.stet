@@ -188,6 +188,74 @@ proof fn bookings_suit_pupil(
   pupil_totals_agree(state, name, pupil, demand, lessons, bookings, appointments, now)
 }
 
+// ## The solver's hopeless needs are the hopeless downloads
+
+spec fn are_marked(
+  problem: Problem,
+  demand: Demand,
+  bookings: [Booking],
+  appointments: [Appointment],
+) -> Bool {
+  bookings.size == appointments.size and every at in 0..bookings.size {
+    bookings[at].need < demand.needs.size
+      and appointments[at].is_hopeless
+        == is_out_of_reach(problem, demand, demand.needs[bookings[at].need])
+  }
+}
+
+proof fn marks_are_right(
+  state: State,
+  problem: Problem,
+  lessons: [List<Name>],
+  plan: [List<Booking>],
+  timetable: [List<Appointment>],
+  now: Slot,
+) {
+  require describes_school(state, problem, lessons, now)
+  require timetable.size == plan.size, plan.size == lessons.size
+  require every at in 0..plan.size { are_alike(plan[at], timetable[at], lessons[at], now) }
+  require every at in 0..plan.size {
+    are_marked(problem, problem.demands[at], plan[at], timetable[at])
+  }
+
+  claim marks_hopeless(state, timetable, now)
+
+  pupils = state.pupils.entries()
+  prove every at in 0..pupils.size {
+    every each in timetable[at] {
+      each.is_hopeless == is_hopeless(state, pupils[at].0, pupils[at].1, each.lesson, now)
+    }
+  } by {
+    judgments_agree(
+      state,
+      pupils[at].0,
+      pupils[at].1,
+      problem,
+      problem.demands[at],
+      lessons[at],
+      now,
+    )
+  }
+}
+
+proof fn judgments_agree(
+  state: State,
+  name: Name,
+  pupil: Pupil,
+  problem: Problem,
+  demand: Demand,
+  lessons: [Name],
+  now: Slot,
+) {
+  require describes_pupil(state, name, pupil, demand, lessons, now), problem.room.size == horizon
+  require every ahead in 0..horizon { problem.room[ahead] == room_in(state, now.hour + ahead, now) }
+  claim demand.needs.size == lessons.size
+  claim every at in 0..lessons.size {
+    is_out_of_reach(problem, demand, demand.needs[at])
+      == is_hopeless(state, name, pupil, lessons[at], now)
+  }
+}
+
 // ## A rival timetable makes a rival plan
 
 spec fn as_booking(appointment: Appointment, lessons: [Name], now: Slot) -> Booking {

@@ -6,7 +6,8 @@ import ./meter { Meter }
 import ./spelling { town_key }
 import ./terms { is_assigned, is_cut, lists }
 import ./timetable {
-  finishes_if_any_can, booked_for, has_spare, is_sound, pieces_in, pieces_of, stored_timetable,
+  finishes_if_any_can, booked_for, has_spare, is_sound, marks_hopeless, pieces_in, pieces_of,
+  stored_timetable,
 }
 import ./values { Digest, LessonSize, Name, piece_size, Rate }
 
@@ -37,8 +38,9 @@ pub TownIndexes is store.Indexes<Name, Town> {
   fn add_keys(edit self, name: Name, _town: Town) { @town.add(town_key(name)) }
 }
 
-// A calling time, and how many pieces of a lesson are left to fetch in it.
-pub data Appointment { hour: Hour, lesson: Name, pieces: Size }
+// A calling time, and how many pieces of a lesson are left to fetch in it. `is_hopeless` is how
+// the plan judged the download.
+pub data Appointment { hour: Hour, lesson: Name, pieces: Size, is_hopeless: Bool = false }
 
 // A pupil's appointments, in order.
 pub data Schedule { appointments: List<Appointment> }
@@ -240,6 +242,7 @@ pub fn State.expire_plan(edit self) { @planned_slot = none }
 // This is the only way to book more pieces, or to mark the plan as up to date.
 pub fn State.save_plan(edit self, timetable: [List<Appointment>], now: Slot) {
   proved require is_sound(self, timetable, now), finishes_if_any_can(self, timetable, now)
+  proved require marks_hopeless(self, timetable, now)
   claim stored_timetable(self) == timetable
   claim @planned_slot == now and @planned_revision == @revision
 

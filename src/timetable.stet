@@ -71,6 +71,26 @@ pub spec fn finishes_if_any_can(state: State, timetable: [List<Appointment>], no
   }
 }
 
+// The download couldn't be finished even as the school's only one.
+pub spec fn is_hopeless(state: State, name: Name, pupil: Pupil, lesson: Name, now: Slot) -> Bool {
+  hours = ((state.lessons.row(lesson)?.due else 0) - now.hour).clamp(0, horizon)
+  most_alone = range_list(0, hours).sum(ahead => {
+    min(limit_in(state, name, pupil, now.hour + ahead, now), room_in(state, now.hour + ahead, now))
+  })
+
+  most_alone < still_to_send(state, name, lesson)
+}
+
+// An appointment is marked as hopeless exactly if its download is.
+pub spec fn marks_hopeless(state: State, timetable: [List<Appointment>], now: Slot) -> Bool {
+  pupils = state.pupils.entries()
+  timetable.size == pupils.size and every at in 0..pupils.size {
+    every each in timetable[at] {
+      each.is_hopeless == is_hopeless(state, pupils[at].0, pupils[at].1, each.lesson, now)
+    }
+  }
+}
+
 pub spec fn pieces_in(appointments: [Appointment], hour: Int) -> Int {
   appointments.sum(each => if each.hour == hour { each.pieces } else { 0 })
 }
