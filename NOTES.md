@@ -46,6 +46,8 @@
 - If the hour's remaining places are all booked, `AGAIN` puts off one booked piece to the earliest
   later hour that suits its pupil and has room. It tries the asker's own first, and then the others' in
   order of names. It makes no chain of moves, so if no piece can simply wait, it gets `ERR busy`.
+- A pupil's pieces keep their order when one is put off. If it passes hours with their other lessons,
+  those each slip by one place, and the last takes the new one.
 - `missed` counts the calling times that ended with nothing fetched, since the pupil last fetched.
   It goes by the last plan that was made, even if the lesson has since come from a friend.
 - Confirmed pieces are forgotten only with their pupil or their lesson. A device that has lost some

@@ -116,8 +116,12 @@ the most whole lessons possible: a pupil who calls late can still take pieces fr
 booked, and two downloads that could each be finished alone may both end up short.
 
 Hopeless downloads are judged when a plan is made. One that turns hopeless as other pieces are sent
-keeps its places until the next plan, for five minutes at most. A pupil's pieces are sent in order of
-deadline and then of name, so a hopeless lesson's few pieces may come first.
+keeps its places until the next plan, for five minutes at most.
+
+Each of a pupil's places, from the earliest on, goes to the first of their downloads that leaves all
+their booked pieces in time. Those that aren't hopeless come first, and then it's by deadline and name.
+So a hopeless piece goes ahead of another only if it would otherwise be late. `PLAN` lists calling times
+in that order, and `GET` follows it.
 
 ## Limits
 - A school may have 2,000 pupils, 200 groups, and 10,000 lessons of up to 1 GiB. A name may take 64

@@ -270,17 +270,36 @@ fn Flow.last_to_trade_with(self, pupil: Size, need: Size) -> Need {
 
 // ## The result
 
-// Hands a pupil's pieces to their lessons, the earliest pieces to the earliest deadline.
+// Hands each of a pupil's places, from the earliest on, to the first of their needs that leaves the
+// rest in time. Those that aren't hopeless come first.
 fn Flow.bookings_of(self, pupil: Size) -> List<Booking> {
-  var bookings = List<Booking>(), unassigned = copy @booked[pupil], hour: Size = 0
-  for need, share in @shares[pupil] {
-    var left = share
-    while left > 0 {
-      while unassigned[hour] == 0 { hour += 1 }
-      pieces = min(left, unassigned[hour])
-      bookings.push(Booking { need, hour, pieces })
-      unassigned[hour] -= pieces
-      left -= pieces
+  demand = @problem.demands[pupil]
+  var left = copy @shares[pupil], slack = copy @slack[pupil]
+  var queues = [Deque<Size>(), Deque<Size>()]
+  for need, is_hopeless in @problem.hopeless_needs(demand) {
+    if left[need] > 0 {
+      queues[if is_hopeless { 1 } else { 0 }].push_back(need)
+    }
+  }
+
+  var bookings = List<Booking>()
+  for hour, booked in @booked[pupil] {
+    var places = booked
+    for edit queue in queues {
+      while places > 0 and not queue.is_empty() {
+        need = queue[0]
+
+        // A piece that goes ahead of earlier needs uses up their slack.
+        edit overtaken = slack[next_due(demand, hour)..need]
+        pieces = min(min(places, left[need]), overtaken.min() else places)
+        if pieces == 0 { break }
+        for edit each in overtaken { each -= pieces }
+
+        bookings.push(Booking { need, hour, pieces })
+        places -= pieces
+        left[need] -= pieces
+        if left[need] == 0 { _ = queue.pop_front() }
+      }
     }
   }
 

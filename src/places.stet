@@ -3,7 +3,7 @@
 import ./hours { horizon, Slot }
 import ./planning { by_hour, limits_of, room_of }
 import ./pupils { Device }
-import ./state { State }
+import ./state { last_hopeful_in, State }
 import ./terms { can_carry }
 import ./timetable {
   booked_for, booked_in, costs_nobody, has_spare, pieces_in, room_in, spare_room_in, spare_speed_in,
@@ -32,8 +32,8 @@ pub fn make_spare(edit state: State, device: Device, now: Slot) -> Bool {
   false
 }
 
-// Moves one of a pupil's pieces out of this hour, if a later one has room for it. Their last
-// appointment in the hour is the one that can wait the longest.
+// Moves one of a pupil's pieces out of this hour, if a later one has room for it. A hopeless
+// download's can't be moved, as it already has every such place.
 fn put_off_one(edit state: State, pupil: Name, room: [Int], now: Slot) -> Bool {
   proved require is_spare_room(state, room, now)
   claim costs_nobody(old state, state, now)
@@ -48,7 +48,7 @@ fn put_off_one(edit state: State, pupil: Name, room: [Int], now: Slot) -> Bool {
   }
 
   appointments = state.appointments(pupil)
-  last = appointments.find_last_where(each => each.hour == now.hour) else return false
+  last = last_hopeful_in(appointments, now.hour) else return false
   lesson = state.lessons.get(appointments[last].lesson) else return false
   speed = spare_speed(state, pupil, now)
   for ahead in 1..min(lesson.due - now.hour, horizon) {

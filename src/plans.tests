@@ -1,7 +1,7 @@
 // Who gets a place, and when, through the protocol.
 import random
 import server/scenarios
-import ./scenes { get, listed, publish, set_capacity, span, times, with_small_school }
+import ./scenes { get, got, listed, publish, send, set_capacity, span, times, with_small_school }
 
 with scenarios
 
@@ -89,5 +89,20 @@ test "a hopeless film still comes first where its booked pieces would otherwise 
     expect times("olia", "CALL 100 film,maths {span(0, 3)}")
       == ["00Z film 100", "01Z film 100", "02Z maths 4"]
     get("olia", "film", 0, 400)
+  })
+}
+
+test "a pupil's pieces keep their order when one is put off past her other lessons" {
+  with_small_school(["olia"], () => {
+    for (lesson, due) in [("art", 6), ("maths", 7), ("music", 8), ("sums", 9)] {
+      publish(lesson, 4, due)
+    }
+
+    expect got("olia", "sums", 0, 4) == "OK 1"
+    expect times("olia", "CALL 4 art,maths,music {span(0, 4)}")
+      == ["00Z art 4", "01Z maths 4", "02Z music 4"]
+    expect send("olia", "AGAIN sums 0").starts_with("PIECE sums 0 ")
+    expect times("olia")
+      == ["00Z art 3", "01Z art 1", "01Z maths 3", "02Z maths 1", "02Z music 3", "03Z music 1"]
   })
 }

@@ -268,7 +268,9 @@ pub fn State.use_place(edit self, pupil: Name) {
   @schedules.put(pupil, Schedule { appointments })
 }
 
-// Moves one piece of the pupil's appointment at this position to another hour.
+// Trades one place of the pupil's appointment at this position for one in a later hour. Their
+// pieces keep their order, so each hour in between takes one from the hour before, and passes on
+// its last.
 pub fn State.move_place(edit self, pupil: Name, at: Size, to: Hour, now: Slot) {
   proved require has_spare(self, pupil, to, now)
   proved require booked_for(self, pupil).get(at) is some(moved)
@@ -286,10 +288,28 @@ pub fn State.move_place(edit self, pupil: Name, at: Size, to: Hour, now: Slot) {
   }
 
   var appointments = @appointments(pupil)
-  lesson = appointments[at].lesson
+  spec before = appointments
+  from = appointments[at].hour
+  var lesson = copy appointments[at].lesson
   take_piece(edit appointments, at)
+  for hour in from + 1..to {
+    invariant has_one_more(before, appointments, lesson, from) and is_coming(self, lesson, to)
+
+    last = last_hopeful_in(appointments, hour) else continue
+    passed_on = appointments[last].lesson
+    if not is_coming(self, passed_on, to) { continue }  // Its deadline has changed since the plan.
+    take_piece(edit appointments, last)
+    add_piece(edit appointments, lesson, hour)
+    lesson = passed_on
+  }
+
   add_piece(edit appointments, lesson, to)
   @schedules.put(pupil, Schedule { appointments })
+}
+
+// Of the hour's appointments that aren't hopeless, this is the one that can wait the longest.
+pub fn last_hopeful_in(appointments: [Appointment], hour: Hour) -> Size? {
+  appointments.find_last_where(each => each.hour == hour and not each.is_hopeless)
 }
 
 fn take_piece(edit appointments: List<Appointment>, at: Size) {
@@ -308,7 +328,7 @@ fn take_piece(edit appointments: List<Appointment>, at: Size) {
   }
 }
 
-// The piece goes first in its hour, since one from an earlier hour is due no later than the rest.
+// The piece goes first in its hour, since it's from an earlier one and isn't hopeless.
 fn add_piece(edit appointments: List<Appointment>, lesson: Name, hour: Hour) {
   claim has_one_more(appointments, old appointments, lesson, hour)
 
