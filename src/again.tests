@@ -3,7 +3,7 @@ import tasks
 import server/scenarios { close, move_clock, wait }
 import ./scenes {
   announce, at, get, hash_of, join, listed, publish, put, restart_after_crash, send, set_capacity,
-  span, times, with_school,
+  span, times, with_school, with_small_school,
 }
 
 with scenarios
@@ -277,6 +277,80 @@ test "pupils who ask again at once never share the last place" {
     set_capacity(1)
     replies = simulate(only: [], () => tasks.map(pupils, pupil => send(pupil, "AGAIN maths 0")))
     expect replies.sorted() == ["ERR busy", piece_reply(0)]
+  })
+}
+
+// ## Hopeless downloads
+
+test "a pupil's hopeless film gives up a place for her to mend maths" {
+  with_small_school(["olia"], () => {
+    set_capacity(1_000)
+    publish_maths(due: 4)
+    publish("film", 30, due: 6)
+    _ = times("olia", "CALL 4 film,maths {span(0, 6)}")
+    fetch_first(4)
+    expect again(0) == "ERR busy"
+
+    move_clock(1h)
+    expect again(0) == piece_reply(0)
+    expect times("olia").first() == "01Z film 3"
+    expect listed("teacher", "SHORT film") == ["olia confirmed 0 planned 19 short 11 missed 0"]
+  })
+}
+
+// It's 00:00, and Olia has maths from a friend. She's online until it's due.
+fn with_copied_maths(due: Int, scene: fn()) {
+  with_small_school(["anna", "olia", "petro"], () => {
+    publish_maths(due)
+    for index in 0..4 { confirm("olia", index) }
+    _ = times("olia", "CALL 4 - {span(0, due)}")
+    scene()
+  })
+}
+
+test "another pupil's hopeless film gives up a place" {
+  with_copied_maths(due: 4, () => {
+    publish("film", 17, due: 4)
+    _ = times("petro", "CALL 4 film {span(0, 4)}")
+    expect again(0) == piece_reply(0)
+    expect listed("petro", "PLAN").last() == "lesson film confirmed 0 planned 15 short 2"
+  })
+}
+
+test "a film that can just be finished gives up nothing" {
+  with_copied_maths(due: 4, () => {
+    publish("film", 16, due: 4)
+    _ = times("petro", "CALL 4 film {span(0, 4)}")
+    expect again(0) == "ERR busy"
+    expect listed("petro", "PLAN").last() == "lesson film confirmed 0 planned 16 short 0"
+  })
+}
+
+test "a piece is put off into a hopeless film's place" {
+  with_copied_maths(due: 1, () => {
+    publish("art", 4, due: 2)
+    publish("film", 5, due: 2)
+    _ = times("anna", "CALL 4 art {span(0, 2)}")
+    _ = times("petro", "CALL 4 film {span(1, 2)}")
+    expect again(0) == piece_reply(0)
+    expect times("anna") == ["00Z art 3", "01Z art 1"]
+    expect listed("petro", "PLAN").last() == "lesson film confirmed 0 planned 3 short 2"
+  })
+}
+
+test "a GET and two AGAINs that race for a hopeless download's last place don't share it" {
+  with_copied_maths(due: 1, () => {
+    set_capacity(1)
+    publish("film", 2, due: 1)
+    confirm("anna", 0)
+    _ = times("anna", "CALL 4 - {span(0, 1)}")
+    expect times("petro", "CALL 4 film {span(0, 1)}") == ["00Z film 1"]
+
+    requests = [("anna", "AGAIN maths 0"), ("olia", "AGAIN maths 0"), ("petro", "GET")]
+    replies =
+      simulate(only: [], () => tasks.map(requests, ((name, request)) => send(name, request)))
+    expect replies.count(reply => reply.starts_with("PIECE ")) == 1
+    expect replies.count(reply => reply == "ERR busy" or reply == "WAIT -") == 2
   })
 }
 
