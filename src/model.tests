@@ -537,13 +537,28 @@ fn Model.has_spare_place(self, pupil: Int, hour: Int) -> Bool {
   booked.sum(booking => booking.pieces) < @room(hour) and @has_spare_speed(pupil, hour)
 }
 
+// Whether a hopeless download has a place that this pupil could use.
+fn Model.has_hopeless_place(self, pupil: Int, hour: Int) -> Bool {
+  @bookings.any(booking => {
+    booking.hour == hour
+      and @hopeless.has((booking.pupil, booking.lesson))
+      and (booking.pupil == pupil or @has_spare_speed(pupil, hour))
+  })
+}
+
+fn Model.pieces_for(self, pupil: Int, lesson: Int) -> Int {
+  @bookings.filter(each => each.pupil == pupil and each.lesson == lesson).sum(each => each.pieces)
+}
+
 fn Model.can_send_again(self, pupil: Int) -> Bool {
   if @has_spare_place(pupil, @hour()) { return true }
   for booking in @bookings {
     if booking.hour != @hour() { continue }
     if booking.pupil != pupil and not @has_spare_speed(pupil, @hour()) { continue }
+    if @hopeless.has((booking.pupil, booking.lesson)) { return true }
     for later in booking.hour + 1..@due[booking.lesson] {
       if @has_spare_place(booking.pupil, later) { return true }
+      if @has_hopeless_place(booking.pupil, later) { return true }
     }
   }
 
@@ -569,11 +584,24 @@ fn Model.ask_again(edit self, pupil: Int, lesson: Int, index: Int) {
 
   piece = piece_of(name, index, lesson + 1)
   expect reply == "PIECE {name} {index} {piece.size} {hash_of(piece)}\n{piece}"
-  deliverable = @most_deliverable(with_hopeless: true)
+  before = copy self
   @sent.push(@minute)
   @devices[pupil].sent.push(@minute)
   @devices[pupil].missed = 0
-  expect @most_deliverable(with_hopeless: true) == deliverable
+  @judge_plans()
+  @judge_losses(before)
+  @has_only_sent = true
+}
+
+// At most one piece has lost its place, and its download is hopeless.
+fn Model.judge_losses(self, before: Model) {
+  expect @bookings.sum(each => each.pieces) >= before.bookings.sum(each => each.pieces) - 1
+  for booking in before.bookings {
+    Booking { pupil, lesson, .. } = booking
+    if not before.hopeless.has((pupil, lesson)) {
+      expect @pieces_for(pupil, lesson) == before.pieces_for(pupil, lesson)
+    }
+  }
 }
 
 // Most requests are for a piece that the pupil has, if need be from a friend.
