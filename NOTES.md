@@ -1,8 +1,7 @@
 # Notes
 
 ## Open questions
-- May `AGAIN` take a place from a hopeless download? For now it never costs any download a piece, so
-  one that fills the school's line keeps `AGAIN` at `ERR busy` until a teacher makes room.
+None.
 
 ## Rules that always hold
 1. If our hours and speeds allow all of us to have our lessons on time, the plan does that.
@@ -22,6 +21,7 @@
 11. The piece that I get again is the very one that I confirmed.
 12. Asking again never changes how many pieces I've confirmed.
 13. Unless my download is hopeless, it never goes short for one that's due later.
+14. Asking again never costs a piece to a download that isn't hopeless.
 
 ## Other rules
 - A lesson's last piece counts as a whole one against speeds and capacities, however short it is.
@@ -43,9 +43,11 @@
 - A piece that's sent again uses a place in the current hour, on the school's line and on the pupil's.
   So by rules 2 and 3, `AGAIN` gets `ERR busy` during a cut, in an hour that the last call left out,
   before the first call, and once the hour's speed or capacity is used up.
-- If the hour's remaining places are all booked, `AGAIN` puts off one booked piece to the earliest
-  later hour that suits its pupil and has room. It tries the asker's own first, and then the others' in
-  order of names. It makes no chain of moves, so if no piece can simply wait, it gets `ERR busy`.
+- The piece that `AGAIN` puts off is its pupil's last in this hour that isn't hopeless. The first pupil
+  who has one that can go is chosen, then that piece's hour, and only then whose hopeless place it
+  takes. That's the asker's or else the first by name, of those that leave room on its pupil's line.
+- `AGAIN` goes by which downloads the last plan judged hopeless. The next plan ranks those afresh, so
+  a place that one of them gave up may then be taken from another instead.
 - A pupil's pieces keep their order when one is put off. If it passes hours with their other lessons,
   those each slip by one place, and the last takes the new one.
 - `missed` counts the calling times that ended with nothing fetched, since the pupil last fetched.

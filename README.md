@@ -65,8 +65,21 @@ the connection open:
 - `ERR order`: the pupil hasn't confirmed that piece, so it has to come by `GET`.
 - `ERR busy`: try again in a few minutes. The device's last `CALL` has to list this hour, even if it
   asks for no lessons. Its town mustn't have a cut, it has to be within its limit on lost pieces, and
-  both its line and the school's need a place. A booked piece may be put off to make one, but only if
-  it will still be in time.
+  both its line and the school's need a place.
+
+`AGAIN` takes the first of these that frees a place on both lines:
+1. A spare place, or else one whose piece can be put off, to the earliest later hour that has room and
+   is in time.
+2. A hopeless download's place in this hour.
+3. One whose piece can be put off into a hopeless download's place, in the earliest later hour that
+   suits that piece.
+
+Each is tried for the asker first, and then for the others by name, and it makes no chain of moves. Of
+one pupil's hopeless downloads in an hour, the one that would be sent last gives way. It loses just that
+one place, which `PLAN` and `SHORT` show at once.
+
+A device should send `AGAIN` **before** `GET`, which could otherwise use up its speed for the hour.
+`SHORT` doesn't show a refused `AGAIN`, since the spoiled piece stays confirmed.
 
 | A teacher sends | The reply |
 |-|-|
@@ -209,9 +222,12 @@ appointments by a proof.
 - (12) Neither sending a piece again nor making a plan changes anyone's count of confirmed pieces.
 - (1 to 3) A piece is sent again only while the pupil has power, and within that hour's speed and
   capacity. It's counted once for the school and once for the pupil.
-- (1, 3) Sending it overbooks no hour, costs no download a booked piece, and leaves a piece from `GET`
-  on its way. `AGAIN` may make a new plan first, though. Like any other, that plan can change bookings,
-  and give up on a piece that has gone unconfirmed for too long.
+- (1, 3, 14) Sending it overbooks no hour, and leaves a piece from `GET` on its way. At most one
+  download loses a booked piece, only one, and only if it's marked as hopeless. `AGAIN` may make a new
+  plan first, though. Like any other, that plan can change bookings, and give up on a piece that has
+  gone unconfirmed for too long.
+- (14) A plan marks a booked download as hopeless exactly if it couldn't then be finished even as the
+  school's only one.
 - (1 to 3) A booked piece that makes way for `AGAIN` goes only to an hour that has power and room,
   before it's due. If the school's line and the pupil's both have a spare place, `AGAIN` uses that, and
   nothing is moved.
@@ -223,16 +239,17 @@ appointments by a proof.
 - That a change which calls for a new plan shows in the very next `PLAN` or `SHORT`. The proofs would
   let it wait for up to five minutes.
 - That a plan saved by an earlier release isn't followed.
-- Turning the clock's time into an hour, and that a pupil's appointments are stored in order.
+- Turning the clock's time into an hour, and the order of a pupil's appointments.
 - A device's limits on connections, calls and lost pieces, and the pause that lets devices which call
   together share one plan.
-- Which refusal `AGAIN` gets, that it finds a piece to put off when there is one, which it picks, and
-  that the piece's new hour isn't one that's already over.
+- Which refusal `AGAIN` gets, that it finds a place when there is one, and which it takes. That a piece
+  isn't put off to an hour that's already over, and that only a plan marks a download as hopeless.
 - (11) That `REMOVE` forgets what the pupil had confirmed, so a new pupil of that name starts afresh.
 - When `GROUP` and `ASSIGN` are refused, their counts, and the limits on groups and assigned lessons.
 - That one group's changes never reach another's, and that `DROP` ends a lesson's assignments.
 - Which lessons `PLAN` lists, `GROUPS`, plain `SHORT`, `PUPILS`, `missed`, and how little is moved.
-- (8) Who goes short, and that a hopeless download costs no other a piece.
+- (8, 13) Who goes short, and that a download that isn't hopeless never does so for a later or a
+  hopeless one.
 - Checking a whole upload against its hash.
 - That no reply depends on a token, apart from signing in and `ENROLL`'s, and that none is logged.
 - Races, crashes, disk faults and the largest sizes.

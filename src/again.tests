@@ -338,6 +338,20 @@ test "a piece is put off into a hopeless film's place" {
   })
 }
 
+test "a download that has turned hopeless gives up nothing until a plan has judged it" {
+  with_copied_maths(due: 1, () => {
+    set_capacity(2)
+    publish("art", 1, due: 1)
+    publish("film", 2, due: 1)
+    expect times("petro", "CALL 4 art,film {span(0, 1)}") == ["00Z art 1", "00Z film 1"]
+    get("petro", "art", 0, 1)
+    expect again(0) == "ERR busy"
+    move_clock(5m)
+    expect again(0) == piece_reply(0)
+    expect times("petro") == []
+  })
+}
+
 test "a GET and two AGAINs that race for a hopeless download's last place don't share it" {
   with_copied_maths(due: 1, () => {
     set_capacity(1)

@@ -11,7 +11,7 @@ import ./terms {
   can_carry, capacity_in, confirmed_by, has_power, is_in_time, keeps_meters, pupil_meter,
   school_meter, speed_of, unconfirmed,
 }
-import ./timetable { booked_for, costs_nobody, has_spare, pieces_in, pieces_of }
+import ./timetable { booked_for, costs_only_hopeless, has_spare, pieces_in, pieces_of }
 import ./values { Digest, Name }
 
 pub type Delivery =
@@ -46,7 +46,7 @@ pub fn send_if_booked(edit state: State, device: Device, now: Slot) -> Delivery?
   if state.planned_slot != now or first.hour != now.hour { return none }
   if not may_send(state, device, first.lesson, now.hour) { return none }
 
-  state.use_place(device.name)
+  state.remove_place(device.name, 0)
   send(edit state, device, first.lesson, now)
 }
 
@@ -114,7 +114,7 @@ pub fn send_again(
 ) -> Delivery? {
   claim succeeds == may_ask_again(old state, device, lesson, index, now)
   claim identical(state.progress, (old state).progress)
-  claim costs_nobody(old state, state, now)
+  claim costs_only_hopeless(old state, state, now)
   claim if succeeds and has_spare(old state, device.name, now.hour, now) { result is not none }
   claim if fails or result is none { identical(state, old state) }
   claim if succeeds and result is some(sent) { is_piece(old state, sent, lesson, index) }

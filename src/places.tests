@@ -47,6 +47,7 @@ fn is_free(state: State, places: [Place], pupil: Name, hour: hours.Hour) -> Bool
   taken = places.filter(place => place.hour == hour)
   own = taken.count(place => place.pupil == pupil)
   call.online.has(hour)
+    and not state.cuts("sumy").has(hour)
     and taken.size + state.meter(hour).sent_in(hour) < state.capacity(hour)
     and own + state.line(pupil).meter.sent_in(hour) < call.speed
 }
@@ -126,6 +127,32 @@ test "AGAIN takes the first place that it may, and is refused only if there's no
       state.sent.put(9, state.meter(9).plus_one(nine))
       state.lines.put(asker, Line { meter: state.line(asker).meter.plus_one(nine) })
       expect_planned_order(state)
+    }
+  }
+}
+
+test "between a change and its plan, a piece is put off only to an hour that still suits it" (
+  seed: u64,
+) {
+  var rng = random.new(seed)
+  for _ in 0..5 {
+    var state = crowded_school(edit rng)
+    changed = school_hours[1..].filter(_ => rng.below(2) == 0)
+    name = lesson_names[rng.below(lesson_names.size)]
+    lesson = state.lessons.get(name) else panic("it was just put")
+    match rng.below(3) {
+      0 => supply.set_special_capacity(edit state, rng.below(2), changed)
+      1 => _ = supply.set_cuts(edit state, "sumy", changed)
+      else => state.lessons.put(name, Lesson { ..lesson, due: 10 + rng.below(lesson.due - 9) })
+    }
+
+    before = copy state
+    _ = make_spare(edit state, device_of(state, pupil_names[rng.below(pupil_names.size)]), nine)
+    for place in all_places(state) {
+      if all_places(before).has(place) { continue }
+      expect state.lessons.get(place.lesson) is some(moved) and place.hour < moved.due
+      if hours_of(all_places(before)).has((place.pupil, place.hour)) { continue }
+      expect is_free(state, without(all_places(state), place), place.pupil, place.hour)
     }
   }
 }

@@ -261,10 +261,10 @@ pub fn State.save_plan(edit self, timetable: [List<Appointment>], now: Slot) {
   @planned_revision = @revision
 }
 
-// Takes one piece off a pupil's first appointment.
-pub fn State.use_place(edit self, pupil: Name) {
+// Takes one piece off the pupil's appointment at this position.
+pub fn State.remove_place(edit self, pupil: Name, at: Size) {
   var appointments = @appointments(pupil)
-  take_piece(edit appointments, 0)
+  take_piece(edit appointments, at)
   @schedules.put(pupil, Schedule { appointments })
 }
 

@@ -151,12 +151,32 @@ pub spec fn has_spare(state: State, pupil: Name, hour: Int, now: Slot) -> Bool {
 
 // Every download has as many pieces booked as it had, and no line has become overbooked.
 pub spec fn costs_nobody(before: State, after: State, now: Slot) -> Bool {
-  (every name: Name, lesson: Name {
-    pieces_of(booked_for(after, name), lesson) == pieces_of(booked_for(before, name), lesson)
+  overbooks_nothing(before, after, now)
+    and every name: Name, lesson: Name { pieces_lost(before, after, name, lesson) == 0 }
+}
+
+// The same, except that one download may have lost one piece, if its plan marked it as hopeless.
+pub spec fn costs_only_hopeless(before: State, after: State, now: Slot) -> Bool {
+  overbooks_nothing(before, after, now) and every name: Name, lesson: Name {
+    if pieces_lost(before, after, name, lesson) != 0 {
+      pieces_lost(before, after, name, lesson) == 1
+        and (any each in booked_for(before, name) { each.lesson == lesson and each.is_hopeless })
+        and (every other: Name, other_lesson: Name {
+          (other == name and other_lesson == lesson)
+            or pieces_lost(before, after, other, other_lesson) == 0
+        })
+    }
+  }
+}
+
+spec fn pieces_lost(before: State, after: State, pupil: Name, lesson: Name) -> Int {
+  pieces_of(booked_for(before, pupil), lesson) - pieces_of(booked_for(after, pupil), lesson)
+}
+
+spec fn overbooks_nothing(before: State, after: State, now: Slot) -> Bool {
+  (every hour: Int {
+    spare_room_in(after, hour, now) >= min(spare_room_in(before, hour, now), 0)
   })
-    and (every hour: Int {
-      spare_room_in(after, hour, now) >= min(spare_room_in(before, hour, now), 0)
-    })
     and (every name: Name, hour: Int {
       spare_speed_in(after, name, hour, now) >= min(spare_speed_in(before, name, hour, now), 0)
     })
