@@ -1,7 +1,9 @@
 // Who gets a place, and when, through the protocol.
 import random
 import server/scenarios
-import ./scenes { get, got, listed, publish, send, set_capacity, span, times, with_small_school }
+import ./scenes {
+  get, got, join, listed, publish, send, set_capacity, span, times, with_small_school,
+}
 
 with scenarios
 
@@ -104,5 +106,32 @@ test "a pupil's pieces keep their order when one is put off past her other lesso
     expect send("olia", "AGAIN sums 0").starts_with("PIECE sums 0 ")
     expect times("olia")
       == ["00Z art 3", "01Z art 1", "01Z maths 3", "02Z maths 1", "02Z music 3", "03Z music 1"]
+  })
+}
+
+// ## How little is moved
+
+test "a pupil who loses one lesson's hour keeps her other lesson's" {
+  with_small_school(["anna", "olia"], () => {
+    publish("maths", 4, due: 8)
+    publish("art", 4, due: 12)
+    _ = times("olia", "CALL 4 art {span(11, 12)}")
+    _ = times("olia", "CALL 4 art,maths {span(7, 12)}")
+    expect times("anna", "CALL 4 maths {span(7, 8)}") == ["07Z maths 4"]
+    expect times("olia") == ["11Z art 4"]
+  })
+}
+
+test "a cut in another town doesn't move a pupil who is in nobody's way" {
+  with_small_school(["anna", "ivan"], () => {
+    publish("art", 4, due: 12)
+    _ = join("olia", "lviv")
+    expect times("anna", "CALL 4 art {span(7, 8)},{span(10, 12)}") == ["07Z art 4"]
+    expect times("ivan", "CALL 4 art {span(8, 11)}") == ["08Z art 4"]
+    expect times("olia", "CALL 4 art {span(7, 8)},{span(9, 10)}") == ["09Z art 4"]
+    expect send("teacher", "CUTS sumy {span(7, 9)}") == "OK 2"
+    expect times("anna") == ["11Z art 4"]
+    expect times("ivan") == ["10Z art 4"]
+    expect times("olia") == ["09Z art 4"]
   })
 }
