@@ -290,3 +290,80 @@ test "no piece waits for a hopeless one that could have come after it" (seed: u6
     }
   }
 }
+
+// ## How little is moved
+
+fn pieces_moved(plan: [List<Booking>], promised: Grid) -> Int {
+  var total = 0
+  for pupil, bookings in plan {
+    for hour, promise in promised[pupil] {
+      total += max(bookings.filter(it => it.hour == hour).sum(it => it.pieces) - promise, 0)
+    }
+  }
+
+  total
+}
+
+// The least that any plan with these shares moves, by the library's minimum-cost flow.
+fn fewest_moves(problem: Problem, plan: [List<Booking>], promised: Grid) -> Int {
+  (source, sink, first_hour, hours) = (0, 1, 2, problem.room.size)
+  var edges = List<(Int, Int, Int, Int)>(), nodes = 2 + hours  // From, to, capacity and cost.
+  for hour, room in problem.room { edges.push((first_hour + hour, sink, room, 0)) }
+
+  for pupil, each in problem.demands {
+    (line, first_need) = (nodes, nodes + hours)
+    nodes += hours + each.needs.size
+    for hour, limit in each.limits {
+      kept = min(limit, promised[pupil][hour])
+      edges.push((line + hour, first_hour + hour, kept, 0))
+      edges.push((line + hour, first_hour + hour, limit - kept, 1))
+    }
+
+    for index, need in each.needs {
+      share = pieces_for(plan[pupil], index)
+      edges.push((source, first_need + index, share, 0))
+      for hour in 0..min(need.due, hours) {
+        edges.push((first_need + index, line + hour, share, 0))
+      }
+    }
+  }
+
+  network = graph.Network.from_edges(nodes, edges.map(edge => (edge.0, edge.1)))
+    else panic("every edge joins two nodes")
+  (capacities, costs) = (edges.map(edge => u32(edge.2)), edges.map(edge => u32(edge.3)))
+  Int(network.min_cost_flow(source, sink, capacities, costs, Int.max_value()).cost(costs))
+}
+
+fn expect_fewest_moves(problem: Problem, promised: Grid) {
+  plan = solve(problem, promised)
+  expect pieces_moved(plan, promised) == fewest_moves(problem, plan, promised)
+}
+
+test "whatever was promised, a plan moves no more pieces than it has to" (seed: u64) {
+  var rng = random.new(seed)
+  for _ in 0..20 {
+    problem = random_problem(edit rng)
+    expect_fewest_moves(problem, random_promises(edit rng, problem))
+  }
+}
+
+// Each pupil has a few hours close together, and the school is nearly full, so chains are long.
+test "that holds through one cut after another" (seed: u64) {
+  var rng = random.new(seed), demands = List<Demand>()
+  for number in 0..24 {
+    first = number / 2
+    limits =
+      List.filled_by(16, hour => Size(if first <= hour < first + 4 { rng.below(4) } else { 0 }))
+    needs = List.filled_by(2, _ => (Size(1 + rng.below(2)), Size(first + 2 + rng.below(4))))
+    demands.push(demand(limits, needs.sorted_by(need => need.1)))
+  }
+
+  var problem = Problem { room: List.filled(16, Size(4 + rng.below(3))), demands }
+  var promised = timetable(problem)
+  for _ in 0..4 {
+    problem.room[rng.below(16)] = rng.below(7)
+    problem.demands[rng.below(24)].limits[rng.below(16)] = rng.below(4)
+    expect_fewest_moves(problem, promised)
+    promised = revised(problem, promised)
+  }
+}
