@@ -22,14 +22,16 @@ None.
 12. Asking again never changes how many pieces I've confirmed.
 13. Unless my download is hopeless, it never goes short for one that's due later.
 14. Asking again never costs a piece to a download that isn't hopeless.
+15. A new plan moves no more pieces than it has to. For each pupil and hour, count the pieces beyond
+    those that the last plan left there, of whatever lesson. No plan with the same shares has fewer.
 
 ## Other rules
 - A lesson's last piece counts as a whole one against speeds and capacities, however short it is.
 - The current hour shrinks every five minutes, to the share of each speed and capacity that still
   fits in it. So a pupil who is late loses places, and is replanned or shown as short, within the hour.
-- New pieces take the earliest free hours. A booking isn't brought forward just because room opens up.
-- A plan moves as little as it can. A pupil who makes way for another goes to a later hour where that
-  takes no more moves. One who loses an hour to a cut or a lower capacity goes to the earliest free one.
+- These settle ties under rule 15. New pieces take the earliest free hours, and so does a pupil who
+  loses an hour to a cut or a lower capacity. One who makes way for another goes to a later hour where
+  that takes no more moves.
 - A town's cuts override what its devices say.
 - If older data has timetables under several spellings of a town, all their cuts hold until its next
   `CUTS`. Until then, each counts toward the limit on towns.

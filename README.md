@@ -260,6 +260,7 @@ are removed.
 
 ## The code
 - **allocation** says what a valid plan is, **flow** finds the best, and **bottleneck** shows that it is.
+- **movers** is the index in which **flow** looks up who could make way.
 - **planning** connects those to the stored **state**, and **meter** says what's left of an hour.
 - **places** finds room in the current hour for a piece that's sent again.
 - **spelling** says which names are one town.

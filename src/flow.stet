@@ -5,8 +5,12 @@
 // full hour, someone who was there moves to another, and so on until an hour has room. A pupil's
 // pieces aren't tied to lessons until the end, since it's enough that each deadline has as many
 // pieces booked before it as are due by then.
+//
+// A piece costs 1 if it's beyond those that its pupil was promised in its hour. Each path is a
+// cheapest one, so the flow costs the least of any that gives each need the same share.
 import ./allocation { Booking, check_valid, Demand, is_valid, Need, Problem }
 import ./bottleneck { Bottleneck, check_best, delivered, is_complete }
+import ./movers { Movers }
 
 // A number of pieces for each pupil and hour, or for each pupil and need.
 pub type Grid = List<List<Size>>
@@ -15,21 +19,31 @@ pub type Grid = List<List<Size>>
 // booked before its deadline for later lessons, and so could be moved past it.
 type Flow {
   problem: read Problem,
+  promised: read Grid,
   free: List<Size>,
   booked: Grid,
   shares: Grid,
   slack: Grid,
-  // For each hour, a lower bound on the moves that it takes to free a place there, or `jammed` if
-  // no chain can. A move never lowers the distance by more than 1. Distances only grow, so each
-  // search builds on the last: `next_mover` is the first pupil who may still have a way down.
+  movers: Movers,
+  // For each hour, a lower bound on the length of a chain that frees a place there, or `jammed` if
+  // none can. A move never lowers the distance by more than its own length. Distances only grow, so
+  // each search builds on the last: `next_mover` is the first pupil who may still have a way down.
   distances: List<Size>,
   next_mover: List<Size>,
+  dead_ends: Size = 0,  // How many the searches have met since the distances were last measured.
 }
 
 // A pupil puts pieces of `need` in the hour `to`. They come out of the hour `from`, or are new.
 data Move { pupil: Size, need: Size, from: Size?, to: Size }
 
 const jammed: Size = 1 << 40
+
+// A chain's length is its number of moves, plus this much for each 1 that it costs. No chain has
+// nearly that many moves, so they only settle a tie in cost.
+const toll: Size = 1 << 20
+
+// Measuring every distance takes about as long as running into this many dead ends.
+const dead_ends_per_measure = 500
 
 // Returns a plan that delivers as much as any can. Each pupil's needs have to be in order of their
 // deadlines. `promised` is what the last plan gave each pupil in each hour. It only affects when
@@ -63,21 +77,20 @@ pub fn solve(problem: Problem, promised: Grid) -> List<List<Booking>> {
   plan
 }
 
-// A first flow, from nothing, decides each need's share. A second starts from the promises and
-// books those shares, so that a pupil is moved only to make way for another.
+// A first flow, from nothing, decides each need's share. With no promises, every path costs 1. A
+// second books those shares: it keeps as many promises as it can, and then pays what the rest cost.
 fn propose(problem: Problem, promised: Grid) -> (List<List<Booking>>, Bottleneck) {
-  order = by_priority(problem)
-  var fresh = Flow(problem)
+  (order, no_promises) = (by_priority(problem), empty_grid(problem))
+  var fresh = Flow(problem, no_promises)
   for (pupil, need) in order {
-    fresh.fill(pupil, need, problem.demands[pupil].needs[need].pieces)
+    fresh.fill(pupil, need, problem.demands[pupil].needs[need].pieces, max_cost: 1)
   }
 
-  var kept = Flow(problem)
-  for (pupil, need) in order {
-    kept.keep(pupil, need, fresh.shares[pupil][need], promised[pupil])
-  }
-
-  for (pupil, need) in order { kept.fill(pupil, need, fresh.shares[pupil][need]) }
+  var kept = Flow(problem, promised)
+  goals = order.map(((pupil, need)) => (pupil, need, fresh.shares[pupil][need]))
+  for (pupil, need, goal) in goals { kept.keep(pupil, need, goal) }
+  for (pupil, need, goal) in goals { kept.follow_paths(pupil, need, goal, max_cost: 0) }
+  for (pupil, need, goal) in goals { kept.fill(pupil, need, goal, max_cost: problem.room.size) }
 
   plan = List.filled_by(problem.demands.size, pupil => kept.bookings_of(pupil))
   (plan, fresh.bottleneck())
@@ -108,14 +121,29 @@ fn by_priority(problem: Problem) -> List<(Size, Size)> {
   ranked.map(entry => entry.1)
 }
 
-fn Flow.new(problem: read Problem) -> Flow {
+fn empty_grid(problem: Problem) -> Grid {
+  problem.demands.map(_ => List.filled(problem.room.size, Size(0)))
+}
+
+fn Flow.new(problem: read Problem, promised: read Grid) -> Flow {
   for_each_need: Grid = problem.demands.map(demand => List.filled(demand.needs.size, Size(0)))
+  var movers = Movers(problem.demands.size, problem.room.size)
+  for pupil, demand in problem.demands {
+    for hour, limit in demand.limits {
+      movers.set_booked(pupil, hour, 0, promised[pupil][hour], limit)
+    }
+
+    for need in demand.needs { movers.set_barred(pupil, need.due, true) }
+  }
+
   Flow {
     problem,
+    promised,
     free: problem.room,
-    booked: problem.demands.map(_ => List.filled(problem.room.size, Size(0))),
+    booked: empty_grid(problem),
     shares: for_each_need,
     slack: for_each_need,
+    movers,
     distances: List.filled(problem.room.size, Size(0)),
     next_mover: List.filled(problem.room.size, Size(0)),
   }
@@ -123,23 +151,29 @@ fn Flow.new(problem: read Problem) -> Flow {
 
 // Books up to `goal` pieces of a need in the hours that were promised, as far as they still fit.
 // A hopeless need may find its own taken by the pupil's later lessons, and has to trade with them.
-fn Flow.keep(edit self, pupil: Size, need: Size, goal: Size, promised: [Size]) {
+fn Flow.keep(edit self, pupil: Size, need: Size, goal: Size) {
   for hour in 0..@reach(pupil, need) {
     if @shares[pupil][need] == goal { return }
-    unused = promised[hour] - @booked[pupil][hour]
+    unused = @promised[pupil][hour] - @booked[pupil][hour]
     @book(pupil, need, hour, min(unused, goal - @shares[pupil][need]))
   }
 }
 
 // Books up to `goal` pieces of a need. It takes the earliest free hours first, which leaves time
-// to recover from a missed appointment, and only then moves other pieces aside.
-fn Flow.fill(edit self, pupil: Size, need: Size, goal: Size) {
+// to recover from a missed appointment, and only then moves other pieces aside. A free hour may
+// cost 1, so any paths that cost nothing have to have been followed already.
+fn Flow.fill(edit self, pupil: Size, need: Size, goal: Size, max_cost: Size) {
   for hour in 0..@problem.hours_for(@problem.demands[pupil].needs[need]) {
     if @shares[pupil][need] == goal { return }
     @book(pupil, need, hour, goal - @shares[pupil][need])
   }
 
-  while @shares[pupil][need] < goal and @find_path(pupil, need) is some(path) {
+  @follow_paths(pupil, need, goal, max_cost)
+}
+
+// Books up to `goal` pieces of a need, along paths that each cost no more than `max_cost`.
+fn Flow.follow_paths(edit self, pupil: Size, need: Size, goal: Size, max_cost: Size) {
+  while @shares[pupil][need] < goal and @find_path(pupil, need, max_cost) is some(path) {
     var pieces = min(goal - @shares[pupil][need], @free[path[0].to])
     for move in path { pieces = min(pieces, @most_for(move)) }
     for move in path { @apply(move, pieces) }
@@ -159,10 +193,21 @@ fn Flow.headroom(self, pupil: Size, hour: Size) -> Size {
   @problem.demands[pupil].limits[hour] - @booked[pupil][hour]
 }
 
-// The most pieces that a move can carry, if its hour has room for them.
+// What one more of the pupil's pieces in the hour adds to a chain's length.
+fn Flow.toll_in(self, pupil: Size, hour: Size) -> Size {
+  if @booked[pupil][hour] >= @promised[pupil][hour] { toll } else { 0 }
+}
+
+// The most pieces that a move can carry at the same cost each, if its hour has room for them.
 fn Flow.most_for(self, move: Move) -> Size {
   var most = @headroom(move.pupil, move.to)
-  if move.from is some(from) { most = min(most, @booked[move.pupil][from]) }
+  unused = @promised[move.pupil][move.to] - @booked[move.pupil][move.to]
+  if unused > 0 { most = min(most, unused) }
+  if move.from is some(from) {
+    unpromised = @booked[move.pupil][from] - @promised[move.pupil][from]
+    most = min(most, if unpromised > 0 { unpromised } else { @booked[move.pupil][from] })
+  }
+
   for passed in move.need..next_due(@problem.demands[move.pupil], move.to) {
     most = min(most, @slack[move.pupil][passed])
   }
@@ -172,18 +217,36 @@ fn Flow.most_for(self, move: Move) -> Size {
 
 fn Flow.apply(edit self, move: Move, pieces: Size) {
   Move { pupil, need, from, to } = move
-  @free[to] -= pieces
-  @booked[pupil][to] += pieces
+  @add_booked(pupil, to, pieces)
   if from is some(hour) {
-    @free[hour] += pieces
-    @booked[pupil][hour] -= pieces
+    @add_booked(pupil, hour, -pieces)
   } else {
     @shares[pupil][need] += pieces
   }
 
-  landing = next_due(@problem.demands[pupil], to)
-  for passed in need..landing { @slack[pupil][passed] -= pieces }
-  for passed in landing..need { @slack[pupil][passed] += pieces }
+  demand = @problem.demands[pupil]
+  landing = next_due(demand, to)
+  edit slack = @slack[pupil]
+  for passed in need..landing {
+    slack[passed] -= pieces
+    if slack[passed] == 0 { @movers.set_barred(pupil, demand.needs[passed].due, true) }
+  }
+
+  // A deadline that this need shares gains no slack for the lessons after it.
+  for passed in landing..need {
+    if slack[passed] == 0 and demand.needs[passed].due < demand.needs[need].due {
+      @movers.set_barred(pupil, demand.needs[passed].due, false)
+    }
+
+    slack[passed] += pieces
+  }
+}
+
+fn Flow.add_booked(edit self, pupil: Size, hour: Size, pieces: Int) {
+  @free[hour] -= pieces
+  @booked[pupil][hour] += pieces
+  limit = @problem.demands[pupil].limits[hour]
+  @movers.set_booked(pupil, hour, @booked[pupil][hour], @promised[pupil][hour], limit)
 }
 
 // The first need for which this hour is in time.
@@ -193,33 +256,37 @@ fn next_due(demand: Demand, hour: Size) -> Size {
 
 // ## Searching
 
-// Finds a shortest chain of moves that makes room for more of a need. It begins with the move into
-// the hour that has room, so that each move makes way for the next.
-fn Flow.find_path(edit self, pupil: Size, need: Size) -> List<Move>? {
+// Finds a cheapest chain that makes room for more of a need, in the fewest moves. It begins with
+// the move into the hour that has room, so that each move makes way for the next.
+fn Flow.find_path(edit self, pupil: Size, need: Size, max_cost: Size) -> List<Move>? {
   var path = List<Move>()
   loop {
     last = path.last() else {
-      path.push(try @first_move(pupil, need))
+      path.push(try @first_move(pupil, need, max_cost))
       continue
     }
 
     if @free[last.to] > 0 { return path.reversed() }
     if @move_out_of(last.to) is some(move) {
       path.push(move)
+    } else if @dead_ends == dead_ends_per_measure {
+      @measure()
+      path.clear()
     } else {
-      @raise_distance(last.to)
-      path.truncate(if @distances[last.to] == jammed { 0 } else { path.size - 1 })
+      has_raised_others = @raise_distance(last.to)
+      path.truncate(if has_raised_others { 0 } else { path.size - 1 })
     }
   }
 }
 
 // Puts new pieces in the pupil's hour that's closest to having room.
-fn Flow.first_move(self, pupil: Size, need: Size) -> Move? {
-  var best: Size? = none, least = jammed
+fn Flow.first_move(self, pupil: Size, need: Size, max_cost: Size) -> Move? {
+  var best: Size? = none, least = (max_cost + 1) * toll
   for hour in 0..@reach(pupil, need) {
-    if @distances[hour] < least and @headroom(pupil, hour) > 0 {
+    length = @toll_in(pupil, hour) + @distances[hour]
+    if length < least and @headroom(pupil, hour) > 0 {
       best = hour
-      least = @distances[hour]
+      least = length
     }
   }
 
@@ -229,31 +296,52 @@ fn Flow.first_move(self, pupil: Size, need: Size) -> Move? {
 // Finds someone who can leave a full hour for one that's closer to having room. Later hours come
 // first, as a device that's offline only hears of a move when it next calls.
 fn Flow.move_out_of(edit self, from: Size) -> Move? {
-  closer = try Size.of(@distances[from] - 1)
-  for pupil in @next_mover[from]..@booked.size {
-    if @booked[pupil][from] == 0 { continue }
-    need = next_due(@problem.demands[pupil], from)
-    for (start, end) in [(from, @reach(pupil, need)), (Size(0), from)] {
-      for to in start..end {
-        if @distances[to] != closer or @headroom(pupil, to) == 0 { continue }
-        @next_mover[from] = pupil
-        return Move { pupil, need, from, to }
-      }
+  var targets = List<(Size, Int)>()
+  for to, distance in @distances {
+    rest = @distances[from] - 1 - distance
+    if rest == 0 or rest.abs() == toll { targets.push((to, rest.sign())) }
+  }
+
+  (pupil, to) = try @movers.first(@next_mover[from], from, targets)
+  @next_mover[from] = pupil
+  Move { pupil, need: next_due(@problem.demands[pupil], from), from, to }
+}
+
+// If that leaves no hour with its old number of moves, then no chain leads down from any hour with
+// more, except at a higher cost. Returns whether it raised those too.
+fn Flow.raise_distance(edit self, hour: Size) -> Bool {
+  moves = @distances[hour] % toll
+  @distances[hour] += 1
+  @next_mover[hour] = 0
+  @dead_ends += 1
+  if @distances.any(distance => distance % toll == moves) { return false }
+  for other in 0..@distances.size {
+    if @distances[other] % toll < moves { continue }
+    @distances[other] = @distances[other].round_up(toll)
+    @next_mover[other] = 0
+  }
+
+  true
+}
+
+// Makes every distance exact, by Dijkstra's method, from the hours that have room. A move's length
+// may be negative, so hours are settled in order of how much their distances grow.
+fn Flow.measure(edit self) {
+  costs = List.filled_by(@free.size, from => @movers.costs(from, @free.size))
+  before = replace(edit @distances, @free.map(free => if free > 0 { 0 } else { jammed }))
+  var unsettled = List.filled_by(@free.size, hour => Size(hour))
+  while unsettled.find_min_by(hour => (@distances[hour] == jammed, @distances[hour] - before[hour]))
+      is some(at) {
+    to = unsettled.swap_remove(at)
+    if @distances[to] == jammed { break }
+    for from in unsettled {
+      cost = costs[from][to] else continue
+      @distances[from] = min(@distances[from], 1 + cost * toll + @distances[to])
     }
   }
 
-  none
-}
-
-// If that leaves no hour at its old distance, then no chain leads down from any hour above it.
-fn Flow.raise_distance(edit self, hour: Size) {
-  was = @distances[hour]
-  @distances[hour] += 1
-  @next_mover[hour] = 0
-  if @distances.has(was) { return }
-  for edit distance in @distances {
-    if distance > was { distance = jammed }
-  }
+  @next_mover = List.filled(@free.size, Size(0))
+  @dead_ends = 0
 }
 
 // A piece of this need can go in any hour before the result.
@@ -309,7 +397,7 @@ fn Flow.bookings_of(self, pupil: Size) -> List<Booking> {
 // A minimum cut, once every need has been filled as far as it can be.
 fn Flow.bottleneck(self) -> Bottleneck {
   Bottleneck {
-    jammed: @distances.map(distance => distance == jammed),
+    jammed: @distances.map(distance => distance >= toll),
     cutoffs: List.filled_by(@booked.size, pupil => @cutoff(pupil)),
   }
 }
@@ -326,7 +414,7 @@ fn Flow.cutoff(self, pupil: Size) -> Size {
   }
 
   for hour, pieces in @booked[pupil] {
-    if pieces > 0 and @distances[hour] == jammed and hour >= cutoff {
+    if pieces > 0 and @distances[hour] >= toll and hour >= cutoff {
       cutoff = @last_to_trade_with(pupil, next_due(demand, hour)).due
     }
   }

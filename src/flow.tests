@@ -367,3 +367,21 @@ test "that holds through one cut after another" (seed: u64) {
     promised = revised(problem, promised)
   }
 }
+
+// Each pupil has two hours, and the only room is in the last. The pupils fill more than one batch
+// of `Movers`, and the search meets enough dead ends to measure its distances.
+test "that holds when a lost hour moves pupils all through two days" (seed: u64) {
+  var rng = random.new(seed), demands = List<Demand>(), promised = List<List<Size>>()
+  var room = List.filled(48, Size(0)), firsts = List.filled_by(94, number => Size(number / 2))
+  rng.shuffle(edit firsts)
+  for first in firsts {
+    (pieces, second) = (Size(1 + rng.below(9)), min(first + 1 + rng.below(2), 47))
+    limits = List.filled_by(48, hour => if hour == first or hour == second { pieces } else { 0 })
+    demands.push(demand(limits, [(pieces, 48)]))
+    promised.push(List.filled_by(48, hour => if hour == first { pieces } else { 0 }))
+    room[first] += pieces
+  }
+
+  room.swap(0, 47)
+  expect_fewest_moves(Problem { room, demands }, promised)
+}
