@@ -124,6 +124,7 @@ fn find_hopeless_place(
     }
   }
 
+  if first_losers.all(first => first is none) { return none }
   for mover in movers {
     (_, due) = piece_to_put_off(state, mover, now) else continue
     (speed, own) = (spare_speed(state, mover, now), hopeless_hours(state, mover, now))

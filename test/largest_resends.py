@@ -19,6 +19,20 @@ async def call(pupil, token):
     device.writer.close()
 
 
+async def enroll_olia(teacher):
+    [token] = await teacher.ok("ENROLL olia town")
+    olia = await Client.open(f"PUPIL olia {token}")
+    await olia.ok(f"GOT {LESSONS[0]} 0 {DIGEST}")
+    await olia.listing(f"CALL 10000 - {span(0, 3)}")
+    return olia
+
+
+async def fetch_again(olia, times):
+    for _ in range(times):
+        assert await olia.ask(AGAIN) == ["PIECE", LESSONS[0], "0", str(PIECE_SIZE), DIGEST]
+        assert await olia.reader.readexactly(PIECE_SIZE) == CONTENT[:PIECE_SIZE]
+
+
 async def main():
     with running_server():
         teacher = await Client.open()
@@ -29,10 +43,7 @@ async def main():
         for first in range(0, len(OTHERS), 500):  # A process may be limited to 1,024 sockets.
             await asyncio.gather(*map(call, OTHERS[first : first + 500], tokens[first:]))
 
-        [token] = await teacher.ok("ENROLL olia town")
-        olia = await Client.open(f"PUPIL olia {token}")
-        await olia.ok(f"GOT {LESSONS[0]} 0 {DIGEST}")
-        await olia.listing(f"CALL 10000 - {span(0, 3)}")
+        olia = await enroll_olia(teacher)
 
         # Every hour is full, so each pupil who is booked now is tried in every later one.
         await teacher.ok(f"CAPACITY {len(OTHERS)} {span(0, 300)}")
@@ -42,11 +53,17 @@ async def main():
 
         await teacher.ok(f"CAPACITY {len(OTHERS)}")
         with timed("120 pieces, each of which puts off another"):
-            for _ in range(120):
-                assert await olia.ask(AGAIN) == ["PIECE", LESSONS[0], "0", str(PIECE_SIZE), DIGEST]
-                assert await olia.reader.readexactly(PIECE_SIZE) == CONTENT[:PIECE_SIZE]
+            await fetch_again(olia, 120)
 
         assert await olia.ask(AGAIN) == ["ERR", "busy"]
+
+        # A film that's too long for anyone takes all the spare places. Olia's new token starts afresh.
+        await teacher.publish("film", bytes(337 * PIECE_SIZE), hour(336))
+        await teacher.ok(f"GROUP others {','.join(OTHERS)}")
+        await teacher.ok("ASSIGN film others")
+        olia = await enroll_olia(teacher)
+        with timed("20 pieces, each of which puts off another into a hopeless place"):
+            await fetch_again(olia, 20)
 
         # If an hour has just ended, pupils are listed for missing it.
         for line in await teacher.listing(f"SHORT {LESSONS[-1]}"):

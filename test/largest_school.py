@@ -35,6 +35,16 @@ def call(number):
     return f"CALL {2 + number % 5} {','.join(LESSONS)} {spans}"
 
 
+async def booked_by_hour(tokens):
+    booked = collections.Counter()
+    for number, lines in enumerate(await ask_all(tokens, lambda _: "PLAN")):
+        online = {hour(each) for each in online_hours(number)}
+        for _, when, _, pieces in (line for line in lines if line[0] == "call"):
+            assert when in online
+            booked[when] += int(pieces)
+    return booked
+
+
 async def main():
     with running_server():
         teacher = await Client.open()
@@ -54,14 +64,17 @@ async def main():
             await teacher.ok(f"CAPACITY {CAPACITY}")
             assert await teacher.listing("SHORT")
 
-        booked = collections.Counter()
-        for number, lines in enumerate(await ask_all(tokens, lambda _: "PLAN")):
-            online = {hour(each) for each in online_hours(number)}
-            for _, when, _, pieces in (line for line in lines if line[0] == "call"):
-                assert when in online
-                booked[when] += int(pieces)
+        assert await booked_by_hour(tokens) == {hour(each): CAPACITY for each in range(2, 336)}
 
-        assert booked == {hour(each): CAPACITY for each in range(2, 336)}
+        # With hardly any room to spare, moving as few pieces as possible takes long chains.
+        with timed("a plan with more room"):
+            await teacher.ok("CAPACITY 2600")
+        with timed("a plan that moves pieces out of the first week"):
+            await teacher.ok(f"CAPACITY 2100 {span(2, 168)}")
+
+        booked = await booked_by_hour(tokens)
+        assert all(booked[hour(each)] == 2100 for each in range(2, 168))
+        assert max(booked.values()) == 2600
 
 
 asyncio.run(main())
