@@ -24,6 +24,9 @@ type Flow {
   booked: Grid,
   shares: Grid,
   slack: Grid,
+  // For each pupil, the first hour in which `keep` may still find a place, and the same for `fill`.
+  keep_from: List<Size>,
+  fill_from: List<Size>,
   movers: Movers,
   // For each hour, a lower bound on the length of a chain that frees a place there, or `jammed` if
   // none can. A move never lowers the distance by more than its own length. Distances only grow, so
@@ -89,7 +92,12 @@ fn propose(problem: Problem, promised: Grid) -> (List<List<Booking>>, Bottleneck
   var kept = Flow(problem, promised)
   goals = order.map(((pupil, need)) => (pupil, need, fresh.shares[pupil][need]))
   for (pupil, need, goal) in goals { kept.keep(pupil, need, goal) }
-  for (pupil, need, goal) in goals { kept.follow_paths(pupil, need, goal, max_cost: 0) }
+
+  is_owed = List.filled_by(problem.demands.size, pupil => kept.booked[pupil] != promised[pupil])
+  for (pupil, need, goal) in goals {
+    if is_owed[pupil] { kept.follow_paths(pupil, need, goal, max_cost: 0) }
+  }
+
   for (pupil, need, goal) in goals { kept.fill(pupil, need, goal, max_cost: problem.room.size) }
 
   plan = List.filled_by(problem.demands.size, pupil => kept.bookings_of(pupil))
@@ -143,6 +151,8 @@ fn Flow.new(problem: read Problem, promised: read Grid) -> Flow {
     booked: empty_grid(problem),
     shares: for_each_need,
     slack: for_each_need,
+    keep_from: List.filled(problem.demands.size, Size(0)),
+    fill_from: List.filled(problem.demands.size, Size(0)),
     movers,
     distances: List.filled(problem.room.size, Size(0)),
     next_mover: List.filled(problem.room.size, Size(0)),
@@ -152,8 +162,9 @@ fn Flow.new(problem: read Problem, promised: read Grid) -> Flow {
 // Books up to `goal` pieces of a need in the hours that were promised, as far as they still fit.
 // A hopeless need may find its own taken by the pupil's later lessons, and has to trade with them.
 fn Flow.keep(edit self, pupil: Size, need: Size, goal: Size) {
-  for hour in 0..@reach(pupil, need) {
+  for hour in @keep_from[pupil]..@reach(pupil, need) {
     if @shares[pupil][need] == goal { return }
+    if hour < @problem.demands[pupil].needs[need].due { @keep_from[pupil] = hour }
     unused = @promised[pupil][hour] - @booked[pupil][hour]
     @book(pupil, need, hour, min(unused, goal - @shares[pupil][need]))
   }
@@ -163,8 +174,9 @@ fn Flow.keep(edit self, pupil: Size, need: Size, goal: Size) {
 // to recover from a missed appointment, and only then moves other pieces aside. A free hour may
 // cost 1, so any paths that cost nothing have to have been followed already.
 fn Flow.fill(edit self, pupil: Size, need: Size, goal: Size, max_cost: Size) {
-  for hour in 0..@problem.hours_for(@problem.demands[pupil].needs[need]) {
+  for hour in @fill_from[pupil]..@problem.hours_for(@problem.demands[pupil].needs[need]) {
     if @shares[pupil][need] == goal { return }
+    @fill_from[pupil] = hour
     @book(pupil, need, hour, goal - @shares[pupil][need])
   }
 
