@@ -167,8 +167,8 @@ The numbers are those of the rules in NOTES.md. The proofs take the store's word
 and changes work, and they're about requests that don't panic. One that panics is dropped, and the
 change that it was making isn't saved.
 
-**Checked on every plan, by checks that are proved (1 to 3, 9).** The search itself isn't proved, and a
-plan that failed a check wouldn't be saved. The way from the stored calls, assignments, cuts,
+**Checked on every plan, by checks that are proved (1 to 3, 9, 15).** The search itself isn't proved, and
+a plan that failed a check wouldn't be saved. The way from the stored calls, assignments, cuts,
 capacities and progress to the solver, and back to the stored appointments, is proved. So when a plan
 is saved:
 - it books each pupil who has called the rest of every lesson that they asked for or are assigned, and
@@ -176,6 +176,7 @@ is saved:
 - each appointment is in an hour that the device listed, outside its town's cuts under any
   spelling, and before the lesson is due.
 - no hour has more than is left of the pupil's speed, or of the school's capacity.
+- no other such timetable, with as many pieces for each download, moves fewer from the last plan.
 
 In a shortage, the solver's plan delivers as many pieces as any can. That isn't carried over to the
 appointments by a proof.
@@ -248,7 +249,8 @@ appointments by a proof.
 - (11) That `REMOVE` forgets what the pupil had confirmed, so a new pupil of that name starts afresh.
 - When `GROUP` and `ASSIGN` are refused, their counts, and the limits on groups and assigned lessons.
 - That one group's changes never reach another's, and that `DROP` ends a lesson's assignments.
-- Which lessons `PLAN` lists, `GROUPS`, plain `SHORT`, `PUPILS`, `missed`, and how little is moved.
+- Which lessons `PLAN` lists, `GROUPS`, plain `SHORT`, `PUPILS` and `missed`.
+- Which hours are chosen, of those that move equally few pieces.
 - (8, 13) Who goes short, and that a download that isn't hopeless never does so for a later or a
   hopeless one.
 - Checking a whole upload against its hash.
@@ -261,7 +263,7 @@ are removed.
 
 ## The code
 - **allocation** says what a valid plan is, **flow** finds the best, and **bottleneck** shows that it is.
-- **movers** is the index in which **flow** looks up who could make way.
+- **movers** is where **flow** looks up who could make way, and **prices** shows that it moved the least.
 - **planning** connects those to the stored **state**, and **meter** says what's left of an hour.
 - **places** finds room in the current hour for a piece that's sent again.
 - **spelling** says which names are one town.

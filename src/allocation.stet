@@ -111,7 +111,7 @@ fn check_suits(demand: Demand, bookings: [Booking]) -> Bool {
 }
 
 // Subtracts each booking from its hour. Returns false if one doesn't fit.
-fn take_from_hours(edit left: List<Size>, bookings: [Booking]) -> Bool {
+pub fn take_from_hours(edit left: List<Size>, bookings: [Booking]) -> Bool {
   claim left.size == old left.size
   claim if result {
     (every booking in bookings { booking.hour < left.size })

@@ -11,6 +11,7 @@
 import ./allocation { Booking, check_valid, Demand, is_valid, Need, Problem }
 import ./bottleneck { Bottleneck, check_best, delivered, is_complete }
 import ./movers { Movers }
+import ./prices { check_least_moved, has_same_shares, moved, Prices }
 
 // A number of pieces for each pupil and hour, or for each pupil and need.
 pub type Grid = List<List<Size>>
@@ -28,8 +29,8 @@ type Flow {
   keep_from: List<Size>,
   fill_from: List<Size>,
   movers: Movers,
-  // For each hour, a lower bound on the length of a chain that frees a place there, or `jammed` if
-  // none can. A move never lowers the distance by more than its own length. Distances only grow, so
+  // For each hour, a lower bound on the length of a chain that frees a place there.
+  // A move never lowers the distance by more than its own length. Distances only grow, so
   // each search builds on the last: `next_mover` is the first pupil who may still have a way down.
   distances: List<Size>,
   next_mover: List<Size>,
@@ -38,8 +39,6 @@ type Flow {
 
 // A pupil puts pieces of `need` in the hour `to`. They come out of the hour `from`, or are new.
 data Move { pupil: Size, need: Size, from: Size?, to: Size }
-
-const jammed: Size = 1 << 40
 
 // A chain's length is its number of moves, plus this much for each 1 that it costs. No chain has
 // nearly that many moves, so they only settle a tie in cost.
@@ -70,19 +69,29 @@ pub fn solve(problem: Problem, promised: Grid) -> List<List<Booking>> {
     }
   }
 
-  (plan, cut) = propose(problem, promised)
+  claim every rival: List<List<Booking>> {
+    if is_valid(problem, rival) and has_same_shares(problem, result, rival) {
+      moved(result, promised) <= moved(rival, promised)
+    }
+  }
+
+  (plan, cut, evidence) = propose(problem, promised)
   if not check_valid(problem, plan) { panic("the search made a plan that isn't valid") }
   if plan.any(bookings => bookings.any(booking => booking.pieces == 0)) {
     panic("the search made an empty booking")
   }
 
   if not check_best(problem, plan, cut) { panic("the search missed a better plan") }
+  if not check_least_moved(problem, promised, plan, evidence) {
+    panic("the search moved too many pieces")
+  }
+
   plan
 }
 
 // A first flow, from nothing, decides each need's share. With no promises, every path costs 1. A
 // second books those shares: it keeps as many promises as it can, and then pays what the rest cost.
-fn propose(problem: Problem, promised: Grid) -> (List<List<Booking>>, Bottleneck) {
+fn propose(problem: Problem, promised: Grid) -> (List<List<Booking>>, Bottleneck, Prices) {
   (order, no_promises) = (by_priority(problem), empty_grid(problem))
   var fresh = Flow(problem, no_promises)
   for (pupil, need) in order {
@@ -101,7 +110,7 @@ fn propose(problem: Problem, promised: Grid) -> (List<List<Booking>>, Bottleneck
   for (pupil, need, goal) in goals { kept.fill(pupil, need, goal, max_cost: problem.room.size) }
 
   plan = List.filled_by(problem.demands.size, pupil => kept.bookings_of(pupil))
-  (plan, fresh.bottleneck())
+  (plan, fresh.bottleneck(), kept.prices())
 }
 
 // Lists each (pupil, need), by deadline, and then from the fewest chances to the most. A hopeless
@@ -205,10 +214,13 @@ fn Flow.headroom(self, pupil: Size, hour: Size) -> Size {
   @problem.demands[pupil].limits[hour] - @booked[pupil][hour]
 }
 
-// What one more of the pupil's pieces in the hour adds to a chain's length.
-fn Flow.toll_in(self, pupil: Size, hour: Size) -> Size {
-  if @booked[pupil][hour] >= @promised[pupil][hour] { toll } else { 0 }
+// What one more of the pupil's pieces in the hour would cost.
+fn Flow.cost_in(self, pupil: Size, hour: Size) -> Size {
+  if @booked[pupil][hour] >= @promised[pupil][hour] { 1 } else { 0 }
 }
+
+// A lower bound on what it costs to free a place in the hour.
+fn Flow.price(self, hour: Size) -> Size { @distances[hour] / toll }
 
 // The most pieces that a move can carry at the same cost each, if its hour has room for them.
 fn Flow.most_for(self, move: Move) -> Size {
@@ -295,7 +307,7 @@ fn Flow.find_path(edit self, pupil: Size, need: Size, max_cost: Size) -> List<Mo
 fn Flow.first_move(self, pupil: Size, need: Size, max_cost: Size) -> Move? {
   var best: Size? = none, least = (max_cost + 1) * toll
   for hour in 0..@reach(pupil, need) {
-    length = @toll_in(pupil, hour) + @distances[hour]
+    length = @cost_in(pupil, hour) * toll + @distances[hour]
     if length < least and @headroom(pupil, hour) > 0 {
       best = hour
       least = length
@@ -340,12 +352,15 @@ fn Flow.raise_distance(edit self, hour: Size) -> Bool {
 // may be negative, so hours are settled in order of how much their distances grow.
 fn Flow.measure(edit self) {
   costs = List.filled_by(@free.size, from => @movers.costs(from, @free.size))
-  before = replace(edit @distances, @free.map(free => if free > 0 { 0 } else { jammed }))
+  before = copy @distances
+  for hour, free in @free {
+    // An hour that no chain can free is left with a higher price than any chain could cost.
+    if free == 0 { @distances[hour] = (@price(hour) + @free.size + 1) * toll }
+  }
+
   var unsettled = List.filled_by(@free.size, hour => Size(hour))
-  while unsettled.find_min_by(hour => (@distances[hour] == jammed, @distances[hour] - before[hour]))
-      is some(at) {
+  while unsettled.find_min_by(hour => @distances[hour] - before[hour]) is some(at) {
     to = unsettled.swap_remove(at)
-    if @distances[to] == jammed { break }
     for from in unsettled {
       cost = costs[from][to] else continue
       @distances[from] = min(@distances[from], 1 + cost * toll + @distances[to])
@@ -406,10 +421,11 @@ fn Flow.bookings_of(self, pupil: Size) -> List<Booking> {
   bookings
 }
 
-// A minimum cut, once every need has been filled as far as it can be.
+// A minimum cut, once every need has been filled as far as it can be. With no promises, moves cost
+// nothing, so an hour has a price only if no chain can free it.
 fn Flow.bottleneck(self) -> Bottleneck {
   Bottleneck {
-    jammed: @distances.map(distance => distance >= toll),
+    jammed: List.filled_by(@free.size, hour => @price(hour) > 0),
     cutoffs: List.filled_by(@booked.size, pupil => @cutoff(pupil)),
   }
 }
@@ -426,10 +442,33 @@ fn Flow.cutoff(self, pupil: Size) -> Size {
   }
 
   for hour, pieces in @booked[pupil] {
-    if pieces > 0 and @distances[hour] >= toll and hour >= cutoff {
+    if pieces > 0 and @price(hour) > 0 and hour >= cutoff {
       cutoff = @last_to_trade_with(pupil, next_due(demand, hour)).due
     }
   }
 
   cutoff
+}
+
+fn Flow.prices(self) -> Prices {
+  hours = List.filled_by(@free.size, hour => @price(hour))
+  most = 1 + (hours.max() else 0)
+  Prices { hours, worths: List.filled_by(@booked.size, pupil => @worths(pupil, most)) }
+}
+
+// For each hour, the least that the pupil would pay for another place that a piece from there could
+// reach, or `most` if there's none.
+fn Flow.worths(self, pupil: Size, most: Size) -> List<Size> {
+  var worths = List<Size>(), least = most
+  for index, need in @problem.demands[pupil].needs {
+    if @slack[pupil][index] > 0 { continue }
+    for hour in worths.size..@problem.hours_for(need) {
+      if @headroom(pupil, hour) > 0 { least = min(least, @cost_in(pupil, hour) + @price(hour)) }
+    }
+
+    worths.grow_to(@problem.hours_for(need), least)
+  }
+
+  worths.grow_to(@free.size, 0)
+  worths
 }

@@ -7,13 +7,15 @@ import ./allocation {
 import ./bottleneck { has_all, is_complete }
 import ./flow
 import ./hours { horizon, Hour, Slot }
+import ./prices { has_same_shares, moved, moved_for }
 import ./state { Appointment, Call, Lesson, Line, Pupil, State }
 import ./terms {
   adds_none_in_flight, expects_only_recent, has_power, is_in_time, keeps_meters, lists,
 }
 import ./timetable {
-  finishes_all, finishes_if_any_can, finishes_pupil, is_hopeless, is_sound, limit_in,
-  marks_hopeless, pieces_in, pieces_of, room_in, still_to_send, stored_timetable, suits_pupil,
+  finishes_all, finishes_if_any_can, finishes_pupil, gives_same_shares, is_hopeless, is_sound,
+  limit_in, marks_hopeless, moves_least, pieces_beyond, pieces_in, pieces_moved, pieces_of, room_in,
+  still_to_send, stored_timetable, suits_pupil,
 }
 import ./values { Name }
 
@@ -70,14 +72,16 @@ fn best_timetable(state: State, now: Slot) -> List<List<Appointment>> {
   claim is_sound(state, result, now)
   claim finishes_if_any_can(state, result, now)
   claim marks_hopeless(state, result, now)
+  claim moves_least(state, result, now)
 
   (problem, lessons) = problem_of(state, now)
-  promised = state.pupils.all().keys().map(name => by_hour(state.appointments(name), now))
+  promised = promises_of(state, now)
   plan = flow.solve(problem, promised)
   timetable = timetable_of(problem, plan, lessons, now)
   proof valid_is_sound(state, problem, lessons, plan, timetable, now)
   proof best_finishes_if_any_can(state, problem, lessons, plan, timetable, now)
   proof marks_are_right(state, problem, lessons, plan, timetable, now)
+  proof best_moves_least(state, problem, lessons, promised, plan, timetable, now)
   timetable
 }
 
@@ -230,6 +234,12 @@ pub fn limits_of(call: Call, cuts: [Hour], now: Slot) -> List<Size> {
   }
 
   limits
+}
+
+fn promises_of(state: State, now: Slot) -> flow.Grid {
+  claim are_promises(state, result, now)
+
+  state.pupils.all().keys().map(name => by_hour(state.appointments(name), now))
 }
 
 pub fn by_hour(appointments: [Appointment], now: Slot) -> List<Size> {

@@ -116,6 +116,7 @@ proof fn pupil_totals_agree(
 ) {
   require describes_pupil(state, name, pupil, demand, lessons, now)
   require are_alike(bookings, appointments, lessons, now)
+  claim demand.needs.size == lessons.size
   claim every ahead in 0..horizon {
     pieces_in(appointments, now.hour + ahead) == in_hour(bookings, ahead)
   }
@@ -299,10 +300,12 @@ proof fn appointments_suit_demand(
 ) {
   require describes_pupil(state, name, pupil, demand, lessons, now)
   require suits_pupil(state, name, pupil, appointments, now)
-  require finishes_pupil(state, name, pupil, appointments, now)
   claim are_alike(as_bookings(appointments, lessons, now), appointments, lessons, now)
   claim suits(demand, as_bookings(appointments, lessons, now))
-  claim has_all(demand, as_bookings(appointments, lessons, now))
+  claim if finishes_pupil(state, name, pupil, appointments, now) {
+    has_all(demand, as_bookings(appointments, lessons, now))
+  }
+
   claim demand.limits.size == horizon
 
   prove every each in appointments { lessons.has(each.lesson) }
@@ -316,15 +319,20 @@ proof fn rival_has_a_plan(
   now: Slot,
 ) {
   require describes_school(state, problem, lessons, now)
-  require is_sound(state, rival, now), finishes_all(state, rival, now)
+  require is_sound(state, rival, now)
   claim is_valid(problem, as_plan(rival, lessons, now))
-  claim is_complete(problem, as_plan(rival, lessons, now))
+  claim if finishes_all(state, rival, now) { is_complete(problem, as_plan(rival, lessons, now)) }
+  claim every at in 0..rival.size {
+    are_alike(as_plan(rival, lessons, now)[at], rival[at], lessons[at], now)
+  }
 
   (pupils, plan) = (state.pupils.entries(), as_plan(rival, lessons, now))
   prove every at in 0..pupils.size {
     are_alike(plan[at], rival[at], lessons[at], now)
       and suits(problem.demands[at], plan[at])
-      and has_all(problem.demands[at], plan[at])
+      and (if finishes_pupil(state, pupils[at].0, pupils[at].1, rival[at], now) {
+        has_all(problem.demands[at], plan[at])
+      })
       and problem.demands[at].limits.size == horizon
   } by {
     appointments_suit_demand(
@@ -402,4 +410,115 @@ proof fn best_finishes_if_any_can(
     rival_has_a_plan(state, problem, lessons, rival, now)
     complete_finishes_all(state, problem, lessons, plan, timetable, now)
   }
+}
+
+// ## A timetable moves as many pieces as its plan
+
+spec fn are_promises(state: State, promised: [List<Size>], now: Slot) -> Bool {
+  stored = stored_timetable(state)
+  promised.size == stored.size
+    and every at in 0..stored.size { is_by_hour(promised[at], stored[at], now) }
+}
+
+spec fn is_by_hour(pieces: [Size], appointments: [Appointment], now: Slot) -> Bool {
+  pieces.size == horizon
+    and every ahead in 0..horizon { pieces[ahead] == pieces_in(appointments, now.hour + ahead) }
+}
+
+proof fn best_moves_least(
+  state: State,
+  problem: Problem,
+  lessons: [List<Name>],
+  promised: [List<Size>],
+  plan: [List<Booking>],
+  timetable: [List<Appointment>],
+  now: Slot,
+) {
+  require describes_school(state, problem, lessons, now), are_promises(state, promised, now)
+  require every other: List<List<Booking>> {
+    if is_valid(problem, other) and has_same_shares(problem, plan, other) {
+      moved(plan, promised) <= moved(other, promised)
+    }
+  }
+
+  require timetable.size == plan.size, plan.size == lessons.size
+  require every at in 0..plan.size { are_alike(plan[at], timetable[at], lessons[at], now) }
+  claim moves_least(state, timetable, now)
+
+  prove every rival: List<List<Appointment>> {
+    if is_sound(state, rival, now) and gives_same_shares(timetable, rival) {
+      pieces_moved(state, timetable, now) <= pieces_moved(state, rival, now)
+    }
+  } by {
+    rival_has_a_plan(state, problem, lessons, rival, now)
+    shares_agree(state, problem, lessons, plan, timetable, now)
+    shares_agree(state, problem, lessons, as_plan(rival, lessons, now), rival, now)
+    prove has_same_shares(problem, plan, as_plan(rival, lessons, now))
+    moves_agree(state, lessons, promised, plan, timetable, now)
+    moves_agree(state, lessons, promised, as_plan(rival, lessons, now), rival, now)
+  }
+}
+
+proof fn shares_agree(
+  state: State,
+  problem: Problem,
+  lessons: [List<Name>],
+  plan: [List<Booking>],
+  timetable: [List<Appointment>],
+  now: Slot,
+) {
+  require describes_school(state, problem, lessons, now)
+  require timetable.size == plan.size, plan.size == lessons.size
+  require every at in 0..plan.size { are_alike(plan[at], timetable[at], lessons[at], now) }
+  claim every at in 0..plan.size {
+    problem.demands[at].needs.size == lessons[at].size and every need in 0..lessons[at].size {
+      for_need(plan[at], need) == pieces_of(timetable[at], lessons[at][need])
+    }
+  } by {
+    pupil_totals_agree(
+      state,
+      state.pupils.entries()[at].0,
+      state.pupils.entries()[at].1,
+      problem.demands[at],
+      lessons[at],
+      plan[at],
+      timetable[at],
+      now,
+    )
+  }
+}
+
+proof fn moves_agree(
+  state: State,
+  lessons: [List<Name>],
+  promised: [List<Size>],
+  plan: [List<Booking>],
+  timetable: [List<Appointment>],
+  now: Slot,
+) {
+  require are_promises(state, promised, now)
+  require timetable.size == plan.size, lessons.size == plan.size, promised.size == plan.size
+  require every at in 0..plan.size { are_alike(plan[at], timetable[at], lessons[at], now) }
+  claim pieces_moved(state, timetable, now) == moved(plan, promised)
+
+  stored = stored_timetable(state)
+  prove every at in 0..plan.size {
+    pieces_beyond(timetable[at], stored[at], now) == moved_for(plan[at], promised[at])
+  } by {
+    pupil_moves_agree(lessons[at], promised[at], stored[at], plan[at], timetable[at], now)
+  }
+}
+
+proof fn pupil_moves_agree(
+  lessons: [Name],
+  promised: [Size],
+  last: [Appointment],
+  bookings: [Booking],
+  new: [Appointment],
+  now: Slot,
+) {
+  require is_by_hour(promised, last, now), are_alike(bookings, new, lessons, now)
+  claim pieces_beyond(new, last, now) == moved_for(bookings, promised)
+
+  prove every ahead in 0..horizon { pieces_in(new, now.hour + ahead) == in_hour(bookings, ahead) }
 }

@@ -6,8 +6,8 @@ import ./meter { Meter }
 import ./spelling { town_key }
 import ./terms { is_assigned, is_cut, lists }
 import ./timetable {
-  finishes_if_any_can, booked_for, has_spare, is_sound, marks_hopeless, pieces_in, pieces_of,
-  stored_timetable,
+  finishes_if_any_can, booked_for, has_spare, is_sound, marks_hopeless, moves_least, pieces_in,
+  pieces_of, stored_timetable,
 }
 import ./values { Digest, LessonSize, Name, piece_size, Rate }
 
@@ -242,7 +242,7 @@ pub fn State.expire_plan(edit self) { @planned_slot = none }
 // This is the only way to book more pieces, or to mark the plan as up to date.
 pub fn State.save_plan(edit self, timetable: [List<Appointment>], now: Slot) {
   proved require is_sound(self, timetable, now), finishes_if_any_can(self, timetable, now)
-  proved require marks_hopeless(self, timetable, now)
+  proved require marks_hopeless(self, timetable, now), moves_least(self, timetable, now)
   claim stored_timetable(self) == timetable
   claim @planned_slot == now and @planned_revision == @revision
 

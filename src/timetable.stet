@@ -71,6 +71,35 @@ pub spec fn finishes_if_any_can(state: State, timetable: [List<Appointment>], no
   }
 }
 
+// No sound timetable that gives each download the same share moves fewer pieces than this one.
+pub spec fn moves_least(state: State, timetable: [List<Appointment>], now: Slot) -> Bool {
+  every rival: List<List<Appointment>> {
+    if is_sound(state, rival, now) and gives_same_shares(timetable, rival) {
+      pieces_moved(state, timetable, now) <= pieces_moved(state, rival, now)
+    }
+  }
+}
+
+pub spec fn gives_same_shares(timetable: [List<Appointment>], rival: [List<Appointment>]) -> Bool {
+  rival.size == timetable.size and every at in 0..timetable.size {
+    every lesson: Name {
+      pieces_of(rival[at], lesson) == pieces_of(timetable[at], lesson)
+    }
+  }
+}
+
+// The pieces beyond those that the stored timetable has left, for each pupil and hour.
+pub spec fn pieces_moved(state: State, timetable: [List<Appointment>], now: Slot) -> Int {
+  range_list(0, timetable.size).sum(at => {
+    pieces_beyond(timetable.get(at) else [], stored_timetable(state).get(at) else [], now)
+  })
+}
+
+pub spec fn pieces_beyond(new: [Appointment], last: [Appointment], now: Slot) -> Int {
+  range_list(0, horizon)
+    .sum(ahead => max(pieces_in(new, now.hour + ahead) - pieces_in(last, now.hour + ahead), 0))
+}
+
 // The download couldn't be finished even as the school's only one.
 pub spec fn is_hopeless(state: State, name: Name, pupil: Pupil, lesson: Name, now: Slot) -> Bool {
   hours = ((state.lessons.row(lesson)?.due else 0) - now.hour).clamp(0, horizon)
