@@ -36,7 +36,6 @@ pub fn Problem.hopeless_needs(self, demand: Demand) -> List<Bool> {
 
   var most_before: List<Int> = [0]
   for hour, room in @room {
-    invariant most_before.size == hour + 1
     invariant every end, most in most_before { most == most_alone(self, demand, end) }
 
     most_before.push(most_before[hour] + min(demand.limits[hour], room))

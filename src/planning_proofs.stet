@@ -474,17 +474,6 @@ proof fn shares_agree(
     problem.demands[at].needs.size == lessons[at].size and every need in 0..lessons[at].size {
       for_need(plan[at], need) == pieces_of(timetable[at], lessons[at][need])
     }
-  } by {
-    pupil_totals_agree(
-      state,
-      state.pupils.entries()[at].0,
-      state.pupils.entries()[at].1,
-      problem.demands[at],
-      lessons[at],
-      plan[at],
-      timetable[at],
-      now,
-    )
   }
 }
 

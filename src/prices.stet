@@ -80,8 +80,6 @@ pub fn check_least_moved(
 
   if prices.hours.size != room_left.size { return false }
   for hour, price in prices.hours {
-    invariant every done in 0..hour { prices.hours[done] == 0 or room_left[done] == 0 }
-
     if price > 0 and room_left[hour] > 0 { return false }
   }
 
@@ -157,15 +155,6 @@ fn check_content(
   for hour in 0..hours {
     invariant every later in 0..hour {
       every done in 0..later { worths[done] >= worths[later] }
-    }
-
-    invariant every done in 0..hour {
-      is_best_amount(
-        in_hour(bookings, done),
-        promised[done],
-        demand.limits[done],
-        worths[done] - prices[done],
-      )
     }
 
     (booked, gain) = (demand.limits[hour] - left[hour], worths[hour] - prices[hour])
@@ -295,15 +284,6 @@ proof fn no_pupil_gains(
   prove every hour in 0..worths.size {
     loss_in(bookings, promised, prices, worths, hour)
       <= loss_in(rival, promised, prices, worths, hour)
-  } by {
-    best_amount_loses_least(
-      in_hour(bookings, hour),
-      in_hour(rival, hour),
-      promised[hour],
-      demand.limits[hour],
-      prices[hour],
-      worths[hour],
-    )
   }
 
   sum_le(
@@ -313,19 +293,6 @@ proof fn no_pupil_gains(
   )
   add_losses(bookings, promised, prices, worths)
   add_losses(rival, promised, prices, worths)
-}
-
-proof fn best_amount_loses_least(
-  best: Int,
-  other: Int,
-  promised: Int,
-  limit: Int,
-  price: Int,
-  worth: Int,
-) {
-  require is_best_amount(best, promised, limit, worth - price), 0 <= other <= limit
-  claim max(best - promised, 0) + price * best - worth * best
-    <= max(other - promised, 0) + price * other - worth * other
 }
 
 proof fn add_losses(bookings: [Booking], promised: [Size], prices: [Size], worths: [Size]) {
@@ -357,11 +324,6 @@ proof fn rival_is_worth_as_much(
   weigh_both_ways(demand, rival, worths)
   sum_same(
     bookings,
-    each => worth_of(demand, worths, each.need) * each.pieces,
-    each => at(worths, each.hour) * each.pieces,
-  )
-  sum_le(
-    rival,
     each => worth_of(demand, worths, each.need) * each.pieces,
     each => at(worths, each.hour) * each.pieces,
   )
