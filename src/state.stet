@@ -287,6 +287,8 @@ pub fn State.move_place(edit self, pupil: Name, at: Size, to: Hour, now: Slot) {
         - (if hour == booked_for(old self, pupil)[at].hour { 1 } else { 0 })
   }
 
+  claim adds_none_late(self, booked_for(old self, pupil), booked_for(self, pupil))
+
   var appointments = @appointments(pupil)
   spec before = appointments
   from = appointments[at].hour
@@ -294,6 +296,7 @@ pub fn State.move_place(edit self, pupil: Name, at: Size, to: Hour, now: Slot) {
   take_piece(edit appointments, at)
   for hour in from + 1..to {
     invariant has_one_more(before, appointments, lesson, from) and is_coming(self, lesson, to)
+    invariant adds_none_late(self, before, appointments)
 
     last = last_hopeful_in(appointments, hour) else continue
     passed_on = appointments[last].lesson
@@ -347,6 +350,14 @@ spec fn has_one_more(more: [Appointment], fewer: [Appointment], lesson: Name, ho
     and (every other: Int {
       pieces_in(more, other) == pieces_in(fewer, other) + if other == hour { 1 } else { 0 }
     })
+}
+
+// Any calling time that a lesson didn't already have is before it's due.
+spec fn adds_none_late(state: State, before: [Appointment], after: [Appointment]) -> Bool {
+  every each in after {
+    (state.lessons.row(each.lesson) is some(lesson) and each.hour < lesson.due)
+      or any was in before { was.lesson == each.lesson and was.hour == each.hour }
+  }
 }
 
 pub fn State.remove_schedule(edit self, pupil: Name) { @schedules.remove(pupil) }
