@@ -146,7 +146,7 @@ in that order, and `GET` follows it.
   piece is lost if the device sends `GET` without having confirmed it, and each time that `AGAIN` brings
   it. Past a limit it gets `ERR busy`. A new token starts afresh.
 - A refused `AGAIN` isn't limited. At the largest size, finding that there's no place takes about
-  20 ms, or twice that if hopeless downloads are booked. A device that asks without pause can add that
+  30 ms, and longer if hopeless downloads are booked. A device that asks without pause can add that
   much to every other request.
 - `GOT` and `LESSONS` aren't limited. Each `GOT` of a piece from a friend calls for a new plan, so at
   the largest size one device can keep the server planning for about two thirds of its time. A

@@ -29,9 +29,9 @@ type Flow {
   keep_from: List<Size>,
   fill_from: List<Size>,
   movers: Movers,
-  // For each hour, a lower bound on the length of a chain that frees a place there.
-  // A move never lowers the distance by more than its own length. Distances only grow, so
-  // each search builds on the last: `next_mover` is the first pupil who may still have a way down.
+  // For each hour, a lower bound on the length of a chain that frees a place there. A move never
+  // lowers the distance by more than its own length. Distances only grow, so each search builds on
+  // the last: `next_mover` is the first pupil who may still have a way down.
   distances: List<Size>,
   next_mover: List<Size>,
   dead_ends: Size = 0,  // How many the searches have met since the distances were last measured.
@@ -47,9 +47,9 @@ const toll: Size = 1 << 20
 // Measuring every distance takes about as long as running into this many dead ends.
 const dead_ends_per_measure = 500
 
-// Returns a plan that delivers as much as any can. Each pupil's needs have to be in order of their
-// deadlines. `promised` is what the last plan gave each pupil in each hour. It only affects when
-// pieces are booked, and never how many.
+// Returns a plan that delivers as much as any can, and moves as little as its shares allow. Each
+// pupil's needs have to be in order of their deadlines. `promised` is what the last plan left each
+// pupil in each hour. It only affects when pieces are booked, and never how many.
 pub fn solve(problem: Problem, promised: Grid) -> List<List<Booking>> {
   claim is_valid(problem, result)
   claim every bookings in result {
@@ -102,6 +102,7 @@ fn propose(problem: Problem, promised: Grid) -> (List<List<Booking>>, Bottleneck
   goals = order.map(((pupil, need)) => (pupil, need, fresh.shares[pupil][need]))
   for (pupil, need, goal) in goals { kept.keep(pupil, need, goal) }
 
+  // A path that costs nothing has to begin with a promise that hasn't been kept.
   is_owed = List.filled_by(problem.demands.size, pupil => kept.booked[pupil] != promised[pupil])
   for (pupil, need, goal) in goals {
     if is_owed[pupil] { kept.follow_paths(pupil, need, goal, max_cost: 0) }
@@ -320,6 +321,7 @@ fn Flow.first_move(self, pupil: Size, need: Size, max_cost: Size) -> Move? {
 // Finds someone who can leave a full hour for one that's closer to having room. Later hours come
 // first, as a device that's offline only hears of a move when it next calls.
 fn Flow.move_out_of(edit self, from: Size) -> Move? {
+  // Each target is an hour, and the cost at which a move there would lead straight down.
   var targets = List<(Size, Int)>()
   for to, distance in @distances {
     rest = @distances[from] - 1 - distance
