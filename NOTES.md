@@ -6,33 +6,30 @@ None.
 ## Rules that always hold
 1. If our hours and speeds allow all of us to have our lessons on time, the plan does that.
 2. I'm never given a calling time when I've no power, or one that's too late for the lesson. I'm
-   never booked or served during my town's cut, whichever case or apostrophe was typed.
+   never booked or served during my town's cut, whatever my device says. That holds in upper or lower
+   case, and whichever of the three apostrophes `'`, `’` and `ʼ` was typed in the town's name.
 3. No hour is overbooked, for the school's line or for mine.
-4. A piece that I've confirmed stays mine, whatever is replanned and whoever loses power.
-5. The piece that I receive is the one that the teacher uploaded.
+4. A piece that I've confirmed stays mine, whatever is replanned, whoever loses power, and however
+   groups and assignments change. Asking again never changes how many I've confirmed.
+5. The piece that I receive is the one that the teacher uploaded. If I ask for it again, I get the
+   very one that I confirmed.
 6. If I'm going to be short, my teacher can see it before class. Throughout the last hour before
    class, my teacher sees me if I haven't confirmed all of a lesson that I asked for, or of one
    that's assigned to me, even if I've never called.
-7. Nobody else can act as me, and no pupil can act as a teacher.
-8. A hopeless download never costs any download that isn't hopeless a piece. Which are hopeless
-   is judged each time that a plan is made.
+7. Nobody else can act as me, and no pupil can act as a teacher or change a group or an assignment.
+8. Unless my download is hopeless, it never goes short for one that's hopeless or due later, or for a
+   piece that's sent again. Which are hopeless is judged each time that a plan is made.
 9. A lesson that's assigned to me is planned as if I'd asked for it, whatever my device asks for.
-10. Only teachers change groups and assignments, and that never costs me a confirmed piece.
-11. The piece that I get again is the very one that I confirmed.
-12. Asking again never changes how many pieces I've confirmed.
-13. Unless my download is hopeless, it never goes short for one that's due later.
-14. Asking again never costs a piece to a download that isn't hopeless.
-15. A new plan moves no more pieces than it has to. For each pupil and hour, count the pieces beyond
+10. A new plan moves no more pieces than it has to. For each pupil and hour, count the pieces beyond
     those that the last plan left there, of whatever lesson. No plan with the same shares has fewer.
 
 ## Other rules
 - A lesson's last piece counts as a whole one against speeds and capacities, however short it is.
 - The current hour shrinks every five minutes, to the share of each speed and capacity that still
   fits in it. So a pupil who is late loses places, and is replanned or shown as short, within the hour.
-- These settle ties under rule 15. New pieces take the earliest free hours, and so does a pupil who
+- These settle ties under rule 10. New pieces take the earliest free hours, and so does a pupil who
   loses an hour to a cut or a lower capacity. One who makes way for another goes to a later hour where
   that takes no more moves.
-- A town's cuts override what its devices say.
 - If older data has timetables under several spellings of a town, all their cuts hold until its next
   `CUTS`. Until then, each counts toward the limit on towns.
 - A restart calls for a new plan, since the saved one may be an earlier release's. If the disk is
@@ -42,20 +39,18 @@ None.
 - A piece from `GET` uses up its place, even if it's lost. It gets another place when the device
   repeats `GET` without confirming it, or after five to ten minutes.
 - `GOT` works at any time, for the next piece of any uploaded lesson, even one got from a friend.
-- A piece that's sent again uses a place in the current hour, on the school's line and on the pupil's.
-  So by rules 2 and 3, `AGAIN` gets `ERR busy` during a cut, in an hour that the last call left out,
-  before the first call, and once the hour's speed or capacity is used up.
 - The piece that `AGAIN` puts off is its pupil's last in this hour that isn't hopeless. The first pupil
   who has one that can go is chosen, then that piece's hour, and only then whose hopeless place it
   takes. That's the asker's or else the first by name, of those that leave room on its pupil's line.
-- `AGAIN` goes by which downloads the last plan judged hopeless. The next plan ranks those afresh, so
-  a place that one of them gave up may then be taken from another instead.
 - A pupil's pieces keep their order when one is put off. If it passes hours with their other lessons,
   those each slip by one place, and the last takes the new one.
+- `AGAIN` goes by which downloads the last plan judged hopeless. The next plan ranks those afresh, so
+  a place that one of them gave up may then be taken from another instead.
 - `missed` counts the calling times that ended with nothing fetched, since the pupil last fetched.
   It goes by the last plan that was made, even if the lesson has since come from a friend.
 - Confirmed pieces are forgotten only with their pupil or their lesson. A device that has lost some
   fetches them with `AGAIN`. To have them all planned afresh, remove the pupil and enroll them again.
+  The pupil then loses their groups, and the lessons assigned to those, until `GROUP` puts them back.
 - If a `DROP` is cut short, the lesson isn't served, and its name is taken until `DROP` is repeated.
   Its assignments have already ended, and `ASSIGN` answers `ERR missing`.
 - A lesson whose groups are all empty still has groups, so nobody is listed as `silent` for it.

@@ -167,7 +167,7 @@ The numbers are those of the rules in NOTES.md. The proofs take the store's word
 and changes work, and they're about requests that don't panic. One that panics is dropped, and the
 change that it was making isn't saved.
 
-**Checked on every plan, by checks that are proved (1 to 3, 9, 15).** The search itself isn't proved, and
+**Checked on every plan, by checks that are proved (1 to 3, 9, 10).** The search itself isn't proved, and
 a plan that failed a check wouldn't be saved. The way from the stored calls, assignments, cuts,
 capacities and progress to the solver, and back to the stored appointments, is proved. So when a plan
 is saved:
@@ -181,7 +181,7 @@ is saved:
 In a shortage, the solver's plan delivers as many pieces as any can. That isn't carried over to the
 appointments by a proof.
 
-**Checked on every piece (5, 11).** Its hash is compared with the one on record before it's sent.
+**Checked on every piece (5).** Its hash is compared with the one on record before it's sent.
 
 **Proved.**
 - (1 to 3) A list of spans stands for exactly its hours that aren't over. A call, a town, a cut, a
@@ -199,7 +199,7 @@ appointments by a proof.
 - (3) The piece in a reply to `GET` has been counted once for the school and once for the pupil.
   No request lowers either count for an hour. A pupil's starts again only if they're removed, or the
   server's clock is set back to an earlier hour.
-- (4, 10) A `GOT` with the right hash, for the next piece of an uploaded lesson, is recorded. No request
+- (4) A `GOT` with the right hash, for the next piece of an uploaded lesson, is recorded. No request
   lowers a pupil's count of confirmed pieces, except by removing the pupil or the lesson.
 - (5) The hash on record is that of the bytes that the teacher sent, and it stays fixed from the end
   of the upload until the lesson is dropped. The piece from `GET` is the pupil's next, and has it.
@@ -209,7 +209,7 @@ appointments by a proof.
 - (6) `PLAN`, `SHORT` and `PUPILS` first make a new plan if the last isn't from these five minutes. A
   new plan counts a piece as on its way only if it was sent in the last ten minutes, even if the clock
   has been set back.
-- (7, 10) A pupil's request succeeds only with their current token. It changes no other pupil's call,
+- (7) A pupil's request succeeds only with their current token. It changes no other pupil's call,
   progress or count, and nothing that a teacher set, including groups and assignments. It may cause a
   new plan, which can move others.
 - (7) A teacher's request is run only after a teacher's token has been accepted. Stet's server
@@ -218,17 +218,17 @@ appointments by a proof.
 - (9) A `GROUP` that's accepted leaves exactly its pupils in the group, and such an `ASSIGN` leaves the
   lesson exactly its groups. A removed group is taken from every pupil and lesson. Repeating `ENROLL`
   or `LESSON` keeps their groups.
-- (11) `AGAIN` brings only the piece that it names, which the pupil has confirmed, of an uploaded lesson
+- (5) `AGAIN` brings only the piece that it names, which the pupil has confirmed, of an uploaded lesson
   that isn't yet due. `GOT` and `AGAIN` go by the same hash on record. `DROP` forgets what each enrolled
   pupil had confirmed of the lesson.
-- (12) Neither sending a piece again nor making a plan changes anyone's count of confirmed pieces.
+- (4) Neither sending a piece again nor making a plan changes anyone's count of confirmed pieces.
 - (1 to 3) A piece is sent again only while the pupil has power, and within that hour's speed and
   capacity. It's counted once for the school and once for the pupil.
-- (1, 3, 14) Sending it overbooks no hour, and leaves a piece from `GET` on its way. At most one
+- (1, 3, 8) Sending it overbooks no hour, and leaves a piece from `GET` on its way. At most one
   download loses a booked piece, only one, and only if it's marked as hopeless. `AGAIN` may make a new
   plan first, though. Like any other, that plan can change bookings, and give up on a piece that has
   gone unconfirmed for too long.
-- (14) A plan marks a booked download as hopeless exactly if it couldn't then be finished even as the
+- (8) A plan marks a booked download as hopeless exactly if it couldn't then be finished even as the
   school's only one.
 - (1 to 3) A booked piece that makes way for `AGAIN` goes only to an hour that has power and room,
   before it's due. If the school's line and the pupil's both have a spare place, `AGAIN` uses that, and
@@ -246,12 +246,12 @@ appointments by a proof.
   together share one plan.
 - Which refusal `AGAIN` gets, that it finds a place when there is one, and which it takes. That a piece
   isn't put off to an hour that's already over, and that only a plan marks a download as hopeless.
-- (11) That `REMOVE` forgets what the pupil had confirmed, so a new pupil of that name starts afresh.
+- (5) That `REMOVE` forgets what the pupil had confirmed, so a new pupil of that name starts afresh.
 - When `GROUP` and `ASSIGN` are refused, their counts, and the limits on groups and assigned lessons.
 - That one group's changes never reach another's, and that `DROP` ends a lesson's assignments.
 - Which lessons `PLAN` lists, `GROUPS`, plain `SHORT`, `PUPILS` and `missed`.
 - Which hours are chosen, of those that move equally few pieces.
-- (8, 13) Who goes short, and that a download that isn't hopeless never does so for a later or a
+- (8) Who goes short, and that a download that isn't hopeless never does so for a later or a
   hopeless one.
 - Checking a whole upload against its hash.
 - That no reply depends on a token, apart from signing in and `ENROLL`'s, and that none is logged.

@@ -1,4 +1,4 @@
-// Rules 7 and 10 of NOTES.md: what a pupil's request may change.
+// Rule 7 of NOTES.md: what a pupil's request may change.
 import sha256
 import server/marks
 import ./hours { Slot }
