@@ -1,38 +1,17 @@
 // Fetching a confirmed piece again, through the protocol.
-import tasks
 import server/scenarios { close, move_clock, wait }
 import ./scenes {
-  announce, at, get, hash_of, join, listed, publish, put, restart_after_crash, send, set_capacity,
-  span, times, with_school, with_small_school,
+  announce, at, confirm, copy_from_friend, fetch, fetch_all, get, get_again, join, listed,
+  piece_reply, publish, race, restart_after_crash, send, send_many, set_capacity, span, times,
+  with_early_school, with_small_school,
 }
 
 with scenarios
 
-// "maths" has 200,000 bytes.
-fn piece(index: Int) -> Text {
-  "{index}".pad_end(if index == 3 { 3_392 } else { 65_536 }, '.')
-}
-
-fn piece_reply(index: Int) -> Text {
-  "PIECE maths {index} {piece(index).size} {hash_of(piece(index))}\n{piece(index)}"
-}
-
-fn announce_maths(due: Int) -> Text {
-  whole = List.filled_by(4, index => piece(index)).join("")
-  send("teacher", "LESSON maths 200000 {hash_of(whole)} {at(due)}")
-}
-
-fn publish_maths(due: Int) {
-  expect announce_maths(due) == "OK 0"
-  for index in 0..4 { expect put("maths", index, piece(index)) == "OK {index + 1}" }
-}
-
 // It's 06:00, and Olia has called for maths, which is due at 10:00. The scene is given her token.
 fn with_olia(scene: fn(Str)) {
-  with_school(() => {
-    move_clock(-3h)
+  with_early_school(() => {
     set_capacity(1_000)
-    publish_maths(due: 10)
     token = join("olia")
     _ = join("petro")
     _ = times("olia", "CALL 500 maths {span(6, 12)}")
@@ -40,23 +19,10 @@ fn with_olia(scene: fn(Str)) {
   })
 }
 
-fn confirm(pupil: Str, index: Int) {
-  expect send(pupil, "GOT maths {index} {hash_of(piece(index))}") == "OK {index + 1}"
-}
-
-fn fetch_first(count: Int) {
-  for index in 0..count {
-    expect send("olia", "GET") == piece_reply(index)
-    confirm("olia", index)
-  }
-}
-
-fn again(index: Int) -> Text { send("olia", "AGAIN maths {index}") }
-
 test "a confirmed piece is sent again, and stays confirmed" {
   with_olia(_ => {
-    fetch_first(4)
-    for index in [1, 1, 3] { expect again(index) == piece_reply(index) }
+    fetch_all("olia", "maths", 4)
+    for index in [1, 1, 3] { get_again("olia", "maths", index, 4) }
     expect listed("olia", "PLAN") == ["lesson maths confirmed 4 planned 0 short 0"]
     expect send("olia", "GET") == "WAIT -"
     expect listed("teacher", "SHORT maths") == ["petro silent"]
@@ -65,48 +31,48 @@ test "a confirmed piece is sent again, and stays confirmed" {
 
 test "a piece that's on its way isn't sent again, and stays on its way" {
   with_olia(_ => {
-    fetch_first(1)
-    expect send("olia", "GET") == piece_reply(1)
-    expect again(1) == "ERR order"
-    expect again(0) == piece_reply(0)
+    fetch("olia", "maths", 0, 4)
+    get("olia", "maths", 1, 4)
+    expect send("olia", "AGAIN maths 1") == "ERR order"
+    get_again("olia", "maths", 0, 4)
     expect listed("olia", "PLAN")
       == ["call 06Z maths 2", "lesson maths confirmed 1 planned 3 short 0"]
-    confirm("olia", 1)
-    expect send("olia", "GET") == piece_reply(2)
+    confirm("olia", "maths", 1, 4)
+    get("olia", "maths", 2, 4)
   })
 }
 
 test "a piece is sent again by the request whose plan gives up on an unconfirmed one" {
   with_olia(_ => {
-    fetch_first(1)
-    expect send("olia", "GET") == piece_reply(1)
+    fetch("olia", "maths", 0, 4)
+    get("olia", "maths", 1, 4)
     move_clock(10m)
-    expect again(0) == piece_reply(0)
+    get_again("olia", "maths", 0, 4)
     expect times("olia") == ["06Z maths 3"]
   })
 }
 
 test "a friend's piece is sent after a restart, though its lesson is no longer needed" {
   with_olia(token => {
-    for index in 0..4 { confirm("olia", index) }
+    copy_from_friend("olia", "maths", 4)
     _ = times("olia", "CALL 500 - {span(6, 12)}")
     restart_after_crash()
     close("olia")
     expect send("olia", "PUPIL olia {token}") == "OK"
-    expect again(2) == piece_reply(2)
+    get_again("olia", "maths", 2, 4)
     expect listed("olia", "PLAN") == []
   })
 }
 
 test "a refusal gives the first reason that applies, and leaves the connection open" {
   with_olia(_ => {
-    fetch_first(1)
-    expect again(4) == "ERR bad"
+    fetch("olia", "maths", 0, 4)
+    expect send("olia", "AGAIN maths 4") == "ERR bad"
     expect send("olia", "AGAIN maths x") == "ERR bad"
     expect send("olia", "AGAIN art 4") == "ERR missing"
     expect announce("art", 2, due: 10) == "OK 0"
     expect send("olia", "AGAIN art 4") == "ERR missing"
-    expect again(0) == piece_reply(0)
+    get_again("olia", "maths", 0, 4)
 
     expect send("petro", "AGAIN maths 0") == "ERR order"
     _ = times("petro", "CALL 500 maths {span(6, 12)}")
@@ -117,15 +83,15 @@ test "a refusal gives the first reason that applies, and leaves the connection o
 
 test "a piece isn't sent again once its lesson is due, or from a new lesson of that name" {
   with_olia(_ => {
-    fetch_first(4)
+    fetch_all("olia", "maths", 4)
     move_clock(4h)
-    for index in [0, 4] { expect again(index) == "ERR missing" }
-    expect announce_maths(due: 11) == "OK 4"
-    expect again(0) == piece_reply(0)
+    for index in [0, 4] { expect send("olia", "AGAIN maths {index}") == "ERR missing" }
+    expect announce("maths", 4, due: 11) == "OK 4"
+    get_again("olia", "maths", 0, 4)
 
     expect send("teacher", "DROP maths") == "OK"
-    publish_maths(due: 11)
-    expect again(0) == "ERR order"
+    publish("maths", 4, due: 11)
+    expect send("olia", "AGAIN maths 0") == "ERR order"
   })
 }
 
@@ -135,15 +101,15 @@ fn expect_missed(count: Int) {
 
 test "a piece that's sent again counts as a fetch, whether or not the miss had been noticed" {
   with_olia(_ => {
-    confirm("olia", 0)
+    confirm("olia", "maths", 0, 4)
     expect times("olia") == ["06Z maths 3"]
     move_clock(1h)
     if each(true, false) {
-      expect again(1) == "ERR order"
+      expect send("olia", "AGAIN maths 1") == "ERR order"
       expect_missed(1)
     }
 
-    expect again(0) == piece_reply(0)
+    get_again("olia", "maths", 0, 4)
     expect_missed(0)
     move_clock(1h)
     expect_missed(0)
@@ -152,13 +118,13 @@ test "a piece that's sent again counts as a fetch, whether or not the miss had b
 
 test "whatever fails, asking again brings that piece or none, and leaves it confirmed" {
   with_olia(token => {
-    for index in 0..4 { confirm("olia", index) }
-    reply = simulate(() => again(3))
-    expect piece_reply(3).starts_with(reply) or reply == "ERR down"
+    copy_from_friend("olia", "maths", 4)
+    reply = simulate(() => send("olia", "AGAIN maths 3"))
+    expect piece_reply("maths", 3, 4).starts_with(reply) or reply == "ERR down"
 
     expect send("back", "PUPIL olia {token}") == "OK"
     expect listed("back", "PLAN") == ["lesson maths confirmed 4 planned 0 short 0"]
-    expect send("back", "AGAIN maths 3") == piece_reply(3)
+    get_again("back", "maths", 3, 4)
   })
 }
 
@@ -166,7 +132,7 @@ test "whatever fails, asking again brings that piece or none, and leaves it conf
 
 test "a piece isn't sent again without power, or past a speed or a capacity" {
   with_olia(_ => {
-    fetch_first(4)
+    fetch_all("olia", "maths", 4)
     (who, obstacle, remedy) = each(
       ("teacher", "CUTS SUMY {span(6, 7)}", "CUTS sumy {span(7, 8)}"),
       ("teacher", "CAPACITY 4 {span(6, 7)}", "CAPACITY 5 {span(6, 7)}"),
@@ -175,38 +141,38 @@ test "a piece isn't sent again without power, or past a speed or a capacity" {
     )
 
     expect send(who, obstacle).starts_with("OK")
-    expect again(0) == "ERR busy"
+    expect send("olia", "AGAIN maths 0") == "ERR busy"
     expect send(who, remedy).starts_with("OK")
-    expect again(0) == piece_reply(0)
+    get_again("olia", "maths", 0, 4)
   })
 }
 
 test "a device has to have called, and each piece counts against its speed" {
   with_olia(_ => {
-    confirm("petro", 0)
+    confirm("petro", "maths", 0, 4)
     expect send("petro", "AGAIN maths 0") == "ERR busy"
     _ = times("petro", "CALL 1 - {span(6, 7)}")
-    expect send("petro", "AGAIN maths 0") == piece_reply(0)
+    get_again("petro", "maths", 0, 4)
     expect send("petro", "AGAIN maths 0") == "ERR busy"
   })
 }
 
 test "a piece that's sent again takes nobody's only chance, not even the pupil's own" {
   with_olia(_ => {
-    for index in 0..4 { confirm("olia", index) }
+    copy_from_friend("olia", "maths", 4)
     publish("art", 2, due: 10)
     (pupil, capacity) = each(("petro", 3), ("olia", 1_000))
     set_capacity(capacity)
     expect times(pupil, "CALL 3 art {span(6, 7)}") == ["06Z art 2"]
-    expect again(3) == piece_reply(3)
-    expect again(3) == "ERR busy"
+    get_again("olia", "maths", 3, 4)
+    expect send("olia", "AGAIN maths 3") == "ERR busy"
     expect times(pupil) == ["06Z art 2"]
   })
 }
 
 test "in a full hour, a flexible pupil's piece is put off to an hour with power, room and time" {
   with_olia(_ => {
-    for index in 0..4 { confirm("olia", index) }
+    copy_from_friend("olia", "maths", 4)
     set_capacity(4)
     expect times("petro", "CALL 9 maths {span(6, 12)}") == ["06Z maths 4"]
     expect send("teacher", "CUTS sumy {span(7, 8)}") == "OK 2"
@@ -214,16 +180,12 @@ test "in a full hour, a flexible pupil's piece is put off to an hour with power,
     expect send("teacher", "CAPACITY 2 {span(9, 10)}") == "OK"
 
     for moved in 1..=2 {
-      expect again(3) == piece_reply(3)
+      get_again("olia", "maths", 3, 4)
       expect times("petro") == ["06Z maths {4 - moved}", "09Z maths {moved}"]
     }
 
-    expect again(3) == "ERR busy"
-    for index in 0..2 {
-      expect send("petro", "GET") == piece_reply(index)
-      confirm("petro", index)
-    }
-
+    expect send("olia", "AGAIN maths 3") == "ERR busy"
+    for index in 0..2 { fetch("petro", "maths", index, 4) }
     expect send("petro", "GET") == "WAIT {at(9)}"
   })
 }
@@ -232,11 +194,11 @@ test "the asker's own piece is put off first, and it's the one that's due last" 
   with_olia(_ => {
     publish("art", 1, due: 7)
     publish("music", 1, due: 10)
-    confirm("petro", 0)
+    confirm("petro", "maths", 0, 4)
     (capacity, speed) = each((6, 9), (99, 2), (6, 2))
     set_capacity(capacity)
     expect times("petro", "CALL {speed} art,music {span(6, 12)}") == ["06Z art 1", "06Z music 1"]
-    expect send("petro", "AGAIN maths 0") == piece_reply(0)
+    get_again("petro", "maths", 0, 4)
     expect times("petro") == ["06Z art 1", "07Z music 1"]
     expect times("olia") == ["06Z maths 4"]
 
@@ -245,7 +207,7 @@ test "the asker's own piece is put off first, and it's the one that's due last" 
       expect send("petro", "AGAIN maths 0") == "ERR busy"
       expect times("olia") == ["06Z maths 4"]
     } else {
-      expect send("petro", "AGAIN maths 0") == piece_reply(0)
+      get_again("petro", "maths", 0, 4)
       expect times("olia") == ["06Z maths 3", "07Z maths 1"]
     }
   })
@@ -253,15 +215,14 @@ test "the asker's own piece is put off first, and it's the one that's due last" 
 
 test "a GET and an AGAIN that race for a booked place don't both get it" {
   with_olia(_ => {
-    for index in 0..4 { confirm("olia", index) }
+    copy_from_friend("olia", "maths", 4)
     set_capacity(1)
     publish("art", 1, due: 10)
     expect times("petro", "CALL 9 art {span(6, 12)}") == ["06Z art 1"]
 
     requests = [("olia", "AGAIN maths 3"), ("petro", "GET")]
-    replies =
-      simulate(only: [], () => tasks.map(requests, ((name, request)) => send(name, request)))
-    expect replies == [piece_reply(3), "WAIT {at(7)}"]
+    replies = race(requests)
+    expect replies == [piece_reply("maths", 3, 4), "WAIT {at(7)}"]
       or (replies[0] == "ERR busy" and replies[1].starts_with("PIECE art 0 "))
   })
 }
@@ -270,13 +231,13 @@ test "pupils who ask again at once never share the last place" {
   with_olia(_ => {
     pupils = ["olia", "petro"]
     for pupil in pupils {
-      confirm(pupil, 0)
+      confirm(pupil, "maths", 0, 4)
       _ = times(pupil, "CALL 500 - {span(6, 12)}")
     }
 
     set_capacity(1)
-    replies = simulate(only: [], () => tasks.map(pupils, pupil => send(pupil, "AGAIN maths 0")))
-    expect replies.sorted() == ["ERR busy", piece_reply(0)]
+    replies = race(pupils.map(pupil => (pupil, "AGAIN maths 0")))
+    expect replies.sorted() == ["ERR busy", piece_reply("maths", 0, 4)]
   })
 }
 
@@ -285,14 +246,14 @@ test "pupils who ask again at once never share the last place" {
 test "a pupil's hopeless film gives up a place for her to mend maths" {
   with_small_school(["olia"], () => {
     set_capacity(1_000)
-    publish_maths(due: 4)
+    publish("maths", 4, due: 4)
     publish("film", 30, due: 6)
     _ = times("olia", "CALL 4 film,maths {span(0, 6)}")
-    fetch_first(4)
-    expect again(0) == "ERR busy"
+    fetch_all("olia", "maths", 4)
+    expect send("olia", "AGAIN maths 0") == "ERR busy"
 
     move_clock(1h)
-    expect again(0) == piece_reply(0)
+    get_again("olia", "maths", 0, 4)
     expect times("olia").first() == "01Z film 3"
     expect listed("teacher", "SHORT film") == ["olia confirmed 0 planned 19 short 11 missed 0"]
   })
@@ -301,8 +262,8 @@ test "a pupil's hopeless film gives up a place for her to mend maths" {
 // It's 00:00, and Olia has maths from a friend. She's online until it's due.
 fn with_copied_maths(due: Int, scene: fn()) {
   with_small_school(["anna", "olia", "petro"], () => {
-    publish_maths(due)
-    for index in 0..4 { confirm("olia", index) }
+    publish("maths", 4, due)
+    copy_from_friend("olia", "maths", 4)
     _ = times("olia", "CALL 4 - {span(0, due)}")
     scene()
   })
@@ -312,7 +273,7 @@ test "another pupil's hopeless film gives up a place" {
   with_copied_maths(due: 4, () => {
     publish("film", 17, due: 4)
     _ = times("petro", "CALL 4 film {span(0, 4)}")
-    expect again(0) == piece_reply(0)
+    get_again("olia", "maths", 0, 4)
     expect listed("petro", "PLAN").last() == "lesson film confirmed 0 planned 15 short 2"
   })
 }
@@ -321,7 +282,7 @@ test "a film that can just be finished gives up nothing" {
   with_copied_maths(due: 4, () => {
     publish("film", 16, due: 4)
     _ = times("petro", "CALL 4 film {span(0, 4)}")
-    expect again(0) == "ERR busy"
+    expect send("olia", "AGAIN maths 0") == "ERR busy"
     expect listed("petro", "PLAN").last() == "lesson film confirmed 0 planned 16 short 0"
   })
 }
@@ -332,7 +293,7 @@ test "a piece is put off into a hopeless film's place" {
     publish("film", 5, due: 2)
     _ = times("anna", "CALL 4 art {span(0, 2)}")
     _ = times("petro", "CALL 4 film {span(1, 2)}")
-    expect again(0) == piece_reply(0)
+    get_again("olia", "maths", 0, 4)
     expect times("anna") == ["00Z art 3", "01Z art 1"]
     expect listed("petro", "PLAN").last() == "lesson film confirmed 0 planned 3 short 2"
   })
@@ -345,9 +306,9 @@ test "a download that has turned hopeless gives up nothing until a plan has judg
     publish("film", 2, due: 1)
     expect times("petro", "CALL 4 art,film {span(0, 1)}") == ["00Z art 1", "00Z film 1"]
     get("petro", "art", 0, 1)
-    expect again(0) == "ERR busy"
+    expect send("olia", "AGAIN maths 0") == "ERR busy"
     move_clock(5m)
-    expect again(0) == piece_reply(0)
+    get_again("olia", "maths", 0, 4)
     expect times("petro") == []
   })
 }
@@ -356,13 +317,12 @@ test "a GET and two AGAINs that race for a hopeless download's last place don't 
   with_copied_maths(due: 1, () => {
     set_capacity(1)
     publish("film", 2, due: 1)
-    confirm("anna", 0)
+    confirm("anna", "maths", 0, 4)
     _ = times("anna", "CALL 4 - {span(0, 1)}")
     expect times("petro", "CALL 4 film {span(0, 1)}") == ["00Z film 1"]
 
     requests = [("anna", "AGAIN maths 0"), ("olia", "AGAIN maths 0"), ("petro", "GET")]
-    replies =
-      simulate(only: [], () => tasks.map(requests, ((name, request)) => send(name, request)))
+    replies = race(requests)
     expect replies.count(reply => reply.starts_with("PIECE ")) == 1
     expect replies.count(reply => reply == "ERR busy" or reply == "WAIT -") == 2
   })
@@ -370,21 +330,16 @@ test "a GET and two AGAINs that race for a hopeless download's last place don't 
 
 // ## The limit on lost pieces
 
-// Sends the requests without waiting for each reply, and returns how many brought the last piece.
-fn count_pieces(connection: Str, request: Str, count: Int) -> Int {
-  send(connection, "{request}\n".repeat(count).trim_end()).count(piece_reply(3))
-}
-
 test "120 pieces are sent again in an hour, and refusals don't count" {
   with_olia(token => {
-    fetch_first(4)
+    fetch_all("olia", "maths", 4)
     for _ in 0..5 { expect send("olia", "AGAIN art 0") == "ERR missing" }
     set_capacity(0)
-    expect again(3) == "ERR busy"
+    expect send("olia", "AGAIN maths 3") == "ERR busy"
     set_capacity(1_000)
-    expect count_pieces("olia", "AGAIN maths 3", 120) == 120
-    expect again(3) == "ERR busy"
-    expect again(4) == "ERR bad"
+    expect send_many("olia", "AGAIN maths 3", 120).count(piece_reply("maths", 3, 4)) == 120
+    expect send("olia", "AGAIN maths 3") == "ERR busy"
+    expect send("olia", "AGAIN maths 4") == "ERR bad"
 
     // The refusals used no places either.
     set_capacity(125)
@@ -392,22 +347,21 @@ test "120 pieces are sent again in an hour, and refusals don't count" {
     wait(1h)
     close("olia")
     expect send("olia", "PUPIL olia {token}") == "OK"
-    expect again(3) == piece_reply(3)
+    get_again("olia", "maths", 3, 4)
   })
 }
 
 test "AGAIN and a repeated GET share one limit, even when they race for the last of it" {
   with_olia(token => {
-    for index in 0..4 { confirm("olia", index) }
+    copy_from_friend("olia", "maths", 4)
     publish("art", 1, due: 10)
     _ = times("olia", "CALL 500 art {span(6, 12)}")
     for _ in 0..2 { get("olia", "art", 0, 1) }
-    expect count_pieces("olia", "AGAIN maths 3", 118) == 118
+    expect send_many("olia", "AGAIN maths 3", 118).count(piece_reply("maths", 3, 4)) == 118
 
     requests = [("a", "AGAIN maths 3"), ("b", "AGAIN maths 3"), ("c", "GET")]
     for (name, _) in requests { expect send(name, "PUPIL olia {token}") == "OK" }
-    replies =
-      simulate(only: [], () => tasks.map(requests, ((name, request)) => send(name, request)))
+    replies = race(requests)
     expect replies.count(reply => reply.starts_with("PIECE ")) == 1
     expect replies.count(reply => reply == "ERR busy") == 2
   })

@@ -3,15 +3,11 @@ import random
 import tasks
 import server/scenarios { close, move_clock, wait }
 import ./scenes {
-  fetch, got, hash_of, join, piece_of, publish, send, set_capacity, span, times, with_school,
+  fetch, got, hash_of, join, piece_of, publish, send, send_many, set_capacity, span, times,
+  with_school,
 }
 
 with scenarios
-
-// Sends the requests without waiting for each reply, and returns the replies' lines.
-fn send_many(connection: Str, request: Str, count: Int) -> List<Text> {
-  send(connection, "{request}\n".repeat(count).trim_end()).lines().map(line => copy line)
-}
 
 const pupil_names: [Str; 2] = ["ann", "bo"]
 
@@ -27,7 +23,7 @@ fn replace_token(edit rng: random.Rng, pupil: Str) -> Text {
 test "a new token can call, though a thief used up the last one's calls" {
   with_school(() => {
     _ = join("ann")
-    expect send_many("ann", "CALL 0 - -", 121).last() == "ERR busy"
+    expect send_many("ann", "CALL 0 - -", 121).lines().last() == "ERR busy"
 
     close("ann")
     _ = join("ann")
@@ -49,8 +45,8 @@ test "each token has 120 calls, whatever was done with any other" (seed: u64) {
 
       calls = 1 + rng.below(100)
       accepted = min(calls, 120 - used[who])
-      expect send_many(pupil_names[who], "CALL 0 - -", calls)
-        == List<Text>.filled_by(calls, at => if at < accepted { "OK 0" } else { "ERR busy" })
+      expect send_many(pupil_names[who], "CALL 0 - -", calls).lines()
+        == List<Str>.filled_by(calls, at => if at < accepted { "OK 0" } else { "ERR busy" })
       used[who] += accepted
     }
   })
@@ -124,7 +120,7 @@ test "a device that has lost too many pieces is served again within ten minutes"
     publish("maths", 2, due: 10)
     _ = join("ann")
     _ = times("ann", "CALL 500 art,maths {span(9, 10)}")
-    replies = send("ann", "GET\n".repeat(121) + "GET")
+    replies = send_many("ann", "GET", 122)
     expect replies.count("PIECE art 0 ") == 121 and replies.ends_with("ERR busy")
 
     move_clock(10m)

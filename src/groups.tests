@@ -1,10 +1,10 @@
 // These tests run the real main on a simulated network, disk and clock.
-import tasks
 import server/scenarios { close, move_clock, wait, write_bytes }
 import ./lessons
 import ./scenes {
-  announce, enroll, fetch, get, got, join, listed, publish, set_capacity, span, teacher_token,
-  times, with_school, restart_after_power_loss, restart_with_old_data, send, with_early_school,
+  announce, confirm, enroll, fetch, get, got, join, listed, publish, race, restart_after_power_loss,
+  restart_with_old_data, send, set_capacity, span, teacher_token, times, with_early_school,
+  with_school,
 }
 
 with scenarios
@@ -249,8 +249,7 @@ test "a GET that races with changes to its group is served before them or not at
       ("olia", "GET"),
       ("petro", "GET"),
     ]
-    replies =
-      simulate(only: [], () => tasks.map(requests, ((name, request)) => send(name, request)))
+    replies = race(requests)
     expect replies[..2] == ["OK 1", "OK 1"]
     expect replies[2].starts_with("PIECE maths 0 ") or replies[2] == "WAIT -"
     expect replies[3].starts_with("PIECE maths 0 ")
@@ -297,7 +296,7 @@ test "a lesson's groups say which silent pupils are short of it" {
     for index in 0..4 {
       expect short_of_maths() == [olia, "petro silent"]
       expect listed("teacher", "SHORT") == ["maths due 10Z pupils 2"]
-      expect got("petro", "maths", index, 4) == "OK {index + 1}"
+      confirm("petro", "maths", index, 4)
     }
 
     expect short_of_maths() == [olia]
@@ -415,8 +414,7 @@ test "teachers who act at once never share a pupil's last place" {
     expect send("other", "TEACHER {teacher_token}") == "OK"
 
     requests = [("teacher", "ASSIGN maths 7a"), ("other", "GROUP 7b olia")]
-    replies =
-      simulate(only: [], () => tasks.map(requests, ((name, request)) => send(name, request)))
+    replies = race(requests)
     expect replies.sorted() == ["ERR full", "OK 1"]
     expect listed("olia", "CALL 100 - -").size == 100
   })

@@ -1,12 +1,11 @@
 // These tests run the real main on a simulated network, disk and clock.
-import tasks
 import server/scenarios {
   checkpoint, close, kill, move_clock, send_sigterm, set_disk_fault, start, wait, write_bytes,
 }
 import ./scenes {
-  announce, at, enroll, fetch, get, got, hash_of, join, listed, piece_of, publish, put,
-  restart_after_power_loss, restart_with_old_data, send, set_capacity, span, teacher_token, times,
-  with_early_school, with_school,
+  announce, at, enroll, fetch, get, got, hash_of, join, lines_of, listed, piece_of, publish, put,
+  race, restart_after_power_loss, restart_with_old_data, send, send_many, set_capacity, span,
+  teacher_token, times, with_early_school, with_school,
 }
 import ./state { Town }
 
@@ -208,10 +207,8 @@ test "pupils who call at once never share the last place" {
     pupils = ["ann", "bo", "cy"]
     for pupil in pupils { _ = join(pupil) }
 
-    simulate(only: [], () => {
-      _ = tasks.map(pupils, pupil => listed(pupil, "CALL 1 maths {span(10, 11)}"))
-    })
-
+    call = "CALL 1 maths {span(10, 11)}"
+    for reply in race(pupils.map(pupil => (pupil, call[..]))) { _ = lines_of(reply) }
     expect pupils.map(pupil => times(pupil).size) == [1, 1, 0]
   })
 }
@@ -235,7 +232,7 @@ test "a call that's rejected leaves the last one in force" {
 test "a device that calls without end is slowed, and can still see its plan" {
   with_school(() => {
     _ = join("ann")
-    expect send("ann", "CALL 1 - -\n".repeat(120) + "CALL 1 - -").ends_with("OK 0\nERR busy")
+    expect send_many("ann", "CALL 1 - -", 121).ends_with("OK 0\nERR busy")
     expect send("ann", "PLAN") == "OK 0"
   })
 }
@@ -263,7 +260,7 @@ test "a replaced token can't use up the pupil's calls, or tell that they're used
     _ = join("ann")
 
     expect send("early", "CALL 1 - -") == "ERR denied"
-    expect send("ann", "CALL 1 - -\n".repeat(119) + "CALL 1 - -").ends_with("OK 0")
+    expect send_many("ann", "CALL 1 - -", 120).ends_with("OK 0")
     expect send("late", "CALL 1 - -") == "ERR denied"
   })
 }
@@ -478,8 +475,7 @@ test "fetches that race with a cut in capacity never exceed it" {
 
     get("ann", "maths", 0, 1)
     requests = [("teacher", "CAPACITY 2"), ("bo", "GET"), ("cy", "GET")]
-    replies =
-      simulate(only: [], () => tasks.map(requests, ((name, request)) => send(name, request)))
+    replies = race(requests)
 
     // Both get a piece only if both came before the teacher. The store would refuse a later one.
     expect replies[0] == "OK"
@@ -496,9 +492,7 @@ test "a GET that races with a cut in its town is served before it or told to wai
     expect times("ann", "CALL 9 maths {span(9, 12)}") == ["09Z maths 1"]
     get("ann", "maths", 0, 1)  // Asking again then takes several changes, which the cut can split.
 
-    requests = [("ann", "GET"), ("teacher", "CUTS sumy {span(9, 10)}")]
-    replies =
-      simulate(only: [], () => tasks.map(requests, ((name, request)) => send(name, request)))
+    replies = race([("ann", "GET"), ("teacher", "CUTS sumy {span(9, 10)}")])
     expect replies[0].starts_with("PIECE maths 0 ") or replies[0] == "WAIT {at(10)}"
     expect replies[1] == "OK 1"
     expect send("ann", "GET") == "WAIT {at(10)}"

@@ -4,7 +4,7 @@ import graph
 import random
 import server/scenarios { close, move_clock }
 import ./scenes {
-  announce, at, enroll, got, hash_of, listed, piece_of, publish, put, restart_after_crash,
+  announce, at, enroll, got, listed, piece_of, piece_reply, publish, put, restart_after_crash,
   restart_after_power_loss, send, set_capacity, span, with_school,
 }
 
@@ -582,8 +582,7 @@ fn Model.ask_again(edit self, pupil: Int, lesson: Int, index: Int) {
     return
   }
 
-  piece = piece_of(name, index, lesson + 1)
-  expect reply == "PIECE {name} {index} {piece.size} {hash_of(piece)}\n{piece}"
+  expect reply == piece_reply(name, index, lesson + 1)
   before = copy self
   @sent.push(@minute)
   @devices[pupil].sent.push(@minute)

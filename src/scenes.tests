@@ -1,6 +1,7 @@
 // The steps that scenes are made of. They run the real main on a simulated network, disk and clock.
 import codec
 import sha256
+import tasks
 import time
 import server/rules
 import server/saved_state
@@ -44,6 +45,17 @@ pub fn with_small_school(pupils: [Str], scene: fn()) {
 // Sends a request on the named connection, which stays open. The reply is empty if there was none.
 pub fn send(connection: Str, request: Str) -> Text {
   write_bytes(connection, "{request}\n", 10s).bytes().utf8_lossy().trim_end()
+}
+
+// Repeats a request without waiting for each reply, and returns all the replies.
+pub fn send_many(connection: Str, request: Str, count: Int) -> Text {
+  send(connection, "{request}\n".repeat(count).trim_end())
+}
+
+// Sends each connection's request at the same time, and returns the replies. The scene is run many
+// times, so that the server meets them in different orders.
+pub fn race(requests: [(Str, Str)]) -> List<Text> {
+  simulate(only: [], () => tasks.map(requests, ((name, request)) => send(name, request)))
 }
 
 // Returns the pupil's token.
@@ -122,9 +134,11 @@ pub fn join(pupil: Str, town: Str = "sumy") -> Text {
 
 pub fn span(from: Int, until: Int) -> Text { "{at(from)}/{at(until)}" }
 
-// Sends a request for a listing, and returns its lines with the date left out.
-pub fn listed(connection: Str, request: Str) -> List<Text> {
-  lines = send(connection, request).replace("2027-03-01T", "").lines().map(line => copy line)
+pub fn listed(connection: Str, request: Str) -> List<Text> { lines_of(send(connection, request)) }
+
+// Expects a listing, and returns its lines with the first day's date left out.
+pub fn lines_of(reply: Str) -> List<Text> {
+  lines = reply.replace("2027-03-01T", "").lines().map(line => copy line)
   expect lines[0] == "OK {lines.size - 1}"
   copy lines[1..]
 }
@@ -133,17 +147,40 @@ pub fn times(pupil: Str, request: Str = "PLAN") -> List<Text> {
   listed(pupil, request).filter_map(line => line.strip_prefix("call ").map(rest => copy rest))
 }
 
+// What GET or AGAIN answers when it brings this piece.
+pub fn piece_reply(lesson: Str, index: Int, count: Int) -> Text {
+  piece = piece_of(lesson, index, count)
+  "PIECE {lesson} {index} {piece.size} {hash_of(piece)}\n{piece}"
+}
+
 // Expects GET to bring exactly this piece.
 pub fn get(pupil: Str, lesson: Str, index: Int, count: Int) {
-  piece = piece_of(lesson, index, count)
-  expect send(pupil, "GET") == "PIECE {lesson} {index} {piece.size} {hash_of(piece)}\n{piece}"
+  expect send(pupil, "GET") == piece_reply(lesson, index, count)
+}
+
+// Expects AGAIN to bring exactly this piece.
+pub fn get_again(pupil: Str, lesson: Str, index: Int, count: Int) {
+  expect send(pupil, "AGAIN {lesson} {index}") == piece_reply(lesson, index, count)
 }
 
 pub fn got(pupil: Str, lesson: Str, index: Int, count: Int) -> Text {
   send(pupil, "GOT {lesson} {index} {hash_of(piece_of(lesson, index, count))}")
 }
 
+// Expects GOT to be accepted. With no GET before it, the piece came from a friend.
+pub fn confirm(pupil: Str, lesson: Str, index: Int, count: Int) {
+  expect got(pupil, lesson, index, count) == "OK {index + 1}"
+}
+
 pub fn fetch(pupil: Str, lesson: Str, index: Int, count: Int) {
   get(pupil, lesson, index, count)
-  expect got(pupil, lesson, index, count) == "OK {index + 1}"
+  confirm(pupil, lesson, index, count)
+}
+
+pub fn fetch_all(pupil: Str, lesson: Str, count: Int) {
+  for index in 0..count { fetch(pupil, lesson, index, count) }
+}
+
+pub fn copy_from_friend(pupil: Str, lesson: Str, count: Int) {
+  for index in 0..count { confirm(pupil, lesson, index, count) }
 }
