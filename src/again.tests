@@ -1,7 +1,7 @@
 // Fetching a confirmed piece again, through the protocol.
 import server/scenarios { close, move_clock, wait }
 import ./scenes {
-  announce, at, confirm, copy_from_friend, fetch, fetch_all, get, get_again, join, listed,
+  announce, at, confirm, copy_from_friend, fetch, fetch_all, get, get_again, got, join, listed,
   piece_reply, publish, race, restart_after_crash, send, send_many, set_capacity, span, times,
   with_early_school, with_small_school,
 }
@@ -210,6 +210,21 @@ test "the asker's own piece is put off first, and it's the one that's due last" 
       get_again("petro", "maths", 0, 4)
       expect times("olia") == ["06Z maths 3", "07Z maths 1"]
     }
+  })
+}
+
+test "a pupil's pieces keep their order when one is put off past her other lessons" {
+  with_small_school(["olia"], () => {
+    for (lesson, due) in [("art", 6), ("maths", 7), ("music", 8), ("sums", 9)] {
+      publish(lesson, 4, due)
+    }
+
+    expect got("olia", "sums", 0, 4) == "OK 1"
+    expect times("olia", "CALL 4 art,maths,music {span(0, 4)}")
+      == ["00Z art 4", "01Z maths 4", "02Z music 4"]
+    expect send("olia", "AGAIN sums 0").starts_with("PIECE sums 0 ")
+    expect times("olia")
+      == ["00Z art 3", "01Z art 1", "01Z maths 3", "02Z maths 1", "02Z music 3", "03Z music 1"]
   })
 }
 

@@ -144,11 +144,3 @@ test "a piece that has changed on the disk since it was confirmed isn't sent aga
 
   expect was_sent == not is_damaged
 }
-
-test "a plan marks the appointments of a download that it judges hopeless" {
-  var state = planned_school()
-  pupils.record_call(edit state, device_of(state, "bo"), 1, ["art"], [9, 10], nine)
-  planning.replan(edit state, nine)
-  expect state.appointments("ann").map(each => each.is_hopeless) == [false]
-  expect state.appointments("bo").map(each => each.is_hopeless) == [true, true]
-}

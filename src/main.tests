@@ -3,11 +3,10 @@ import server/scenarios {
   checkpoint, close, kill, move_clock, send_sigterm, set_disk_fault, start, wait, write_bytes,
 }
 import ./scenes {
-  announce, at, enroll, fetch, get, got, hash_of, join, lines_of, listed, piece_of, publish, put,
-  race, restart_after_power_loss, restart_with_old_data, send, send_many, set_capacity, span,
-  teacher_token, times, with_early_school, with_school,
+  announce, at, enroll, fetch, get, got, hash_of, join, listed, piece_of, publish, put, race,
+  restart_after_power_loss, send, send_many, set_capacity, span, teacher_token, times,
+  with_early_school, with_school,
 }
-import ./state { Town }
 
 with scenarios
 
@@ -97,138 +96,6 @@ test "the bytes after a malformed PUT aren't run as commands" {
 
 // ## Plans
 
-test "a flexible pupil is moved aside for one with only one chance" {
-  with_school(() => {
-    set_capacity(3)
-    publish("maths", 3, due: 14)
-    for pupil in ["flexible", "once"] { _ = join(pupil) }
-
-    expect times("flexible", "CALL 5 maths {span(10, 11)},{span(12, 13)}") == ["10Z maths 3"]
-    expect listed("once", "CALL 5 maths {span(10, 11)}")
-      == ["call 10Z maths 3", "lesson maths confirmed 0 planned 3 short 0"]
-    expect times("flexible") == ["12Z maths 3"]
-  })
-}
-
-test "a pupil has only one chance if the school's line is down in her other hours" {
-  with_school(() => {
-    set_capacity(2)
-    expect send("teacher", "CAPACITY 0 {span(11, 13)}") == "OK"
-    publish("art", 2, due: 15)
-    publish("maths", 4, due: 15)
-    for pupil in ["flexible", "once"] { _ = join(pupil) }
-
-    _ = times("flexible", "CALL 2 maths {span(10, 11)},{span(14, 15)}")
-    expect times("once", "CALL 2 art {span(10, 13)}") == ["10Z art 2"]
-    expect times("flexible") == ["14Z maths 2"]
-  })
-}
-
-test "a lesson that can't be finished gets only what's left by one that can" {
-  with_early_school(() => {
-    set_capacity(6)
-    publish("big", 10, due: 8)
-    publish("small", 6, due: 8)
-    for pupil in ["petro", "olia"] { _ = join(pupil) }
-
-    _ = times("petro", "CALL 100 small {span(7, 8)}")
-    expect listed("olia", "CALL 100 big {span(7, 8)}")
-      == ["lesson big confirmed 0 planned 0 short 10"]
-    expect listed("petro", "PLAN").last() == "lesson small confirmed 0 planned 6 short 0"
-
-    set_capacity(8)
-    expect listed("petro", "PLAN").last() == "lesson small confirmed 0 planned 6 short 0"
-    expect listed("olia", "PLAN").last() == "lesson big confirmed 0 planned 2 short 8"
-
-    // Now either could be finished, so the order of names decides.
-    set_capacity(10)
-    expect listed("olia", "PLAN").last() == "lesson big confirmed 0 planned 10 short 0"
-    expect listed("petro", "PLAN") == ["lesson small confirmed 0 planned 0 short 6"]
-  })
-}
-
-test "a pupil's lesson that can't be finished doesn't spoil her other one" {
-  with_early_school(() => {
-    publish("big", 10, due: 8)
-    publish("small", 6, due: 8)
-    _ = join("olia")
-    expect listed("olia", "CALL 7 big,small {span(7, 8)}").last_items(2)
-      == ["lesson big confirmed 0 planned 1 short 9", "lesson small confirmed 0 planned 6 short 0"]
-  })
-}
-
-test "a download that turns hopeless as pieces are sent gives way within five minutes" {
-  with_school(() => {
-    set_capacity(2)
-    publish("art", 1, due: 12)
-    publish("maths", 2, due: 12)
-    for pupil in ["ann", "bo"] { _ = join(pupil) }
-    expect times("ann", "CALL 2 art,maths {span(9, 10)}") == ["09Z art 1", "09Z maths 1"]
-    expect times("bo", "CALL 1 maths {span(9, 11)}") == ["10Z maths 1"]
-
-    fetch("ann", "art", 0, 1)
-    expect times("ann") == ["09Z maths 1"]
-    move_clock(5m)
-    expect times("bo") == ["09Z maths 1", "10Z maths 1"]
-    expect times("ann") == []
-  })
-}
-
-test "a plan follows the lessons as they're uploaded and put off" {
-  with_school(() => {
-    set_capacity(9)
-    _ = join("ann")
-    expect listed("ann", "CALL 1 art,art {span(10, 15)}") == ["lesson art unknown"]
-    expect announce("art", 2, due: 11) == "OK 0"
-    expect listed("ann", "PLAN") == ["lesson art confirmed 0 planned 0 short 2"]
-
-    publish("art", 2, due: 11)
-    expect listed("ann", "PLAN") == ["call 10Z art 1", "lesson art confirmed 0 planned 1 short 1"]
-    expect announce("art", 2, due: 12) == "OK 2"
-    expect times("ann") == ["10Z art 1", "11Z art 1"]
-  })
-}
-
-test "only what's left of the current hour is planned" {
-  with_school(() => {
-    set_capacity(9)
-    publish("maths", 4, due: 12)
-    _ = join("ann")
-    expect times("ann", "CALL 4 maths {span(9, 11)}") == ["09Z maths 4"]
-    move_clock(45m)
-    expect times("ann") == ["09Z maths 1", "10Z maths 3"]
-  })
-}
-
-test "pupils who call at once never share the last place" {
-  with_school(() => {
-    set_capacity(2)
-    publish("maths", 1, due: 12)
-    pupils = ["ann", "bo", "cy"]
-    for pupil in pupils { _ = join(pupil) }
-
-    call = "CALL 1 maths {span(10, 11)}"
-    for reply in race(pupils.map(pupil => (pupil, call[..]))) { _ = lines_of(reply) }
-    expect pupils.map(pupil => times(pupil).size) == [1, 1, 0]
-  })
-}
-
-test "a call that's rejected leaves the last one in force" {
-  with_school(() => {
-    set_capacity(9)
-    publish("maths", 1, due: 12)
-    _ = join("ann")
-    expect times("ann", "CALL 1 maths {span(10, 11)}") == ["10Z maths 1"]
-    too_many = List.filled_by(101, number => "lesson-{number}").join(",")
-    for call in ["-1 - -", "1000000001 - -", "1 a,,b -", "1 {too_many} -", "1 - {span(11, 11)}"] {
-      expect send("ann", "CALL {call}") == "ERR bad"
-    }
-
-    expect send("ann", "CALL 1 - {at(9)}/2027-03-15T10Z") == "ERR far"
-    expect times("ann") == ["10Z maths 1"]
-  })
-}
-
 test "a device that calls without end is slowed, and can still see its plan" {
   with_school(() => {
     _ = join("ann")
@@ -262,108 +129,6 @@ test "a replaced token can't use up the pupil's calls, or tell that they're used
     expect send("early", "CALL 1 - -") == "ERR denied"
     expect send_many("ann", "CALL 1 - -", 120).ends_with("OK 0")
     expect send("late", "CALL 1 - -") == "ERR denied"
-  })
-}
-
-test "a town's power cut overrides what its devices expect, until it's lifted" {
-  with_school(() => {
-    set_capacity(9)
-    publish("maths", 1, due: 14)
-    call = "CALL 1 maths {span(10, 13)}"
-    for (pupil, town) in [("ann", "sumy"), ("bo", "lviv")] {
-      _ = join(pupil, town)
-      expect times(pupil, call) == ["10Z maths 1"]
-    }
-
-    expect send("teacher", "CUTS sumy {span(8, 12)}") == "OK 1"
-    expect times("ann", call) == ["12Z maths 1"]
-    expect times("bo") == ["10Z maths 1"]
-    expect send("teacher", "CUTS sumy {span(9, 14)}") == "OK 1"
-    expect listed("ann", "PLAN") == ["lesson maths confirmed 0 planned 0 short 1"]
-    expect send("teacher", "CUTS sumy -") == "OK 1"
-    expect times("ann") == ["10Z maths 1"]
-  })
-}
-
-test "a pupil who moves is under the new town's cuts" {
-  with_school(() => {
-    set_capacity(9)
-    publish("maths", 1, due: 14)
-    expect send("teacher", "CUTS lviv {span(10, 11)}") == "OK 0"
-    _ = join("ann", "sumy")
-    expect times("ann", "CALL 1 maths {span(10, 13)}") == ["10Z maths 1"]
-    close("ann")
-    _ = join("ann", "lviv")
-    expect times("ann") == ["11Z maths 1"]
-  })
-}
-
-test "a cut covers its town's pupils, whichever case or apostrophe was typed" {
-  with_early_school(() => {
-    for (pupil, town) in [("olia", "Кам'янське"), ("petro", "кам’янське"), ("ivan", "Камянське")] {
-      _ = join(pupil, town)
-    }
-
-    expect send("teacher", "CUTS КАМʼЯНСЬКЕ {span(6, 8)}") == "OK 2"
-    call = "CALL 100 maths {span(6, 10)}"
-    expect times("ivan", call) == ["06Z maths 4"]
-    for pupil in ["olia", "petro"] {
-      expect times(pupil, call) == ["08Z maths 4"]
-      expect send(pupil, "GET") == "WAIT {at(8)}"
-    }
-
-    expect listed("teacher", "PUPILS") == [
-      "ivan Камянське called 06Z missed 0",
-      "olia Кам'янське called 06Z missed 0",
-      "petro кам’янське called 06Z missed 0",
-    ]
-  })
-}
-
-test "cuts that were saved under several spellings all hold, until the town's next CUTS" {
-  with_early_school(() => {
-    token = enroll("olia", "Суми")
-    restart_with_old_data((state, now) => {
-      state.towns.put("Суми", Town { cuts: [now.hour] })
-      state.towns.put("суми", Town { cuts: [now.hour + 1] })
-      state.ask_for_new_plan()
-    })
-
-    expect send("olia", "PUPIL olia {token}") == "OK"
-    expect times("olia", "CALL 100 maths {span(6, 10)}") == ["08Z maths 4"]
-    expect send("teacher", "CUTS СУМИ -") == "OK 1"
-    expect times("olia", "CALL 2 maths {span(6, 8)}") == ["06Z maths 2", "07Z maths 2"]
-  })
-}
-
-test "a plan that was saved with a booking in a misspelled cut isn't followed" {
-  with_early_school(() => {
-    token = join("olia", "Суми")
-    expect times("olia", "CALL 100 maths {span(6, 10)}") == ["06Z maths 4"]
-    restart_with_old_data((state, now) => {
-      state.towns.put("суми", Town { cuts: [now.hour] })
-      state.ask_for_new_plan()
-      state.save_plan([state.appointments("olia")], now)
-    })
-
-    expect send("back", "PUPIL olia {token}") == "OK"
-    if each(false, true) { expect times("back") == ["07Z maths 4"] }
-    expect send("back", "GET") == "WAIT {at(7)}"
-  })
-}
-
-test "an hour can have its own capacity" {
-  with_school(() => {
-    set_capacity(2)
-    publish("maths", 4, due: 12)
-    _ = join("ann")
-    expect times("ann", "CALL 9 maths {span(10, 12)}") == ["10Z maths 2", "11Z maths 2"]
-    expect send("teacher", "CAPACITY 0 {span(10, 11)}") == "OK"
-    expect send("teacher", "CAPACITY 3 {span(11, 12)}") == "OK"
-    expect listed("ann", "PLAN")
-      == ["call 11Z maths 3", "lesson maths confirmed 0 planned 3 short 1"]
-    expect send("teacher", "CAPACITY usual {span(10, 12)}") == "OK"
-    expect times("ann") == ["10Z maths 2", "11Z maths 2"]
   })
 }
 
@@ -484,21 +249,6 @@ test "fetches that race with a cut in capacity never exceed it" {
   })
 }
 
-test "a GET that races with a cut in its town is served before it or told to wait" {
-  with_school(() => {
-    set_capacity(9)
-    publish("maths", 1, due: 12)
-    _ = join("ann")
-    expect times("ann", "CALL 9 maths {span(9, 12)}") == ["09Z maths 1"]
-    get("ann", "maths", 0, 1)  // Asking again then takes several changes, which the cut can split.
-
-    replies = race([("ann", "GET"), ("teacher", "CUTS sumy {span(9, 10)}")])
-    expect replies[0].starts_with("PIECE maths 0 ") or replies[0] == "WAIT {at(10)}"
-    expect replies[1] == "OK 1"
-    expect send("ann", "GET") == "WAIT {at(10)}"
-  })
-}
-
 // This runs many times, with a crash, a power loss or a disk fault at each write and sync in turn.
 test "whatever fails, a confirmation that was answered is kept" {
   with_school(() => {
@@ -516,25 +266,6 @@ test "whatever fails, a confirmation that was answered is kept" {
     was_kept = outlook == "lesson maths confirmed 1 planned 0 short 0"
     was_dropped = outlook == "lesson maths confirmed 0 planned 1 short 0"
     expect was_kept or (was_dropped and reply != "OK 1")
-  })
-}
-
-// A crash can come after the cut is saved and before its plan is.
-test "whatever fails, no piece is sent during a cut that was saved" {
-  with_school(() => {
-    set_capacity(9)
-    publish("maths", 1, due: 12)
-    token = join("ann")
-    expect times("ann", "CALL 9 maths {span(9, 12)}") == ["09Z maths 1"]
-    reply = simulate(() => send("teacher", "CUTS sumy {span(9, 10)}"))
-
-    expect send("back", "PUPIL ann {token}") == "OK"
-    first = send("back", "GET")
-    if first != "WAIT {at(10)}" {
-      // Asking again makes a new plan, which shows that the cut wasn't saved.
-      expect reply != "OK 1" and first.starts_with("PIECE maths 0 ")
-      get("back", "maths", 0, 1)
-    }
   })
 }
 

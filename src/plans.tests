@@ -1,11 +1,97 @@
 // Who gets a place, and when, through the protocol.
 import random
-import server/scenarios
+import server/scenarios { move_clock }
 import ./scenes {
-  get, got, join, listed, publish, send, set_capacity, span, times, with_small_school,
+  announce, at, fetch, get, join, lines_of, listed, publish, race, send, set_capacity, span, times,
+  with_early_school, with_school, with_small_school,
 }
 
 with scenarios
+
+// ## What a plan goes by
+
+test "a flexible pupil is moved aside for one with only one chance" {
+  with_school(() => {
+    set_capacity(3)
+    publish("maths", 3, due: 14)
+    for pupil in ["flexible", "once"] { _ = join(pupil) }
+
+    expect times("flexible", "CALL 5 maths {span(10, 11)},{span(12, 13)}") == ["10Z maths 3"]
+    expect listed("once", "CALL 5 maths {span(10, 11)}")
+      == ["call 10Z maths 3", "lesson maths confirmed 0 planned 3 short 0"]
+    expect times("flexible") == ["12Z maths 3"]
+  })
+}
+
+test "a plan follows the lessons as they're uploaded and put off" {
+  with_school(() => {
+    set_capacity(9)
+    _ = join("ann")
+    expect listed("ann", "CALL 1 art,art {span(10, 15)}") == ["lesson art unknown"]
+    expect announce("art", 2, due: 11) == "OK 0"
+    expect listed("ann", "PLAN") == ["lesson art confirmed 0 planned 0 short 2"]
+
+    publish("art", 2, due: 11)
+    expect listed("ann", "PLAN") == ["call 10Z art 1", "lesson art confirmed 0 planned 1 short 1"]
+    expect announce("art", 2, due: 12) == "OK 2"
+    expect times("ann") == ["10Z art 1", "11Z art 1"]
+  })
+}
+
+test "only what's left of the current hour is planned" {
+  with_school(() => {
+    set_capacity(9)
+    publish("maths", 4, due: 12)
+    _ = join("ann")
+    expect times("ann", "CALL 4 maths {span(9, 11)}") == ["09Z maths 4"]
+    move_clock(45m)
+    expect times("ann") == ["09Z maths 1", "10Z maths 3"]
+  })
+}
+
+test "an hour can have its own capacity" {
+  with_school(() => {
+    set_capacity(2)
+    publish("maths", 4, due: 12)
+    _ = join("ann")
+    expect times("ann", "CALL 9 maths {span(10, 12)}") == ["10Z maths 2", "11Z maths 2"]
+    expect send("teacher", "CAPACITY 0 {span(10, 11)}") == "OK"
+    expect send("teacher", "CAPACITY 3 {span(11, 12)}") == "OK"
+    expect listed("ann", "PLAN")
+      == ["call 11Z maths 3", "lesson maths confirmed 0 planned 3 short 1"]
+    expect send("teacher", "CAPACITY usual {span(10, 12)}") == "OK"
+    expect times("ann") == ["10Z maths 2", "11Z maths 2"]
+  })
+}
+
+test "a call that's rejected leaves the last one in force" {
+  with_school(() => {
+    set_capacity(9)
+    publish("maths", 1, due: 12)
+    _ = join("ann")
+    expect times("ann", "CALL 1 maths {span(10, 11)}") == ["10Z maths 1"]
+    too_many = List.filled_by(101, number => "lesson-{number}").join(",")
+    for call in ["-1 - -", "1000000001 - -", "1 a,,b -", "1 {too_many} -", "1 - {span(11, 11)}"] {
+      expect send("ann", "CALL {call}") == "ERR bad"
+    }
+
+    expect send("ann", "CALL 1 - {at(9)}/2027-03-15T10Z") == "ERR far"
+    expect times("ann") == ["10Z maths 1"]
+  })
+}
+
+test "pupils who call at once never share the last place" {
+  with_school(() => {
+    set_capacity(2)
+    publish("maths", 1, due: 12)
+    pupils = ["ann", "bo", "cy"]
+    for pupil in pupils { _ = join(pupil) }
+
+    call = "CALL 1 maths {span(10, 11)}"
+    for reply in race(pupils.map(pupil => (pupil, call[..]))) { _ = lines_of(reply) }
+    expect pupils.map(pupil => times(pupil).size) == [1, 1, 0]
+  })
+}
 
 // ## Who goes short
 
@@ -28,6 +114,20 @@ test "with the same deadline, the pupil with fewer hours wins" {
     expect times("petro", "CALL 4 art {span(7, 8)}") == ["07Z art 4"]
     expect listed("olia", "PLAN")
       == ["call 08Z maths 4", "lesson maths confirmed 0 planned 4 short 4"]
+  })
+}
+
+test "a pupil has only one chance if the school's line is down in her other hours" {
+  with_school(() => {
+    set_capacity(2)
+    expect send("teacher", "CAPACITY 0 {span(11, 13)}") == "OK"
+    publish("art", 2, due: 15)
+    publish("maths", 4, due: 15)
+    for pupil in ["flexible", "once"] { _ = join(pupil) }
+
+    _ = times("flexible", "CALL 2 maths {span(10, 11)},{span(14, 15)}")
+    expect times("once", "CALL 2 art {span(10, 13)}") == ["10Z art 2"]
+    expect times("flexible") == ["14Z maths 2"]
   })
 }
 
@@ -70,6 +170,58 @@ test "the earliest deadline wins, however far off they all are" (seed: u64) {
   })
 }
 
+// ## Hopeless downloads
+
+test "a lesson that can't be finished gets only what's left by one that can" {
+  with_early_school(() => {
+    set_capacity(6)
+    publish("big", 10, due: 8)
+    publish("small", 6, due: 8)
+    for pupil in ["petro", "olia"] { _ = join(pupil) }
+
+    _ = times("petro", "CALL 100 small {span(7, 8)}")
+    expect listed("olia", "CALL 100 big {span(7, 8)}")
+      == ["lesson big confirmed 0 planned 0 short 10"]
+    expect listed("petro", "PLAN").last() == "lesson small confirmed 0 planned 6 short 0"
+
+    set_capacity(8)
+    expect listed("petro", "PLAN").last() == "lesson small confirmed 0 planned 6 short 0"
+    expect listed("olia", "PLAN").last() == "lesson big confirmed 0 planned 2 short 8"
+
+    // Now either could be finished, so the order of names decides.
+    set_capacity(10)
+    expect listed("olia", "PLAN").last() == "lesson big confirmed 0 planned 10 short 0"
+    expect listed("petro", "PLAN") == ["lesson small confirmed 0 planned 0 short 6"]
+  })
+}
+
+test "a pupil's lesson that can't be finished doesn't spoil her other one" {
+  with_early_school(() => {
+    publish("big", 10, due: 8)
+    publish("small", 6, due: 8)
+    _ = join("olia")
+    expect listed("olia", "CALL 7 big,small {span(7, 8)}").last_items(2)
+      == ["lesson big confirmed 0 planned 1 short 9", "lesson small confirmed 0 planned 6 short 0"]
+  })
+}
+
+test "a download that turns hopeless as pieces are sent gives way within five minutes" {
+  with_school(() => {
+    set_capacity(2)
+    publish("art", 1, due: 12)
+    publish("maths", 2, due: 12)
+    for pupil in ["ann", "bo"] { _ = join(pupil) }
+    expect times("ann", "CALL 2 art,maths {span(9, 10)}") == ["09Z art 1", "09Z maths 1"]
+    expect times("bo", "CALL 1 maths {span(9, 11)}") == ["10Z maths 1"]
+
+    fetch("ann", "art", 0, 1)
+    expect times("ann") == ["09Z maths 1"]
+    move_clock(5m)
+    expect times("bo") == ["09Z maths 1", "10Z maths 1"]
+    expect times("ann") == []
+  })
+}
+
 // ## The order of a pupil's pieces
 
 test "a hopeless film doesn't push a lesson that can be finished to the end of the last hour" {
@@ -91,21 +243,6 @@ test "a hopeless film still comes first where its booked pieces would otherwise 
     expect times("olia", "CALL 100 film,maths {span(0, 3)}")
       == ["00Z film 100", "01Z film 100", "02Z maths 4"]
     get("olia", "film", 0, 400)
-  })
-}
-
-test "a pupil's pieces keep their order when one is put off past her other lessons" {
-  with_small_school(["olia"], () => {
-    for (lesson, due) in [("art", 6), ("maths", 7), ("music", 8), ("sums", 9)] {
-      publish(lesson, 4, due)
-    }
-
-    expect got("olia", "sums", 0, 4) == "OK 1"
-    expect times("olia", "CALL 4 art,maths,music {span(0, 4)}")
-      == ["00Z art 4", "01Z maths 4", "02Z music 4"]
-    expect send("olia", "AGAIN sums 0").starts_with("PIECE sums 0 ")
-    expect times("olia")
-      == ["00Z art 3", "01Z art 1", "01Z maths 3", "02Z maths 1", "02Z music 3", "03Z music 1"]
   })
 }
 
