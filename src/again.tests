@@ -1,23 +1,12 @@
 // Fetching a confirmed piece again, through the protocol.
-import server/scenarios { close, move_clock, wait }
+import server/scenarios { close, move_clock }
 import ./scenes {
-  announce, at, confirm, copy_from_friend, fetch, fetch_all, get, get_again, got, join, listed,
-  piece_reply, publish, race, restart_after_crash, send, send_many, set_capacity, span, times,
-  with_early_school, with_small_school,
+  announce, at, confirm, copy_from_friend, fetch, fetch_all, get, get_again, got, listed,
+  piece_reply, publish, race, restart_after_crash, send, set_capacity, span, times, with_olia,
+  with_small_school,
 }
 
 with scenarios
-
-// It's 06:00, and Olia has called for maths, which is due at 10:00. The scene is given her token.
-fn with_olia(scene: fn(Str)) {
-  with_early_school(() => {
-    set_capacity(1_000)
-    token = join("olia")
-    _ = join("petro")
-    _ = times("olia", "CALL 500 maths {span(6, 12)}")
-    scene(token)
-  })
-}
 
 test "a confirmed piece is sent again, and stays confirmed" {
   with_olia(_ => {
@@ -340,44 +329,5 @@ test "a GET and two AGAINs that race for a hopeless download's last place don't 
     replies = race(requests)
     expect replies.count(reply => reply.starts_with("PIECE ")) == 1
     expect replies.count(reply => reply == "ERR busy" or reply == "WAIT -") == 2
-  })
-}
-
-// ## The limit on lost pieces
-
-test "120 pieces are sent again in an hour, and refusals don't count" {
-  with_olia(token => {
-    fetch_all("olia", "maths", 4)
-    for _ in 0..5 { expect send("olia", "AGAIN art 0") == "ERR missing" }
-    set_capacity(0)
-    expect send("olia", "AGAIN maths 3") == "ERR busy"
-    set_capacity(1_000)
-    expect send_many("olia", "AGAIN maths 3", 120).count(piece_reply("maths", 3, 4)) == 120
-    expect send("olia", "AGAIN maths 3") == "ERR busy"
-    expect send("olia", "AGAIN maths 4") == "ERR bad"
-
-    // The refusals used no places either.
-    set_capacity(125)
-    expect times("petro", "CALL 500 maths {span(6, 7)}") == ["06Z maths 1"]
-    wait(1h)
-    close("olia")
-    expect send("olia", "PUPIL olia {token}") == "OK"
-    get_again("olia", "maths", 3, 4)
-  })
-}
-
-test "AGAIN and a repeated GET share one limit, even when they race for the last of it" {
-  with_olia(token => {
-    copy_from_friend("olia", "maths", 4)
-    publish("art", 1, due: 10)
-    _ = times("olia", "CALL 500 art {span(6, 12)}")
-    for _ in 0..2 { get("olia", "art", 0, 1) }
-    expect send_many("olia", "AGAIN maths 3", 118).count(piece_reply("maths", 3, 4)) == 118
-
-    requests = [("a", "AGAIN maths 3"), ("b", "AGAIN maths 3"), ("c", "GET")]
-    for (name, _) in requests { expect send(name, "PUPIL olia {token}") == "OK" }
-    replies = race(requests)
-    expect replies.count(reply => reply.starts_with("PIECE ")) == 1
-    expect replies.count(reply => reply == "ERR busy") == 2
   })
 }

@@ -4,8 +4,8 @@ import server/scenarios {
 }
 import ./scenes {
   announce, at, enroll, fetch, get, got, hash_of, join, listed, piece_of, publish, put, race,
-  restart_after_power_loss, send, send_many, set_capacity, span, teacher_token, times,
-  with_early_school, with_school,
+  restart_after_power_loss, send, set_capacity, span, teacher_token, times, with_early_school,
+  with_school,
 }
 
 with scenarios
@@ -96,14 +96,6 @@ test "the bytes after a malformed PUT aren't run as commands" {
 
 // ## Plans
 
-test "a device that calls without end is slowed, and can still see its plan" {
-  with_school(() => {
-    _ = join("ann")
-    expect send_many("ann", "CALL 1 - -", 121).ends_with("OK 0\nERR busy")
-    expect send("ann", "PLAN") == "OK 0"
-  })
-}
-
 test "a token is good for one pupil, until it's replaced" {
   with_school(() => {
     token = join("ann")
@@ -117,18 +109,6 @@ test "a token is good for one pupil, until it's replaced" {
       "ann",
       each("PLAN", "LESSONS", "CALL 1 - -", "GET", "GOT maths 0 {hash_of("")}", "AGAIN maths 0"),
     ) == "ERR denied"
-  })
-}
-
-test "a replaced token can't use up the pupil's calls, or tell that they're used up" {
-  with_school(() => {
-    stolen = enroll("ann", "sumy")
-    for thief in ["early", "late"] { expect send(thief, "PUPIL ann {stolen}") == "OK" }
-    _ = join("ann")
-
-    expect send("early", "CALL 1 - -") == "ERR denied"
-    expect send_many("ann", "CALL 1 - -", 120).ends_with("OK 0")
-    expect send("late", "CALL 1 - -") == "ERR denied"
   })
 }
 

@@ -42,6 +42,17 @@ pub fn with_small_school(pupils: [Str], scene: fn()) {
   })
 }
 
+// It's 06:00, and Olia has called for maths, which is due at 10:00. The scene is given her token.
+pub fn with_olia(scene: fn(Str)) {
+  with_early_school(() => {
+    set_capacity(1_000)
+    token = join("olia")
+    _ = join("petro")
+    _ = times("olia", "CALL 500 maths {span(6, 12)}")
+    scene(token)
+  })
+}
+
 // Sends a request on the named connection, which stays open. The reply is empty if there was none.
 pub fn send(connection: Str, request: Str) -> Text {
   write_bytes(connection, "{request}\n", 10s).bytes().utf8_lossy().trim_end()

@@ -1,10 +1,10 @@
-// What one faulty or stolen device can cost anyone else.
+// A device's limits, which bound what a faulty or stolen one can cost anyone else.
 import random
 import tasks
 import server/scenarios { close, move_clock, wait }
 import ./scenes {
-  fetch, got, hash_of, join, piece_of, publish, send, send_many, set_capacity, span, times,
-  with_school,
+  copy_from_friend, enroll, fetch, fetch_all, get, get_again, got, hash_of, join, piece_of,
+  piece_reply, publish, race, send, send_many, set_capacity, span, times, with_olia, with_school,
 }
 
 with scenarios
@@ -19,6 +19,26 @@ fn replace_token(edit rng: random.Rng, pupil: Str) -> Text {
 }
 
 // ## Calls
+
+test "a device that calls without end is slowed, and can still see its plan" {
+  with_school(() => {
+    _ = join("ann")
+    expect send_many("ann", "CALL 1 - -", 121).ends_with("OK 0\nERR busy")
+    expect send("ann", "PLAN") == "OK 0"
+  })
+}
+
+test "a replaced token can't use up the pupil's calls, or tell that they're used up" {
+  with_school(() => {
+    stolen = enroll("ann", "sumy")
+    for thief in ["early", "late"] { expect send(thief, "PUPIL ann {stolen}") == "OK" }
+    _ = join("ann")
+
+    expect send("early", "CALL 1 - -") == "ERR denied"
+    expect send_many("ann", "CALL 1 - -", 120).ends_with("OK 0")
+    expect send("late", "CALL 1 - -") == "ERR denied"
+  })
+}
 
 test "a new token can call, though a thief used up the last one's calls" {
   with_school(() => {
@@ -97,7 +117,7 @@ test "a device that keeps losing power isn't shut out by its dead connections" {
   })
 }
 
-// ## Pieces that aren't confirmed
+// ## Lost pieces
 
 test "a device that never confirms doesn't use up another pupil's only hour" {
   with_school(() => {
@@ -166,5 +186,42 @@ test "whatever a device sends, on however many connections, it wastes few places
     }
 
     expect sent <= 120 + 3 + 1
+  })
+}
+
+test "120 pieces are sent again in an hour, and refusals don't count" {
+  with_olia(token => {
+    fetch_all("olia", "maths", 4)
+    for _ in 0..5 { expect send("olia", "AGAIN art 0") == "ERR missing" }
+    set_capacity(0)
+    expect send("olia", "AGAIN maths 3") == "ERR busy"
+    set_capacity(1_000)
+    expect send_many("olia", "AGAIN maths 3", 120).count(piece_reply("maths", 3, 4)) == 120
+    expect send("olia", "AGAIN maths 3") == "ERR busy"
+    expect send("olia", "AGAIN maths 4") == "ERR bad"
+
+    // The refusals used no places either.
+    set_capacity(125)
+    expect times("petro", "CALL 500 maths {span(6, 7)}") == ["06Z maths 1"]
+    wait(1h)
+    close("olia")
+    expect send("olia", "PUPIL olia {token}") == "OK"
+    get_again("olia", "maths", 3, 4)
+  })
+}
+
+test "AGAIN and a repeated GET share one limit, even when they race for the last of it" {
+  with_olia(token => {
+    copy_from_friend("olia", "maths", 4)
+    publish("art", 1, due: 10)
+    _ = times("olia", "CALL 500 art {span(6, 12)}")
+    for _ in 0..2 { get("olia", "art", 0, 1) }
+    expect send_many("olia", "AGAIN maths 3", 118).count(piece_reply("maths", 3, 4)) == 118
+
+    requests = [("a", "AGAIN maths 3"), ("b", "AGAIN maths 3"), ("c", "GET")]
+    for (name, _) in requests { expect send(name, "PUPIL olia {token}") == "OK" }
+    replies = race(requests)
+    expect replies.count(reply => reply.starts_with("PIECE ")) == 1
+    expect replies.count(reply => reply == "ERR busy") == 2
   })
 }
