@@ -1,4 +1,4 @@
-// These tests run the real main on a simulated network, disk and clock.
+// Groups and their assigned lessons, through the protocol.
 import server/scenarios { close, move_clock, wait, write_bytes }
 import ./lessons
 import ./scenes {
