@@ -348,7 +348,7 @@ test "whatever was promised, a plan moves no more pieces than it has to" (seed: 
 }
 
 // Each pupil has a few hours close together, and the school is nearly full, so chains are long.
-test "that holds through one cut after another" (seed: u64) {
+test "each plan moves the fewest pieces, through one cut after another" (seed: u64) {
   var rng = random.new(seed), demands = List<Demand>()
   for number in 0..24 {
     first = number / 2
@@ -370,7 +370,9 @@ test "that holds through one cut after another" (seed: u64) {
 
 // Each pupil has two hours, and the only room is in the last. The pupils fill more than one batch
 // of `Movers`, and the search meets enough dead ends to measure its distances.
-test "that holds when a lost hour moves pupils all through two days" (seed: u64) {
+test "a plan moves the fewest pieces when a lost hour moves pupils all through two days" (
+  seed: u64,
+) {
   var rng = random.new(seed), demands = List<Demand>(), promised = List<List<Size>>()
   var room = List.filled(48, Size(0)), firsts = List.filled_by(94, number => Size(number / 2))
   rng.shuffle(edit firsts)

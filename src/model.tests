@@ -662,17 +662,17 @@ test "every plan is valid, the best there is, and reported as it is" (seed: u64)
   play_day(seed, steps: 24, has_upheavals: false)
 }
 
-test "that holds through restarts, dropped lessons, slow uploads and moves" (seed: u64) {
+test "plans and reports stay right through restarts, drops, slow uploads and moves" (seed: u64) {
   set_time_limit(120s)
   play_day(seed, steps: 48, has_upheavals: true)
 }
 
-test "that holds as teachers change groups and assignments" (seed: u64) {
+test "plans and reports stay right as teachers change groups and assignments" (seed: u64) {
   set_time_limit(120s)
   play_day(seed, steps: 48, has_upheavals: true, has_groups: true)
 }
 
-test "that holds as devices ask for spoiled pieces again" (seed: u64) {
+test "plans and reports stay right as devices ask for spoiled pieces again" (seed: u64) {
   set_time_limit(120s)
   play_day(seed, steps: 36, has_upheavals: true, has_groups: seed % 2 == 0, has_spoiling: true)
 }
