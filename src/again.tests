@@ -1,7 +1,7 @@
 // Fetching a confirmed piece again, through the protocol.
 import server/scenarios { close, move_clock }
 import ./scenes {
-  announce, at, confirm, copy_from_friend, fetch, fetch_all, get, get_again, got, listed,
+  announce, at, confirm, copy_from_friend, fetch, fetch_all, get, get_again, got, join, listed,
   piece_reply, publish, race, restart_after_crash, send, set_capacity, span, times, with_olia,
   with_small_school,
 }
@@ -317,6 +317,24 @@ test "a download that has turned hopeless gives up nothing until a plan has judg
   })
 }
 
+test "the asker's hopeless places are all taken before another pupil's" {
+  with_small_school(["anna", "olia"], () => {
+    set_capacity(6)
+    publish("sums", 4, due: 1)
+    publish("film", 5, due: 1)
+    copy_from_friend("olia", "sums", 4)
+    expect times("anna", "CALL 4 film {span(0, 1)}") == ["00Z film 4"]
+    expect times("olia", "CALL 4 film {span(0, 1)}") == ["00Z film 2"]
+
+    get_again("olia", "sums", 0, 4)
+    expect times("olia") == ["00Z film 1"] and times("anna") == ["00Z film 4"]
+    get_again("olia", "sums", 0, 4)
+    expect times("olia") == [] and times("anna") == ["00Z film 4"]
+    get_again("olia", "sums", 0, 4)
+    expect times("anna") == ["00Z film 3"]
+  })
+}
+
 test "a GET and two AGAINs that race for a hopeless download's last place don't share it" {
   with_copied_maths(due: 1, () => {
     set_capacity(1)
@@ -329,5 +347,49 @@ test "a GET and two AGAINs that race for a hopeless download's last place don't 
     replies = race(requests)
     expect replies.count(reply => reply.starts_with("PIECE ")) == 1
     expect replies.count(reply => reply == "ERR busy" or reply == "WAIT -") == 2
+  })
+}
+
+// ## No chain of moves
+
+// It's 00:00, and Olia has only this hour to mend sums. Petro is booked in it for maths, and could
+// move to 01:00 only if Anna moved on from there.
+fn with_petro_in_the_way(maths_pieces: Int, scene: fn()) {
+  with_small_school(["anna", "olia", "petro"], () => {
+    publish("sums", 4, due: 1)
+    publish("maths", maths_pieces, due: 3)
+    publish("art", 4, due: 3)
+    copy_from_friend("olia", "sums", 4)
+    _ = times("olia", "CALL 4 - {span(0, 1)}")
+    _ = times("petro", "CALL 4 maths {span(0, 2)}")
+    _ = times("anna", "CALL 4 art {span(1, 3)}")
+    scene()
+  })
+}
+
+test "AGAIN is refused a place that would take a chain of moves, and SHORT doesn't show that" {
+  with_petro_in_the_way(maths_pieces: 4, () => {
+    expect send("olia", "AGAIN sums 0") == "ERR busy"
+    expect times("petro") == ["00Z maths 4"]
+    expect times("anna") == ["01Z art 4"]
+    expect listed("teacher", "SHORT sums") == []
+  })
+}
+
+test "a hopeless place that AGAIN took comes back by a chain of moves in the next plan" {
+  with_petro_in_the_way(maths_pieces: 2, () => {
+    publish("film", 5, due: 1)
+    _ = join("ivan")
+    expect times("ivan", "CALL 2 film {span(0, 1)}") == ["00Z film 2"]
+
+    get_again("olia", "sums", 0, 4)
+    expect times("ivan") == ["00Z film 1"]
+    expect times("petro") == ["00Z maths 2"]
+    expect times("anna") == ["01Z art 4"]
+
+    set_capacity(4)
+    expect times("ivan") == ["00Z film 2"]
+    expect times("petro") == ["00Z maths 1", "01Z maths 1"]
+    expect times("anna") == ["01Z art 3", "02Z art 1"]
   })
 }

@@ -2,8 +2,8 @@
 import random
 import server/scenarios { move_clock }
 import ./scenes {
-  announce, at, fetch, get, join, lines_of, listed, publish, race, send, set_capacity, span, times,
-  with_early_school, with_school, with_small_school,
+  announce, announce_for, at, fetch, get, join, lines_of, listed, publish, race, send, set_capacity,
+  span, times, with_early_school, with_school, with_small_school,
 }
 
 with scenarios
@@ -106,6 +106,21 @@ test "next week's lesson doesn't cost a pupil today's, though its device lists o
   })
 }
 
+test "a pupil is short of next week's lesson until his device lists another day" {
+  with_small_school(["olia", "petro"], () => {
+    publish("maths", 4, due: 9)
+    publish("art", 4, due: 10 * 24)
+    _ = times("olia", "CALL 4 maths {span(7, 8)}")
+    _ = times("petro", "CALL 4 art {span(7, 8)}")
+    expect listed("teacher", "SHORT art") == ["petro confirmed 0 planned 0 short 4 missed 0"]
+
+    expect times("petro", "CALL 4 art {span(7, 8)},{span(24 + 7, 24 + 8)}")
+      == ["2027-03-02T07Z art 4"]
+    expect times("olia") == ["07Z maths 4"]
+    expect listed("teacher", "SHORT") == []
+  })
+}
+
 test "with the same deadline, the pupil with fewer hours wins" {
   with_small_school(["olia", "petro"], () => {
     publish("maths", 8, due: 9)
@@ -148,6 +163,20 @@ test "a lesson that's due in 15 days keeps its places from one that's due in 30"
     _ = times("olia", "CALL 4 maths {span(7, 8)}")
     expect listed("anna", "CALL 4 art {span(7, 8)}") == ["lesson art confirmed 0 planned 0 short 4"]
     expect times("olia") == ["07Z maths 4"]
+  })
+}
+
+test "a lesson whose hour is brought forward takes the places of one that's now due later" {
+  with_small_school(["olia", "petro"], () => {
+    publish("maths", 4, due: 9)
+    publish("art", 4, due: 10)
+    _ = times("olia", "CALL 4 maths {span(7, 8)}")
+    expect times("petro", "CALL 4 art {span(7, 8)}") == []
+    expect times("olia") == ["07Z maths 4"]
+
+    expect announce_for("art", 4, hour: "2027-03-01T10+02") == "OK 4"
+    expect times("petro") == ["07Z art 4"]
+    expect listed("teacher", "SHORT") == ["maths due 09Z pupils 1"]
   })
 }
 
@@ -270,5 +299,17 @@ test "a cut in another town doesn't move a pupil who is in nobody's way" {
     expect times("anna") == ["11Z art 4"]
     expect times("ivan") == ["10Z art 4"]
     expect times("olia") == ["09Z art 4"]
+  })
+}
+
+test "a booking isn't brought forward just because room opens up" {
+  with_small_school(["anna", "olia"], () => {
+    publish("maths", 4, due: 12)
+    expect times("anna", "CALL 4 maths {span(7, 9)}") == ["07Z maths 4"]
+    expect times("olia", "CALL 4 maths {span(7, 9)}") == ["08Z maths 4"]
+    for request in ["CAPACITY 100", "REMOVE anna"] {
+      expect send("teacher", request) == "OK"
+      expect times("olia") == ["08Z maths 4"]
+    }
   })
 }

@@ -1,8 +1,8 @@
 // What teachers see of who will be short, through the protocol.
 import server/scenarios { move_clock }
 import ./scenes {
-  announce, fetch, get, got, join, listed, publish, send, set_capacity, span, times,
-  with_early_school, with_school,
+  announce, copy_from_friend, fetch, get, got, join, listed, publish, send, set_capacity, span,
+  times, with_early_school, with_school, with_small_school,
 }
 
 with scenarios
@@ -109,5 +109,16 @@ test "missed calling times are counted until the pupil fetches again" {
     fetch("ann", "maths", 0, 2)
     move_clock(1h)
     expect listed("teacher", "PUPILS") == ["ann sumy called 09Z missed 0"]
+  })
+}
+
+test "a calling time counts as missed even if the lesson has since come from a friend" {
+  with_small_school(["olia"], () => {
+    publish("maths", 4, due: 12)
+    expect times("olia", "CALL 4 maths {span(0, 3)}") == ["00Z maths 4"]
+    move_clock(1h)
+    copy_from_friend("olia", "maths", 4)
+    expect listed("teacher", "PUPILS") == ["olia sumy called 00Z missed 1"]
+    expect listed("teacher", "SHORT maths") == []
   })
 }

@@ -87,9 +87,12 @@ pub fn piece_of(lesson: Str, index: Int, count: Int) -> Text {
 
 pub fn hash_of(text: Str) -> Text { codec.hex(sha256.sha256(text)) }
 
-pub fn announce(lesson: Str, count: Int, due: Int) -> Text {
+pub fn announce(lesson: Str, count: Int, due: Int) -> Text { announce_for(lesson, count, at(due)) }
+
+// The same, with the hour as a teacher would type it.
+pub fn announce_for(lesson: Str, count: Int, hour: Str) -> Text {
   whole = List.filled_by(count, index => piece_of(lesson, index, count)).join("")
-  send("teacher", "LESSON {lesson} {whole.size} {hash_of(whole)} {at(due)}")
+  send("teacher", "LESSON {lesson} {whole.size} {hash_of(whole)} {hour}")
 }
 
 pub fn put(lesson: Str, index: Int, piece: Str) -> Text {
