@@ -33,11 +33,16 @@ data Device {
   sent: List<Int> = [],             // The minute at which each piece was sent.
   unconfirmed: (Int, Int)? = none,  // A lesson, and the minute when its piece was sent.
   called_in: Int? = none,
-  calling_times: List<Int> = [],  // The hours in the plan that it last saw.
+  plan: Plan = Plan {},  // The one that it last saw.
   missed: Int = 0,
 }
 
 data Booking { pupil: Int, lesson: Int, hour: Int, pieces: Int }
+
+// A reply to PLAN. `outlooks` has its lines on how each lesson stands.
+data Plan { bookings: List<Booking> = [], outlooks: List<Text> = [] }
+
+fn Plan.calling_times(self) -> List<Int> { Set.of(@bookings.map(booking => booking.hour)).keys() }
 
 data Group { pupils: List<Int> = [], lessons: List<Int> = [] }
 
@@ -52,9 +57,10 @@ data Model {
   hopeless: List<(Int, Int)> = [],    // Each is a pupil and a lesson, as the last plan judged them.
   has_turned_hopeless: Bool = false,  // Pieces that were sent since have made another one so.
   has_only_sent: Bool = false,        // The last step did no more than send a piece.
-  bookings: List<Booking> = [],       // These are from the plans that the pupils last saw.
   devices: List<Device> = [Device {}, Device {}, Device {}],
 }
+
+// ## What follows from the facts
 
 fn Model.hour(self) -> Int { @minute / 60 }
 
@@ -96,6 +102,10 @@ fn Model.is_needed(self, pupil: Int, lesson: Int) -> Bool {
 fn Model.need(self, pupil: Int, lesson: Int) -> Int {
   if not @is_needed(pupil, lesson) { return 0 }
   lesson + 1 - @devices[pupil].confirmed[lesson] - @on_its_way(pupil, lesson)
+}
+
+fn Model.lacks(self, pupil: Int, lesson: Int) -> Bool {
+  @devices[pupil].confirmed[lesson] < lesson + 1
 }
 
 fn Model.is_hopeless(self, pupil: Int, lesson: Int) -> Bool {
@@ -147,89 +157,97 @@ fn Model.most_deliverable(self, with_hopeless: Bool) -> Int {
   network.max_flow(source, sink, edges.map(edge => u32(edge.2))).total
 }
 
+// ## Reading plans
+
 fn number(word: Str) -> Int { word.trim_suffix("Z").to_int() else panic("not a number") }
 
 fn lesson_number(word: Str) -> Int { lesson_names.find(word) else panic("not a lesson") }
 
-fn Model.judge_plans(edit self) {
-  var school = [0; last_hour], short = List.filled(3, List<Text>()), hopeful = 0
-  @judge_hopeless()
-  @bookings.clear()
-  for pupil in 0..3 {
-    device = @devices[pupil]
-    if device.token is none { continue }
-    var by_hour = [0; last_hour], by_lesson = [0; 3], outlooks = List<Text>()
-    for line in listed(pupil_names[pupil], "PLAN") {
-      ["call", hour, lesson, pieces] = line.words().list() else {
-        outlooks.push(line)
-        continue
-      }
-
-      expect @is_ready(lesson_number(lesson)) and number(hour) < @due[lesson_number(lesson)]
-      expect number(pieces) > 0
-      by_hour[number(hour)] += number(pieces)
-      by_lesson[lesson_number(lesson)] += number(pieces)
-      @bookings.push(Booking {
-        pupil,
-        lesson: lesson_number(lesson),
-        hour: number(hour),
-        pieces: number(pieces),
-      })
+fn read_plan(pupil: Int) -> Plan {
+  var plan = Plan {}
+  for line in listed(pupil_names[pupil], "PLAN") {
+    ["call", hour, lesson, pieces] = line.words().list() else {
+      plan.outlooks.push(line)
+      continue
     }
 
-    @judge_order(pupil)
-    for hour, pieces in by_hour {
-      expect pieces <= @limit(pupil, hour)
-      school[hour] += pieces
-    }
-
-    var expected = List<Text>()
-    for lesson, booked in by_lesson {
-      missing = @need(pupil, lesson) - booked
-      expect missing >= 0
-      if not @is_hopeless(pupil, lesson) { hopeful += booked }
-      if device.called_in is none {
-        lacks_assigned = @is_assigned(pupil, lesson) and device.confirmed[lesson] < lesson + 1
-        if lacks_assigned or @groups_of(lesson).is_empty() {
-          short[lesson].push("{pupil_names[pupil]} silent")
-        }
-
-        continue
-      }
-
-      if not @is_needed(pupil, lesson) { continue }
-      if @stored[lesson] is none {
-        expected.push("lesson {lesson_names[lesson]} unknown")
-        continue
-      }
-
-      planned = booked + @on_its_way(pupil, lesson)
-      outlook = "confirmed {device.confirmed[lesson]} planned {planned} short {missing}"
-      if device.wants.has(lesson) or @due[lesson] > @hour() {
-        expected.push("lesson {lesson_names[lesson]} {outlook}")
-      }
-
-      is_in_doubt = device.missed >= 1 or @due[lesson] * 60 - @minute <= 60
-      if missing > 0 or (is_in_doubt and device.confirmed[lesson] < lesson + 1) {
-        short[lesson].push("{pupil_names[pupil]} {outlook} missed {device.missed}")
-      }
-    }
-
-    expect outlooks == expected
-    @devices[pupil].calling_times =
-      List.filled_by(last_hour, hour => Int(hour)).filter(hour => by_hour[hour] > 0)
+    plan.bookings.push(Booking {
+      pupil,
+      lesson: lesson_number(lesson),
+      hour: number(hour),
+      pieces: number(pieces),
+    })
   }
 
-  for hour, pieces in school { expect pieces <= @room(hour) }
-  expect school.sum() == @most_deliverable(with_hopeless: true)
-  if not @has_turned_hopeless { expect hopeful == @most_deliverable(with_hopeless: false) }
-  @judge_reports(short)
-  @judge_groups()
+  plan
+}
+
+fn Model.read_plans(edit self) {
+  for pupil in 0..3 {
+    if @devices[pupil].token is not none { @devices[pupil].plan = read_plan(pupil) }
+  }
+}
+
+fn Model.bookings(self) -> List<Booking> { @devices.flat_map(device => device.plan.bookings) }
+
+// How many pieces the chosen bookings have.
+fn Model.booked(self, is_chosen: fn(Booking) -> Bool) -> Int {
+  @bookings().filter(is_chosen).sum(booking => booking.pieces)
+}
+
+fn Model.pieces_for(self, pupil: Int, lesson: Int) -> Int {
+  @booked(booking => booking.pupil == pupil and booking.lesson == lesson)
+}
+
+fn Model.shortfall(self, pupil: Int, lesson: Int) -> Int {
+  @need(pupil, lesson) - @pieces_for(pupil, lesson)
+}
+
+fn Model.spare_room(self, hour: Int) -> Int {
+  @room(hour) - @booked(booking => booking.hour == hour)
+}
+
+fn Model.spare_speed(self, pupil: Int, hour: Int) -> Int {
+  @limit(pupil, hour) - @booked(booking => booking.pupil == pupil and booking.hour == hour)
+}
+
+// ## Judging plans
+
+// Looks at all that the server shows, as is done after each step.
+fn Model.review(edit self) {
+  @judge_hopeless()
+  @read_plans()
+  @judge_limits()
+  @judge_totals()
+  for pupil in 0..3 { @judge_order(pupil) }
+  @judge_reports()
+}
+
+// Every booking is needed and in time, and no hour is overbooked.
+fn Model.judge_limits(self) {
+  for booking in @bookings() {
+    expect @is_ready(booking.lesson) and booking.hour < @due[booking.lesson] and booking.pieces > 0
+  }
+
+  for hour in 0..last_hour { expect @spare_room(hour) >= 0 }
+  for pupil in 0..3 {
+    for hour in 0..last_hour { expect @spare_speed(pupil, hour) >= 0 }
+    for lesson in 0..3 { expect @shortfall(pupil, lesson) >= 0 }
+  }
+}
+
+// As many pieces are booked as can be, both in all and for the downloads that aren't hopeless.
+fn Model.judge_totals(self) {
+  expect @booked(_ => true) == @most_deliverable(with_hopeless: true)
+  if not @has_turned_hopeless {
+    hopeful = @booked(booking => not @is_hopeless(booking.pupil, booking.lesson))
+    expect hopeful == @most_deliverable(with_hopeless: false)
+  }
 }
 
 // Each place, from the earliest on, goes to the first download that leaves the rest in time.
 fn Model.judge_order(self, pupil: Int) {
-  own = @bookings.filter(booking => booking.pupil == pupil)
+  own = @devices[pupil].plan.bookings
   expect Set.of(own.map(booking => (booking.hour, booking.lesson))).size == own.size
   hours = own.flat_map(booking => List.filled(booking.pieces, booking.hour))
   pieces = own.flat_map(booking => List.filled(booking.pieces, booking.lesson))
@@ -247,47 +265,117 @@ fn Model.judge_order(self, pupil: Int) {
   }
 }
 
-// `short` has each lesson's lines about the pupils who are short of it.
-fn Model.judge_reports(self, short: [List<Text>]) {
-  var summary = List<(Int, Text)>(), catalog = List<Text>()
-  for lesson, name in lesson_names {
-    stored = @stored[lesson] else {
-      expect send("teacher", "SHORT {name}") == "ERR missing"
-      continue
-    }
+// ## Judging reports
 
-    catalog.push("{name} due {clock(@due[lesson])} stored {stored}/{lesson + 1}")
-    expect listed("teacher", "SHORT {name}") == short[lesson]
-    has_groups = not @groups_of(lesson).is_empty()
-    count = short[lesson].count(line => has_groups or not line.ends_with(" silent"))
-    if @due[lesson] > @hour() and count > 0 {
-      summary.push((@due[lesson], "{name} due {clock(@due[lesson])} pupils {count}"))
+fn Model.judge_reports(self) {
+  for pupil, device in @devices { expect device.plan.outlooks == @expected_outlooks(pupil) }
+  for lesson, name in lesson_names {
+    if @stored[lesson] is none {
+      expect send("teacher", "SHORT {name}") == "ERR missing"
+    } else {
+      expect listed("teacher", "SHORT {name}") == @expected_short_pupils(lesson)
     }
   }
 
-  expect listed("teacher", "SHORT") == summary.sorted().map(entry => entry.1)
-  expect listed("teacher", "LESSONS").map(line => without_size_and_hash(line)) == catalog
+  expect listed("teacher", "SHORT") == @expected_shortages()
+  expect listed("teacher", "LESSONS").map(line => without_size_and_hash(line))
+    == @expected_lessons()
+  expect listed("teacher", "PUPILS") == @expected_pupils()
+  expect listed("teacher", "GROUPS") == @expected_groups()
+}
 
-  var roll = List<Text>()
+fn Model.outlook(self, pupil: Int, lesson: Int) -> Text {
+  confirmed = @devices[pupil].confirmed[lesson]
+  planned = @pieces_for(pupil, lesson) + @on_its_way(pupil, lesson)
+  "confirmed {confirmed} planned {planned} short {@shortfall(pupil, lesson)}"
+}
+
+fn Model.expected_outlooks(self, pupil: Int) -> List<Text> {
+  var lines = List<Text>()
+  for lesson, name in lesson_names {
+    if @devices[pupil].called_in is none or not @is_needed(pupil, lesson) { continue }
+    if @stored[lesson] is none {
+      lines.push("lesson {name} unknown")
+    } else if @devices[pupil].wants.has(lesson) or @due[lesson] > @hour() {
+      lines.push("lesson {name} {@outlook(pupil, lesson)}")
+    }
+  }
+
+  lines
+}
+
+// Whether SHORT takes in a pupil who has called.
+fn Model.may_be_short(self, pupil: Int, lesson: Int) -> Bool {
+  is_in_doubt = @devices[pupil].missed >= 1 or @due[lesson] * 60 - @minute <= 60
+  @is_needed(pupil, lesson)
+    and (@shortfall(pupil, lesson) > 0 or (is_in_doubt and @lacks(pupil, lesson)))
+}
+
+// The same for one who never has.
+fn Model.is_silent(self, pupil: Int, lesson: Int) -> Bool {
+  @groups_of(lesson).is_empty() or (@is_assigned(pupil, lesson) and @lacks(pupil, lesson))
+}
+
+fn Model.expected_short_pupils(self, lesson: Int) -> List<Text> {
+  var lines = List<Text>()
+  for pupil, device in @devices {
+    if device.token is none { continue }
+    if device.called_in is none {
+      if @is_silent(pupil, lesson) { lines.push("{pupil_names[pupil]} silent") }
+    } else if @may_be_short(pupil, lesson) {
+      lines.push("{pupil_names[pupil]} {@outlook(pupil, lesson)} missed {device.missed}")
+    }
+  }
+
+  lines
+}
+
+fn Model.expected_shortages(self) -> List<Text> {
+  var lines = List<(Int, Text)>()
+  for lesson, name in lesson_names {
+    if @stored[lesson] is none or @due[lesson] <= @hour() { continue }
+    has_groups = not @groups_of(lesson).is_empty()
+    count =
+      @expected_short_pupils(lesson).count(line => has_groups or not line.ends_with(" silent"))
+    if count > 0 {
+      lines.push((@due[lesson], "{name} due {clock(@due[lesson])} pupils {count}"))
+    }
+  }
+
+  lines.sorted().map(entry => entry.1)
+}
+
+fn Model.expected_lessons(self) -> List<Text> {
+  var lines = List<Text>()
+  for lesson, name in lesson_names {
+    stored = @stored[lesson] else continue
+    lines.push("{name} due {clock(@due[lesson])} stored {stored}/{lesson + 1}")
+  }
+
+  lines
+}
+
+fn Model.expected_pupils(self) -> List<Text> {
+  var lines = List<Text>()
   for pupil, device in @devices {
     if device.token is none { continue }
     called = device.called_in.map(hour => clock(hour)) else "never"
-    roll.push("{pupil_names[pupil]} {device.town_as_typed} called {called} missed {device.missed}")
+    lines.push("{pupil_names[pupil]} {device.town_as_typed} called {called} missed {device.missed}")
   }
 
-  expect listed("teacher", "PUPILS") == roll
+  lines
 }
 
-fn Model.judge_groups(self) {
-  var expected = List<Text>()
+fn Model.expected_groups(self) -> List<Text> {
+  var lines = List<Text>()
   for number, name in group_names {
     group = @groups[number] else continue
     coming = [0, 1, 2].filter(lesson => group.lessons.has(lesson) and @due[lesson] > @hour())
     members = named(group.pupils, pupil_names)
-    expected.push("{name} pupils {members} lessons {named(coming, lesson_names)}")
+    lines.push("{name} pupils {members} lessons {named(coming, lesson_names)}")
   }
 
-  expect listed("teacher", "GROUPS") == expected
+  lines
 }
 
 fn without_size_and_hash(line: Str) -> Text {
@@ -297,19 +385,21 @@ fn without_size_and_hash(line: Str) -> Text {
 
 fn clock(hour: Int) -> Text { "{hour.zero_pad(2)}Z" }
 
+// ## Everyday steps
+
 fn Model.pass_time(edit self, minutes: Int) {
   move_clock(1m * minutes)
   @minute += minutes
   now = @hour()
   for edit device in @devices {
-    device.missed += device.calling_times.count(hour => {
+    device.missed += device.plan.calling_times().count(hour => {
       hour < now and not device.sent.any(minute => minute / 60 == hour)
     })
   }
 }
 
 fn Model.fetch(edit self, pupil: Int, confirms: Bool) {
-  first_call = @devices[pupil].calling_times.min()
+  first_call = @devices[pupil].plan.calling_times().min()
 
   // Giving up on a piece makes a new plan, which the pupil hasn't seen.
   was_planned = @devices[pupil].unconfirmed is none
@@ -527,34 +617,24 @@ fn Model.organize(edit self, edit rng: random.Rng, pupil: Int) {
 
 // ## Spoiled pieces
 
-fn Model.has_spare_speed(self, pupil: Int, hour: Int) -> Bool {
-  booked = @bookings.filter(booking => booking.pupil == pupil and booking.hour == hour)
-  booked.sum(booking => booking.pieces) < @limit(pupil, hour)
-}
-
 fn Model.has_spare_place(self, pupil: Int, hour: Int) -> Bool {
-  booked = @bookings.filter(booking => booking.hour == hour)
-  booked.sum(booking => booking.pieces) < @room(hour) and @has_spare_speed(pupil, hour)
+  @spare_room(hour) > 0 and @spare_speed(pupil, hour) > 0
 }
 
 // Whether a hopeless download has a place that this pupil could use.
 fn Model.has_hopeless_place(self, pupil: Int, hour: Int) -> Bool {
-  @bookings.any(booking => {
+  @bookings().any(booking => {
     booking.hour == hour
       and @hopeless.has((booking.pupil, booking.lesson))
-      and (booking.pupil == pupil or @has_spare_speed(pupil, hour))
+      and (booking.pupil == pupil or @spare_speed(pupil, hour) > 0)
   })
-}
-
-fn Model.pieces_for(self, pupil: Int, lesson: Int) -> Int {
-  @bookings.filter(each => each.pupil == pupil and each.lesson == lesson).sum(each => each.pieces)
 }
 
 fn Model.can_send_again(self, pupil: Int) -> Bool {
   if @has_spare_place(pupil, @hour()) { return true }
-  for booking in @bookings {
+  for booking in @bookings() {
     if booking.hour != @hour() { continue }
-    if booking.pupil != pupil and not @has_spare_speed(pupil, @hour()) { continue }
+    if booking.pupil != pupil and @spare_speed(pupil, @hour()) == 0 { continue }
     if @hopeless.has((booking.pupil, booking.lesson)) { return true }
     for later in booking.hour + 1..@due[booking.lesson] {
       if @has_spare_place(booking.pupil, later) { return true }
@@ -587,15 +667,15 @@ fn Model.ask_again(edit self, pupil: Int, lesson: Int, index: Int) {
   @sent.push(@minute)
   @devices[pupil].sent.push(@minute)
   @devices[pupil].missed = 0
-  @judge_plans()
+  @review()
   @judge_losses(before)
   @has_only_sent = true
 }
 
 // At most one piece has lost its place, and its download is hopeless.
 fn Model.judge_losses(self, before: Model) {
-  expect @bookings.sum(each => each.pieces) >= before.bookings.sum(each => each.pieces) - 1
-  for booking in before.bookings {
+  expect @booked(_ => true) >= before.booked(_ => true) - 1
+  for booking in before.bookings() {
     Booking { pupil, lesson, .. } = booking
     if not before.hopeless.has((pupil, lesson)) {
       expect @pieces_for(pupil, lesson) == before.pieces_for(pupil, lesson)
@@ -607,7 +687,7 @@ fn Model.judge_losses(self, before: Model) {
 fn Model.spoil(edit self, edit rng: random.Rng, pupil: Int) {
   lesson = rng.below(3)
   if @devices[pupil].confirmed[lesson] == 0 and rng.below(4) > 0 { @confirm_next(pupil, lesson) }
-  @judge_plans()
+  @review()
   @ask_again(pupil, lesson, if rng.below(2) == 0 { 0 } else { rng.below(3) })
 }
 
@@ -636,7 +716,7 @@ fn play_day(
       for lesson in 0..2 { model.assign(lesson, [lesson]) }
     }
 
-    model.judge_plans()
+    model.review()
     for _ in 0..steps {
       if model.hour() + 5 > last_hour { break }  // A step may name an hour that far ahead.
       pupil = rng.below(3)
@@ -652,7 +732,7 @@ fn play_day(
         model.step(edit rng, pupil)
       }
 
-      model.judge_plans()
+      model.review()
     }
   })
 }
