@@ -46,6 +46,11 @@ fn Plan.calling_times(self) -> List<Int> { Set.of(@bookings.map(booking => booki
 
 data Group { pupils: List<Int> = [], lessons: List<Int> = [] }
 
+// What lasts only until the server next makes a plan.
+data LastPlan {
+  hopeless: List<(Int, Int)> = [],  // The pupil and lesson of each download that it judged so.
+}
+
 data Model {
   groups: List<Group?> = [none, none],
   minute: Int = 9 * 60,
@@ -54,9 +59,7 @@ data Model {
   stored: List<Int?> = [1, 2, 3],  // Each lesson's uploaded pieces, or none if it was dropped.
   sent: List<Int> = [],  // This includes the pieces of pupils who have since been removed.
   cuts: List<List<Int>> = [[], []],
-  hopeless: List<(Int, Int)> = [],    // Each is a pupil and a lesson, as the last plan judged them.
-  has_turned_hopeless: Bool = false,  // Pieces that were sent since have made another one so.
-  has_only_sent: Bool = false,        // The last step did no more than send a piece.
+  last_plan: LastPlan = LastPlan {},
   devices: List<Device> = [Device {}, Device {}, Device {}],
 }
 
@@ -113,23 +116,21 @@ fn Model.is_hopeless(self, pupil: Int, lesson: Int) -> Bool {
   alone < @need(pupil, lesson)
 }
 
+// The downloads that a plan would judge hopeless, if it were made now.
 fn Model.hopeless_now(self) -> List<(Int, Int)> {
-  [0, 1, 2].flat_map(pupil => {
-    [0, 1, 2].filter(lesson => @is_hopeless(pupil, lesson)).map(lesson => (pupil, lesson))
-  })
-}
-
-// Downloads are judged when a plan is made, and sending a piece doesn't make one. Nor do some other
-// steps, so this asks for a plan where that would leave a doubt.
-fn Model.judge_hopeless(edit self) {
-  if not @has_only_sent {
-    if @has_turned_hopeless { expect send("teacher", "CAPACITY usual -") == "OK" }
-    @hopeless = @hopeless_now()
+  var hopeless = List<(Int, Int)>()
+  for pupil, device in @devices {
+    if device.called_in is none { continue }
+    for lesson in 0..3 {
+      if @is_ready(lesson) and @is_hopeless(pupil, lesson) { hopeless.push((pupil, lesson)) }
+    }
   }
 
-  @has_turned_hopeless = @hopeless != @hopeless_now()
-  @has_only_sent = false
+  hopeless
 }
+
+// Each step that leads to a new plan calls this, once it has changed the facts.
+fn Model.note_new_plan(edit self) { @last_plan = LastPlan { hopeless: @hopeless_now() } }
 
 fn Model.most_deliverable(self, with_hopeless: Bool) -> Int {
   (source, sink, first_need, first_hour, first_line) = (0, 1, 2, 11, 11 + last_hour)
@@ -215,7 +216,6 @@ fn Model.spare_speed(self, pupil: Int, hour: Int) -> Int {
 
 // Looks at all that the server shows, as is done after each step.
 fn Model.review(edit self) {
-  @judge_hopeless()
   @read_plans()
   @judge_limits()
   @judge_totals()
@@ -239,7 +239,9 @@ fn Model.judge_limits(self) {
 // As many pieces are booked as can be, both in all and for the downloads that aren't hopeless.
 fn Model.judge_totals(self) {
   expect @booked(_ => true) == @most_deliverable(with_hopeless: true)
-  if not @has_turned_hopeless {
+
+  // A download that turns hopeless as pieces are sent keeps its places until the next plan.
+  if @hopeless_now() == @last_plan.hopeless {
     hopeful = @booked(booking => not @is_hopeless(booking.pupil, booking.lesson))
     expect hopeful == @most_deliverable(with_hopeless: false)
   }
@@ -253,8 +255,9 @@ fn Model.judge_order(self, pupil: Int) {
   pieces = own.flat_map(booking => List.filled(booking.pieces, booking.lesson))
   expect hours.is_sorted()
   for place, given in pieces {
-    waiting =
-      pieces[place..].sorted_by(lesson => (@hopeless.has((pupil, lesson)), @due[lesson], lesson))
+    waiting = pieces[place..].sorted_by(
+      lesson => (@last_plan.hopeless.has((pupil, lesson)), @due[lesson], lesson)
+    )
     first = waiting.first_where(lesson => {
       var deadlines = waiting.map(other => @due[other]).sorted()
       _ = deadlines.remove(deadlines.find(@due[lesson]) else panic("it's waiting"))
@@ -396,6 +399,8 @@ fn Model.pass_time(edit self, minutes: Int) {
       hour < now and not device.sent.any(minute => minute / 60 == hour)
     })
   }
+
+  @note_new_plan()
 }
 
 fn Model.fetch(edit self, pupil: Int, confirms: Bool) {
@@ -405,8 +410,7 @@ fn Model.fetch(edit self, pupil: Int, confirms: Bool) {
   was_planned = @devices[pupil].unconfirmed is none
   gives_up = [0, 1, 2].any(lesson => @on_its_way(pupil, lesson) > 0)
   @devices[pupil].unconfirmed = none
-  if gives_up { @hopeless = @hopeless_now() }
-  @has_only_sent = true
+  if gives_up { @note_new_plan() }
   reply = send(pupil_names[pupil], "GET")
   ["PIECE", name, index, ..] = reply.words().list() else {
     expect reply.starts_with("WAIT ")
@@ -453,32 +457,40 @@ fn Model.call(edit self, edit rng: random.Rng, pupil: Int, asks: Bool = true) {
     (rng.below(5), [0, 1, 2].filter(_ => asks and rng.below(4) > 0), @some_hours(edit rng, 2))
   lessons = named(wants, lesson_names)
   _ = listed(pupil_names[pupil], "CALL {speed} {lessons} {spans(online)}")
-  @devices[pupil] = Device { ..@devices[pupil], speed, wants, online, called_in: @hour() }
+  device = Device { ..@devices[pupil], speed, wants, online, called_in: @hour() }
+  if device == @devices[pupil] { return }
+  @devices[pupil] = device
+  @note_new_plan()
 }
 
 // This announces the lesson afresh if it has been dropped.
 fn Model.set_due(edit self, lesson: Int, due: Int) {
   stored = @stored[lesson] else 0
   expect announce(lesson_names[lesson], lesson + 1, due) == "OK {stored}"
+  is_moved = @stored[lesson] is not none and @due[lesson] != due
   @stored[lesson] = stored
   @due[lesson] = due
+  if is_moved { @note_new_plan() }
+}
+
+fn Model.set_cuts(edit self, town: Int, hours: [Int], spelling: Int) {
+  residents = @devices.count(device => device.token is not none and device.town == town)
+  expect send("teacher", "CUTS {town_names[town][spelling]} {spans(hours)}") == "OK {residents}"
+  @cuts[town] = copy hours
+  @note_new_plan()
+}
+
+fn Model.set_special_capacity(edit self, pieces: Int, hours: [Int]) {
+  expect send("teacher", "CAPACITY {pieces} {spans(hours)}") == "OK"
+  for hour in hours { @capacity[hour] = pieces }
+  @note_new_plan()
 }
 
 fn Model.step(edit self, edit rng: random.Rng, pupil: Int) {
   match rng.below(12) {
     0 | 1 => @call(edit rng, pupil)
-    2 => {
-      town = @devices[pupil].town
-      @cuts[town] = @some_hours(edit rng, 4)
-      residents = @devices.count(device => device.token is not none and device.town == town)
-      expect send("teacher", "CUTS {town_names[town][rng.below(3)]} {spans(@cuts[town])}")
-        == "OK {residents}"
-    }
-    3 => {
-      (pieces, hours) = (rng.below(6), @some_hours(edit rng, 2))
-      expect send("teacher", "CAPACITY {pieces} {spans(hours)}") == "OK"
-      for hour in hours { @capacity[hour] = pieces }
-    }
+    2 => @set_cuts(@devices[pupil].town, @some_hours(edit rng, 4), spelling: rng.below(3))
+    3 => @set_special_capacity(rng.below(6), @some_hours(edit rng, 2))
     4 => @set_due(rng.below(3), due: @hour() + rng.below(5))
     5 | 6 => @pass_time([5, 10, 25][rng.below(3)])
     else => @fetch(pupil, confirms: rng.below(3) > 0)
@@ -493,7 +505,9 @@ fn Model.enroll(edit self, edit rng: random.Rng, pupil: Int, town: Int) {
   token = enroll(name, town_as_typed)
   if @devices[pupil].token is not none { sign_out(name) }
   expect send(name, "PUPIL {name} {token}") == "OK"
+  has_moved = @devices[pupil].token is not none and @devices[pupil].town_as_typed != town_as_typed
   @devices[pupil] = Device { ..@devices[pupil], token, town, town_as_typed }
+  if has_moved { @note_new_plan() }
 }
 
 fn sign_out(name: Str) {
@@ -508,9 +522,11 @@ fn Model.remove(edit self, pupil: Int) {
   for edit each_group in @groups {
     if edit each_group is some(group) { group.pupils.retain(member => member != pupil) }
   }
+
+  @note_new_plan()
 }
 
-fn Model.restart(self, loses_power: Bool) {
+fn Model.restart(edit self, loses_power: Bool) {
   if loses_power { restart_after_power_loss() } else { restart_after_crash() }
 
   for pupil, name in pupil_names {
@@ -518,17 +534,22 @@ fn Model.restart(self, loses_power: Bool) {
     close(name)
     expect send(name, "PUPIL {name} {token}") == "OK"
   }
+
+  @note_new_plan()
 }
 
 fn Model.drop(edit self, lesson: Int) {
   reply = send("teacher", "DROP {lesson_names[lesson]}")
   expect reply == if @stored[lesson] is none { "ERR missing" } else { "OK" }
+  if @stored[lesson] is none { return }
   @stored[lesson] = none
   @set_groups(lesson, [])
   for edit device in @devices {
     device.confirmed[lesson] = 0
     if device.unconfirmed?.0 == lesson { device.unconfirmed = none }
   }
+
+  @note_new_plan()
 }
 
 // Takes the first lesson that isn't ready one step nearer to it.
@@ -538,6 +559,7 @@ fn Model.upload(edit self, due: Int) {
   name = lesson_names[lesson]
   expect put(name, index, piece_of(name, index, lesson + 1)) == "OK {index + 1}"
   @stored[lesson] = index + 1
+  if @is_ready(lesson) { @note_new_plan() }
 }
 
 // The piece may be one that came before a cut, or from a friend.
@@ -550,8 +572,10 @@ fn Model.confirm_next(edit self, pupil: Int, lesson: Int) {
     expect reply == "ERR bad"
   } else {
     expect reply == "OK {index + 1}"
+    was_expected = @on_its_way(pupil, lesson) > 0
     @devices[pupil].confirmed[lesson] += 1
     if @devices[pupil].unconfirmed?.0 == lesson { @devices[pupil].unconfirmed = none }
+    if not was_expected { @note_new_plan() }
   }
 }
 
@@ -578,8 +602,14 @@ fn Model.set_members(edit self, group: Int, pupils: [Int]) {
   }
 
   expect reply == "OK {pupils.size}"
-  lessons = @groups[group]?.lessons else []
-  @groups[group] = if pupils.is_empty() { none } else { Group { pupils: copy pupils, lessons } }
+  was = copy (@groups[group] else Group {})
+  @groups[group] = if pupils.is_empty() { none } else { Group { ..was, pupils: copy pupils } }
+  regroups_a_caller = [0, 1, 2].any(pupil => {
+    @devices[pupil].called_in is not none and was.pupils.has(pupil) != pupils.has(pupil)
+  })
+
+  ends_assignments = pupils.is_empty() and not was.lessons.is_empty()
+  if regroups_a_caller or ends_assignments { @note_new_plan() }
 }
 
 fn Model.assign(edit self, lesson: Int, groups: [Int]) {
@@ -591,6 +621,7 @@ fn Model.assign(edit self, lesson: Int, groups: [Int]) {
 
   @set_groups(lesson, groups)
   expect reply == "OK {[0, 1, 2].count(pupil => @is_assigned(pupil, lesson))}"
+  @note_new_plan()
 }
 
 fn Model.set_groups(edit self, lesson: Int, groups: [Int]) {
@@ -625,7 +656,7 @@ fn Model.has_spare_place(self, pupil: Int, hour: Int) -> Bool {
 fn Model.has_hopeless_place(self, pupil: Int, hour: Int) -> Bool {
   @bookings().any(booking => {
     booking.hour == hour
-      and @hopeless.has((booking.pupil, booking.lesson))
+      and @last_plan.hopeless.has((booking.pupil, booking.lesson))
       and (booking.pupil == pupil or @spare_speed(pupil, hour) > 0)
   })
 }
@@ -635,7 +666,7 @@ fn Model.can_send_again(self, pupil: Int) -> Bool {
   for booking in @bookings() {
     if booking.hour != @hour() { continue }
     if booking.pupil != pupil and @spare_speed(pupil, @hour()) == 0 { continue }
-    if @hopeless.has((booking.pupil, booking.lesson)) { return true }
+    if @last_plan.hopeless.has((booking.pupil, booking.lesson)) { return true }
     for later in booking.hour + 1..@due[booking.lesson] {
       if @has_spare_place(booking.pupil, later) { return true }
       if @has_hopeless_place(booking.pupil, later) { return true }
@@ -656,7 +687,6 @@ fn Model.refusal(self, pupil: Int, lesson: Int, index: Int) -> Text? {
 fn Model.ask_again(edit self, pupil: Int, lesson: Int, index: Int) {
   name = lesson_names[lesson]
   reply = send(pupil_names[pupil], "AGAIN {name} {index}")
-  @has_only_sent = true
   if @refusal(pupil, lesson, index) is some(refusal) {
     expect reply == refusal
     return
@@ -669,7 +699,6 @@ fn Model.ask_again(edit self, pupil: Int, lesson: Int, index: Int) {
   @devices[pupil].missed = 0
   @review()
   @judge_losses(before)
-  @has_only_sent = true
 }
 
 // At most one piece has lost its place, and its download is hopeless.
@@ -677,7 +706,7 @@ fn Model.judge_losses(self, before: Model) {
   expect @booked(_ => true) >= before.booked(_ => true) - 1
   for booking in before.bookings() {
     Booking { pupil, lesson, .. } = booking
-    if not before.hopeless.has((pupil, lesson)) {
+    if not before.last_plan.hopeless.has((pupil, lesson)) {
       expect @pieces_for(pupil, lesson) == before.pieces_for(pupil, lesson)
     }
   }
