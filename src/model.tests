@@ -1,5 +1,9 @@
 // Plays random school days through the protocol, and after each step judges every pupil's plan by
-// a model. The model is written from SPEC.md and NOTES.md, and calls none of the server's code.
+// a model. The model is written from SPEC.md, README.md and NOTES.md, and calls none of the
+// server's code.
+//
+// A step sends a request, checks its reply and updates the model. `review` then reads what the
+// server shows, and the `judge_` functions, which change nothing, compare that with the model.
 import graph
 import random
 import server/scenarios { close, move_clock }
@@ -49,6 +53,7 @@ data Group { pupils: List<Int> = [], lessons: List<Int> = [] }
 // What lasts only until the server next makes a plan.
 data LastPlan {
   hopeless: List<(Int, Int)> = [],  // The pupil and lesson of each download that it judged so.
+  places_taken: Int = 0,            // How many of their places AGAIN has taken since.
 }
 
 data Model {
@@ -238,7 +243,9 @@ fn Model.judge_limits(self) {
 
 // As many pieces are booked as can be, both in all and for the downloads that aren't hopeless.
 fn Model.judge_totals(self) {
-  expect @booked(_ => true) == @most_deliverable(with_hopeless: true)
+  // AGAIN makes no chain of moves, so it may take a hopeless place that a new plan would win back.
+  most = @most_deliverable(with_hopeless: true)
+  expect most - @last_plan.places_taken <= @booked(_ => true) <= most
 
   // A download that turns hopeless as pieces are sent keeps its places until the next plan.
   if @hopeless_now() == @last_plan.hopeless {
@@ -426,15 +433,19 @@ fn Model.fetch(edit self, pupil: Int, confirms: Bool) {
   expect @limit(pupil, hour) > 0 and @room(hour) > 0 and hour < @due[lesson]
   expect @need(pupil, lesson) > 0 and number(index) == @devices[pupil].confirmed[lesson]
   expect @is_ready(lesson) and reply.ends_with("\n{piece_of(name, number(index), lesson + 1)}")
-  @sent.push(@minute)
-  @devices[pupil].sent.push(@minute)
-  @devices[pupil].missed = 0
+  @count_sent(pupil)
   if confirms {
     expect got(pupil_names[pupil], name, number(index), lesson + 1) == "OK {number(index) + 1}"
     @devices[pupil].confirmed[lesson] += 1
   } else {
     @devices[pupil].unconfirmed = (lesson, @minute)
   }
+}
+
+fn Model.count_sent(edit self, pupil: Int) {
+  @sent.push(@minute)
+  @devices[pupil].sent.push(@minute)
+  @devices[pupil].missed = 0
 }
 
 fn comma_list(items: [Text]) -> Text {
@@ -452,9 +463,12 @@ fn Model.some_hours(self, edit rng: random.Rng, odds: Int) -> List<Int> {
   List.filled_by(4, ahead => @hour() + ahead).filter(_ => rng.below(odds) == 0)
 }
 
-fn Model.call(edit self, edit rng: random.Rng, pupil: Int, asks: Bool = true) {
-  (speed, wants, online) =
-    (rng.below(5), [0, 1, 2].filter(_ => asks and rng.below(4) > 0), @some_hours(edit rng, 2))
+fn Model.draw_call(edit self, edit rng: random.Rng, pupil: Int, asks: Bool = true) {
+  (speed, wants) = (rng.below(5), [0, 1, 2].filter(_ => asks and rng.below(4) > 0))
+  @call(pupil, speed, wants, online: @some_hours(edit rng, 2))
+}
+
+fn Model.call(edit self, pupil: Int, speed: Int, take wants: List<Int>, take online: List<Int>) {
   lessons = named(wants, lesson_names)
   _ = listed(pupil_names[pupil], "CALL {speed} {lessons} {spans(online)}")
   device = Device { ..@devices[pupil], speed, wants, online, called_in: @hour() }
@@ -488,7 +502,7 @@ fn Model.set_special_capacity(edit self, pieces: Int, hours: [Int]) {
 
 fn Model.step(edit self, edit rng: random.Rng, pupil: Int) {
   match rng.below(12) {
-    0 | 1 => @call(edit rng, pupil)
+    0 | 1 => @draw_call(edit rng, pupil)
     2 => @set_cuts(@devices[pupil].town, @some_hours(edit rng, 4), spelling: rng.below(3))
     3 => @set_special_capacity(rng.below(6), @some_hours(edit rng, 2))
     4 => @set_due(rng.below(3), due: @hour() + rng.below(5))
@@ -635,7 +649,7 @@ fn Model.set_groups(edit self, lesson: Int, groups: [Int]) {
 fn Model.organize(edit self, edit rng: random.Rng, pupil: Int) {
   match rng.below(8) {
     0 | 1 => @set_members(rng.below(2), [0, 1, 2].filter(_ => rng.below(2) == 0))
-    2 => @call(edit rng, pupil, asks: false)
+    2 => @draw_call(edit rng, pupil, asks: false)
     3 => {
       // The pupil comes back as one who has never called.
       @remove(pupil)
@@ -661,26 +675,30 @@ fn Model.has_hopeless_place(self, pupil: Int, hour: Int) -> Bool {
   })
 }
 
-fn Model.can_send_again(self, pupil: Int) -> Bool {
-  if @has_spare_place(pupil, @hour()) { return true }
+// What AGAIN takes, either in this hour or for a piece that it puts off.
+type Place = spare | hopeless
+
+fn Model.place_for_again(self, pupil: Int) -> Place? {
+  if @has_spare_place(pupil, @hour()) { return :spare }
+  var last_resort: Place? = none
   for booking in @bookings() {
     if booking.hour != @hour() { continue }
     if booking.pupil != pupil and @spare_speed(pupil, @hour()) == 0 { continue }
-    if @last_plan.hopeless.has((booking.pupil, booking.lesson)) { return true }
+    if @last_plan.hopeless.has((booking.pupil, booking.lesson)) { last_resort = :hopeless }
     for later in booking.hour + 1..@due[booking.lesson] {
-      if @has_spare_place(booking.pupil, later) { return true }
-      if @has_hopeless_place(booking.pupil, later) { return true }
+      if @has_spare_place(booking.pupil, later) { return :spare }
+      if @has_hopeless_place(booking.pupil, later) { last_resort = :hopeless }
     }
   }
 
-  false
+  last_resort
 }
 
 fn Model.refusal(self, pupil: Int, lesson: Int, index: Int) -> Text? {
   if not @is_ready(lesson) or @due[lesson] <= @hour() { return "ERR missing" }
   if index > lesson { return "ERR bad" }
   if index >= @devices[pupil].confirmed[lesson] { return "ERR order" }
-  if not @can_send_again(pupil) { return "ERR busy" }
+  if @place_for_again(pupil) is none { return "ERR busy" }
   none
 }
 
@@ -694,16 +712,16 @@ fn Model.ask_again(edit self, pupil: Int, lesson: Int, index: Int) {
 
   expect reply == piece_reply(name, index, lesson + 1)
   before = copy self
-  @sent.push(@minute)
-  @devices[pupil].sent.push(@minute)
-  @devices[pupil].missed = 0
+  taken = if @place_for_again(pupil) is some(:hopeless) { 1 } else { 0 }
+  @last_plan.places_taken += taken
+  @count_sent(pupil)
   @review()
-  @judge_losses(before)
+  @judge_losses(before, taken)
 }
 
-// At most one piece has lost its place, and its download is hopeless.
-fn Model.judge_losses(self, before: Model) {
-  expect @booked(_ => true) >= before.booked(_ => true) - 1
+// Just so many pieces have lost their places, and their downloads are hopeless.
+fn Model.judge_losses(self, before: Model, count: Int) {
+  expect @booked(_ => true) == before.booked(_ => true) - count
   for booking in before.bookings() {
     Booking { pupil, lesson, .. } = booking
     if not before.last_plan.hopeless.has((pupil, lesson)) {
@@ -722,6 +740,14 @@ fn Model.spoil(edit self, edit rng: random.Rng, pupil: Int) {
 
 // ## Days
 
+// Gives the server the capacity and the lessons that a new model has.
+fn begin_day() -> Model {
+  set_capacity(3)
+  for lesson, name in lesson_names { publish(name, lesson + 1, due: 12) }
+
+  Model {}
+}
+
 // The requests' own time adds up to less than one slot.
 fn play_day(
   seed: u64,
@@ -731,13 +757,10 @@ fn play_day(
   has_spoiling: Bool = false,
 ) {
   with_school(() => {
-    var rng = random.new(seed), model = Model {}
-    set_capacity(3)
-    for lesson, name in lesson_names { publish(name, lesson + 1, due: 12) }
-
+    var rng = random.new(seed), model = begin_day()
     for pupil in 0..3 {
       model.enroll(edit rng, pupil, town: pupil % 2)
-      model.call(edit rng, pupil, asks: not has_groups or pupil == 0)
+      model.draw_call(edit rng, pupil, asks: not has_groups or pupil == 0)
     }
 
     if has_groups {
@@ -784,4 +807,32 @@ test "plans and reports stay right as teachers change groups and assignments" (s
 test "plans and reports stay right as devices ask for spoiled pieces again" (seed: u64) {
   set_time_limit(120s)
   play_day(seed, steps: 36, has_upheavals: true, has_groups: seed % 2 == 0, has_spoiling: true)
+}
+
+test "the model allows for a hopeless place that AGAIN took, until the next plan wins it back" {
+  with_school(() => {
+    (ann, bo, cy) = (0, 1, 2)
+    (art, maths, music) = (0, 1, 2)
+    var rng = random.new(0), model = begin_day()
+    for pupil in 0..3 { model.enroll(edit rng, pupil, town: 0) }
+    model.set_special_capacity(2, [9, 10, 11])
+    model.confirm_next(cy, art)
+    model.call(ann, speed: 1, wants: [music], online: [9])
+    model.call(bo, speed: 1, wants: [art], online: [9, 10])
+    model.call(cy, speed: 2, wants: [maths], online: [9, 10, 11])
+    model.review()
+
+    // Ann could keep her place only if Bo moved to 10:00, and Cy made way for him there.
+    model.ask_again(cy, art, 0)
+    expect model.pieces_for(ann, music) == 0
+    expect model.booked(_ => true) == model.most_deliverable(with_hopeless: true) - 1
+
+    // A call that changes nothing makes no plan.
+    model.call(ann, speed: 1, wants: [music], online: [9])
+    model.review()
+
+    model.set_special_capacity(2, [9])
+    model.review()
+    expect model.pieces_for(ann, music) == 1
+  })
 }
