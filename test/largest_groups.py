@@ -6,20 +6,13 @@ largest that can be saved.
 """
 import asyncio
 
-from school import PIECE_SIZE, Client, hour, running_server, span, timed
+from school import PIECE_SIZE, Client, ask_all, ask_as, hour, running_server, span, timed
 
 PUPILS = [f"{number:064}" for number in range(2000)]
 GROUPS = [f"{number:064}" for number in range(200)]
 LESSONS = [f"{number:064}" for number in range(200)]
 ASSIGNED, ASKED = LESSONS[::2], LESSONS[1::2]
 PIECES, SPEED = 8, 5
-
-
-async def ask_as(pupil, token, request):
-    device = await Client.open(f"PUPIL {pupil} {token}")
-    lines = await device.listing(request)
-    device.writer.close()
-    return lines
 
 
 async def main():
@@ -33,7 +26,7 @@ async def main():
         for lesson in ASSIGNED:
             await teacher.ok(f"ASSIGN {lesson} {','.join(GROUPS)}")
 
-        tokens = [(await teacher.ok(f"ENROLL {pupil} town"))[0] for pupil in PUPILS]
+        tokens = await teacher.enroll_all(PUPILS)
         with timed("filling every group"):
             for group in GROUPS:
                 assert await teacher.ok(f"GROUP {group} {','.join(PUPILS)}") == ["2000"]
@@ -47,9 +40,7 @@ async def main():
         assert await teacher.ask(f"ASSIGN {ASKED[0]} {GROUPS[0]}") == ["ERR", "full"]
         call = f"CALL {SPEED} {','.join(ASKED)} {span(2, 336)}"
         with timed("every device's call"):
-            for first in range(0, len(PUPILS), 500):  # A process may be limited to 1,024 sockets.
-                batch = range(first, first + 500)
-                await asyncio.gather(*(ask_as(PUPILS[n], tokens[n], call) for n in batch))
+            await ask_all(tokens, lambda _: call)
 
         with timed("plain SHORT"):
             assert [line[-1] for line in await teacher.listing("SHORT")] == ["2000"] * 200
@@ -59,7 +50,7 @@ async def main():
             await teacher.ok(f"CAPACITY {SPEED * len(PUPILS)}")
 
         assert await teacher.listing("SHORT") == []
-        plan = await ask_as(PUPILS[-1], tokens[-1], "PLAN")
+        plan = await ask_as(PUPILS[-1], tokens[PUPILS[-1]], "PLAN")
         assert [line[1] for line in plan if line[0] == "lesson"] == LESSONS
 
         with timed("ASSIGN, and its plan"):
@@ -67,7 +58,7 @@ async def main():
         with timed("removing a group, and its plan"):
             await teacher.ok(f"GROUP {GROUPS[0]} -")
 
-        plan = await ask_as(PUPILS[-1], tokens[-1], "PLAN")
+        plan = await ask_as(PUPILS[-1], tokens[PUPILS[-1]], "PLAN")
         assert [line[1] for line in plan if line[0] == "lesson"] == LESSONS[1:]
 
 

@@ -4,19 +4,13 @@ import asyncio
 import hashlib
 import os
 
-from school import PIECE_SIZE, Client, hour, running_server, span, timed
+from school import PIECE_SIZE, Client, ask_all, hour, running_server, span, timed
 
 OTHERS = [f"{number:064}" for number in range(1999)]
 LESSONS = [f"{number:064}" for number in range(100)]
 CONTENT = os.urandom(3 * PIECE_SIZE)
 DIGEST = hashlib.sha256(CONTENT[:PIECE_SIZE]).hexdigest()
 AGAIN = f"AGAIN {LESSONS[0]} 0"
-
-
-async def call(pupil, token):
-    device = await Client.open(f"PUPIL {pupil} {token}")
-    await device.listing(f"CALL 1 {','.join(LESSONS)} {span(0, 336)}")
-    device.writer.close()
 
 
 async def enroll_olia(teacher):
@@ -39,9 +33,8 @@ async def main():
         for lesson in LESSONS:
             await teacher.publish(lesson, CONTENT, hour(336))
 
-        tokens = [(await teacher.ok(f"ENROLL {pupil} town"))[0] for pupil in OTHERS]
-        for first in range(0, len(OTHERS), 500):  # A process may be limited to 1,024 sockets.
-            await asyncio.gather(*map(call, OTHERS[first : first + 500], tokens[first:]))
+        tokens = await teacher.enroll_all(OTHERS)
+        await ask_all(tokens, lambda _: f"CALL 1 {','.join(LESSONS)} {span(0, 336)}")
 
         olia = await enroll_olia(teacher)
 

@@ -3,7 +3,7 @@
 import asyncio
 import collections
 
-from school import PIECE_SIZE, Client, hour, running_server, span, timed
+from school import PIECE_SIZE, Client, ask_all, hour, running_server, span, timed
 
 PUPILS = [f"{number:064}" for number in range(2000)]
 LESSONS = [f"{number:064}" for number in range(100)]
@@ -11,34 +11,19 @@ PIECES = 4
 CAPACITY = 2000  # This is a little less than they need, which is the hardest case.
 
 
-def online_hours(number):
-    return range(2 + number % 2, 336, 2)
+def online_hours(pupil):
+    return range(2 + int(pupil) % 2, 336, 2)
 
 
-async def ask_as(number, token, request):
-    device = await Client.open(f"PUPIL {PUPILS[number]} {token}")
-    lines = await device.listing(request(number))
-    device.writer.close()
-    return lines
-
-
-async def ask_all(tokens, request):
-    replies = []
-    for first in range(0, len(tokens), 500):  # A process may be limited to 1,024 sockets.
-        batch = range(first, first + 500)
-        replies += await asyncio.gather(*(ask_as(n, tokens[n], request) for n in batch))
-    return replies
-
-
-def call(number):
-    spans = ",".join(span(each, each + 1) for each in online_hours(number))
-    return f"CALL {2 + number % 5} {','.join(LESSONS)} {spans}"
+def call(pupil):
+    spans = ",".join(span(each, each + 1) for each in online_hours(pupil))
+    return f"CALL {2 + int(pupil) % 5} {','.join(LESSONS)} {spans}"
 
 
 async def booked_by_hour(tokens):
     booked = collections.Counter()
-    for number, lines in enumerate(await ask_all(tokens, lambda _: "PLAN")):
-        online = {hour(each) for each in online_hours(number)}
+    for pupil, lines in zip(tokens, await ask_all(tokens, lambda _: "PLAN")):
+        online = {hour(each) for each in online_hours(pupil)}
         for _, when, _, pieces in (line for line in lines if line[0] == "call"):
             assert when in online
             booked[when] += int(pieces)
@@ -52,7 +37,7 @@ async def main():
         for number, lesson in enumerate(LESSONS):
             await teacher.publish(lesson, bytes(PIECES * PIECE_SIZE), hour(39 + 3 * number))
 
-        tokens = [(await teacher.ok(f"ENROLL {pupil} town"))[0] for pupil in PUPILS]
+        tokens = await teacher.enroll_all(PUPILS)
         assert await teacher.ask("ENROLL one-too-many town") == ["ERR", "full"]
         with timed("every device's call"):
             await ask_all(tokens, call)

@@ -11,6 +11,7 @@ PORT = int(os.environ["PORT"])
 TEACHER_TOKEN = "0123456789abcdef0123456789abcdef"
 PIECE_SIZE = 65536
 LONGEST_LINE = 1 << 20  # A line of GROUPS may name every pupil and lesson.
+DEVICES_AT_ONCE = 500  # A process may be limited to 1,024 sockets.
 FIRST_HOUR = int(time.time()) // 3600
 
 
@@ -74,6 +75,10 @@ class Client:
         [count] = await self.ok(request)
         return [(await self.reader.readline()).decode().split() for _ in range(int(count))]
 
+    async def enroll_all(self, pupils):
+        """Returns each pupil's token, by name."""
+        return {pupil: (await self.ok(f"ENROLL {pupil} town"))[0] for pupil in pupils}
+
     async def publish(self, name, content, due):
         await self.ok(f"LESSON {name} {len(content)} {hashlib.sha256(content).hexdigest()} {due}")
         for index, start in enumerate(range(0, len(content), PIECE_SIZE)):
@@ -91,3 +96,21 @@ class Client:
         assert digest == expected
         await self.ok(f"GOT {lesson} {index} {digest}")
         return piece
+
+
+async def ask_as(pupil, token, request):
+    """Asks for a listing, on a connection of its own."""
+    device = await Client.open(f"PUPIL {pupil} {token}")
+    lines = await device.listing(request)
+    device.writer.close()
+    return lines
+
+
+async def ask_all(tokens, request_of):
+    """Has each pupil ask for the listing `request_of(pupil)`, and returns those in order."""
+    pupils, listings = list(tokens), []
+    for first in range(0, len(pupils), DEVICES_AT_ONCE):
+        batch = pupils[first : first + DEVICES_AT_ONCE]
+        asks = (ask_as(pupil, tokens[pupil], request_of(pupil)) for pupil in batch)
+        listings += await asyncio.gather(*asks)
+    return listings
