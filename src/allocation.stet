@@ -20,7 +20,7 @@ pub data Booking { need: Size, hour: Size, pieces: Size }
 // ## Hopeless needs
 
 // The need couldn't be met even with the school to itself.
-pub spec fn is_out_of_reach(problem: Problem, demand: Demand, need: Need) -> Bool {
+pub spec fn is_hopeless_need(problem: Problem, demand: Demand, need: Need) -> Bool {
   most_alone(problem, demand, min(need.due, problem.room.size)) < need.pieces
 }
 
@@ -32,7 +32,7 @@ pub spec fn most_alone(problem: Problem, demand: Demand, hours: Int) -> Int {
 // Whether each of a pupil's needs is hopeless.
 pub fn Problem.hopeless_needs(self, demand: Demand) -> List<Bool> {
   claim result.size == demand.needs.size
-  claim every at, need in demand.needs { result[at] == is_out_of_reach(self, demand, need) }
+  claim every at, need in demand.needs { result[at] == is_hopeless_need(self, demand, need) }
 
   var most_before: List<Int> = [0]
   for hour, room in @room {

@@ -27,7 +27,7 @@ const call_rate = rate.Rate { name: "calls", n: 120, per: 1h }
 
 // Each piece that a device gives up on costs a new plan too, and a place that another could use.
 // One that's sent again counts as lost too.
-const resend_rate = rate.Rate { name: "resends", n: 120, per: 1h }
+const lost_piece_rate = rate.Rate { name: "lost pieces", n: 120, per: 1h }
 
 // When power returns to a town, its devices all call together. Waiting a moment before planning
 // lets them share one plan. A larger school's plans take longer, so it waits longer.
@@ -191,7 +191,7 @@ fn next_piece_for(credentials: Credentials) -> Delivery {
     match attempt {
       :answered(next) => return next
       :unconfirmed => {
-        with_resend_lock(credentials, _ => spend(resend_rate, credentials))
+        with_lost_piece_lock(credentials, _ => spend(lost_piece_rate, credentials))
         change_as_pupil(credentials, (state, device, _) => delivery.give_up(edit state, device))
       }
       :outdated => {}  // The next turn waits for the new plan.
@@ -206,24 +206,28 @@ fn piece_again_for(credentials: Credentials, lesson: Name, index: Size) -> Deliv
     }
   }
 
-  with_resend_lock(credentials, key => {
+  with_lost_piece_lock(credentials, key => {
     // A change that fails throws away the plan that it made, so refuse what we can beforehand.
     check_confirmed(credentials, lesson, index)
-    if rate.remaining(resend_rate, key).n == 0 { fail Rejection.busy }
+    if rate.remaining(lost_piece_rate, key).n == 0 { fail Rejection.busy }
     piece = with_fresh_plan_as_pupil(credentials, (state, device, now) => {
       delivery.send_again(edit state, device, lesson, index, now)
     }) else fail Rejection.busy
 
-    if not rate.spend(resend_rate, key, 1) { panic("a resend was spent without the lock") }
+    if not rate.spend(lost_piece_rate, key, 1) {
+      panic("a lost piece was counted without the lock")
+    }
+
     piece
   })
 }
 
 // A spend can't be refunded, so AGAIN spends only once it has its piece. This stops the device's
 // other connections from spending in the meantime. `work` is given the key of the device's limits.
-fn with_resend_lock<T: Owned, E>(credentials: Credentials, work: fn(Str) -> T fails E) -> T {
+fn with_lost_piece_lock<T: Owned, E>(credentials: Credentials, work: fn(Str) -> T fails E) -> T {
   key = pupils.sign_in(database.state(), credentials).limit_key()
-  slots.run_when_free("resends {key}", () => 1, forever, () => work(key)) else fail Rejection.busy
+  slots.run_when_free("lost pieces {key}", () => 1, forever, () => work(key))
+    else fail Rejection.busy
 }
 
 fn check_confirmed(credentials: Credentials, lesson: Name, index: Size) {

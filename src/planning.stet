@@ -2,7 +2,7 @@
 part planning_proofs
 
 import ./allocation {
-  Booking, Demand, for_need, in_hour, is_out_of_reach, is_valid, Need, Problem, suits,
+  Booking, Demand, for_need, in_hour, is_hopeless_need, is_valid, Need, Problem, suits,
 }
 import ./bottleneck { has_all, is_complete }
 import ./flow

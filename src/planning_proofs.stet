@@ -200,7 +200,7 @@ spec fn are_marked(
   bookings.size == appointments.size and every at in 0..bookings.size {
     bookings[at].need < demand.needs.size
       and appointments[at].is_hopeless
-        == is_out_of_reach(problem, demand, demand.needs[bookings[at].need])
+        == is_hopeless_need(problem, demand, demand.needs[bookings[at].need])
   }
 }
 
@@ -252,7 +252,7 @@ proof fn judgments_agree(
   require every ahead in 0..horizon { problem.room[ahead] == room_in(state, now.hour + ahead, now) }
   claim demand.needs.size == lessons.size
   claim every at in 0..lessons.size {
-    is_out_of_reach(problem, demand, demand.needs[at])
+    is_hopeless_need(problem, demand, demand.needs[at])
       == is_hopeless(state, name, pupil, lessons[at], now)
   }
 }

@@ -1,11 +1,13 @@
-// Rules 1 to 3 of NOTES.md, said of appointments and of the stored facts. A timetable has a list of
-// appointments for each pupil, in the order of their names.
+// The words that the claims use for appointments, and the rules of NOTES.md that are about them. A
+// timetable has a list of appointments for each pupil, in the order of their names.
 import ./hours { horizon, Hour, Slot }
 import ./state { Appointment, Pupil, State }
 import ./terms {
   capacity_in, has_power, is_in_time, pupil_meter, school_meter, speed_of, unconfirmed,
 }
 import ./values { Name }
+
+// ## Sound timetables (rules 2 and 3)
 
 // No appointment is at a time that the pupil can't use, and no hour is overbooked.
 pub spec fn is_sound(state: State, timetable: [List<Appointment>], now: Slot) -> Bool {
@@ -40,6 +42,8 @@ pub spec fn suits_pupil(
     })
 }
 
+// ## Finishing on time (rules 1 and 9)
+
 // Every pupil is booked the rest of each lesson that they need, if it's ready and not yet due.
 pub spec fn finishes_all(state: State, timetable: [List<Appointment>], now: Slot) -> Bool {
   pupils = state.pupils.entries()
@@ -71,6 +75,8 @@ pub spec fn finishes_if_any_can(state: State, timetable: [List<Appointment>], no
   }
 }
 
+// ## Moving the least (rule 10)
+
 // No sound timetable that gives each download the same share moves fewer pieces than this one.
 pub spec fn moves_least(state: State, timetable: [List<Appointment>], now: Slot) -> Bool {
   every rival: List<List<Appointment>> {
@@ -100,6 +106,8 @@ pub spec fn pieces_beyond(new: [Appointment], last: [Appointment], now: Slot) ->
     .sum(ahead => max(pieces_in(new, now.hour + ahead) - pieces_in(last, now.hour + ahead), 0))
 }
 
+// ## Hopeless downloads (rule 8)
+
 // The download couldn't be finished even as the school's only one.
 pub spec fn is_hopeless(state: State, name: Name, pupil: Pupil, lesson: Name, now: Slot) -> Bool {
   hours = ((state.lessons.row(lesson)?.due else 0) - now.hour).clamp(0, horizon)
@@ -119,6 +127,8 @@ pub spec fn marks_hopeless(state: State, timetable: [List<Appointment>], now: Sl
     }
   }
 }
+
+// ## Counting pieces and places
 
 pub spec fn pieces_in(appointments: [Appointment], hour: Int) -> Int {
   appointments.sum(each => if each.hour == hour { each.pieces } else { 0 })
@@ -177,6 +187,8 @@ pub spec fn spare_speed_in(state: State, name: Name, hour: Int, now: Slot) -> In
 pub spec fn has_spare(state: State, pupil: Name, hour: Int, now: Slot) -> Bool {
   spare_room_in(state, hour, now) > 0 and spare_speed_in(state, pupil, hour, now) > 0
 }
+
+// ## What AGAIN may cost (rules 3 and 8)
 
 // Every download has as many pieces booked as it had, and no line has become overbooked.
 pub spec fn costs_nobody(before: State, after: State, now: Slot) -> Bool {

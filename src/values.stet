@@ -1,7 +1,7 @@
 // The small values that requests carry. Each one's range is part of its type, so it's checked
 // once, where it's read.
 
-// The name of a pupil, a town or a lesson, in any alphabet.
+// The name of a pupil, a town, a group or a lesson, in any alphabet.
 pub type Name = Text where is_name(it)
 
 // Spaces and commas separate the parts of a request, and a lone dash is an empty list.
