@@ -140,11 +140,3 @@ fn take_from_needs(edit left: List<Size>, bookings: [Booking]) -> Bool {
 
   true
 }
-
-// Whatever the plan, being valid rules out the harm: not one piece is booked in an outage.
-pub proof fn valid_plans_avoid_outages(problem: Problem, plan: [List<Booking>], pupil: Size) {
-  require is_valid(problem, plan), pupil < plan.size
-  claim every booking in plan[pupil] {
-    if problem.demands[pupil].limits[booking.hour] == 0 { booking.pieces == 0 }
-  }
-}

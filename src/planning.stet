@@ -135,8 +135,8 @@ pub fn room_of(state: State, now: Slot) -> List<Size> {
 fn lessons_to_plan(state: State, now: Slot) -> Map<Name, Lesson> {
   claim are_open_lessons(state, result, now)
 
-  var lessons = state.lessons.all().to_map()
-  lessons.retain((_, lesson) => lesson.status is :ready and lesson.due > now.hour)
+  var lessons = state.coming_lessons(now)
+  lessons.retain((_, lesson) => lesson.status is :ready)
   lessons
 }
 
