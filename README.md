@@ -262,8 +262,8 @@ restarts, dropped lessons, unfinished uploads, changing groups, spoiled pieces, 
 are removed.
 
 ## The code
-- **allocation** says what a valid plan is, **flow** finds the best, and **bottleneck** shows that it is.
-- **movers** is where **flow** looks up who could make way, and **prices** shows that it moved the least.
+- **allocation** says what a valid plan is, **solver** finds the best, and **bottleneck** shows that it is.
+- **movers** is where **solver** looks up who could make way, and **prices** shows that it moved the least.
 - **planning** connects those to the stored **state**, and **meter** says what's left of an hour.
 - **places** finds room in the current hour for a piece that's sent again.
 - **spelling** says which names are one town.

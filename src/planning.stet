@@ -5,7 +5,7 @@ import ./allocation {
   Booking, Demand, for_need, in_hour, is_hopeless_need, is_valid, Need, Problem, suits,
 }
 import ./bottleneck { has_all, is_complete }
-import ./flow
+import ./solver
 import ./hours { horizon, Hour, Slot }
 import ./prices { has_same_shares, moved, moved_for }
 import ./state { Appointment, Call, Lesson, Line, Pupil, State }
@@ -76,7 +76,7 @@ fn best_timetable(state: State, now: Slot) -> List<List<Appointment>> {
 
   (problem, lessons) = problem_of(state, now)
   promised = promises_of(state, now)
-  plan = flow.solve(problem, promised)
+  plan = solver.solve(problem, promised)
   timetable = timetable_of(problem, plan, lessons, now)
   proof valid_is_sound(state, problem, lessons, plan, timetable, now)
   proof best_finishes_if_any_can(state, problem, lessons, plan, timetable, now)
@@ -236,7 +236,7 @@ pub fn limits_of(call: Call, cuts: [Hour], now: Slot) -> List<Size> {
   limits
 }
 
-fn promises_of(state: State, now: Slot) -> flow.Grid {
+fn promises_of(state: State, now: Slot) -> solver.Grid {
   claim are_promises(state, result, now)
 
   state.pupils.all().keys().map(name => by_hour(state.appointments(name), now))

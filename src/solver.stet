@@ -10,7 +10,7 @@
 // cheapest one, so the flow costs the least of any that gives each need the same share.
 import ./allocation { Booking, check_valid, Demand, is_valid, Need, Problem }
 import ./bottleneck { Bottleneck, check_best, delivered, is_complete }
-import ./movers { Movers }
+import ./search/movers { Movers }
 import ./prices { check_least_moved, has_same_shares, moved, Prices }
 
 // A number of pieces for each pupil and hour, or for each pupil and need.
