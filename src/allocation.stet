@@ -8,6 +8,11 @@ pub data Need { pieces: Size, due: Size }
 // One pupil's part. `limits` has the most that they can take in each hour, which is 0 in an outage.
 pub data Demand { limits: List<Size>, needs: List<Need> }
 
+// The first need for which this hour is in time, if they're in order of their deadlines.
+pub fn Demand.next_due(self, hour: Size) -> Size {
+  @needs.partition_point(need => need.due <= hour)
+}
+
 // `room` has the most that the school can send in each hour.
 pub data Problem { room: List<Size>, demands: List<Demand> }
 

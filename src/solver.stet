@@ -10,8 +10,10 @@
 // cheapest one, so the flow costs the least of any that gives each need the same share.
 import ./allocation { Booking, check_valid, Demand, is_valid, Need, Problem }
 import ./bottleneck { Bottleneck, check_best, delivered, is_complete }
-import ./search/movers { Movers }
 import ./prices { check_least_moved, has_same_shares, moved, Prices }
+import ./search/movers { Movers }
+import ./search/ordering
+import ./search/ranking
 
 // A number of pieces for each pupil and hour, or for each pupil and need.
 pub type Grid = List<List<Size>>
@@ -92,7 +94,7 @@ pub fn solve(problem: Problem, promised: Grid) -> List<List<Booking>> {
 // A first flow, from nothing, decides each need's share. With no promises, every path costs 1. A
 // second books those shares: it keeps as many promises as it can, and then pays what the rest cost.
 fn propose(problem: Problem, promised: Grid) -> (List<List<Booking>>, Bottleneck, Prices) {
-  (order, no_promises) = (by_priority(problem), empty_grid(problem))
+  (order, no_promises) = (ranking.by_priority(problem), empty_grid(problem))
   var fresh = Flow(problem, no_promises)
   for (pupil, need) in order {
     fresh.fill(pupil, need, problem.demands[pupil].needs[need].pieces, max_cost: 1)
@@ -110,33 +112,17 @@ fn propose(problem: Problem, promised: Grid) -> (List<List<Booking>>, Bottleneck
 
   for (pupil, need, goal) in goals { kept.fill(pupil, need, goal, max_cost: problem.room.size) }
 
-  plan = List.filled_by(problem.demands.size, pupil => kept.bookings_of(pupil))
+  plan = List.filled_by(
+    problem.demands.size,
+    pupil => ordering.bookings_of(
+      problem,
+      problem.demands[pupil],
+      kept.booked[pupil],
+      kept.shares[pupil],
+      kept.slack[pupil],
+    ),
+  )
   (plan, fresh.bottleneck(), kept.prices())
-}
-
-// Lists each (pupil, need), by deadline, and then from the fewest chances to the most. A hopeless
-// need, which couldn't be met even with the school to itself, comes after all that aren't. Filling
-// a need moves the earlier ones but never shrinks them, so this order decides who goes short.
-fn by_priority(problem: Problem) -> List<(Size, Size)> {
-  // A rank has three digits, each of which is less than this.
-  base = 1 + (problem.demands.filter_map(demand => demand.needs.last()?.due).max() else 0)
-  var ranked = List<(Int, (Size, Size))>()
-  for pupil, demand in problem.demands {
-    is_hopeless = problem.hopeless_needs(demand)
-    var chances = 0, counted: Size = 0
-    for index, need in demand.needs {
-      for hour in counted..problem.hours_for(need) {
-        if demand.limits[hour] > 0 and problem.room[hour] > 0 { chances += 1 }
-      }
-
-      counted = problem.hours_for(need)
-      hopeless = if is_hopeless[index] { 1 } else { 0 }
-      ranked.push(((hopeless * base + need.due) * base + chances, (pupil, index)))
-    }
-  }
-
-  ranked.sort_by_int(entry => entry.0)
-  ranked.map(entry => entry.1)
 }
 
 fn empty_grid(problem: Problem) -> Grid {
@@ -233,7 +219,7 @@ fn Flow.most_for(self, move: Move) -> Size {
     most = min(most, if unpromised > 0 { unpromised } else { @booked[move.pupil][from] })
   }
 
-  for passed in move.need..next_due(@problem.demands[move.pupil], move.to) {
+  for passed in move.need..@problem.demands[move.pupil].next_due(move.to) {
     most = min(most, @slack[move.pupil][passed])
   }
 
@@ -250,7 +236,7 @@ fn Flow.apply(edit self, move: Move, pieces: Size) {
   }
 
   demand = @problem.demands[pupil]
-  landing = next_due(demand, to)
+  landing = demand.next_due(to)
   edit slack = @slack[pupil]
   for passed in need..landing {
     slack[passed] -= pieces
@@ -272,11 +258,6 @@ fn Flow.add_booked(edit self, pupil: Size, hour: Size, pieces: Int) {
   @booked[pupil][hour] += pieces
   limit = @problem.demands[pupil].limits[hour]
   @movers.set_booked(pupil, hour, @booked[pupil][hour], @promised[pupil][hour], limit)
-}
-
-// The first need for which this hour is in time.
-fn next_due(demand: Demand, hour: Size) -> Size {
-  demand.needs.partition_point(need => need.due <= hour)
 }
 
 // ## Searching
@@ -330,7 +311,7 @@ fn Flow.move_out_of(edit self, from: Size) -> Move? {
 
   (pupil, to) = try @movers.first(@next_mover[from], from, targets)
   @next_mover[from] = pupil
-  Move { pupil, need: next_due(@problem.demands[pupil], from), from, to }
+  Move { pupil, need: @problem.demands[pupil].next_due(from), from, to }
 }
 
 // If that leaves no hour with its old number of moves, then no chain leads down from any hour with
@@ -387,42 +368,6 @@ fn Flow.last_to_trade_with(self, pupil: Size, need: Size) -> Need {
 
 // ## The result
 
-// Hands each of a pupil's places, from the earliest on, to the first of their needs that leaves the
-// rest in time. Those that aren't hopeless come first.
-fn Flow.bookings_of(self, pupil: Size) -> List<Booking> {
-  demand = @problem.demands[pupil]
-  var left = copy @shares[pupil], slack = copy @slack[pupil]
-  var queues = [Deque<Size>(), Deque<Size>()]
-  for need, is_hopeless in @problem.hopeless_needs(demand) {
-    if left[need] > 0 {
-      queues[if is_hopeless { 1 } else { 0 }].push_back(need)
-    }
-  }
-
-  var bookings = List<Booking>()
-  for hour, booked in @booked[pupil] {
-    var places = booked
-    for edit queue in queues {
-      while places > 0 and not queue.is_empty() {
-        need = queue[0]
-
-        // A piece that goes ahead of earlier needs uses up their slack.
-        edit overtaken = slack[next_due(demand, hour)..need]
-        pieces = min(min(places, left[need]), overtaken.min() else places)
-        if pieces == 0 { break }
-        for edit each in overtaken { each -= pieces }
-
-        bookings.push(Booking { need, hour, pieces })
-        places -= pieces
-        left[need] -= pieces
-        if left[need] == 0 { _ = queue.pop_front() }
-      }
-    }
-  }
-
-  bookings
-}
-
 // A minimum cut, once every need has been filled as far as it can be. With no promises, moves cost
 // nothing, so an hour has a price only if no chain can free it.
 fn Flow.bottleneck(self) -> Bottleneck {
@@ -445,7 +390,7 @@ fn Flow.cutoff(self, pupil: Size) -> Size {
 
   for hour, pieces in @booked[pupil] {
     if pieces > 0 and @price(hour) > 0 and hour >= cutoff {
-      cutoff = @last_to_trade_with(pupil, next_due(demand, hour)).due
+      cutoff = @last_to_trade_with(pupil, demand.next_due(hour)).due
     }
   }
 
