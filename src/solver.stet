@@ -34,7 +34,7 @@ type Flow {
   // For each hour, a lower bound on the length of a chain that frees a place there. A move never
   // lowers the distance by more than its own length. Distances only grow, so each search builds on
   // the last: `next_mover` is the first pupil who may still have a way down.
-  distances: List<Size>,
+  distances: List<Distance>,
   next_mover: List<Size>,
   dead_ends: Size = 0,  // How many the searches have met since the distances were last measured.
 }
@@ -42,9 +42,22 @@ type Flow {
 // A pupil puts pieces of `need` in the hour `to`. They come out of the hour `from`, or are new.
 data Move { pupil: Size, need: Size, from: Size?, to: Size }
 
-// A chain's length is its number of moves, plus this much for each 1 that it costs. No chain has
-// nearly that many moves, so they only settle a tie in cost.
-const toll: Size = 1 << 20
+// The length of a chain. A cheaper one is shorter, and the number of moves only settles a tie.
+data Distance { cost: Int = 0, moves: Int = 0 }
+
+Distance is Ordered
+
+fn Distance.after_move(self, cost: Int) -> Distance {
+  Distance { cost: @cost + cost, moves: @moves + 1 }
+}
+
+fn Distance.minus(self, other: Distance) -> Distance {
+  Distance { cost: @cost - other.cost, moves: @moves - other.moves }
+}
+
+// No chain costs more than this, as it enters no hour twice and each move costs at most 1. So a
+// higher price marks an hour that no chain can free.
+fn any_cost(problem: Problem) -> Size { problem.room.size }
 
 // Measuring every distance takes about as long as running into this many dead ends.
 const dead_ends_per_measure = 500
@@ -110,7 +123,7 @@ fn propose(problem: Problem, promised: Grid) -> (List<List<Booking>>, Bottleneck
     if is_owed[pupil] { kept.follow_paths(pupil, need, goal, max_cost: 0) }
   }
 
-  for (pupil, need, goal) in goals { kept.fill(pupil, need, goal, max_cost: problem.room.size) }
+  for (pupil, need, goal) in goals { kept.fill(pupil, need, goal, max_cost: any_cost(problem)) }
 
   plan = List.filled_by(
     problem.demands.size,
@@ -150,7 +163,7 @@ fn Flow.new(problem: read Problem, promised: read Grid) -> Flow {
     keep_from: List.filled(problem.demands.size, Size(0)),
     fill_from: List.filled(problem.demands.size, Size(0)),
     movers,
-    distances: List.filled(problem.room.size, Size(0)),
+    distances: List.filled(problem.room.size, Distance {}),
     next_mover: List.filled(problem.room.size, Size(0)),
   }
 }
@@ -207,7 +220,7 @@ fn Flow.cost_in(self, pupil: Size, hour: Size) -> Size {
 }
 
 // A lower bound on what it costs to free a place in the hour.
-fn Flow.price(self, hour: Size) -> Size { @distances[hour] / toll }
+fn Flow.price(self, hour: Size) -> Size { @distances[hour].cost }
 
 // The most pieces that a move can carry at the same cost each, if its hour has room for them.
 fn Flow.most_for(self, move: Move) -> Size {
@@ -287,10 +300,12 @@ fn Flow.find_path(edit self, pupil: Size, need: Size, max_cost: Size) -> List<Mo
 
 // Puts new pieces in the pupil's hour that's closest to having room.
 fn Flow.first_move(self, pupil: Size, need: Size, max_cost: Size) -> Move? {
-  var best: Size? = none, least = (max_cost + 1) * toll
+  var best: Size? = none, least = Distance { cost: max_cost + 1 }
   for hour in 0..@reach(pupil, need) {
-    length = @cost_in(pupil, hour) * toll + @distances[hour]
-    if length < least and @headroom(pupil, hour) > 0 {
+    onward = @distances[hour]
+    if onward >= least or @headroom(pupil, hour) == 0 { continue }
+    length = Distance { ..onward, cost: @cost_in(pupil, hour) + onward.cost }
+    if length < least {
       best = hour
       least = length
     }
@@ -304,9 +319,10 @@ fn Flow.first_move(self, pupil: Size, need: Size, max_cost: Size) -> Move? {
 fn Flow.move_out_of(edit self, from: Size) -> Move? {
   // Each target is an hour, and the cost at which a move there would lead straight down.
   var targets = List<(Size, Int)>()
-  for to, distance in @distances {
-    rest = @distances[from] - 1 - distance
-    if rest == 0 or rest.abs() == toll { targets.push((to, rest.sign())) }
+  Distance { cost, moves } = @distances[from]
+  for to, onward in @distances {
+    if onward.moves != moves - 1 { continue }
+    if -1 <= cost - onward.cost <= 1 { targets.push((to, cost - onward.cost)) }
   }
 
   (pupil, to) = try @movers.first(@next_mover[from], from, targets)
@@ -317,14 +333,14 @@ fn Flow.move_out_of(edit self, from: Size) -> Move? {
 // If that leaves no hour with its old number of moves, then no chain leads down from any hour with
 // more, except at a higher cost. Returns whether it raised those too.
 fn Flow.raise_distance(edit self, hour: Size) -> Bool {
-  moves = @distances[hour] % toll
-  @distances[hour] += 1
+  moves = @distances[hour].moves
+  @distances[hour].moves += 1
   @next_mover[hour] = 0
   @dead_ends += 1
-  if @distances.any(distance => distance % toll == moves) { return false }
+  if @distances.any(distance => distance.moves == moves) { return false }
   for other in 0..@distances.size {
-    if @distances[other] % toll < moves { continue }
-    @distances[other] = @distances[other].round_up(toll)
+    if @distances[other].moves < moves { continue }
+    @distances[other] = Distance { cost: @price(other) + 1 }
     @next_mover[other] = 0
   }
 
@@ -337,16 +353,17 @@ fn Flow.measure(edit self) {
   costs = List.filled_by(@free.size, from => @movers.costs(from, @free.size))
   before = copy @distances
   for hour, free in @free {
-    // An hour that no chain can free is left with a higher price than any chain could cost.
-    if free == 0 { @distances[hour] = (@price(hour) + @free.size + 1) * toll }
+    if free == 0 {
+      @distances[hour] = Distance { cost: @price(hour) + any_cost(@problem) + 1 }
+    }
   }
 
   var unsettled = List.filled_by(@free.size, hour => Size(hour))
-  while unsettled.find_min_by(hour => @distances[hour] - before[hour]) is some(at) {
+  while unsettled.find_min_by(hour => @distances[hour].minus(before[hour])) is some(at) {
     to = unsettled.swap_remove(at)
     for from in unsettled {
       cost = costs[from][to] else continue
-      @distances[from] = min(@distances[from], 1 + cost * toll + @distances[to])
+      @distances[from] = min(@distances[from], @distances[to].after_move(cost))
     }
   }
 
