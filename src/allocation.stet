@@ -22,6 +22,11 @@ pub fn Problem.hours_for(self, need: Need) -> Size { min(need.due, @room.size) }
 // A plan is a list of these for each pupil.
 pub data Booking { need: Size, hour: Size, pieces: Size }
 
+// A number of pieces for each pupil and hour, or for each pupil and need.
+pub type Grid = List<List<Size>>
+
+pub fn Problem.empty_grid(self) -> Grid { @demands.map(_ => List.filled(@room.size, Size(0))) }
+
 // ## Hopeless needs
 
 // The need couldn't be met even with the school to itself.

@@ -2,7 +2,7 @@
 part planning_proofs
 
 import ./allocation {
-  Booking, Demand, for_need, in_hour, is_hopeless_need, is_valid, Need, Problem, suits,
+  Booking, Demand, for_need, Grid, in_hour, is_hopeless_need, is_valid, Need, Problem, suits,
 }
 import ./bottleneck { has_all, is_complete }
 import ./solver
@@ -236,7 +236,7 @@ pub fn limits_of(call: Call, cuts: [Hour], now: Slot) -> List<Size> {
   limits
 }
 
-fn promises_of(state: State, now: Slot) -> solver.Grid {
+fn promises_of(state: State, now: Slot) -> Grid {
   claim are_promises(state, result, now)
 
   state.pupils.all().keys().map(name => by_hour(state.appointments(name), now))

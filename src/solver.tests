@@ -1,5 +1,6 @@
 import graph
 import random
+import ./allocation { Demand, Need }
 
 // Each need is (pieces, due).
 fn demand(limits: [Size], needs: [(Size, Size)]) -> Demand {
@@ -256,7 +257,7 @@ test "when nothing has changed, nobody is moved" (seed: u64) {
   }
 }
 
-// `solve` checks its own answer. Here the room is close to the demand, where paths are longest.
+// `solve` checks its own answer. Here the room is close to the demand, where chains are longest.
 test "a crowded week is solved" (seed: u64) {
   var rng = random.new(seed), demands = List<Demand>()
   for _ in 0..40 {

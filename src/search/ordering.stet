@@ -1,5 +1,6 @@
 // The order of a pupil's pieces: which lesson gets each of the places that they've been booked.
-import ../allocation { Booking, Demand, Problem }
+import ../allocation { Booking, Demand }
+import ./flow { Flow }
 
 // For each need, `left` has the pieces that have no place yet, and `slack` has how many of the
 // places before its deadline can still go to later needs.
@@ -12,21 +13,16 @@ data Handout {
 
 // Hands each place, from the earliest on, to the first need that leaves the rest in time. Those
 // that aren't hopeless come first.
-pub fn bookings_of(
-  problem: Problem,
-  demand: Demand,
-  booked: [Size],
-  shares: [Size],
-  slack: [Size],
-) -> List<Booking> {
-  var handout = Handout { demand, left: copy shares, slack: copy slack }
+pub fn bookings_of(flow: Flow, pupil: Size) -> List<Booking> {
+  demand = flow.problem.demands[pupil]
+  var handout = Handout { demand, left: copy flow.shares[pupil], slack: copy flow.slack[pupil] }
   var hopeful = Deque<Size>(), hopeless = Deque<Size>()
-  for need, is_hopeless in problem.hopeless_needs(demand) {
+  for need, is_hopeless in flow.problem.hopeless_needs(demand) {
     if handout.left[need] == 0 { continue }
     if is_hopeless { hopeless.push_back(need) } else { hopeful.push_back(need) }
   }
 
-  for hour, places in booked {
+  for hour, places in flow.booked[pupil] {
     if places == 0 { continue }
     left_over = handout.serve(edit hopeful, hour, places)
     _ = handout.serve(edit hopeless, hour, left_over)
