@@ -1,4 +1,6 @@
 // The stored data, and the rules that every change to it has to follow.
+part state_schedules
+
 import server/saved_state
 import server/store
 import ./hours { Hour, Slot }
@@ -203,10 +205,6 @@ inline fn may_have_carried(
       or (adds_none_in_flight and has_piece_to_repeat(state, name, hour)))
 }
 
-fn is_coming(state: State, name: Name, hour: Hour) -> Bool {
-  state.lessons.get(name) is some(lesson) and hour < lesson.due
-}
-
 // A piece that's sent again isn't in flight, so its line doesn't say which lesson it's from.
 fn has_piece_to_repeat(state: State, pupil: Name, hour: Hour) -> Bool {
   claim every name: Name {
@@ -239,129 +237,6 @@ pub fn State.ask_for_new_plan(edit self) { @revision += 1 }
 // Unlike one that's merely out of date, an expired plan isn't followed even until the next is made.
 pub fn State.expire_plan(edit self) { @planned_slot = none }
 
-// This is the only way to book more pieces, or to mark the plan as up to date.
-pub fn State.save_plan(edit self, timetable: [List<Appointment>], now: Slot) {
-  proved require is_sound(self, timetable, now), finishes_if_any_can(self, timetable, now)
-  proved require marks_hopeless(self, timetable, now), moves_least(self, timetable, now)
-  claim stored_timetable(self) == timetable
-  claim @planned_slot == now and @planned_revision == @revision
-
-  names = @pupils.all().keys()
-  for at, name in names {
-    invariant every done in 0..at {
-      (@schedules.row(names[done])?.appointments else []) == timetable[done]
-    }
-
-    if timetable[at] != @appointments(name) {
-      @schedules.put(name, Schedule { appointments: timetable[at] })
-    }
-  }
-
-  @planned_slot = now
-  @planned_revision = @revision
-}
-
-// Takes one piece off the pupil's appointment at this position.
-pub fn State.remove_place(edit self, pupil: Name, at: Size) {
-  var appointments = @appointments(pupil)
-  take_piece(edit appointments, at)
-  @schedules.put(pupil, Schedule { appointments })
-}
-
-// Trades one place of the pupil's appointment at this position for one in a later hour. Their
-// pieces keep their order, so each hour in between takes one from the hour before, and passes on
-// its last.
-pub fn State.move_place(edit self, pupil: Name, at: Size, to: Hour, now: Slot) {
-  proved require has_spare(self, pupil, to, now)
-  proved require booked_for(self, pupil).get(at) is some(moved)
-    and is_coming(self, moved.lesson, to)
-  claim @schedules.differs_only_at((old self).schedules, pupil)
-  claim every name: Name {
-    pieces_of(booked_for(self, pupil), name) == pieces_of(booked_for(old self, pupil), name)
-  }
-
-  claim every hour: Int {
-    pieces_in(booked_for(self, pupil), hour)
-      == pieces_in(booked_for(old self, pupil), hour)
-        + (if hour == to { 1 } else { 0 })
-        - (if hour == booked_for(old self, pupil)[at].hour { 1 } else { 0 })
-  }
-
-  claim adds_none_late(self, booked_for(old self, pupil), booked_for(self, pupil))
-
-  var appointments = @appointments(pupil)
-  spec before = appointments
-  from = appointments[at].hour
-  var lesson = copy appointments[at].lesson
-  take_piece(edit appointments, at)
-  for hour in from + 1..to {
-    invariant has_one_more(before, appointments, lesson, from) and is_coming(self, lesson, to)
-    invariant adds_none_late(self, before, appointments)
-
-    last = last_hopeful_in(appointments, hour) else continue
-    passed_on = appointments[last].lesson
-    if not is_coming(self, passed_on, to) { continue }  // Its deadline has changed since the plan.
-    take_piece(edit appointments, last)
-    add_piece(edit appointments, lesson, hour)
-    lesson = passed_on
-  }
-
-  add_piece(edit appointments, lesson, to)
-  @schedules.put(pupil, Schedule { appointments })
-}
-
-// Of the hour's appointments that aren't hopeless, this is the one that can wait the longest.
-pub fn last_hopeful_in(appointments: [Appointment], hour: Hour) -> Size? {
-  appointments.find_last_where(each => each.hour == hour and not each.is_hopeless)
-}
-
-fn take_piece(edit appointments: List<Appointment>, at: Size) {
-  require at < appointments.size
-  claim has_one_more(
-    old appointments,
-    appointments,
-    (old appointments)[at].lesson,
-    (old appointments)[at].hour,
-  )
-
-  if appointments[at].pieces == 1 {
-    _ = appointments.remove(at)
-  } else {
-    appointments[at].pieces -= 1
-  }
-}
-
-// The piece goes first in its hour, since it's from an earlier one and isn't hopeless.
-fn add_piece(edit appointments: List<Appointment>, lesson: Name, hour: Hour) {
-  claim has_one_more(appointments, old appointments, lesson, hour)
-
-  at = appointments.find_where(each => each.hour >= hour) else appointments.size
-  if appointments.get(at) is some(next) and next.hour == hour and next.lesson == lesson {
-    appointments[at].pieces += 1
-  } else {
-    appointments.insert(at, Appointment { hour, lesson, pieces: 1 })
-  }
-}
-
-spec fn has_one_more(more: [Appointment], fewer: [Appointment], lesson: Name, hour: Hour) -> Bool {
-  (every name: Name {
-    pieces_of(more, name) == pieces_of(fewer, name) + if name == lesson { 1 } else { 0 }
-  })
-    and (every other: Int {
-      pieces_in(more, other) == pieces_in(fewer, other) + if other == hour { 1 } else { 0 }
-    })
-}
-
-// Any calling time that a lesson didn't already have is before it's due.
-spec fn adds_none_late(state: State, before: [Appointment], after: [Appointment]) -> Bool {
-  every each in after {
-    (state.lessons.row(each.lesson) is some(lesson) and each.hour < lesson.due)
-      or any was in before { was.lesson == each.lesson and was.hour == each.hour }
-  }
-}
-
-pub fn State.remove_schedule(edit self, pupil: Name) { @schedules.remove(pupil) }
-
 pub fn State.appointments(self, pupil: Name) -> List<Appointment> {
   @schedules.get(pupil)?.appointments else []
 }
@@ -379,6 +254,10 @@ pub fn State.cuts(self, town: Name) -> List<Hour> {
   claim every hour: Int { lists(result, hour) == is_cut(self, town, hour) }
 
   @spellings(town).flat_map(name => @towns.get(name)?.cuts else [])
+}
+
+fn is_coming(state: State, name: Name, hour: Hour) -> Bool {
+  state.lessons.get(name) is some(lesson) and hour < lesson.due
 }
 
 // The lessons that aren't yet due.
