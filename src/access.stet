@@ -48,9 +48,9 @@ spec fn keeps_what_teachers_set(before: State, after: State) -> Bool {
     and identical(after.special_capacities, before.special_capacities)
     and after.usual_capacity == before.usual_capacity
     and every name: Name {
-      (was, now) = (before.pupils.row(name), after.pupils.row(name))
-      now?.town == was?.town
-        and now?.groups == was?.groups
-        and now?.token_digest == was?.token_digest
+      (old_row, new_row) = (before.pupils.row(name), after.pupils.row(name))
+      new_row?.town == old_row?.town
+        and new_row?.groups == old_row?.groups
+        and new_row?.token_digest == old_row?.token_digest
     }
 }

@@ -176,22 +176,24 @@ spec fn keeps_others(before: State, after: State, pupil: Name, id: GroupId) -> B
 // Pupils differ only in their groups, and that calls for a new plan unless they've never called.
 spec fn only_regroups_pupils(before: State, after: State) -> Bool {
   after.revision >= before.revision and every name: Name {
-    (was, now) = (before.pupils.row(name), after.pupils.row(name))
-    now?.town == was?.town
-      and now?.token_digest == was?.token_digest
-      and now?.call == was?.call
-      and (now?.groups == was?.groups or now?.call is none or after.revision > before.revision)
+    (old_row, new_row) = (before.pupils.row(name), after.pupils.row(name))
+    new_row?.town == old_row?.town
+      and new_row?.token_digest == old_row?.token_digest
+      and new_row?.call == old_row?.call
+      and (new_row?.groups == old_row?.groups
+        or new_row?.call is none
+        or after.revision > before.revision)
   }
 }
 
 // Lessons differ only in their groups, and that calls for a new plan.
 spec fn only_regroups_lessons(before: State, after: State) -> Bool {
   after.revision >= before.revision and every name: Name {
-    (was, now) = (before.lessons.row(name), after.lessons.row(name))
-    now?.size == was?.size
-      and now?.digest == was?.digest
-      and now?.due == was?.due
-      and now?.status == was?.status
-      and (now?.groups == was?.groups or after.revision > before.revision)
+    (old_row, new_row) = (before.lessons.row(name), after.lessons.row(name))
+    new_row?.size == old_row?.size
+      and new_row?.digest == old_row?.digest
+      and new_row?.due == old_row?.due
+      and new_row?.status == old_row?.status
+      and (new_row?.groups == old_row?.groups or after.revision > before.revision)
   }
 }

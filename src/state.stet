@@ -1,5 +1,6 @@
-// The stored data, and the rules that every change to it has to follow.
-part state_schedules
+// The stored data, and ways to look things up in it. Its parts have the rules that every change
+// has to follow, and the changes to appointments.
+part state_rules, state_schedules
 
 import server/saved_state
 import server/store
@@ -131,106 +132,6 @@ pub type State {
 pub State is store.Tables
 
 pub const database = saved_state.Database<State>.new()
-
-pub State is saved_state.Stored {
-  // This runs after every change, and nothing is saved if a rule is broken.
-  fn rules(before: State, after: State, edit tx: saved_state.Tx) {
-    keeps_progress = after.progress.all_changes(before.progress, (key, was, now) => {
-      is_gone = not after.pupils.has(key.0) or after.lessons.get(key.1)?.status is some(:dropping)
-      is_gone or (now else 0) >= (was else 0)
-    })
-
-    kept_progress =
-      tx.keeps_rule("a confirmed piece is kept while its pupil and lesson are", keeps_progress)
-    proved require kept_progress
-
-    within_capacity = after.sent.all_changes(before.sent, (hour, was, now) => {
-      (was?.sent_in(hour) else 0) <= (now?.sent_in(hour) else 0) <= after.capacity(hour)
-    })
-
-    kept_within_capacity =
-      tx.keeps_rule("no piece is sent beyond an hour's capacity", within_capacity)
-    proved require kept_within_capacity
-
-    hour = Slot.at(tx.now).hour
-    sends_fairly = after.lines.all_changes(before.lines, (name, was, now) => {
-      pupil = after.pupils.get(name) else return true
-      (earlier, later) = (was else Line {}, now else Line {})
-      later.meter == earlier.meter or may_have_carried(after, name, pupil, earlier, later, hour)
-    })
-
-    kept_sends_fairly =
-      tx.keeps_rule("a piece is sent only in time, with power and within a speed", sends_fairly)
-    proved require kept_sends_fairly
-
-    // `delivery.send` checks each piece against the hash that this keeps fixed.
-    keeps_lessons = after.piece_digests.all_changes(before.piece_digests, (key, _, _) => {
-      before.lessons.get(key.0)?.status is not some(:ready)
-    })
-      and after.lessons.all_changes(before.lessons, (_, was, now) => {
-        earlier = was else return true
-        later = now else return earlier.status is :dropping
-        later.size == earlier.size
-          and later.digest == earlier.digest
-          and (later.status is :dropping
-            or earlier.status is :uploading(..)
-            or later.status == earlier.status)
-      })
-
-    kept_lessons =
-      tx.keeps_rule("an uploaded lesson stays as it is until it's dropped", keeps_lessons)
-    proved require kept_lessons
-
-    is_replanned = after.revision > before.revision or keeps_facts(before, after)
-    kept_replanned = tx.keeps_rule("a change to a plan's facts calls for a new one", is_replanned)
-    proved require kept_replanned
-  }
-}
-
-// Whether a pupil's line could take one more piece in this hour, and has counted it.
-inline fn may_have_carried(
-  state: State,
-  name: Name,
-  pupil: Pupil,
-  was: Line,
-  now: Line,
-  hour: Hour,
-) -> Bool {
-  call = pupil.call else return false
-  adds_none_in_flight = now.in_flight is none or now.in_flight == was.in_flight
-  was.meter.sent_in(hour) + 1 == now.meter.sent_in(hour) <= call.speed
-    and call.online.has(hour)
-    and not state.cuts(pupil.town).has(hour)
-    and ((now.in_flight is some(piece) and is_coming(state, piece.lesson, hour))
-      or (adds_none_in_flight and has_piece_to_repeat(state, name, hour)))
-}
-
-// A piece that's sent again isn't in flight, so its line doesn't say which lesson it's from.
-fn has_piece_to_repeat(state: State, pupil: Name, hour: Hour) -> Bool {
-  claim every name: Name {
-    if state.progress.row((pupil, name)) is not none and is_coming(state, name, hour) { result }
-  }
-
-  state.progress.all().under(pupil).keys().any(key => is_coming(state, key.1, hour))
-}
-
-// Whether a plan that was made before a change still has the right hours, speeds and needs.
-inline fn keeps_facts(before: State, after: State) -> Bool {
-  after.usual_capacity == before.usual_capacity
-    and after.special_capacities.all_changes(before.special_capacities, (_, _, _) => false)
-    and after.towns.all_changes(before.towns, (_, _, _) => false)
-    and after.pupils.all_changes(before.pupils, (_, was, now) => {
-      was?.call == now?.call
-        and (now?.call is none or (was?.town == now?.town and was?.groups == now?.groups))
-    })
-    and after.lessons.all_changes(before.lessons, (_, was, now) => {
-      was?.status is not some(:ready) and now?.status is not some(:ready)
-    })
-    // The plan already expects the piece that's on its way.
-    and after.progress.all_changes(before.progress, (key, was, now) => {
-      before.line(key.0).is_carrying(key.1) and now == (was else 0) + 1
-    })
-}
 
 pub fn State.ask_for_new_plan(edit self) { @revision += 1 }
 
