@@ -176,13 +176,7 @@ fn spare_speed(state: State, name: Name, now: Slot) -> List<Int> {
   }
 
   pupil = state.pupils.get(name) else panic("only a pupil has a line")
-  var limits = match pupil.call {
-    some(call) => limits_of(call, state.cuts(pupil.town), now)
-    none => List.filled(horizon, Size(0))
-  }
-
-  limits[0] = state.line(name).meter.left(limits[0], now)
-  booked = booked_by_hour(state, name, now)
+  (limits, booked) = (limits_of(state, name, pupil, now), booked_by_hour(state, name, now))
   List.filled_by(horizon, ahead => limits[ahead] - booked[ahead])
 }
 

@@ -150,9 +150,8 @@ fn demand_of(
   proved require are_open_lessons(state, open_lessons, now)
   claim describes_pupil(state, name, pupil, result.0, result.1, now)
 
-  call = pupil.call else return (Demand { limits: List.filled(horizon, Size(0)), needs: [] }, [])
-  var limits = limits_of(call, state.cuts(pupil.town), now)
-  limits[0] = state.line(name).meter.left(limits[0], now)
+  limits = limits_of(state, name, pupil, now)
+  call = pupil.call else return (Demand { limits, needs: [] }, [])
   needed = call.lessons + pupil.assigned_among(open_lessons)
   prove every lesson: Name {
     (needed.has(lesson) and open_lessons.has(lesson)) == is_in_time(state, pupil, lesson, now.hour)
@@ -212,8 +211,21 @@ fn downloads_of(
   wanted
 }
 
-// What a pupil can take in each whole hour, from the current one on.
-pub fn limits_of(call: Call, cuts: [Hour], now: Slot) -> List<Size> {
+// What a pupil's line can still carry in each hour, from the current one on.
+pub fn limits_of(state: State, name: Name, pupil: Pupil, now: Slot) -> List<Size> {
+  claim result.size == horizon
+  claim every ahead in 0..horizon {
+    result[ahead] == limit_in(state, name, pupil, now.hour + ahead, now)
+  }
+
+  call = pupil.call else return List.filled(horizon, Size(0))
+  var limits = speed_by_hour(call, state.cuts(pupil.town), now)
+  limits[0] = state.line(name).meter.left(limits[0], now)
+  limits
+}
+
+// The same, if none of the current hour had gone.
+fn speed_by_hour(call: Call, cuts: [Hour], now: Slot) -> List<Size> {
   claim result.size == horizon
   claim every at in 0..horizon {
     result[at]
