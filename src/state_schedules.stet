@@ -50,13 +50,10 @@ fn take_piece(edit appointments: List<Appointment>, at: Size) {
 
 // ## How a pupil's pieces slip for AGAIN
 
-// Trades one place of the pupil's appointment at this position for one in a later hour. Their
-// pieces keep their order, so each hour in between takes one from the hour before, and passes on
-// its last.
-pub fn State.move_place(edit self, pupil: Name, at: Size, to: Hour, now: Slot) {
-  proved require has_spare(self, pupil, to, now)
-  proved require booked_for(self, pupil).get(at) is some(moved)
-    and is_coming(self, moved.lesson, to)
+// Trades one of the pupil's places in this hour for one in a later hour. Their pieces keep their
+// order, so each hour passes on its last that isn't hopeless, and takes one from the hour before.
+pub fn State.move_place(edit self, pupil: Name, to: Hour, now: Slot) {
+  proved require has_spare(self, pupil, to, now), can_wait(self, pupil, to, now)
   claim @schedules.differs_only_at((old self).schedules, pupil)
   claim every name: Name {
     pieces_of(booked_for(self, pupil), name) == pieces_of(booked_for(old self, pupil), name)
@@ -66,18 +63,18 @@ pub fn State.move_place(edit self, pupil: Name, at: Size, to: Hour, now: Slot) {
     pieces_in(booked_for(self, pupil), hour)
       == pieces_in(booked_for(old self, pupil), hour)
         + (if hour == to { 1 } else { 0 })
-        - (if hour == booked_for(old self, pupil)[at].hour { 1 } else { 0 })
+        - (if hour == now.hour { 1 } else { 0 })
   }
 
   claim adds_none_late(self, booked_for(old self, pupil), booked_for(self, pupil))
 
   var appointments = @appointments(pupil)
   spec before = appointments
-  from = appointments[at].hour
+  at = last_hopeful_in(appointments, now.hour) else panic("the pupil has a piece that can wait")
   var lesson = copy appointments[at].lesson
   take_piece(edit appointments, at)
-  for hour in from + 1..to {
-    invariant has_one_more(before, appointments, lesson, from) and is_coming(self, lesson, to)
+  for hour in now.hour + 1..to {
+    invariant has_one_more(before, appointments, lesson, now.hour) and is_coming(self, lesson, to)
     invariant adds_none_late(self, before, appointments)
 
     last = last_hopeful_in(appointments, hour) else continue
@@ -110,6 +107,14 @@ fn add_piece(edit appointments: List<Appointment>, lesson: Name, hour: Hour) {
 }
 
 // ## For claims
+
+// The pupil has a piece to put off from this hour, and the later hour `to` is in time for it.
+pub spec fn can_wait(state: State, pupil: Name, to: Int, now: Slot) -> Bool {
+  booked = booked_for(state, pupil)
+  booked.find_last_where(each => each.hour == now.hour and not each.is_hopeless) is some(at)
+    and state.lessons.row(booked[at].lesson) is some(lesson)
+    and now.hour < to < lesson.due
+}
 
 spec fn has_one_more(more: [Appointment], fewer: [Appointment], lesson: Name, hour: Hour) -> Bool {
   (every name: Name {
