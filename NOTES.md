@@ -46,8 +46,6 @@ None.
   those each slip by one place, and the last takes the new one.
 - `AGAIN` goes by which downloads the last plan judged hopeless. The next plan ranks those afresh, so
   a place that one of them gave up may then be taken from another instead.
-- `missed` counts the calling times that ended with nothing fetched, since the pupil last fetched.
-  It goes by the last plan that was made, even if the lesson has since come from a friend.
 - Confirmed pieces are forgotten only with their pupil or their lesson. A device that has lost some
   fetches them with `AGAIN`. To have them all planned afresh, remove the pupil and enroll them again.
   The pupil then loses their groups, and the lessons assigned to those, until `GROUP` puts them back.

@@ -1,35 +1,111 @@
 # Lessons Between Power Cuts
 
-A TCP server that schedules pupils' lesson downloads around their hours of electricity. Each device
-says when it expects to be online, how fast it is and which lessons it needs, and teachers can assign
-more to groups of pupils. The server shares out the school's line as a maximum flow, moves flexible
-pupils aside for those with only one chance, and serves checked pieces at the times it handed out. It
-replans when anything changes or a time is missed, and teachers can see who will be short before class.
+This is a TCP server for a school whose pupils live in towns with different power cuts, and whose own
+line can send only so much in an hour. It decides when each pupil should download their lessons, so
+that everyone has them before class if that's possible. It moves flexible pupils aside for those with
+only one chance, serves the lessons at the times that it handed out, and shows teachers who will be
+short. The school supplies the programs that its teachers and devices use to talk to it.
 
 ## Running it
+In bash, build the server, make a token for a teacher, and start it with a new folder for its data:
 
     stet build
     export TEACHER_TOKENS="iryna:$(od -An -N16 -tx1 /dev/urandom | tr -d ' ')"
     tmp/main --listen 127.0.0.1:7000 --data data &
 
-Once it says that it's listening, this publishes a lesson and downloads it, in the same bash:
+Once it prints `listening on 127.0.0.1:7000`, go on in the same shell. Here the school can send just
+one piece of a lesson in an hour, and two pupils need a lesson of one piece:
 
     hour() { date -u -d "$1 hours" +%Y-%m-%dT%HZ; }
-    talk() { exec 3<>/dev/tcp/127.0.0.1/7000; printf '%s\n' "$@" >&3; timeout 1 cat <&3; exec 3>&-; }
+    talk() { exec 3<>/dev/tcp/127.0.0.1/7000; printf '%s\n' "$@" >&3; timeout 1 cat <&3; exec 3>&-; echo; }
+    teacher() { talk "TEACHER ${TEACHER_TOKENS#*:}" "$@"; }
+    enroll() { teacher "ENROLL $1 $2" | sed -n "s/^OK /PUPIL $1 /p"; }
     hash=$(echo 2+2=4 | sha256sum | cut -c-64)
+    petro=$(enroll Петро Львів)
+    oksana=$(enroll Оксана Суми)
 
-    token=$(talk "TEACHER ${TEACHER_TOKENS#*:}" "CAPACITY 6800" "LESSON maths 6 $hash $(hour 24)" \
-      "PUT maths 0 6" "2+2=4" "ENROLL Оксана Суми" | tail -1 | cut -c4-)
-    talk "PUPIL Оксана $token" "CALL 500 maths $(hour 0)/$(hour 3)" GET "GOT maths 0 $hash" GET
+    teacher "CAPACITY 1" "LESSON maths 6 $hash $(hour 24)" "PUT maths 0 6" "2+2=4"
+    talk "$petro" "CALL 500 maths $(hour 0)/$(hour 3)"
+    talk "$oksana" "CALL 500 maths $(hour 0)/$(hour 1)" GET "GOT maths 0 $hash"
+    talk "$petro" GET
+    teacher "CUTS Львів $(hour 1)/$(hour 3)" "SHORT maths"
+
+Each of the last five lines prints one of these paragraphs, which begin with the `OK` for signing in.
+Your hours will differ, as these are from 09:00 UTC on 2027-03-01.
+
+    OK
+    OK
+    OK 0
+    OK 1
+
+    OK
+    OK 2
+    call 2027-03-01T09Z maths 1
+    lesson maths confirmed 0 planned 1 short 0
+
+    OK
+    OK 2
+    call 2027-03-01T09Z maths 1
+    lesson maths confirmed 0 planned 1 short 0
+    PIECE maths 0 6 e55678178b301a2ab5bd5b6e6301af88a0e614d261e21cf952d2b9857c085a6d
+    2+2=4
+    OK 1
+
+    OK
+    WAIT 2027-03-01T10Z
+
+    OK
+    OK 1
+    OK 1
+    Петро confirmed 0 planned 0 short 1 missed 0
+
+The teacher uploads the lesson, and Petro is given the current hour. Oksana has no other, so she takes
+it and downloads the lesson, and he's moved to the next. When a cut takes away his other hours, the
+teacher sees that he'll be short. To stop the server, run `kill $!`.
 
 Nothing is encrypted, so across the internet, put it behind a TLS tunnel or a VPN.
+
+## How it plans
+A pupil's device **calls** to say when it expects to be online, how fast it is and which lessons it
+wants. Teachers can assign more to groups of pupils. The server then makes a **plan** for the next 14
+days, and makes another when anything changes or a time is missed.
+
+- Lessons are sent in **pieces** of 64 KiB, and a device **confirms** each one once it has saved it.
+- A device's **speed** and the school's **capacity** are in pieces an hour. 1 Mbit/s is about 6,800.
+- A **place** is room for one piece in one hour. A **calling time**, or appointment, is an hour in which
+  a pupil has places for a lesson. A pupil is **short** by the pieces that the plan has no place for.
+- A **download** is what one pupil still needs of one lesson. It's **hopeless** if it couldn't be
+  finished in time even as the school's only one.
+- In a teacher's reports, **`missed`** counts the hours in which the pupil had a calling time and fetched
+  nothing, since they last fetched a piece. It goes by the last plan that was made, even if the lesson
+  has since come from a friend.
+
+## Who goes short
+When not everyone can finish, the plan delivers as many pieces as possible. It favors the download
+with the earliest deadline, however far off, then the one with the fewest hours before it's due in which
+both the pupil and the school can work, then the order of names.
+
+A day that a device hasn't listed still counts as an outage. So if it lists only today for next week's
+lesson, and an earlier lesson needs those hours, its pupil shows as short until it lists more.
+
+Hopeless downloads rank after all others, a pupil's own included, and get whatever is left in the same
+order. This doesn't promise the most whole lessons possible: a pupil who calls late can still take
+pieces from one who was fully booked, and two downloads that could each be finished alone may both end
+up short.
+
+Hopeless downloads are judged when a plan is made. One that turns hopeless as other pieces are sent
+keeps its places until the next plan, for five minutes at most.
+
+Each of a pupil's places, from the earliest on, goes to the first of their downloads that leaves all
+their booked pieces in time. Those that aren't hopeless come first, and then it's by deadline and name.
+So a hopeless piece goes ahead of another only if it would otherwise be late. `PLAN` lists calling times
+in that order, and `GET` follows it.
 
 ## The protocol
 A request is one line of UTF-8 words. The reply is `OK …` or `ERR word` (src/rejection.stet explains
 the words), and a listing is `OK n` and then n lines. The first line has to be `TEACHER token` or
 `PUPIL name token`.
 
-- A **piece** is 64 KiB. Speeds and capacities are in pieces an hour, and 1 Mbit/s is about 6,800.
 - An **hour** is `2027-03-01T09Z` or `2027-03-01T11+02`. Replies are in UTC.
 - A **span** is `hour/hour`, without the second hour. It may reach up to 14 days ahead.
 - A **list** has commas and no spaces, or is `-` if it's empty. A **hash** is SHA-256, in hex.
@@ -39,6 +115,10 @@ the words), and a listing is `OK n` and then n lines. The first line has to be `
   check the count that `CUTS` gives. Turkish `ı` and `İ` count as `i`, so two towns that differ only by
   that dot share a timetable. Pupils', groups' and lessons' names are matched exactly.
 
+The server hangs up after a rejected first line, `ERR unknown`, `ERR denied` or `ERR down`. After
+`ERR down` or no reply, the request may or may not have been saved, and it's safe to send it again.
+
+### Devices
 | A device sends | The reply |
 |-|-|
 | `CALL speed lessons spans` | Its plan. This replaces its last call, and any hour that's left out is an outage |
@@ -53,6 +133,7 @@ then `CALL`, and then `GET` and `GOT` until it's told to wait. It may be moved a
 an earlier hour, and the server can't reach it to say so. So it should also try `GET` every few
 minutes while it has power, and after `ERR busy`.
 
+### Spoiled pieces
 If a piece that it has confirmed turns out to be **spoiled**, a device should send `AGAIN` for it,
 check the bytes against the hash, and save them. To find such pieces after a cut, it can keep the hash
 that it confirmed for each. `AGAIN` needs no calling time and no `GOT`, and works even if the piece came
@@ -81,6 +162,7 @@ one place, which `PLAN` and `SHORT` show at once.
 A device should send `AGAIN` **before** `GET`, which could otherwise use up its speed for the hour.
 `SHORT` doesn't show a refused `AGAIN`, since the spoiled piece stays confirmed.
 
+### Teachers
 | A teacher sends | The reply |
 |-|-|
 | `CAPACITY pieces` | `OK`. This is the school's usual capacity, which starts at 0 |
@@ -111,30 +193,6 @@ piece has no place, or their `missed` is 1 or more, or the lesson is due by the 
 a line may say `short 0`. If a lesson has groups, a pupil who has never called is `silent` only if
 it's assigned to them and they haven't confirmed all of it, and plain `SHORT` counts them. If it has
 none, everyone who has never called is `silent`, and plain `SHORT` doesn't count them.
-
-The server hangs up after a rejected first line, `ERR unknown`, `ERR denied` or `ERR down`. After
-`ERR down` or no reply, the request may or may not have been saved, and it's safe to send it again.
-
-## Who goes short
-When not everyone can finish, the plan delivers as many pieces as possible. It favors the download
-with the earliest deadline, however far off, then the one with the fewest hours before it's due in which
-both the pupil and the school can work, then the order of names.
-
-A day that a device hasn't listed still counts as an outage. So if it lists only today for next week's
-lesson, and an earlier lesson needs those hours, its pupil shows as short until it lists more.
-
-A download is **hopeless** if it couldn't be finished even as the school's only one. Those rank after
-all others, a pupil's own included, and get whatever is left in the same order. This doesn't promise
-the most whole lessons possible: a pupil who calls late can still take pieces from one who was fully
-booked, and two downloads that could each be finished alone may both end up short.
-
-Hopeless downloads are judged when a plan is made. One that turns hopeless as other pieces are sent
-keeps its places until the next plan, for five minutes at most.
-
-Each of a pupil's places, from the earliest on, goes to the first of their downloads that leaves all
-their booked pieces in time. Those that aren't hopeless come first, and then it's by deadline and name.
-So a hopeless piece goes ahead of another only if it would otherwise be late. `PLAN` lists calling times
-in that order, and `GET` follows it.
 
 ## Limits
 - A school may have 2,000 pupils, 200 groups, and 10,000 lessons of up to 1 GiB. A name may take 64
