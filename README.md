@@ -221,113 +221,138 @@ none, everyone who has never called is `silent`, and plain `SHORT` doesn't count
   nothing else. `DROP` fails too. The log names the file, which has to be restored from a backup.
 
 ## How sure it is
-The numbers are those of the rules in NOTES.md. The proofs take the store's word for how its tables
-and changes work, and they're about requests that don't panic. One that panics is dropped, and the
-change that it was making isn't saved.
+Each promise below says what's **proved** for every input, what's **checked** as the server runs, and
+what's **only tested**. The search for a plan isn't proved. Instead, each plan has to pass checks that
+are proved, and one that failed wouldn't be saved. The way from the stored calls, assignments, cuts,
+capacities and progress to the search, and back to the stored appointments, is proved.
 
-**Checked on every plan, by checks that are proved (1 to 3, 9, 10).** The search itself isn't proved, and
-a plan that failed a check wouldn't be saved. The way from the stored calls, assignments, cuts,
-capacities and progress to the solver, and back to the stored appointments, is proved. So when a plan
-is saved:
-- it books each pupil who has called the rest of every lesson that they asked for or are assigned, and
-  that's uploaded and not yet due, if any timetable for the next 14 days can.
-- each appointment is in an hour that the device listed, outside its town's cuts under any
-  spelling, and before the lesson is due.
-- no hour has more than is left of the pupil's speed, or of the school's capacity.
-- no other such timetable, with as many pieces for each download, moves fewer from the last plan.
+The proofs take the store's word for how its tables and changes work, and they're about requests that
+don't panic. One that panics is dropped, and the change that it was making isn't saved.
 
-In a shortage, the solver's plan delivers as many pieces as any can. That isn't carried over to the
-appointments by a proof.
+Every promise also rests on things that are only tested: reading requests, handing each with its own
+arguments to the proved function that does its work, wording replies, and turning the clock's time into
+an hour. Races, crashes, disk faults and the largest sizes are only tested too. An independent model
+judges every plan and report through random school days, which include restarts, dropped lessons,
+unfinished uploads, changing groups, spoiled pieces, and pupils who move or are removed.
 
-**Checked on every piece (5).** Its hash is compared with the one on record before it's sent.
+### Everyone gets their lessons on time, if that's possible
+**Checked on every plan.** If any timetable for the next 14 days can do so, the plan books each pupil
+who has called the rest of every lesson that they need, and that's uploaded and not yet due. In a
+shortage, the search's plan delivers as many pieces as any can, though no proof carries that over to
+the appointments.
 
-**Proved.**
-- (1 to 3) A list of spans stands for exactly its hours that aren't over. A call, a town, a cut, a
-  capacity and a deadline are stored as they're given. `CUTS` leaves no timetable under another
-  spelling of its town, and changes no other town's.
-- (1 to 3, 9) Any change to a call, a caller's town or groups, a cut, a capacity, an uploaded lesson or
-  its groups, or a pupil's progress calls for a new plan, apart from confirming the piece that the
-  plan already expects.
-- (2, 3) Even if the plan is out of date, `GET` sends a piece only while the pupil has power and needs
-  more of an uploaded lesson, before it's due, and within that hour's speed and capacity.
-- (1) When those hold, a booking is honored: `GET` brings a piece if the pupil's first appointment is
-  for now, the plan is from these five minutes, and no piece is still on its way to them.
-- (3) A piece from `GET` comes off the pupil's appointments for that hour. `WAIT` names the first of
-  their stored appointments, and never the current hour.
-- (3) The piece in a reply to `GET` has been counted once for the school and once for the pupil.
-  No request lowers either count for an hour. A pupil's starts again only if they're removed, or the
-  server's clock is set back to an earlier hour.
-- (4) A `GOT` with the right hash, for the next piece of an uploaded lesson, is recorded. No request
-  lowers a pupil's count of confirmed pieces, except by removing the pupil or the lesson.
-- (5) The hash on record is that of the bytes that the teacher sent, and it stays fixed from the end
-  of the upload until the lesson is dropped. The piece from `GET` is the pupil's next, and has it.
-- (6) `SHORT lesson` picks exactly the pupils that "The protocol" says it does. From an hour before a
-  lesson is due, that includes everyone who asked for it or is assigned it and hasn't confirmed it
-  all, even if they've never called.
-- (6) `PLAN`, `SHORT` and `PUPILS` first make a new plan if the last isn't from these five minutes. A
-  new plan counts a piece as on its way only if it was sent in the last ten minutes, even if the clock
-  has been set back.
-- (7) A pupil's request succeeds only with their current token. It changes no other pupil's call,
-  progress or count, and nothing that a teacher set, including groups and assignments. It may cause a
-  new plan, which can move others.
-- (7) A teacher's request is run only after a teacher's token has been accepted. Stet's server
-  library does that check.
-- (7) Enrolling stores nothing of a token but its hash.
-- (9) A `GROUP` that's accepted leaves exactly its pupils in the group, and such an `ASSIGN` leaves the
-  lesson exactly its groups. A removed group is taken from every pupil and lesson. Repeating `ENROLL`
-  or `LESSON` keeps their groups.
-- (5) `AGAIN` brings only the piece that it names, which the pupil has confirmed, of an uploaded lesson
-  that isn't yet due. `GOT` and `AGAIN` go by the same hash on record. `DROP` forgets what each enrolled
-  pupil had confirmed of the lesson.
-- (4) Neither sending a piece again nor making a plan changes anyone's count of confirmed pieces.
-- (1 to 3) A piece is sent again only while the pupil has power, and within that hour's speed and
-  capacity. It's counted once for the school and once for the pupil.
-- (1, 3, 8) Sending it overbooks no hour, and leaves a piece from `GET` on its way. At most one
-  download loses a booked piece, only one, and only if it's marked as hopeless. `AGAIN` may make a new
-  plan first, though. Like any other, that plan can change bookings, and give up on a piece that has
-  gone unconfirmed for too long.
-- (8) A plan marks a booked download as hopeless exactly if it couldn't then be finished even as the
-  school's only one.
-- (1 to 3) A booked piece that makes way for `AGAIN` goes only to an hour that has power and room,
-  before it's due. If the school's line and the pupil's both have a spare place, `AGAIN` uses that, and
-  nothing is moved.
+**Proved.** Any change to a call, a caller's town or groups, a cut, a capacity, an uploaded lesson or its
+groups, or a pupil's progress calls for a new plan, apart from confirming the piece that the plan
+already expects. A booking is honored unless the next promise rules it out: `GET` brings a piece if the
+pupil's first appointment is for now, the plan is from these five minutes, and no piece is still on its
+way to them. `WAIT` names the first of their stored appointments, and never the current hour.
 
-**Only tested.**
-- Reading requests and wording replies, including the line before a piece's bytes.
-- That each request is handed, with its own arguments, to the proved function that does its work.
-- Which spellings are one town, which is tried on every character, and the count in `CUTS`'s reply.
-- That a change which calls for a new plan shows in the very next `PLAN` or `SHORT`. The proofs would
-  let it wait for up to five minutes.
-- That a plan saved by an earlier release isn't followed.
-- Turning the clock's time into an hour, and the order of a pupil's appointments.
-- A device's limits on connections, calls and lost pieces, and the pause that lets devices which call
-  together share one plan.
-- Which refusal `AGAIN` gets, that it finds a place when there is one, and which it takes. That a piece
-  isn't put off to an hour that's already over, and that only a plan marks a download as hopeless.
-- (5) That `REMOVE` forgets what the pupil had confirmed, so a new pupil of that name starts afresh.
-- When `GROUP` and `ASSIGN` are refused, their counts, and the limits on groups and assigned lessons.
-- That one group's changes never reach another's, and that `DROP` ends a lesson's assignments.
-- Which lessons `PLAN` lists, `GROUPS`, plain `SHORT`, `PUPILS` and `missed`.
-- Which hours are chosen, of those that move equally few pieces.
-- (8) Who goes short, and that a download that isn't hopeless never does so for a later or a
-  hopeless one.
-- Checking a whole upload against its hash.
-- That no reply depends on a token, apart from signing in and `ENROLL`'s, and that none is logged.
-- Races, crashes, disk faults and the largest sizes.
+**Only tested.** A pupil's appointments are stored in the right order, and a plan that an earlier
+release saved isn't followed.
 
-An independent model judges every plan and report through random school days, which include
-restarts, dropped lessons, unfinished uploads, changing groups, spoiled pieces, and pupils who move or
-are removed.
+### Nobody is booked without power, and no hour is overbooked
+**Checked on every plan.** Each appointment is in an hour that the device listed, outside its town's cuts
+under any spelling, and before the lesson is due. No hour has more than is left of the pupil's speed,
+or of the school's capacity.
+
+**Proved.** A list of spans stands for exactly its hours that aren't over. A call, a town, a cut, a
+capacity and a deadline are stored as they're given. `CUTS` leaves no timetable under another spelling
+of its town, and changes no other town's.
+
+Even if the plan is out of date, `GET` and `AGAIN` send a piece only while the pupil has power, within
+that hour's speed and capacity, and from an uploaded lesson that isn't yet due. `GET` sends only what
+the pupil still needs, and takes it off their appointments for that hour. A booked piece that makes way
+for `AGAIN` goes only to an hour that has power and room, before it's due, so `AGAIN` overbooks no hour.
+
+Each piece that's sent is counted once for the school and once for the pupil, and no request lowers
+either count for an hour. A pupil's starts again only if they're removed, or the server's clock is set
+back to an earlier hour.
+
+**Only tested.** Tests check which spellings are one town, trying every character, and the count
+in `CUTS`'s reply. They also check that a piece isn't put off to an hour that's already over.
+
+### A shortage is shared fairly, and few calling times move
+**Checked on every plan.** No other timetable within those hours, speeds and capacities, with as many
+pieces for each download, moves fewer from the last plan.
+
+**Proved.** A plan marks a booked download as hopeless exactly if it then is. If the school's line and
+the pupil's both have a spare place, `AGAIN` uses that, and nothing is moved. Otherwise, at most one
+download loses a booked piece, only one, and only if it's marked as hopeless. A piece from `GET` stays
+on its way. `AGAIN` may make a new plan first, though. Like any other, that plan can change bookings,
+and give up on a piece that has gone unconfirmed for too long.
+
+**Only tested.** No proof says who goes short, or that a download that isn't hopeless never does so for
+a later or a hopeless one. Nor does any say which hours are chosen, of those that move equally few
+pieces, or that only a plan marks a download as hopeless. That `AGAIN` finds a place when there is one,
+which it takes, and which refusal it gets are only tested too.
+
+### A confirmed piece stays confirmed
+**Proved.** A `GOT` with the right hash, for the next piece of an uploaded lesson, is recorded. No request
+lowers a pupil's count of confirmed pieces, except by removing the pupil or the lesson. Neither sending
+a piece again nor making a plan changes anyone's count. `DROP` forgets what each enrolled pupil had
+confirmed of the lesson.
+
+**Only tested.** `REMOVE` forgets what the pupil had confirmed, so a new pupil of that name starts afresh.
+
+### A pupil receives what the teacher uploaded
+**Checked on every piece.** Its hash is compared with the one on record before it's sent.
+
+**Proved.** The hash on record is that of the bytes that the teacher sent, and it stays fixed from the end
+of the upload until the lesson is dropped. `GET`, `GOT` and `AGAIN` all go by it. `GET` brings the
+pupil's next piece, and `AGAIN` brings only the one that it names, which the pupil has confirmed.
+
+**Only tested.** A whole upload is checked against its hash, and the line before a piece's bytes
+describes them.
+
+### A lesson reaches the pupils that it's assigned to
+**Proved.** An assigned lesson is planned like one that was asked for. A `GROUP` that's accepted leaves
+exactly its pupils in the group, and such an `ASSIGN` leaves the lesson exactly its groups. A removed
+group is taken from every pupil and lesson. Repeating `ENROLL` or `LESSON` keeps their groups.
+
+**Only tested.** One group's changes never reach another's, and `DROP` ends a lesson's assignments. Tests
+also cover when `GROUP` and `ASSIGN` are refused, their counts, the `GROUPS` listing, and the limits on
+groups and assigned lessons.
+
+### Teachers see who will be short before class
+**Proved.** `SHORT lesson` picks exactly the pupils that "The protocol" says it does. From an hour before a
+lesson is due, that includes everyone who needs it and hasn't confirmed it all, even if they've never
+called. `PLAN`, `SHORT` and `PUPILS` first make a new plan if the last isn't from these five minutes. A
+new plan counts a piece as on its way only if it was sent in the last ten minutes, even if the clock
+has been set back.
+
+**Only tested.** A change that calls for a new plan shows in the very next `PLAN` or `SHORT`, where the
+proofs would let it wait for up to five minutes. No proof covers plain `SHORT`, `PUPILS`, `missed`, or
+which lessons `PLAN` lists.
+
+### Nobody can act as someone else
+**Proved.** A pupil's request succeeds only with their current token. It changes no other pupil's call,
+progress or count, and nothing that a teacher set, including groups and assignments. It may cause a new
+plan, which can move others. A teacher's request is run only after Stet's server library has accepted
+a teacher's token. Enrolling stores nothing of a token but its hash.
+
+**Only tested.** No token is logged, and no reply depends on one, apart from signing in and `ENROLL`'s.
+Tests also cover a device's limits on connections, calls and lost pieces, and the pause that lets
+devices which call together share one plan.
 
 ## The code
-- **allocation** says what a valid plan is, **solver** finds the best, and **bottleneck** shows that it is.
-- **movers** is where **solver** looks up who could make way, and **prices** shows that it moved the least.
-- **planning** connects those to the stored **state**, and **meter** says what's left of an hour.
+The modules are in src, and NOTES.md has the rules that they must keep.
+
+- **talk** handles a connection, **protocol** parses its lines, and **commands** saves each change.
+- **delivery**, **groups**, **lessons**, **pupils**, **supply** and **reports** do the requests' work.
+- **state** is the stored data. **state_rules** has the rules that every change to it follows, and
+  **state_schedules** has every change to its appointments.
 - **places** finds room in the current hour for a piece that's sent again.
-- **spelling** says which names are one town.
-- **delivery**, **groups**, **lessons**, **pupils**, **supply** and **reports** do the requests' work
-  on that state.
-- **terms** and **timetable** put the rules in terms of that state, and **planning_proofs** ties them
+- **hours** counts time, **meter** says what's left of an hour, and **spelling** says which names are
+  one town.
+- **planning** turns the state into a problem for the **solver**, and the answer into appointments.
+- The solver's search for a maximum flow is in src/search. **ranking** decides who goes short, **flow**
+  books pieces, and **chains** makes room for more, with the help of **distance** and **movers**. Then
+  **ordering** puts each pupil's pieces in order, and **evidence** gathers what the checks need.
+- Those checks are in **allocation**, for a valid plan, in **bottleneck**, for one that delivers the
+  most, and in **prices**, for one that moves the least.
+- **terms** and **timetable** put the rules in terms of the state, and **planning_proofs** ties them
   to the solver's.
 - **access** and **secrecy** prove what a pupil may change, and what's kept of a token.
-- **talk** handles a connection, **protocol** parses its lines, and **commands** saves each change.
+
+To check a change, run `stet prove --thorough` and then `stet test --thorough --scripts`. AGENTS.md says
+where each test goes. The scripts in test and slow run the built server at the largest sizes.
